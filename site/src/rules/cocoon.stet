@@ -1,0 +1,63 @@
+// A cocoon is one strand, laid as a series of figure eights. A skein is that strand unwound.
+import ./corner { Corner }
+import ./family { Name }
+import ./thread { Dye, Stretch, length, meter_by_meter, stripes_of }
+
+pub table Shape | label: Str {
+  round         | "round cocoon"
+  sheet         | "flat sheet"
+  double        | "tangled double"
+}
+
+pub type Cocoon {
+  pub readonly spinner: Name,
+  // This is the corner as the caterpillar found it.
+  pub readonly corner: Corner,
+  pub readonly shape: Shape,
+  // The first is on the outside, so they come off in the order that they were spun.
+  pub readonly eights: List<Stretch>,
+  // How many of the eights are on the reel.
+  pub readonly unwound: Size,
+}
+  claim @unwound <= @eights.size
+
+pub data Skein { spinner: Name, shape: Shape, stripes: List<Stretch> }
+
+pub fn Cocoon.new(spinner: Name, corner: Corner) -> Cocoon {
+  shape = if corner.is_flat() { Shape.sheet } else { Shape.round }
+  Cocoon { spinner, corner, shape, eights: [], unwound: 0 }
+}
+
+// Lays the next eight of the spinner's pattern. It swings wider across a flat corner, and less
+// far if the meal that it's made from was a lean one.
+pub fn Cocoon.spin(edit self, dye: Dye, is_lean: Bool) {
+  swing = @spinner.family.swing_at(@eights.size) + (if @corner.is_flat() { 1 } else { 0 })
+  @eights.push(Stretch { dye, meters: if is_lean { swing - 1 } else { swing } })
+}
+
+pub fn Cocoon.tangle(edit self) { @shape = :double }
+
+pub fn Cocoon.unwind(edit self, count: Size) {
+  claim @unwound == min(old @unwound + count, @eights.size)
+  claim identical(self, Cocoon { ..old self, unwound: @unwound })
+
+  @unwound = min(@unwound + count, @eights.size)
+}
+
+pub fn Cocoon.is_unwound(self) -> Bool { @unwound == @eights.size }
+
+// What's on the reel so far.
+pub fn Cocoon.skein(self) -> Skein {
+  // The reel and the cocoon have the whole strand between them, at every moment.
+  claim meter_by_meter(result.stripes) + meter_by_meter(@eights[@unwound..])
+    == meter_by_meter(@eights)
+  claim if @is_unwound() { is_same_thread(result, self) }
+
+  Skein { spinner: @spinner, shape: @shape, stripes: stripes_of(@eights[..@unwound]) }
+}
+
+pub spec fn is_same_thread(skein: Skein, cocoon: Cocoon) -> Bool {
+  skein.spinner == cocoon.spinner
+    and skein.stripes.sum(stripe => stripe.meters) == cocoon.eights.sum(eight => eight.meters)
+    and meter_by_meter(skein.stripes) == meter_by_meter(cocoon.eights)
+}
