@@ -1,0 +1,215 @@
+// One silkworm's life, from its egg to the egg that it lays.
+import ./cocoon { Cocoon }
+import ./corner { Corner, choose_corner, is_nearest_with_enough_anchors }
+import ./family { Name }
+import ./point { Point }
+import ./thread { Dye }
+import ./ticks { ticks_per_second }
+import ./tray
+
+pub const final_molt = 4
+pub const lifetime_leaves = 15
+pub const eights_per_leaf = 14
+pub const lifetime_eights = lifetime_leaves * eights_per_leaf
+
+pub const molt_ticks = 4 * ticks_per_second
+pub const pupa_ticks = 4 * ticks_per_second
+pub const wing_drying_ticks = 3 * ticks_per_second
+const patience_ticks = 25 * ticks_per_second
+
+const crawling_stride = 3
+const climbing_stride = 4
+const flying_stride = 9
+
+pub type Molts = Int where 0 <= it <= final_molt
+
+// It eats one leaf before its first molt, two more before its second, and so on up to five.
+pub table leaves_to_outgrow(molts: Molts) -> Int {
+  0    => 1
+  1    => 3
+  2    => 6
+  3    => 10
+  else => lifetime_leaves
+}
+
+pub type Stage = egg | eating | molting | seeking | climbing | spinning | pupa | moth
+
+// A meal is lean if the silkworm had gone hungry waiting for it.
+pub data Meal { dye: Dye, is_lean: Bool }
+
+pub type Silkworm {
+  pub readonly name: Name,
+  pub readonly at: Point,
+  pub readonly stage: Stage = :egg,
+  // The ticks spent so far in this stage, or while it's eating, on this leaf or in waiting for one.
+  pub readonly timer: Size = 0,
+  pub readonly molts: Molts = 0,
+  // Every leaf that it's been served, in order. The first `eaten` of them are gone.
+  pub readonly meals: List<Meal> = [],
+  pub readonly eaten: Size = 0,
+  pub readonly cocoon: Cocoon? = none,
+}
+  claim @eaten <= @meals.size <= lifetime_leaves
+  claim @stage != :egg or @meals.is_empty()
+  claim @stage != :molting or @molts < final_molt
+  claim (@cocoon is not none) == (@stage is :climbing | :spinning | :pupa | :moth)
+  // It looks for a corner, and spins, only after its final molt and its last leaf.
+  claim if @stage == :seeking or @cocoon is not none {
+    @molts == final_molt and @eaten == lifetime_leaves
+  }
+  // Its silk has the colors of its meals, in order, and is all there before the moth leaves.
+  claim if @cocoon is some(cocoon) {
+    cocoon.spinner == @name
+      and cocoon.unwound == 0
+      and cocoon.eights.size <= lifetime_eights
+      and (cocoon.eights.size == lifetime_eights) == (@stage is :pupa | :moth)
+      and records(cocoon, @meals)
+  }
+
+pub fn records(cocoon: Cocoon, meals: [Meal]) -> Bool {
+  for i, eight in cocoon.eights {
+    if meals.get(i / eights_per_leaf)?.dye != eight.dye { return false }
+  }
+
+  true
+}
+
+pub fn Silkworm.new(name: Name) -> Silkworm { Silkworm { name, at: tray.home(name.family) } }
+
+pub fn Silkworm.hatch(edit self) {
+  if @stage == :egg { (@stage, @timer) = (:eating, 0) }
+}
+
+pub fn Silkworm.wants_leaf(self) -> Bool { @stage != :egg and @meals.size < lifetime_leaves }
+
+pub fn Silkworm.leaves_waiting(self) -> Int { @meals.size - @eaten }
+
+pub fn Silkworm.is_hungry(self) -> Bool {
+  @stage == :eating and @leaves_waiting() == 0 and @timer >= patience_ticks
+}
+
+pub fn Silkworm.serve(edit self, dye: Dye) {
+  proved require @wants_leaf()
+  claim @meals == old @meals + [Meal { dye, is_lean: old @is_hungry() }]
+
+  meal = Meal { dye, is_lean: @is_hungry() }
+  if @stage == :eating and @leaves_waiting() == 0 { @timer = 0 }
+  @meals.push(meal)
+}
+
+// A bigger silkworm gets through a leaf sooner.
+fn Silkworm.ticks_per_leaf(self) -> Int { (14 - 2 * @molts) * ticks_per_second / 2 }
+
+// How much of its next leaf has gone, from 0 to 1.
+pub fn Silkworm.nibbled(self) -> F64 {
+  if @stage != :eating or @leaves_waiting() == 0 { return 0.0 }
+  F64(@timer) / F64(@ticks_per_leaf())
+}
+
+// Another caterpillar has come to this corner.
+pub fn Silkworm.tangle_at(edit self, corner: Point) {
+  if edit @cocoon is some(cocoon) and cocoon.corner.at == corner { cocoon.tangle() }
+}
+
+// One tick passes. If the moth lays its egg, this returns the cocoon that it left behind, and the
+// silkworm becomes that egg.
+pub fn Silkworm.tick(edit self, corners: [Corner]) -> Cocoon? {
+  // It takes a corner as soon as there is one, and that's the nearest with enough anchors.
+  claim if old @stage == :seeking {
+    (@cocoon is none) == (every corner in corners { not corner.has_enough_anchors() })
+  }
+
+  claim if old @cocoon is none and @cocoon is some(cocoon) {
+    is_nearest_with_enough_anchors(cocoon.corner, corners, old @at)
+  }
+
+  // It stays with that corner, and thread that has been spun never changes.
+  claim if old @cocoon is some(before) and @cocoon is some(after) {
+    after.corner == before.corner and before.eights.is_prefix_of(after.eights)
+  }
+
+  // The moth leaves the whole strand as it was, and its egg is of the same family.
+  claim (result is not none) == (old @cocoon is not none and @cocoon is none)
+  claim if result is some(left) {
+    left == old @cocoon and left.eights.size == lifetime_eights and records(left, old @meals)
+  }
+
+  claim @name == if result is none { old @name } else { old @name.child() }
+  claim @meals == if result is none { old @meals } else { [] }
+
+  match @stage {
+    :egg => @timer += 1
+    :eating => @eat()
+    :molting => @molt()
+    :seeking => @seek(corners)
+    :climbing => @climb()
+    :spinning => @spin()
+    :pupa => if @timer < pupa_ticks { @timer += 1 } else { (@stage, @timer) = (:moth, 0) }
+    :moth => return @fly_home()
+  }
+
+  none
+}
+
+fn Silkworm.eat(edit self) {
+  proved require @stage == :eating
+
+  leaf = tray.leaf_place(@name.family, @eaten)
+  if @leaves_waiting() == 0 {
+    @timer += 1
+  } else if @at != leaf {
+    @at = @at.step_toward(leaf, crawling_stride)
+  } else if @timer < @ticks_per_leaf() {
+    @timer += 1
+  } else {
+    @timer = 0
+    @eaten += 1
+    if @eaten >= leaves_to_outgrow(@molts) {
+      @stage = if @molts < final_molt { :molting } else { :seeking }
+    }
+  }
+}
+
+fn Silkworm.molt(edit self) {
+  proved require @stage == :molting
+
+  @timer += 1
+  if @timer >= molt_ticks {
+    @molts += 1
+    (@stage, @timer) = (:eating, 0)
+  }
+}
+
+fn Silkworm.seek(edit self, corners: [Corner]) {
+  proved require @stage == :seeking
+
+  @cocoon = Cocoon(@name, choose_corner(corners, @at) else return)
+  @stage = :climbing
+}
+
+fn Silkworm.climb(edit self) {
+  proved require @stage == :climbing
+
+  corner = @cocoon?.corner.at else panic("a climbing caterpillar has a corner")
+  if @at == corner { @stage = :spinning } else { @at = @at.step_toward(corner, climbing_stride) }
+}
+
+fn Silkworm.spin(edit self) {
+  proved require @stage == :spinning
+
+  edit cocoon = @cocoon else panic("a spinning caterpillar has a cocoon")
+  meal = @meals[cocoon.eights.size / eights_per_leaf]
+  cocoon.spin(meal.dye, meal.is_lean)
+  if cocoon.eights.size == lifetime_eights { (@stage, @timer) = (:pupa, 0) }
+}
+
+fn Silkworm.fly_home(edit self) -> Cocoon? {
+  proved require @stage == :moth
+
+  home = tray.home(@name.family)
+  @timer += 1
+  if @timer > wing_drying_ticks { @at = @at.step_toward(home, flying_stride) }
+  if @at != home { return none }
+  parent = replace(edit self, Silkworm(@name.child()))
+  parent.cocoon
+}
