@@ -1,0 +1,85 @@
+// The frame behind the tray, where twigs are put up for spinning.
+import ./cocoon { Cocoon }
+import ./corner { reach }
+import ./point { Point }
+import ./refusal { Refusal }
+import ./twig { Twig }
+
+pub const left = 384
+pub const right = 916
+pub const top = 50
+pub const bottom = 368
+
+const most_twigs = 24
+const shortest_twig = 50.0
+
+// A ready-made corner is named for what a caterpillar makes of it.
+pub table Kit | label: Str     | makes: Str {
+  cross       | "Wide cross"   | "a round cocoon"
+  fork        | "Narrow cross" | "a flat sheet"
+  star        | "Star"         | "room for two"
+}
+
+// The directions of a kit's twigs, in degrees.
+table angles(kit: Kit) -> List<F64> {
+  :cross => [48.0, 136.0]
+  :fork  => [-24.0, 14.0]
+  :star  => [24.0, 86.0, 146.0]
+}
+
+const kit_arm = 74.0
+const kit_places = [(650, 130), (474, 288), (826, 288), (474, 130), (826, 130), (650, 288)]
+
+pub type Frame { pub readonly twigs: List<Twig> = [] }
+
+pub fn Frame.new() -> Frame { Frame {} }
+
+pub fn contains(point: Point) -> Bool { point == keep_inside(point) }
+
+pub fn keep_inside(point: Point) -> Point {
+  Point { x: point.x.clamp(left, right), y: point.y.clamp(top, bottom) }
+}
+
+pub fn Frame.add(edit self, from: Point, to: Point) {
+  twig = Twig { from: keep_inside(from), to: keep_inside(to) }
+  if twig.length() < shortest_twig { fail Refusal.twig_too_short }
+  if @twigs.size >= most_twigs { fail Refusal.out_of_twigs }
+  @twigs.push(twig)
+}
+
+// Puts a kit up in the first clear place.
+pub fn Frame.add_kit(edit self, kit: Kit) {
+  if @twigs.size + angles(kit).size > most_twigs { fail Refusal.out_of_twigs }
+  places = kit_places.map(((x, y)) => Point { x, y })
+  center = places.first_where(place => @is_clear(place)) else fail Refusal.no_clear_space
+  for degrees in angles(kit) {
+    (dx, dy) = (kit_arm * degrees.to_radians().cos(), kit_arm * degrees.to_radians().sin())
+    (x, y) = (F64(center.x), F64(center.y))
+    @twigs.push(Twig {
+      from: Point.nearest_to(x - dx, y - dy),
+      to: Point.nearest_to(x + dx, y + dy),
+    })
+  }
+}
+
+fn Frame.is_clear(self, place: Point) -> Bool { @twigs.all(twig => twig.distance(place) > kit_arm) }
+
+// The twig that a finger at this point would touch.
+pub fn Frame.twig_near(self, point: Point) -> Twig? {
+  @twigs.filter(twig => twig.distance(point) <= 10.0).min_by(twig => twig.distance(point))
+}
+
+pub fn Frame.remove(edit self, twig: Twig, cocoons: [Cocoon]) {
+  if holds_silk(twig, cocoons) { fail Refusal.holds_silk }
+  @twigs.retain(other => other != twig)
+}
+
+pub fn Frame.remove_spare(edit self, cocoons: [Cocoon]) {
+  @twigs.retain(twig => holds_silk(twig, cocoons))
+}
+
+pub fn holds_silk(twig: Twig, cocoons: [Cocoon]) -> Bool {
+  cocoons.any(cocoon => {
+    twig.points_on_circle(cocoon.corner.at, reach).any(point => cocoon.corner.anchors.has(point))
+  })
+}
