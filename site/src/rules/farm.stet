@@ -1,0 +1,142 @@
+// The whole room: the tree, the tray, the frame and the shelf.
+import ./cocoon { Cocoon, Skein, is_same_thread }
+import ./corner { Corner, find_corners, is_nearest_with_enough_anchors }
+import ./family { Family, Name }
+import ./frame { Frame, Kit }
+import ./point { Point }
+import ./refusal { Refusal }
+import ./silkworm { Silkworm, lifetime_leaves }
+import ./thread { Dye }
+import ./tree { Stalk, Tree, stalk_count }
+import ./twig { Twig }
+
+pub type Farm {
+  pub readonly tree: Tree,
+  // The living member of each family, in the families' order.
+  pub readonly worms: List<Silkworm>,
+  pub readonly frame: Frame,
+  // These are the cocoons that the moths have left. Until then, a cocoon is with its silkworm.
+  pub readonly cocoons: List<Cocoon>,
+  pub readonly skeins: List<Skein>,
+}
+  claim @worms.size == Family.all.size
+  claim every i, worm in @worms { Int(worm.name.family) == i }
+  // Every leaf that was ever served came off the tree, and every leaf that came off was served.
+  claim @tree.picked == @worms.sum(leaves_served_to_family)
+
+spec fn leaves_served_to_family(worm: Silkworm) -> Int {
+  (worm.name.generation - 1) * lifetime_leaves + worm.meals.size
+}
+
+pub fn Farm.new() -> Farm {
+  worms = Family.all.map(family => Silkworm(Name { family }))
+  Farm { tree: Tree(), worms, frame: Frame(), cocoons: [], skeins: [] }
+}
+
+pub fn Farm.worm(self, family: Family) -> read Silkworm { @worms[Int(family)] }
+
+pub fn Farm.hatch(edit self, family: Family) { @worms[Int(family)].hatch() }
+
+// Picks a leaf, dips it in a feed and sets it down for one silkworm.
+pub fn Farm.feed(edit self, family: Family, stalk: Stalk, dye: Dye) {
+  claim succeeds == (old @tree.has_leaf(stalk) and old @worm(family).wants_leaf())
+  claim if fails { identical(self, old self) }
+  claim if succeeds {
+    not @tree.has_leaf(stalk) and @tree.leaf_count() == old @tree.leaf_count() - 1
+  }
+
+  claim if succeeds { @worm(family).meals.last()?.dye == dye }
+
+  edit worm = @worms[Int(family)]
+  if worm.stage == :egg { fail Refusal.still_an_egg }
+  if not worm.wants_leaf() { fail Refusal.has_enough }
+  if not @tree.pick(stalk) { fail Refusal.bare_stalk }
+  worm.serve(dye)
+}
+
+// The silkworm with the fewest leaves waiting, and of those with none, the one that has waited
+// longest.
+pub fn Farm.hungriest(self) -> Family? {
+  candidates = @worms.filter(worm => worm.wants_leaf())
+  candidates.min_by(worm => (worm.leaves_waiting(), -worm.timer))?.name.family
+}
+
+// Every cocoon on the frame, finished or not.
+pub fn Farm.hanging(self) -> List<Cocoon> { @cocoons + @worms.filter_map(worm => worm.cocoon) }
+
+pub fn Farm.corners(self) -> List<Corner> {
+  find_corners(@frame.twigs, @hanging().map(cocoon => cocoon.corner.at))
+}
+
+pub fn Farm.add_twig(edit self, from: Point, to: Point) { @frame.add(from, to) }
+pub fn Farm.add_kit(edit self, kit: Kit) { @frame.add_kit(kit) }
+pub fn Farm.remove_twig(edit self, twig: Twig) { @frame.remove(twig, @hanging()) }
+pub fn Farm.remove_spare_twigs(edit self) { @frame.remove_spare(@hanging()) }
+
+pub fn Farm.tick(edit self) {
+  claim every stalk in 0..stalk_count { @tree.waits[stalk] == max(old @tree.waits[stalk] - 1, 0) }
+  claim keeps_threads(old @cocoons, @cocoons) and @skeins == old @skeins
+
+  @tree.grow()
+  for family in Family.all { @tick_worm(family) }
+}
+
+// Each silkworm sees the corners afresh, so two can't take the last anchors in the same tick.
+fn Farm.tick_worm(edit self, family: Family) {
+  claim identical(@tree, old @tree)
+  claim keeps_threads(old @cocoons, @cocoons) and @skeins == old @skeins
+  claim if old @worm(family).cocoon is none and @worm(family).cocoon is some(cocoon) {
+    is_nearest_with_enough_anchors(cocoon.corner, old @corners(), old @worm(family).at)
+  }
+
+  claim if old @worm(family).cocoon is some(spun) and @worm(family).cocoon is none {
+    @cocoons.last() == spun
+  }
+
+  was_seeking = @worm(family).stage == :seeking
+  corners = if was_seeking { @corners() } else { [] }
+  if @worms[Int(family)].tick(corners) is some(left) { @cocoons.push(left) }
+  if was_seeking and @worm(family).cocoon?.corner is some(corner) and corner.cocoons > 0 {
+    @tangle_at(corner.at)
+  }
+}
+
+fn Farm.tangle_at(edit self, corner: Point) {
+  for edit worm in @worms { worm.tangle_at(corner) }
+  for edit cocoon in @cocoons {
+    if cocoon.corner.at == corner { cocoon.tangle() }
+  }
+}
+
+// No cocoon has gone, and none has a different strand.
+spec fn keeps_threads(before: [Cocoon], after: [Cocoon]) -> Bool {
+  before.size <= after.size and every i, cocoon in before {
+    after[i].spinner == cocoon.spinner and after[i].eights == cocoon.eights
+  }
+}
+
+pub fn Farm.cocoon_of(self, spinner: Name) -> read Cocoon? {
+  @cocoons.first_where(cocoon => cocoon.spinner == spinner)
+}
+
+pub fn Farm.skein_of(self, spinner: Name) -> read Skein? {
+  @skeins.first_where(skein => skein.spinner == spinner)
+}
+
+// Draws some eights off a cocoon that its moth has left. With the last of them, the cocoon is gone
+// and its skein is on the shelf.
+pub fn Farm.unwind(edit self, spinner: Name, count: Size) {
+  claim match old @cocoon_of(spinner) {
+    some(cocoon) if cocoon.unwound + count >= cocoon.eights.size => {
+      @skeins.size == old @skeins.size + 1
+        and (old @skeins).is_prefix_of(@skeins)
+        and is_same_thread(@skeins[@skeins.size - 1], cocoon)
+        and @cocoons.size == old @cocoons.size - 1
+    }
+    else => keeps_threads(old @cocoons, @cocoons) and @skeins == old @skeins
+  }
+
+  index = @cocoons.find_where(cocoon => cocoon.spinner == spinner) else return
+  @cocoons[index].unwind(count)
+  if @cocoons[index].is_unwound() { @skeins.push(@cocoons.remove(index).skein()) }
+}
