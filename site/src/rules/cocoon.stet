@@ -14,7 +14,7 @@ pub type Cocoon {
   // This is the corner as the caterpillar found it.
   pub readonly corner: Corner,
   pub readonly shape: Shape,
-  // The first is on the outside, so they come off in the order that they were spun.
+  // They come off in the order that they were spun.
   pub readonly eights: List<Stretch>,
   // How many of the eights are on the reel.
   pub readonly unwound: Size,
