@@ -40,7 +40,9 @@ h1 { font-size: 1.9rem; font-weight: 500 }
 .pane { position: relative; overflow: hidden; user-select: none }
 .pane canvas { position: absolute; inset: 0; width: 100%; height: 100% }
 .tree-pane { aspect-ratio: 340 / 640; border-radius: 14px 0 0 14px }
-.stand-pane { aspect-ratio: 620 / 640; border-radius: 0 14px 14px 0 }
+
+/* The panes overlap by a pixel, or a seam would show between them. */
+.stand-pane { aspect-ratio: 620 / 640; border-radius: 0 14px 14px 0; translate: -1px }
 
 .leaf-count {
   position: absolute;

@@ -1,5 +1,7 @@
 // The room, on canvases. Each pane has a still one behind, and an animated one in front.
 import browser
+import ./art/caterpillar { Body, draw_caterpillar }
+import ./art/tray
 import ./art/mulberry
 import ./art/brush { Pane, Pen, start_drawing }
 import ./art/room { stand_pane, tree_pane }
@@ -23,6 +25,12 @@ pub view TreePane() {
 pub view StandPane() {
   <div class="pane stand-pane">
     <canvas aria-hidden="true" on.mount={keep_painted(element, stand_pane)}></canvas>
+    <canvas
+      id="stand"
+      role="img"
+      aria-label="The tray of silkworms, and the spinning frame behind it"
+      on.mount={await animate_stand(element)}
+    ></canvas>
   </div>
 }
 
@@ -43,4 +51,28 @@ fn animate_tree(canvas: HTMLCanvasElement) {
     mulberry.draw_tree(pen, keeper.farm.tree, keeper.seconds)
     _ = await Window.next_frame()
   }
+}
+
+fn animate_stand(canvas: HTMLCanvasElement) {
+  var bodies = keeper.farm.worms.map(worm => Body.resting(worm))
+  var last_drawn = keeper.seconds
+  loop {
+    for i, worm in keeper.farm.worms { bodies[i].follow(worm, keeper.seconds - last_drawn) }
+    last_drawn = keeper.seconds
+    draw_silkworms(start_drawing(canvas, stand_pane) else return, bodies)
+    _ = await Window.next_frame()
+  }
+}
+
+fn draw_silkworms(pen: Pen, bodies: [Body]) {
+  worms = keeper.farm.worms
+  for worm in worms { tray.draw_leaves(pen, worm) }
+  for i, worm in worms {
+    match worm.stage {
+      :egg => tray.draw_egg(pen, worm, keeper.seconds)
+      else => draw_caterpillar(pen, worm, bodies[i], keeper.seconds)
+    }
+  }
+
+  for i, worm in worms { tray.draw_name_tag(pen, worm, bodies[i].head) }
 }

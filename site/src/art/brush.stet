@@ -119,3 +119,14 @@ pub fn start_drawing(canvas: HTMLCanvasElement, pane: Pane) -> Pen? {
   pen.line_join = :round
   pen
 }
+
+// A few words on a small paper tag.
+pub fn label(pen: Pen, text: Str, center: Vector, is_urgent: Bool = false) {
+  pen.font = "600 13px system-ui, sans-serif"
+  pen.text_align = :center
+  pen.text_baseline = :middle
+  size = xy(pen.measure_text(text).width + 14.0, 19)
+  block(pen, center - size / 2.0, size, if is_urgent { "#8a2f5a" } else { "#fffcf4c8" }, radius: 9)
+  pen.fill_style = if is_urgent { "#ffffff" } else { "#4a3626" }
+  pen.fill_text(text, center.x, center.y + 0.5)
+}

@@ -1,0 +1,49 @@
+// What lies on the tray: leaves, eggs and name tags.
+import browser
+import ../rules/silkworm { Silkworm }
+import ../rules/tray { home, leaf_place, place_before }
+import ./brush { Pen, Vector, dot, drawn_at, label, oval, place, toward, wobble, xy }
+import ./leaf { draw_leaf, leaf_length }
+
+const leaf_scale = 0.85
+
+// The next leaf to be eaten is on top.
+pub fn draw_leaves(pen: Pen, worm: Silkworm) {
+  for index in reverse worm.eaten..worm.meals.size {
+    nibbled = if index == worm.eaten { worm.nibbled() } else { 0.0 }
+    tip = place(leaf_place(worm.name.family, index))
+
+    // A leaf lies along the tray with its tip toward the silkworm, which pulls it in as it eats.
+    approach = tip - place(place_before(worm.name.family, index))
+    angle = xy(-approach.x, -approach.y * 0.35).angle()
+    stalk = tip - toward(angle) * (leaf_length * leaf_scale * (1.0 - nibbled))
+    drawn_at(pen, stalk, angle: angle, scale: leaf_scale, () => {
+      draw_leaf(pen, dye: worm.meals[index].dye, tone: 0.1 * wobble(index), nibbled: nibbled)
+    })
+  }
+}
+
+// An egg rocks on its slip of paper.
+pub fn draw_egg(pen: Pen, worm: Silkworm, seconds: F64) {
+  center = place(home(worm.name.family))
+  oval(pen, center + xy(1, 2), 23, 14, "#2a180c30")
+  oval(pen, center, 23, 14, "#fbf4e2")
+  oval(pen, center + xy(1, 3), 7, 3, "#2a180c30")
+  oval(pen, center - xy(0, 3), 6, 7.5, "#e9bd55", angle: 0.3 * (seconds * 4.0).sin())
+  dot(pen, center - xy(2, 6), 1.6, "#fff6d8")
+}
+
+pub fn draw_name_tag(pen: Pen, worm: Silkworm, head: Vector) {
+  name = worm.name.text()
+  text = match worm.stage {
+    :egg => "Hatch {name}"
+    :molting => "{name} · z z z"
+    :seeking => "{name} needs a corner"
+    :eating if worm.is_hungry() => "{name} is hungry"
+    :eating | :climbing => name
+    else => return
+  }
+
+  wants_help = worm.stage is :egg | :seeking or worm.is_hungry()
+  label(pen, text, head - xy(0, 28), is_urgent: wants_help)
+}
