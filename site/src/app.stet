@@ -1,4 +1,8 @@
 // The page's layout.
+import widgets/toasts
+import widgets/tooltips
+import ./cards { Cards }
+import ./tools { Feeds }
 import ./keeper { Pace }
 import ./scene { StandPane, TreePane }
 
@@ -14,7 +18,11 @@ view Page() {
     <div class="room">
       <TreePane/>
       <StandPane/>
+      <Feeds/>
     </div>
+    <aside><Cards/></aside>
+    <toasts.ToastList/>
+    <tooltips.Tooltips/>
   </main>
 }
 

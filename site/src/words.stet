@@ -1,0 +1,32 @@
+// What the page says about the farm.
+import ./rules/silkworm { Silkworm, final_molt, leaves_to_outgrow }
+import ./rules/thread { length }
+
+pub fn meters(count: Int) -> Text { "{count.with_commas()} m" }
+
+pub fn status(worm: Silkworm) -> Text {
+  if worm.cocoon is some(cocoon) {
+    spun = meters(length(cocoon.eights))
+    return match worm.stage {
+      :climbing => "Climbing to the nearest corner"
+      :spinning => "Spinning a {cocoon.shape.label}: {spun}"
+      :pupa => "Asleep in {spun} of silk"
+      else => "A moth, off to lay an egg"
+    }
+  }
+
+  match worm.stage {
+    :egg => "An egg, ready when you are"
+    :molting => "Sleeping through molt {worm.molts + 1} of {final_molt}"
+    :seeking => "Needs a corner with three free anchors"
+    else => eating_status(worm)
+  }
+}
+
+fn eating_status(worm: Silkworm) -> Text {
+  if worm.is_hungry() { return "Hungry. Its next stripe will be short" }
+  leaves = (leaves_to_outgrow(worm.molts) - worm.eaten).with_noun("leaf", "leaves")
+  goal = if worm.molts < final_molt { "molt {worm.molts + 1}" } else { "spinning" }
+  activity = if worm.leaves_waiting() > 0 { "Eating" } else { "Waiting" }
+  "{activity}, {leaves} from {goal}"
+}
