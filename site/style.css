@@ -32,6 +32,7 @@ main > header {
 
 main > header hgroup { display: flex; flex-wrap: wrap; align-items: baseline; gap: 0 16px }
 main > header p { margin: 0; font: italic 1.05rem var(--font-heading); color: var(--muted-foreground) }
+h1, h2, h3 { font-family: var(--font-heading); letter-spacing: 0 }
 h1 { font-size: 1.9rem; font-weight: 500 }
 
 /* The room */

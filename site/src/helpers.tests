@@ -1,5 +1,6 @@
 // What the page tests share.
-import test_tabs { BrowserTab, css, open_tab }
+import test_tabs { BrowserTab, TestColor, css, open_tab }
+import ./art/brush { Pane, Vector, xy }
 
 // Few frames make a long wait quick, and four a second are enough for the room to keep time.
 pub fn open_room() -> BrowserTab {
@@ -22,4 +23,35 @@ pub fn status_of(tab: BrowserTab, family: Str) -> Text { text_of(tab, ".worm.{fa
 pub fn meals_of(tab: BrowserTab, family: Str) -> List<Text> {
   places = List.filled_by(15, i => css(".{family} .meals li:nth-child({i + 1})"))
   places.filter_map(place => tab.attribute(place, "title"))
+}
+
+// Turns a place in a drawing into pixels from the corner of the canvas that shows it.
+pub fn pixel(tab: BrowserTab, canvas: Str, pane: Pane, place: Vector) -> Vector {
+  (place - xy(pane.left, 0)) * (tab.bounding_box(css(canvas)).width / pane.width)
+}
+
+pub fn color_in(tab: BrowserTab, canvas: Str, pane: Pane, place: Vector) -> TestColor {
+  at = pixel(tab, canvas, pane, place)
+  tab.color_at(css(canvas), at.x, at.y)
+}
+
+// Names the feed that a pixel looks like. It goes by hue, which light and shade leave alone.
+pub fn feed_seen(color: TestColor) -> Str {
+  (r, g, b) = (F64(color.r), F64(color.g), F64(color.b))
+  brightest = max(r, max(g, b))
+  if color.a < 100 or brightest < 115.0 { return "nothing" }
+  if min(r, min(g, b)) > 0.82 * brightest { return "Plain" }
+  match xy(2.0 * r - g - b, 1.732 * (g - b))
+      .angle()
+      .to_degrees()
+      .floor_mod(360.0)
+      .to_int_clamped() {
+    5..=30 => "Ember"
+    31..=70 => "Honey"
+    71..=135 => "leaf"
+    136..=185 => "Jade"
+    186..=235 => "Rain"
+    236..=305 => "Dusk"
+    else => "Rosehip"
+  }
 }

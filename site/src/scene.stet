@@ -1,7 +1,7 @@
 // The room, on canvases. Each pane has a still one behind, and an animated one in front.
 import browser
-import ./art/caterpillar { Body, draw_caterpillar }
-import ./art/tray
+import ./art/caterpillar { Body }
+import ./art/stand
 import ./art/mulberry
 import ./art/brush { Pane, Pen, start_drawing }
 import ./art/room { stand_pane, tree_pane }
@@ -11,7 +11,7 @@ pub view TreePane() {
   live leaves = keeper.farm.tree.leaf_count().with_noun("leaf", "leaves")
 
   <div class="pane tree-pane">
-    <canvas aria-hidden="true" on.mount={keep_painted(element, tree_pane)}></canvas>
+    <StillCanvas pane={tree_pane}/>
     <canvas
       id="tree"
       role="img"
@@ -24,7 +24,7 @@ pub view TreePane() {
 
 pub view StandPane() {
   <div class="pane stand-pane">
-    <canvas aria-hidden="true" on.mount={keep_painted(element, stand_pane)}></canvas>
+    <StillCanvas pane={stand_pane}/>
     <canvas
       id="stand"
       role="img"
@@ -34,8 +34,27 @@ pub view StandPane() {
   </div>
 }
 
-fn keep_painted(canvas: HTMLCanvasElement, pane: Pane) {
-  ResizeObserver(_ => paint_room(start_drawing(canvas, pane) else return)).observe(canvas)
+// This is only painted when its size changes, or something on the frame does.
+view StillCanvas(pane: Pane) {
+  var canvas: HTMLCanvasElement? = none
+  var width = 0
+  live twigs = keeper.farm.frame.twigs
+  live cocoons = keeper.farm.cocoons
+
+  task repaint {
+    restart on @width, @twigs, @cocoons
+
+    paint_room(start_drawing(@canvas else return, pane) else return)
+  }
+
+  <canvas
+    class="still"
+    aria-hidden="true"
+    on.mount={
+      @canvas = element
+      ResizeObserver(_ => @width = element.client_width).observe(element)
+    }
+  ></canvas>
 }
 
 fn paint_room(pen: Pen) {
@@ -43,6 +62,7 @@ fn paint_room(pen: Pen) {
   room.draw_window(pen)
   room.draw_frame(pen)
   room.draw_tray(pen)
+  stand.draw_still_things(pen, keeper.farm)
 }
 
 fn animate_tree(canvas: HTMLCanvasElement) {
@@ -57,22 +77,11 @@ fn animate_stand(canvas: HTMLCanvasElement) {
   var bodies = keeper.farm.worms.map(worm => Body.resting(worm))
   var last_drawn = keeper.seconds
   loop {
-    for i, worm in keeper.farm.worms { bodies[i].follow(worm, keeper.seconds - last_drawn) }
-    last_drawn = keeper.seconds
-    draw_silkworms(start_drawing(canvas, stand_pane) else return, bodies)
+    now = keeper.seconds
+    for i, worm in keeper.farm.worms { bodies[i].follow(worm, now, now - last_drawn) }
+    last_drawn = now
+    pen = start_drawing(canvas, stand_pane) else return
+    stand.draw_living_things(pen, keeper.farm, bodies, now)
     _ = await Window.next_frame()
   }
-}
-
-fn draw_silkworms(pen: Pen, bodies: [Body]) {
-  worms = keeper.farm.worms
-  for worm in worms { tray.draw_leaves(pen, worm) }
-  for i, worm in worms {
-    match worm.stage {
-      :egg => tray.draw_egg(pen, worm, keeper.seconds)
-      else => draw_caterpillar(pen, worm, bodies[i], keeper.seconds)
-    }
-  }
-
-  for i, worm in worms { tray.draw_name_tag(pen, worm, bodies[i].head) }
 }

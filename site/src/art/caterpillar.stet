@@ -1,6 +1,8 @@
 // A caterpillar, whose body trails after its head and shows the colors that it has eaten.
 import browser
 import ../rules/silkworm { Silkworm }
+import ../rules/cocoon { Cocoon }
+import ./silk { surface_of }
 import ./brush { Pen, Vector, dot, drawn_at, line, oval, place, shade, shortest_turn, toward, xy }
 
 const segment_count = 12
@@ -14,7 +16,7 @@ fn full_radius(worm: Silkworm) -> F64 { 4.2 + 1.35 * F64(worm.molts) + 0.1 * F64
 pub fn Body.resting(worm: Silkworm) -> Body {
   start = 0.5 + 2.4 * F64(Int(worm.name.family))
   angles = List.filled_by(segment_count, i => start + 0.17 * F64(i))
-  Body { head: place(worm.at), angles, radius: full_radius(worm) }
+  Body { head: head_goal(worm), angles, radius: full_radius(worm) }
 }
 
 fn Body.spacing(self) -> F64 { @radius * 0.78 }
@@ -25,16 +27,52 @@ pub fn Body.joints(self) -> List<Vector> {
   joints
 }
 
-// Eases the head toward where the rules have it, and drags each segment after the one in front.
-pub fn Body.follow(edit self, worm: Silkworm, seconds: F64) {
-  if worm.stage == :egg or (place(worm.at) - @head).length() > 120.0 {
-    self = Body.resting(worm)
-    return
+// Just above the middle of its back.
+pub fn Body.top(self) -> Vector {
+  joints = @joints()
+  highest = joints.min_by(joint => joint.y) else @head
+  xy(joints[segment_count / 3].x, highest.y - @radius)
+}
+
+fn head_goal(worm: Silkworm) -> Vector {
+  // An egg has no head, so this is its mother's, on her way out of the picture.
+  if worm.stage == :egg {
+    return place(worm.at) + xy(4, -15) * F64(min(worm.timer, 60))
   }
 
+  if worm.stage == :pupa and worm.cocoon is some(cocoon) { return middle_of(cocoon) }
+  place(worm.at)
+}
+
+fn middle_of(cocoon: Cocoon) -> Vector { place(cocoon.corner.at) + surface_of(cocoon).center }
+
+// Catches up smoothly with where the rules have the silkworm. `now` and `elapsed` are in seconds.
+pub fn Body.follow(edit self, worm: Silkworm, now: F64, elapsed: F64) {
+  ease = 1.0 - (-7.0 * elapsed).exp()
+  if (head_goal(worm) - @head).length() > 120.0 or @radius > full_radius(worm) + 1.0 {
+    self = Body.resting(worm)
+  } else if worm.stage == :spinning and worm.cocoon is some(cocoon) {
+    @curl_up(cocoon, now, ease)
+  } else {
+    @crawl(worm, ease)
+  }
+}
+
+// It tumbles slowly inside its cocoon, while its head sways in a figure eight.
+fn Body.curl_up(edit self, cocoon: Cocoon, now: F64, ease: F64) {
+  tumble = 0.6 * now
+  sway = xy(10.0 * (5.0 * now).sin(), 5.0 * (10.0 * now).sin()).turned(tumble)
+  @head = @head.mix(middle_of(cocoon) + xy(0, -14).turned(tumble) + sway, ease)
+  @radius += (7.0 - @radius) * ease
+  for i in 0..segment_count {
+    @angles[i] += shortest_turn(tumble + sharpest_bend * F64(i) - @angles[i]) * ease
+  }
+}
+
+// Each segment is dragged after the one in front.
+fn Body.crawl(edit self, worm: Silkworm, ease: F64) {
   before = @joints()
-  ease = 1.0 - (-7.0 * seconds).exp()
-  @head = @head.mix(place(worm.at), ease)
+  @head = @head.mix(head_goal(worm), ease)
   @radius += (full_radius(worm) - @radius) * ease
   var leader = @head
   for i in 0..segment_count {

@@ -2,7 +2,8 @@
 import browser
 import ../rules/silkworm { Silkworm }
 import ../rules/tray { home, leaf_place, place_before }
-import ./brush { Pen, Vector, dot, drawn_at, label, oval, place, toward, wobble, xy }
+import ./brush { Pen, dot, drawn_at, label, oval, place, toward, wobble, xy }
+import ./caterpillar { Body }
 import ./leaf { draw_leaf, leaf_length }
 
 const leaf_scale = 0.85
@@ -33,7 +34,7 @@ pub fn draw_egg(pen: Pen, worm: Silkworm, seconds: F64) {
   dot(pen, center - xy(2, 6), 1.6, "#fff6d8")
 }
 
-pub fn draw_name_tag(pen: Pen, worm: Silkworm, head: Vector) {
+pub fn draw_name_tag(pen: Pen, worm: Silkworm, body: Body) {
   name = worm.name.text()
   text = match worm.stage {
     :egg => "Hatch {name}"
@@ -45,5 +46,6 @@ pub fn draw_name_tag(pen: Pen, worm: Silkworm, head: Vector) {
   }
 
   wants_help = worm.stage is :egg | :seeking or worm.is_hungry()
-  label(pen, text, head - xy(0, 28), is_urgent: wants_help)
+  top = if worm.stage == :egg { place(worm.at) - xy(0, 14) } else { body.top() }
+  label(pen, text, top - xy(0, 14), is_urgent: wants_help)
 }

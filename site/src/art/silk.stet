@@ -1,0 +1,154 @@
+// A cocoon, drawn from its record: one figure eight for each that was spun and is still there.
+import browser
+import math { pi, tau }
+import ../rules/cocoon { Cocoon }
+import ../rules/silkworm { eights_per_leaf, lifetime_eights }
+import ./brush { Pen, Vector, blend, curve, place, shade, stroke, toward, wobble, xy }
+
+// The surface that the silk lies on, relative to its corner. A place on it is given from -1 to 1
+// each way, and the spinner works along it from left to right.
+pub data Surface { center: Vector, angle: F64, half: Vector, is_flat: Bool }
+
+pub fn surface_of(cocoon: Cocoon) -> Surface {
+  corner = cocoon.corner
+  anchors = anchors_of(cocoon)
+
+  // Two in one corner lie side by side, and the second comes in askew.
+  side = if corner.cocoons > 0 { 1.0 } else if corner.fits_two() { -1.0 } else { 0.0 }
+  if not corner.is_flat() {
+    angle = 0.5 * wobble(corner.at.x + corner.at.y) + 0.45 * F64(corner.cocoons)
+    return Surface { center: xy(3, 15) * side, angle, half: xy(44, 28), is_flat: false }
+  }
+
+  // A sheet is stretched along the way that its anchors are most spread out.
+  var middle = Vector {}, spread = Vector {}, half = xy(30, 24)
+  for anchor in anchors {
+    middle += anchor / F64(anchors.size)
+    spread += toward(2.0 * anchor.angle())
+  }
+
+  angle = spread.angle() / 2.0
+  for anchor in anchors {
+    offset = (anchor - middle).turned(-angle)
+    half = xy(max(half.x, offset.x.abs() + 4.0), max(half.y, offset.y.abs()))
+  }
+
+  Surface { center: middle + xy(0, 9) * side, angle, half, is_flat: true }
+}
+
+fn anchors_of(cocoon: Cocoon) -> List<Vector> {
+  cocoon.corner.anchors.map(anchor => place(anchor) - place(cocoon.corner.at))
+}
+
+// A round cocoon curves away at its edges, and a sheet sags between its anchors.
+pub fn Surface.at(self, spot: Vector) -> Vector {
+  (along, across) = (spot.x.clamp(-1.0, 1.0), spot.y.clamp(-1.0, 1.0))
+  point = if @is_flat {
+    xy(along * (0.92 + 0.08 * across * across), across * (0.8 + 0.2 * along * along))
+  } else {
+    x = 0.5 * along + 0.5 * (along * pi / 2.0).sin()
+    xy(x, (across * pi / 2.0).sin() * max(1.0 - x * x, 0.0).pow(0.42))
+  }
+
+  @center + xy(point.x * @half.x, point.y * @half.y).turned(@angle)
+}
+
+fn along(index: Int) -> F64 { 2.0 * F64(index) / F64(lifetime_eights) - 1.0 }
+
+// A point on one of the eights, where `phase` goes once round it from 0 to 1.
+pub fn point_on_eight(cocoon: Cocoon, surface: Surface, index: Int, phase: F64) -> Vector {
+  family = cocoon.spinner.family
+  is_stray = cocoon.corner.cocoons > 0 and index % 9 == 0
+  size = 0.115 * F64(cocoon.eights[index].meters)
+  figure = xy((tau * phase).sin(), (2.0 * tau * phase).sin() * F64(family.width) / 200.0) * size
+  offset = figure.turned(F64(family.turn * index + 45).to_radians())
+
+  // Steps of the golden ratio spread the eights evenly across.
+  across = (F64(index) * 0.618).floor_mod(1.0) * 1.8 - 0.9
+  point = surface.at(xy(along(index) + 0.42 * offset.x, across + offset.y))
+
+  // The second spinner of a double keeps catching its thread on the first's cocoon.
+  if is_stray {
+    point + xy(9.0 * wobble(index), -19.0) * (1.0 + (tau * phase).sin())
+  } else {
+    point
+  }
+}
+
+// The threads that tie it to its anchors, with the corner at the origin.
+pub fn draw_moorings(pen: Pen, cocoon: Cocoon) {
+  first = cocoon.eights.first() else return
+  center = surface_of(cocoon).center
+  anchors = anchors_of(cocoon).sorted_by(anchor => anchor.angle())
+  for i, anchor in anchors {
+    next = anchors[(i + 1) % anchors.size]
+    for strand in 0..min(cocoon.eights.size / 3, 4) {
+      slack = anchor.mix(next, 0.5).mix(center, 0.12 + 0.16 * F64(strand))
+      curve(pen, anchor, slack, next, 0.5, "{first.dye.color}70")
+    }
+  }
+}
+
+// The corner is at the origin. What comes off first is drawn on top.
+pub fn draw_silk(pen: Pen, cocoon: Cocoon) {
+  surface = surface_of(cocoon)
+  var stripes = List<(Int, Int)>()
+  for start in reverse 0..cocoon.eights.size.ceil_div(eights_per_leaf) {
+    from = max(start * eights_per_leaf, cocoon.unwound)
+    to = min((start + 1) * eights_per_leaf, cocoon.eights.size)
+    if from < to { stripes.push((from, to)) }
+  }
+
+  for (from, to) in stripes { draw_lining(pen, cocoon, surface, from, to) }
+  for (from, to) in stripes { draw_eights(pen, cocoon, surface, from, to) }
+}
+
+// This stands for the thread that's too fine to draw. It thickens until the spinner is hidden.
+fn draw_lining(pen: Pen, cocoon: Cocoon, surface: Surface, from: Int, to: Int) {
+  (left, right) = (along(from), along(to) + 0.01)
+  pen.save()
+  pen.begin_path()
+  for i in 0..=4 {
+    trace_to(pen, surface.at(xy(left + (right - left) * F64(i) / 4.0, -1)))
+  }
+
+  for i in 0..=4 {
+    trace_to(pen, surface.at(xy(right + (left - right) * F64(i) / 4.0, 1)))
+  }
+
+  thickness = F64(cocoon.eights.size) / F64(lifetime_eights)
+  pen.global_alpha = thickness * (if surface.is_flat { 0.5 } else { 1.0 })
+  pen.fill_style = lit(pen, surface, cocoon.eights[from].dye.color, -0.12)
+  pen.fill()
+  pen.restore()
+}
+
+fn trace_to(pen: Pen, point: Vector) { pen.line_to(point.x, point.y) }
+
+fn draw_eights(pen: Pen, cocoon: Cocoon, surface: Surface, from: Int, to: Int) {
+  color = cocoon.eights[from].dye.color
+  pen.begin_path()
+  for index in from..to { trace_eight(pen, cocoon, surface, index) }
+  stroke(pen, 1.3, "#2a10201c")
+  pen.line_width = 0.6
+  pen.stroke_style = lit(pen, surface, color, 0.14)
+  pen.stroke()
+}
+
+fn trace_eight(pen: Pen, cocoon: Cocoon, surface: Surface, index: Int) {
+  points = List.filled_by(8, i => point_on_eight(cocoon, surface, index, (F64(i) + 0.5) / 8.0))
+  start = points[7].mix(points[0], 0.5)
+  pen.move_to(start.x, start.y)
+  for i, point in points {
+    end = point.mix(points[(i + 1) % 8], 0.5)
+    pen.quadratic_curve_to(point.x, point.y, end.x, end.y)
+  }
+}
+
+// The light comes from above.
+fn lit(pen: Pen, surface: Surface, color: Str, lift: F64) -> CanvasGradient {
+  depth = if surface.is_flat { 0.3 } else { 1.0 }
+  colors = [0.05, 0.4, 0.05, -0.15, -0.5].map(amount => shade(color, lift + depth * amount))
+  down = xy(0, surface.half.y).turned(surface.angle)
+  blend(pen, surface.center - down, surface.center + down, colors.map(text => text[..]))
+}

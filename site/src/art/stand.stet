@@ -1,0 +1,55 @@
+// The tray and the frame with everything that's on them, in the order that it's layered.
+import browser
+import ../rules/cocoon { Cocoon }
+import ../rules/farm { Farm }
+import ../rules/silkworm { Silkworm }
+import ./brush { Pen, drawn_at, line, place }
+import ./caterpillar { Body, draw_caterpillar }
+import ./moth { draw_moth, draw_pupa }
+import ./silk { draw_moorings, draw_silk, point_on_eight, surface_of }
+import ./tray
+import ./twigs { draw_twig }
+
+// These seldom change, and a cocoon is costly to draw, so they needn't be drawn for every frame.
+pub fn draw_still_things(pen: Pen, farm: Farm) {
+  for twig in farm.frame.twigs { draw_twig(pen, twig) }
+  for cocoon in farm.cocoons { draw_hanging(pen, cocoon) }
+}
+
+pub fn draw_living_things(pen: Pen, farm: Farm, bodies: [Body], seconds: F64) {
+  for worm in farm.worms { tray.draw_leaves(pen, worm) }
+  for i, worm in farm.worms { draw_silkworm(pen, worm, bodies[i], seconds) }
+  for i, worm in farm.worms { tray.draw_name_tag(pen, worm, bodies[i]) }
+}
+
+fn draw_silkworm(pen: Pen, worm: Silkworm, body: Body, seconds: F64) {
+  match worm.stage {
+    :egg => tray.draw_egg(pen, worm, seconds)
+    :pupa => draw_pupa(pen, body.head)
+    :moth => {}
+    else => draw_caterpillar(pen, worm, body, seconds)
+  }
+
+  if worm.cocoon is some(cocoon) {
+    draw_hanging(pen, cocoon)
+    if worm.stage == :spinning { draw_fresh_thread(pen, cocoon, body, seconds) }
+  }
+
+  // The moth that laid an egg is still flying off.
+  is_leaving = worm.stage == :egg and worm.name.generation > 1
+  if worm.stage == :moth or is_leaving { draw_moth(pen, worm, body.head, seconds) }
+}
+
+fn draw_hanging(pen: Pen, cocoon: Cocoon) {
+  drawn_at(pen, place(cocoon.corner.at), () => {
+    draw_moorings(pen, cocoon)
+    draw_silk(pen, cocoon)
+  })
+}
+
+// The thread runs from the spinner's mouth to the eight that it's laying.
+fn draw_fresh_thread(pen: Pen, cocoon: Cocoon, body: Body, seconds: F64) {
+  latest = cocoon.eights.last() else return
+  point = point_on_eight(cocoon, surface_of(cocoon), cocoon.eights.size - 1, seconds * 10.0)
+  line(pen, body.head, place(cocoon.corner.at) + point, 0.9, latest.dye.color)
+}

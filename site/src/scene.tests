@@ -1,0 +1,44 @@
+import test_tabs { BrowserTab, becomes_true, wait }
+import ./art/brush { Vector, place, xy }
+import ./art/silk { surface_of }
+import ./helpers { color_in, feed_seen, open_paused_room, open_room, status_of }
+import ./rules/opening { opening_farm }
+
+with test_tabs
+
+fn still_feed(tab: BrowserTab, at: Vector) -> Str {
+  feed_seen(color_in(tab, ".stand-pane .still", stand_pane, at))
+}
+
+test "the tree shows just the leaves that it has" {
+  tab = open_paused_room()
+  for _ in 0..2 { tab.click("Feed Pip") }
+  wait(1s)
+  bare = List.filled_by(24, stalk => stalk).filter(stalk => {
+    feed_seen(color_in(tab, "#tree", tree_pane, mulberry.leaf_center(stalk))) != "leaf"
+  })
+
+  // The opening left stalks 0 and 13 to 17 bare, and Pip's two leaves came from 1 and 2.
+  expect bare == [0, 1, 2, 13, 14, 15, 16, 17]
+}
+
+test "a cocoon shows its meals in order, from one end to the other" {
+  tab = open_paused_room()
+  wait(1s)
+  cocoon = opening_farm().cocoons[0]
+  seen = [-0.8, -0.4, -0.08, 0.27, 0.6, 0.92].map(along => {
+    still_feed(tab, place(cocoon.corner.at) + surface_of(cocoon).at(xy(along, 0)))
+  })
+
+  expect seen == ["Honey", "Ember", "Rosehip", "Dusk", "Rain", "Jade"]
+}
+
+test "a sheet stays on the frame after its moth has gone" {
+  tab = open_room()
+  jade_stripe = xy(474, 276)
+  wait(1s)
+  expect still_feed(tab, jade_stripe) == "nothing"
+  expect becomes_true(30s, () => status_of(tab, "miso") == "An egg, ready when you are")
+  wait(1s)
+  expect still_feed(tab, jade_stripe) == "Jade"
+}
