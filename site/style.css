@@ -39,11 +39,13 @@ h1 { font-size: 1.9rem; font-weight: 500 }
 
 .room { display: grid; grid-template-columns: 340fr 620fr; align-content: start }
 .pane { position: relative; overflow: hidden; user-select: none }
+.pane.pointing { cursor: pointer }
+.pane.carrying { cursor: grabbing }
 .pane canvas { position: absolute; inset: 0; width: 100%; height: 100% }
-.tree-pane { aspect-ratio: 340 / 640; border-radius: 14px 0 0 14px }
+.tree-pane { aspect-ratio: 340 / 640; border-radius: 14px 0 0 14px; touch-action: pan-y }
 
 /* The panes overlap by a pixel, or a seam would show between them. */
-.stand-pane { aspect-ratio: 620 / 640; border-radius: 0 14px 14px 0; translate: -1px }
+.stand-pane { aspect-ratio: 620 / 640; border-radius: 0 14px 14px 0; translate: -1px; touch-action: none }
 
 .leaf-count {
   position: absolute;

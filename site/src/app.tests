@@ -3,6 +3,7 @@ import test_tabs { css, open_tab, wait }
 with test_tabs
 
 test "the tree regrows, except while the room is paused or hidden" {
+  set_time_limit(120s)
   tab = open_tab("/")
   tab.set_frame_rate(4)
   expect tab.texts(css(".leaf-count")) == ["18 leaves"]

@@ -1,4 +1,5 @@
 // A card for each silkworm, with its meals and the button that feeds it.
+import ./feeding
 import ./keeper
 import ./rules/silkworm { Silkworm, leaves_to_outgrow, lifetime_leaves }
 import ./words
@@ -22,7 +23,7 @@ view Card(worm: Silkworm) {
       class="small"
       aria-label="{action} {name}"
       disabled={not is_egg and not worm.wants_leaf()}
-      on.click={keeper.tend(family)}
+      on.click={feeding.tend(family)}
     >
       {action}
     </button>

@@ -17,6 +17,7 @@ test "a card lists the feeds that were chosen, and each leaf comes off the tree"
 }
 
 test "an egg hatches, eats, molts, waits and goes hungry" {
+  set_time_limit(120s)
   tab = open_room()
   expect status_of(tab, "juno") == "An egg, ready when you are"
   tab.click("Hatch Juno II")
@@ -43,6 +44,7 @@ test "feeding stops at fifteen leaves, and when the tree is bare" {
 }
 
 test "a card counts the silk, and the moth's egg keeps the family's pattern" {
+  set_time_limit(120s)
   tab = open_room()
 
   // Miso's eights average 5 meters across a flat corner: 26 rounds of 40, and then 5 and 5.

@@ -1,5 +1,6 @@
 // What the page tests share.
 import test_tabs { BrowserTab, TestColor, css, open_tab }
+import ./art/room { stand_pane, tree_pane }
 import ./art/brush { Pane, Vector, xy }
 
 // Few frames make a long wait quick, and four a second are enough for the room to keep time.
@@ -29,6 +30,27 @@ pub fn meals_of(tab: BrowserTab, family: Str) -> List<Text> {
 pub fn pixel(tab: BrowserTab, canvas: Str, pane: Pane, place: Vector) -> Vector {
   (place - xy(pane.left, 0)) * (tab.bounding_box(css(canvas)).width / pane.width)
 }
+
+// Moves the pointer to a place in the room.
+pub fn point(tab: BrowserTab, place: Vector) {
+  (canvas, pane) = if place.x < stand_pane.left {
+    ("#tree", tree_pane)
+  } else {
+    ("#stand", stand_pane)
+  }
+
+  at = pixel(tab, canvas, pane, place)
+  tab.point_at(css(canvas), at.x, at.y)
+}
+
+pub fn drag(tab: BrowserTab, from: Vector, to: Vector) {
+  point(tab, from)
+  tab.pointer_down()
+  point(tab, to)
+  tab.pointer_up()
+}
+
+pub fn tap(tab: BrowserTab, place: Vector) { drag(tab, place, place) }
 
 pub fn color_in(tab: BrowserTab, canvas: Str, pane: Pane, place: Vector) -> TestColor {
   at = pixel(tab, canvas, pane, place)

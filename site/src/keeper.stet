@@ -1,9 +1,6 @@
 // The farm that's on the page, and the clock that runs it.
 import widgets/toasts
-import ./rules/family { Family }
 import ./rules/refusal { Refusal }
-import ./rules/thread { Dye }
-import ./rules/tree { Stalk }
 import ./rules/farm { Farm }
 import ./rules/opening { opening_farm }
 import ./rules/ticks { ticks_per_second }
@@ -16,24 +13,11 @@ pub table Pace | label: Str | factor: F64 {
 
 pub var farm = opening_farm()
 pub var pace = Pace.gentle
-pub var dye = Dye.rosehip
 
 // The seconds that have passed in the room, which drawings use for their own small movements.
 pub var seconds = 0.0
 
 pub fn set_pace(chosen: Pace) { @pace = chosen }
-pub fn choose_dye(chosen: Dye) { @dye = chosen }
-
-// Hatches an egg, or gives a caterpillar any leaf that's ready.
-pub fn tend(family: Family) {
-  if @farm.worm(family).stage == :egg { return attempt(it => it.hatch(family)) }
-  feed(family, @farm.tree.first_leaf() else return explain(:bare_tree))
-}
-
-pub fn feed(family: Family, stalk: Stalk) {
-  chosen = @dye
-  attempt(it => it.feed(family, stalk, chosen))
-}
 
 // Every change that a person makes goes through here.
 pub fn attempt(change: fn(edit Farm) fails Refusal) {

@@ -5,12 +5,15 @@ import ./art/stand
 import ./art/mulberry
 import ./art/brush { Pane, Pen, start_drawing }
 import ./art/room { stand_pane, tree_pane }
+import ./art/leaf { draw_flying_leaf, draw_loose_leaf }
+import ./feeding
+import ./hand
 import ./keeper
 
 pub view TreePane() {
   live leaves = keeper.farm.tree.leaf_count().with_noun("leaf", "leaves")
 
-  <div class="pane tree-pane">
+  <Touchable class="tree-pane">
     <StillCanvas pane={tree_pane}/>
     <canvas
       id="tree"
@@ -19,11 +22,11 @@ pub view TreePane() {
       on.mount={await animate_tree(element)}
     ></canvas>
     <p class="leaf-count">{@leaves}</p>
-  </div>
+  </Touchable>
 }
 
 pub view StandPane() {
-  <div class="pane stand-pane">
+  <Touchable class="stand-pane">
     <StillCanvas pane={stand_pane}/>
     <canvas
       id="stand"
@@ -31,6 +34,22 @@ pub view StandPane() {
       aria-label="The tray of silkworms, and the spinning frame behind it"
       on.mount={await animate_stand(element)}
     ></canvas>
+  </Touchable>
+}
+
+view Touchable(children: view(), ...div) {
+  <div
+    class="pane"
+    class.pointing={hand.target != :nothing}
+    class.carrying={hand.carried_leaf is not none}
+    on.pointerdown={hand.down(event)}
+    on.pointermove={hand.move(event)}
+    on.pointerup={hand.up(event)}
+    on.pointerleave={hand.leave()}
+    on.pointercancel={hand.cancel()}
+    ...
+  >
+    children()
   </div>
 }
 
@@ -68,7 +87,9 @@ fn paint_room(pen: Pen) {
 fn animate_tree(canvas: HTMLCanvasElement) {
   loop {
     pen = start_drawing(canvas, tree_pane) else return
-    mulberry.draw_tree(pen, keeper.farm.tree, keeper.seconds)
+    lit = if hand.target is :leaf(stalk) { some(stalk) } else { none }
+    mulberry.draw_tree(pen, keeper.farm.tree, keeper.seconds, lit: lit, carried: hand.carried_leaf)
+    draw_loose_leaves(pen)
     _ = await Window.next_frame()
   }
 }
@@ -81,7 +102,16 @@ fn animate_stand(canvas: HTMLCanvasElement) {
     for i, worm in keeper.farm.worms { bodies[i].follow(worm, now, now - last_drawn) }
     last_drawn = now
     pen = start_drawing(canvas, stand_pane) else return
-    stand.draw_living_things(pen, keeper.farm, bodies, now)
+    stand.draw_living_things(pen, keeper.farm, bodies, feeding.flying, now)
+    draw_loose_leaves(pen)
     _ = await Window.next_frame()
+  }
+}
+
+// Both panes draw these, so that a leaf can pass from one to the other.
+fn draw_loose_leaves(pen: Pen) {
+  for one in feeding.flying { draw_flying_leaf(pen, one) }
+  if hand.carried_leaf is not none and hand.pointer is some(at) {
+    draw_loose_leaf(pen, at, feeding.dye, -0.5)
   }
 }

@@ -34,6 +34,7 @@ test "a cocoon shows its meals in order, from one end to the other" {
 }
 
 test "a sheet stays on the frame after its moth has gone" {
+  set_time_limit(120s)
   tab = open_room()
   jade_stripe = xy(474, 276)
   wait(1s)

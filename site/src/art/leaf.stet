@@ -2,7 +2,8 @@
 import browser
 import math { tau }
 import ../rules/thread { Dye }
-import ./brush { Pen, curve, dot, line, shade, stroke, wobble, xy }
+import ../rules/family { Family }
+import ./brush { Pen, Vector, curve, dot, drawn_at, line, shade, stroke, wobble, xy }
 
 pub const leaf_length = 56.0
 
@@ -27,6 +28,22 @@ pub fn draw_leaf(pen: Pen, dye: Dye = :plain, tone: F64 = 0.0, nibbled: F64 = 0.
 
   if dye != :plain { draw_sparkles(pen) }
   pen.restore()
+}
+
+// It's on its way to a silkworm, and `progress` goes from 0 to 1.
+pub data FlyingLeaf { family: Family, dye: Dye, from: Vector, to: Vector, progress: F64 = 0.0 }
+
+pub fn draw_flying_leaf(pen: Pen, leaf: FlyingLeaf) {
+  share = leaf.progress * (2.0 - leaf.progress)
+  lift = xy(0, -(leaf.to - leaf.from).length() * share * (1.0 - share) * 0.8)
+  draw_loose_leaf(pen, leaf.from.mix(leaf.to, share) + lift, leaf.dye, 3.0 * share)
+}
+
+pub fn draw_loose_leaf(pen: Pen, center: Vector, dye: Dye, angle: F64) {
+  drawn_at(pen, center, angle: angle, () => {
+    pen.translate(-leaf_length / 2.0, 0)
+    draw_leaf(pen, dye: dye)
+  })
 }
 
 // The outline is a heart with a toothed edge.

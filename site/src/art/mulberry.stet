@@ -38,14 +38,15 @@ pub fn leaf_center(stalk: Int) -> Vector {
   base + toward(angle) * (leaf_length / 2.0)
 }
 
-// The stalk whose leaf is at this point, or would be if it were grown.
-pub fn stalk_at(point: Vector) -> Stalk? {
+// The stalk whose leaf is at this point, or failing that, whose leaf would be if it were grown.
+pub fn stalk_at(tree: Tree, point: Vector) -> Stalk? {
   stalks = List.filled_by(stalk_count, stalk => (stalk, (leaf_center(stalk) - point).length()))
-  (stalk, distance) = try stalks.min_by(entry => entry.1)
+  touched = stalks.filter(((stalk, distance)) => tree.has_leaf(stalk) and distance < 20.0)
+  (stalk, distance) = try (touched.min_by(entry => entry.1) else stalks.min_by(entry => entry.1))
   if distance < 32.0 { Stalk.of(stalk) } else { none }
 }
 
-pub fn draw_tree(pen: Pen, tree: Tree, seconds: F64, lit: Stalk? = none) {
+pub fn draw_tree(pen: Pen, tree: Tree, seconds: F64, lit: Stalk? = none, carried: Stalk? = none) {
   draw_pot(pen)
   for bough in boughs { draw_bough(pen, bough) }
   draw_bough(pen, trunk)
@@ -56,6 +57,7 @@ pub fn draw_tree(pen: Pen, tree: Tree, seconds: F64, lit: Stalk? = none) {
   }
 
   for stalk in 0..stalk_count {
+    if carried == stalk { continue }
     (base, angle) = stalk_pose(stalk)
     sway = 0.06 * (seconds * 1.1 + F64(stalk)).sin()
 

@@ -2,7 +2,7 @@
 import browser
 import ../rules/frame
 import ./brush {
-  Pane, Pen, blend, block, curve, dot, fill, line, oval, stroke, trace_oval, wobble, xy,
+  Pane, Pen, Vector, blend, block, curve, dot, fill, line, oval, stroke, trace_oval, wobble, xy,
 }
 
 // The room is shown on two canvases, which are side by side unless the screen is narrow.
@@ -14,6 +14,12 @@ pub const tray_radius = xy(292.0, 100.0)
 
 const width = 960.0
 const table_top = 424.0
+
+// This takes in the rim and a little more, since silkworms lean over it.
+pub fn is_on_tray(at: Vector) -> Bool {
+  offset = at - tray_center
+  xy(offset.x / tray_radius.x, offset.y / tray_radius.y).length() < 1.1
+}
 
 pub fn draw_wall_and_table(pen: Pen) {
   pen.fill_style = blend(pen, xy(0, 0), xy(0, table_top), ["#f3e3c6", "#e6cda4"])

@@ -5,6 +5,7 @@ import ../rules/farm { Farm }
 import ../rules/silkworm { Silkworm }
 import ./brush { Pen, drawn_at, line, place }
 import ./caterpillar { Body, draw_caterpillar }
+import ./leaf { FlyingLeaf }
 import ./moth { draw_moth, draw_pupa }
 import ./silk { draw_moorings, draw_silk, point_on_eight, surface_of }
 import ./tray
@@ -16,8 +17,17 @@ pub fn draw_still_things(pen: Pen, farm: Farm) {
   for cocoon in farm.cocoons { draw_hanging(pen, cocoon) }
 }
 
-pub fn draw_living_things(pen: Pen, farm: Farm, bodies: [Body], seconds: F64) {
-  for worm in farm.worms { tray.draw_leaves(pen, worm) }
+pub fn draw_living_things(
+  pen: Pen,
+  farm: Farm,
+  bodies: [Body],
+  flying: [FlyingLeaf],
+  seconds: F64,
+) {
+  for worm in farm.worms {
+    tray.draw_leaves(pen, worm, flying.count(leaf => leaf.family == worm.name.family))
+  }
+
   for i, worm in farm.worms { draw_silkworm(pen, worm, bodies[i], seconds) }
   for i, worm in farm.worms { tray.draw_name_tag(pen, worm, bodies[i]) }
 }

@@ -8,9 +8,9 @@ import ./leaf { draw_leaf, leaf_length }
 
 const leaf_scale = 0.85
 
-// The next leaf to be eaten is on top.
-pub fn draw_leaves(pen: Pen, worm: Silkworm) {
-  for index in reverse worm.eaten..worm.meals.size {
+// The next leaf to be eaten is on top. The latest few may not have landed yet.
+pub fn draw_leaves(pen: Pen, worm: Silkworm, in_flight: Int) {
+  for index in reverse worm.eaten..worm.meals.size - in_flight {
     nibbled = if index == worm.eaten { worm.nibbled() } else { 0.0 }
     tip = place(leaf_place(worm.name.family, index))
 

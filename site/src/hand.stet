@@ -1,0 +1,117 @@
+// What the pointer does in the room. Nothing changes until it's let go, so a gesture that's
+// interrupted leaves no trace.
+import page
+import ./art/brush { Pane, Vector, place, xy }
+import ./art/mulberry { stalk_at }
+import ./art/room { is_on_tray, stand_pane, tree_pane }
+import ./feeding
+import ./keeper
+import ./rules/family { Family }
+import ./rules/tree { Stalk }
+
+// A press that strays no farther than this is a tap.
+const tap_radius = 10.0
+
+pub type Target = leaf(Stalk) | silkworm(Family) | nothing
+
+data Press { pointer_id: Int, start: Vector, target: Target, is_drag: Bool = false }
+
+var press: Press? = none
+
+// Where the pointer is in the room, if it's there at all.
+pub var pointer: Vector? = none
+
+pub live target = if @press is none and @pointer is some(at) {
+  target_at(at)
+} else {
+  Target.nothing
+}
+
+pub live carried_leaf: Stalk? = match @press {
+  some(Press { target: :leaf(stalk), is_drag: true, .. }) if keeper.farm.tree.has_leaf(stalk) =>
+    stalk
+  else => none
+}
+
+fn target_at(at: Vector) -> Target {
+  if stalk_at(keeper.farm.tree, at) is some(stalk) { return :leaf(stalk) }
+  if is_on_tray(at) and silkworm_near(at) is some(family) { return :silkworm(family) }
+  :nothing
+}
+
+fn silkworm_near(at: Vector) -> Family? {
+  on_tray = keeper.farm.worms.filter(worm => worm.cocoon is none)
+  nearest = try on_tray.min_by(worm => (place(worm.at) - at).length())
+  if (place(nearest.at) - at).length() < 85.0 { nearest.name.family } else { none }
+}
+
+// A drag may cross from one pane to the other, however they're laid out.
+fn locate(event: PointerEvent) -> Vector? {
+  locate_in("#stand", stand_pane, event) else locate_in("#tree", tree_pane, event)
+}
+
+fn locate_in(canvas: Str, pane: Pane, event: PointerEvent) -> Vector? {
+  box = try page.rect(canvas)
+  at = xy(event.client_x - box.x, event.client_y - box.y) * (pane.width / box.width)
+  if 0.0 <= at.x <= pane.width and 0.0 <= at.y <= pane.height {
+    at + xy(pane.left, 0)
+  } else {
+    none
+  }
+}
+
+pub fn down(event: PointerEvent) {
+  if event.button != 0 or is_second_finger(event) { return }
+  start = locate(event) else return
+  @pointer = start
+  @press = Press { pointer_id: event.id, start, target: target_at(start) }
+}
+
+pub fn move(event: PointerEvent) {
+  if is_second_finger(event) { return }
+  @pointer = locate(event)
+  if edit @press is some(held) and not held.is_drag {
+    held.is_drag = (@pointer.map(at => (at - held.start).length() > tap_radius) else true)
+  }
+}
+
+pub fn up(event: PointerEvent) {
+  if is_second_finger(event) { return }
+  move(event)
+  held = @press.take() else return
+  if held.is_drag { finish_drag(held) } else { tap(held.target) }
+  if event.touch { @pointer = none }
+}
+
+pub fn leave() {
+  if @press is none { @pointer = none }
+}
+
+pub fn cancel() { (@press, @pointer) = (none, none) }
+
+fn is_second_finger(event: PointerEvent) -> Bool {
+  @press is some(held) and held.pointer_id != event.id
+}
+
+fn tap(tapped: Target) {
+  match tapped {
+    :leaf(stalk) => feeding.feed_hungriest(stalk)
+    :silkworm(family) => feeding.tend(family)
+    :nothing => {}
+  }
+}
+
+fn finish_drag(held: Press) {
+  end = @pointer else return
+  if held.target is :leaf(stalk) and target_at(end) is :silkworm(family) {
+    feeding.feed(family, stalk, end)
+  }
+}
+
+// A button that's let go in another window is never reported.
+task cancel_on_leaving {
+  loop {
+    await Window.wait_for(["blur"])
+    cancel()
+  }
+}

@@ -1,0 +1,59 @@
+import test_tabs { BrowserTab, css, wait }
+import ./art/mulberry { leaf_center }
+import ./helpers {
+  color_in, drag, feed_seen, meals_of, open_paused_room, pixel, point, status_of, text_of,
+}
+
+with test_tabs
+
+const near_tansy = xy(734, 550)
+const junos_egg = xy(650, 480)
+
+fn leaves_left(tab: BrowserTab) -> Text { text_of(tab, ".leaf-count") }
+
+test "a tapped leaf goes to the hungriest, lands in the tray, and can't be picked twice" {
+  tab = open_paused_room()
+  tab.click("Jade")
+  for _ in 0..2 { helpers.tap(tab, leaf_center(5)) }
+  expect meals_of(tab, "pip") == ["Plain", "Jade"] and leaves_left(tab) == "17 leaves"
+  expect tab.is_visible("That leaf is still growing back.")
+  wait(2s)
+  expect feed_seen(color_in(tab, "#stand", stand_pane, xy(612, 570))) == "Jade"
+}
+
+test "a dragged leaf goes to the silkworm that it's dropped on" {
+  tab = open_paused_room()
+  drag(tab, leaf_center(5), near_tansy)
+  expect meals_of(tab, "tansy").last() == "Rosehip" and meals_of(tab, "pip") == ["Plain"]
+  expect leaves_left(tab) == "17 leaves"
+}
+
+test "a leaf that's dropped on the wall or on an egg stays on the tree" {
+  tab = open_paused_room()
+  drag(tab, leaf_center(5), xy(600, 410))
+  drag(tab, leaf_center(5), junos_egg)
+  expect tab.is_visible("That egg has to hatch before it can eat.")
+  expect leaves_left(tab) == "18 leaves"
+}
+
+test "one tap hatches an egg, and the next feeds it" {
+  tab = open_paused_room()
+  helpers.tap(tab, junos_egg)
+  expect status_of(tab, "juno") == "Waiting, 1 leaf from molt 1"
+  helpers.tap(tab, junos_egg)
+  expect meals_of(tab, "juno") == ["Rosehip"]
+}
+
+test "a touch that's interrupted does nothing, and a second finger is ignored" {
+  tab = open_paused_room()
+  egg = pixel(tab, "#stand", stand_pane, junos_egg)
+  tansy = pixel(tab, "#stand", stand_pane, near_tansy)
+  tab.finger_down(css("#stand"), egg.x, egg.y)
+  tab.cancel_touch()
+  expect tab.is_visible("Hatch Juno II")
+  tab.finger_down(css("#stand"), egg.x, egg.y)
+  tab.finger_down(css("#stand"), tansy.x, tansy.y, finger: 2)
+  tab.finger_up(finger: 2)
+  tab.finger_up()
+  expect tab.is_visible("Feed Juno II") and leaves_left(tab) == "18 leaves"
+}
