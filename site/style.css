@@ -40,6 +40,7 @@ h1 { font-size: 1.9rem; font-weight: 500 }
 .room { display: grid; grid-template-columns: 340fr 620fr; align-content: start }
 .pane { position: relative; overflow: hidden; user-select: none }
 .pane.pointing { cursor: pointer }
+.pane.drawing { cursor: crosshair }
 .pane.carrying { cursor: grabbing }
 .pane canvas { position: absolute; inset: 0; width: 100%; height: 100% }
 .tree-pane { aspect-ratio: 340 / 640; border-radius: 14px 0 0 14px; touch-action: pan-y }

@@ -2,7 +2,7 @@
 import widgets/toasts
 import widgets/tooltips
 import ./cards { Cards }
-import ./tools { Feeds }
+import ./tools { Feeds, TwigTools }
 import ./keeper { Pace }
 import ./scene { StandPane, TreePane }
 
@@ -19,6 +19,7 @@ view Page() {
       <TreePane/>
       <StandPane/>
       <Feeds/>
+      <TwigTools/>
     </div>
     <aside><Cards/></aside>
     <toasts.ToastList/>

@@ -7,14 +7,16 @@ import ./art/room { is_on_tray, stand_pane, tree_pane }
 import ./feeding
 import ./keeper
 import ./rules/family { Family }
+import ./rules/frame
+import ./rules/twig { Twig }
 import ./rules/tree { Stalk }
 
 // A press that strays no farther than this is a tap.
 const tap_radius = 10.0
 
-pub type Target = leaf(Stalk) | silkworm(Family) | nothing
+pub type Target = leaf(Stalk) | silkworm(Family) | twig(Twig) | cloth | nothing
 
-data Press { pointer_id: Int, start: Vector, target: Target, is_drag: Bool = false }
+data Press { pointer_id: Int, start: Vector, end: Vector, target: Target, is_drag: Bool = false }
 
 var press: Press? = none
 
@@ -33,10 +35,20 @@ pub live carried_leaf: Stalk? = match @press {
   else => none
 }
 
+// The twig that a drag across the frame would put up.
+pub live new_twig: Twig? = twig_being_drawn()
+
+fn twig_being_drawn() -> Twig? {
+  held = try @press
+  if not held.is_drag or not frame.contains(held.start.point()) { return none }
+  Twig { from: held.start.point(), to: frame.keep_inside(held.end.point()) }
+}
+
 fn target_at(at: Vector) -> Target {
   if stalk_at(keeper.farm.tree, at) is some(stalk) { return :leaf(stalk) }
   if is_on_tray(at) and silkworm_near(at) is some(family) { return :silkworm(family) }
-  :nothing
+  if keeper.farm.frame.twig_near(at.point()) is some(twig) { return :twig(twig) }
+  if frame.contains(at.point()) { :cloth } else { :nothing }
 }
 
 fn silkworm_near(at: Vector) -> Family? {
@@ -45,41 +57,57 @@ fn silkworm_near(at: Vector) -> Family? {
   if (place(nearest.at) - at).length() < 85.0 { nearest.name.family } else { none }
 }
 
-// A drag may cross from one pane to the other, however they're laid out.
+// A leaf may be dragged from one pane to the other, however they're laid out.
 fn locate(event: PointerEvent) -> Vector? {
-  locate_in("#stand", stand_pane, event) else locate_in("#tree", tree_pane, event)
+  for pane in [stand_pane, tree_pane] {
+    at = in_pane(pane, event)
+    if 0.0 <= at.x - pane.left <= pane.width and 0.0 <= at.y <= pane.height { return at }
+  }
+
+  none
 }
 
-fn locate_in(canvas: Str, pane: Pane, event: PointerEvent) -> Vector? {
-  box = try page.rect(canvas)
-  at = xy(event.client_x - box.x, event.client_y - box.y) * (pane.width / box.width)
-  if 0.0 <= at.x <= pane.width and 0.0 <= at.y <= pane.height {
-    at + xy(pane.left, 0)
-  } else {
-    none
-  }
+// Where the pointer is by one pane's measure, which goes on past its edges.
+fn in_pane(pane: Pane, event: PointerEvent) -> Vector {
+  box = page.rect(if pane == tree_pane { "#tree" } else { "#stand" })
+    else panic("a pane is missing")
+  xy(event.client_x - box.x, event.client_y - box.y) * (pane.width / box.width) + xy(pane.left, 0)
 }
 
 pub fn down(event: PointerEvent) {
   if event.button != 0 or is_second_finger(event) { return }
   start = locate(event) else return
   @pointer = start
-  @press = Press { pointer_id: event.id, start, target: target_at(start) }
+  @press = Press { pointer_id: event.id, start, end: start, target: target_at(start) }
 }
 
 pub fn move(event: PointerEvent) {
   if is_second_finger(event) { return }
   @pointer = locate(event)
-  if edit @press is some(held) and not held.is_drag {
-    held.is_drag = (@pointer.map(at => (at - held.start).length() > tap_radius) else true)
+  if edit @press is some(held) {
+    held.end = if held.start.x < stand_pane.left {
+      in_pane(tree_pane, event)
+    } else {
+      in_pane(stand_pane, event)
+    }
+
+    if (held.end - held.start).length() > tap_radius { held.is_drag = true }
   }
 }
 
 pub fn up(event: PointerEvent) {
   if is_second_finger(event) { return }
   move(event)
+  drawn = twig_being_drawn()
   held = @press.take() else return
-  if held.is_drag { finish_drag(held) } else { tap(held.target) }
+  if drawn is some(twig) {
+    keeper.attempt(it => it.add_twig(twig.from, twig.to))
+  } else if held.is_drag {
+    drop(held.target)
+  } else {
+    tap(held.target)
+  }
+
   if event.touch { @pointer = none }
 }
 
@@ -97,13 +125,14 @@ fn tap(tapped: Target) {
   match tapped {
     :leaf(stalk) => feeding.feed_hungriest(stalk)
     :silkworm(family) => feeding.tend(family)
-    :nothing => {}
+    :twig(twig) => keeper.attempt(it => it.remove_twig(twig))
+    :cloth | :nothing => {}
   }
 }
 
-fn finish_drag(held: Press) {
+fn drop(dragged: Target) {
   end = @pointer else return
-  if held.target is :leaf(stalk) and target_at(end) is :silkworm(family) {
+  if dragged is :leaf(stalk) and target_at(end) is :silkworm(family) {
     feeding.feed(family, stalk, end)
   }
 }

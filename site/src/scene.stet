@@ -6,6 +6,7 @@ import ./art/mulberry
 import ./art/brush { Pane, Pen, start_drawing }
 import ./art/room { stand_pane, tree_pane }
 import ./art/leaf { draw_flying_leaf, draw_loose_leaf }
+import ./art/twigs { draw_take_down_mark }
 import ./feeding
 import ./hand
 import ./keeper
@@ -40,7 +41,8 @@ pub view StandPane() {
 view Touchable(children: view(), ...div) {
   <div
     class="pane"
-    class.pointing={hand.target != :nothing}
+    class.pointing={hand.target is not :cloth | :nothing}
+    class.drawing={hand.target == :cloth or hand.new_twig is not none}
     class.carrying={hand.carried_leaf is not none}
     on.pointerdown={hand.down(event)}
     on.pointermove={hand.move(event)}
@@ -102,6 +104,8 @@ fn animate_stand(canvas: HTMLCanvasElement) {
     for i, worm in keeper.farm.worms { bodies[i].follow(worm, now, now - last_drawn) }
     last_drawn = now
     pen = start_drawing(canvas, stand_pane) else return
+    stand.draw_corners(pen, keeper.farm, hand.new_twig)
+    if hand.target is :twig(twig) { draw_take_down_mark(pen, twig) }
     stand.draw_living_things(pen, keeper.farm, bodies, feeding.flying, now)
     draw_loose_leaves(pen)
     _ = await Window.next_frame()

@@ -12,3 +12,6 @@
 }
 
 .jar[aria-pressed="true"] { box-shadow: 0 0 0 2px var(--paper), 0 0 0 4px var(--foreground) }
+
+.kits { display: flex; flex-wrap: wrap; gap: 6px }
+.kits svg { width: 20px; height: 20px; stroke: #a5794a; stroke-width: 2; stroke-linecap: round }

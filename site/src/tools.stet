@@ -1,5 +1,8 @@
 // The controls under the room.
 import ./feeding
+import ./keeper
+import ./rules/frame { Kit }
+import ./words
 import ./rules/thread { Dye }
 
 pub view Feeds() {
@@ -16,6 +19,30 @@ pub view Feeds() {
           on.click={feeding.choose_dye(dye)}
         ></button>
       }
+    </div>
+  </section>
+}
+
+pub view TwigTools() {
+  <section class="tools twigs" aria-label="Twigs">
+    <h2>
+      "Drag on the cloth to cross twigs. "
+      <strong>{words.free_corners(keeper.farm.corners())}</strong>
+    </h2>
+    <div class="kits">
+      for kit in Kit.all {
+        <button on.click={keeper.attempt(it => it.add_kit(kit))}>
+          <svg viewBox="-10 -10 20 20" aria-hidden="true">
+            for i, degrees in frame.angles(kit) key i {
+              <line x1="-9" x2="9" transform="rotate({degrees})"/>
+            }
+          </svg>
+          {kit.label}
+        </button>
+      }
+      <button class="ghost" on.click={keeper.attempt(it => it.remove_spare_twigs())}>
+        "Clear spare twigs"
+      </button>
     </div>
   </section>
 }

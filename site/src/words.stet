@@ -1,4 +1,5 @@
 // What the page says about the farm.
+import ./rules/corner { Corner, anchors_needed }
 import ./rules/silkworm { Silkworm, final_molt, leaves_to_outgrow }
 import ./rules/thread { length }
 
@@ -29,4 +30,18 @@ fn eating_status(worm: Silkworm) -> Text {
   goal = if worm.molts < final_molt { "molt {worm.molts + 1}" } else { "spinning" }
   activity = if worm.leaves_waiting() > 0 { "Eating" } else { "Waiting" }
   "{activity}, {leaves} from {goal}"
+}
+
+// What a caterpillar would make of a corner.
+pub fn offer(corner: Corner) -> Text {
+  if not corner.has_enough_anchors() { return "{corner.anchors.size} of {anchors_needed} anchors" }
+  if corner.cocoons > 0 { return "room for one more" }
+  if corner.fits_two() { return "room for two" }
+  if corner.is_flat() { "flat sheet" } else { "round cocoon" }
+}
+
+pub fn free_corners(corners: [Corner]) -> Text {
+  free = corners.filter(corner => corner.has_enough_anchors())
+  if free.is_empty() { return "No corner is free" }
+  "{free.size.with_noun("corner is", "corners are")} free"
 }

@@ -13,6 +13,7 @@ pub fn xy(x: F64, y: F64) -> Vector { Vector { x, y } }
 pub fn place(point: Point) -> Vector { xy(F64(point.x), F64(point.y)) }
 pub fn toward(angle: F64) -> Vector { xy(angle.cos(), angle.sin()) }
 
+pub fn Vector.point(self) -> Point { Point.nearest_to(@x, @y) }
 pub fn Vector.length(self) -> F64 { @x.hypot(@y) }
 pub fn Vector.angle(self) -> F64 { @y.atan2(@x) }
 pub fn Vector.mix(self, other: Vector, share: F64) -> Vector { self + (other - self) * share }
@@ -121,12 +122,17 @@ pub fn start_drawing(canvas: HTMLCanvasElement, pane: Pane) -> Pen? {
 }
 
 // A few words on a small paper tag.
-pub fn label(pen: Pen, text: Str, center: Vector, is_urgent: Bool = false) {
+pub fn label(pen: Pen, text: Str, center: Vector, paper: Str = "#fffcf4c8", ink: Str = "#4a3626") {
   pen.font = "600 13px system-ui, sans-serif"
   pen.text_align = :center
   pen.text_baseline = :middle
   size = xy(pen.measure_text(text).width + 14.0, 19)
-  block(pen, center - size / 2.0, size, if is_urgent { "#8a2f5a" } else { "#fffcf4c8" }, radius: 9)
-  pen.fill_style = if is_urgent { "#ffffff" } else { "#4a3626" }
+  block(pen, center - size / 2.0, size, paper, radius: 9)
+  pen.fill_style = ink
   pen.fill_text(text, center.x, center.y + 0.5)
+}
+
+// A tag that asks the keeper to do something.
+pub fn prompt(pen: Pen, text: Str, center: Vector) {
+  label(pen, text, center, paper: "#a8366c", ink: "#ffffff")
 }

@@ -1,6 +1,8 @@
 // The tray and the frame with everything that's on them, in the order that it's layered.
 import browser
 import ../rules/cocoon { Cocoon }
+import ../rules/corner { find_corners }
+import ../rules/twig { Twig }
 import ../rules/farm { Farm }
 import ../rules/silkworm { Silkworm }
 import ./brush { Pen, drawn_at, line, place }
@@ -9,12 +11,25 @@ import ./leaf { FlyingLeaf }
 import ./moth { draw_moth, draw_pupa }
 import ./silk { draw_moorings, draw_silk, point_on_eight, surface_of }
 import ./tray
-import ./twigs { draw_twig }
+import ./twigs { draw_corner_marks, draw_twig }
 
 // These seldom change, and a cocoon is costly to draw, so they needn't be drawn for every frame.
 pub fn draw_still_things(pen: Pen, farm: Farm) {
   for twig in farm.frame.twigs { draw_twig(pen, twig) }
   for cocoon in farm.cocoons { draw_hanging(pen, cocoon) }
+}
+
+// Marks the corners that are empty or have room, as they'd be with the twig that's being drawn.
+pub fn draw_corners(pen: Pen, farm: Farm, new_twig: Twig?) {
+  var twigs = farm.frame.twigs
+  if new_twig is some(twig) {
+    draw_twig(pen, twig)
+    twigs.push(twig)
+  }
+
+  for corner in find_corners(twigs, farm.occupied_places()) {
+    if corner.cocoons == 0 or corner.has_enough_anchors() { draw_corner_marks(pen, corner) }
+  }
 }
 
 pub fn draw_living_things(

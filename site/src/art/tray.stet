@@ -2,7 +2,7 @@
 import browser
 import ../rules/silkworm { Silkworm }
 import ../rules/tray { home, leaf_place, place_before }
-import ./brush { Pen, dot, drawn_at, label, oval, place, toward, wobble, xy }
+import ./brush { Pen, dot, drawn_at, label, oval, place, prompt, toward, wobble, xy }
 import ./caterpillar { Body }
 import ./leaf { draw_leaf, leaf_length }
 
@@ -47,5 +47,6 @@ pub fn draw_name_tag(pen: Pen, worm: Silkworm, body: Body) {
 
   wants_help = worm.stage is :egg | :seeking or worm.is_hungry()
   top = if worm.stage == :egg { place(worm.at) - xy(0, 14) } else { body.top() }
-  label(pen, text, top - xy(0, 14), is_urgent: wants_help)
+  center = top - xy(0, 14)
+  if wants_help { prompt(pen, text, center) } else { label(pen, text, center) }
 }

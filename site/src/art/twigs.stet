@@ -1,7 +1,9 @@
-// Twigs on the frame.
+// Twigs on the frame, and the marks that show what their corners offer.
 import browser
+import ../rules/corner { Corner, reach }
+import ../words
 import ../rules/twig { Twig }
-import ./brush { Pen, dot, line, place, toward, wobble, xy }
+import ./brush { Pen, dot, label, line, place, stroke, trace_oval, toward, wobble, xy }
 
 pub fn draw_twig(pen: Pen, twig: Twig) {
   (from, to) = (place(twig.from), place(twig.to))
@@ -25,4 +27,25 @@ pub fn draw_twig(pen: Pen, twig: Twig) {
     line(pen, joints[i], bud, 2.6, "#8d6642")
     dot(pen, bud, 1.6, "#c29a6b")
   }
+}
+
+// A ring at the edge of a caterpillar's reach, with a bead on each anchor.
+pub fn draw_corner_marks(pen: Pen, corner: Corner) {
+  center = place(corner.at)
+  color = if corner.has_enough_anchors() { "#ffd977" } else { "#aab3cf" }
+  pen.save()
+  pen.set_line_dash([2, 6])
+  trace_oval(pen, center, reach, reach)
+  stroke(pen, 1.2, "{color}a0")
+  pen.restore()
+  for anchor in corner.anchors {
+    dot(pen, place(anchor), 7, "{color}40")
+    dot(pen, place(anchor), 3.6, color)
+  }
+
+  label(pen, words.offer(corner), center + xy(0, reach + 16.0), paper: "#1b2444d0", ink: color)
+}
+
+pub fn draw_take_down_mark(pen: Pen, twig: Twig) {
+  line(pen, place(twig.from), place(twig.to), 10, "#ffffff50")
 }

@@ -47,10 +47,10 @@ pub fn find_corners(twigs: [Twig], occupied: [Point]) -> List<Corner> {
     if not places.has(place) { places.push(place) }
   }
 
-  for i, twig in twigs {
-    for earlier in twigs[..i] {
-      add_if_apart(edit places, twig.crossing(earlier) else continue, corner_spacing)
-    }
+  // A crossing that's short of anchors mustn't hide a good one beside it.
+  crossings = find_crossings(twigs)
+  for crossing in crossings.sorted_by(at => find_anchors(twigs, at).size < anchors_needed) {
+    add_if_apart(edit places, crossing, corner_spacing)
   }
 
   places.map(at => Corner {
@@ -58,6 +58,15 @@ pub fn find_corners(twigs: [Twig], occupied: [Point]) -> List<Corner> {
     anchors: find_anchors(twigs, at),
     cocoons: occupied.count(place => place == at),
   })
+}
+
+fn find_crossings(twigs: [Twig]) -> List<Point> {
+  var crossings = List<Point>()
+  for i, twig in twigs {
+    crossings.append(twigs[..i].filter_map(earlier => twig.crossing(earlier)))
+  }
+
+  crossings
 }
 
 fn find_anchors(twigs: [Twig], corner: Point) -> List<Point> {

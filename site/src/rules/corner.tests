@@ -41,6 +41,11 @@ test "a twig that's laid twice adds no anchors" {
   expect only_corner([across, upright, across]).anchors.size == 4
 }
 
+test "an L doesn't hide a cross that's built beside it" {
+  bend = [twig(150, 150, 230, 150), twig(150, 150, 150, 230)]
+  expect only_corner(bend[..] + [across, upright]).at == middle
+}
+
 test "a cross holds one cocoon, and a star two" {
   expect not only_corner([across, upright], occupied: [middle]).has_enough_anchors()
   star = [across, upright, slanted]

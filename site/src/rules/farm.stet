@@ -64,9 +64,9 @@ pub fn Farm.hungriest(self) -> Family? {
 // Every cocoon on the frame, finished or not.
 pub fn Farm.hanging(self) -> List<Cocoon> { @cocoons + @worms.filter_map(worm => worm.cocoon) }
 
-pub fn Farm.corners(self) -> List<Corner> {
-  find_corners(@frame.twigs, @hanging().map(cocoon => cocoon.corner.at))
-}
+pub fn Farm.occupied_places(self) -> List<Point> { @hanging().map(cocoon => cocoon.corner.at) }
+
+pub fn Farm.corners(self) -> List<Corner> { find_corners(@frame.twigs, @occupied_places()) }
 
 pub fn Farm.add_twig(edit self, from: Point, to: Point) { @frame.add(from, to) }
 pub fn Farm.add_kit(edit self, kit: Kit) { @frame.add_kit(kit) }

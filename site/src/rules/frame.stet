@@ -13,15 +13,15 @@ pub const bottom = 368
 const most_twigs = 24
 const shortest_twig = 50.0
 
-// A ready-made corner is named for what a caterpillar makes of it.
-pub table Kit | label: Str     | makes: Str {
-  cross       | "Wide cross"   | "a round cocoon"
-  fork        | "Narrow cross" | "a flat sheet"
-  star        | "Star"         | "room for two"
+// The ready-made corners. They make a round cocoon, a flat sheet, and room for a double.
+pub table Kit | label: Str {
+  cross       | "Wide cross"
+  fork        | "Narrow cross"
+  star        | "Star"
 }
 
 // The directions of a kit's twigs, in degrees.
-table angles(kit: Kit) -> List<F64> {
+pub table angles(kit: Kit) -> List<F64> {
   :cross => [48.0, 136.0]
   :fork  => [-24.0, 14.0]
   :star  => [24.0, 86.0, 146.0]
