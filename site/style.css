@@ -61,3 +61,13 @@ h1 { font-size: 1.9rem; font-weight: 500 }
   font-weight: 600;
   pointer-events: none;
 }
+
+/* The reel, and a skein seen close up */
+
+dialog.close-up { width: min(780px, 100vw - 20px); max-width: none; background: var(--slip) }
+dialog.close-up[open] { display: grid; gap: 10px }
+.close-up > * { margin: 0 }
+.close-up h2 { font-size: 1.6rem; font-weight: 500 }
+.close-up canvas { width: 100%; aspect-ratio: 2; border-radius: 12px }
+.close-up footer { display: flex; flex-wrap: wrap; justify-content: end; gap: 8px; margin-top: 6px }
+#reel { cursor: grab; touch-action: none }

@@ -1,9 +1,10 @@
 // The page's layout.
 import widgets/toasts
 import widgets/tooltips
-import ./cards { Cards }
+import ./cards { Cards, ReadyCocoons }
 import ./tools { Feeds, TwigTools }
 import ./keeper { Pace }
+import ./reel { ReelDialog }
 import ./scene { StandPane, TreePane }
 
 view Page() {
@@ -21,7 +22,8 @@ view Page() {
       <Feeds/>
       <TwigTools/>
     </div>
-    <aside><Cards/></aside>
+    <aside><Cards/><ReadyCocoons/></aside>
+    if keeper.close_up is some(spinner) { <ReelDialog key={spinner.text()} spinner={spinner}/> }
     <toasts.ToastList/>
     <tooltips.Tooltips/>
   </main>

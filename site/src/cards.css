@@ -35,3 +35,5 @@
 /* A leaf that's still to be eaten is shaped like one. */
 .meals .waiting { border: 1.5px solid #4d8a3f; border-radius: 12px 1px }
 .meals .lean { height: 9px }
+
+.ready { display: grid; gap: 6px; margin-top: 10px }

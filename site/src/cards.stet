@@ -47,3 +47,13 @@ view Meals(worm: Silkworm) {
     }
   </ol>
 }
+
+pub view ReadyCocoons() {
+  <div class="ready">
+    for cocoon in keeper.farm.cocoons key cocoon.spinner.text() {
+      <button class="primary" on.click={keeper.look_at(cocoon.spinner)}>
+        "Unwind {cocoon.spinner.text()}'s {cocoon.shape.label}"
+      </button>
+    }
+  </div>
+}

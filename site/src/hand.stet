@@ -4,9 +4,11 @@ import page
 import ./art/brush { Pane, Vector, place, xy }
 import ./art/mulberry { stalk_at }
 import ./art/room { is_on_tray, stand_pane, tree_pane }
+import ./art/silk { middle_of }
+import ./art/stand { unwind_tag_place }
 import ./feeding
 import ./keeper
-import ./rules/family { Family }
+import ./rules/family { Family, Name }
 import ./rules/frame
 import ./rules/twig { Twig }
 import ./rules/tree { Stalk }
@@ -14,7 +16,7 @@ import ./rules/tree { Stalk }
 // A press that strays no farther than this is a tap.
 const tap_radius = 10.0
 
-pub type Target = leaf(Stalk) | silkworm(Family) | twig(Twig) | cloth | nothing
+pub type Target = leaf(Stalk) | silkworm(Family) | cocoon(Name) | twig(Twig) | cloth | nothing
 
 data Press { pointer_id: Int, start: Vector, end: Vector, target: Target, is_drag: Bool = false }
 
@@ -47,6 +49,7 @@ fn twig_being_drawn() -> Twig? {
 fn target_at(at: Vector) -> Target {
   if stalk_at(keeper.farm.tree, at) is some(stalk) { return :leaf(stalk) }
   if is_on_tray(at) and silkworm_near(at) is some(family) { return :silkworm(family) }
+  if cocoon_near(at) is some(spinner) { return :cocoon(spinner) }
   if keeper.farm.frame.twig_near(at.point()) is some(twig) { return :twig(twig) }
   if frame.contains(at.point()) { :cloth } else { :nothing }
 }
@@ -55,6 +58,12 @@ fn silkworm_near(at: Vector) -> Family? {
   on_tray = keeper.farm.worms.filter(worm => worm.cocoon is none)
   nearest = try on_tray.min_by(worm => (place(worm.at) - at).length())
   if (place(nearest.at) - at).length() < 85.0 { nearest.name.family } else { none }
+}
+
+fn cocoon_near(at: Vector) -> Name? {
+  nearest = try keeper.farm.cocoons.min_by(cocoon => (middle_of(cocoon) - at).length())
+  is_on_tag = (unwind_tag_place(nearest) - at).length() < 30.0
+  if is_on_tag or (middle_of(nearest) - at).length() < 44.0 { nearest.spinner } else { none }
 }
 
 // A leaf may be dragged from one pane to the other, however they're laid out.
@@ -125,6 +134,7 @@ fn tap(tapped: Target) {
   match tapped {
     :leaf(stalk) => feeding.feed_hungriest(stalk)
     :silkworm(family) => feeding.tend(family)
+    :cocoon(spinner) => keeper.look_at(spinner)
     :twig(twig) => keeper.attempt(it => it.remove_twig(twig))
     :cloth | :nothing => {}
   }

@@ -26,6 +26,12 @@ pub fn meals_of(tab: BrowserTab, family: Str) -> List<Text> {
   places.filter_map(place => tab.attribute(place, "title"))
 }
 
+// Juno's pattern is 21 eights each of 4, 5, 4 and 3 meters, over and over, and each leaf gives 14
+// eights. So her 3 honey leaves give 21 × 4 + 21 × 5 meters, and so on.
+pub const junos_stripes: List<Text> = [
+  "Honey 189 m", "Ember 105 m", "Rosehip 161 m", "Dusk 126 m", "Rain 147 m", "Jade 133 m",
+]
+
 // Turns a place in a drawing into pixels from the corner of the canvas that shows it.
 pub fn pixel(tab: BrowserTab, canvas: Str, pane: Pane, place: Vector) -> Vector {
   (place - xy(pane.left, 0)) * (tab.bounding_box(css(canvas)).width / pane.width)

@@ -1,6 +1,7 @@
 // The farm that's on the page, and the clock that runs it.
 import widgets/toasts
 import ./rules/refusal { Refusal }
+import ./rules/family { Name }
 import ./rules/farm { Farm }
 import ./rules/opening { opening_farm }
 import ./rules/ticks { ticks_per_second }
@@ -17,6 +18,13 @@ pub var pace = Pace.gentle
 // The seconds that have passed in the room, which drawings use for their own small movements.
 pub var seconds = 0.0
 
+// Whose silk is being looked at close up. The room waits meanwhile, so that nobody goes hungry.
+pub var close_up: Name? = none
+
+pub fn look_at(spinner: Name) { @close_up = spinner }
+pub fn look_away() { @close_up = none }
+pub fn unwind(spinner: Name, count: Size) { @farm.unwind(spinner, count) }
+
 pub fn set_pace(chosen: Pace) { @pace = chosen }
 
 // Every change that a person makes goes through here.
@@ -27,7 +35,7 @@ pub fn attempt(change: fn(edit Farm) fails Refusal) {
 pub fn explain(refusal: Refusal) { toasts.show(refusal.reason, duration: 3s) }
 
 task keep_time {
-  run while @pace != :paused
+  run while @pace != :paused and @close_up is none
 
   var ticks_due = 0.0
   var last_frame = await Window.next_frame()

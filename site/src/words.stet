@@ -1,9 +1,11 @@
 // What the page says about the farm.
 import ./rules/corner { Corner, anchors_needed }
 import ./rules/silkworm { Silkworm, final_molt, leaves_to_outgrow }
-import ./rules/thread { length }
+import ./rules/thread { Stretch, length }
 
 pub fn meters(count: Int) -> Text { "{count.with_commas()} m" }
+
+pub fn stripe(stretch: Stretch) -> Text { "{stretch.dye.label} {meters(stretch.meters)}" }
 
 pub fn status(worm: Silkworm) -> Text {
   if worm.cocoon is some(cocoon) {

@@ -2,7 +2,7 @@
 import browser
 import ../rules/silkworm { Silkworm }
 import ../rules/cocoon { Cocoon }
-import ./silk { surface_of }
+import ./silk { middle_of }
 import ./brush { Pen, Vector, dot, drawn_at, line, oval, place, shade, shortest_turn, toward, xy }
 
 const segment_count = 12
@@ -43,8 +43,6 @@ fn head_goal(worm: Silkworm) -> Vector {
   if worm.stage == :pupa and worm.cocoon is some(cocoon) { return middle_of(cocoon) }
   place(worm.at)
 }
-
-fn middle_of(cocoon: Cocoon) -> Vector { place(cocoon.corner.at) + surface_of(cocoon).center }
 
 // Catches up smoothly with where the rules have the silkworm. `now` and `elapsed` are in seconds.
 pub fn Body.follow(edit self, worm: Silkworm, now: F64, elapsed: F64) {

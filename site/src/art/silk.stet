@@ -36,6 +36,8 @@ pub fn surface_of(cocoon: Cocoon) -> Surface {
   Surface { center: middle + xy(0, 9) * side, angle, half, is_flat: true }
 }
 
+pub fn middle_of(cocoon: Cocoon) -> Vector { place(cocoon.corner.at) + surface_of(cocoon).center }
+
 fn anchors_of(cocoon: Cocoon) -> List<Vector> {
   cocoon.corner.anchors.map(anchor => place(anchor) - place(cocoon.corner.at))
 }

@@ -5,11 +5,11 @@ import ../rules/corner { find_corners }
 import ../rules/twig { Twig }
 import ../rules/farm { Farm }
 import ../rules/silkworm { Silkworm }
-import ./brush { Pen, drawn_at, line, place }
+import ./brush { Pen, Vector, drawn_at, line, place, prompt, xy }
 import ./caterpillar { Body, draw_caterpillar }
 import ./leaf { FlyingLeaf }
 import ./moth { draw_moth, draw_pupa }
-import ./silk { draw_moorings, draw_silk, point_on_eight, surface_of }
+import ./silk { draw_moorings, draw_silk, middle_of, point_on_eight, surface_of }
 import ./tray
 import ./twigs { draw_corner_marks, draw_twig }
 
@@ -17,6 +17,12 @@ import ./twigs { draw_corner_marks, draw_twig }
 pub fn draw_still_things(pen: Pen, farm: Farm) {
   for twig in farm.frame.twigs { draw_twig(pen, twig) }
   for cocoon in farm.cocoons { draw_hanging(pen, cocoon) }
+  for cocoon in farm.cocoons { prompt(pen, "Unwind", unwind_tag_place(cocoon)) }
+}
+
+// The second cocoon of a double has its tag underneath.
+pub fn unwind_tag_place(cocoon: Cocoon) -> Vector {
+  middle_of(cocoon) + xy(0, if cocoon.corner.cocoons > 0 { 44.0 } else { -44.0 })
 }
 
 // Marks the corners that are empty or have room, as they'd be with the twig that's being drawn.

@@ -1,0 +1,110 @@
+// The dialog in which a cocoon is unwound.
+import browser
+import math { tau }
+import widgets/dialog
+import ./art/brush { Vector, shortest_turn, start_drawing, xy }
+import ./art/wheel { draw_reeling, hub, reel_pane }
+import ./keeper
+import ./ribbon { Ribbon }
+import ./rules/cocoon { Cocoon }
+import ./rules/family { Name }
+import ./rules/thread { length, stripes_of }
+
+const turns_per_second = 0.7
+
+// A tangled double gives up its thread more slowly.
+fn eights_per_turn(cocoon: Cocoon) -> F64 {
+  if cocoon.shape == :double { 20.0 } else { 30.0 }
+}
+
+pub view ReelDialog(spinner: Name) {
+  <dialog.Dialog
+    class="close-up"
+    aria-label="{spinner.text()}'s silk"
+    on.close={keeper.look_away()}
+  >
+    if keeper.farm.cocoon_of(spinner) is some(cocoon) {
+      <Reel cocoon={cocoon}/>
+    } else if keeper.farm.skein_of(spinner) is some(skein) {
+      <Ribbon
+        class="unwound"
+        title="Unwound"
+        stripes={skein.stripes}
+        full_length={length(skein.stripes)}
+      />
+    }
+  </dialog.Dialog>
+}
+
+view Reel(cocoon: Cocoon) {
+  var turn = 0.0
+  var eights_due = 0.0
+  var is_winding = false
+
+  // The direction from the hub to the pointer, while that's turning the reel.
+  var grip: F64? = none
+  var canvas: HTMLCanvasElement? = none
+  var width = 0
+
+  fn wind(angle: F64) {
+    @turn += angle
+    @eights_due += angle / tau * eights_per_turn(cocoon)
+    count = @eights_due.floor().to_int_clamped(0, cocoon.eights.size)
+    @eights_due -= F64(count)
+    if count > 0 { keeper.unwind(cocoon.spinner, count) }
+  }
+
+  // Circling either way winds thread on, since it can't go back on the cocoon.
+  fn crank(event: PointerEvent) {
+    before = @grip else return
+    @grip = direction_from_hub(event)
+    wind(shortest_turn(direction_from_hub(event) - before).abs())
+  }
+
+  task wind_by_itself {
+    run while @is_winding
+
+    var last_frame = await Window.next_frame()
+    loop {
+      now = await Window.next_frame()
+      wind(min(now - last_frame, 250.0) / 1000.0 * turns_per_second * tau)
+      last_frame = now
+    }
+  }
+
+  task repaint {
+    restart on @width, @turn, cocoon
+
+    draw_reeling(start_drawing(@canvas else return, reel_pane) else return, cocoon, @turn)
+  }
+
+  spun = length(cocoon.eights)
+
+  <h2>"{cocoon.spinner.text()}'s {cocoon.shape.label}"</h2>
+  <p>"The moth left without breaking the strand. Drag round and round the reel to draw it out."</p>
+  <canvas
+    id="reel"
+    role="img"
+    aria-label="A cocoon and a reel"
+    on.mount={
+      @canvas = element
+      ResizeObserver(_ => @width = element.client_width).observe(element)
+    }
+    on.pointerdown={@grip = direction_from_hub(event)}
+    on.pointermove={crank(event)}
+    on.pointerup={@grip = none}
+    on.pointercancel={@grip = none}
+  ></canvas>
+  <Ribbon class="spun" title="Spun" stripes={stripes_of(cocoon.eights)} full_length={spun}/>
+  <Ribbon class="unwound" title="Unwound" stripes={cocoon.skein().stripes} full_length={spun}/>
+  <footer>
+    <button class="ghost" on.click={keeper.look_away()}>"Leave it for later"</button>
+    <button class="primary" autofocus on.click={@is_winding = not @is_winding}>
+      if @is_winding { "Stop winding" } else { "Wind it for me" }
+    </button>
+  </footer>
+}
+
+fn direction_from_hub(event: PointerEvent) -> F64 {
+  (xy(event.x, event.y) * (reel_pane.width / event.width) - hub).angle()
+}

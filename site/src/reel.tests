@@ -1,0 +1,82 @@
+import test_tabs { BrowserTab, css, role, wait }
+import ./helpers {
+  color_in, feed_seen, junos_stripes, open_paused_room, open_room, pixel, status_of, tap, text_of,
+}
+import ./art/brush { toward }
+
+with test_tabs
+
+const unwind_juno = "Unwind Juno's round cocoon"
+
+fn point_round_hub(tab: BrowserTab, turns: F64) {
+  at = pixel(tab, "#reel", reel_pane, hub + toward(turns * tau) * 100.0)
+  tab.point_at(css("#reel"), at.x, at.y)
+}
+
+// It goes a hair past, so that rounding can't leave the last eight behind.
+fn crank(tab: BrowserTab, turns: Int, direction: F64 = 1.0) {
+  point_round_hub(tab, 0.0)
+  tab.pointer_down()
+  for step in 1..=3 * turns { point_round_hub(tab, direction * (F64(step) / 3.0 + 0.004)) }
+  tab.pointer_up()
+}
+
+test "what comes off the reel is what was spun, and the cocoon's corner is free again" {
+  tab = open_paused_room()
+  tap(tab, xy(650, 130))
+  expect tab.texts(css(".spun li")) == junos_stripes and text_of(tab, ".spun p") == "Spun 861 m"
+  expect text_of(tab, ".unwound p") == "Unwound 0 m"
+  tab.click("Wind it for me")
+  wait(11s)
+  expect tab.texts(css(".unwound li")) == junos_stripes
+  tab.press("escape")
+  expect not tab.is_visible(unwind_juno) and text_of(tab, ".twigs strong") == "1 corner is free"
+}
+
+test "a turn by hand draws thirty eights, whichever way, and a hovering pointer draws none" {
+  tab = open_paused_room()
+  tab.click(unwind_juno)
+  crank(tab, 1)
+  expect tab.texts(css(".unwound li")) == ["Honey 129 m"]
+  point_round_hub(tab, 0.4)
+  crank(tab, 1, direction: -1.0)
+  expect tab.texts(css(".unwound li")) == ["Honey 189 m", "Ember 72 m"]
+  bar = tab.bounding_box(css(".unwound ol")).width
+  expect tab.bounding_boxes(css(".unwound li"))[1].width.is_near(bar * 72.0 / 861.0, 1.0)
+}
+
+test "the reel shows the stripes from the hub outward, and the cocoon loses them" {
+  tab = open_paused_room()
+  tab.click(unwind_juno)
+  wait(1s)
+  rosehip_band = xy(165, 177)
+  expect feed_seen(color_in(tab, "#reel", reel_pane, rosehip_band)) == "Rosehip"
+  crank(tab, 5)
+  wait(1s)
+
+  // The thread runs in straight lines between the spokes, at 0.866 of its radius.
+  seen = [90.0, 240.0, 370.0, 520.0, 800.0].map(meters => {
+    radius = 0.866 * (38.0 + 90.0 * meters / 861.0)
+    feed_seen(color_in(tab, "#reel", reel_pane, hub + xy(0, radius)))
+  })
+
+  expect seen == ["Honey", "Ember", "Rosehip", "Dusk", "nothing"]
+  expect feed_seen(color_in(tab, "#reel", reel_pane, rosehip_band)) == "nothing"
+}
+
+test "a cocoon that's left half unwound waits as it was, and the room waits for the reel" {
+  tab = open_room()
+  tab.click(unwind_juno)
+  spinning = status_of(tab, "miso")
+  tab.click("Wind it for me")
+  wait(3s)
+  tab.click("Stop winding")
+  so_far = text_of(tab, ".unwound p")
+  wait(2s)
+  expect status_of(tab, "miso") == spinning and so_far != "Unwound 0 m"
+  tab.click("Leave it for later")
+  wait(2s)
+  expect status_of(tab, "miso") != spinning
+  tab.click(unwind_juno)
+  expect text_of(tab, ".unwound p") == so_far
+}
