@@ -2,9 +2,10 @@
 import browser
 import math { tau }
 import widgets/dialog
-import ./art/brush { Vector, shortest_turn, start_drawing, xy }
+import ./art/brush { shortest_turn, xy }
 import ./art/wheel { draw_reeling, hub, reel_pane }
 import ./keeper
+import ./painting { Painting }
 import ./ribbon { Ribbon }
 import ./rules/cocoon { Cocoon }
 import ./rules/family { Name }
@@ -43,8 +44,6 @@ view Reel(cocoon: Cocoon) {
 
   // The direction from the hub to the pointer, while that's turning the reel.
   var grip: F64? = none
-  var canvas: HTMLCanvasElement? = none
-  var width = 0
 
   fn wind(angle: F64) {
     @turn += angle
@@ -72,29 +71,22 @@ view Reel(cocoon: Cocoon) {
     }
   }
 
-  task repaint {
-    restart on @width, @turn, cocoon
-
-    draw_reeling(start_drawing(@canvas else return, reel_pane) else return, cocoon, @turn)
-  }
-
   spun = length(cocoon.eights)
 
   <h2>"{cocoon.spinner.text()}'s {cocoon.shape.label}"</h2>
   <p>"The moth left without breaking the strand. Drag round and round the reel to draw it out."</p>
-  <canvas
+  <Painting
     id="reel"
     role="img"
     aria-label="A cocoon and a reel"
-    on.mount={
-      @canvas = element
-      ResizeObserver(_ => @width = element.client_width).observe(element)
-    }
+    pane={reel_pane}
+    subject={(@turn, cocoon.unwound)}
+    on.paint={draw_reeling(value, cocoon, @turn)}
     on.pointerdown={@grip = direction_from_hub(event)}
     on.pointermove={crank(event)}
     on.pointerup={@grip = none}
     on.pointercancel={@grip = none}
-  ></canvas>
+  />
   <Ribbon class="spun" title="Spun" stripes={stripes_of(cocoon.eights)} full_length={spun}/>
   <Ribbon class="unwound" title="Unwound" stripes={cocoon.skein().stripes} full_length={spun}/>
   <footer>

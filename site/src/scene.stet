@@ -10,6 +10,7 @@ import ./art/twigs { draw_take_down_mark }
 import ./feeding
 import ./hand
 import ./keeper
+import ./painting { Painting }
 
 pub view TreePane() {
   live leaves = keeper.farm.tree.leaf_count().with_noun("leaf", "leaves")
@@ -55,27 +56,16 @@ view Touchable(children: view(), ...div) {
   </div>
 }
 
-// This is only painted when its size changes, or something on the frame does.
 view StillCanvas(pane: Pane) {
-  var canvas: HTMLCanvasElement? = none
-  var width = 0
-  live twigs = keeper.farm.frame.twigs
-  live cocoons = keeper.farm.cocoons
+  live on_frame = (keeper.farm.frame.twigs, keeper.farm.cocoons)
 
-  task repaint {
-    restart on @width, @twigs, @cocoons
-
-    paint_room(start_drawing(@canvas else return, pane) else return)
-  }
-
-  <canvas
+  <Painting
     class="still"
     aria-hidden="true"
-    on.mount={
-      @canvas = element
-      ResizeObserver(_ => @width = element.client_width).observe(element)
-    }
-  ></canvas>
+    pane={pane}
+    subject={@on_frame}
+    on.paint={paint_room(value)}
+  />
 }
 
 fn paint_room(pen: Pen) {
