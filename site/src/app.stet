@@ -2,6 +2,7 @@
 import widgets/toasts
 import widgets/tooltips
 import ./cards { Cards, ReadyCocoons }
+import ./shelf { Shelf }
 import ./tools { Feeds, TwigTools }
 import ./keeper { Pace }
 import ./reel { ReelDialog }
@@ -23,6 +24,7 @@ view Page() {
       <TwigTools/>
     </div>
     <aside><Cards/><ReadyCocoons/></aside>
+    <Shelf/>
     if keeper.close_up is some(spinner) { <ReelDialog key={spinner.text()} spinner={spinner}/> }
     <toasts.ToastList/>
     <tooltips.Tooltips/>

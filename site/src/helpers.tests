@@ -1,5 +1,5 @@
 // What the page tests share.
-import test_tabs { BrowserTab, TestColor, css, open_tab }
+import test_tabs { BrowserTab, TestColor, css, open_tab, wait }
 import ./art/room { stand_pane, tree_pane }
 import ./art/brush { Pane, Vector, xy }
 
@@ -82,4 +82,10 @@ pub fn feed_seen(color: TestColor) -> Str {
     236..=305 => "Dusk"
     else => "Rosehip"
   }
+}
+
+pub fn unwind(tab: BrowserTab, cocoon: Str) {
+  tab.click("Unwind {cocoon}")
+  tab.click("Wind it for me")
+  wait(16s)
 }

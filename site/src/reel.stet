@@ -10,6 +10,7 @@ import ./ribbon { Ribbon }
 import ./rules/cocoon { Cocoon }
 import ./rules/family { Name }
 import ./rules/thread { length, stripes_of }
+import ./shelf { SkeinCloseUp }
 
 const turns_per_second = 0.7
 
@@ -27,12 +28,7 @@ pub view ReelDialog(spinner: Name) {
     if keeper.farm.cocoon_of(spinner) is some(cocoon) {
       <Reel cocoon={cocoon}/>
     } else if keeper.farm.skein_of(spinner) is some(skein) {
-      <Ribbon
-        class="unwound"
-        title="Unwound"
-        stripes={skein.stripes}
-        full_length={length(skein.stripes)}
-      />
+      <SkeinCloseUp skein={skein}/>
     }
   </dialog.Dialog>
 }

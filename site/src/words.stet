@@ -1,4 +1,5 @@
 // What the page says about the farm.
+import ./rules/cocoon { Skein }
 import ./rules/corner { Corner, anchors_needed }
 import ./rules/silkworm { Silkworm, final_molt, leaves_to_outgrow }
 import ./rules/thread { Stretch, length }
@@ -46,4 +47,12 @@ pub fn free_corners(corners: [Corner]) -> Text {
   free = corners.filter(corner => corner.has_enough_anchors())
   if free.is_empty() { return "No corner is free" }
   "{free.size.with_noun("corner is", "corners are")} free"
+}
+
+pub fn origin(skein: Skein) -> Text { "{meters(length(skein.stripes))} from a {skein.shape.label}" }
+
+pub fn shelf_total(skeins: [Skein]) -> Text {
+  if skeins.is_empty() { return "Unwind a cocoon, and its skein will lie here." }
+  total = skeins.sum(skein => length(skein.stripes))
+  "{skeins.size.with_noun("skein", "skeins")}, {meters(total)} of silk"
 }

@@ -131,8 +131,8 @@ fn draw_eights(pen: Pen, cocoon: Cocoon, surface: Surface, from: Int, to: Int) {
   color = cocoon.eights[from].dye.color
   pen.begin_path()
   for index in from..to { trace_eight(pen, cocoon, surface, index) }
-  stroke(pen, 1.3, "#2a10201c")
-  pen.line_width = 0.6
+  stroke(pen, 1.0, "#2a102020")
+  pen.line_width = 0.5
   pen.stroke_style = lit(pen, surface, color, 0.14)
   pen.stroke()
 }

@@ -1,0 +1,75 @@
+// The finished skeins, in a row and close up.
+import browser
+import widgets/toasts
+import ./art/hank { draw_hank, hank_pane }
+import ./keeper
+import ./painting { Painting }
+import ./ribbon { Ribbon }
+import ./rules/cocoon { Skein }
+import ./rules/thread { length }
+import ./words
+
+pub view Shelf() {
+  live skeins = keeper.farm.skeins
+
+  <section class="shelf" aria-label="Your skeins">
+    <h2>"Your skeins " <small>{words.shelf_total(@skeins)}</small></h2>
+    <ul>
+      for skein in @skeins.reversed() key skein.spinner.text() {
+        <li>
+          <button
+            class="plain"
+            aria-label="Look at {skein.spinner.text()}'s skein"
+            on.click={keeper.look_at(skein.spinner)}
+          >
+            <Painting
+              aria-hidden="true"
+              pane={hank_pane}
+              subject={skein}
+              on.paint={draw_hank(value, skein)}
+            />
+            <strong>{skein.spinner.text()}</strong>
+            <span>{words.origin(skein)}</span>
+          </button>
+        </li>
+      }
+    </ul>
+  </section>
+}
+
+pub view SkeinCloseUp(skein: Skein) {
+  name = skein.spinner.text()
+
+  <h2>"{name}'s skein"</h2>
+  <p>"One unbroken thread, spun in the family's {skein.spinner.family.pattern}."</p>
+  <Painting
+    id="hank"
+    role="img"
+    aria-label="A striped skein"
+    pane={hank_pane}
+    subject={skein}
+    on.paint={draw_hank(value, skein, caption: "{name} · {words.origin(skein)}")}
+  />
+  <Ribbon
+    class="unwound"
+    title="Unwound"
+    stripes={skein.stripes}
+    full_length={length(skein.stripes)}
+  />
+  <ul class="legend" aria-hidden="true">
+    for i, stripe in skein.stripes key i {
+      <li><i style.background-color={stripe.dye.color}></i>{words.stripe(stripe)}</li>
+    }
+  </ul>
+  <footer>
+    <button class="ghost" on.click={await save_picture(name)}>"Save a picture"</button>
+    <button class="primary" autofocus on.click={keeper.look_away()}>"Put it on the shelf"</button>
+  </footer>
+}
+
+fn save_picture(name: Text) {
+  picture = await document.element("canvas#hank").blob("image/png")
+    else return toasts.show("This browser wouldn't make the picture.", kind: :error)
+
+  Files.download(File([picture], "{name}'s skein.png", type: "image/png"))
+}
