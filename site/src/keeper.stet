@@ -1,4 +1,6 @@
-// The farm that's on the page, and the clock that runs it.
+// The farm that's on the page, the clock that runs it, and the copy that the browser keeps.
+import json { Json }
+import storage
 import widgets/toasts
 import ./rules/refusal { Refusal }
 import ./rules/family { Name }
@@ -12,7 +14,15 @@ pub table Pace | label: Str | factor: F64 {
   brisk        | "Brisk"    | 3.0
 }
 
-pub var farm = opening_farm()
+// Each save has a higher revision than the last, so that a tab can tell when it has fallen behind.
+data Save { revision: Int = 0, farm: Farm? = none }
+Save is Json
+
+live saved = storage.slot("silk-room", Save {}, shows_notice: false, on.outside_change: catch_up())
+pub live is_unsaved = @saved.has_failed
+
+var revision = @saved.value.revision
+pub var farm = @saved.value.farm else opening_farm()
 pub var pace = Pace.gentle
 
 // The seconds that have passed in the room, which drawings use for their own small movements.
@@ -23,13 +33,39 @@ pub var close_up: Name? = none
 
 pub fn look_at(spinner: Name) { @close_up = spinner }
 pub fn look_away() { @close_up = none }
-pub fn unwind(spinner: Name, count: Size) { @farm.unwind(spinner, count) }
 
 pub fn set_pace(chosen: Pace) { @pace = chosen }
 
 // Every change that a person makes goes through here.
 pub fn attempt(change: fn(edit Farm) fails Refusal) {
-  change(edit @farm) catch refusal { explain(refusal) }
+  catch_up()
+  change(edit @farm) catch refusal { return explain(refusal) }
+  save()
+}
+
+fn save() {
+  @revision += 1
+  @saved.set(Save { revision: @revision, farm: @farm })
+}
+
+// Takes up what another tab has done, which this one's next save would otherwise erase.
+fn catch_up() {
+  @saved.read_again()
+  if @saved.value.revision > @revision and @saved.value.farm is some(newer) {
+    @farm = newer
+    @revision = @saved.value.revision
+  }
+}
+
+// Time passes for every frame, and is only saved now and then.
+task save_as_time_passes {
+  loop {
+    before = @seconds
+    await sleep(2s)
+    if @seconds == before { continue }
+    catch_up()
+    save()
+  }
 }
 
 pub fn explain(refusal: Refusal) { toasts.show(refusal.reason, duration: 3s) }

@@ -46,7 +46,7 @@ view Reel(cocoon: Cocoon) {
     @eights_due += angle / tau * eights_per_turn(cocoon)
     count = @eights_due.floor().to_int_clamped(0, cocoon.eights.size)
     @eights_due -= F64(count)
-    if count > 0 { keeper.unwind(cocoon.spinner, count) }
+    if count > 0 { keeper.attempt(it => it.unwind(cocoon.spinner, count)) }
   }
 
   // Circling either way winds thread on, since it can't go back on the cocoon.

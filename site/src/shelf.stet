@@ -14,6 +14,11 @@ pub view Shelf() {
 
   <section class="shelf" aria-label="Your skeins">
     <h2>"Your skeins " <small>{words.shelf_total(@skeins)}</small></h2>
+    if keeper.is_unsaved {
+      <p class="alert warning" role="alert">
+        "This browser isn't saving the room, so save a picture of any skein that you want to keep."
+      </p>
+    }
     <ul>
       for skein in @skeins.reversed() key skein.spinner.text() {
         <li>

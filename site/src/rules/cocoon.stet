@@ -1,4 +1,5 @@
 // A cocoon is one strand, laid as a series of figure eights. A skein is that strand unwound.
+import json { Json }
 import ./corner { Corner }
 import ./family { Name }
 import ./thread { Dye, Stretch, length, meter_by_meter, stripes_of }
@@ -20,6 +21,8 @@ pub type Cocoon {
   pub readonly unwound: Size,
 }
   claim @unwound <= @eights.size
+
+pub Cocoon is Json
 
 pub data Skein { spinner: Name, shape: Shape, stripes: List<Stretch> }
 

@@ -1,4 +1,5 @@
 // The whole room: the tree, the tray, the frame and the shelf.
+import json { Json }
 import ./cocoon { Cocoon, Skein, is_same_thread }
 import ./corner { Corner, find_corners, is_nearest_with_enough_anchors }
 import ./family { Family, Name }
@@ -22,7 +23,9 @@ pub type Farm {
   claim @worms.size == Family.all.size
   claim every i, worm in @worms { Int(worm.name.family) == i }
   // Every leaf that was ever served came off the tree, and every leaf that came off was served.
-  claim @tree.picked == @worms.sum(leaves_served_to_family)
+  claim @tree.picked == @worms.sum(worm => leaves_served_to_family(worm))
+
+pub Farm is Json
 
 spec fn leaves_served_to_family(worm: Silkworm) -> Int {
   (worm.name.generation - 1) * lifetime_leaves + worm.meals.size

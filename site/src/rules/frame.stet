@@ -1,4 +1,5 @@
 // The frame behind the tray, where twigs are put up for spinning.
+import json { Json }
 import ./cocoon { Cocoon }
 import ./corner { reach }
 import ./point { Point }
@@ -31,6 +32,7 @@ const kit_arm = 74.0
 const kit_places = [(650, 130), (474, 288), (826, 288), (474, 130), (826, 130), (650, 288)]
 
 pub type Frame { pub readonly twigs: List<Twig> = [] }
+pub Frame is Json
 
 pub fn Frame.new() -> Frame { Frame {} }
 

@@ -1,4 +1,5 @@
 // One silkworm's life, from its egg to the egg that it lays.
+import json { Json }
 import ./cocoon { Cocoon }
 import ./corner { Corner, choose_corner, is_nearest_with_enough_anchors }
 import ./family { Name }
@@ -66,7 +67,9 @@ pub type Silkworm {
       and records(cocoon, @meals)
   }
 
-pub fn records(cocoon: Cocoon, meals: [Meal]) -> Bool {
+pub Silkworm is Json
+
+fn records(cocoon: Cocoon, meals: [Meal]) -> Bool {
   for i, eight in cocoon.eights {
     if meals.get(i / eights_per_leaf)?.dye != eight.dye { return false }
   }

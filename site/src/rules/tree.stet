@@ -1,4 +1,5 @@
 // The mulberry tree. Each of its stalks has a leaf, or is growing one back.
+import json { Json }
 import ./ticks { ticks_per_second }
 
 pub const stalk_count = 24
@@ -11,6 +12,8 @@ type Wait = Int where 0 <= it <= regrowth_ticks
 
 pub type Tree { pub readonly waits: List<Wait>, pub readonly picked: Int }
   claim @waits.size == stalk_count
+
+pub Tree is Json
 
 pub fn Tree.new() -> Tree {
   claim result.picked == 0

@@ -1,0 +1,75 @@
+import test_tabs { css, open_blank_tab, role, wait }
+import ./helpers { meals_of, open_paused_room, open_room, status_of, text_of, unwind }
+
+with test_tabs
+
+test "meals, twigs, skeins and the bare stalks are all there after a reload" {
+  set_time_limit(120s)
+  tab = open_paused_room()
+  tab.click("Feed Pip")
+  tab.click("Star")
+  unwind(tab, "Juno's round cocoon")
+  tab.reload()
+  expect meals_of(tab, "pip") == ["Plain", "Rosehip"] and text_of(tab, ".leaf-count") == "17 leaves"
+  expect text_of(tab, ".twigs strong") == "2 corners are free"
+  expect text_of(tab, ".shelf small") == "1 skein, 861 m of silk"
+}
+
+test "time that passes is saved too" {
+  tab = open_room()
+  wait(15s)
+  tab.reload()
+  expect status_of(tab, "pip") == "Waiting, 2 leaves from molt 2"
+}
+
+test "two tabs share one room, and a cocoon that both unwind gives one skein" {
+  set_time_limit(120s)
+  (first, second) = (open_paused_room(), open_paused_room())
+  first.click("Feed Pip")
+  second.click("Jade")
+  second.click("Feed Pip")
+  expect meals_of(first, "pip") == ["Plain", "Rosehip", "Jade"]
+  second.click("Unwind Juno's round cocoon")
+  second.click("Wind it for me")
+  unwind(first, "Juno's round cocoon")
+  for tab in [first, second] {
+    expect text_of(tab, ".shelf small") == "1 skein, 861 m of silk"
+  }
+}
+
+test "a tab that missed another's save doesn't erase it" {
+  tab = open_paused_room()
+  var elsewhere = opening_farm()
+  elsewhere.unwind(Name { family: :juno }, 210)
+  tab.store(
+    :local,
+    "silk-room",
+    json.encode(Save { revision: 50, farm: elsewhere }),
+    is_heard: false,
+  )
+  tab.click("Feed Pip")
+  tab.reload()
+  expect text_of(tab, ".shelf small") == "1 skein, 861 m of silk" and meals_of(tab, "pip").size == 2
+}
+
+test "a save that breaks the rules is set aside for a new room" {
+  var played = opening_farm()
+  played.unwind(Name { family: :juno }, 210)
+  honest = json.encode(Save { revision: 1, farm: played })
+  (before, after) =
+    each((`"molts":4`, `"molts":3`), (`"picked":49`, `"picked":48`), (`"tree"`, "?"))
+  expect honest.contains(before)
+  tab = open_blank_tab()
+  tab.store(:local, "silk-room", honest.replace(before, after))
+  tab.visit("/")
+  expect tab.is_visible("Unwind Juno's round cocoon") and tab.count(css(".shelf li")) == 0
+}
+
+test "when storage is full, the page says so and goes on" {
+  tab = open_paused_room()
+  tab.click("Feed Pip")
+  expect tab.count(css(".shelf .alert")) == 0
+  tab.set_storage_full(true)
+  for _ in 0..2 { tab.click("Feed Pip") }
+  expect tab.count(css(".shelf .alert")) == 1 and meals_of(tab, "pip").size == 4
+}
