@@ -1,45 +1,61 @@
-// The room, on canvases. Each pane has a still one behind, and an animated one in front.
-import browser
+// The room, on canvases. Each pane has a still one behind, and a moving one in front. Neither is
+// painted unless something in it has changed, so a paused room costs nothing.
+import ./art/brush { Pane, Pen }
 import ./art/caterpillar { Body }
-import ./art/stand
-import ./art/mulberry
-import ./art/brush { Pane, Pen, start_drawing }
-import ./art/room { stand_pane, tree_pane }
 import ./art/leaf { draw_flying_leaf, draw_loose_leaf }
+import ./art/mulberry
+import ./art/room { stand_pane, tree_pane }
+import ./art/stand
 import ./art/twigs { draw_take_down_mark }
 import ./feeding
 import ./hand
 import ./keeper
 import ./painting { Painting }
 
+live on_frame = (keeper.farm.frame.twigs, keeper.farm.cocoons)
+live in_motion = (keeper.seconds, feeding.flying, hand.target, hand.new_twig, @carried_at)
+live carried_at = if hand.carried_leaf is none { none } else { hand.pointer }
+
 pub view TreePane() {
   live leaves = keeper.farm.tree.leaf_count().with_noun("leaf", "leaves")
 
-  <Touchable class="tree-pane">
-    <StillCanvas pane={tree_pane}/>
-    <canvas
+  <Touchable class="tree-pane" pane={tree_pane}>
+    <Painting
       id="tree"
       role="img"
       aria-label="A mulberry tree with {@leaves}"
-      on.mount={await animate_tree(element)}
-    ></canvas>
+      pane={tree_pane}
+      subject={(@in_motion, keeper.farm.tree)}
+      on.paint={paint_tree(value)}
+    />
     <p class="leaf-count">{@leaves}</p>
   </Touchable>
 }
 
 pub view StandPane() {
-  <Touchable class="stand-pane">
-    <StillCanvas pane={stand_pane}/>
-    <canvas
+  var bodies = keeper.farm.worms.map(worm => Body.resting(worm))
+  var last_painted = keeper.seconds
+
+  fn paint(pen: Pen) {
+    now = keeper.seconds
+    for i, worm in keeper.farm.worms { @bodies[i].follow(worm, now, now - @last_painted) }
+    @last_painted = now
+    paint_stand(pen, @bodies)
+  }
+
+  <Touchable class="stand-pane" pane={stand_pane}>
+    <Painting
       id="stand"
       role="img"
       aria-label="The tray of silkworms, and the spinning frame behind it"
-      on.mount={await animate_stand(element)}
-    ></canvas>
+      pane={stand_pane}
+      subject={(@in_motion, @on_frame, keeper.farm.worms)}
+      on.paint={paint(value)}
+    />
   </Touchable>
 }
 
-view Touchable(children: view(), ...div) {
+view Touchable(pane: Pane, children: view(), ...div) {
   <div
     class="pane"
     class.pointing={hand.target is not :cloth | :nothing}
@@ -52,60 +68,40 @@ view Touchable(children: view(), ...div) {
     on.pointercancel={hand.cancel()}
     ...
   >
+    <Painting
+      class="still"
+      aria-hidden="true"
+      pane={pane}
+      subject={@on_frame}
+      on.paint={paint_room(value, pane)}
+    />
     children()
   </div>
 }
 
-view StillCanvas(pane: Pane) {
-  live on_frame = (keeper.farm.frame.twigs, keeper.farm.cocoons)
-
-  <Painting
-    class="still"
-    aria-hidden="true"
-    pane={pane}
-    subject={@on_frame}
-    on.paint={paint_room(value)}
-  />
-}
-
-fn paint_room(pen: Pen) {
+fn paint_room(pen: Pen, pane: Pane) {
   room.draw_wall_and_table(pen)
-  room.draw_window(pen)
+  if pane == tree_pane { return room.draw_window(pen) }
   room.draw_frame(pen)
   room.draw_tray(pen)
   stand.draw_still_things(pen, keeper.farm)
 }
 
-fn animate_tree(canvas: HTMLCanvasElement) {
-  loop {
-    pen = start_drawing(canvas, tree_pane) else return
-    lit = if hand.target is :leaf(stalk) { some(stalk) } else { none }
-    mulberry.draw_tree(pen, keeper.farm.tree, keeper.seconds, lit: lit, carried: hand.carried_leaf)
-    draw_loose_leaves(pen)
-    _ = await Window.next_frame()
-  }
+fn paint_tree(pen: Pen) {
+  lit = if hand.target is :leaf(stalk) { some(stalk) } else { none }
+  mulberry.draw_tree(pen, keeper.farm.tree, keeper.seconds, lit: lit, carried: hand.carried_leaf)
+  paint_loose_leaves(pen)
 }
 
-fn animate_stand(canvas: HTMLCanvasElement) {
-  var bodies = keeper.farm.worms.map(worm => Body.resting(worm))
-  var last_drawn = keeper.seconds
-  loop {
-    now = keeper.seconds
-    for i, worm in keeper.farm.worms { bodies[i].follow(worm, now, now - last_drawn) }
-    last_drawn = now
-    pen = start_drawing(canvas, stand_pane) else return
-    stand.draw_corners(pen, keeper.farm, hand.new_twig)
-    if hand.target is :twig(twig) { draw_take_down_mark(pen, twig) }
-    stand.draw_living_things(pen, keeper.farm, bodies, feeding.flying, now)
-    draw_loose_leaves(pen)
-    _ = await Window.next_frame()
-  }
+fn paint_stand(pen: Pen, bodies: [Body]) {
+  stand.draw_corners(pen, keeper.farm, hand.new_twig)
+  if hand.target is :twig(twig) { draw_take_down_mark(pen, twig) }
+  stand.draw_living_things(pen, keeper.farm, bodies, feeding.flying, keeper.seconds)
+  paint_loose_leaves(pen)
 }
 
 // Both panes draw these, so that a leaf can pass from one to the other.
-fn draw_loose_leaves(pen: Pen) {
+fn paint_loose_leaves(pen: Pen) {
   for one in feeding.flying { draw_flying_leaf(pen, one) }
-  if hand.carried_leaf is not none and hand.pointer is some(at) {
-    draw_loose_leaf(pen, at, feeding.dye, -0.5)
-  }
+  if @carried_at is some(at) { draw_loose_leaf(pen, at, feeding.dye, -0.5) }
 }
