@@ -71,3 +71,19 @@ dialog.close-up[open] { display: grid; gap: 10px }
 .close-up canvas { width: 100%; aspect-ratio: 2; border-radius: 12px }
 .close-up footer { display: flex; flex-wrap: wrap; justify-content: end; gap: 8px; margin-top: 6px }
 #reel { cursor: grab; touch-action: none }
+
+/* On a narrower screen the cards go under the room, and on a phone the panes come apart. */
+
+@media (max-width: 1040px) {
+  main { grid-template-columns: minmax(0, 1fr) }
+}
+
+@media (max-width: 640px) {
+  main { padding-inline: 10px }
+  h1 { font-size: 1.6rem }
+  .room { grid-template-columns: 1fr 1fr; grid-template-areas: "stand stand" "twigs twigs" "tree feeds"; gap: 6px 10px }
+  .stand-pane { grid-area: stand; border-radius: 14px; translate: none }
+  .tree-pane { grid-area: tree; border-radius: 14px }
+  .room > .twigs { grid-area: twigs; padding-bottom: 8px }
+  .room > .feeds { grid-area: feeds; align-content: center }
+}

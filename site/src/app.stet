@@ -1,9 +1,10 @@
 // The page's layout.
 import widgets/toasts
 import widgets/tooltips
-import ./cards { Cards, ReadyCocoons }
+import ./cards { Cards, Chores }
 import ./shelf { Shelf }
 import ./tools { Feeds, TwigTools }
+import ./guide { Guide }
 import ./keeper { Pace }
 import ./reel { ReelDialog }
 import ./scene { StandPane, TreePane }
@@ -23,8 +24,9 @@ view Page() {
       <Feeds/>
       <TwigTools/>
     </div>
-    <aside><Cards/><ReadyCocoons/></aside>
+    <aside><Cards/><Chores/></aside>
     <Shelf/>
+    <Guide/>
     if keeper.close_up is some(spinner) { <ReelDialog key={spinner.text()} spinner={spinner}/> }
     <toasts.ToastList/>
     <tooltips.Tooltips/>

@@ -1,4 +1,4 @@
-.cards { display: grid; gap: 8px; margin: 0; padding: 0; list-style: none }
+.cards { display: grid; grid-template-columns: repeat(auto-fill, minmax(280px, 1fr)); gap: 8px; margin: 0; padding: 0; list-style: none }
 
 .worm {
   display: grid;
@@ -36,4 +36,4 @@
 .meals .waiting { border: 1.5px solid #4d8a3f; border-radius: 12px 1px }
 .meals .lean { height: 9px }
 
-.ready { display: grid; gap: 6px; margin-top: 10px }
+.chores { display: grid; grid-template-columns: repeat(auto-fill, minmax(280px, 1fr)); gap: 6px; margin-top: 10px }

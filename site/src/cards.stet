@@ -48,8 +48,9 @@ view Meals(worm: Silkworm) {
   </ol>
 }
 
-pub view ReadyCocoons() {
-  <div class="ready">
+pub view Chores() {
+  <div class="chores">
+    <button on.click={feeding.feed_everyone()}>"Give everyone a leaf"</button>
     for cocoon in keeper.farm.cocoons key cocoon.spinner.text() {
       <button class="primary" on.click={keeper.look_at(cocoon.spinner)}>
         "Unwind {cocoon.spinner.text()}'s {cocoon.shape.label}"

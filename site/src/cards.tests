@@ -52,3 +52,19 @@ test "a card counts the silk, and the moth's egg keeps the family's pattern" {
   expect becomes_true(20s, () => text_of(tab, ".miso h2") == "Miso II spins a rosette")
   expect meals_of(tab, "miso").is_empty()
 }
+
+test "a round of leaves skips eggs and spinners, and the last leaf goes to the hungriest" {
+  tab = open_paused_room()
+  tab.click("Give everyone a leaf")
+  served = ["miso", "pip", "juno", "tansy", "bao"].map(family => meals_of(tab, family).size)
+  expect served == [15, 2, 0, 6, 14]
+  for _ in 0..7 {
+    tab.click("Feed Pip")
+    tab.click("Feed Tansy")
+  }
+
+  tab.click("Hatch Juno II")
+  tab.click("Give everyone a leaf")
+  expect meals_of(tab, "juno").size == 1 and meals_of(tab, "pip").size == 9
+  expect tab.is_visible("The tree is bare. Its leaves will grow back.")
+}

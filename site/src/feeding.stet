@@ -29,6 +29,16 @@ pub fn feed_hungriest(stalk: Stalk) {
   feed(family, stalk, leaf_center(stalk))
 }
 
+// If the tree runs out partway, it's the best fed who go without.
+pub fn feed_everyone() {
+  wanting = keeper.farm.hungriest_first()
+  if wanting.is_empty() { return keeper.explain(:nobody_to_feed) }
+  for family in wanting {
+    stalk = keeper.farm.tree.first_leaf() else return keeper.explain(:bare_tree)
+    feed(family, stalk, leaf_center(stalk))
+  }
+}
+
 pub fn feed(family: Family, stalk: Stalk, from: Vector) {
   chosen = @dye
   served = keeper.farm.worm(family).meals.size

@@ -14,3 +14,7 @@ ol {
 }
 
 li { position: relative; margin: 0 }
+
+@media (max-width: 640px) {
+  .ribbon { grid-template-columns: 1fr; gap: 2px }
+}

@@ -1,4 +1,4 @@
-.tools { display: grid; align-content: start; gap: 8px; padding: 10px 4px 0 }
+.tools { display: grid; align-content: start; gap: 6px; padding: 8px 4px 0 }
 .tools h2 { margin: 0; font-size: 1.05rem; font-weight: 400 }
 .jars { display: flex; flex-wrap: wrap; gap: 7px }
 
@@ -15,3 +15,4 @@
 
 .kits { display: flex; flex-wrap: wrap; gap: 6px }
 .kits svg { width: 20px; height: 20px; stroke: #a5794a; stroke-width: 2; stroke-linecap: round }
+.tools p { margin: 0; font-size: 0.82rem; color: var(--muted-foreground) }

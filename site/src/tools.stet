@@ -20,15 +20,13 @@ pub view Feeds() {
         ></button>
       }
     </div>
+    <p>"Tap a leaf for the hungriest, or drag it to anyone."</p>
   </section>
 }
 
 pub view TwigTools() {
   <section class="tools twigs" aria-label="Twigs">
-    <h2>
-      "Drag on the cloth to cross twigs. "
-      <strong>{words.free_corners(keeper.farm.corners())}</strong>
-    </h2>
+    <h2>"Build with twigs. " <strong>{words.free_corners(keeper.farm.corners())}</strong></h2>
     <div class="kits">
       for kit in Kit.all {
         <button on.click={keeper.attempt(it => it.add_kit(kit))}>
@@ -44,5 +42,6 @@ pub view TwigTools() {
         "Clear spare twigs"
       </button>
     </div>
+    <p>"Or drag on the blue cloth to cross your own. Tap a twig to take it down."</p>
   </section>
 }

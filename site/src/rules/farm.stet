@@ -57,12 +57,15 @@ pub fn Farm.feed(edit self, family: Family, stalk: Stalk, dye: Dye) {
   worm.serve(dye)
 }
 
-// The silkworm with the fewest leaves waiting, and of those with none, the one that has waited
-// longest.
-pub fn Farm.hungriest(self) -> Family? {
-  candidates = @worms.filter(worm => worm.wants_leaf())
-  candidates.min_by(worm => (worm.leaves_waiting(), -worm.timer))?.name.family
+// Those that still want a leaf, by how few they have waiting and then by how long they've waited.
+pub fn Farm.hungriest_first(self) -> List<Family> {
+  @worms
+    .filter(worm => worm.wants_leaf())
+    .sorted_by(worm => (worm.leaves_waiting(), -worm.timer))
+    .map(worm => worm.name.family)
 }
+
+pub fn Farm.hungriest(self) -> Family? { @hungriest_first().first() }
 
 // Every cocoon on the frame, finished or not.
 pub fn Farm.hanging(self) -> List<Cocoon> { @cocoons + @worms.filter_map(worm => worm.cocoon) }
