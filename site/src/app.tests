@@ -1,7 +1,9 @@
+import json
 import test_tabs { css, open_tab, wait }
 import ./art/mulberry { leaf_center }
+import ./rules/frame { Kit }
 import ./art/brush { xy }
-import ./helpers { drag, meals_of, open_paused_room }
+import ./helpers { drag, farm_ready_to_spin, meals_of, open_paused_room, open_saved_room }
 
 with test_tabs
 
@@ -37,4 +39,32 @@ test "it fits a phone and a tablet, and a leaf can still be dragged from pane to
 test "it stands up to random use" {
   set_time_limit(120s)
   open_paused_room().run_random_steps(40)
+}
+
+test "five spin at once, and each strand of a double gives its own skein" {
+  set_time_limit(120s)
+  var farm = farm_ready_to_spin()
+  for kit in [Kit.cross, Kit.star, Kit.fork, Kit.cross] { farm.add_kit(kit) }
+  tab = open_saved_room(json.encode(farm))
+  tab.click("Brisk")
+  wait(17s)
+  tab.click("Pause")
+  expect tab.texts(css(".chores .primary")).sorted() == [
+    "Unwind Bao's round cocoon",
+    "Unwind Juno's flat sheet",
+    "Unwind Miso's tangled double",
+    "Unwind Pip's tangled double",
+    "Unwind Tansy's round cocoon",
+  ]
+
+  for cocoon in ["Pip's tangled double", "Miso's tangled double"] {
+    tab.click("Unwind {cocoon}")
+    spun = tab.texts(css(".spun li"))
+    tab.click("Wind it for me")
+    wait(16s)
+    expect spun.size >= 8 and tab.texts(css(".legend li")) == spun
+    tab.click("Put it on the shelf")
+  }
+
+  expect tab.texts(css(".shelf li strong")) == ["Miso", "Pip"]
 }

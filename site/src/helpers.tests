@@ -1,6 +1,9 @@
 // What the page tests share.
-import test_tabs { BrowserTab, TestColor, css, open_tab, wait }
+import test_tabs { BrowserTab, TestColor, css, open_blank_tab, open_tab, wait }
 import ./art/room { stand_pane, tree_pane }
+import ./rules/family { Family }
+import ./rules/farm { Farm }
+import ./rules/thread { Dye }
 import ./art/brush { Pane, Vector, xy }
 
 // Few frames make a long wait quick, and four a second are enough for the room to keep time.
@@ -8,6 +11,30 @@ pub fn open_room() -> BrowserTab {
   tab = open_tab("/")
   tab.set_frame_rate(4)
   tab
+}
+
+pub fn open_saved_room(farm_json: Str) -> BrowserTab {
+  tab = open_blank_tab()
+  tab.store(:local, "silk-room", "\{\"revision\":1,\"farm\":{farm_json}}")
+  tab.visit("/")
+  tab.set_frame_rate(4)
+  tab
+}
+
+// All five have eaten their fill, in stripes of their own, and the frame is bare.
+pub fn farm_ready_to_spin() -> Farm {
+  var farm = Farm()
+  for family in Family.all { farm.hatch(family) }
+  while farm.worms.any(worm => worm.stage != :seeking) {
+    if farm.hungriest() is some(family) and farm.tree.first_leaf() is some(stalk) {
+      dye = Dye.all[(farm.worm(family).meals.size / (1 + Int(family)) + Int(family)) % Dye.all.size]
+      farm.feed(family, stalk, dye) catch _ { panic("it wanted a leaf, and there was one") }
+    }
+
+    farm.tick()
+  }
+
+  farm
 }
 
 pub fn open_paused_room() -> BrowserTab {

@@ -4,7 +4,7 @@
 ul { margin: 0; padding: 0; list-style: none }
 .shelf ul { display: grid; grid-template-columns: repeat(auto-fill, minmax(230px, 1fr)); gap: 16px }
 .shelf li { margin: 0 }
-.shelf button { display: grid; width: 100%; gap: 2px; text-align: start }
+.shelf li button { display: grid; width: 100%; gap: 2px; text-align: start }
 .shelf :global(canvas) { width: 100%; aspect-ratio: 2; margin-bottom: 4px; border-radius: 12px }
 .shelf strong { font: 600 1.1rem var(--font-heading) }
 .shelf span { font-size: 0.85rem; color: var(--muted-foreground) }

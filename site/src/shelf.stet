@@ -9,8 +9,13 @@ import ./rules/cocoon { Skein }
 import ./rules/thread { length }
 import ./words
 
+// A hank takes a while to paint, so a long shelf is shown a row or two at a time.
+const skeins_at_a_time = 10
+
 pub view Shelf() {
+  var shown = skeins_at_a_time
   live skeins = keeper.farm.skeins
+  live newest = @skeins[max(@skeins.size - @shown, 0)..].reversed()
 
   <section class="shelf" aria-label="Your skeins">
     <h2>"Your skeins " <small>{words.shelf_total(@skeins)}</small></h2>
@@ -20,7 +25,7 @@ pub view Shelf() {
       </p>
     }
     <ul>
-      for skein in @skeins.reversed() key skein.spinner.text() {
+      for skein in @newest key skein.spinner.text() {
         <li>
           <button
             class="plain"
@@ -39,6 +44,9 @@ pub view Shelf() {
         </li>
       }
     </ul>
+    if @skeins.size > @shown {
+      <p><button on.click={@shown += skeins_at_a_time}>"Show older skeins"</button></p>
+    }
   </section>
 }
 

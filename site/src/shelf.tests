@@ -1,7 +1,11 @@
+import json
 import test_tabs { becomes_true, css, wait }
+import ./rules/family { Name }
+import ./rules/farm { Farm }
+import ./rules/thread { Stretch }
 import ./art/brush { xy }
 import ./helpers {
-  color_in, feed_seen, junos_stripes, open_paused_room, open_room, text_of, unwind,
+  color_in, feed_seen, junos_stripes, open_paused_room, open_room, open_saved_room, text_of, unwind,
 }
 
 with test_tabs
@@ -50,4 +54,21 @@ test "a skein's picture can be saved" {
   expect becomes_true(10s, () => tab.downloads().size == 1)
   expect tab.downloads()[0].name == "Juno's skein.png"
     and tab.downloads()[0].body[1..4] == "PNG".bytes
+}
+
+test "a long shelf shows its newest ten, counts them all, and offers the rest" {
+  skeins = List.filled_by(12, i => Skein {
+    spinner: Name { family: :bao, generation: i + 1 },
+    shape: :double,
+    stripes: [Stretch { dye: :rain, meters: 700 }],
+  })
+
+  tab = open_saved_room(
+    json.encode(Farm()).replace(`"skeins":[]`, "\"skeins\":{json.encode(skeins)}")
+  )
+  names = tab.texts(css(".shelf li strong"))
+  expect names.size == 10 and names[0] == "Bao XII" and names[9] == "Bao III"
+  expect text_of(tab, ".shelf small") == "12 skeins, 8,400 m of silk"
+  tab.click("Show older skeins")
+  expect tab.count(css(".shelf li")) == 12 and tab.count(css(".shelf > p")) == 0
 }

@@ -25,6 +25,7 @@ pub type Cocoon {
 pub Cocoon is Json
 
 pub data Skein { spinner: Name, shape: Shape, stripes: List<Stretch> }
+pub Skein is Json
 
 pub fn Cocoon.new(spinner: Name, corner: Corner) -> Cocoon {
   shape = if corner.is_flat() { Shape.sheet } else { Shape.round }
