@@ -43,6 +43,7 @@ h1 { font-size: 1.9rem; font-weight: 500 }
 .pane.drawing { cursor: crosshair }
 .pane.carrying { cursor: grabbing }
 .pane canvas { position: absolute; inset: 0; width: 100%; height: 100% }
+.fresh-silk { pointer-events: none }
 .tree-pane { aspect-ratio: 340 / 640; border-radius: 14px 0 0 14px; touch-action: pan-y }
 
 /* The panes overlap by a pixel, or a seam would show between them. */

@@ -12,7 +12,7 @@ import ./hand
 import ./keeper
 import ./painting { Painting }
 
-live on_frame = (keeper.farm.frame.twigs, keeper.farm.cocoons)
+live on_frame = (keeper.farm.frame.twigs, keeper.farm.cocoons, stand.just_left(keeper.farm))
 live in_motion = (keeper.seconds, feeding.flying, hand.target, hand.new_twig, @carried_at)
 live carried_at = if hand.carried_leaf is none { none } else { hand.pointer }
 
@@ -35,6 +35,7 @@ pub view TreePane() {
 pub view StandPane() {
   var bodies = keeper.farm.worms.map(worm => Body.resting(worm))
   var last_painted = keeper.seconds
+  live inhabited = stand.inhabited(keeper.farm)
 
   fn paint(pen: Pen) {
     now = keeper.seconds
@@ -51,6 +52,15 @@ pub view StandPane() {
       pane={stand_pane}
       subject={(@in_motion, @on_frame, keeper.farm.worms)}
       on.paint={paint(value)}
+    />
+
+    // Silk grows once a tick, which is less often than the silkworms under it move.
+    <Painting
+      class="fresh-silk"
+      aria-hidden="true"
+      pane={stand_pane}
+      subject={@inhabited}
+      on.paint={for cocoon in @inhabited { stand.draw_hanging(value, cocoon) }}
     />
   </Touchable>
 }

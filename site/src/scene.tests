@@ -43,3 +43,13 @@ test "a sheet stays on the frame after its moth has gone" {
   wait(1s)
   expect still_feed(tab, jade_stripe) == "Jade"
 }
+
+test "a sheet that's being spun shows only the colors that it has reached" {
+  tab = open_paused_room()
+  wait(1s)
+
+  // Miso has spun her two plain leaves and nearly three of rain, from the left.
+  seen =
+    [xy(449, 290), xy(505, 288)].map(at => feed_seen(color_in(tab, ".fresh-silk", stand_pane, at)))
+  expect seen == ["Rain", "nothing"]
+}

@@ -16,8 +16,18 @@ import ./twigs { draw_corner_marks, draw_twig }
 // These seldom change, and a cocoon is costly to draw, so they needn't be drawn for every frame.
 pub fn draw_still_things(pen: Pen, farm: Farm) {
   for twig in farm.frame.twigs { draw_twig(pen, twig) }
-  for cocoon in farm.cocoons { draw_hanging(pen, cocoon) }
+  for cocoon in farm.cocoons + just_left(farm) { draw_hanging(pen, cocoon) }
   for cocoon in farm.cocoons { prompt(pen, "Unwind", unwind_tag_place(cocoon)) }
+}
+
+// The cocoons whose moths are out, and have yet to lay their eggs.
+pub fn just_left(farm: Farm) -> List<Cocoon> {
+  farm.worms.filter(worm => worm.stage == :moth).filter_map(worm => worm.cocoon)
+}
+
+// The cocoons that have someone inside, and so are drawn in front of the living things.
+pub fn inhabited(farm: Farm) -> List<Cocoon> {
+  farm.worms.filter(worm => worm.stage is :spinning | :pupa).filter_map(worm => worm.cocoon)
 }
 
 // The second cocoon of a double has its tag underneath.
@@ -61,9 +71,8 @@ fn draw_silkworm(pen: Pen, worm: Silkworm, body: Body, seconds: F64) {
     else => draw_caterpillar(pen, worm, body, seconds)
   }
 
-  if worm.cocoon is some(cocoon) {
-    draw_hanging(pen, cocoon)
-    if worm.stage == :spinning { draw_fresh_thread(pen, cocoon, body, seconds) }
+  if worm.stage == :spinning and worm.cocoon is some(cocoon) {
+    draw_fresh_thread(pen, cocoon, body, seconds)
   }
 
   // The moth that laid an egg is still flying off.
@@ -71,7 +80,7 @@ fn draw_silkworm(pen: Pen, worm: Silkworm, body: Body, seconds: F64) {
   if worm.stage == :moth or is_leaving { draw_moth(pen, worm, body.head, seconds) }
 }
 
-fn draw_hanging(pen: Pen, cocoon: Cocoon) {
+pub fn draw_hanging(pen: Pen, cocoon: Cocoon) {
   drawn_at(pen, place(cocoon.corner.at), () => {
     draw_moorings(pen, cocoon)
     draw_silk(pen, cocoon)
