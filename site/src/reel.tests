@@ -3,6 +3,7 @@ import ./helpers {
   color_in, feed_seen, junos_stripes, open_paused_room, open_room, pixel, status_of, tap, text_of,
 }
 import ./art/brush { toward }
+import ./art/room { stand_pane }
 
 with test_tabs
 
@@ -79,4 +80,19 @@ test "a cocoon that's left half unwound waits as it was, and the room waits for 
   expect status_of(tab, "miso") != spinning
   tab.click(unwind_juno)
   expect text_of(tab, ".unwound p") == so_far
+}
+
+test "a finger opens a cocoon, and cranking past its end leaves the skein in view" {
+  tab = open_paused_room()
+  cocoon = pixel(tab, "#stand", stand_pane, xy(650, 130))
+  tab.finger_down(css("#stand"), cocoon.x, cocoon.y)
+  tab.finger_up()
+  wait(1s)
+  crank(tab, 6)
+  point_round_hub(tab, 0.0)
+  tab.pointer_down()
+  for step in 1..=3 { point_round_hub(tab, F64(step) * 0.35) }
+  tab.point_at(css("dialog"), -40.0, 200.0)
+  tab.pointer_up()
+  expect tab.texts(css(".legend li")) == junos_stripes
 }
