@@ -5,9 +5,12 @@
 :root {
   --font-heading: "Iowan Old Style", "Palatino Linotype", Palatino, Georgia, "Liberation Serif", serif;
   --radius: 10px;
-  --paper: light-dark(#faf3e4, #1d1a24);
-  --slip: light-dark(#fffcf4, #292533);
-  --edge: light-dark(#e4d5b8, #423b50);
+  --paper: light-dark(#faf3e4, #1f1a17);
+  --slip: light-dark(#fffcf4, #2b2420);
+  --secondary: light-dark(#f0e3c8, #43372e);
+  --muted: light-dark(#f0e3c8, #43372e);
+  --accent: light-dark(#e8d7b4, #524337);
+  --edge: light-dark(#e4d5b8, #4d4036);
 }
 
 html, body { background: var(--paper) }
@@ -16,7 +19,9 @@ main {
   display: grid;
   grid-template-columns: minmax(0, 1fr) 320px;
   gap: 10px 18px;
-  max-width: 1400px;
+
+  /* The room shrinks on a short screen, so that its tools stay in view. */
+  max-width: clamp(1100px, 150dvh + 100px, 1560px);
   margin-inline: auto;
   padding: 12px 24px 48px;
 }
@@ -51,10 +56,10 @@ h1 { font-size: 1.9rem; font-weight: 500 }
 
 .leaf-count {
   position: absolute;
-  top: 10px;
-  left: 10px;
+  top: 6px;
+  left: 6px;
   margin: 0;
-  padding: 2px 10px;
+  padding: 0 9px;
   border-radius: 1rem;
   background: #fffcf4d9;
   color: #35592a;
@@ -82,7 +87,13 @@ dialog.close-up[open] { display: grid; gap: 10px }
 @media (max-width: 640px) {
   main { padding-inline: 10px }
   h1 { font-size: 1.6rem }
-  .room { grid-template-columns: 1fr 1fr; grid-template-areas: "stand stand" "twigs twigs" "tree feeds"; gap: 6px 10px }
+
+  .room {
+    grid-template-columns: 1fr 1fr;
+    grid-template-areas: "stand stand" "tree feeds" "twigs twigs";
+    gap: 10px;
+  }
+
   .stand-pane { grid-area: stand; border-radius: 14px; translate: none }
   .tree-pane { grid-area: tree; border-radius: 14px }
   .room > .twigs { grid-area: twigs; padding-bottom: 8px }

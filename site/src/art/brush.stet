@@ -123,10 +123,10 @@ pub fn start_drawing(canvas: HTMLCanvasElement, pane: Pane) -> Pen? {
 
 // A few words on a small paper tag.
 pub fn label(pen: Pen, text: Str, center: Vector, paper: Str = "#fffcf4c8", ink: Str = "#4a3626") {
-  pen.font = "600 13px system-ui, sans-serif"
+  pen.font = "600 14px system-ui, sans-serif"
   pen.text_align = :center
   pen.text_baseline = :middle
-  size = xy(pen.measure_text(text).width + 14.0, 19)
+  size = xy(pen.measure_text(text).width + 14.0, 20)
   block(pen, center - size / 2.0, size, paper, radius: 9)
   pen.fill_style = ink
   pen.fill_text(text, center.x, center.y + 0.5)

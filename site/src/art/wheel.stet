@@ -65,22 +65,27 @@ fn draw_reel(pen: Pen, cocoon: Cocoon, turn: F64) -> F64 {
     dot(pen, tip, 7, "#e4c283")
   }
 
+  trace_round_spokes(pen, turn, empty_radius - 3.0)
+  stroke(pen, 5, "#8c6240")
   stripes = cocoon.skein().stripes
   meters_per_unit = F64(length(cocoon.eights)) / (full_radius - empty_radius)
   var radius = empty_radius
   while dye_at(stripes, (radius - empty_radius) * meters_per_unit) is some(dye) {
-    pen.begin_path()
-    for spoke in 0..=6 {
-      bend = hub + toward(turn + tau * F64(spoke) / 6.0) * radius
-      pen.line_to(bend.x, bend.y)
-    }
-
+    trace_round_spokes(pen, turn, radius)
     stroke(pen, 1.6, shade(dye.color, 0.22 * wobble((radius * 4.0).to_int_clamped())))
     radius += 0.75
   }
 
   draw_crank(pen, turn)
   radius
+}
+
+fn trace_round_spokes(pen: Pen, turn: F64, radius: F64) {
+  pen.begin_path()
+  for spoke in 0..=6 {
+    bend = hub + toward(turn + tau * F64(spoke) / 6.0) * radius
+    pen.line_to(bend.x, bend.y)
+  }
 }
 
 fn draw_crank(pen: Pen, turn: F64) {
