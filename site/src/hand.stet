@@ -6,6 +6,7 @@ import ./art/mulberry { stalk_at }
 import ./art/room { is_on_tray, stand_pane, tree_pane }
 import ./art/silk { middle_of }
 import ./art/stand { unwind_tag_place }
+import ./bodies
 import ./feeding
 import ./keeper
 import ./rules/family { Family, Name }
@@ -37,6 +38,12 @@ pub live carried_leaf: Stalk? = match @press {
   else => none
 }
 
+// Whoever a tap would feed, or the leaf that's being carried.
+pub live recipient: Family? = match @pointer.map(at => target_at(at)) {
+  some(:silkworm(family)) if @press is none or @carried_leaf is not none => family
+  else => none
+}
+
 // The twig that a drag across the frame would put up.
 pub live new_twig: Twig? = twig_being_drawn()
 
@@ -48,16 +55,10 @@ fn twig_being_drawn() -> Twig? {
 
 fn target_at(at: Vector) -> Target {
   if stalk_at(keeper.farm.tree, at) is some(stalk) { return :leaf(stalk) }
-  if is_on_tray(at) and silkworm_near(at) is some(family) { return :silkworm(family) }
+  if is_on_tray(at) and bodies.nearest_to(at) is some(family) { return :silkworm(family) }
   if cocoon_near(at) is some(spinner) { return :cocoon(spinner) }
   if keeper.farm.frame.twig_near(at.point()) is some(twig) { return :twig(twig) }
   if frame.contains(at.point()) { :cloth } else { :nothing }
-}
-
-fn silkworm_near(at: Vector) -> Family? {
-  on_tray = keeper.farm.worms.filter(worm => worm.cocoon is none)
-  nearest = try on_tray.min_by(worm => (place(worm.at) - at).length())
-  if (place(nearest.at) - at).length() < 85.0 { nearest.name.family } else { none }
 }
 
 fn cocoon_near(at: Vector) -> Name? {

@@ -1,4 +1,6 @@
 import test_tabs { BrowserTab, css, wait }
+import ./art/caterpillar { Body }
+import ./rules/opening { opening_farm }
 import ./art/mulberry { leaf_center }
 import ./helpers {
   color_in, drag, feed_seen, meals_of, open_paused_room, pixel, point, status_of, text_of,
@@ -56,4 +58,17 @@ test "a touch that's interrupted does nothing, and a second finger is ignored" {
   tab.finger_up(finger: 2)
   tab.finger_up()
   expect tab.is_visible("Feed Juno II") and leaves_left(tab) == "18 leaves"
+}
+
+test "a silkworm lights up under the pointer, and a tap on its tail feeds it" {
+  tab = open_paused_room()
+  tail = Body.resting(opening_farm().worm(:bao)).joints()[12]
+  beside_egg = junos_egg + xy(28, 0)
+  wait(1s)
+  expect color_in(tab, "#stand", stand_pane, beside_egg).a == 0
+  point(tab, junos_egg)
+  wait(1s)
+  expect color_in(tab, "#stand", stand_pane, beside_egg).a > 100
+  helpers.tap(tab, tail)
+  expect meals_of(tab, "bao").size == 14
 }

@@ -1,7 +1,8 @@
 // The room, on canvases. Each pane has a still one behind, and a moving one in front. Neither is
 // painted unless something in it has changed, so a paused room costs nothing.
 import ./art/brush { Pane, Pen }
-import ./art/caterpillar { Body }
+import ./bodies
+import ./art/tray { draw_highlight }
 import ./art/leaf { draw_flying_leaf, draw_loose_leaf }
 import ./art/mulberry
 import ./art/room { stand_pane, tree_pane }
@@ -33,16 +34,7 @@ pub view TreePane() {
 }
 
 pub view StandPane() {
-  var bodies = keeper.farm.worms.map(worm => Body.resting(worm))
-  var last_painted = keeper.seconds
   live inhabited = stand.inhabited(keeper.farm)
-
-  fn paint(pen: Pen) {
-    now = keeper.seconds
-    for i, worm in keeper.farm.worms { @bodies[i].follow(worm, now, now - @last_painted) }
-    @last_painted = now
-    paint_stand(pen, @bodies)
-  }
 
   <Touchable class="stand-pane" pane={stand_pane}>
     <Painting
@@ -51,7 +43,7 @@ pub view StandPane() {
       aria-label="The tray of silkworms, and the spinning frame behind it"
       pane={stand_pane}
       subject={(@in_motion, @on_frame, keeper.farm.worms)}
-      on.paint={paint(value)}
+      on.paint={paint_stand(value)}
     />
 
     // Silk grows once a tick, which is less often than the silkworms under it move.
@@ -103,10 +95,15 @@ fn paint_tree(pen: Pen) {
   paint_loose_leaves(pen)
 }
 
-fn paint_stand(pen: Pen, bodies: [Body]) {
+fn paint_stand(pen: Pen) {
+  bodies.catch_up()
+  if hand.recipient is some(family) {
+    draw_highlight(pen, keeper.farm.worm(family), bodies.all[Int(family)])
+  }
+
   stand.draw_corners(pen, keeper.farm, hand.new_twig)
   if hand.target is :twig(twig) { draw_take_down_mark(pen, twig) }
-  stand.draw_living_things(pen, keeper.farm, bodies, feeding.flying, keeper.seconds)
+  stand.draw_living_things(pen, keeper.farm, bodies.all, feeding.flying, keeper.seconds)
   paint_loose_leaves(pen)
 }
 

@@ -27,6 +27,10 @@ pub fn Body.joints(self) -> List<Vector> {
   joints
 }
 
+pub fn Body.distance(self, at: Vector) -> F64 {
+  @joints().map(joint => (joint - at).length()).min() else panic("a body has a head")
+}
+
 // Just above the middle of its back.
 pub fn Body.top(self) -> Vector {
   joints = @joints()

@@ -2,7 +2,7 @@
 import browser
 import ../rules/silkworm { Silkworm }
 import ../rules/tray { home, leaf_place, place_before }
-import ./brush { Pen, dot, drawn_at, label, oval, place, prompt, toward, wobble, xy }
+import ./brush { Pen, dot, drawn_at, label, oval, place, prompt, stroke, toward, wobble, xy }
 import ./caterpillar { Body }
 import ./leaf { draw_leaf, leaf_length }
 
@@ -49,4 +49,12 @@ pub fn draw_name_tag(pen: Pen, worm: Silkworm, body: Body) {
   top = if worm.stage == :egg { place(worm.at) - xy(0, 14) } else { body.top() }
   center = top - xy(0, 14)
   if wants_help { prompt(pen, text, center) } else { label(pen, text, center) }
+}
+
+// A pool of light under the silkworm that the pointer has chosen.
+pub fn draw_highlight(pen: Pen, worm: Silkworm, body: Body) {
+  if worm.stage == :egg { return oval(pen, place(worm.at), 33, 23, "#fffbe880") }
+  pen.begin_path()
+  for joint in body.joints() { pen.line_to(joint.x, joint.y) }
+  stroke(pen, 2.0 * body.radius + 20.0, "#fffbe880")
 }
