@@ -138,6 +138,7 @@ pub fn Farm.unwind(edit self, spinner: Name, count: Size) {
         and (old @skeins).is_prefix_of(@skeins)
         and is_same_thread(@skeins[@skeins.size - 1], cocoon)
         and @cocoons.size == old @cocoons.size - 1
+        and every other in old @cocoons { other == cocoon or @cocoons.has(other) }
     }
     else => keeps_threads(old @cocoons, @cocoons) and @skeins == old @skeins
   }

@@ -111,12 +111,19 @@ pub fn Silkworm.nibbled(self) -> F64 {
 
 // Another caterpillar has come to this corner.
 pub fn Silkworm.tangle_at(edit self, corner: Point) {
+  claim @cocoon?.eights == old @cocoon?.eights
+
   if edit @cocoon is some(cocoon) and cocoon.corner.at == corner { cocoon.tangle() }
 }
 
 // One tick passes. If the moth lays its egg, this returns the cocoon that it left behind, and the
 // silkworm becomes that egg.
 pub fn Silkworm.tick(edit self, corners: [Corner]) -> Cocoon? {
+  // No molt is counted without being slept through.
+  claim if result is none and @molts != old @molts {
+    @molts == old @molts + 1 and old @stage == :molting and old @timer + 1 >= molt_ticks
+  }
+
   // It takes a corner as soon as there is one, and that's the nearest with enough anchors.
   claim if old @stage == :seeking {
     (@cocoon is none) == (every corner in corners { not corner.has_enough_anchors() })
@@ -137,6 +144,7 @@ pub fn Silkworm.tick(edit self, corners: [Corner]) -> Cocoon? {
     left == old @cocoon and left.eights.size == lifetime_eights and records(left, old @meals)
   }
 
+  claim @name.family == old @name.family
   claim @name == if result is none { old @name } else { old @name.child() }
   claim @meals == if result is none { old @meals } else { [] }
 
