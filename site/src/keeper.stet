@@ -57,6 +57,12 @@ fn catch_up() {
   }
 }
 
+task warn_of_unreadable_save {
+  if @saved.is_unreadable {
+    toasts.show("The saved room couldn't be read, so this is a new one.", kind: :warning)
+  }
+}
+
 // Time passes for every frame, and is only saved now and then.
 task save_as_time_passes {
   loop {

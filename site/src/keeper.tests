@@ -62,6 +62,7 @@ test "a save that breaks the rules is set aside for a new room" {
   tab = open_blank_tab()
   tab.store(:local, "silk-room", honest.replace(before, after))
   tab.visit("/")
+  expect tab.is_visible("The saved room couldn't be read, so this is a new one.")
   expect tab.is_visible("Unwind Juno's round cocoon") and tab.count(css(".shelf li")) == 0
 }
 
