@@ -2,12 +2,12 @@
 import widgets/toasts
 import widgets/tooltips
 import ./cards { Cards, Chores }
-import ./shelf { Shelf }
-import ./tools { Feeds, TwigTools }
 import ./guide { Guide }
 import ./keeper { Pace }
 import ./reel { ReelDialog }
 import ./scene { StandPane, TreePane }
+import ./shelf { Shelf }
+import ./tools { Feeds, TwigTools }
 
 view Page() {
   <main>

@@ -1,9 +1,9 @@
 import json
 import test_tabs { css, open_tab, wait }
-import ./art/mulberry { leaf_center }
-import ./rules/frame { Kit }
 import ./art/brush { xy }
+import ./art/mulberry { leaf_center }
 import ./helpers { drag, farm_ready_to_spin, meals_of, open_paused_room, open_saved_room }
+import ./rules/frame { Kit }
 
 with test_tabs
 

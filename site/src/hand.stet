@@ -1,7 +1,7 @@
 // What the pointer does in the room. Nothing changes until it's let go, so a gesture that's
 // interrupted leaves no trace.
 import page
-import ./art/brush { Pane, Vector, place, xy }
+import ./art/brush { Pane, Vector, xy }
 import ./art/mulberry { stalk_at }
 import ./art/room { is_on_tray, stand_pane, tree_pane }
 import ./art/silk { middle_of }
@@ -11,8 +11,8 @@ import ./feeding
 import ./keeper
 import ./rules/family { Family, Name }
 import ./rules/frame
-import ./rules/twig { Twig }
 import ./rules/tree { Stalk }
+import ./rules/twig { Twig }
 
 // A press that strays no farther than this is a tap.
 const tap_radius = 10.0

@@ -1,10 +1,10 @@
 import test_tabs { BrowserTab, css, wait }
 import ./art/caterpillar { Body }
-import ./rules/opening { opening_farm }
 import ./art/mulberry { leaf_center }
 import ./helpers {
   color_in, drag, feed_seen, meals_of, open_paused_room, pixel, point, status_of, text_of,
 }
+import ./rules/opening { opening_farm }
 
 with test_tabs
 

@@ -1,10 +1,10 @@
 // What the page tests share.
 import test_tabs { BrowserTab, TestColor, css, open_blank_tab, open_tab, wait }
+import ./art/brush { Pane, Vector, xy }
 import ./art/room { stand_pane, tree_pane }
 import ./rules/family { Family }
 import ./rules/farm { Farm }
 import ./rules/thread { Dye }
-import ./art/brush { Pane, Vector, xy }
 
 // Few frames make a long wait quick, and four a second are enough for the room to keep time.
 pub fn open_room() -> BrowserTab {

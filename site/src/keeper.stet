@@ -2,10 +2,10 @@
 import json { Json }
 import storage
 import widgets/toasts
-import ./rules/refusal { Refusal }
 import ./rules/family { Name }
 import ./rules/farm { Farm }
 import ./rules/opening { opening_farm }
+import ./rules/refusal { Refusal }
 import ./rules/ticks { ticks_per_second }
 
 pub table Pace | label: Str | factor: F64 {

@@ -1,4 +1,4 @@
-import test_tabs { css, open_blank_tab, role, wait }
+import test_tabs { css, open_blank_tab, wait }
 import ./helpers { meals_of, open_paused_room, open_room, status_of, text_of, unwind }
 
 with test_tabs

@@ -1,9 +1,9 @@
-import test_tabs { BrowserTab, css, role, wait }
+import test_tabs { BrowserTab, css, wait }
+import ./art/brush { toward }
+import ./art/room { stand_pane }
 import ./helpers {
   color_in, feed_seen, junos_stripes, open_paused_room, open_room, pixel, status_of, tap, text_of,
 }
-import ./art/brush { toward }
-import ./art/room { stand_pane }
 
 with test_tabs
 

@@ -1,13 +1,13 @@
 // The room, on canvases. Each pane has a still one behind, and a moving one in front. Neither is
 // painted unless something in it has changed, so a paused room costs nothing.
 import ./art/brush { Pane, Pen }
-import ./bodies
-import ./art/tray { draw_highlight }
 import ./art/leaf { draw_flying_leaf, draw_loose_leaf }
 import ./art/mulberry
 import ./art/room { stand_pane, tree_pane }
 import ./art/stand
+import ./art/tray { draw_highlight }
 import ./art/twigs { draw_take_down_mark }
+import ./bodies
 import ./feeding
 import ./hand
 import ./keeper

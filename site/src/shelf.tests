@@ -1,12 +1,12 @@
 import json
-import test_tabs { becomes_true, css, wait }
-import ./rules/family { Name }
-import ./rules/farm { Farm }
-import ./rules/thread { Stretch }
+import test_tabs { becomes_true, css }
 import ./art/brush { xy }
 import ./helpers {
   color_in, feed_seen, junos_stripes, open_paused_room, open_room, open_saved_room, text_of, unwind,
 }
+import ./rules/family { Name }
+import ./rules/farm { Farm }
+import ./rules/thread { Stretch }
 
 with test_tabs
 

@@ -2,8 +2,8 @@
 import ./feeding
 import ./keeper
 import ./rules/frame { Kit }
-import ./words
 import ./rules/thread { Dye }
+import ./words
 
 pub view Feeds() {
   <section class="tools feeds" aria-label="Color feeds">

@@ -1,9 +1,9 @@
 // A caterpillar, whose body trails after its head and shows the colors that it has eaten.
 import browser
-import ../rules/silkworm { Silkworm }
 import ../rules/cocoon { Cocoon }
-import ./silk { middle_of }
+import ../rules/silkworm { Silkworm }
 import ./brush { Pen, Vector, dot, drawn_at, line, oval, place, shade, shortest_turn, toward, xy }
+import ./silk { middle_of }
 
 const segment_count = 12
 const sharpest_bend = 0.36

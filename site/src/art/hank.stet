@@ -1,7 +1,7 @@
 // A skein, twisted into a hank. Its stripes run from left to right, each as wide as it is long.
 import browser
 import math { pi }
-import ../rules/cocoon { Shape, Skein }
+import ../rules/cocoon { Skein }
 import ../rules/thread { Stretch, length }
 import ./brush { Pane, Pen, Vector, blend, drawn_at, oval, wobble, xy }
 import ./wheel { draw_backcloth }

@@ -1,8 +1,8 @@
 // A mulberry leaf, on the tree or in the tray.
 import browser
 import math { tau }
-import ../rules/thread { Dye }
 import ../rules/family { Family }
+import ../rules/thread { Dye }
 import ./brush { Pen, Vector, curve, dot, drawn_at, line, shade, stroke, wobble, xy }
 
 pub const leaf_length = 56.0

@@ -1,8 +1,8 @@
 // The mulberry tree in its pot.
 import browser
 import ../rules/tree { Stalk, Tree, stalk_count }
-import ./leaf { draw_leaf, leaf_length, trace_leaf }
 import ./brush { Pen, Vector, blend, curve, dot, drawn_at, line, oval, stroke, toward, wobble, xy }
+import ./leaf { draw_leaf, leaf_length, trace_leaf }
 
 data Bough { from: Vector, via: Vector, to: Vector, width: F64 = 8.0 }
 

@@ -2,9 +2,9 @@
 import browser
 import ../rules/cocoon { Cocoon }
 import ../rules/corner { find_corners }
-import ../rules/twig { Twig }
 import ../rules/farm { Farm }
 import ../rules/silkworm { Silkworm }
+import ../rules/twig { Twig }
 import ./brush { Pen, Vector, drawn_at, line, place, prompt, xy }
 import ./caterpillar { Body, draw_caterpillar }
 import ./leaf { FlyingLeaf }

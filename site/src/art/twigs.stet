@@ -1,9 +1,9 @@
 // Twigs on the frame, and the marks that show what their corners offer.
 import browser
 import ../rules/corner { Corner, reach }
-import ../words
 import ../rules/twig { Twig }
-import ./brush { Pen, dot, label, line, place, stroke, trace_oval, toward, wobble, xy }
+import ../words
+import ./brush { Pen, dot, label, line, place, stroke, toward, trace_oval, wobble, xy }
 
 pub fn draw_twig(pen: Pen, twig: Twig) {
   (from, to) = (place(twig.from), place(twig.to))

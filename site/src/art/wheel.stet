@@ -4,8 +4,7 @@ import math { tau }
 import ../rules/cocoon { Cocoon }
 import ../rules/thread { dye_at, length }
 import ./brush {
-  Pane, Pen, Vector, blend, curve, dot, drawn_at, line, oval, shade, stroke, toward, trace_oval,
-  wobble, xy,
+  Pane, Pen, blend, dot, drawn_at, line, oval, shade, stroke, toward, trace_oval, wobble, xy,
 }
 import ./silk { draw_silk, point_on_eight, surface_of }
 

@@ -2,7 +2,7 @@
 import json { Json }
 import ./corner { Corner }
 import ./family { Name }
-import ./thread { Dye, Stretch, length, meter_by_meter, stripes_of }
+import ./thread { Dye, Stretch, meter_by_meter, stripes_of }
 
 pub table Shape | label: Str {
   round         | "round cocoon"
