@@ -7,9 +7,9 @@
   --radius: 10px;
   --paper: light-dark(#faf3e4, #1f1a17);
   --slip: light-dark(#fffcf4, #2b2420);
-  --secondary: light-dark(#f3e8d0, #372d26);
-  --muted: light-dark(#f3e8d0, #372d26);
-  --accent: light-dark(#f4e7c9, #3a2f27);
+  --secondary: light-dark(#f3e8d0, #332a23);
+  --muted: light-dark(#f3e8d0, #332a23);
+  --accent: light-dark(#f4e7c9, #372d26);
   --edge: light-dark(#e4d5b8, #4d4036);
 }
 

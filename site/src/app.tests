@@ -61,7 +61,11 @@ test "five spin at once, and each strand of a double gives its own skein" {
     tab.click("Unwind {cocoon}")
     spun = tab.texts(css(".spun li"))
     tab.click("Wind it for me")
-    wait(16s)
+
+    // Any other cocoon would be done in ten seconds.
+    wait(12s)
+    expect tab.is_visible("Stop winding")
+    wait(4s)
     expect spun.size >= 8 and tab.texts(css(".legend li")) == spun
     tab.click("Put it on the shelf")
   }

@@ -1,7 +1,11 @@
+import json
 import test_tabs { BrowserTab, becomes_true, wait }
-import ./art/brush { Vector, place, xy }
+import ./art/brush { Vector, place, toward, xy }
+import ./art/caterpillar { Body }
 import ./art/silk { surface_of }
-import ./helpers { color_in, feed_seen, open_paused_room, open_room, status_of }
+import ./helpers {
+  color_in, farm_ready_to_spin, feed_seen, open_paused_room, open_room, open_saved_room, status_of,
+}
 import ./rules/opening { opening_farm }
 
 with test_tabs
@@ -39,9 +43,11 @@ test "a sheet stays on the frame after its moth has gone" {
   jade_stripe = xy(474, 276)
   wait(1s)
   expect still_feed(tab, jade_stripe) == "nothing"
-  expect becomes_true(30s, () => status_of(tab, "miso") == "An egg, ready when you are")
-  wait(1s)
-  expect still_feed(tab, jade_stripe) == "Jade"
+  for status in ["A moth, off to lay an egg", "An egg, ready when you are"] {
+    expect becomes_true(30s, () => status_of(tab, "miso") == status)
+    wait(1s)
+    expect still_feed(tab, jade_stripe) == "Jade"
+  }
 }
 
 test "a sheet that's being spun shows only the colors that it has reached" {
@@ -52,4 +58,27 @@ test "a sheet that's being spun shows only the colors that it has reached" {
   seen =
     [xy(449, 290), xy(505, 288)].map(at => feed_seen(color_in(tab, ".fresh-silk", stand_pane, at)))
   expect seen == ["Rain", "nothing"]
+}
+
+test "a caterpillar shows its first meal at its tail, and its last behind its head" {
+  farm = farm_ready_to_spin()
+  tab = open_saved_room(json.encode(farm))
+  wait(1s)
+  body = Body.resting(farm.worm(:tansy))
+  seen = [2, 12].map(segment => {
+    uncovered = body.joints()[segment] + toward(body.angles[segment - 1]) * 3.0 + xy(0, 1)
+    feed_seen(color_in(tab, "#stand", stand_pane, uncovered))
+  })
+
+  expect seen == ["Jade", "Rosehip"]
+}
+
+test "leaves that have been eaten are gone from the tray" {
+  tab = open_paused_room()
+  wait(1s)
+
+  // Miso has eaten all of hers and gone up to spin.
+  for at in [xy(410, 525), xy(462, 508), xy(515, 490)] {
+    expect color_in(tab, "#stand", stand_pane, at).a == 0
+  }
 }

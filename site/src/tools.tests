@@ -1,7 +1,9 @@
 import test_tabs { BrowserTab, becomes_true, css, wait }
 import ./art/brush { xy }
 import ./art/room { stand_pane }
-import ./helpers { color_in, drag, feed_seen, open_paused_room, pixel, status_of, tap, text_of }
+import ./helpers {
+  color_in, drag, feed_seen, open_paused_room, pixel, point, status_of, tap, text_of,
+}
 
 with test_tabs
 
@@ -59,5 +61,16 @@ test "a grown caterpillar waits for a corner, and spins what that corner offers"
   expect becomes_true(25s, () => status_of(tab, "bao") == "Needs a corner with three free anchors")
   tab.click("Wide cross")
   expect becomes_true(5s, () => status_of(tab, "bao").starts_with("Spinning a round cocoon"))
+  expect free_corners(tab) == "No corner is free"
+}
+
+test "a twig that's still being dragged shows the anchors that it would make" {
+  tab = open_paused_room()
+  drag(tab, xy(720, 280), xy(880, 280))
+  point(tab, xy(800, 200))
+  tab.pointer_down()
+  point(tab, xy(800, 360))
+  wait(1s)
+  expect feed_seen(color_in(tab, "#stand", stand_pane, xy(752, 280))) == "Honey"
   expect free_corners(tab) == "No corner is free"
 }
