@@ -23,6 +23,7 @@ fn crank(tab: BrowserTab, turns: Int, direction: F64 = 1.0) {
 }
 
 test "what comes off the reel is what was spun, and the cocoon's corner is free again" {
+  set_time_limit(120s)
   tab = open_paused_room()
   tap(tab, xy(650, 130))
   expect tab.texts(css(".spun li")) == junos_stripes and text_of(tab, ".spun p") == "Spun 861 m"

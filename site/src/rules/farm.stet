@@ -91,6 +91,10 @@ pub fn Farm.tick(edit self) {
 fn Farm.tick_worm(edit self, family: Family) {
   claim identical(@tree, old @tree)
   claim keeps_threads(old @cocoons, @cocoons) and @skeins == old @skeins
+  claim if old @worm(family).stage == :seeking and @worm(family).cocoon is none {
+    every corner in old @corners() { not corner.has_enough_anchors() }
+  }
+
   claim if old @worm(family).cocoon is none and @worm(family).cocoon is some(cocoon) {
     is_nearest_with_enough_anchors(cocoon.corner, old @corners(), old @worm(family).at)
   }
@@ -108,6 +112,9 @@ fn Farm.tick_worm(edit self, family: Family) {
 }
 
 fn Farm.tangle_at(edit self, corner: Point) {
+  claim keeps_threads(old @cocoons, @cocoons)
+  claim every i, worm in old @worms { identical(@worms[i].cocoon?.corner, worm.cocoon?.corner) }
+
   for edit worm in @worms { worm.tangle_at(corner) }
   for edit cocoon in @cocoons {
     if cocoon.corner.at == corner { cocoon.tangle() }

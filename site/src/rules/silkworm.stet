@@ -130,7 +130,7 @@ pub fn Silkworm.tick(edit self, corners: [Corner]) -> Cocoon? {
   }
 
   claim if old @cocoon is none and @cocoon is some(cocoon) {
-    is_nearest_with_enough_anchors(cocoon.corner, corners, old @at)
+    old @stage == :seeking and is_nearest_with_enough_anchors(cocoon.corner, corners, old @at)
   }
 
   // It stays with that corner, and thread that has been spun never changes.
