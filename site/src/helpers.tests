@@ -116,3 +116,31 @@ pub fn unwind(tab: BrowserTab, cocoon: Str) {
   tab.click("Wind it for me")
   wait(16s)
 }
+
+// In a new room, Bao and Tansy fill a Star. One of them is unwound, and Pip spins in her place.
+pub fn open_star_that_pip_joined(unwound: Str) -> BrowserTab {
+  tab = open_paused_room()
+  tab.click("Star")
+  for _ in 0..2 { tab.click("Feed Bao") }
+  for _ in 0..10 { tab.click("Feed Tansy") }
+  tab.click("Brisk")
+  wait(25s)
+  for _ in 0..14 { tab.click("Feed Pip") }
+  wait(50s)
+  unwind(tab, "{unwound}'s tangled double")
+  tab.click("Put it on the shelf")
+  wait(25s)
+  tab.click("Pause")
+  tab
+}
+
+// In a new room, a third twig goes through Juno's cross, and Bao joins her.
+pub fn open_cross_that_bao_joined() -> BrowserTab {
+  tab = open_paused_room()
+  drag(tab, xy(570, 130), xy(730, 130))
+  for _ in 0..2 { tab.click("Feed Bao") }
+  tab.click("Brisk")
+  wait(35s)
+  tab.click("Pause")
+  tab
+}
