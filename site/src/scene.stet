@@ -4,6 +4,7 @@ import ./art/brush { Pane, Pen }
 import ./art/leaf { draw_flying_leaf, draw_loose_leaf }
 import ./art/mulberry
 import ./art/room { stand_pane, tree_pane }
+import ./art/seat { seats }
 import ./art/stand
 import ./art/tray { draw_highlight }
 import ./art/twigs { draw_take_down_mark }
@@ -13,7 +14,9 @@ import ./hand
 import ./keeper
 import ./painting { Painting }
 
-live on_frame = (keeper.farm.frame.twigs, keeper.farm.cocoons, stand.just_left(keeper.farm))
+live hanging = seats(keeper.farm)
+live vacated = @hanging.filter(seat => not seat.is_inhabited())
+live on_frame = (keeper.farm.frame.twigs, @vacated)
 live in_motion = (keeper.seconds, feeding.flying, hand.target, hand.new_twig, @carried_at)
 live carried_at = if hand.carried_leaf is none { none } else { hand.pointer }
 
@@ -34,7 +37,7 @@ pub view TreePane() {
 }
 
 pub view StandPane() {
-  live inhabited = stand.inhabited(keeper.farm)
+  live inhabited = @hanging.filter(seat => seat.is_inhabited())
 
   <Touchable class="stand-pane" pane={stand_pane}>
     <Painting
@@ -52,7 +55,7 @@ pub view StandPane() {
       aria-hidden="true"
       pane={stand_pane}
       subject={@inhabited}
-      on.paint={for cocoon in @inhabited { stand.draw_hanging(value, cocoon) }}
+      on.paint={for seat in @inhabited { stand.draw_hanging(value, seat) }}
     />
   </Touchable>
 }
@@ -86,7 +89,7 @@ fn paint_room(pen: Pen, pane: Pane) {
   if pane == tree_pane { return room.draw_window(pen) }
   room.draw_frame(pen)
   room.draw_tray(pen)
-  stand.draw_still_things(pen, keeper.farm)
+  stand.draw_still_things(pen, keeper.farm.frame.twigs, @vacated)
 }
 
 fn paint_tree(pen: Pen) {

@@ -78,9 +78,8 @@ pub fn point_on_eight(cocoon: Cocoon, surface: Surface, index: Int, phase: F64) 
 }
 
 // The threads that tie it to its anchors, with the corner at the origin.
-pub fn draw_moorings(pen: Pen, cocoon: Cocoon) {
+pub fn draw_moorings(pen: Pen, cocoon: Cocoon, center: Vector) {
   first = cocoon.eights.first() else return
-  center = surface_of(cocoon).center
   anchors = anchors_of(cocoon).sorted_by(anchor => anchor.angle())
   for i, anchor in anchors {
     next = anchors[(i + 1) % anchors.size]
@@ -92,8 +91,7 @@ pub fn draw_moorings(pen: Pen, cocoon: Cocoon) {
 }
 
 // The corner is at the origin. What comes off first is drawn on top.
-pub fn draw_silk(pen: Pen, cocoon: Cocoon) {
-  surface = surface_of(cocoon)
+pub fn draw_silk(pen: Pen, cocoon: Cocoon, surface: Surface) {
   var stripes = List<(Int, Int)>()
   for start in reverse 0..cocoon.eights.size.ceil_div(eights_per_leaf) {
     from = max(start * eights_per_leaf, cocoon.unwound)

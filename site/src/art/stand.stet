@@ -9,25 +9,18 @@ import ./brush { Pen, Vector, drawn_at, line, place, prompt, xy }
 import ./caterpillar { Body, draw_caterpillar }
 import ./leaf { FlyingLeaf }
 import ./moth { draw_moth, draw_pupa }
+import ./seat { Seat }
 import ./silk { draw_moorings, draw_silk, middle_of, point_on_eight, surface_of }
 import ./tray
 import ./twigs { draw_corner_marks, draw_twig }
 
 // These seldom change, and a cocoon is costly to draw, so they needn't be drawn for every frame.
-pub fn draw_still_things(pen: Pen, farm: Farm) {
-  for twig in farm.frame.twigs { draw_twig(pen, twig) }
-  for cocoon in farm.cocoons + just_left(farm) { draw_hanging(pen, cocoon) }
-  for cocoon in farm.cocoons { prompt(pen, "Unwind", unwind_tag_place(cocoon)) }
-}
-
-// The cocoons whose moths are out, and have yet to lay their eggs.
-pub fn just_left(farm: Farm) -> List<Cocoon> {
-  farm.worms.filter(worm => worm.stage == :moth).filter_map(worm => worm.cocoon)
-}
-
-// The cocoons that have someone inside, and so are drawn in front of the living things.
-pub fn inhabited(farm: Farm) -> List<Cocoon> {
-  farm.worms.filter(worm => worm.stage is :spinning | :pupa).filter_map(worm => worm.cocoon)
+pub fn draw_still_things(pen: Pen, twigs: [Twig], vacated: [Seat]) {
+  for twig in twigs { draw_twig(pen, twig) }
+  for seat in vacated { draw_hanging(pen, seat) }
+  for seat in vacated {
+    if seat.is_finished() { prompt(pen, "Unwind", unwind_tag_place(seat.cocoon)) }
+  }
 }
 
 // The second cocoon of a double has its tag underneath.
@@ -80,10 +73,10 @@ fn draw_silkworm(pen: Pen, worm: Silkworm, body: Body, seconds: F64) {
   if worm.stage == :moth or is_leaving { draw_moth(pen, worm, body.head, seconds) }
 }
 
-pub fn draw_hanging(pen: Pen, cocoon: Cocoon) {
-  drawn_at(pen, place(cocoon.corner.at), () => {
-    draw_moorings(pen, cocoon)
-    draw_silk(pen, cocoon)
+pub fn draw_hanging(pen: Pen, seat: Seat) {
+  drawn_at(pen, seat.corner(), () => {
+    draw_moorings(pen, seat.cocoon, seat.surface.center)
+    draw_silk(pen, seat.cocoon, seat.surface)
   })
 }
 

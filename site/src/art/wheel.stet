@@ -23,7 +23,7 @@ pub fn draw_reeling(pen: Pen, cocoon: Cocoon, turn: F64) {
   draw_dish(pen)
   surface = surface_of(cocoon)
   bobbing = cocoon_center + xy(0, 3.0 * (turn * 3.0).sin()) - surface.center * cocoon_scale
-  drawn_at(pen, bobbing, scale: cocoon_scale, () => draw_silk(pen, cocoon))
+  drawn_at(pen, bobbing, scale: cocoon_scale, () => draw_silk(pen, cocoon, surface))
   draw_stand(pen)
   radius = draw_reel(pen, cocoon, turn)
 
