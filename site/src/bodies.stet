@@ -1,9 +1,13 @@
-// Where each silkworm's whole body is on the screen, which the rules don't need to know.
+// Where each silkworm's whole body and each cocoon is on the screen, which the rules don't need to
+// know.
 import ./art/brush { Vector, place }
 import ./art/caterpillar { Body }
+import ./art/seat { seats }
 import ./keeper
 import ./rules/family { Family }
 import ./rules/silkworm { Silkworm }
+
+pub live hanging = seats(keeper.farm)
 
 // These are in the families' order.
 pub var all = keeper.farm.worms.map(worm => Body.resting(worm))
@@ -12,7 +16,7 @@ var last_moved = keeper.seconds
 
 pub fn catch_up() {
   now = keeper.seconds
-  for i, worm in keeper.farm.worms { @all[i].follow(worm, now, now - @last_moved) }
+  for i, worm in keeper.farm.worms { @all[i].follow(worm, @hanging, now, now - @last_moved) }
   @last_moved = now
 }
 

@@ -12,23 +12,25 @@ with test_tabs
 // The page saved this when it still drew Pip's cocoon on top of Tansy's.
 const stacked_double: [u8] = embed "samples/stacked_double.json"
 
-const star = xy(826, 288)
-const junos_cross = xy(650, 130)
+// A double's corner, and the direction from its upper cocoon to its lower one.
+data Double { corner: Vector, down: Vector }
 
-// The feeds along a level line through some finished silk. Three spots in a row have to agree, so
-// that a stray thread doesn't count.
-fn stripes_along(tab: BrowserTab, middle: Vector) -> List<Text> {
-  seen: List<Text> = List.filled_by(45, i => {
-    feed_seen(color_in(tab, ".stand-pane .still", stand_pane, middle + xy(2.0 * F64(i) - 44.0, 0)))
+const fresh_star = Double { corner: xy(826, 288), down: xy(0.05, 1) }
+const used_star = Double { corner: xy(826, 288), down: xy(-0.44, 0.9) }
+const junos_cross = Double { corner: xy(650, 130), down: xy(0.46, 0.89) }
+
+// The feeds at these places along the upper cocoon, whose side is -1, or the lower. Each is the
+// commonest in a small patch, so that a stray thread doesn't count.
+fn stripes_along(tab: BrowserTab, double: Double, side: F64, places: [F64]) -> List<Text> {
+  places.map(along => {
+    seen: List<Text> = List.filled_by(9, i => {
+      (x, y) = (along + 2.0 * F64(i % 3 - 1), side * (16.0 + 4.0 * F64(i / 3)))
+      spot = xy(double.down.y, -double.down.x) * x + double.down * y
+      feed_seen(color_in(tab, ".stand-pane .still", stand_pane, double.corner + spot))
+    })
+
+    seen.max_by(feed => seen.count(other => other == feed)) else panic("there are nine")
   })
-
-  var stripes = List<Text>()
-  for i in 2..seen.size {
-    is_stripe = seen[i] != "nothing" and seen[i] == seen[i - 1] and seen[i] == seen[i - 2]
-    if is_stripe and not stripes.has(seen[i]) { stripes.push(seen[i]) }
-  }
-
-  stripes
 }
 
 fn opened_by(tab: BrowserTab, place: Vector) -> Text {
@@ -39,10 +41,11 @@ fn opened_by(tab: BrowserTab, place: Vector) -> Text {
 }
 
 // Each has its silk to one side of the corner, and its tag beyond that.
-fn expect_side_by_side(tab: BrowserTab, corner: Vector, upper: Str, lower: Str) {
+fn expect_side_by_side(tab: BrowserTab, double: Double, upper: Str, lower: Str) {
   for (side, name) in [(-1.0, upper), (1.0, lower)] {
-    for offset in [xy(3, 28), xy(3, 59)] {
-      expect opened_by(tab, corner + offset * side) == "{name}'s tangled double"
+    for distance in [28.0, 62.0] {
+      spot = double.corner + double.down * distance * side
+      expect opened_by(tab, spot) == "{name}'s tangled double"
     }
   }
 }
@@ -56,8 +59,8 @@ fn skein_from(tab: BrowserTab, spinner: Str) -> List<Text> {
 
 fn expect_pip_beside_tansy(tab: BrowserTab) {
   wait(1s)
-  expect stripes_along(tab, star + xy(3, 13)) == ["Dusk", "Rain", "Rosehip"]
-  expect_side_by_side(tab, star, "Pip", "Tansy")
+  expect stripes_along(tab, used_star, 1.0, [-38.0, -24.0, 10.0]) == ["Dusk", "Rain", "Rosehip"]
+  expect_side_by_side(tab, used_star, "Pip", "Tansy")
   expect skein_from(tab, "Tansy") == ["Dusk 213 m", "Rain 139 m", "Rosehip 701 m"]
   expect skein_from(tab, "Pip") == ["Plain 43 m", "Rosehip 574 m"]
 }
@@ -69,14 +72,14 @@ test "a newcomer lies beside the second of a double, and both give the silk that
 
 test "a newcomer lies beside the first of a double" {
   set_time_limit(240s)
-  expect_side_by_side(open_star_that_pip_joined("Tansy"), star, "Bao", "Pip")
+  expect_side_by_side(open_star_that_pip_joined("Tansy"), fresh_star, "Bao", "Pip")
 }
 
 test "a cocoon that had a cross to itself makes room, and all of its colors still show" {
   set_time_limit(120s)
   tab = open_cross_that_bao_joined()
   wait(1s)
-  expect stripes_along(tab, junos_cross - xy(3, 17))
+  expect stripes_along(tab, junos_cross, -1.0, [-39.0, -22.0, -5.0, 15.0, 31.0, 41.0])
     == ["Honey", "Ember", "Rosehip", "Dusk", "Rain", "Jade"]
   expect_side_by_side(tab, junos_cross, "Juno", "Bao")
 }

@@ -4,7 +4,6 @@ import page
 import ./art/brush { Pane, Vector, xy }
 import ./art/mulberry { stalk_at }
 import ./art/room { is_on_tray, stand_pane, tree_pane }
-import ./art/silk { middle_of }
 import ./art/stand { unwind_tag_place }
 import ./bodies
 import ./feeding
@@ -62,9 +61,10 @@ fn target_at(at: Vector) -> Target {
 }
 
 fn cocoon_near(at: Vector) -> Name? {
-  nearest = try keeper.farm.cocoons.min_by(cocoon => (middle_of(cocoon) - at).length())
+  finished = bodies.hanging.filter(seat => seat.is_finished())
+  nearest = try finished.min_by(seat => (seat.middle() - at).length())
   is_on_tag = (unwind_tag_place(nearest) - at).length() < 30.0
-  if is_on_tag or (middle_of(nearest) - at).length() < 44.0 { nearest.spinner } else { none }
+  if is_on_tag or (nearest.middle() - at).length() < 44.0 { nearest.cocoon.spinner } else { none }
 }
 
 // A leaf may be dragged from one pane to the other, however they're laid out.

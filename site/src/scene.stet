@@ -4,7 +4,6 @@ import ./art/brush { Pane, Pen }
 import ./art/leaf { draw_flying_leaf, draw_loose_leaf }
 import ./art/mulberry
 import ./art/room { stand_pane, tree_pane }
-import ./art/seat { seats }
 import ./art/stand
 import ./art/tray { draw_highlight }
 import ./art/twigs { draw_take_down_mark }
@@ -14,8 +13,7 @@ import ./hand
 import ./keeper
 import ./painting { Painting }
 
-live hanging = seats(keeper.farm)
-live vacated = @hanging.filter(seat => not seat.is_inhabited())
+live vacated = bodies.hanging.filter(seat => not seat.is_inhabited())
 live on_frame = (keeper.farm.frame.twigs, @vacated)
 live in_motion = (keeper.seconds, feeding.flying, hand.target, hand.new_twig, @carried_at)
 live carried_at = if hand.carried_leaf is none { none } else { hand.pointer }
@@ -37,7 +35,7 @@ pub view TreePane() {
 }
 
 pub view StandPane() {
-  live inhabited = @hanging.filter(seat => seat.is_inhabited())
+  live inhabited = bodies.hanging.filter(seat => seat.is_inhabited())
 
   <Touchable class="stand-pane" pane={stand_pane}>
     <Painting
@@ -106,7 +104,9 @@ fn paint_stand(pen: Pen) {
 
   stand.draw_corners(pen, keeper.farm, hand.new_twig)
   if hand.target is :twig(twig) { draw_take_down_mark(pen, twig) }
-  stand.draw_living_things(pen, keeper.farm, bodies.all, feeding.flying, keeper.seconds)
+  stand.draw_living_things(
+    pen, keeper.farm, bodies.hanging, bodies.all, feeding.flying, keeper.seconds,
+  )
   paint_loose_leaves(pen)
 }
 

@@ -1,9 +1,8 @@
 // A caterpillar, whose body trails after its head and shows the colors that it has eaten.
 import browser
-import ../rules/cocoon { Cocoon }
 import ../rules/silkworm { Silkworm }
 import ./brush { Pen, Vector, dot, drawn_at, line, oval, place, shade, shortest_turn, toward, xy }
-import ./silk { middle_of }
+import ./seat { Seat, seat_of }
 
 const segment_count = 12
 const sharpest_bend = 0.36
@@ -44,27 +43,26 @@ fn head_goal(worm: Silkworm) -> Vector {
     return place(worm.at) + xy(4, -15) * F64(min(worm.timer, 60))
   }
 
-  if worm.stage == :pupa and worm.cocoon is some(cocoon) { return middle_of(cocoon) }
   place(worm.at)
 }
 
 // Catches up smoothly with where the rules have the silkworm. `now` and `elapsed` are in seconds.
-pub fn Body.follow(edit self, worm: Silkworm, now: F64, elapsed: F64) {
+pub fn Body.follow(edit self, worm: Silkworm, seats: [Seat], now: F64, elapsed: F64) {
   ease = 1.0 - (-7.0 * elapsed).exp()
   if (head_goal(worm) - @head).length() > 120.0 or @radius > full_radius(worm) + 1.0 {
     self = Body.resting(worm)
   } else if worm.stage == :spinning and worm.cocoon is some(cocoon) {
-    @curl_up(cocoon, now, ease)
+    @curl_up(seat_of(seats, cocoon).middle(), now, ease)
   } else {
     @crawl(worm, ease)
   }
 }
 
 // It tumbles slowly inside its cocoon, while its head sways in a figure eight.
-fn Body.curl_up(edit self, cocoon: Cocoon, now: F64, ease: F64) {
+fn Body.curl_up(edit self, middle: Vector, now: F64, ease: F64) {
   tumble = 0.6 * now
   sway = xy(10.0 * (5.0 * now).sin(), 5.0 * (10.0 * now).sin()).turned(tumble)
-  @head = @head.mix(middle_of(cocoon) + xy(0, -14).turned(tumble) + sway, ease)
+  @head = @head.mix(middle + xy(0, -14).turned(tumble) + sway, ease)
   @radius += (7.0 - @radius) * ease
   for i in 0..segment_count {
     @angles[i] += shortest_turn(tumble + sharpest_bend * F64(i) - @angles[i]) * ease

@@ -1,4 +1,6 @@
+import ../helpers { farm_ready_to_spin }
 import ../rooms { cells_under, moments_on_the_frame, picture_of }
+import ../rules/point { Point }
 import ../rules/silkworm { lifetime_eights }
 
 // The share of a whole cocoon that would show if the other were whole too, and in front of it.
@@ -35,5 +37,22 @@ test "every whole cocoon can be seen, whatever hangs near it" (seed: u32) {
       if seat.cocoon.eights.size - seat.cocoon.unwound < lifetime_eights { continue }
       expect picture.count((_, shown) => shown == i) >= 100
     }
+  }
+}
+
+test "two sheets that are strung toward each other both show" {
+  var farm = farm_ready_to_spin()
+  for (x, direction) in [(600, 1), (690, -1)] {
+    for rise in [-20, 0, 20] {
+      farm.add_twig(Point { x, y: 200 }, Point { x: x + 52 * direction, y: 200 + rise })
+    }
+
+    for _ in 0..600 { farm.tick() }
+  }
+
+  all = seats(farm)
+  expect all.size >= 2 and all.all(seat => seat.surface.is_flat)
+  for seat in all {
+    expect all.all(other => other == seat or share_beside(seat, other) >= 0.5)
   }
 }

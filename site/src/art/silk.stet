@@ -7,13 +7,19 @@ import ./brush { Pen, Vector, blend, curve, place, shade, stroke, toward, wobble
 
 // The surface that the silk lies on, relative to its corner. A place on it is given from -1 to 1
 // each way, and the spinner works along it from left to right.
-pub data Surface { center: Vector, angle: F64, half: Vector, is_flat: Bool }
+pub data Surface {
+  center: Vector,
+  angle: F64,
+  half: Vector,
+  is_flat: Bool,
+  // The direction away from the cocoon that it lies beside, if there is one.
+  outward: Vector? = none,
+}
 
+// How a cocoon lies while it has its corner to itself. It leaves room if the corner had any.
 pub fn surface_of(cocoon: Cocoon) -> Surface {
   corner = cocoon.corner
   anchors = anchors_of(cocoon)
-
-  // Two in one corner lie side by side, and the second comes in askew.
   side = if corner.cocoons > 0 { 1.0 } else if corner.fits_two() { -1.0 } else { 0.0 }
   if not corner.is_flat() {
     angle = 0.5 * wobble(corner.at.x + corner.at.y) + 0.45 * F64(corner.cocoons)
@@ -35,8 +41,6 @@ pub fn surface_of(cocoon: Cocoon) -> Surface {
 
   Surface { center: middle + xy(0, 9) * side, angle, half, is_flat: true }
 }
-
-pub fn middle_of(cocoon: Cocoon) -> Vector { place(cocoon.corner.at) + surface_of(cocoon).center }
 
 fn anchors_of(cocoon: Cocoon) -> List<Vector> {
   cocoon.corner.anchors.map(anchor => place(anchor) - place(cocoon.corner.at))
@@ -71,7 +75,8 @@ pub fn point_on_eight(cocoon: Cocoon, surface: Surface, index: Int, phase: F64) 
 
   // The second spinner of a double keeps catching its thread on the first's cocoon.
   if is_stray {
-    point + xy(9.0 * wobble(index), -19.0) * (1.0 + (tau * phase).sin())
+    away = surface.outward else xy(0, 1)
+    point + (xy(away.y, -away.x) * 9.0 * wobble(index) - away * 19.0) * (1.0 + (tau * phase).sin())
   } else {
     point
   }

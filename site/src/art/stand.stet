@@ -1,16 +1,15 @@
 // The tray and the frame with everything that's on them, in the order that it's layered.
 import browser
-import ../rules/cocoon { Cocoon }
 import ../rules/corner { find_corners }
 import ../rules/farm { Farm }
 import ../rules/silkworm { Silkworm }
 import ../rules/twig { Twig }
-import ./brush { Pen, Vector, drawn_at, line, place, prompt, xy }
+import ./brush { Pen, Vector, drawn_at, line, prompt, xy }
 import ./caterpillar { Body, draw_caterpillar }
 import ./leaf { FlyingLeaf }
 import ./moth { draw_moth, draw_pupa }
-import ./seat { Seat }
-import ./silk { draw_moorings, draw_silk, middle_of, point_on_eight, surface_of }
+import ./seat { Seat, seat_of }
+import ./silk { draw_moorings, draw_silk, point_on_eight }
 import ./tray
 import ./twigs { draw_corner_marks, draw_twig }
 
@@ -19,13 +18,14 @@ pub fn draw_still_things(pen: Pen, twigs: [Twig], vacated: [Seat]) {
   for twig in twigs { draw_twig(pen, twig) }
   for seat in vacated { draw_hanging(pen, seat) }
   for seat in vacated {
-    if seat.is_finished() { prompt(pen, "Unwind", unwind_tag_place(seat.cocoon)) }
+    if seat.is_finished() { prompt(pen, "Unwind", unwind_tag_place(seat)) }
   }
 }
 
-// The second cocoon of a double has its tag underneath.
-pub fn unwind_tag_place(cocoon: Cocoon) -> Vector {
-  middle_of(cocoon) + xy(0, if cocoon.corner.cocoons > 0 { 44.0 } else { -44.0 })
+// It's above a cocoon that's alone, and otherwise on the side away from its partner.
+pub fn unwind_tag_place(seat: Seat) -> Vector {
+  outward = seat.surface.outward else xy(0, -1)
+  seat.middle() + xy(68.0 * outward.x, 44.0 * outward.y)
 }
 
 // Marks the corners that are empty or have room, as they'd be with the twig that's being drawn.
@@ -44,6 +44,7 @@ pub fn draw_corners(pen: Pen, farm: Farm, new_twig: Twig?) {
 pub fn draw_living_things(
   pen: Pen,
   farm: Farm,
+  seats: [Seat],
   bodies: [Body],
   flying: [FlyingLeaf],
   seconds: F64,
@@ -52,20 +53,20 @@ pub fn draw_living_things(
     tray.draw_leaves(pen, worm, flying.count(leaf => leaf.family == worm.name.family))
   }
 
-  for i, worm in farm.worms { draw_silkworm(pen, worm, bodies[i], seconds) }
+  for i, worm in farm.worms { draw_silkworm(pen, worm, bodies[i], seats, seconds) }
   for i, worm in farm.worms { tray.draw_name_tag(pen, worm, bodies[i]) }
 }
 
-fn draw_silkworm(pen: Pen, worm: Silkworm, body: Body, seconds: F64) {
+fn draw_silkworm(pen: Pen, worm: Silkworm, body: Body, seats: [Seat], seconds: F64) {
   match worm.stage {
     :egg => tray.draw_egg(pen, worm, seconds)
-    :pupa => draw_pupa(pen, body.head)
+    :pupa => if worm.cocoon is some(cocoon) { draw_pupa(pen, seat_of(seats, cocoon).middle()) }
     :moth => {}
     else => draw_caterpillar(pen, worm, body, seconds)
   }
 
   if worm.stage == :spinning and worm.cocoon is some(cocoon) {
-    draw_fresh_thread(pen, cocoon, body, seconds)
+    draw_fresh_thread(pen, seat_of(seats, cocoon), body, seconds)
   }
 
   // The moth that laid an egg is still flying off.
@@ -81,8 +82,8 @@ pub fn draw_hanging(pen: Pen, seat: Seat) {
 }
 
 // The thread runs from the spinner's mouth to the eight that it's laying.
-fn draw_fresh_thread(pen: Pen, cocoon: Cocoon, body: Body, seconds: F64) {
-  latest = cocoon.eights.last() else return
-  point = point_on_eight(cocoon, surface_of(cocoon), cocoon.eights.size - 1, seconds * 10.0)
-  line(pen, body.head, place(cocoon.corner.at) + point, 0.9, latest.dye.color)
+fn draw_fresh_thread(pen: Pen, seat: Seat, body: Body, seconds: F64) {
+  latest = seat.cocoon.eights.last() else return
+  point = point_on_eight(seat.cocoon, seat.surface, seat.cocoon.eights.size - 1, seconds * 10.0)
+  line(pen, body.head, seat.corner() + point, 0.9, latest.dye.color)
 }
