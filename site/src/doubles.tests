@@ -33,6 +33,12 @@ fn stripes_along(tab: BrowserTab, double: Double, side: F64, places: [F64]) -> L
   })
 }
 
+fn open_stacked_double() -> BrowserTab {
+  tab = open_saved_room(stacked_double.utf8_lossy())
+  tab.click("Pause")
+  tab
+}
+
 fn opened_by(tab: BrowserTab, place: Vector) -> Text {
   tap(tab, place)
   title = text_of(tab, "dialog h2")
@@ -82,11 +88,34 @@ test "a cocoon that had a cross to itself makes room, and all of its colors stil
   expect stripes_along(tab, junos_cross, -1.0, [-39.0, -22.0, -5.0, 15.0, 31.0, 41.0])
     == ["Honey", "Ember", "Rosehip", "Dusk", "Rain", "Jade"]
   expect_side_by_side(tab, junos_cross, "Juno", "Bao")
+
+  // Bao's is in front, so this is her silk, though it's nearer to the middle of Juno's.
+  expect opened_by(tab, junos_cross.corner - junos_cross.down * 6.0) == "Bao's tangled double"
 }
 
 test "two that were saved on top of each other lie side by side, with all their silk" {
   set_time_limit(120s)
-  tab = open_saved_room(stacked_double.utf8_lossy())
-  tab.click("Pause")
-  expect_pip_beside_tansy(tab)
+  expect_pip_beside_tansy(open_stacked_double())
+}
+
+test "where two overlap, a tap opens the one in front, until that part has been unwound" {
+  tab = open_stacked_double()
+  overlap = xy(814, 285)
+  expect opened_by(tab, overlap + xy(0, 4)) == "Pip's tangled double"
+  tab.click("Unwind Pip's tangled double")
+  tab.click("Wind it for me")
+  wait(11s)
+  tab.click("Leave it for later")
+  expect opened_by(tab, overlap - xy(0, 8)) == "Tansy's tangled double"
+}
+
+test "an Unwind tag opens its cocoon from either end" {
+  tab = open_stacked_double()
+  for (center, title) in [
+    (xy(863, 234), "Pip's tangled double"),
+    (xy(789, 342), "Tansy's tangled double"),
+    (xy(650, 86), "Juno's round cocoon"),
+  ] {
+    for end in [-33.0, 33.0] { expect opened_by(tab, center + xy(end, 0)) == title }
+  }
 }
