@@ -1,22 +1,19 @@
 // What the pointer does in the room. Nothing changes until it's let go, so a gesture that's
 // interrupted leaves no trace.
 import page
+import ./aim { Sight, Target }
 import ./art/brush { Pane, Vector, xy }
-import ./art/mulberry { stalk_at }
-import ./art/room { is_on_tray, stand_pane, tree_pane }
-import ./art/stand { unwind_tag_place }
+import ./art/room { stand_pane, tree_pane }
 import ./bodies
 import ./feeding
 import ./keeper
-import ./rules/family { Family, Name }
+import ./rules/family { Family }
 import ./rules/frame
 import ./rules/tree { Stalk }
 import ./rules/twig { Twig }
 
 // A press that strays no farther than this is a tap.
 const tap_radius = 10.0
-
-pub type Target = leaf(Stalk) | silkworm(Family) | cocoon(Name) | twig(Twig) | cloth | nothing
 
 data Press { pointer_id: Int, start: Vector, end: Vector, target: Target, is_drag: Bool = false }
 
@@ -53,18 +50,12 @@ fn twig_being_drawn() -> Twig? {
 }
 
 fn target_at(at: Vector) -> Target {
-  if stalk_at(keeper.farm.tree, at) is some(stalk) { return :leaf(stalk) }
-  if is_on_tray(at) and bodies.nearest_to(at) is some(family) { return :silkworm(family) }
-  if cocoon_near(at) is some(spinner) { return :cocoon(spinner) }
-  if keeper.farm.frame.twig_near(at.point()) is some(twig) { return :twig(twig) }
-  if frame.contains(at.point()) { :cloth } else { :nothing }
-}
-
-fn cocoon_near(at: Vector) -> Name? {
-  finished = bodies.hanging.filter(seat => seat.is_finished())
-  nearest = try finished.min_by(seat => (seat.middle() - at).length())
-  is_on_tag = (unwind_tag_place(nearest) - at).length() < 30.0
-  if is_on_tag or (nearest.middle() - at).length() < 44.0 { nearest.cocoon.spinner } else { none }
+  Sight {
+    farm: keeper.farm,
+    bodies: bodies.all,
+    seats: bodies.hanging,
+    tags: bodies.frame_tags,
+  }.target_at(at)
 }
 
 // A leaf may be dragged from one pane to the other, however they're laid out.

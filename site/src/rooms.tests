@@ -65,7 +65,9 @@ pub fn cells_under(seat: Seat, from: Int, to: Int) -> Set<Cell> {
 pub fn picture_of(seats: [Seat]) -> Map<Cell, Int> {
   var picture = Map<Cell, Int>()
   for i, seat in seats {
-    for cell in cells_under(seat, seat.cocoon.unwound, seat.cocoon.eights.size) { picture[cell] = i }
+    for cell in cells_under(seat, seat.cocoon.unwound, seat.cocoon.eights.size) {
+      picture[cell] = i
+    }
   }
 
   picture

@@ -5,6 +5,7 @@ import ./art/leaf { draw_flying_leaf, draw_loose_leaf }
 import ./art/mulberry
 import ./art/room { stand_pane, tree_pane }
 import ./art/stand
+import ./art/tags { draw_tag }
 import ./art/tray { draw_highlight }
 import ./art/twigs { draw_take_down_mark }
 import ./bodies
@@ -88,6 +89,7 @@ fn paint_room(pen: Pen, pane: Pane) {
   room.draw_frame(pen)
   room.draw_tray(pen)
   stand.draw_still_things(pen, keeper.farm.frame.twigs, @vacated)
+  for tag in bodies.frame_tags { draw_tag(pen, tag) }
 }
 
 fn paint_tree(pen: Pen) {

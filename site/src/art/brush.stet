@@ -121,15 +121,18 @@ pub fn start_drawing(canvas: HTMLCanvasElement, pane: Pane) -> Pen? {
   pen
 }
 
+// This leaves room for a wide font. It isn't measured, so that a tap can be judged without a pen.
+pub fn label_size(text: Str) -> Vector { xy(7.5 * F64(text.char_count()) + 28.0, 20) }
+
 // A few words on a small paper tag.
 pub fn label(pen: Pen, text: Str, center: Vector, paper: Str = "#fffcf4c8", ink: Str = "#4a3626") {
   pen.font = "600 14px system-ui, sans-serif"
   pen.text_align = :center
   pen.text_baseline = :middle
-  size = xy(pen.measure_text(text).width + 14.0, 20)
+  size = label_size(text)
   block(pen, center - size / 2.0, size, paper, radius: 9)
   pen.fill_style = ink
-  pen.fill_text(text, center.x, center.y + 0.5)
+  pen.fill_text(text, center.x, center.y + 0.5, max_width: size.x - 10.0)
 }
 
 // A tag that asks the keeper to do something.

@@ -4,7 +4,7 @@ import ../rules/corner { find_corners }
 import ../rules/farm { Farm }
 import ../rules/silkworm { Silkworm }
 import ../rules/twig { Twig }
-import ./brush { Pen, Vector, drawn_at, line, prompt, xy }
+import ./brush { Pen, drawn_at, line }
 import ./caterpillar { Body, draw_caterpillar }
 import ./leaf { FlyingLeaf }
 import ./moth { draw_moth, draw_pupa }
@@ -17,15 +17,6 @@ import ./twigs { draw_corner_marks, draw_twig }
 pub fn draw_still_things(pen: Pen, twigs: [Twig], vacated: [Seat]) {
   for twig in twigs { draw_twig(pen, twig) }
   for seat in vacated { draw_hanging(pen, seat) }
-  for seat in vacated {
-    if seat.is_finished() { prompt(pen, "Unwind", unwind_tag_place(seat)) }
-  }
-}
-
-// It's above a cocoon that's alone, and otherwise on the side away from its partner.
-pub fn unwind_tag_place(seat: Seat) -> Vector {
-  outward = seat.surface.outward else xy(0, -1)
-  seat.middle() + xy(68.0 * outward.x, 44.0 * outward.y)
 }
 
 // Marks the corners that are empty or have room, as they'd be with the twig that's being drawn.

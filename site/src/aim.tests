@@ -1,0 +1,57 @@
+import ./art/brush { xy }
+import ./art/seat { seats }
+import ./art/tags { unwind_tags }
+import ./rooms { Cell, moments_on_the_frame, picture_of }
+
+// Its middle, its two ends, and just inside its top and bottom.
+fn spots_on(tag: Tag) -> List<Vector> {
+  (x, y) = (tag.half().x - 1.0, tag.half().y - 1.0)
+  [xy(0, 0), xy(-x, 0), xy(x, 0), xy(-x / 2.0, -y), xy(x / 2.0, y)].map(spot => tag.center + spot)
+}
+
+fn is_under(tags: [Tag], at: Vector) -> Bool {
+  tags.any(tag => {
+    (at.x - tag.center.x).abs() <= tag.half().x and (at.y - tag.center.y).abs() <= tag.half().y
+  })
+}
+
+fn expect_tags_to_hit_their_owners(sight: Sight) {
+  for i, tag in sight.tags {
+    for spot in spots_on(tag) {
+      if is_under(sight.tags[i + 1..], spot) { continue }
+      expect sight.target_at(spot) == match tag.owner {
+        :cocoon(spinner) => Target.cocoon(spinner)
+      }
+    }
+  }
+}
+
+// A cell at the edge of some silk could go either way, so this tries a sample of the rest.
+fn expect_silk_to_open_its_own_cocoon(sight: Sight) {
+  picture = picture_of(sight.seats)
+  for cell, shown in picture {
+    if (cell.column + 3 * cell.row) % 11 != 0 or is_under(sight.tags, cell.center()) { continue }
+    is_inside = [(-1, -1), (-1, 1), (1, -1), (1, 1)].all(((x, y)) => {
+      picture.get(Cell { column: cell.column + x, row: cell.row + y }) == shown
+    })
+
+    if not is_inside { continue }
+    seat = sight.seats[shown]
+    if seat.is_finished() {
+      expect sight.target_at(cell.center()) == :cocoon(seat.cocoon.spinner)
+    } else {
+      expect sight.target_at(cell.center()) is not :cocoon(_)
+    }
+  }
+}
+
+test "a tap on the frame opens the cocoon whose tag or silk shows there, and no other" (seed: u32) {
+  set_time_limit(120s)
+  for farm in moments_on_the_frame(seed) {
+    (bodies, hanging) = (farm.worms.map(worm => Body.resting(worm)), seats(farm))
+    tags = unwind_tags(hanging)
+    sight = Sight { farm, bodies, seats: hanging, tags }
+    expect_tags_to_hit_their_owners(sight)
+    expect_silk_to_open_its_own_cocoon(sight)
+  }
+}
