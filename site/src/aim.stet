@@ -4,6 +4,7 @@ import ./art/caterpillar { Body }
 import ./art/mulberry { stalk_at }
 import ./art/room { is_on_tray }
 import ./art/seat { Seat }
+import ./art/silk { distance_to_silk, has_silk_at }
 import ./art/tags { Tag }
 import ./rules/family { Family, Name }
 import ./rules/farm { Farm }
@@ -17,10 +18,22 @@ pub type Target = leaf(Stalk) | silkworm(Family) | cocoon(Name) | twig(Twig) | c
 // The room as it's drawn. The seats and the tags go from the back to the front.
 pub data Sight { farm: read Farm, bodies: [Body], seats: [Seat], tags: [Tag] }
 
+// What's drawn at the point comes first, and then what's only near it.
 pub fn Sight.target_at(self, at: Vector) -> Target {
+  if @tags.last_where(tag => tag.covers(at)) is some(tag) {
+    return match tag.owner {
+      :cocoon(spinner) => :cocoon(spinner)
+    }
+  }
+
+  // Silk that's still being spun can't be opened, but it hides what's behind it.
+  in_reach = @seats.filter(seat => (seat.middle() - at).length() < 120.0)
+  silk: read Seat? =
+    in_reach.last_where(seat => has_silk_at(seat.cocoon, seat.surface, at - seat.corner()))
+  if silk is some(seat) and seat.is_finished() { return :cocoon(seat.cocoon.spinner) }
   if stalk_at(@farm.tree, at) is some(stalk) { return :leaf(stalk) }
   if is_on_tray(at) and @silkworm_near(at) is some(family) { return :silkworm(family) }
-  if @cocoon_near(at) is some(spinner) { return :cocoon(spinner) }
+  if silk is none and @cocoon_near(in_reach, at) is some(spinner) { return :cocoon(spinner) }
   if @farm.frame.twig_near(at.point()) is some(twig) { return :twig(twig) }
   if frame.contains(at.point()) { :cloth } else { :nothing }
 }
@@ -37,12 +50,17 @@ fn Sight.distance(self, worm: Silkworm, at: Vector) -> F64 {
   @bodies[Int(worm.name.family)].distance(at)
 }
 
-fn Sight.cocoon_near(self, at: Vector) -> Name? {
-  finished = @seats.filter(seat => seat.is_finished())
-  nearest = try finished.min_by(seat => (seat.middle() - at).length())
-  is_on_tag = @tags.any(tag => {
-    tag.owner == :cocoon(nearest.cocoon.spinner) and (tag.center - at).length() < 30.0
+// The finished cocoon that a finger has just missed, or whose tag it has.
+fn Sight.cocoon_near(self, seats: [Seat], at: Vector) -> Name? {
+  missed = seats.filter(seat => seat.is_finished()).filter_map(seat => {
+    spinner = seat.cocoon.spinner
+    gap = distance_to_silk(seat.cocoon, seat.surface, at - seat.corner())
+    is_near = gap < 4.0
+      or (seat.middle() - at).length() < 44.0
+      or @tags.any(tag => tag.owner == :cocoon(spinner) and (tag.center - at).length() < 30.0)
+    if is_near { some((spinner, gap)) } else { none }
   })
 
-  if is_on_tag or (nearest.middle() - at).length() < 44.0 { nearest.cocoon.spinner } else { none }
+  (nearest, _) = try missed.min_by(((_, gap)) => gap)
+  nearest
 }

@@ -2,6 +2,7 @@ import ./art/brush { xy }
 import ./art/seat { seats }
 import ./art/tags { unwind_tags }
 import ./rooms { Cell, moments_on_the_frame, picture_of }
+import ./rules/opening { opening_farm }
 
 // Its middle, its two ends, and just inside its top and bottom.
 fn spots_on(tag: Tag) -> List<Vector> {
@@ -54,4 +55,16 @@ test "a tap on the frame opens the cocoon whose tag or silk shows there, and no 
     expect_tags_to_hit_their_owners(sight)
     expect_silk_to_open_its_own_cocoon(sight)
   }
+}
+
+test "a tap that just misses a lone cocoon or its tag still opens it" {
+  farm = opening_farm()
+  (bodies, hanging) = (farm.worms.map(worm => Body.resting(worm)), seats(farm))
+  tags = unwind_tags(hanging)
+  sight = Sight { farm, bodies, seats: hanging, tags }
+  for spot in [xy(650, 170), xy(650, 62)] {
+    expect sight.target_at(spot) == :cocoon(Name { family: :juno })
+  }
+
+  expect sight.target_at(xy(650, 180)) == :cloth
 }

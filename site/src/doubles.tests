@@ -3,7 +3,7 @@ import test_tabs { BrowserTab, css, wait }
 import ./art/brush { Vector, xy }
 import ./art/room { stand_pane }
 import ./helpers {
-  color_in, feed_seen, open_cross_that_bao_joined, open_saved_room, open_star_that_pip_joined, tap,
+  color_in, feed_seen, open_cross_that_bao_joined, open_saved_room, open_star_that_pip_joined, tag_paper, tap,
   text_of, unwind,
 }
 
@@ -16,7 +16,7 @@ const stacked_double: [u8] = embed "samples/stacked_double.json"
 data Double { corner: Vector, down: Vector }
 
 const fresh_star = Double { corner: xy(826, 288), down: xy(0.05, 1) }
-const used_star = Double { corner: xy(826, 288), down: xy(-0.44, 0.9) }
+const used_star = Double { corner: xy(826, 288), down: xy(-0.38, 0.93) }
 const junos_cross = Double { corner: xy(650, 130), down: xy(0.46, 0.89) }
 
 // The feeds at these places along the upper cocoon, whose side is -1, or the lower. Each is the
@@ -111,11 +111,15 @@ test "where two overlap, a tap opens the one in front, until that part has been 
 
 test "an Unwind tag opens its cocoon from either end" {
   tab = open_stacked_double()
+  wait(1s)
   for (center, title) in [
-    (xy(863, 234), "Pip's tangled double"),
-    (xy(789, 342), "Tansy's tangled double"),
+    (xy(858, 232), "Pip's tangled double"),
+    (xy(794, 344), "Tansy's tangled double"),
     (xy(650, 86), "Juno's round cocoon"),
   ] {
-    for end in [-33.0, 33.0] { expect opened_by(tab, center + xy(end, 0)) == title }
+    for end in [center - xy(33, 0), center + xy(33, 0)] {
+      expect color_in(tab, ".fresh-silk", stand_pane, end) == tag_paper
+      expect opened_by(tab, end) == title
+    }
   }
 }

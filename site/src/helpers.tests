@@ -90,6 +90,8 @@ pub fn color_in(tab: BrowserTab, canvas: Str, pane: Pane, place: Vector) -> Test
   tab.color_at(css(canvas), at.x, at.y)
 }
 
+pub const tag_paper = TestColor { r: 168, g: 54, b: 108, a: 255 }
+
 // Names the feed that a pixel looks like. It goes by hue, which light and shade leave alone.
 pub fn feed_seen(color: TestColor) -> Str {
   (r, g, b) = (F64(color.r), F64(color.g), F64(color.b))

@@ -51,9 +51,10 @@ pub fn Cell.center(self) -> Vector { xy(F64(@column), F64(@row)) * 2.0 }
 pub fn cells_under(seat: Seat, from: Int, to: Int) -> Set<Cell> {
   var cells = Set<Cell>()
   for eight in from..to by 2 {
-    for step in -32..=32 {
-      spot = xy(2.0 * F64(eight) / F64(lifetime_eights) - 1.0, F64(step) / 32.0)
-      at = ((seat.corner() + seat.surface.at(spot)) / 2.0).point()
+    along = 2.0 * F64(eight) / F64(lifetime_eights) - 1.0
+    (top, bottom) = (seat.surface.at(xy(along, -1)), seat.surface.at(xy(along, 1)))
+    for step in 0..=64 {
+      at = ((seat.corner() + top.mix(bottom, F64(step) / 64.0)) / 2.0).point()
       cells.add(Cell { column: at.x, row: at.y })
     }
   }

@@ -4,6 +4,7 @@ import ./art/brush { Pane, Pen }
 import ./art/leaf { draw_flying_leaf, draw_loose_leaf }
 import ./art/mulberry
 import ./art/room { stand_pane, tree_pane }
+import ./art/seat { Seat }
 import ./art/stand
 import ./art/tags { draw_tag }
 import ./art/tray { draw_highlight }
@@ -53,8 +54,8 @@ pub view StandPane() {
       class="fresh-silk"
       aria-hidden="true"
       pane={stand_pane}
-      subject={@inhabited}
-      on.paint={for seat in @inhabited { stand.draw_hanging(value, seat) }}
+      subject={(@inhabited, bodies.frame_tags)}
+      on.paint={paint_front(value, @inhabited)}
     />
   </Touchable>
 }
@@ -89,7 +90,6 @@ fn paint_room(pen: Pen, pane: Pane) {
   room.draw_frame(pen)
   room.draw_tray(pen)
   stand.draw_still_things(pen, keeper.farm.frame.twigs, @vacated)
-  for tag in bodies.frame_tags { draw_tag(pen, tag) }
 }
 
 fn paint_tree(pen: Pen) {
@@ -110,6 +110,12 @@ fn paint_stand(pen: Pen) {
     pen, keeper.farm, bodies.hanging, bodies.all, feeding.flying, keeper.seconds,
   )
   paint_loose_leaves(pen)
+}
+
+// The "Unwind" tags go over everything else, so that nothing hides one that a tap would land on.
+fn paint_front(pen: Pen, inhabited: [Seat]) {
+  for seat in inhabited { stand.draw_hanging(pen, seat) }
+  for tag in bodies.frame_tags { draw_tag(pen, tag) }
 }
 
 // Both panes draw these, so that a leaf can pass from one to the other.

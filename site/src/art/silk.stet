@@ -61,10 +61,12 @@ pub fn Surface.at(self, spot: Vector) -> Vector {
 
 fn along(index: Int) -> F64 { 2.0 * F64(index) / F64(lifetime_eights) - 1.0 }
 
+// The second spinner of a double keeps catching its thread on the first's cocoon.
+fn is_stray(cocoon: Cocoon, index: Int) -> Bool { cocoon.corner.cocoons > 0 and index % 9 == 0 }
+
 // A point on one of the eights, where `phase` goes once round it from 0 to 1.
 pub fn point_on_eight(cocoon: Cocoon, surface: Surface, index: Int, phase: F64) -> Vector {
   family = cocoon.spinner.family
-  is_stray = cocoon.corner.cocoons > 0 and index % 9 == 0
   size = 0.115 * F64(cocoon.eights[index].meters)
   figure = xy((tau * phase).sin(), (2.0 * tau * phase).sin() * F64(family.width) / 200.0) * size
   offset = figure.turned(F64(family.turn * index + 45).to_radians())
@@ -73,8 +75,7 @@ pub fn point_on_eight(cocoon: Cocoon, surface: Surface, index: Int, phase: F64) 
   across = (F64(index) * 0.618).floor_mod(1.0) * 1.8 - 0.9
   point = surface.at(xy(along(index) + 0.42 * offset.x, across + offset.y))
 
-  // The second spinner of a double keeps catching its thread on the first's cocoon.
-  if is_stray {
+  if is_stray(cocoon, index) {
     away = surface.outward else xy(0, 1)
     point + (xy(away.y, -away.x) * 9.0 * wobble(index) - away * 19.0) * (1.0 + (tau * phase).sin())
   } else {
@@ -110,17 +111,9 @@ pub fn draw_silk(pen: Pen, cocoon: Cocoon, surface: Surface) {
 
 // This stands for the thread that's too fine to draw. It thickens until the spinner is hidden.
 fn draw_lining(pen: Pen, cocoon: Cocoon, surface: Surface, from: Int, to: Int) {
-  (left, right) = (along(from), along(to) + 0.01)
   pen.save()
   pen.begin_path()
-  for i in 0..=4 {
-    trace_to(pen, surface.at(xy(left + (right - left) * F64(i) / 4.0, -1)))
-  }
-
-  for i in 0..=4 {
-    trace_to(pen, surface.at(xy(right + (left - right) * F64(i) / 4.0, 1)))
-  }
-
+  for point in outline(surface, from, to, 4) { pen.line_to(point.x, point.y) }
   thickness = F64(cocoon.eights.size) / F64(lifetime_eights)
   pen.global_alpha = thickness * (if surface.is_flat { 0.5 } else { 1.0 })
   pen.fill_style = lit(pen, surface, cocoon.eights[from].dye.color, -0.12)
@@ -128,7 +121,42 @@ fn draw_lining(pen: Pen, cocoon: Cocoon, surface: Surface, from: Int, to: Int) {
   pen.restore()
 }
 
-fn trace_to(pen: Pen, point: Vector) { pen.line_to(point.x, point.y) }
+// The edge of the part that these eights make, in `steps` along each side.
+fn outline(surface: Surface, from: Int, to: Int, steps: Int) -> List<Vector> {
+  (left, right) = (along(from), along(to) + 0.01)
+  places = List.filled_by(steps + 1, i => left + (right - left) * F64(i) / F64(steps))
+  places.map(x => surface.at(xy(x, -1))) + places.reversed().map(x => surface.at(xy(x, 1)))
+}
+
+// Whether a point is on the part that has been spun and not unwound. The corner is at the origin.
+pub fn has_silk_at(cocoon: Cocoon, surface: Surface, point: Vector) -> Bool {
+  if cocoon.eights.is_empty() { return false }
+  edge = outline(surface, cocoon.unwound, cocoon.eights.size, 24)
+
+  // A line from inside it crosses its edge an odd number of times.
+  var is_inside = false
+  for i, a in edge {
+    b = edge[(i + 1) % edge.size]
+    if (a.y < point.y) != (b.y < point.y) and a.mix(b, (point.y - a.y) / (b.y - a.y)).x < point.x {
+      is_inside = not is_inside
+    }
+  }
+
+  is_inside
+}
+
+// About how far a point outside it is from its edge, or from a thread that has strayed past that.
+pub fn distance_to_silk(cocoon: Cocoon, surface: Surface, point: Vector) -> F64 {
+  var fringe = outline(surface, cocoon.unwound, cocoon.eights.size, 24)
+  for index in cocoon.unwound..cocoon.eights.size {
+    if not is_stray(cocoon, index) { continue }
+    for step in 0..16 {
+      fringe.push(point_on_eight(cocoon, surface, index, F64(step) / 16.0))
+    }
+  }
+
+  fringe.map(other => (other - point).length()).min() else panic("an outline has points")
+}
 
 fn draw_eights(pen: Pen, cocoon: Cocoon, surface: Surface, from: Int, to: Int) {
   color = cocoon.eights[from].dye.color

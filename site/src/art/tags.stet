@@ -10,6 +10,10 @@ pub data Tag { owner: Owner, text: Text, center: Vector }
 
 pub fn Tag.half(self) -> Vector { label_size(@text) / 2.0 }
 
+pub fn Tag.covers(self, at: Vector) -> Bool {
+  (at.x - @center.x).abs() <= @half().x and (at.y - @center.y).abs() <= @half().y
+}
+
 pub fn draw_tag(pen: Pen, tag: Tag) { prompt(pen, tag.text, tag.center) }
 
 // Each is above a cocoon that's alone, and otherwise on the side away from its partner.
