@@ -1,7 +1,7 @@
 import ./art/brush { xy }
 import ./art/seat { seats }
-import ./art/tags { unwind_tags }
-import ./rooms { Cell, moments_on_the_frame, picture_of }
+import ./art/tags { name_tags, unwind_tags }
+import ./rooms { Cell, moments_on_the_frame, moments_on_the_tray, picture_of }
 import ./rules/opening { opening_farm }
 
 // Its middle, its two ends, and just inside its top and bottom.
@@ -21,6 +21,7 @@ fn expect_tags_to_hit_their_owners(sight: Sight) {
     for spot in spots_on(tag) {
       if is_under(sight.tags[i + 1..], spot) { continue }
       expect sight.target_at(spot) == match tag.owner {
+        :silkworm(family) => Target.silkworm(family)
         :cocoon(spinner) => Target.cocoon(spinner)
       }
     }
@@ -50,10 +51,19 @@ test "a tap on the frame opens the cocoon whose tag or silk shows there, and no 
   set_time_limit(120s)
   for farm in moments_on_the_frame(seed) {
     (bodies, hanging) = (farm.worms.map(worm => Body.resting(worm)), seats(farm))
-    tags = unwind_tags(hanging)
+    tags = name_tags(farm.worms, bodies) + unwind_tags(hanging)
     sight = Sight { farm, bodies, seats: hanging, tags }
     expect_tags_to_hit_their_owners(sight)
     expect_silk_to_open_its_own_cocoon(sight)
+  }
+}
+
+test "a tap on the tray's tags goes to the one that the top tag names" (seed: u32) {
+  set_time_limit(120s)
+  for (farm, bodies) in moments_on_the_tray(seed) {
+    hanging = seats(farm)
+    tags = name_tags(farm.worms, bodies) + unwind_tags(hanging)
+    expect_tags_to_hit_their_owners(Sight { farm, bodies, seats: hanging, tags })
   }
 }
 

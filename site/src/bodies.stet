@@ -2,7 +2,7 @@
 // know.
 import ./art/caterpillar { Body }
 import ./art/seat { seats }
-import ./art/tags { unwind_tags }
+import ./art/tags { name_tags, unwind_tags }
 import ./keeper
 
 pub live hanging = seats(keeper.farm)
@@ -10,6 +10,8 @@ pub live frame_tags = unwind_tags(@hanging)
 
 // These are in the families' order.
 pub var all = keeper.farm.worms.map(worm => Body.resting(worm))
+
+pub live tray_tags = name_tags(keeper.farm.worms, @all)
 
 var last_moved = keeper.seconds
 

@@ -3,8 +3,8 @@ import test_tabs { BrowserTab, css, wait }
 import ./art/brush { Vector, xy }
 import ./art/room { stand_pane }
 import ./helpers {
-  color_in, feed_seen, open_cross_that_bao_joined, open_saved_room, open_star_that_pip_joined, tag_paper, tap,
-  text_of, unwind,
+  color_in, feed_seen, open_cross_that_bao_joined, open_saved_room, open_star_that_pip_joined,
+  tag_paper, tap, text_of, unwind,
 }
 
 with test_tabs

@@ -50,12 +50,8 @@ fn twig_being_drawn() -> Twig? {
 }
 
 fn target_at(at: Vector) -> Target {
-  Sight {
-    farm: keeper.farm,
-    bodies: bodies.all,
-    seats: bodies.hanging,
-    tags: bodies.frame_tags,
-  }.target_at(at)
+  tags = bodies.tray_tags + bodies.frame_tags
+  Sight { farm: keeper.farm, bodies: bodies.all, seats: bodies.hanging, tags }.target_at(at)
 }
 
 // A leaf may be dragged from one pane to the other, however they're laid out.

@@ -1,13 +1,16 @@
 // Rooms that are played at random by the ordinary rules, and a slow picture of the silk in them.
+import json
 import math { tau }
 import random { Rng }
 import ./art/brush { Vector, place, toward, xy }
-import ./art/seat { Seat }
+import ./art/caterpillar { Body }
+import ./art/seat { Seat, seats }
 import ./helpers { farm_ready_to_spin }
+import ./rules/family { Family }
 import ./rules/farm { Farm }
 import ./rules/frame
 import ./rules/point { Point }
-import ./rules/silkworm { lifetime_eights }
+import ./rules/silkworm { lifetime_eights, lifetime_leaves }
 
 const ripe_farm = farm_ready_to_spin()
 
@@ -40,6 +43,46 @@ pub fn moments_on_the_frame(seed: u32) -> List<Farm> {
   }
 
   moments
+}
+
+// One room at twenty moments, while its silkworms are hatched, fed and given corners by fits and
+// starts. Some have long names, as they do after many generations.
+pub fn moments_on_the_tray(seed: u32) -> List<(Farm, List<Body>)> {
+  var rng = random.new(seed), moments = List<(Farm, List<Body>)>()
+  var farm = farm_in_generation([1, 2, 38][rng.below(3)])
+  var bodies = farm.worms.map(worm => Body.resting(worm))
+  for _ in 0..20 {
+    for family in Family.all {
+      if rng.chance(0.3) { farm.hatch(family) }
+      for _ in 0..rng.below(6) {
+        _ = farm.feed(family, farm.tree.first_leaf() else break, :plain) catch _ { break }
+      }
+    }
+
+    if rng.chance(0.1) {
+      _ = farm.add_kit(:star) catch _ { continue }
+    }
+
+    for _ in 0..rng.below(150) {
+      for _ in 0..3 { farm.tick() }
+      hanging = seats(farm)
+      for i, worm in farm.worms { bodies[i].follow(worm, hanging, 0.0, 0.3) }
+    }
+
+    // A room that has just been opened has its bodies lying another way.
+    if rng.chance(0.2) { bodies = farm.worms.map(worm => Body.resting(worm)) }
+    moments.push((farm, bodies))
+  }
+
+  moments
+}
+
+fn farm_in_generation(generation: Int) -> Farm {
+  picked = (generation - 1) * Family.all.size * lifetime_leaves
+  saved = json.encode(Farm())
+    .replace(`"generation":1`, "\"generation\":{generation}")
+    .replace(`"picked":0`, "\"picked\":{picked}")
+  json.decode<Farm>(saved) catch _ { panic("the room keeps the rules") }
 }
 
 // A square of the room, two units across.

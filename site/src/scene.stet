@@ -109,6 +109,7 @@ fn paint_stand(pen: Pen) {
   stand.draw_living_things(
     pen, keeper.farm, bodies.hanging, bodies.all, feeding.flying, keeper.seconds,
   )
+  for tag in bodies.tray_tags { draw_tag(pen, tag) }
   paint_loose_leaves(pen)
 }
 

@@ -45,7 +45,6 @@ pub fn draw_living_things(
   }
 
   for i, worm in farm.worms { draw_silkworm(pen, worm, bodies[i], seats, seconds) }
-  for i, worm in farm.worms { tray.draw_name_tag(pen, worm, bodies[i]) }
 }
 
 fn draw_silkworm(pen: Pen, worm: Silkworm, body: Body, seats: [Seat], seconds: F64) {

@@ -1,8 +1,8 @@
-// What lies on the tray: leaves, eggs and name tags.
+// What lies on the tray: leaves and eggs.
 import browser
 import ../rules/silkworm { Silkworm }
 import ../rules/tray { home, leaf_place, place_before }
-import ./brush { Pen, dot, drawn_at, label, oval, place, prompt, stroke, toward, wobble, xy }
+import ./brush { Pen, dot, drawn_at, oval, place, stroke, toward, wobble, xy }
 import ./caterpillar { Body }
 import ./leaf { draw_leaf, leaf_length }
 
@@ -32,23 +32,6 @@ pub fn draw_egg(pen: Pen, worm: Silkworm, seconds: F64) {
   oval(pen, center + xy(1, 3), 7, 3, "#2a180c30")
   oval(pen, center - xy(0, 3), 6, 7.5, "#e9bd55", angle: 0.3 * (seconds * 4.0).sin())
   dot(pen, center - xy(2, 6), 1.6, "#fff6d8")
-}
-
-pub fn draw_name_tag(pen: Pen, worm: Silkworm, body: Body) {
-  name = worm.name.text()
-  text = match worm.stage {
-    :egg => "Hatch {name}"
-    :molting => "{name} · z z z"
-    :seeking => "{name} needs a corner"
-    :eating if worm.is_hungry() => "{name} is hungry"
-    :eating | :climbing => name
-    else => return
-  }
-
-  wants_help = worm.stage is :egg | :seeking or worm.is_hungry()
-  top = if worm.stage == :egg { place(worm.at) - xy(0, 14) } else { body.top() }
-  center = top - xy(0, 14)
-  if wants_help { prompt(pen, text, center) } else { label(pen, text, center) }
 }
 
 // A pool of light under the silkworm that the pointer has chosen.
