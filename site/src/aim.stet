@@ -20,8 +20,11 @@ pub data Sight { farm: read Farm, bodies: [Body], seats: [Seat], tags: [Tag] }
 
 // What's drawn at the point comes first, and then what's only near it.
 pub fn Sight.target_at(self, at: Vector) -> Target {
-  if @tags.last_where(tag => tag.covers(at))?.owner is some(:cocoon(spinner)) {
-    return :cocoon(spinner)
+  if @tags.last_where(tag => tag.covers(at)) is some(tag) {
+    return match tag.owner {
+      :silkworm(family) => :silkworm(family)
+      :cocoon(spinner) => :cocoon(spinner)
+    }
   }
 
   // Silk that's still being spun can't be opened, but it hides what's behind it.

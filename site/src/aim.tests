@@ -47,7 +47,7 @@ fn expect_silk_to_open_its_own_cocoon(sight: Sight) {
   }
 }
 
-test "a tap on the frame opens the cocoon whose tag or silk shows there, and no other" (seed: u32) {
+test "a tap on the frame goes to the one whose tag or silk shows there, and no other" (seed: u32) {
   set_time_limit(120s)
   for farm in moments_on_the_frame(seed) {
     (bodies, hanging) = (farm.worms.map(worm => Body.resting(worm)), seats(farm))
