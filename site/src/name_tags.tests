@@ -1,9 +1,18 @@
 // The tags on the tray, as the page shows them.
-import test_tabs { BrowserTab, wait }
-import ./art/brush { Vector, xy }
+import json
+import math { tau }
+import test_tabs { BrowserTab, css, wait }
+import ./art/brush { Vector, place, toward, xy }
+import ./art/caterpillar { Body }
 import ./art/mulberry { leaf_center }
 import ./art/room { stand_pane }
-import ./helpers { color_in, drag, meals_of, open_room, point, tag_paper, tap, text_of }
+import ./art/tags { Tag, name_tags }
+import ./helpers {
+  color_in, drag, farm_ready_to_spin, meals_of, open_room, open_saved_room, point, tag_paper, tap,
+  text_of,
+}
+import ./rooms { farm_in_generation }
+import ./rules/farm { Farm }
 
 with test_tabs
 
@@ -27,11 +36,11 @@ fn is_paper(tab: BrowserTab, at: Vector) -> Bool {
 }
 
 // The left end, middle and right end of the first tag above a place, as they're painted.
-fn tag_above(tab: BrowserTab, place: Vector) -> List<Vector> {
-  var bottom = place
+fn tag_above(tab: BrowserTab, start: Vector) -> List<Vector> {
+  var bottom = start
   while not is_paper(tab, bottom) {
     bottom.y -= 1.0
-    expect bottom.y > place.y - 60.0
+    expect bottom.y > start.y - 60.0
   }
 
   [left, right] = [-3.0, 3.0].map(step => {
@@ -65,4 +74,63 @@ test "the end of an egg's tag that's over the rim lights that egg up, and hatche
   expect color_in(tab, "#stand", stand_pane, miso + xy(28, 0)).a > 100
   tap(tab, left_end)
   expect tab.is_visible("Feed Miso II") and tab.is_visible("Hatch Juno II")
+}
+
+// Each tag is painted with a gap all round it, and no paper is on a face. This returns the tags.
+fn expect_clear_tray(tab: BrowserTab, farm: Farm) -> List<Tag> {
+  tab.click("Pause")
+  wait(1s)
+  bodies = farm.worms.map(worm => Body.resting(worm))
+  tags = name_tags(farm.worms, bodies)
+  expect tags.size == 5
+  for tag in tags {
+    for side in [-1.0, 1.0] {
+      expect is_paper(tab, tag.center + xy(side * (tag.half().x - 3.0), 0))
+      expect not is_paper(tab, tag.center + xy(side * (tag.half().x + 1.0), 0))
+      for along in [-0.8, -0.4, 0.0, 0.4, 0.8] {
+        expect not is_paper(tab, tag.center + xy(along * tag.half().x, side * 11.0))
+      }
+    }
+  }
+
+  for worm in farm.worms {
+    for i in 0..8 {
+      expect not is_paper(tab, place(worm.at) + toward(tau * F64(i) / 8.0) * 10.0)
+    }
+  }
+
+  tags
+}
+
+test "with all five waiting for a corner, no tag touches another or covers a face" {
+  set_time_limit(120s)
+  farm = farm_ready_to_spin()
+  _ = expect_clear_tray(open_saved_room(json.encode(farm)), farm)
+}
+
+fn pip_among_eggs() -> Farm {
+  var farm = farm_in_generation(2)
+  farm.hatch(:pip)
+  for stalk in 0..15 { farm.feed(:pip, stalk, :plain) }
+  while farm.worm(:pip).stage != :seeking { farm.tick() }
+  farm
+}
+
+test "with Pip waiting among four eggs, the tags are clear, and either end hatches one egg" {
+  set_time_limit(120s)
+  farm = pip_among_eggs()
+  tab = open_saved_room(json.encode(farm))
+  _ = expect_clear_tray(tab, farm)
+  side = each(-1.0, 1.0)
+  var played = copy farm
+  for worm in farm.worms.filter(one => one.stage == :egg) {
+    bodies = played.worms.map(one => Body.resting(one))
+    tag = name_tags(played.worms, bodies).first_where(one => one.text == "Hatch {worm.name.text()}")
+      else panic("an egg has a tag")
+    tap(tab, tag.center + xy(side * (tag.half().x - 3.0), 0))
+    wait(1s)
+    played.hatch(worm.name.family)
+    is_egg = tab.texts(css(".worm button")).map(text => text == "Hatch")
+    expect is_egg == played.worms.map(one => one.stage == :egg)
+  }
 }

@@ -77,7 +77,7 @@ pub fn moments_on_the_tray(seed: u32) -> List<(Farm, List<Body>)> {
   moments
 }
 
-fn farm_in_generation(generation: Int) -> Farm {
+pub fn farm_in_generation(generation: Int) -> Farm {
   picked = (generation - 1) * Family.all.size * lifetime_leaves
   saved = json.encode(Farm())
     .replace(`"generation":1`, "\"generation\":{generation}")
