@@ -20,7 +20,7 @@ pub data Sight { farm: read Farm, bodies: [Body], seats: [Seat], tags: [Tag] }
 
 // What's drawn at the point comes first, and then what's only near it.
 pub fn Sight.target_at(self, at: Vector) -> Target {
-  if @tags.last_where(tag => tag.covers(at)) is some(tag) {
+  if @tags.last_where(tag => tag.patch().contains(at)) is some(tag) {
     return match tag.owner {
       :silkworm(family) => :silkworm(family)
       :cocoon(spinner) => :cocoon(spinner)

@@ -4,6 +4,11 @@ import ./art/tags { name_tags, unwind_tags }
 import ./rooms { Cell, moments_on_the_frame, moments_on_the_tray, picture_of }
 import ./rules/opening { opening_farm }
 
+fn all_tags(farm: Farm, bodies: [Body], hanging: [Seat]) -> List<Tag> {
+  frame_tags = unwind_tags(hanging)
+  name_tags(farm.worms, bodies, frame_tags) + frame_tags
+}
+
 // Its middle, its two ends, and just inside its top and bottom.
 fn spots_on(tag: Tag) -> List<Vector> {
   (x, y) = (tag.half().x - 1.0, tag.half().y - 1.0)
@@ -51,7 +56,7 @@ test "a tap on the frame goes to the one whose tag or silk shows there, and no o
   set_time_limit(120s)
   for farm in moments_on_the_frame(seed) {
     (bodies, hanging) = (farm.worms.map(worm => Body.resting(worm)), seats(farm))
-    tags = name_tags(farm.worms, bodies) + unwind_tags(hanging)
+    tags = all_tags(farm, bodies, hanging)
     sight = Sight { farm, bodies, seats: hanging, tags }
     expect_tags_to_hit_their_owners(sight)
     expect_silk_to_open_its_own_cocoon(sight)
@@ -62,7 +67,7 @@ test "a tap on the tray's tags goes to the one that the top tag names" (seed: u3
   set_time_limit(120s)
   for (farm, bodies) in moments_on_the_tray(seed) {
     hanging = seats(farm)
-    tags = name_tags(farm.worms, bodies) + unwind_tags(hanging)
+    tags = all_tags(farm, bodies, hanging)
     expect_tags_to_hit_their_owners(Sight { farm, bodies, seats: hanging, tags })
   }
 }
@@ -77,4 +82,16 @@ test "a tap that just misses a lone cocoon or its tag still opens it" {
   }
 
   expect sight.target_at(xy(650, 180)) == :cloth
+}
+
+test "where two tags overlap, the one on top counts" {
+  farm = opening_farm()
+  bodies = farm.worms.map(worm => Body.resting(worm))
+  tags = [(Family.pip, 600.0), (Family.bao, 620.0)].map(((family, x)) => {
+    Tag { owner: :silkworm(family), text: family.label, center: xy(x, 400), is_prompt: false }
+  })
+
+  sight = Sight { farm, bodies, seats: [], tags }
+  expect sight.target_at(xy(600, 400)) == :silkworm(:bao)
+  expect sight.target_at(xy(580, 400)) == :silkworm(:pip)
 }

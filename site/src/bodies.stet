@@ -11,7 +11,7 @@ pub live frame_tags = unwind_tags(@hanging)
 // These are in the families' order.
 pub var all = keeper.farm.worms.map(worm => Body.resting(worm))
 
-pub live tray_tags = name_tags(keeper.farm.worms, @all)
+pub live tray_tags = name_tags(keeper.farm.worms, @all, @frame_tags)
 
 var last_moved = keeper.seconds
 

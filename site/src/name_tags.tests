@@ -53,12 +53,13 @@ fn tag_above(tab: BrowserTab, start: Vector) -> List<Vector> {
   [left, left.mix(right, 0.5), right]
 }
 
-const tansy = xy(745, 555)
+// Above her, her tag would lie across Bao, so it's underneath.
+const below_tansy = xy(745, 615)
 
 test "a tap anywhere on a hungry silkworm's tag feeds her, and so does a leaf dropped there" {
   set_time_limit(120s)
   tab = open_hungry_room()
-  spot = tag_above(tab, tansy)[each(0..3)]
+  spot = tag_above(tab, below_tansy)[each(0..3)]
   if each(true, false) { tap(tab, spot) } else { drag(tab, leaf_center(5), spot) }
   expect leaves(tab) == (6, 13, "23 leaves")
 }
@@ -81,7 +82,7 @@ fn expect_clear_tray(tab: BrowserTab, farm: Farm) -> List<Tag> {
   tab.click("Pause")
   wait(1s)
   bodies = farm.worms.map(worm => Body.resting(worm))
-  tags = name_tags(farm.worms, bodies)
+  tags = name_tags(farm.worms, bodies, [])
   expect tags.size == 5
   for tag in tags {
     for side in [-1.0, 1.0] {
@@ -125,7 +126,8 @@ test "with Pip waiting among four eggs, the tags are clear, and either end hatch
   var played = copy farm
   for worm in farm.worms.filter(one => one.stage == :egg) {
     bodies = played.worms.map(one => Body.resting(one))
-    tag = name_tags(played.worms, bodies).first_where(one => one.text == "Hatch {worm.name.text()}")
+    tag = name_tags(played.worms, bodies, [])
+        .first_where(one => one.text == "Hatch {worm.name.text()}")
       else panic("an egg has a tag")
     tap(tab, tag.center + xy(side * (tag.half().x - 3.0), 0))
     wait(1s)

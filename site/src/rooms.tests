@@ -63,7 +63,7 @@ pub fn moments_on_the_tray(seed: u32) -> List<(Farm, List<Body>)> {
       _ = farm.add_kit(:star) catch _ { continue }
     }
 
-    for _ in 0..rng.below(150) {
+    for _ in 0..=rng.below(150) {
       for _ in 0..3 { farm.tick() }
       hanging = seats(farm)
       for i, worm in farm.worms { bodies[i].follow(worm, hanging, 0.0, 0.3) }
@@ -84,6 +84,35 @@ pub fn farm_in_generation(generation: Int) -> Farm {
     .replace(`"picked":0`, "\"picked\":{picked}")
   json.decode<Farm>(saved) catch _ { panic("the room keeps the rules") }
 }
+
+// All 24 twigs make a lattice with its corners as close as they can be, and every one is filled.
+pub fn fullest_room() -> Farm {
+  var farm = Farm()
+  for i in 0..8 { farm.add_twig(lattice(i, -1).point(), lattice(i, 5).point()) }
+  for i in 0..5 { farm.add_twig(lattice(-1, i).point(), lattice(8, i).point()) }
+  for i in -3..8 {
+    (first, last) = (max(0, -i), min(4, 7 - i))
+    (from, to) = (lattice(i + first, first) - xy(6, 6), lattice(i + last, last) + xy(8, 8))
+    _ = farm.add_twig(from.point(), to.point()) catch _ { continue }
+  }
+
+  while farm.corners().any(corner => corner.has_enough_anchors()) {
+    for family in Family.all { farm.hatch(family) }
+    while farm.worms.any(worm => worm.stage is not :egg | :seeking) {
+      if farm.hungriest() is some(family) and farm.tree.first_leaf() is some(stalk) {
+        farm.feed(family, stalk, :rain)
+      }
+
+      farm.tick()
+    }
+
+    farm.tick()
+  }
+
+  farm
+}
+
+fn lattice(column: Int, row: Int) -> Vector { xy(390, 60) + xy(F64(column), F64(row)) * 74.0 }
 
 // A square of the room, two units across.
 pub data Cell { column: Int, row: Int }

@@ -30,11 +30,11 @@ pub fn Body.distance(self, at: Vector) -> F64 {
   @joints().map(joint => (joint - at).length()).min() else panic("a body has a head")
 }
 
-// Just above the middle of its back.
-pub fn Body.top(self) -> Vector {
+// Just above the middle of its back, and just below.
+pub fn Body.top_and_bottom(self) -> (Vector, Vector) {
   joints = @joints()
-  highest = joints.min_by(joint => joint.y) else @head
-  xy(joints[segment_count / 3].x, highest.y - @radius)
+  (x, ys) = (joints[segment_count / 3].x, joints.map(joint => joint.y))
+  (xy(x, (ys.min() else @head.y) - @radius), xy(x, (ys.max() else @head.y) + @radius))
 }
 
 fn head_goal(worm: Silkworm) -> Vector {

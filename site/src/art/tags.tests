@@ -1,4 +1,4 @@
-import ../rooms { moments_on_the_frame, moments_on_the_tray, picture_of }
+import ../rooms { fullest_room, moments_on_the_frame, moments_on_the_tray, picture_of }
 import ../rules/farm { Farm }
 import ../rules/silkworm { lifetime_eights }
 import ./room { stand_pane }
@@ -25,8 +25,9 @@ fn expect_apart_and_in_view(tags: [Tag]) {
 // Each finished cocoon has one tag, and some of each whole cocoon shows between the tags.
 fn expect_clear_frame(farm: Farm) {
   hanging = seats(farm)
-  tags = unwind_tags(hanging)
-  expect tags.map(tag => tag.owner) == farm.cocoons.map(cocoon => Owner.cocoon(cocoon.spinner))
+  frame_tags = unwind_tags(hanging)
+  expect frame_tags.map(tag => tag.owner) == farm.cocoons.map(one => Owner.cocoon(one.spinner))
+  tags = frame_tags + name_tags(farm.worms, farm.worms.map(worm => Body.resting(worm)), frame_tags)
   expect_apart_and_in_view(tags)
   var showing = List.filled(hanging.size, 0)
   for cell, shown in picture_of(hanging) {
@@ -49,11 +50,19 @@ test "the Unwind tags are in view, clear of each other, and hide no cocoon" (see
   }
 }
 
+test "even on a frame that's packed with silk, the tags are apart and every cocoon shows" {
+  set_time_limit(120s)
+  farm = fullest_room()
+  expect farm.cocoons.size > 50
+  expect_clear_frame(farm)
+}
+
 test "a name tag is in view, near its owner, and off every other tag and every face" (seed: u32) {
   set_time_limit(120s)
   for (farm, bodies) in moments_on_the_tray(seed) {
-    tags = name_tags(farm.worms, bodies)
-    expect_apart_and_in_view(tags + unwind_tags(seats(farm)))
+    frame_tags = unwind_tags(seats(farm))
+    tags = name_tags(farm.worms, bodies, frame_tags)
+    expect_apart_and_in_view(tags + frame_tags)
     for i, worm in farm.worms {
       if worm.stage is :spinning | :pupa | :moth { continue }
       (face, radius) = if worm.stage == :egg {
@@ -63,8 +72,12 @@ test "a name tag is in view, near its owner, and off every other tag and every f
       }
 
       expect tags.all(tag => gap(tag, face) > radius)
-      expect tags.count(tag => tag.owner == :silkworm(worm.name.family) and gap(tag, face) < 160.0)
-        == 1
+      [own] = tags.filter(tag => tag.owner == :silkworm(worm.name.family))
+        else panic("it should have one tag")
+
+      // A longer tag may have to go farther to find room.
+      parts: List<Vector> = if worm.stage == :egg { [face] } else { bodies[i].joints() }
+      expect parts.any(part => gap(own, part) < 60.0 + own.half().x)
     }
   }
 }
