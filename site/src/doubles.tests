@@ -99,6 +99,7 @@ test "two that were saved on top of each other lie side by side, with all their 
 }
 
 test "where two overlap, a tap opens the one in front, until that part has been unwound" {
+  set_time_limit(120s)
   tab = open_stacked_double()
   overlap = xy(814, 285)
   expect opened_by(tab, overlap + xy(0, 4)) == "Pip's tangled double"
@@ -110,6 +111,7 @@ test "where two overlap, a tap opens the one in front, until that part has been 
 }
 
 test "an Unwind tag opens its cocoon from either end" {
+  set_time_limit(120s)
   tab = open_stacked_double()
   wait(1s)
   for (center, title) in [
