@@ -3,10 +3,10 @@ import json { Json }
 import ./cocoon { Cocoon, Skein, is_same_thread }
 import ./corner { Corner, find_corners, is_nearest_with_enough_anchors }
 import ./family { Family, Name }
-import ./frame { Frame, Kit }
+import ./frame { Frame, Kit, keep_inside }
 import ./point { Point }
 import ./refusal { Refusal }
-import ./silkworm { Silkworm, lifetime_leaves }
+import ./silkworm { Silkworm, has_hatched, lifetime_leaves, was_served }
 import ./thread { Dye }
 import ./tree { Stalk, Tree, stalk_count }
 import ./twig { Twig }
@@ -24,6 +24,10 @@ pub type Farm {
   claim every i, worm in @worms { Int(worm.name.family) == i }
   // Every leaf that was ever served came off the tree, and every leaf that came off was served.
   claim @tree.picked == @worms.sum(worm => leaves_served_to_family(worm))
+  // Nothing but time brings a leaf back, or brings it any nearer.
+  claim every pub method except [tick] {
+    every stalk, wait in old @tree.waits { wait == 0 or @tree.waits[stalk] == wait }
+  }
 
 pub Farm is Json
 
@@ -38,7 +42,13 @@ pub fn Farm.new() -> Farm {
 
 pub fn Farm.worm(self, family: Family) -> read Silkworm { @worms[Int(family)] }
 
-pub fn Farm.hatch(edit self, family: Family) { @worms[Int(family)].hatch() }
+pub fn Farm.hatch(edit self, family: Family) {
+  claim identical(self, Farm { ..old self, worms: @worms })
+  claim every i, worm in old @worms { i == Int(family) or identical(@worms[i], worm) }
+  claim has_hatched(old @worm(family), @worm(family))
+
+  @worms[Int(family)].hatch()
+}
 
 // Picks a leaf, dips it in a feed and sets it down for one silkworm.
 pub fn Farm.feed(edit self, family: Family, stalk: Stalk, dye: Dye) {
@@ -48,7 +58,10 @@ pub fn Farm.feed(edit self, family: Family, stalk: Stalk, dye: Dye) {
     not @tree.has_leaf(stalk) and @tree.leaf_count() == old @tree.leaf_count() - 1
   }
 
-  claim if succeeds { @worm(family).meals.last()?.dye == dye }
+  claim if succeeds { @tree.waits == (old @tree.waits).with_item_at(stalk, 700) }
+  claim if succeeds { was_served(old @worm(family), @worm(family), dye) }
+  claim every i, worm in old @worms { i == Int(family) or identical(@worms[i], worm) }
+  claim identical(self, Farm { ..old self, tree: @tree, worms: @worms })
 
   edit worm = @worms[Int(family)]
   if worm.stage == :egg { fail Refusal.still_an_egg }
@@ -74,10 +87,39 @@ pub fn Farm.occupied_places(self) -> List<Point> { @hanging().map(cocoon => coco
 
 pub fn Farm.corners(self) -> List<Corner> { find_corners(@frame.twigs, @occupied_places()) }
 
-pub fn Farm.add_twig(edit self, from: Point, to: Point) { @frame.add(from, to) }
-pub fn Farm.add_kit(edit self, kit: Kit) { @frame.add_kit(kit) }
-pub fn Farm.remove_twig(edit self, twig: Twig) { @frame.remove(twig, @hanging()) }
-pub fn Farm.remove_spare_twigs(edit self) { @frame.remove_spare(@hanging()) }
+pub fn Farm.add_twig(edit self, from: Point, to: Point) {
+  claim identical(self, Farm { ..old self, frame: @frame })
+  claim if fails { identical(self, old self) }
+  claim if succeeds {
+    @frame.twigs == old @frame.twigs + [Twig { from: keep_inside(from), to: keep_inside(to) }]
+  }
+
+  @frame.add(from, to)
+}
+
+pub fn Farm.add_kit(edit self, kit: Kit) {
+  claim identical(self, Farm { ..old self, frame: @frame })
+  claim if fails { identical(self, old self) }
+  claim (old @frame.twigs).is_prefix_of(@frame.twigs)
+
+  @frame.add_kit(kit)
+}
+
+pub fn Farm.remove_twig(edit self, twig: Twig) {
+  claim identical(self, Farm { ..old self, frame: @frame })
+  claim if fails { identical(self, old self) }
+  claim if succeeds {
+    @frame.twigs == (old @frame.twigs).filter(other => other != twig)
+  }
+
+  @frame.remove(twig, @hanging())
+}
+
+pub fn Farm.remove_spare_twigs(edit self) {
+  claim identical(self, Farm { ..old self, frame: @frame })
+
+  @frame.remove_spare(@hanging())
+}
 
 pub fn Farm.tick(edit self) {
   claim every stalk in 0..stalk_count { @tree.waits[stalk] == max(old @tree.waits[stalk] - 1, 0) }

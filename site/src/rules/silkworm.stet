@@ -80,10 +80,24 @@ fn records(cocoon: Cocoon, meals: [Meal]) -> Bool {
 pub fn Silkworm.new(name: Name) -> Silkworm { Silkworm { name, at: tray.home(name.family) } }
 
 pub fn Silkworm.hatch(edit self) {
+  claim has_hatched(old self, self)
+
   if @stage == :egg { (@stage, @timer) = (:eating, 0) }
 }
 
-pub fn Silkworm.wants_leaf(self) -> Bool { @stage != :egg and @meals.size < lifetime_leaves }
+// An egg has begun to eat, and anyone else is just as they were.
+pub spec fn has_hatched(before: Silkworm, after: Silkworm) -> Bool {
+  if before.stage != :egg { return identical(after, before) }
+  after.stage == :eating
+    and after.timer == 0
+    and identical(before, Silkworm { ..after, stage: :egg, timer: before.timer })
+}
+
+pub fn Silkworm.wants_leaf(self) -> Bool {
+  claim result == (@stage is :eating | :molting and @meals.size < 15)
+
+  @stage != :egg and @meals.size < lifetime_leaves
+}
 
 pub fn Silkworm.leaves_waiting(self) -> Int { @meals.size - @eaten }
 
@@ -94,10 +108,20 @@ pub fn Silkworm.is_hungry(self) -> Bool {
 pub fn Silkworm.serve(edit self, dye: Dye) {
   proved require @wants_leaf()
   claim @meals == old @meals + [Meal { dye, is_lean: old @is_hungry() }]
+  claim was_served(old self, self, dye)
 
   meal = Meal { dye, is_lean: @is_hungry() }
   if @stage == :eating and @leaves_waiting() == 0 { @timer = 0 }
   @meals.push(meal)
+}
+
+// It has one more meal, which is lean if it had waited 25 seconds with nothing to eat. That ends
+// its wait, and changes nothing else.
+pub spec fn was_served(before: Silkworm, after: Silkworm, dye: Dye) -> Bool {
+  was_waiting = before.stage == :eating and before.eaten == before.meals.size
+  after.meals == before.meals + [Meal { dye, is_lean: was_waiting and before.timer >= 250 }]
+    and after.timer == (if was_waiting { 0 } else { before.timer })
+    and identical(before, Silkworm { ..after, meals: before.meals, timer: before.timer })
 }
 
 // A bigger silkworm gets through a leaf sooner.
