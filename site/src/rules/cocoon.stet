@@ -48,6 +48,15 @@ pub fn Cocoon.unwind(edit self, count: Size) {
   @unwound = min(@unwound + count, @eights.size)
 }
 
+// That many more eights are on the reel, and nothing else has changed.
+pub spec fn is_unwound_further(before: Cocoon, after: Cocoon, count: Int) -> Bool {
+  after.unwound == before.unwound + count
+    and after.spinner == before.spinner
+    and after.corner == before.corner
+    and after.shape == before.shape
+    and after.eights == before.eights
+}
+
 pub fn Cocoon.is_unwound(self) -> Bool { @unwound == @eights.size }
 
 // What's on the reel so far.
@@ -62,6 +71,7 @@ pub fn Cocoon.skein(self) -> Skein {
 
 pub spec fn is_same_thread(skein: Skein, cocoon: Cocoon) -> Bool {
   skein.spinner == cocoon.spinner
+    and skein.shape == cocoon.shape
     and skein.stripes.sum(stripe => stripe.meters) == cocoon.eights.sum(eight => eight.meters)
     and meter_by_meter(skein.stripes) == meter_by_meter(cocoon.eights)
 }

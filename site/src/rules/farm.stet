@@ -1,6 +1,6 @@
 // The whole room: the tree, the tray, the frame and the shelf.
 import json { Json }
-import ./cocoon { Cocoon, Skein, is_same_thread }
+import ./cocoon { Cocoon, Skein, is_same_thread, is_unwound_further }
 import ./corner { Corner, find_corners, is_nearest_with_enough_anchors }
 import ./family { Family, Name }
 import ./frame { Frame, Kit, keep_inside }
@@ -181,15 +181,21 @@ pub fn Farm.skein_of(self, spinner: Name) -> read Skein? {
 // Draws some eights off a cocoon that its moth has left. With the last of them, the cocoon is gone
 // and its skein is on the shelf.
 pub fn Farm.unwind(edit self, spinner: Name, count: Size) {
-  claim match old @cocoon_of(spinner) {
-    some(cocoon) if cocoon.unwound + count >= cocoon.eights.size => {
-      @skeins.size == old @skeins.size + 1
+  claim identical(self, Farm { ..old self, cocoons: @cocoons, skeins: @skeins })
+  claim if old @cocoon_of(spinner) is none { identical(self, old self) }
+  claim every i, cocoon in old @cocoons {
+    if (old @cocoons).find_where(other => other.spinner == spinner) != i {
+      true
+    } else if cocoon.unwound + count < cocoon.eights.size {
+      @skeins == old @skeins
+        and @cocoons == (old @cocoons).with_item_at(i, @cocoons[i])
+        and is_unwound_further(cocoon, @cocoons[i], count)
+    } else {
+      @cocoons == (old @cocoons)[..i] + (old @cocoons)[i + 1..]
+        and @skeins.size == old @skeins.size + 1
         and (old @skeins).is_prefix_of(@skeins)
         and is_same_thread(@skeins[@skeins.size - 1], cocoon)
-        and @cocoons.size == old @cocoons.size - 1
-        and every other in old @cocoons { other == cocoon or @cocoons.has(other) }
     }
-    else => keeps_threads(old @cocoons, @cocoons) and @skeins == old @skeins
   }
 
   index = @cocoons.find_where(cocoon => cocoon.spinner == spinner) else return

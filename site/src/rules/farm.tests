@@ -89,6 +89,22 @@ test "a cocoon can't be unwound until the moth has left, and then gives one skei
   expect farm.cocoons.is_empty() and farm.corners().all(corner => corner.has_enough_anchors())
 }
 
+test "two cocoons that are unwound by turns each keep their place" {
+  var farm = Farm()
+  (miso, pip) = (Name { family: :miso }, Name { family: :pip })
+  farm.add_kit(:star)
+  raise(edit farm, [Family.miso, Family.pip])
+  pass(edit farm, 90)
+  for (spinner, count) in [(miso, 30), (pip, 7), (miso, 0), (miso, 12), (pip.child(), 50)] {
+    farm.unwind(spinner, count)
+  }
+
+  expect farm.cocoon_of(miso)?.unwound == 42 and farm.cocoon_of(pip)?.unwound == 7
+  farm.unwind(miso, 168)
+  expect farm.cocoon_of(miso) is none and farm.skein_of(miso)?.shape == Shape.double
+  expect farm.cocoon_of(pip)?.unwound == 7 and farm.skein_of(pip) is none
+}
+
 type Move = kit(Kit) | twig(u8, u8, u8, u8) | take_down(u8) | clear | unwind(Family, u8) | wait(u8)
 
 fn make_move(edit farm: Farm, move: Move) {
