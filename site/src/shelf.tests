@@ -4,8 +4,8 @@ import ./art/brush { xy }
 import ./helpers {
   color_in, feed_seen, junos_stripes, open_paused_room, open_room, open_saved_room, text_of, unwind,
 }
+import ./rooms { farm_in_generation }
 import ./rules/family { Name }
-import ./rules/farm { Farm }
 import ./rules/thread { Stretch }
 
 with test_tabs
@@ -64,7 +64,7 @@ test "a long shelf shows its newest ten, counts them all, and offers the rest" {
   })
 
   tab = open_saved_room(
-    json.encode(Farm()).replace(`"skeins":[]`, "\"skeins\":{json.encode(skeins)}")
+    json.encode(farm_in_generation(13)).replace(`"skeins":[]`, "\"skeins\":{json.encode(skeins)}")
   )
   names = tab.texts(css(".shelf li strong"))
   expect names.size == 10 and names[0] == "Bao XII" and names[9] == "Bao III"

@@ -6,7 +6,7 @@ import ./family { Family, Name }
 import ./frame { Frame, Kit, keep_inside }
 import ./point { Point }
 import ./refusal { Refusal }
-import ./silkworm { Silkworm, has_hatched, lifetime_leaves, was_served }
+import ./silkworm { Silkworm, has_hatched, lifetime_eights, lifetime_leaves, was_served }
 import ./thread { Dye }
 import ./tree { Stalk, Tree, stalk_count }
 import ./twig { Twig }
@@ -24,6 +24,20 @@ pub type Farm {
   claim every i, worm in @worms { Int(worm.name.family) == i }
   // Every leaf that was ever served came off the tree, and every leaf that came off was served.
   claim @tree.picked == @worms.sum(worm => leaves_served_to_family(worm))
+  // A cocoon that a moth has left has its whole strand, and some is still to be unwound.
+  claim every cocoon in @cocoons { cocoon.unwound < cocoon.eights.size == lifetime_eights }
+  // A name is enough to look silk up by. No two cocoons or skeins share one, and since theirs are
+  // all of past generations, no living silkworm can come to share one with them.
+  // allow(slow-guard): the frame has room for only a few dozen cocoons.
+  claim every i, cocoon in @cocoons {
+    has_passed(cocoon.spinner, @worms)
+      and (every j in 0..i { @cocoons[j].spinner != cocoon.spinner })
+      and (every skein in @skeins { skein.spinner != cocoon.spinner })
+  }
+  // allow(slow-guard): the browser's storage holds only a few thousand skeins.
+  claim every i, skein in @skeins {
+    has_passed(skein.spinner, @worms) and every j in 0..i { @skeins[j].spinner != skein.spinner }
+  }
   // Nothing but time brings a leaf back, or brings it any nearer.
   claim every pub method except [tick] {
     every stalk, wait in old @tree.waits { wait == 0 or @tree.waits[stalk] == wait }
@@ -33,6 +47,10 @@ pub Farm is Json
 
 spec fn leaves_served_to_family(worm: Silkworm) -> Int {
   (worm.name.generation - 1) * lifetime_leaves + worm.meals.size
+}
+
+spec fn has_passed(name: Name, worms: [Silkworm]) -> Bool {
+  worms.get(Int(name.family)) is some(worm) and name.generation < worm.name.generation
 }
 
 pub fn Farm.new() -> Farm {
@@ -171,10 +189,16 @@ spec fn keeps_threads(before: [Cocoon], after: [Cocoon]) -> Bool {
 }
 
 pub fn Farm.cocoon_of(self, spinner: Name) -> read Cocoon? {
+  claim every cocoon in @cocoons { (cocoon.spinner == spinner) == (result == cocoon) }
+  claim if result is some(cocoon) { @cocoons.has(cocoon) }
+
   @cocoons.first_where(cocoon => cocoon.spinner == spinner)
 }
 
 pub fn Farm.skein_of(self, spinner: Name) -> read Skein? {
+  claim every skein in @skeins { (skein.spinner == spinner) == (result == skein) }
+  claim if result is some(skein) { @skeins.has(skein) }
+
   @skeins.first_where(skein => skein.spinner == spinner)
 }
 
@@ -184,7 +208,7 @@ pub fn Farm.unwind(edit self, spinner: Name, count: Size) {
   claim identical(self, Farm { ..old self, cocoons: @cocoons, skeins: @skeins })
   claim if old @cocoon_of(spinner) is none { identical(self, old self) }
   claim every i, cocoon in old @cocoons {
-    if (old @cocoons).find_where(other => other.spinner == spinner) != i {
+    if cocoon.spinner != spinner {
       true
     } else if cocoon.unwound + count < cocoon.eights.size {
       @skeins == old @skeins

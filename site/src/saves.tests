@@ -1,0 +1,44 @@
+// A saved room may be old or damaged. It's only read if it keeps the rules.
+import json
+import ./rules/cocoon { Cocoon, Skein }
+import ./rules/family { Name }
+import ./rules/farm { Farm }
+
+// An earlier version of the page saved this. Every family is in its second generation.
+const old_save: Str = embed "samples/stacked_double.json"
+
+fn old_room() -> Farm {
+  json.try_decode<Farm>(old_save) else panic("an old save should be read")
+}
+
+// Whether the room would still be read if its save had these in place of its own.
+fn is_read_with(farm: Farm, cocoons: List<Cocoon>, skeins: List<Skein>) -> Bool {
+  saved = json.encode(farm)
+    .replace(json.encode(farm.cocoons), json.encode(cocoons))
+    .replace(json.encode(farm.skeins), json.encode(skeins))
+  json.try_decode<Farm>(saved) is not none
+}
+
+test "a room that an earlier version saved is read, with nothing lost" {
+  expect json.encode(old_room()) == old_save.trim()
+}
+
+test "a save isn't read if two of its cocoons and skeins could have the same name" {
+  farm = old_room()
+  (cocoons, skeins) = (farm.cocoons, farm.skeins)
+  expect is_read_with(farm, cocoons, skeins)
+  expect not is_read_with(farm, [cocoons[0], cocoons[0]], skeins)
+  expect not is_read_with(farm, cocoons, skeins + [skeins[0]])
+  expect not is_read_with(farm, cocoons, [Skein { ..skeins[0], spinner: cocoons[0].spinner }])
+  expect not is_read_with(farm, cocoons, [Skein { ..skeins[0], spinner: farm.worm(:bao).name }])
+}
+
+test "a save isn't read if a cocoon lacks part of its strand, or has none left to unwind" {
+  farm = old_room()
+  (eights, unwound, is_read) =
+    each((210, 0, true), (210, 209, true), (209, 0, false), (211, 0, false), (210, 210, false))
+  var cocoon = Cocoon(Name { family: :juno }, farm.cocoons[0].corner)
+  for _ in 0..eights { cocoon.spin(:rain, false) }
+  cocoon.unwind(unwound)
+  expect is_read_with(farm, [cocoon], farm.skeins) == is_read
+}
