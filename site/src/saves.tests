@@ -42,3 +42,14 @@ test "a save isn't read if a cocoon lacks part of its strand, or has none left t
   cocoon.unwind(unwound)
   expect is_read_with(farm, [cocoon], farm.skeins) == is_read
 }
+
+test "a save isn't read if a silkworm has molted too soon or too late" {
+  var farm = Farm()
+  farm.hatch(:pip)
+  for stalk in 0..4 { farm.feed(:pip, stalk, :rain) }
+  while farm.worm(:pip).eaten < 4 { farm.tick() }
+  saved = json.encode(farm)
+  molts = each(1, 2, 3)
+  expect (json.try_decode<Farm>(saved.replace(`"molts":2`, "\"molts\":{molts}")) is none)
+    == (molts != 2)
+}

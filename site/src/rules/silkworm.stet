@@ -53,6 +53,10 @@ pub type Silkworm {
   claim @eaten <= @meals.size <= lifetime_leaves
   claim @stage != :egg or @meals.is_empty()
   claim @stage != :molting or @molts < final_molt
+  // It molts after its first, third, sixth and tenth leaves, before it eats any more.
+  claim @molts + Int(@stage == :molting) == molting_leaves.count(leaf => leaf <= @eaten)
+  claim @stage != :molting or molting_leaves.has(@eaten)
+  claim @stage != :eating or @eaten < lifetime_leaves
   claim (@cocoon is not none) == (@stage is :climbing | :spinning | :pupa | :moth)
   // It looks for a corner, and spins, only after its final molt and its last leaf.
   claim if @stage == :seeking or @cocoon is not none {
@@ -68,6 +72,9 @@ pub type Silkworm {
   }
 
 pub Silkworm is Json
+
+// Only the claims use this, so that one slip can't change both them and `leaves_to_outgrow`.
+const molting_leaves = [1, 3, 6, 10]
 
 fn records(cocoon: Cocoon, meals: [Meal]) -> Bool {
   for i, eight in cocoon.eights {
@@ -143,10 +150,7 @@ pub fn Silkworm.tangle_at(edit self, corner: Point) {
 // One tick passes. If the moth lays its egg, this returns the cocoon that it left behind, and the
 // silkworm becomes that egg.
 pub fn Silkworm.tick(edit self, corners: [Corner]) -> Cocoon? {
-  // No molt is counted without being slept through.
-  claim if result is none and @molts != old @molts {
-    @molts == old @molts + 1 and old @stage == :molting and old @timer + 1 >= molt_ticks
-  }
+  claim if result is none { sleeps_through_molts(old self, self) }
 
   // It takes a corner as soon as there is one, and that's the nearest with enough anchors.
   claim if old @stage == :seeking {
@@ -184,6 +188,17 @@ pub fn Silkworm.tick(edit self, corners: [Corner]) -> Cocoon? {
   }
 
   none
+}
+
+// A molt is 40 ticks of sleep from its start to its end, and only then is it counted.
+spec fn sleeps_through_molts(before: Silkworm, after: Silkworm) -> Bool {
+  if before.stage != :molting {
+    after.molts == before.molts and (after.stage != :molting or after.timer == 0)
+  } else if before.timer + 1 < 40 {
+    identical(before, Silkworm { ..after, timer: before.timer }) and after.timer == before.timer + 1
+  } else {
+    after.stage == :eating and after.molts == before.molts + 1 and after.eaten == before.eaten
+  }
 }
 
 fn Silkworm.eat(edit self) {
