@@ -1,7 +1,7 @@
 // A cocoon is one strand, laid as a series of figure eights. A skein is that strand unwound.
 import json { Json }
 import ./corner { Corner }
-import ./family { Name }
+import ./family { Name, inherited_meters }
 import ./thread { Dye, Stretch, meter_by_meter, stripes_of }
 
 pub table Shape | label: Str {
@@ -28,6 +28,8 @@ pub data Skein { spinner: Name, shape: Shape, stripes: List<Stretch> }
 pub Skein is Json
 
 pub fn Cocoon.new(spinner: Name, corner: Corner) -> Cocoon {
+  claim result.shape == if corner.is_flat() { Shape.sheet } else { Shape.round }
+
   shape = if corner.is_flat() { Shape.sheet } else { Shape.round }
   Cocoon { spinner, corner, shape, eights: [], unwound: 0 }
 }
@@ -35,8 +37,20 @@ pub fn Cocoon.new(spinner: Name, corner: Corner) -> Cocoon {
 // Lays the next eight of the spinner's pattern. It swings wider across a flat corner, and less
 // far if the meal that it's made from was a lean one.
 pub fn Cocoon.spin(edit self, dye: Dye, is_lean: Bool) {
+  claim has_one_more_eight(old self, self, dye, is_lean)
+  claim identical(self, Cocoon { ..old self, eights: @eights })
+
   swing = @spinner.family.swing_at(@eights.size) + (if @corner.is_flat() { 1 } else { 0 })
   @eights.push(Stretch { dye, meters: if is_lean { swing - 1 } else { swing } })
+}
+
+pub spec fn has_one_more_eight(before: Cocoon, after: Cocoon, dye: Dye, is_lean: Bool) -> Bool {
+  index = before.eights.size
+  meters = inherited_meters(before.spinner.family, index) + Int(before.corner.is_flat())
+  after.eights.size == index + 1
+    and before.eights.is_prefix_of(after.eights)
+    and after.eights[index].dye == dye
+    and after.eights[index].meters == meters - Int(is_lean)
 }
 
 pub fn Cocoon.tangle(edit self) { @shape = :double }

@@ -14,11 +14,30 @@ pub table Family | label: Str | pattern: Str  | swing: Int | beat: Int | turn: I
 
 // How much thread goes into a family's eight at this place in its pattern.
 pub fn Family.swing_at(self, index: Size) -> Int {
+  claim result == inherited_meters(self, index)
+
+  // Even after a lean meal, there's some thread in every eight.
+  claim result >= 2
+
   match index % @beat * 4 / @beat {
     1 => @swing + 1
     3 => @swing - 1
     else => @swing
   }
+}
+
+// A pattern has four runs of eights: ordinary, a meter longer, ordinary, and a meter shorter. This
+// is kept apart from the table above, so that one slip can't change both.
+pub spec fn inherited_meters(family: Family, index: Int) -> Int {
+  (ordinary, run) = match family {
+    :miso => (4, 2)
+    :pip => (3, 1)
+    :juno => (4, 21)
+    :tansy => (5, 3)
+    :bao => (4, 11)
+  }
+
+  ordinary + [0, 1, 0, -1][(index / run).floor_mod(4)]
 }
 
 // No two silkworms ever have the same name, so this also identifies a cocoon or a skein.

@@ -1,6 +1,6 @@
 // One silkworm's life, from its egg to the egg that it lays.
 import json { Json }
-import ./cocoon { Cocoon }
+import ./cocoon { Cocoon, has_one_more_eight }
 import ./corner { Corner, choose_corner, is_nearest_with_enough_anchors }
 import ./family { Name }
 import ./point { Point }
@@ -161,10 +161,7 @@ pub fn Silkworm.tick(edit self, corners: [Corner]) -> Cocoon? {
     old @stage == :seeking and is_nearest_with_enough_anchors(cocoon.corner, corners, old @at)
   }
 
-  // It stays with that corner, and thread that has been spun never changes.
-  claim if old @cocoon is some(before) and @cocoon is some(after) {
-    after.corner == before.corner and before.eights.is_prefix_of(after.eights)
-  }
+  claim spins_its_meals(old self, self)
 
   // The moth leaves the whole strand as it was, and its egg is of the same family.
   claim (result is not none) == (old @cocoon is not none and @cocoon is none)
@@ -199,6 +196,17 @@ spec fn sleeps_through_molts(before: Silkworm, after: Silkworm) -> Bool {
   } else {
     after.stage == :eating and after.molts == before.molts + 1 and after.eaten == before.eaten
   }
+}
+
+// It starts with no thread, and stays with its corner. Each tick of spinning lays one eight, with
+// fourteen to a meal, and thread that has been spun never changes.
+spec fn spins_its_meals(before: Silkworm, after: Silkworm) -> Bool {
+  now = after.cocoon else return true
+  was = before.cocoon else return now.eights.is_empty()
+  if now.corner != was.corner { return false }
+  if before.stage != :spinning { return now.eights == was.eights }
+  before.meals.get(was.eights.size / 14) is some(meal)
+    and has_one_more_eight(was, now, meal.dye, meal.is_lean)
 }
 
 fn Silkworm.eat(edit self) {

@@ -1,3 +1,5 @@
+import ./family { Family }
+
 const anchors = [(648, 200), (600, 248), (552, 200), (600, 152)].map(((x, y)) => Point { x, y })
 const cross = Corner { at: Point { x: 600, y: 200 }, anchors }
 
@@ -51,6 +53,37 @@ test "only the first leaf after 25 seconds of waiting is a lean meal" {
   worm.serve(:rain)
   worm.serve(:rain)
   expect worm.meals.map(meal => meal.is_lean) == [true, false] and worm.nibbled() == 0.0
+}
+
+// The meters that it spins in all, if it's kept waiting just before this many of its leaves.
+fn meters_spun(family: Family, corner: Corner, lean_meals: Int = 0) -> Int {
+  var worm = Silkworm(Name { family })
+  worm.hatch()
+  for meal in 0..15 {
+    if meal < lean_meals { _ = live_for(edit worm, 45) }
+    worm.serve(:plain)
+  }
+
+  cocoon = live_for(edit worm, 200, corners: [corner]) else panic("it should have finished")
+  cocoon.eights.sum(eight => eight.meters)
+}
+
+// Each has 210 ordinary eights, and whole rounds of its pattern even out. What's left over is two
+// ordinary eights for Miso, one long one for Pip, 21 for Juno, 3 for Tansy and 11 for Bao, who
+// also gets as far as one short one.
+test "each family spins its own length, more of it in a flat corner, and less after lean meals" {
+  (family, meters) = each(
+    (Family.miso, 840),
+    (Family.pip, 631),
+    (Family.juno, 861),
+    (Family.tansy, 1053),
+    (Family.bao, 850),
+  )
+  flat = Corner { ..cross, anchors: anchors[..3] }
+  expect meters_spun(family, cross) == meters
+  expect meters_spun(family, flat) == meters + 210
+  expect meters_spun(family, cross, lean_meals: 2) == meters - 28
+  expect meters_spun(family, flat, lean_meals: 15) == meters
 }
 
 test "whenever its leaves come, they end up as silk in that order" (menu: List<(Dye, u8)>) {
