@@ -11,8 +11,8 @@ pub const anchors_needed = 3
 const most_anchors = 8
 
 // Crossings that are closer than this make one corner, and so do anchors one anchor.
-const corner_spacing = 72.0
-const anchor_spacing = 7.0
+const corner_spacing = 72
+const anchor_spacing = 7
 
 // Silk can't be wrapped round across a wider gap between anchors, and lies flat.
 const widest_wrap = 128.0.to_radians()
@@ -42,14 +42,42 @@ pub fn Corner.is_flat(self) -> Bool {
 // `occupied` has an entry for each cocoon. Those corners come first, so that new twigs never move
 // one that's in use.
 pub fn find_corners(twigs: [Twig], occupied: [Point]) -> List<Corner> {
+  // Every corner that's in use is found, no corner is found twice, and each knows its cocoons.
+  claim every place in occupied {
+    any corner in result { corner.at == place }
+  }
+
+  claim result.all_distinct(corner => corner.at)
+  claim every corner in result {
+    corner.cocoons == occupied.count(place => place == corner.at)
+  }
+
+  claim every corner in result {
+    corner.anchors == anchors_at(twigs, corner.at) and corner.anchors.size <= 8
+  }
+
+  claim every at: Point {
+    is_corner(at, twigs, occupied) == any corner in result { corner.at == at }
+  }
+
   var places = List<Point>()
-  for place in occupied {
+  for i, place in occupied {
+    invariant every at: Point { places.has(at) == occupied[..i].has(at) }
+
     if not places.has(place) { places.push(place) }
   }
 
-  // A crossing that's short of anchors mustn't hide a good one beside it.
-  crossings = find_crossings(twigs)
-  for crossing in crossings.sorted_by(at => find_anchors(twigs, at).size < anchors_needed) {
+  crossings = best_crossings_first(twigs)
+  for i, crossing in crossings {
+    invariant places.all_distinct(place => place)
+    invariant every at: Point {
+      places.has(at) == spread_out(occupied, crossings[..i], 72).has(at)
+    }
+
+    spec earlier = spread_out(occupied, crossings[..i], 72)
+    prove is_apart(crossing, places, 72) == is_apart(crossing, earlier, 72)
+    prove spread_out(occupied, crossings[..i + 1], 72)
+      == if is_apart(crossing, earlier, 72) { earlier + [crossing] } else { earlier }
     add_if_apart(edit places, crossing, corner_spacing)
   }
 
@@ -58,6 +86,11 @@ pub fn find_corners(twigs: [Twig], occupied: [Point]) -> List<Corner> {
     anchors: find_anchors(twigs, at),
     cocoons: occupied.count(place => place == at),
   })
+}
+
+// A crossing that's short of anchors mustn't hide a good one beside it.
+fn best_crossings_first(twigs: [Twig]) -> List<Point> {
+  find_crossings(twigs).sorted_by(at => find_anchors(twigs, at).size < anchors_needed)
 }
 
 fn find_crossings(twigs: [Twig]) -> List<Point> {
@@ -70,9 +103,17 @@ fn find_crossings(twigs: [Twig]) -> List<Point> {
 }
 
 fn find_anchors(twigs: [Twig], corner: Point) -> List<Point> {
+  claim result == anchors_at(twigs, corner)
+
   var anchors = List<Point>()
-  for twig in twigs {
-    for point in twig.points_on_circle(corner, reach) {
+  for i, twig in twigs {
+    invariant anchors == anchors_at(twigs[..i], corner)
+
+    for j, point in twig.points_on_circle(corner, reach) {
+      invariant anchors == first_eight(
+        spread_out(anchors_at(twigs[..i], corner), ring_points(twig, corner)[..j], 7)
+      )
+
       if anchors.size < most_anchors { add_if_apart(edit anchors, point, anchor_spacing) }
     }
   }
@@ -80,8 +121,55 @@ fn find_anchors(twigs: [Twig], corner: Point) -> List<Point> {
   anchors
 }
 
-fn add_if_apart(edit points: List<Point>, point: Point, spacing: F64) {
-  if points.all(other => other.distance(point) >= spacing) { points.push(point) }
+fn add_if_apart(edit points: List<Point>, point: Point, spacing: Int) {
+  claim points
+    == if is_apart(point, old points, spacing) { old points + [point] } else { old points }
+
+  if points.all(other => other.squared_distance(point) >= spacing * spacing) { points.push(point) }
+}
+
+// A corner is a place that's in use, or a crossing that's apart from those and from better ones.
+pub spec fn is_corner(at: Point, twigs: [Twig], occupied: [Point]) -> Bool {
+  spread_out(occupied, best_crossings_first(twigs), 72).has(at)
+}
+
+// The first eight places where the twigs, in the order that they went up, pass through the ring.
+pub spec fn anchors_at(twigs: [Twig], corner: Point) -> [Point] {
+  claim result.size <= 8
+  claim every i, anchor in result { is_apart(anchor, result[..i], 7) }
+  claim every anchor in result {
+    any twig in twigs { ring_points(twig, corner).has(anchor) }
+  }
+
+  last = twigs.last() else return []
+  first_eight(spread_out(anchors_at(twigs[..twigs.size - 1], corner), ring_points(last, corner), 7))
+}
+
+spec fn first_eight(points: [Point]) -> [Point] { points[..min(points.size, 8)] }
+
+pub spec fn ring_points(twig: Twig, corner: Point) -> [Point] {
+  try_ring_points(twig, corner) else []
+}
+
+// To a proof, this is none if the call doesn't return, so a recursive spec can use it.
+fn try_ring_points(twig: Twig, corner: Point) -> List<Point>? {
+  twig.points_on_circle(corner, 48.0)
+}
+
+// Those that are kept already, and then each candidate that's apart from all that came before it.
+spec fn spread_out(kept: [Point], candidates: [Point], spacing: Int) -> [Point] {
+  claim kept.is_prefix_of(result)
+  claim every i in kept.size..result.size {
+    candidates.has(result[i]) and is_apart(result[i], result[..i], spacing)
+  }
+
+  last = candidates.last() else return kept
+  earlier = spread_out(kept, candidates[..candidates.size - 1], spacing)
+  if is_apart(last, earlier, spacing) { earlier + [last] } else { earlier }
+}
+
+spec fn is_apart(point: Point, others: [Point], spacing: Int) -> Bool {
+  every other in others { squared_gap(other, point) >= spacing * spacing }
 }
 
 // The nearest corner with enough anchors. Of two that are as near, it's the first.
