@@ -1,7 +1,8 @@
 // A saved room may be old or damaged. It's only read if it keeps the rules.
 import json
 import ./rules/cocoon { Cocoon, Skein }
-import ./rules/family { Name }
+import ./rules/corner { Corner }
+import ./rules/family { Family, Name }
 import ./rules/farm { Farm }
 
 // An earlier version of the page saved this. Every family is in its second generation.
@@ -52,4 +53,32 @@ test "a save isn't read if a silkworm has molted too soon or too late" {
   molts = each(1, 2, 3)
   expect (json.try_decode<Farm>(saved.replace(`"molts":2`, "\"molts\":{molts}")) is none)
     == (molts != 2)
+}
+
+test "a save isn't read if a corner has more cocoons than it has anchors for" {
+  farm = old_room()
+  star = farm.corners().first_where(corner => corner.fits_two()) else panic("it has a star")
+
+  // These are how many others each cocoon found there when it came.
+  cases: List<(List<Size>, Bool)> = [
+    ([0], true),
+    ([0, 1], true),
+    ([1, 1], true),
+    ([0, 0], false),
+    ([0, 1, 1], false),
+  ]
+  (found_there, is_read) = cases[each(0..5)]
+  var cocoons = List<Cocoon>()
+  for i, others in found_there {
+    var cocoon = Cocoon(Name { family: Family.all[i] }, Corner { ..star, cocoons: others })
+    for _ in 0..210 { cocoon.spin(:rain, false) }
+    cocoons.push(cocoon)
+  }
+
+  expect is_read_with(farm, cocoons, []) == is_read
+}
+
+test "a save isn't read if a cocoon took anchors that weren't free" {
+  expect old_save.contains(`"cocoons":0`)
+  expect json.try_decode<Farm>(old_save.replace(`"cocoons":0`, `"cocoons":1`)) is none
 }

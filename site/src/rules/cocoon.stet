@@ -21,6 +21,8 @@ pub type Cocoon {
   pub readonly unwound: Size,
 }
   claim @unwound <= @eights.size
+  // It found three anchors that the cocoons before it had left free.
+  claim @corner.anchors.size - 3 * @corner.cocoons >= 3
 
 pub Cocoon is Json
 
@@ -28,6 +30,7 @@ pub data Skein { spinner: Name, shape: Shape, stripes: List<Stretch> }
 pub Skein is Json
 
 pub fn Cocoon.new(spinner: Name, corner: Corner) -> Cocoon {
+  proved require corner.has_enough_anchors()
   claim result.shape == if corner.is_flat() { Shape.sheet } else { Shape.round }
 
   shape = if corner.is_flat() { Shape.sheet } else { Shape.round }

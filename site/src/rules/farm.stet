@@ -4,6 +4,7 @@ import ./cocoon { Cocoon, Skein, is_same_thread, is_unwound_further }
 import ./corner { Corner, find_corners, is_nearest_with_enough_anchors }
 import ./family { Family, Name }
 import ./frame { Frame, Kit, keep_inside }
+import ./occupancy { cocoons_at, count_living_cocoons, is_shared_fairly }
 import ./point { Point }
 import ./refusal { Refusal }
 import ./silkworm { Silkworm, has_hatched, lifetime_eights, lifetime_leaves, was_served }
@@ -38,6 +39,14 @@ pub type Farm {
   claim every i, skein in @skeins {
     has_passed(skein.spinner, @worms) and every j in 0..i { @skeins[j].spinner != skein.spinner }
   }
+  // No corner is overfull. A save is tested against the first two of these, and the third follows.
+  // allow(slow-guard): the frame has room for only a few dozen cocoons.
+  claim every cocoon in @cocoons { is_shared_fairly(cocoon.corner.at, @cocoons, @worms) }
+  // allow(slow-guard): there are five silkworms.
+  claim every worm in @worms {
+    if worm.cocoon is some(cocoon) { is_shared_fairly(cocoon.corner.at, @cocoons, @worms) }
+  }
+  claim every at: Point { is_shared_fairly(at, @cocoons, @worms) }
   // Nothing but time brings a leaf back, or brings it any nearer.
   claim every pub method except [tick] {
     every stalk, wait in old @tree.waits { wait == 0 or @tree.waits[stalk] == wait }
@@ -101,9 +110,27 @@ pub fn Farm.hungriest(self) -> Family? { @hungriest_first().first() }
 // Every cocoon on the frame, finished or not.
 pub fn Farm.hanging(self) -> List<Cocoon> { @cocoons + @worms.filter_map(worm => worm.cocoon) }
 
-pub fn Farm.occupied_places(self) -> List<Point> { @hanging().map(cocoon => cocoon.corner.at) }
+pub fn Farm.occupied_places(self) -> List<Point> {
+  claim every at: Point {
+    result.count(place => place == at) == cocoons_at(at, @cocoons, @worms)
+  } by {
+    count_living_cocoons(@worms, at)
+  }
 
-pub fn Farm.corners(self) -> List<Corner> { find_corners(@frame.twigs, @occupied_places()) }
+  @hanging().map(cocoon => cocoon.corner.at)
+}
+
+pub fn Farm.corners(self) -> List<Corner> {
+  claim every cocoon in @hanging() {
+    any corner in result { corner.at == cocoon.corner.at }
+  }
+
+  claim every corner in result {
+    corner.cocoons == cocoons_at(corner.at, @cocoons, @worms) <= 2
+  }
+
+  find_corners(@frame.twigs, @occupied_places())
+}
 
 pub fn Farm.add_twig(edit self, from: Point, to: Point) {
   claim identical(self, Farm { ..old self, frame: @frame })
@@ -173,6 +200,10 @@ fn Farm.tick_worm(edit self, family: Family) {
 
 fn Farm.tangle_at(edit self, corner: Point) {
   claim keeps_threads(old @cocoons, @cocoons)
+  claim every at: Point {
+    cocoons_at(at, @cocoons, @worms) == cocoons_at(at, old @cocoons, old @worms)
+  }
+
   claim every i, worm in old @worms { identical(@worms[i].cocoon?.corner, worm.cocoon?.corner) }
 
   for edit worm in @worms { worm.tangle_at(corner) }
