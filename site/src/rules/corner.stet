@@ -4,6 +4,8 @@ import math { tau }
 import ./point { Point }
 import ./twig { Twig }
 
+part proofs/corner
+
 pub const reach = 48.0
 pub const anchors_needed = 3
 
@@ -74,10 +76,9 @@ pub fn find_corners(twigs: [Twig], occupied: [Point]) -> List<Corner> {
       places.has(at) == spread_out(occupied, crossings[..i], 72).has(at)
     }
 
-    spec earlier = spread_out(occupied, crossings[..i], 72)
-    prove is_apart(crossing, places, 72) == is_apart(crossing, earlier, 72)
-    prove spread_out(occupied, crossings[..i + 1], 72)
-      == if is_apart(crossing, earlier, 72) { earlier + [crossing] } else { earlier }
+    proof takes_next(occupied, crossings, i, 72)
+    prove is_apart(crossing, places, 72)
+      == is_apart(crossing, spread_out(occupied, crossings[..i], 72), 72)
     add_if_apart(edit places, crossing, corner_spacing)
   }
 
@@ -189,6 +190,6 @@ pub spec fn is_nearest_with_enough_anchors(chosen: Corner, corners: [Corner], fr
 }
 
 // This is kept apart from the code's own sum, so that one slip can't change both.
-spec fn squared_gap(a: Point, b: Point) -> Int {
+pub spec fn squared_gap(a: Point, b: Point) -> Int {
   (a.x - b.x) * (a.x - b.x) + (a.y - b.y) * (a.y - b.y)
 }
