@@ -58,6 +58,15 @@ pub spec fn has_one_more_eight(before: Cocoon, after: Cocoon, dye: Dye, is_lean:
 
 pub fn Cocoon.tangle(edit self) { @shape = :double }
 
+// It's just as it was, except that it may have become a double.
+pub spec fn is_same_silk(before: Cocoon, after: Cocoon) -> Bool {
+  after.spinner == before.spinner
+    and after.corner == before.corner
+    and after.eights == before.eights
+    and after.unwound == before.unwound
+    and (after.shape == before.shape or after.shape == :double)
+}
+
 pub fn Cocoon.unwind(edit self, count: Size) {
   claim @unwound == min(old @unwound + count, @eights.size)
   claim identical(self, Cocoon { ..old self, unwound: @unwound })

@@ -1,13 +1,16 @@
 // The whole room: the tree, the tray, the frame and the shelf.
 import json { Json }
-import ./cocoon { Cocoon, Skein, is_same_thread, is_unwound_further }
+import ./cocoon { Cocoon, Skein, is_same_silk, is_same_thread, is_unwound_further }
 import ./corner { Corner, find_corners, is_nearest_with_enough_anchors }
 import ./family { Family, Name }
 import ./frame { Frame, Kit, keep_inside }
 import ./occupancy { cocoons_at, count_living_cocoons, is_shared_fairly }
 import ./point { Point }
 import ./refusal { Refusal }
-import ./silkworm { Silkworm, has_hatched, lifetime_eights, lifetime_leaves, was_served }
+import ./silkworm {
+  Silkworm, has_hatched, is_a_tick_later, is_same_but_for_tangle, lifetime_eights, lifetime_leaves,
+  was_served,
+}
 import ./thread { Dye }
 import ./tree { Stalk, Tree, stalk_count }
 import ./twig { Twig }
@@ -168,16 +171,34 @@ pub fn Farm.remove_spare_twigs(edit self) {
 
 pub fn Farm.tick(edit self) {
   claim every stalk in 0..stalk_count { @tree.waits[stalk] == max(old @tree.waits[stalk] - 1, 0) }
-  claim keeps_threads(old @cocoons, @cocoons) and @skeins == old @skeins
+  claim @frame == old @frame and @skeins == old @skeins
+  claim every i, worm in old @worms { is_a_tick_later(worm, @worms[i]) }
+
+  // No silk is lost or changed, and the only new cocoons are those that moths have just left.
+  claim keeps_silk(old @cocoons, @cocoons)
+  claim every i, worm in old @worms { is_left_if_gone(worm, @worms[i], @cocoons) }
+  claim every i in old @cocoons.size..@cocoons.size { was_spun_by_one_of(old @worms, @cocoons[i]) }
 
   @tree.grow()
-  for family in Family.all { @tick_worm(family) }
+  for turn, family in Family.all {
+    invariant every i in 0..turn { is_a_tick_later((old @worms)[i], @worms[i]) }
+    invariant every i in turn..5 { is_same_but_for_tangle((old @worms)[i], @worms[i]) }
+    invariant keeps_silk(old @cocoons, @cocoons)
+    invariant every i in 0..turn { is_left_if_gone((old @worms)[i], @worms[i], @cocoons) }
+    invariant every i in old @cocoons.size..@cocoons.size {
+      was_spun_by_one_of(old @worms, @cocoons[i])
+    }
+
+    @tick_worm(family)
+  }
 }
 
 // Each silkworm sees the corners afresh, so two can't take the last anchors in the same tick.
 fn Farm.tick_worm(edit self, family: Family) {
-  claim identical(@tree, old @tree)
-  claim keeps_threads(old @cocoons, @cocoons) and @skeins == old @skeins
+  claim identical(self, Farm { ..old self, worms: @worms, cocoons: @cocoons })
+  claim is_a_tick_later(old @worm(family), @worm(family))
+  claim every i, worm in old @worms { i == Int(family) or is_same_but_for_tangle(worm, @worms[i]) }
+  claim keeps_silk(old @cocoons, @cocoons)
   claim if old @worm(family).stage == :seeking and @worm(family).cocoon is none {
     every corner in old @corners() { not corner.has_enough_anchors() }
   }
@@ -187,7 +208,9 @@ fn Farm.tick_worm(edit self, family: Family) {
   }
 
   claim if old @worm(family).cocoon is some(spun) and @worm(family).cocoon is none {
-    @cocoons.last() == spun
+    @cocoons == old @cocoons + [spun]
+  } else {
+    @cocoons.size == old @cocoons.size
   }
 
   was_seeking = @worm(family).stage == :seeking
@@ -199,12 +222,12 @@ fn Farm.tick_worm(edit self, family: Family) {
 }
 
 fn Farm.tangle_at(edit self, corner: Point) {
-  claim keeps_threads(old @cocoons, @cocoons)
+  claim identical(self, Farm { ..old self, worms: @worms, cocoons: @cocoons })
+  claim @cocoons.size == old @cocoons.size and keeps_silk(old @cocoons, @cocoons)
+  claim every i, worm in old @worms { is_same_but_for_tangle(worm, @worms[i]) }
   claim every at: Point {
     cocoons_at(at, @cocoons, @worms) == cocoons_at(at, old @cocoons, old @worms)
   }
-
-  claim every i, worm in old @worms { identical(@worms[i].cocoon?.corner, worm.cocoon?.corner) }
 
   for edit worm in @worms { worm.tangle_at(corner) }
   for edit cocoon in @cocoons {
@@ -212,11 +235,19 @@ fn Farm.tangle_at(edit self, corner: Point) {
   }
 }
 
-// No cocoon has gone, and none has a different strand.
-spec fn keeps_threads(before: [Cocoon], after: [Cocoon]) -> Bool {
-  before.size <= after.size and every i, cocoon in before {
-    after[i].spinner == cocoon.spinner and after[i].eights == cocoon.eights
-  }
+// No cocoon has gone, and none has a different corner, strand or length on the reel.
+spec fn keeps_silk(before: [Cocoon], after: [Cocoon]) -> Bool {
+  before.size <= after.size and every i, cocoon in before { is_same_silk(cocoon, after[i]) }
+}
+
+// If the silkworm no longer has its cocoon, that's among these.
+spec fn is_left_if_gone(before: Silkworm, after: Silkworm, cocoons: [Cocoon]) -> Bool {
+  spun = before.cocoon else return true
+  after.cocoon is not none or any left in cocoons { is_same_silk(spun, left) }
+}
+
+spec fn was_spun_by_one_of(worms: [Silkworm], cocoon: Cocoon) -> Bool {
+  worms.get(Int(cocoon.spinner.family))?.cocoon is some(spun) and is_same_silk(spun, cocoon)
 }
 
 pub fn Farm.cocoon_of(self, spinner: Name) -> read Cocoon? {

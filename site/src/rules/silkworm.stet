@@ -1,6 +1,6 @@
 // One silkworm's life, from its egg to the egg that it lays.
 import json { Json }
-import ./cocoon { Cocoon, has_one_more_eight }
+import ./cocoon { Cocoon, has_one_more_eight, is_same_silk }
 import ./corner { Corner, choose_corner, is_nearest_with_enough_anchors }
 import ./family { Name }
 import ./point { Point }
@@ -142,15 +142,24 @@ pub fn Silkworm.nibbled(self) -> F64 {
 
 // Another caterpillar has come to this corner.
 pub fn Silkworm.tangle_at(edit self, corner: Point) {
-  claim @cocoon?.eights == old @cocoon?.eights
+  claim is_same_but_for_tangle(old self, self)
 
   if edit @cocoon is some(cocoon) and cocoon.corner.at == corner { cocoon.tangle() }
+}
+
+pub spec fn is_same_but_for_tangle(before: Silkworm, after: Silkworm) -> Bool {
+  was = before.cocoon else return after == before
+  after.cocoon is some(now)
+    and is_same_silk(was, now)
+    and (after.name, after.at, after.stage, after.timer)
+      == (before.name, before.at, before.stage, before.timer)
+    and (after.molts, after.meals, after.eaten) == (before.molts, before.meals, before.eaten)
 }
 
 // One tick passes. If the moth lays its egg, this returns the cocoon that it left behind, and the
 // silkworm becomes that egg.
 pub fn Silkworm.tick(edit self, corners: [Corner]) -> Cocoon? {
-  claim if result is none { sleeps_through_molts(old self, self) }
+  claim is_a_tick_later(old self, self)
 
   // It takes a corner as soon as there is one, and that's the nearest with enough anchors.
   claim if old @stage == :seeking {
@@ -160,8 +169,6 @@ pub fn Silkworm.tick(edit self, corners: [Corner]) -> Cocoon? {
   claim if old @cocoon is none and @cocoon is some(cocoon) {
     old @stage == :seeking and is_nearest_with_enough_anchors(cocoon.corner, corners, old @at)
   }
-
-  claim spins_its_meals(old self, self)
 
   // The moth leaves the whole strand as it was, and its egg is of the same family.
   claim (result is not none) == (old @cocoon is not none and @cocoon is none)
@@ -187,12 +194,30 @@ pub fn Silkworm.tick(edit self, corners: [Corner]) -> Cocoon? {
   none
 }
 
+// What a tick may do to a silkworm. Which corner it takes depends on the rest of the room.
+pub spec fn is_a_tick_later(before: Silkworm, after: Silkworm) -> Bool {
+  if before.cocoon is not none and after.cocoon is none {
+    return before.stage == :moth
+      and after.stage == :egg
+      and after.name.family == before.name.family
+      and after.name.generation == before.name.generation + 1
+  }
+
+  after.name == before.name
+    and after.meals == before.meals
+    and before.eaten <= after.eaten <= before.eaten + 1
+    and (after.stage == :egg) == (before.stage == :egg)
+    and sleeps_through_molts(before, after)
+    and spins_its_meals(before, after)
+}
+
 // A molt is 40 ticks of sleep from its start to its end, and only then is it counted.
 spec fn sleeps_through_molts(before: Silkworm, after: Silkworm) -> Bool {
   if before.stage != :molting {
     after.molts == before.molts and (after.stage != :molting or after.timer == 0)
   } else if before.timer + 1 < 40 {
-    identical(before, Silkworm { ..after, timer: before.timer }) and after.timer == before.timer + 1
+    (after.stage, after.molts, after.at) == (before.stage, before.molts, before.at)
+      and after.timer == before.timer + 1
   } else {
     after.stage == :eating and after.molts == before.molts + 1 and after.eaten == before.eaten
   }
@@ -202,7 +227,7 @@ spec fn sleeps_through_molts(before: Silkworm, after: Silkworm) -> Bool {
 // fourteen to a meal, and thread that has been spun never changes.
 spec fn spins_its_meals(before: Silkworm, after: Silkworm) -> Bool {
   now = after.cocoon else return true
-  was = before.cocoon else return now.eights.is_empty()
+  was = before.cocoon else return before.stage == :seeking and now.eights.is_empty()
   if now.corner != was.corner { return false }
   if before.stage != :spinning { return now.eights == was.eights }
   before.meals.get(was.eights.size / 14) is some(meal)
