@@ -1,10 +1,12 @@
 // The whole room: the tree, the tray, the frame and the shelf.
 import json { Json }
 import ./cocoon { Cocoon, Skein, is_same_silk, is_same_thread, is_unwound_further }
-import ./corner { Corner, find_corners, is_nearest_with_enough_anchors }
+import ./corner { Corner, anchors_at, find_corners, is_corner, taking_corners_moves_none }
 import ./family { Family, Name }
 import ./frame { Frame, Kit, keep_inside }
-import ./occupancy { cocoons_at, count_living_cocoons, is_shared_fairly }
+import ./occupancy {
+  Offer, cocoons_at, corner_taken, corners_taken, is_shared_fairly, places_in_use,
+}
 import ./point { Point }
 import ./refusal { Refusal }
 import ./silkworm {
@@ -14,6 +16,8 @@ import ./silkworm {
 import ./thread { Dye }
 import ./tree { Stalk, Tree, stalk_count }
 import ./twig { Twig }
+
+part proofs/farm
 
 pub type Farm {
   pub readonly tree: Tree,
@@ -113,12 +117,14 @@ pub fn Farm.hungriest(self) -> Family? { @hungriest_first().first() }
 // Every cocoon on the frame, finished or not.
 pub fn Farm.hanging(self) -> List<Cocoon> { @cocoons + @worms.filter_map(worm => worm.cocoon) }
 
+spec fn Farm.in_use(self) -> [Point] { places_in_use(@cocoons, @worms) }
+
+spec fn Farm.offer(self, taken: [Corner?]) -> Offer {
+  Offer { twigs: @frame.twigs, in_use: @in_use(), taken }
+}
+
 pub fn Farm.occupied_places(self) -> List<Point> {
-  claim every at: Point {
-    result.count(place => place == at) == cocoons_at(at, @cocoons, @worms)
-  } by {
-    count_living_cocoons(@worms, at)
-  }
+  claim result == @in_use()
 
   @hanging().map(cocoon => cocoon.corner.at)
 }
@@ -130,6 +136,13 @@ pub fn Farm.corners(self) -> List<Corner> {
 
   claim every corner in result {
     corner.cocoons == cocoons_at(corner.at, @cocoons, @worms) <= 2
+  }
+
+  // The corners that the page shows as free are just those that a caterpillar would choose from.
+  claim every corner in result { corner.anchors == anchors_at(@frame.twigs, corner.at) }
+  claim every at: Point {
+    @offer([]).has_room(at)
+      == any corner in result { corner.at == at and corner.has_enough_anchors() }
   }
 
   find_corners(@frame.twigs, @occupied_places())
@@ -174,23 +187,35 @@ pub fn Farm.tick(edit self) {
   claim @frame == old @frame and @skeins == old @skeins
   claim every i, worm in old @worms { is_a_tick_later(worm, @worms[i]) }
 
+  // They choose in the families' order, each from what those before it have left.
+  claim every i, worm in old @worms {
+    taken = corners_taken(old @worms, @worms)
+    if worm.stage == :seeking {
+      (old self).offer(taken[..i]).is_right_choice(taken[i], worm.at)
+    }
+  }
+
   // No silk is lost or changed, and the only new cocoons are those that moths have just left.
   claim keeps_silk(old @cocoons, @cocoons)
   claim every i, worm in old @worms { is_left_if_gone(worm, @worms[i], @cocoons) }
   claim every i in old @cocoons.size..@cocoons.size { was_spun_by_one_of(old @worms, @cocoons[i]) }
 
   @tree.grow()
+  spec start = self
+  spec var chosen: [Corner?] = []
   for turn, family in Family.all {
-    invariant every i in 0..turn { is_a_tick_later((old @worms)[i], @worms[i]) }
-    invariant every i in turn..5 { is_same_but_for_tangle((old @worms)[i], @worms[i]) }
-    invariant keeps_silk(old @cocoons, @cocoons)
-    invariant every i in 0..turn { is_left_if_gone((old @worms)[i], @worms[i], @cocoons) }
-    invariant every i in old @cocoons.size..@cocoons.size {
-      was_spun_by_one_of(old @worms, @cocoons[i])
-    }
+    invariant chosen.size == turn and @has_had_turns(start, turn)
+    invariant @has_chosen_rightly(start, chosen) and @has_only_filled(start, chosen)
 
+    spec before = self
     @tick_worm(family)
+    spec choice = corner_taken(before.worms[turn], @worms[turn])
+    proof offer_is_current(start, before, chosen, choice, before.worms[turn].at)
+    proof fills_further(start, before, self, chosen, choice)
+    spec chosen = chosen + [choice]
   }
+
+  prove chosen == corners_taken(old @worms, @worms)
 }
 
 // Each silkworm sees the corners afresh, so two can't take the last anchors in the same tick.
@@ -199,12 +224,14 @@ fn Farm.tick_worm(edit self, family: Family) {
   claim is_a_tick_later(old @worm(family), @worm(family))
   claim every i, worm in old @worms { i == Int(family) or is_same_but_for_tangle(worm, @worms[i]) }
   claim keeps_silk(old @cocoons, @cocoons)
-  claim if old @worm(family).stage == :seeking and @worm(family).cocoon is none {
-    every corner in old @corners() { not corner.has_enough_anchors() }
+  claim if old @worm(family).stage == :seeking {
+    (old self).offer([]).is_right_choice(@worm(family).cocoon?.corner, old @worm(family).at)
   }
 
-  claim if old @worm(family).cocoon is none and @worm(family).cocoon is some(cocoon) {
-    is_nearest_with_enough_anchors(cocoon.corner, old @corners(), old @worm(family).at)
+  claim every at: Point {
+    taken = corner_taken(old @worm(family), @worm(family))
+    cocoons_at(at, @cocoons, @worms)
+      == cocoons_at(at, old @cocoons, old @worms) + Int(taken?.at == at)
   }
 
   claim if old @worm(family).cocoon is some(spun) and @worm(family).cocoon is none {

@@ -59,6 +59,15 @@ test "three want a star in the same tick: two tangle, and the third waits for an
   expect farm.worm(:juno).cocoon?.shape == Shape.double
 }
 
+test "two want the same cross in the same tick, and the second goes on to the next nearest" {
+  var farm = Farm()
+  raise(edit farm, [Family.miso, Family.pip])
+  for _ in 0..3 { farm.add_kit(:cross) }
+  farm.tick()
+  expect farm.worm(:miso).cocoon?.corner.at == Point { x: 474, y: 288 }
+  expect farm.worm(:pip).cocoon?.corner.at == Point { x: 826, y: 288 }
+}
+
 test "a latecomer tangles with a finished cocoon, and with no other" {
   var farm = Farm()
   farm.add_kit(:star)

@@ -1,0 +1,64 @@
+// What's true partway through a tick, when only some of the silkworms have had their turn.
+part of farm
+
+spec fn Farm.has_had_turns(self, start: Farm, turns: Int) -> Bool {
+  keeps_silk(start.cocoons, @cocoons)
+    and (every i in start.cocoons.size..@cocoons.size {
+      was_spun_by_one_of(start.worms, @cocoons[i])
+    })
+    and every i, worm in start.worms {
+      if i < turns {
+        is_a_tick_later(worm, @worms[i]) and is_left_if_gone(worm, @worms[i], @cocoons)
+      } else {
+        is_same_but_for_tangle(worm, @worms[i])
+      }
+    }
+}
+
+spec fn Farm.has_chosen_rightly(self, start: Farm, taken: [Corner?]) -> Bool {
+  taken.size <= @worms.size and every i, corner in taken {
+    worm = start.worms[i]
+    corner == corner_taken(worm, @worms[i])
+      and (worm.stage != :seeking or start.offer(taken[..i]).is_right_choice(corner, worm.at))
+  }
+}
+
+// Since the start, these corners have been taken, and there's been no other change to any corner.
+spec fn Farm.has_only_filled(self, start: Farm, taken: [Corner?]) -> Bool {
+  @frame.twigs == start.frame.twigs and every at: Point {
+    cocoons_at(at, @cocoons, @worms)
+        == cocoons_at(at, start.cocoons, start.worms) + taken.count(corner => corner?.at == at)
+      and is_corner(at, @frame.twigs, @in_use()) == is_corner(at, start.frame.twigs, start.in_use())
+  }
+}
+
+// So a silkworm that looks at the corners afresh sees just what was left for it.
+proof fn offer_is_current(start: Farm, now: Farm, taken: [Corner?], choice: Corner?, from: Point) {
+  require now.has_only_filled(start, taken)
+  claim now.offer([]).is_right_choice(choice, from)
+    == start.offer(taken).is_right_choice(choice, from)
+
+  prove every at: Point {
+    now.offer([]).has_room(at) == start.offer(taken).has_room(at)
+  }
+}
+
+proof fn fills_further(start: Farm, before: Farm, after: Farm, taken: [Corner?], choice: Corner?) {
+  require before.has_only_filled(start, taken) and after.frame == before.frame
+  require if choice is some(corner) { is_corner(corner.at, before.frame.twigs, before.in_use()) }
+  require every at: Point {
+    cocoons_at(at, after.cocoons, after.worms)
+      == cocoons_at(at, before.cocoons, before.worms) + Int(choice?.at == at)
+  }
+
+  claim after.has_only_filled(start, taken + [choice])
+
+  prove every at: Point {
+    after.in_use().has(at) == (before.in_use().has(at) or choice?.at == at)
+  } by {
+    prove after.in_use().count(place => place == at)
+      == before.in_use().count(place => place == at) + Int(choice?.at == at)
+  }
+
+  taking_corners_moves_none(before.frame.twigs, before.in_use(), after.in_use())
+}
