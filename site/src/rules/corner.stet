@@ -146,16 +146,18 @@ pub spec fn anchors_at(twigs: [Twig], corner: Point) -> [Point] {
   first_eight(spread_out(anchors_at(twigs[..twigs.size - 1], corner), ring_points(last, corner), 7))
 }
 
+// Every anchor that the corner had when it was found is still there, among any newer ones.
+pub spec fn Corner.is_standing(self, twigs: [Twig]) -> Bool {
+  @anchors.is_prefix_of(anchors_at(twigs, @at))
+}
+
+pub spec fn Corner.hangs_on(self, twig: Twig) -> Bool {
+  any point in ring_points(twig, @at) { @anchors.has(point) }
+}
+
 spec fn first_eight(points: [Point]) -> [Point] { points[..min(points.size, 8)] }
 
-pub spec fn ring_points(twig: Twig, corner: Point) -> [Point] {
-  try_ring_points(twig, corner) else []
-}
-
-// To a proof, this is none if the call doesn't return, so a recursive spec can use it.
-fn try_ring_points(twig: Twig, corner: Point) -> List<Point>? {
-  twig.points_on_circle(corner, 48.0)
-}
+spec fn ring_points(twig: Twig, corner: Point) -> [Point] { twig.points_on_circle(corner, 48.0) }
 
 // Those that are kept already, and then each candidate that's apart from all that came before it.
 spec fn spread_out(kept: [Point], candidates: [Point], spacing: Int) -> [Point] {

@@ -1,9 +1,11 @@
 // The whole room: the tree, the tray, the frame and the shelf.
 import json { Json }
 import ./cocoon { Cocoon, Skein, is_same_silk, is_same_thread, is_unwound_further }
-import ./corner { Corner, anchors_at, find_corners, is_corner, taking_corners_moves_none }
+import ./corner {
+  Corner, anchors_at, find_corners, is_corner, new_twigs_move_no_anchor, taking_corners_moves_none,
+}
 import ./family { Family, Name }
-import ./frame { Frame, Kit, keep_inside }
+import ./frame { Frame, Kit, is_needed, keep_inside }
 import ./occupancy {
   Offer, cocoons_at, corner_taken, corners_taken, is_shared_fairly, places_in_use,
 }
@@ -54,6 +56,10 @@ pub type Farm {
     if worm.cocoon is some(cocoon) { is_shared_fairly(cocoon.corner.at, @cocoons, @worms) }
   }
   claim every at: Point { is_shared_fairly(at, @cocoons, @worms) }
+  // No cocoon ever loses an anchor. A save isn't tested for this, since it depends on the geometry.
+  claim every pub method {
+    if (old self).is_anchored() { @is_anchored() }
+  }
   // Nothing but time brings a leaf back, or brings it any nearer.
   claim every pub method except [tick] {
     every stalk, wait in old @tree.waits { wait == 0 or @tree.waits[stalk] == wait }
@@ -69,7 +75,15 @@ spec fn has_passed(name: Name, worms: [Silkworm]) -> Bool {
   worms.get(Int(name.family)) is some(worm) and name.generation < worm.name.generation
 }
 
+spec fn Farm.is_anchored(self) -> Bool {
+  (every cocoon in @cocoons { cocoon.corner.is_standing(@frame.twigs) }) and every worm in @worms {
+    if worm.cocoon is some(cocoon) { cocoon.corner.is_standing(@frame.twigs) }
+  }
+}
+
 pub fn Farm.new() -> Farm {
+  claim result.is_anchored()
+
   worms = Family.all.map(family => Silkworm(Name { family }))
   Farm { tree: Tree(), worms, frame: Frame(), cocoons: [], skeins: [] }
 }
@@ -138,11 +152,23 @@ pub fn Farm.corners(self) -> List<Corner> {
     corner.cocoons == cocoons_at(corner.at, @cocoons, @worms) <= 2
   }
 
+  claim if @is_anchored() {
+    every corner in result { corner.anchors.size >= 3 * corner.cocoons }
+  }
+
   // The corners that the page shows as free are just those that a caterpillar would choose from.
   claim every corner in result { corner.anchors == anchors_at(@frame.twigs, corner.at) }
   claim every at: Point {
     @offer([]).has_room(at)
       == any corner in result { corner.at == at and corner.has_enough_anchors() }
+  }
+
+  prove every at: Point {
+    if @is_anchored() {
+      anchors_at(@frame.twigs, at).size >= 3 * cocoons_at(at, @cocoons, @worms)
+    }
+  } by {
+    has_anchors_for_all(self, at)
   }
 
   find_corners(@frame.twigs, @occupied_places())
@@ -156,6 +182,7 @@ pub fn Farm.add_twig(edit self, from: Point, to: Point) {
   }
 
   @frame.add(from, to)
+  proof new_twigs_move_no_anchor(old @frame.twigs, @frame.twigs)
 }
 
 pub fn Farm.add_kit(edit self, kit: Kit) {
@@ -164,11 +191,13 @@ pub fn Farm.add_kit(edit self, kit: Kit) {
   claim (old @frame.twigs).is_prefix_of(@frame.twigs)
 
   @frame.add_kit(kit)
+  proof new_twigs_move_no_anchor(old @frame.twigs, @frame.twigs)
 }
 
 pub fn Farm.remove_twig(edit self, twig: Twig) {
   claim identical(self, Farm { ..old self, frame: @frame })
   claim if fails { identical(self, old self) }
+  claim fails == is_needed(twig, old @hanging())
   claim if succeeds {
     @frame.twigs == (old @frame.twigs).filter(other => other != twig)
   }
@@ -178,6 +207,7 @@ pub fn Farm.remove_twig(edit self, twig: Twig) {
 
 pub fn Farm.remove_spare_twigs(edit self) {
   claim identical(self, Farm { ..old self, frame: @frame })
+  claim @frame.twigs == (old @frame.twigs).filter(twig => is_needed(twig, old @hanging()))
 
   @frame.remove_spare(@hanging())
 }

@@ -1,7 +1,7 @@
 // The frame behind the tray, where twigs are put up for spinning.
 import json { Json }
 import ./cocoon { Cocoon }
-import ./corner { reach }
+import ./corner { reach, spare_twigs_move_no_anchor }
 import ./point { Point }
 import ./refusal { Refusal }
 import ./twig { Twig }
@@ -72,15 +72,50 @@ pub fn Frame.twig_near(self, point: Point) -> Twig? {
 }
 
 pub fn Frame.remove(edit self, twig: Twig, cocoons: [Cocoon]) {
+  claim fails == is_needed(twig, cocoons)
+  claim @twigs == if fails { old @twigs } else { (old @twigs).filter(other => other != twig) }
+  claim keeps_anchors(cocoons, old @twigs, @twigs)
+
   if holds_silk(twig, cocoons) { fail Refusal.holds_silk }
+  prove every cocoon in cocoons {
+    if cocoon.corner.is_standing(@twigs) {
+      cocoon.corner.is_standing(@twigs.filter(other => other != twig))
+    }
+  } by {
+    spare_twigs_move_no_anchor(cocoon.corner, @twigs, other => other != twig)
+  }
+
   @twigs.retain(other => other != twig)
 }
 
 pub fn Frame.remove_spare(edit self, cocoons: [Cocoon]) {
+  claim @twigs == (old @twigs).filter(twig => is_needed(twig, cocoons))
+  claim keeps_anchors(cocoons, old @twigs, @twigs)
+
+  prove every cocoon in cocoons {
+    if cocoon.corner.is_standing(@twigs) {
+      cocoon.corner.is_standing(@twigs.filter(twig => is_needed(twig, cocoons)))
+    }
+  } by {
+    spare_twigs_move_no_anchor(cocoon.corner, @twigs, twig => is_needed(twig, cocoons))
+  }
+
   @twigs.retain(twig => holds_silk(twig, cocoons))
 }
 
+spec fn keeps_anchors(cocoons: [Cocoon], before: [Twig], after: [Twig]) -> Bool {
+  every cocoon in cocoons {
+    not cocoon.corner.is_standing(before) or cocoon.corner.is_standing(after)
+  }
+}
+
+pub spec fn is_needed(twig: Twig, cocoons: [Cocoon]) -> Bool {
+  any cocoon in cocoons { cocoon.corner.hangs_on(twig) }
+}
+
 pub fn holds_silk(twig: Twig, cocoons: [Cocoon]) -> Bool {
+  claim result == is_needed(twig, cocoons)
+
   cocoons.any(cocoon => {
     twig.points_on_circle(cocoon.corner.at, reach).any(point => cocoon.corner.anchors.has(point))
   })

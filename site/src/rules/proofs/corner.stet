@@ -1,4 +1,4 @@
-// Why corners stay where they are.
+// Why corners and their anchors stay where they are.
 part of corner
 
 // Taking up corners that were found neither moves nor hides any, and nor does it make new ones.
@@ -67,5 +67,48 @@ proof fn only_grows(kept: [Point], candidates: [Point], done: Int, spacing: Int)
 
   if done < candidates.size {
     only_grows(kept, candidates[..candidates.size - 1], done, spacing)
+  }
+}
+
+pub proof fn new_twigs_move_no_anchor(before: [Twig], after: [Twig]) {
+  require before.is_prefix_of(after)
+  claim every at: Point { anchors_at(before, at).is_prefix_of(anchors_at(after, at)) }
+
+  if before.size < after.size { new_twigs_move_no_anchor(before, after[..after.size - 1]) }
+}
+
+pub proof fn spare_twigs_move_no_anchor(corner: Corner, twigs: [Twig], stays: fn(Twig) -> Bool) {
+  require every twig in twigs { stays(twig) or not corner.hangs_on(twig) }
+  claim if corner.is_standing(twigs) { corner.is_standing(twigs.filter(stays)) }
+
+  agrees_without_spares(corner, twigs, stays)
+}
+
+// Until all of the corner's anchors have been found, the spare twigs have added nothing.
+proof fn agrees_without_spares(corner: Corner, twigs: [Twig], stays: fn(Twig) -> Bool) {
+  require every twig in twigs { stays(twig) or not corner.hangs_on(twig) }
+  claim if corner.is_standing(twigs) { corner.is_standing(twigs.filter(stays)) }
+  claim if anchors_at(twigs, corner.at).is_prefix_of(corner.anchors) {
+    corner.is_standing(twigs)
+      or anchors_at(twigs.filter(stays), corner.at) == anchors_at(twigs, corner.at)
+  }
+
+  last = twigs.last() else return
+  earlier = twigs[..twigs.size - 1]
+  agrees_without_spares(corner, earlier, stays)
+  found = anchors_at(earlier, corner.at)
+  all = anchors_at(twigs, corner.at)
+  prove found.is_prefix_of(all)
+  if stays(last) {
+    prove twigs.filter(stays) == earlier.filter(stays) + [last]
+    new_twigs_move_no_anchor(earlier.filter(stays), twigs.filter(stays))
+    prove if anchors_at(earlier.filter(stays), corner.at) == found {
+      anchors_at(twigs.filter(stays), corner.at) == all
+    }
+  } else {
+    prove twigs.filter(stays) == earlier.filter(stays)
+    prove if found.size < all.size {
+      ring_points(last, corner.at).has(all[found.size]) and not corner.anchors.has(all[found.size])
+    }
   }
 }

@@ -62,3 +62,18 @@ proof fn fills_further(start: Farm, before: Farm, after: Farm, taken: [Corner?],
 
   taking_corners_moves_none(before.frame.twigs, before.in_use(), after.in_use())
 }
+
+// A latecomer found six anchors and any other cocoon three, and they're all still there.
+proof fn has_anchors_for_all(farm: Farm, at: Point) {
+  require farm.is_anchored()
+  claim anchors_at(farm.frame.twigs, at).size >= 3 * cocoons_at(at, farm.cocoons, farm.worms)
+
+  prove is_shared_fairly(at, farm.cocoons, farm.worms)
+  prove if cocoons_at(at, farm.cocoons, farm.worms) > 0 {
+    anchors_at(farm.frame.twigs, at).size >= 3
+  }
+
+  prove if cocoons_at(at, farm.cocoons, farm.worms) > 1 {
+    anchors_at(farm.frame.twigs, at).size >= 6
+  }
+}
