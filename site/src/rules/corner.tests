@@ -1,3 +1,6 @@
+import random
+import ./twig { do_cross, random_twig }
+
 fn twig(x1: Int, y1: Int, x2: Int, y2: Int) -> Twig {
   Twig { from: Point { x: x1, y: y1 }, to: Point { x: x2, y: y2 } }
 }
@@ -73,6 +76,37 @@ test "every anchor is on a twig, at the edge of reach" (ends: List<(u8, u8, u8, 
     for anchor in corner.anchors {
       expect anchor.distance(corner.at).is_near(reach, 1.0)
       expect twigs.any(one => one.distance(anchor) <= 1.5)
+    }
+  }
+}
+
+test "no crossing is overlooked, and none with enough anchors is hidden by a poorer one" (
+  seed: u32,
+) {
+  var rng = random.new(seed), twigs = List<Twig>()
+  for _ in 0..2 + rng.below(7) { twigs.push(random_twig(edit rng)) }
+  corners = find_corners(twigs, [])
+  for i, later in twigs {
+    for earlier in twigs[..i].filter(other => do_cross(later, other)) {
+      at = later.crossing(earlier) else panic("they cross")
+      near = corners.filter(corner => corner.at.distance(at) < 72.0)
+      expect not near.is_empty()
+      if find_anchors(twigs, at).size >= 3 {
+        expect near.any(corner => corner.has_enough_anchors())
+      }
+    }
+  }
+}
+
+test "a corner is flat just if it has a gap of more than 128 degrees, whichever way that faces" {
+  for start in 0..360 by 5 {
+    for gap in [127, 129] {
+      anchors = [start + 240, start, start + gap].map(degrees => {
+        angle = F64(degrees).to_radians()
+        Point.nearest_to(100.0 + 480.0 * angle.cos(), 100.0 + 480.0 * angle.sin())
+      })
+
+      expect Corner { at: middle, anchors }.is_flat() == (gap == 129)
     }
   }
 }
