@@ -60,6 +60,10 @@ pub type Farm {
   claim every pub method {
     if (old self).is_anchored() { @is_anchored() }
   }
+  // No silk is ever lost. A skein stays as it is, and a cocoon stays or becomes one.
+  claim every pub method {
+    (old @skeins).is_prefix_of(@skeins) and every cocoon in old @cocoons { @has_thread_of(cocoon) }
+  }
   // Nothing but time brings a leaf back, or brings it any nearer.
   claim every pub method except [tick] {
     every stalk, wait in old @tree.waits { wait == 0 or @tree.waits[stalk] == wait }
@@ -79,6 +83,12 @@ spec fn Farm.is_anchored(self) -> Bool {
   (every cocoon in @cocoons { cocoon.corner.is_standing(@frame.twigs) }) and every worm in @worms {
     if worm.cocoon is some(cocoon) { cocoon.corner.is_standing(@frame.twigs) }
   }
+}
+
+spec fn Farm.has_thread_of(self, cocoon: Cocoon) -> Bool {
+  (any kept in @cocoons {
+    kept.spinner == cocoon.spinner and kept.eights == cocoon.eights
+  }) or any skein in @skeins { is_same_thread(skein, cocoon) }
 }
 
 pub fn Farm.new() -> Farm {
