@@ -63,9 +63,7 @@ pub fn find_corners(twigs: [Twig], occupied: [Point]) -> List<Corner> {
   }
 
   var places = List<Point>()
-  for i, place in occupied {
-    invariant every at: Point { places.has(at) == occupied[..i].has(at) }
-
+  for place in occupied {
     if not places.has(place) { places.push(place) }
   }
 
@@ -76,7 +74,6 @@ pub fn find_corners(twigs: [Twig], occupied: [Point]) -> List<Corner> {
       places.has(at) == spread_out(occupied, crossings[..i], 72).has(at)
     }
 
-    proof takes_next(occupied, crossings, i, 72)
     prove is_apart(crossing, places, 72)
       == is_apart(crossing, spread_out(occupied, crossings[..i], 72), 72)
     add_if_apart(edit places, crossing, corner_spacing)

@@ -192,7 +192,6 @@ pub fn Farm.add_twig(edit self, from: Point, to: Point) {
   }
 
   @frame.add(from, to)
-  proof new_twigs_move_no_anchor(old @frame.twigs, @frame.twigs)
 }
 
 pub fn Farm.add_kit(edit self, kit: Kit) {
@@ -217,9 +216,18 @@ pub fn Farm.remove_twig(edit self, twig: Twig) {
 
 pub fn Farm.remove_spare_twigs(edit self) {
   claim identical(self, Farm { ..old self, frame: @frame })
-  claim @frame.twigs == (old @frame.twigs).filter(twig => is_needed(twig, old @hanging()))
+  spec hanging = old @hanging()
+  claim @frame.twigs == (old @frame.twigs).filter(twig => is_needed(twig, hanging))
 
-  @frame.remove_spare(@hanging())
+  cocoons = @hanging()
+
+  // Without this, the search takes several seconds to see that the two filters are one.
+  proof filter_same(
+    @frame.twigs,
+    twig => is_needed(twig, cocoons),
+    twig => is_needed(twig, hanging),
+  )
+  @frame.remove_spare(cocoons)
 }
 
 pub fn Farm.tick(edit self) {
@@ -336,14 +344,18 @@ pub fn Farm.skein_of(self, spinner: Name) -> read Skein? {
 pub fn Farm.unwind(edit self, spinner: Name, count: Size) {
   claim identical(self, Farm { ..old self, cocoons: @cocoons, skeins: @skeins })
   claim if old @cocoon_of(spinner) is none { identical(self, old self) }
+
+  // Partway, its reel advances by just that count, and every other cocoon is as it was.
   claim every i, cocoon in old @cocoons {
-    if cocoon.spinner != spinner {
-      true
-    } else if cocoon.unwound + count < cocoon.eights.size {
+    if cocoon.spinner == spinner and cocoon.unwound + count < cocoon.eights.size {
       @skeins == old @skeins
         and @cocoons == (old @cocoons).with_item_at(i, @cocoons[i])
         and is_unwound_further(cocoon, @cocoons[i], count)
-    } else {
+    }
+  }
+
+  claim every i, cocoon in old @cocoons {
+    if cocoon.spinner == spinner and cocoon.unwound + count >= cocoon.eights.size {
       @cocoons == (old @cocoons)[..i] + (old @cocoons)[i + 1..]
         and @skeins.size == old @skeins.size + 1
         and (old @skeins).is_prefix_of(@skeins)

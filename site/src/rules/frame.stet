@@ -100,6 +100,8 @@ pub fn Frame.remove_spare(edit self, cocoons: [Cocoon]) {
     spare_twigs_move_no_anchor(cocoon.corner, @twigs, twig => is_needed(twig, cocoons))
   }
 
+  // The code's test and the claim's pick out the same twigs.
+  proof filter_same(@twigs, twig => holds_silk(twig, cocoons), twig => is_needed(twig, cocoons))
   @twigs.retain(twig => holds_silk(twig, cocoons))
 }
 

@@ -29,22 +29,13 @@ proof fn stays_between(before: [Point], after: [Point], crossings: [Point], done
   only_grows(before, crossings, done, 72)
   all = spread_out(before, crossings, 72)
   behind = spread_out(before, crossings[..done - 1], 72)
-  ahead = spread_out(after, crossings[..done - 1], 72)
   next = crossings[done - 1]
   takes_next(before, crossings, done - 1, 72)
   takes_next(after, crossings, done - 1, 72)
-  if is_apart(next, behind, 72) {
-    prove all[behind.size] == next
-    prove every i, other in all { i == behind.size or squared_gap(other, next) >= 72 * 72 } by {
-      if i > behind.size {
-        prove is_apart(other, all[..i], 72)
-        prove squared_gap(next, other) >= 72 * 72
-      }
-    }
 
-    prove ahead.has(next) or is_apart(next, ahead, 72)
-  } else {
-    prove not is_apart(next, ahead, 72)
+  // If it's kept, it's apart from all the rest of the answer, so the head start can't block it.
+  if is_apart(next, behind, 72) {
+    prove every i, other in all { i == behind.size or squared_gap(other, next) >= 72 * 72 }
   }
 }
 
@@ -77,15 +68,8 @@ pub proof fn new_twigs_move_no_anchor(before: [Twig], after: [Twig]) {
   if before.size < after.size { new_twigs_move_no_anchor(before, after[..after.size - 1]) }
 }
 
-pub proof fn spare_twigs_move_no_anchor(corner: Corner, twigs: [Twig], stays: fn(Twig) -> Bool) {
-  require every twig in twigs { stays(twig) or not corner.hangs_on(twig) }
-  claim if corner.is_standing(twigs) { corner.is_standing(twigs.filter(stays)) }
-
-  agrees_without_spares(corner, twigs, stays)
-}
-
 // Until all of the corner's anchors have been found, the spare twigs have added nothing.
-proof fn agrees_without_spares(corner: Corner, twigs: [Twig], stays: fn(Twig) -> Bool) {
+pub proof fn spare_twigs_move_no_anchor(corner: Corner, twigs: [Twig], stays: fn(Twig) -> Bool) {
   require every twig in twigs { stays(twig) or not corner.hangs_on(twig) }
   claim if corner.is_standing(twigs) { corner.is_standing(twigs.filter(stays)) }
   claim if anchors_at(twigs, corner.at).is_prefix_of(corner.anchors) {
@@ -95,18 +79,16 @@ proof fn agrees_without_spares(corner: Corner, twigs: [Twig], stays: fn(Twig) ->
 
   last = twigs.last() else return
   earlier = twigs[..twigs.size - 1]
-  agrees_without_spares(corner, earlier, stays)
+  spare_twigs_move_no_anchor(corner, earlier, stays)
   found = anchors_at(earlier, corner.at)
   all = anchors_at(twigs, corner.at)
   prove found.is_prefix_of(all)
   if stays(last) {
-    prove twigs.filter(stays) == earlier.filter(stays) + [last]
     new_twigs_move_no_anchor(earlier.filter(stays), twigs.filter(stays))
     prove if anchors_at(earlier.filter(stays), corner.at) == found {
       anchors_at(twigs.filter(stays), corner.at) == all
     }
   } else {
-    prove twigs.filter(stays) == earlier.filter(stays)
     prove if found.size < all.size {
       ring_points(last, corner.at).has(all[found.size]) and not corner.anchors.has(all[found.size])
     }
