@@ -15,39 +15,70 @@ been tried only in Chromium.
 - **Feed.** Choose a color, and then tap a leaf, drag one to a silkworm, or tap the silkworm. Its
   tag will do as well. Each of its fifteen leaves becomes a stripe. The tree has 24, so you have to
   share them out.
-- **Build.** Drag on the blue cloth to cross twigs, or put up a ready-made corner. Tap a twig to take
-  it down.
-- **Unwind.** Once the moth has left, tap its cocoon or its tag, and turn the reel. The skein goes on
-  your shelf, and you can save a picture of it. The moth's egg is on the tray, ready to hatch.
+- **Build.** Drag on the blue cloth to cross twigs, or put up a ready-made corner. Tap a twig to
+  take it down.
+- **Unwind.** Once the moth has left, tap its cocoon or its tag, and turn the reel. The skein goes
+  on your shelf, and you can save a picture of it. The moth's egg is on the tray, ready to hatch.
 
 Buttons do all of that too, apart from placing or taking down a single twig. The room is saved in
 the browser, and waits while its tab is hidden or you're looking at some silk close up.
 
 ## The rules that it keeps
 
-The proofs cover the code in site/src/rules, for calls that return. None covers the drawings or the
-controls.
+The proofs cover the code in site/src/rules, for calls that return, up to the methods of `Farm` that
+the page calls. None covers the drawings, the controls or the clock.
 
-**The unwound thread is the thread that was spun.** It's proved that a skein has its cocoon's length,
-and the same color at every meter, and that partway through, the reel and the cocoon have the whole
-strand between them. Time passing, a tangle and the moth's leaving change no thread that has been
-spun. The strand has the colors of the silkworm's meals, in the order that they were served. How
-many meters go into each figure eight is only tested.
+**The unwound thread is the thread that was spun.** It's proved that:
+
+- The strand has the colors of the silkworm's meals in the order that they were served, with
+  fourteen figure eights to a meal.
+- Each eight is as long as its family's pattern says, with a meter more in a flat corner and a meter
+  less from a lean meal. Telling whether a corner is flat is only tested.
+- Time passing, a tangle and the moth's leaving change no thread that has been spun, and the cocoon
+  that a moth leaves is whole.
+- Unwinding draws off just the eights that were asked for, and leaves every other cocoon as it was.
+  Partway through, the reel and the cocoon have the whole strand between them.
+- A skein has its cocoon's length, and the same color at every meter. A cocoon only goes by becoming
+  its skein, and a skein never changes.
+- No two cocoons or skeins have the same name, so a name finds the right one.
+
+That a cocoon is a tangled double just when it has shared its corner is only tested.
 
 **A caterpillar spins only after its final molt.** It's proved that none looks for a corner or has a
-cocoon until it has molted four times and eaten all fifteen leaves, and that it sleeps through each
-molt. Which leaves the molts come after, and that a fed silkworm does get to the end, are only
-tested.
+cocoon until it has molted four times and eaten all fifteen leaves. The molts come after its first,
+third, sixth and tenth leaves, and it sleeps for 40 ticks in each. That a fed silkworm does get to
+the end is only tested, in rooms that are played at random.
 
-**It chooses the nearest corner with enough anchors.** It's proved that of the corners that were
-found, it takes the nearest one with three anchors to spare, and waits only while there's none.
-Finding the corners, their anchors and the cocoons already in them is only tested. So is the rule
-that a twig can't be taken down while it's holding silk.
+**It chooses the nearest corner with enough anchors.** It's proved that:
+
+- In each tick, a caterpillar that's ready takes the nearest corner with three anchors to spare,
+  after those that chose before it in that tick. It waits only if there's none.
+- Every corner that's in use is among those that are found, with its cocoons counted rightly.
+- A corner holds at most two cocoons, and has three separate anchors for each.
+- No cocoon ever loses an anchor. Taking a twig down is refused just when one of a cocoon's anchors
+  is on it, and clearing the frame leaves just those twigs.
+
+These proofs start from a list of the crossings, and the points where each twig meets a ring.
+Finding those is only tested, against slower and plainer geometry. So is the rule that a crossing
+with too few anchors doesn't hide a better one, and so is when a new twig or a ready-made corner is
+accepted.
 
 **Eaten leaves are gone from the tree until it regrows.** It's proved that serving a leaf takes just
-one off the tree, that a bare stalk can't be picked, and that it stays bare for 700 ticks. The
-leaves picked always equal the leaves served. That a tick is a tenth of a second at the gentle pace
-is only tested.
+that one off the tree, that a bare stalk can't be picked, and that it stays bare for 700 ticks,
+whatever else is done. The leaves picked always equal the leaves served. That a tick is a tenth of a
+second at the gentle pace is only tested.
+
+**Doing one thing changes nothing else.** It's proved that hatching changes only that egg, feeding
+only that stalk and that silkworm, and putting up or taking down twigs only the frame. Whatever is
+refused changes nothing.
+
+**A saved room is read only if it keeps the rules.** This is checked each time that one is read, and
+a room that fails is set aside for a new one. The check covers the count of leaves, the molts, the
+colors of silk that's still with its spinner, whole cocoons, different names, and how many share a
+corner. It doesn't cover the lengths of the eights, the colors of a cocoon that its moth has left, a
+skein's stripes, where things are, or whether a cocoon's anchors are on twigs. So in a save that was
+edited by hand, those are taken as they come. That saving and reading back loses nothing is only
+tested, with random rooms and one that an earlier version saved.
 
 **Every cocoon can be seen, and every finished one can be opened by a tap.** Two in one corner lie
 side by side, however they came to share it. A tap on finished silk opens the cocoon that's showing
@@ -68,6 +99,7 @@ reel and the skeins from the canvas.
 - Crossings that are close together count as one corner.
 - "Nearest" is in a straight line, at the moment of choosing. A caterpillar doesn't change its mind
   if you build a nearer corner while it climbs.
+- Caterpillars that are ready in the same tick choose in the order Miso, Pip, Juno, Tansy, Bao.
 - Each strand of a tangled double is unwound by itself, more slowly, into a lumpy skein.
 - A cocoon shifts and turns to lie beside a partner, and goes back once that has been unwound. A
   sheet draws in to its own corner while another cocoon hangs close by.
@@ -82,7 +114,8 @@ reel and the skeins from the canvas.
 
 ## The code
 
-- site/src/rules has the rules and their claims, with no vars or views. Start at farm.stet.
+- site/src/rules has the rules and their claims, with no vars or views. Start at farm.stet. Only the
+  claims use occupancy.stet and the lemmas in site/src/rules/proofs.
 - site/src/art has the drawings, which are functions of the farm. seat.stet places the cocoons and
   tags.stet the tags, and site/src/aim.stet judges a tap by those same places.
 - site/src has the state (keeper, feeding, hand and bodies) and the views, starting at app.stet.
