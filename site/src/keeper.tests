@@ -74,3 +74,17 @@ test "when storage is full, the page says so and goes on" {
   for _ in 0..2 { tab.click("Feed Pip") }
   expect tab.count(css(".shelf .alert")) == 1 and meals_of(tab, "pip").size == 4
 }
+
+test "a tab whose save once failed doesn't erase a skein that another has made since" {
+  set_time_limit(120s)
+  first = open_paused_room()
+  first.set_storage_full(true)
+  first.click("Feed Pip")
+  first.set_storage_full(false)
+  second = open_paused_room()
+  unwind(second, "Juno's round cocoon")
+  first.click("Gentle")
+  wait(3s)
+  second.reload()
+  expect text_of(second, ".shelf small") == "1 skein, 861 m of silk"
+}
