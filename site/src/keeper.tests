@@ -1,4 +1,4 @@
-import test_tabs { css, open_blank_tab, wait }
+import test_tabs { BrowserTab, css, open_blank_tab, wait }
 import ./helpers { meals_of, open_paused_room, open_room, status_of, text_of, unwind }
 
 with test_tabs
@@ -87,4 +87,53 @@ test "a tab whose save once failed doesn't erase a skein that another has made s
   wait(3s)
   second.reload()
   expect text_of(second, ".shelf small") == "1 skein, 861 m of silk"
+}
+
+type Step = feed | feed_while_full | pass_time | reload
+
+fn take_step(tab: BrowserTab, step: Step) {
+  match step {
+    :feed => tab.click("Feed Pip")
+    :feed_while_full => {
+      tab.set_storage_full(true)
+      tab.click("Feed Pip")
+      tab.set_storage_full(false)
+    }
+    :pass_time => {
+      tab.click("Gentle")
+      wait(2500ms)
+      tab.click("Pause")
+    }
+    :reload => {
+      tab.reload()
+      tab.click("Pause")
+    }
+  }
+}
+
+fn pips_saved_feeds(tab: BrowserTab) -> List<Text> {
+  text = tab.stored(:local, "silk-room") else return ["Plain"]
+  room = json.try_decode<Save>(text)?.farm else panic("the page saved a room that can't be read")
+  room.worm(:pip).meals.map(meal => "{meal.dye.label}")
+}
+
+test "in two tabs, no saved leaf is erased, and a tab with an unsaved one says so" {
+  set_time_limit(120s)
+  tabs = [open_paused_room(), open_paused_room()]
+  steps = [
+    each(Step.feed, Step.feed_while_full),
+    each(Step.feed, Step.feed_while_full),
+    each(Step.feed, Step.pass_time, Step.reload),
+    Step.feed,
+  ]
+
+  for turn, step in steps {
+    tab = tabs[turn % 2]
+    before = pips_saved_feeds(tab)
+    tab.click(["Honey", "Ember", "Dusk", "Rain"][turn])
+    take_step(tab, step)
+    after = pips_saved_feeds(tab)
+    expect after[..min(after.size, before.size)] == before
+    expect meals_of(tab, "pip") == after or tab.count(css(".shelf .alert")) == 1
+  }
 }
