@@ -43,9 +43,12 @@ pub fn attempt(change: fn(edit Farm) fails Refusal) {
   save()
 }
 
+// After a failed save the slot no longer hears other tabs. `change` then goes on failing if one of
+// them has saved, where `set` would erase its work.
 fn save() {
   @revision += 1
-  @saved.set(Save { revision: @revision, farm: @farm })
+  latest = Save { revision: @revision, farm: @farm }
+  @saved.change(it => it = copy latest)
 }
 
 // Takes up what another tab has done, which this one's next save would otherwise erase.
@@ -61,6 +64,13 @@ task warn_of_unreadable_save {
   if @saved.is_unreadable {
     toasts.show("The saved room couldn't be read, so this is a new one.", kind: :warning)
   }
+}
+
+// The warning that stays is on the shelf, which is usually out of sight.
+task warn_of_failed_save {
+  run while @is_unsaved
+
+  toasts.show("This tab has stopped saving the room.", kind: :warning)
 }
 
 // Time passes for every frame, and is only saved now and then.

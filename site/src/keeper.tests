@@ -66,13 +66,18 @@ test "a save that breaks the rules is set aside for a new room" {
   expect tab.is_visible("Unwind Juno's round cocoon") and tab.count(css(".shelf li")) == 0
 }
 
-test "when storage is full, the page says so and goes on" {
+test "when storage is full, the page says so and goes on, and saves it all once there's room" {
   tab = open_paused_room()
+  warning = "This tab has stopped saving the room."
   tab.click("Feed Pip")
-  expect tab.count(css(".shelf .alert")) == 0
+  expect tab.count(css(".shelf .alert")) == 0 and not tab.is_visible(warning)
   tab.set_storage_full(true)
   for _ in 0..2 { tab.click("Feed Pip") }
   expect tab.count(css(".shelf .alert")) == 1 and meals_of(tab, "pip").size == 4
+  expect tab.is_visible(warning)
+  tab.set_storage_full(false)
+  tab.click("Feed Pip")
+  expect tab.count(css(".shelf .alert")) == 0 and pips_saved_feeds(tab).size == 5
 }
 
 test "a tab whose save once failed doesn't erase a skein that another has made since" {

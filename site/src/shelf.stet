@@ -21,7 +21,8 @@ pub view Shelf() {
     <h2>"Your skeins " <small>{words.shelf_total(@skeins)}</small></h2>
     if keeper.is_unsaved {
       <p class="alert warning" role="alert">
-        "This browser isn't saving the room, so save a picture of any skein that you want to keep."
+        "This tab isn't saving the room. Before you close or reload it, save a picture of any skein "
+        "that you want to keep."
       </p>
     }
     <ul>
