@@ -22,6 +22,16 @@ test "time that passes is saved too" {
   expect status_of(tab, "pip") == "Waiting, 2 leaves from molt 2"
 }
 
+test "silk that has been spun is still there after a pause and a reload" {
+  tab = open_room()
+  tab.click("Brisk")
+  wait(3900ms)
+  tab.click("Pause")
+  spun = status_of(tab, "miso")
+  tab.reload()
+  expect status_of(tab, "miso") == spun
+}
+
 test "two tabs share one room, and a cocoon that both unwind gives one skein" {
   set_time_limit(120s)
   (first, second) = (open_paused_room(), open_paused_room())
