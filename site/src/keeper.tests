@@ -32,6 +32,24 @@ test "silk that has been spun is still there after a pause and a reload" {
   expect status_of(tab, "miso") == spun
 }
 
+type Leaving = reload | close | hide
+
+test "however and whenever a tab is left, the next visit begins where it stopped" {
+  set_time_limit(120s)
+  tab = open_room()
+  tab.click("Brisk")
+  wait(each(1s, 3900ms))
+  left = text_of(tab, ".worm p")
+  leaving = each(Leaving.reload, Leaving.close, Leaving.hide)
+  match leaving {
+    :reload => tab.reload()
+    :close => tab.close()
+    :hide => tab.hide()
+  }
+
+  expect text_of(if leaving == :reload { tab } else { open_room() }, ".worm p") == left
+}
+
 test "two tabs share one room, and a cocoon that both unwind gives one skein" {
   set_time_limit(120s)
   (first, second) = (open_paused_room(), open_paused_room())
