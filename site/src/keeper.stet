@@ -27,6 +27,7 @@ pub var pace = Pace.gentle
 
 // The seconds that have passed in the room, which drawings use for their own small movements.
 pub var seconds = 0.0
+var seconds_saved = 0.0
 
 // Whose silk is being looked at close up. The room waits meanwhile, so that nobody goes hungry.
 pub var close_up: Name? = none
@@ -73,15 +74,26 @@ task warn_of_failed_save {
   toasts.show("This tab has stopped saving the room.", kind: :warning)
 }
 
-// Time passes for every frame, and is only saved now and then.
+// Time passes for every frame, and is only saved now and then, and as the tab is hidden or left.
 task save_as_time_passes {
   loop {
-    before = @seconds
     await sleep(2s)
-    if @seconds == before { continue }
-    catch_up()
-    save()
+    save_time()
   }
+}
+
+task save_on_leaving {
+  loop {
+    await Window.wait_for(["visibilitychange", "pagehide"])
+    save_time()
+  }
+}
+
+fn save_time() {
+  if @seconds == @seconds_saved { return }
+  @seconds_saved = @seconds
+  catch_up()
+  save()
 }
 
 pub fn explain(refusal: Refusal) { toasts.show(refusal.reason, duration: 3s) }
