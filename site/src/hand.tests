@@ -2,7 +2,7 @@ import test_tabs { BrowserTab, css, wait }
 import ./art/caterpillar { Body }
 import ./art/mulberry { leaf_center }
 import ./helpers {
-  color_in, drag, feed_seen, meals_of, open_paused_room, pixel, point, status_of, text_of,
+  color_in, drag, feed_seen, meals_of, open_paused_room, pixel, point, status_of, swipe, text_of,
 }
 import ./rules/opening { opening_farm }
 
@@ -71,4 +71,11 @@ test "a silkworm lights up under the pointer, and a tap on its tail feeds it" {
   expect color_in(tab, "#stand", stand_pane, beside_egg).a > 100
   helpers.tap(tab, tail)
   expect meals_of(tab, "bao").size == 14
+}
+
+test "on a phone, a finger can carry a leaf up to the tray" {
+  tab = open_paused_room()
+  tab.resize(390, 844)
+  swipe(tab, leaf_center(5), xy(566, 550))
+  expect meals_of(tab, "pip") == ["Plain", "Rosehip"]
 }

@@ -64,16 +64,28 @@ pub fn pixel(tab: BrowserTab, canvas: Str, pane: Pane, place: Vector) -> Vector 
   (place - xy(pane.left, 0)) * (tab.bounding_box(css(canvas)).width / pane.width)
 }
 
-// Moves the pointer to a place in the room.
-pub fn point(tab: BrowserTab, place: Vector) {
+// The canvas that shows a place in the room, and the pixel that it's at.
+fn on_screen(tab: BrowserTab, place: Vector) -> (Text, Vector) {
   (canvas, pane) = if place.x < stand_pane.left {
     ("#tree", tree_pane)
   } else {
     ("#stand", stand_pane)
   }
 
-  at = pixel(tab, canvas, pane, place)
-  tab.point_at(css(canvas), at.x, at.y)
+  (css(canvas), pixel(tab, canvas, pane, place))
+}
+
+// Moves the pointer to a place in the room.
+pub fn point(tab: BrowserTab, place: Vector) {
+  (canvas, at) = on_screen(tab, place)
+  tab.point_at(canvas, at.x, at.y)
+}
+
+pub fn swipe(tab: BrowserTab, from: Vector, to: Vector) {
+  ((first, start), (last, end)) = (on_screen(tab, from), on_screen(tab, to))
+  tab.finger_down(first, start.x, start.y)
+  tab.finger_move(last, end.x, end.y)
+  tab.finger_up()
 }
 
 pub fn drag(tab: BrowserTab, from: Vector, to: Vector) {
