@@ -79,3 +79,25 @@ test "on a phone, a finger can carry a leaf up to the tray" {
   swipe(tab, leaf_center(5), xy(566, 550))
   expect meals_of(tab, "pip") == ["Plain", "Rosehip"]
 }
+
+test "on any screen, a finger carries a leaf whichever way the silkworm lies" {
+  set_time_limit(120s)
+  tab = open_paused_room()
+  tab.resize(each(360, 800, 1280), 1100)
+  for i, stalk in [4, 6, 8, 19, 21, 23] {
+    swipe(tab, leaf_center(stalk), if i % 2 == 0 { near_tansy } else { xy(566, 550) })
+    expect leaves_left(tab) == "{17 - i} leaves"
+  }
+
+  expect meals_of(tab, "pip").size == 4 and meals_of(tab, "tansy").size == 8
+}
+
+// On a phone that's held sideways, the room fills the screen.
+test "a finger that isn't on a leaf scrolls the page" {
+  tab = open_paused_room()
+  tab.resize(844, 390)
+  top = tab.bounding_box(css("#tree")).y
+  start = each(xy(20, 250), leaf_center(13))
+  swipe(tab, start, start - xy(0, 150))
+  expect tab.bounding_box(css("#tree")).y < top - 50.0
+}
