@@ -101,3 +101,13 @@ test "a finger that isn't on a leaf scrolls the page" {
   swipe(tab, start, start - xy(0, 150))
   expect tab.bounding_box(css("#tree")).y < top - 50.0
 }
+
+test "on a phone, a finger that slips a little still taps" {
+  tab = open_paused_room()
+  tab.resize(360, 800)
+  cocoon = pixel(tab, "#stand", stand_pane, xy(650, 130))
+  tab.finger_down(css("#stand"), cocoon.x, cocoon.y)
+  tab.finger_move(css("#stand"), cocoon.x + 7.0, cocoon.y)
+  tab.finger_up()
+  expect tab.is_visible("Wind it for me")
+}
