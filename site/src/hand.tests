@@ -111,3 +111,21 @@ test "on a phone, a finger that slips a little still taps" {
   tab.finger_up()
   expect tab.is_visible("Wind it for me")
 }
+
+test "a tap may stray by ten pixels, however large the room is drawn" {
+  tab = open_paused_room()
+  tab.resize(each(360, 800, 1900), 1100)
+  for (canvas, pane, spot) in [
+    ("#tree", tree_pane, leaf_center(5)),
+    ("#stand", stand_pane, near_tansy),
+  ] {
+    for (slip, leaves) in [(9.0, 1), (12.0, 0)] {
+      before = meals_of(tab, "pip").size + meals_of(tab, "tansy").size
+      at = pixel(tab, canvas, pane, spot)
+      tab.finger_down(css(canvas), at.x, at.y)
+      tab.finger_move(css(canvas), at.x + slip, at.y)
+      tab.finger_up()
+      expect meals_of(tab, "pip").size + meals_of(tab, "tansy").size == before + leaves
+    }
+  }
+}
