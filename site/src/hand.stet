@@ -12,10 +12,17 @@ import ./rules/frame
 import ./rules/tree { Stalk }
 import ./rules/twig { Twig }
 
-// A press that strays no farther than this is a tap.
+// A press that strays by no more of the screen's pixels than this is a tap.
 const tap_radius = 10.0
 
-data Press { pointer_id: Int, start: Vector, end: Vector, target: Target, is_drag: Bool = false }
+data Press {
+  pointer_id: Int,
+  start_on_screen: Vector,
+  start: Vector,
+  end: Vector,
+  target: Target,
+  is_drag: Bool = false,
+}
 
 var press: Press? = none
 
@@ -57,6 +64,8 @@ fn target_at(at: Vector) -> Target {
   Sight { farm: keeper.farm, bodies: bodies.all, seats: bodies.hanging, tags }.target_at(at)
 }
 
+fn on_screen(event: PointerEvent) -> Vector { xy(event.client_x, event.client_y) }
+
 // A leaf may be dragged from one pane to the other, however they're laid out.
 fn locate(event: PointerEvent) -> Vector? {
   for pane in [stand_pane, tree_pane] {
@@ -78,7 +87,13 @@ pub fn down(event: PointerEvent) {
   if event.button != 0 or is_second_finger(event) { return }
   start = locate(event) else return
   @pointer = start
-  @press = Press { pointer_id: event.id, start, end: start, target: target_at(start) }
+  @press = Press {
+    pointer_id: event.id,
+    start_on_screen: on_screen(event),
+    start,
+    end: start,
+    target: target_at(start),
+  }
 }
 
 pub fn move(event: PointerEvent) {
@@ -91,7 +106,7 @@ pub fn move(event: PointerEvent) {
       in_pane(stand_pane, event)
     }
 
-    if (held.end - held.start).length() > tap_radius { held.is_drag = true }
+    if (on_screen(event) - held.start_on_screen).length() > tap_radius { held.is_drag = true }
   }
 }
 
