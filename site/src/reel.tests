@@ -1,5 +1,5 @@
 import test_tabs { BrowserTab, css, wait }
-import ./art/brush { toward }
+import ./art/brush { Vector, toward }
 import ./art/room { stand_pane }
 import ./helpers {
   color_in, feed_seen, junos_stripes, open_paused_room, open_room, pixel, status_of, tap, text_of,
@@ -9,8 +9,13 @@ with test_tabs
 
 const unwind_juno = "Unwind Juno's round cocoon"
 
+// A place near the reel, by its direction from the hub and its distance.
+fn near_hub(tab: BrowserTab, turns: F64, distance: F64) -> Vector {
+  pixel(tab, "#reel", reel_pane, hub + toward(turns * tau) * distance)
+}
+
 fn point_round_hub(tab: BrowserTab, turns: F64) {
-  at = pixel(tab, "#reel", reel_pane, hub + toward(turns * tau) * 100.0)
+  at = near_hub(tab, turns, 100.0)
   tab.point_at(css("#reel"), at.x, at.y)
 }
 
@@ -96,4 +101,21 @@ test "a finger opens a cocoon, and cranking past its end leaves the skein in vie
   tab.point_at(css("dialog"), -40.0, 200.0)
   tab.pointer_up()
   expect tab.texts(css(".legend li")) == junos_stripes
+}
+
+test "two fingers that spread on the reel don't turn it" {
+  tab = open_paused_room()
+  tab.click(unwind_juno)
+  for distance in [100.0, 108.0, 116.0, 124.0] {
+    for finger in [1, 2] {
+      at = near_hub(tab, F64(finger) / 2.0, distance)
+      if distance == 100.0 {
+        tab.finger_down(css("#reel"), at.x, at.y, finger: finger)
+      } else {
+        tab.finger_move(css("#reel"), at.x, at.y, finger: finger)
+      }
+    }
+  }
+
+  expect text_of(tab, ".unwound p") == "Unwound 0 m"
 }
