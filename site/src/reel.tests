@@ -119,3 +119,41 @@ test "two fingers that spread on the reel don't turn it" {
 
   expect text_of(tab, ".unwound p") == "Unwound 0 m"
 }
+
+type Meddling = second_finger_moves | second_finger_lifts | mouse_passes
+
+test "only the finger that took hold of the reel turns it, or lets go of it" {
+  tab = open_paused_room()
+  tab.click(unwind_juno)
+  (reel, meddling) = (css("#reel"), Meddling.all[each(0..3)])
+  start = near_hub(tab, 0.0, 100.0)
+  tab.finger_down(reel, start.x, start.y)
+  for step in 1..=3 {
+    other = near_hub(tab, 0.4 * F64(step), 60.0)
+    match meddling {
+      :second_finger_moves if step > 1 => tab.finger_move(reel, other.x, other.y, finger: 2)
+      :second_finger_moves | :second_finger_lifts => {
+        tab.finger_down(reel, other.x, other.y, finger: 2)
+      }
+      :mouse_passes => tab.point_at(reel, other.x, other.y)
+    }
+
+    if meddling == :second_finger_lifts { tab.finger_up(finger: 2) }
+    at = near_hub(tab, F64(step) / 3.0 + 0.004, 100.0)
+    tab.finger_move(reel, at.x, at.y)
+  }
+
+  expect tab.texts(css(".unwound li")) == ["Honey 129 m"]
+}
+
+// A button that's let go in another window is never reported.
+test "the reel is let go when the window loses the focus" {
+  tab = open_paused_room()
+  tab.click(unwind_juno)
+  point_round_hub(tab, 0.0)
+  tab.pointer_down()
+  tab.hide()
+  tab.show()
+  point_round_hub(tab, 0.4)
+  expect text_of(tab, ".unwound p") == "Unwound 0 m"
+}
