@@ -33,13 +33,14 @@ pub view ReelDialog(spinner: Name) {
   </dialog.Dialog>
 }
 
+// The pointer that's turning the reel, and the direction to it from the hub.
+data Grip { pointer_id: Int, direction: F64 }
+
 view Reel(cocoon: Cocoon) {
   var turn = 0.0
   var eights_due = 0.0
   var is_winding = false
-
-  // The direction from the hub to the pointer, while that's turning the reel.
-  var grip: F64? = none
+  var grip: Grip? = none
 
   fn wind(angle: F64) {
     @turn += angle
@@ -49,11 +50,30 @@ view Reel(cocoon: Cocoon) {
     if count > 0 { keeper.attempt(it => it.unwind(cocoon.spinner, count)) }
   }
 
+  fn take_hold(event: PointerEvent) {
+    is_second_finger = @grip is some(held) and held.pointer_id != event.id
+    if event.button == 0 and not is_second_finger { @grip = grip_of(event) }
+  }
+
   // Circling either way winds thread on, since it can't go back on the cocoon.
   fn crank(event: PointerEvent) {
     before = @grip else return
-    @grip = direction_from_hub(event)
-    wind(shortest_turn(direction_from_hub(event) - before).abs())
+    if before.pointer_id != event.id { return }
+    now = grip_of(event)
+    @grip = now
+    wind(shortest_turn(now.direction - before.direction).abs())
+  }
+
+  fn let_go(event: PointerEvent) {
+    if @grip?.pointer_id == event.id { @grip = none }
+  }
+
+  // A button that's let go in another window is never reported.
+  task let_go_on_leaving {
+    loop {
+      await Window.wait_for(["blur"])
+      @grip = none
+    }
   }
 
   task wind_by_itself {
@@ -78,10 +98,10 @@ view Reel(cocoon: Cocoon) {
     pane={reel_pane}
     subject={(@turn, cocoon.unwound)}
     on.paint={draw_reeling(value, cocoon, @turn)}
-    on.pointerdown={@grip = direction_from_hub(event)}
+    on.pointerdown={take_hold(event)}
     on.pointermove={crank(event)}
-    on.pointerup={@grip = none}
-    on.pointercancel={@grip = none}
+    on.pointerup={let_go(event)}
+    on.pointercancel={let_go(event)}
   />
   <Ribbon class="spun" title="Spun" stripes={stripes_of(cocoon.eights)} full_length={spun}/>
   <Ribbon class="unwound" title="Unwound" stripes={cocoon.skein().stripes} full_length={spun}/>
@@ -93,6 +113,7 @@ view Reel(cocoon: Cocoon) {
   </footer>
 }
 
-fn direction_from_hub(event: PointerEvent) -> F64 {
-  (xy(event.x, event.y) * (reel_pane.width / event.width) - hub).angle()
+fn grip_of(event: PointerEvent) -> Grip {
+  at = xy(event.x, event.y) * (reel_pane.width / event.width)
+  Grip { pointer_id: event.id, direction: (at - hub).angle() }
 }
