@@ -1,9 +1,12 @@
+import json
 import test_tabs { BrowserTab, css, wait }
 import ./art/caterpillar { Body }
 import ./art/mulberry { leaf_center }
 import ./helpers {
-  color_in, drag, feed_seen, meals_of, open_paused_room, pixel, point, status_of, swipe, text_of,
+  color_in, drag, feed_seen, meals_of, open_paused_room, open_saved_room, pixel, point, status_of,
+  swipe, text_of,
 }
+import ./rules/farm { Farm }
 import ./rules/opening { opening_farm }
 
 with test_tabs
@@ -128,4 +131,27 @@ test "a tap may stray by ten pixels, however large the room is drawn" {
       expect meals_of(tab, "pip").size + meals_of(tab, "tansy").size == before + leaves
     }
   }
+}
+
+test "a tap on a caterpillar that's climbing past an egg doesn't hatch it" {
+  var farm = Farm()
+  farm.add_twig(xy(400, 288).point(), xy(550, 288).point())
+  farm.add_twig(xy(474, 210).point(), xy(474, 360).point())
+  farm.hatch(:tansy)
+  for stalk in 0..15 { farm.feed(:tansy, stalk, :plain) }
+  while farm.worm(:tansy).at.distance(junos_egg.point()) > 45.0 { farm.tick() }
+  expect farm.worm(:tansy).stage == :climbing
+  tab = open_saved_room(json.encode(farm))
+  tab.click("Pause")
+  helpers.tap(tab, Body.resting(farm.worm(:tansy)).head)
+  expect tab.is_visible("Hatch Juno")
+  expect tab.is_visible("That silkworm has all the leaves it will ever need.")
+}
+
+test "a tap on silk that's being spun doesn't take down a twig behind it" {
+  tab = open_paused_room()
+  drag(tab, xy(445, 200), xy(445, 360))
+  expect text_of(tab, ".twigs strong") == "1 corner is free"
+  helpers.tap(tab, xy(445, 288))
+  expect text_of(tab, ".twigs strong") == "1 corner is free"
 }
