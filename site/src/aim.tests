@@ -47,9 +47,59 @@ fn expect_silk_to_open_its_own_cocoon(sight: Sight) {
     if seat.is_finished() {
       expect sight.target_at(cell.center()) == :cocoon(seat.cocoon.spinner)
     } else {
-      expect sight.target_at(cell.center()) is not :cocoon(_)
+      expect sight.target_at(cell.center()) is :cloth | :nothing
     }
   }
+}
+
+// Places that a silkworm is sure to be painted on. A pupa is inside its silk.
+fn spots_of(worm: Silkworm, body: Body) -> List<Vector> {
+  match worm.stage {
+    :egg => [xy(0, 0), xy(-21, 0), xy(21, 0), xy(0, 12)].map(spot => place(worm.at) + spot)
+    :moth => spots_on_moth(body)
+    :pupa => []
+    else => body.joints().flat_map(joint => [joint, joint + xy(0, 0.6 * body.radius)])
+  }
+}
+
+fn spots_on_moth(body: Body) -> List<Vector> {
+  [xy(0, 0), xy(-20, -5), xy(20, -5), xy(0, 18)].map(spot => body.head + spot)
+}
+
+// Where two of them meet it could be either, so this leaves out what's close to another, or to the
+// moth that has just laid another's egg.
+fn expect_silkworms_to_take_their_own_taps(sight: Sight) {
+  picture = picture_of(sight.seats)
+  for i, worm in sight.farm.worms {
+    var others = List<Vector>()
+    for j, other in sight.farm.worms {
+      if j == i { continue }
+      others.append(spots_of(other, sight.bodies[j]))
+      if other.stage == :egg { others.append(spots_on_moth(sight.bodies[j])) }
+    }
+
+    for spot in spots_of(worm, sight.bodies[i]) {
+      if is_under(sight.tags, spot) or others.any(other => (other - spot).length() < 30.0) {
+        continue
+      }
+
+      target = sight.target_at(spot)
+      if is_near_silk(picture, spot) {
+        expect target is :cocoon(_) | :cloth | :nothing or target == :silkworm(worm.name.family)
+      } else if worm.stage == :moth {
+        expect target is :cloth | :nothing
+      } else {
+        expect target == :silkworm(worm.name.family)
+      }
+    }
+  }
+}
+
+fn is_near_silk(picture: Map<Cell, Int>, at: Vector) -> Bool {
+  cell = (at / 2.0).point()
+  [(0, 0), (-2, -2), (-2, 2), (2, -2), (2, 2)].any(((x, y)) => {
+    picture.has(Cell { column: cell.x + x, row: cell.y + y })
+  })
 }
 
 test "a tap on the frame goes to the one whose tag or silk shows there, and no other" (seed: u32) {
@@ -69,6 +119,15 @@ test "a tap on the tray's tags goes to the one that the top tag names" (seed: u3
     hanging = seats(farm)
     tags = all_tags(farm, bodies, hanging)
     expect_tags_to_hit_their_owners(Sight { farm, bodies, seats: hanging, tags })
+  }
+}
+
+test "a tap on a silkworm goes to it, wherever it is, and a moth hides what's behind" (seed: u32) {
+  set_time_limit(120s)
+  for (farm, bodies) in moments_on_the_tray(seed) {
+    hanging = seats(farm)
+    tags = all_tags(farm, bodies, hanging)
+    expect_silkworms_to_take_their_own_taps(Sight { farm, bodies, seats: hanging, tags })
   }
 }
 
