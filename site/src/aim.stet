@@ -1,11 +1,13 @@
 // What a tap would land on.
 import ./art/brush { Vector, place }
 import ./art/caterpillar { Body }
+import ./art/moth { has_moth, is_on_moth }
 import ./art/mulberry { stalk_at }
 import ./art/room { is_on_tray }
 import ./art/seat { Seat }
 import ./art/silk { distance_to_silk, has_silk_at }
 import ./art/tags { Tag }
+import ./art/tray { is_on_egg }
 import ./rules/family { Family, Name }
 import ./rules/farm { Farm }
 import ./rules/frame
@@ -31,17 +33,43 @@ pub fn Sight.target_at(self, at: Vector) -> Target {
   in_reach = @seats.filter(seat => (seat.middle() - at).length() < 120.0)
   silk: read Seat? =
     in_reach.last_where(seat => has_silk_at(seat.cocoon, seat.surface, at - seat.corner()))
-  if silk is some(seat) and seat.is_finished() { return :cocoon(seat.cocoon.spinner) }
+  if silk is some(seat) {
+    return if seat.is_finished() { :cocoon(seat.cocoon.spinner) } else { background(at) }
+  }
+
+  if @creature_at(at) is some(target) { return target }
   if stalk_at(@farm.tree, at) is some(stalk) { return :leaf(stalk) }
   if is_on_tray(at) and @silkworm_near(at) is some(family) { return :silkworm(family) }
-  if silk is none and @cocoon_near(in_reach, at) is some(spinner) { return :cocoon(spinner) }
+  if @cocoon_near(in_reach, at) is some(spinner) { return :cocoon(spinner) }
   if @farm.frame.twig_near(at.point()) is some(twig) { return :twig(twig) }
+  background(at)
+}
+
+// A tap does nothing on either of these.
+fn background(at: Vector) -> Target {
   if frame.contains(at.point()) { :cloth } else { :nothing }
+}
+
+// The egg or caterpillar that's drawn at the point. A moth only hides what's behind it.
+fn Sight.creature_at(self, at: Vector) -> Target? {
+  for i, worm in reverse @farm.worms {
+    body = @bodies[i]
+    is_touched = match worm.stage {
+      :egg => is_on_egg(worm, at)
+      :pupa | :moth => false
+      else => body.distance(at) <= body.radius
+    }
+
+    if is_touched { return :silkworm(worm.name.family) }
+    if has_moth(worm) and is_on_moth(body.head, at) { return background(at) }
+  }
+
+  none
 }
 
 // The silkworm on the tray that has some part of itself nearest to this point.
 fn Sight.silkworm_near(self, at: Vector) -> Family? {
-  on_tray = @farm.worms.filter(worm => worm.cocoon is none)
+  on_tray = @farm.worms.filter(worm => worm.cocoon is none or worm.stage == :climbing)
   nearest = try on_tray.min_by(worm => @distance(worm, at))
   if @distance(nearest, at) < 60.0 { nearest.name.family } else { none }
 }

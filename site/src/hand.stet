@@ -42,7 +42,7 @@ pub live carried_leaf: Stalk? = match @press {
 }
 
 // A finger on a leaf is there to carry it. Anywhere else on the tree, it scrolls the page.
-pub live is_on_leaf = @press?.target is some(:leaf(stalk)) and keeper.farm.tree.has_leaf(stalk)
+pub live is_holding_leaf = @press?.target is some(:leaf(stalk)) and keeper.farm.tree.has_leaf(stalk)
 
 // Whoever a tap would feed, or the leaf that's being carried.
 pub live recipient: Family? = match @pointer.map(at => target_at(at)) {

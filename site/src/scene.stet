@@ -69,7 +69,7 @@ view Touchable(pane: Pane, children: view(), ...div) {
     on.pointerdown={hand.down(event)}
     on.pointermove={hand.move(event)}
     on.pointerup={hand.up(event)}
-    on.touchstart={if hand.is_on_leaf { event.prevent_default() }}
+    on.touchstart={if hand.is_holding_leaf { event.prevent_default() }}
     on.pointerleave={hand.leave()}
     on.pointercancel={hand.cancel()}
     ...

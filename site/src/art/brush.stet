@@ -25,6 +25,23 @@ pub fn Vector.turned(self, angle: F64) -> Vector {
 // The same turn, taken the short way round.
 pub fn shortest_turn(angle: F64) -> F64 { (angle + tau / 2.0).floor_mod(tau) - tau / 2.0 }
 
+pub fn is_in_oval(center: Vector, across: F64, down: F64, point: Vector) -> Bool {
+  xy((point.x - center.x) / across, (point.y - center.y) / down).length() <= 1.0
+}
+
+// A line from inside an outline crosses it an odd number of times.
+pub fn is_in_outline(outline: [Vector], point: Vector) -> Bool {
+  var is_inside = false
+  for i, a in outline {
+    b = outline[(i + 1) % outline.size]
+    if (a.y < point.y) != (b.y < point.y) and a.mix(b, (point.y - a.y) / (b.y - a.y)).x < point.x {
+      is_inside = not is_inside
+    }
+  }
+
+  is_inside
+}
+
 // A number from -1 to 1 that looks random, and is always the same for one seed.
 pub fn wobble(seed: Int) -> F64 {
   ((F64(seed) * 12.9898).sin() * 43758.5453).floor_mod(2.0) - 1.0

@@ -3,7 +3,7 @@ import browser
 import math { tau }
 import ../rules/family { Family }
 import ../rules/thread { Dye }
-import ./brush { Pen, Vector, curve, dot, drawn_at, line, shade, stroke, wobble, xy }
+import ./brush { Pen, Vector, curve, dot, drawn_at, is_in_outline, line, shade, stroke, wobble, xy }
 
 pub const leaf_length = 56.0
 
@@ -58,6 +58,11 @@ pub fn trace_leaf(pen: Pen) {
   for (x, y) in edge { pen.line_to(x, y) }
   for (x, y) in reverse edge { pen.line_to(x, -y) }
   pen.close_path()
+}
+
+// The point is measured as `draw_leaf` draws, from the stalk toward the tip.
+pub fn is_on_leaf(point: Vector) -> Bool {
+  is_in_outline(edge.map(((x, y)) => xy(x, y)), xy(point.x, point.y.abs()))
 }
 
 // It's eaten from the tip, in scallops.

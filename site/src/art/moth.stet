@@ -1,7 +1,7 @@
 // The pupa, and the moth that it becomes.
 import browser
 import ../rules/silkworm { Silkworm, wing_drying_ticks }
-import ./brush { Pen, Vector, curve, dot, drawn_at, fill, line, oval, stroke, xy }
+import ./brush { Pen, Vector, curve, dot, drawn_at, fill, is_in_oval, line, oval, stroke, xy }
 
 pub fn draw_pupa(pen: Pen, center: Vector) {
   oval(pen, center, 18, 9, "#a5642c")
@@ -10,6 +10,14 @@ pub fn draw_pupa(pen: Pen, center: Vector) {
     curve(pen, center + xy(x, -7), center + xy(x + 4.0, 0), center + xy(x, 7), 1, "#6f3d18")
   }
 }
+
+// The moth that laid an egg is still flying off.
+pub fn has_moth(worm: Silkworm) -> Bool {
+  worm.stage == :moth or (worm.stage == :egg and worm.name.generation > 1)
+}
+
+// This takes in the whole sweep of its wings.
+pub fn is_on_moth(center: Vector, at: Vector) -> Bool { is_in_oval(center, 45, 28, at) }
 
 // Its wings unfold while it sits on its cocoon, and beat once it flies.
 pub fn draw_moth(pen: Pen, worm: Silkworm, center: Vector, seconds: F64) {

@@ -2,7 +2,7 @@
 import browser
 import ../rules/tree { Stalk, Tree, stalk_count }
 import ./brush { Pen, Vector, blend, curve, dot, drawn_at, line, oval, stroke, toward, wobble, xy }
-import ./leaf { draw_leaf, leaf_length, trace_leaf }
+import ./leaf { draw_leaf, is_on_leaf, leaf_length, trace_leaf }
 
 data Bough { from: Vector, via: Vector, to: Vector, width: F64 = 8.0 }
 
@@ -38,11 +38,15 @@ pub fn leaf_center(stalk: Int) -> Vector {
   base + toward(angle) * (leaf_length / 2.0)
 }
 
-// The stalk whose leaf is at this point, or failing that, whose leaf would be if it were grown.
+// The stalk whose leaf shows at this point, or failing that, the nearest, whether or not it's bare.
 pub fn stalk_at(tree: Tree, point: Vector) -> Stalk? {
+  for stalk in reverse 0..stalk_count {
+    (base, angle) = stalk_pose(stalk)
+    if tree.has_leaf(stalk) and is_on_leaf((point - base).turned(-angle)) { return stalk }
+  }
+
   stalks = List.filled_by(stalk_count, stalk => (stalk, (leaf_center(stalk) - point).length()))
-  touched = stalks.filter(((stalk, distance)) => tree.has_leaf(stalk) and distance < 20.0)
-  (stalk, distance) = try (touched.min_by(entry => entry.1) else stalks.min_by(entry => entry.1))
+  (stalk, distance) = try stalks.min_by(entry => entry.1)
   if distance < 32.0 { Stalk.of(stalk) } else { none }
 }
 

@@ -3,7 +3,9 @@ import browser
 import math { pi, tau }
 import ../rules/cocoon { Cocoon }
 import ../rules/silkworm { eights_per_leaf, lifetime_eights }
-import ./brush { Pen, Vector, blend, curve, place, shade, stroke, toward, wobble, xy }
+import ./brush {
+  Pen, Vector, blend, curve, is_in_outline, place, shade, stroke, toward, wobble, xy,
+}
 
 // The surface that the silk lies on, relative to its corner. A place on it is given from -1 to 1
 // each way, and the spinner works along it from left to right.
@@ -131,18 +133,7 @@ fn outline(surface: Surface, from: Int, to: Int, steps: Int) -> List<Vector> {
 // Whether a point is on the part that has been spun and not unwound. The corner is at the origin.
 pub fn has_silk_at(cocoon: Cocoon, surface: Surface, point: Vector) -> Bool {
   if cocoon.eights.is_empty() { return false }
-  edge = outline(surface, cocoon.unwound, cocoon.eights.size, 24)
-
-  // A line from inside it crosses its edge an odd number of times.
-  var is_inside = false
-  for i, a in edge {
-    b = edge[(i + 1) % edge.size]
-    if (a.y < point.y) != (b.y < point.y) and a.mix(b, (point.y - a.y) / (b.y - a.y)).x < point.x {
-      is_inside = not is_inside
-    }
-  }
-
-  is_inside
+  is_in_outline(outline(surface, cocoon.unwound, cocoon.eights.size, 24), point)
 }
 
 // About how far a point outside it is from its edge, or from a thread that has strayed past that.

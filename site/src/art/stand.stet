@@ -7,7 +7,7 @@ import ../rules/twig { Twig }
 import ./brush { Pen, drawn_at, line }
 import ./caterpillar { Body, draw_caterpillar }
 import ./leaf { FlyingLeaf }
-import ./moth { draw_moth, draw_pupa }
+import ./moth { draw_moth, draw_pupa, has_moth }
 import ./seat { Seat, seat_of }
 import ./silk { draw_moorings, draw_silk, point_on_eight }
 import ./tray
@@ -59,9 +59,7 @@ fn draw_silkworm(pen: Pen, worm: Silkworm, body: Body, seats: [Seat], seconds: F
     draw_fresh_thread(pen, seat_of(seats, cocoon), body, seconds)
   }
 
-  // The moth that laid an egg is still flying off.
-  is_leaving = worm.stage == :egg and worm.name.generation > 1
-  if worm.stage == :moth or is_leaving { draw_moth(pen, worm, body.head, seconds) }
+  if has_moth(worm) { draw_moth(pen, worm, body.head, seconds) }
 }
 
 pub fn draw_hanging(pen: Pen, seat: Seat) {

@@ -2,11 +2,12 @@
 import browser
 import ../rules/silkworm { Silkworm }
 import ../rules/tray { home, leaf_place, place_before }
-import ./brush { Pen, dot, drawn_at, oval, place, stroke, toward, wobble, xy }
+import ./brush { Pen, Vector, dot, drawn_at, is_in_oval, oval, place, stroke, toward, wobble, xy }
 import ./caterpillar { Body }
 import ./leaf { draw_leaf, leaf_length }
 
 const leaf_scale = 0.85
+const egg_slip = xy(23, 14)
 
 // The next leaf to be eaten is on top. The latest few may not have landed yet.
 pub fn draw_leaves(pen: Pen, worm: Silkworm, in_flight: Int) {
@@ -27,11 +28,15 @@ pub fn draw_leaves(pen: Pen, worm: Silkworm, in_flight: Int) {
 // An egg rocks on its slip of paper.
 pub fn draw_egg(pen: Pen, worm: Silkworm, seconds: F64) {
   center = place(home(worm.name.family))
-  oval(pen, center + xy(1, 2), 23, 14, "#2a180c30")
-  oval(pen, center, 23, 14, "#fbf4e2")
+  oval(pen, center + xy(1, 2), egg_slip.x, egg_slip.y, "#2a180c30")
+  oval(pen, center, egg_slip.x, egg_slip.y, "#fbf4e2")
   oval(pen, center + xy(1, 3), 7, 3, "#2a180c30")
   oval(pen, center - xy(0, 3), 6, 7.5, "#e9bd55", angle: 0.3 * (seconds * 4.0).sin())
   dot(pen, center - xy(2, 6), 1.6, "#fff6d8")
+}
+
+pub fn is_on_egg(worm: Silkworm, at: Vector) -> Bool {
+  is_in_oval(place(home(worm.name.family)), egg_slip.x, egg_slip.y, at)
 }
 
 // A pool of light under the silkworm that the pointer has chosen.
