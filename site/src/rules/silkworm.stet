@@ -208,7 +208,24 @@ pub spec fn is_a_tick_later(before: Silkworm, after: Silkworm) -> Bool {
     and before.eaten <= after.eaten <= before.eaten + 1
     and (after.stage == :egg) == (before.stage == :egg)
     and sleeps_through_molts(before, after)
+    and counts_its_wait(before, after)
     and spins_its_meals(before, after)
+    and spins_in_its_corner(before, after)
+}
+
+// Its wait for a leaf starts as a leaf or a molt ends, and goes up by one for each tick after that.
+spec fn counts_its_wait(before: Silkworm, after: Silkworm) -> Bool {
+  if before.stage == :eating and before.eaten == before.meals.size {
+    after.stage == :eating and after.timer == before.timer + 1
+  } else {
+    after.stage != :eating or after.eaten < after.meals.size or after.timer == 0
+  }
+}
+
+// It starts to spin only once it has climbed to its corner, and stays there until it has finished.
+spec fn spins_in_its_corner(before: Silkworm, after: Silkworm) -> Bool {
+  if before.stage == :spinning { return after.at == before.at }
+  after.stage != :spinning or after.cocoon?.corner.at == after.at
 }
 
 // A molt is 40 ticks of sleep from its start to its end, and only then is it counted.
