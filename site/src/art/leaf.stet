@@ -53,17 +53,16 @@ const edge = [
   (56.0, 0.0),
 ]
 
+const outline = edge.map(((x, y)) => xy(x, y)) + edge.reversed().map(((x, y)) => xy(x, -y))
+
 pub fn trace_leaf(pen: Pen) {
   pen.begin_path()
-  for (x, y) in edge { pen.line_to(x, y) }
-  for (x, y) in reverse edge { pen.line_to(x, -y) }
+  for point in outline { pen.line_to(point.x, point.y) }
   pen.close_path()
 }
 
 // The point is measured as `draw_leaf` draws, from the stalk toward the tip.
-pub fn is_on_leaf(point: Vector) -> Bool {
-  is_in_outline(edge.map(((x, y)) => xy(x, y)), xy(point.x, point.y.abs()))
-}
+pub fn is_on_leaf(point: Vector) -> Bool { is_in_outline(outline, point) }
 
 // It's eaten from the tip, in scallops.
 fn clip_to_uneaten(pen: Pen, nibbled: F64) {
