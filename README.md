@@ -10,6 +10,29 @@ been tried only in Chromium.
     stet test           # the page's tests need Chromium
     stet prove
 
+## Open questions
+
+The brief doesn't settle these. Each says what the page does today, and then what it could do.
+
+1. **Should two windows share one clock?** Each has its own pace, and takes up the other's saves. So
+   a paused one moves on while another runs beside it, and a brisk one slips back a few seconds
+   whenever a gentle one saves. They could share a pace, or only one could be allowed to play.
+2. **Should a damaged save cost the whole shelf?** A room that can't be read is replaced after a
+   brief notice. Its text is kept under "silk-room.unread", but the page can't bring it back. It
+   could rescue the skeins, or ask first.
+3. **Should a save that was edited by hand be checked further?** An eight of 40 m is believed, a
+   cocoon can hang out of sight, and a position in the billions breaks the page on every visit,
+   until the browser's storage is cleared. Refusing those would cost the shelf too.
+4. **Is it enough that the keyboard has only ready-made corners?** They give all three shapes. But
+   it takes a pointer to choose where a corner goes, to add a twig to one, to take down just one
+   twig, and to see the name of a meal's feed. A cursor on the cloth could do the first three.
+5. **Is the browser's ordinary storage enough?** A browser that's killed can lose its last minute of
+   saves. And if storage is cleared while a tab stays open, that tab's room can replace one that was
+   just begun in another. The shelf could be kept apart, as records that outlast both.
+6. **Does a double begin when the second caterpillar chooses its corner?** It does today, so both
+   skeins are lumpy even if the first was unwound before the second spun any silk. It could begin
+   with the second's first eight.
+
 ## How to use it
 
 - **Feed.** Choose a color, and then tap a leaf, drag one to a silkworm, or tap the silkworm. Its
@@ -21,7 +44,8 @@ been tried only in Chromium.
   on your shelf, and you can save a picture of it. The moth's egg is on the tray, ready to hatch.
 
 Buttons do all of that too, apart from placing or taking down a single twig. The room is saved in
-the browser, and waits while its tab is hidden or you're looking at some silk close up.
+the browser, and waits while its tab is hidden or you're looking at some silk close up, unless it's
+running in another window.
 
 ## The rules that it keeps
 
@@ -33,7 +57,8 @@ the page calls. None covers the drawings, the controls or the clock.
 - The strand has the colors of the silkworm's meals in the order that they were served, with
   fourteen figure eights to a meal.
 - Each eight is as long as its family's pattern says, with a meter more in a flat corner and a meter
-  less from a lean meal. Telling whether a corner is flat is only tested.
+  less from a lean meal. A meal is lean just when the silkworm had waited 250 ticks or more for
+  it. Telling whether a corner is flat is only tested.
 - Time passing, a tangle and the moth's leaving change no thread that has been spun, and the cocoon
   that a moth leaves is whole.
 - Unwinding draws off just the eights that were asked for, and leaves every other cocoon as it was.
@@ -42,12 +67,14 @@ the page calls. None covers the drawings, the controls or the clock.
   its skein, and a skein never changes.
 - No two cocoons or skeins have the same name, so a name finds the right one.
 
-That a cocoon is a tangled double just when it has shared its corner is only tested.
+A cocoon's shape is only tested: a tangled double just when it has shared its corner, and otherwise
+a sheet just when that corner is flat.
 
 **A caterpillar spins only after its final molt.** It's proved that none looks for a corner or has a
 cocoon until it has molted four times and eaten all fifteen leaves. The molts come after its first,
-third, sixth and tenth leaves, and it sleeps for 40 ticks in each. That a fed silkworm does get to
-the end is only tested, in rooms that are played at random.
+third, sixth and tenth leaves, and it sleeps for 40 ticks in each. It spins only once it has
+climbed to its corner. How long a leaf takes to eat is only tested, and so is that a fed silkworm
+does get to the end, in rooms that are played at random.
 
 **It chooses the nearest corner with enough anchors.** It's proved that:
 
@@ -80,13 +107,19 @@ skein's stripes, where things are, or whether a cocoon's anchors are on twigs. S
 edited by hand, those are taken as they come. That saving and reading back loses nothing is only
 tested, with random rooms and one that an earlier version saved.
 
+**The next visit begins where this one stopped.** The room is saved after every change, every two
+seconds while it runs, and as its tab is hidden or left. A tab whose save fails says so, and tries
+again with the next. If another tab has saved meanwhile, it stays unsaved until it's reloaded, so as
+not to erase that one's work. This is only tested.
+
 **Every cocoon can be seen, and every finished one can be opened by a tap.** Two in one corner lie
 side by side, however they came to share it. A tap on finished silk opens the cocoon that's showing
 there. This is only tested, in rooms that are played at random and on a frame that's packed.
 
 **A tap on a tag acts on what the tag belongs to, and on nothing else.** So does a leaf that's
 dropped on it, and pointing at it. Tags keep off each other and off the faces on the tray. This is
-only tested too, in the same rooms.
+only tested too, in the same rooms. So is the rule that a tap on an egg or a caterpillar goes to
+that one, wherever it is, unless there's a tag or silk at that spot.
 
 The page's tests use it with a mouse and with fingers, in two tabs at once, and with damaged or full
 storage. They read back its figures, and the colors of the tree, the caterpillars, the cocoons, the
@@ -103,8 +136,10 @@ reel and the skeins from the canvas.
 - Each strand of a tangled double is unwound by itself, more slowly, into a lumpy skein.
 - A cocoon shifts and turns to lie beside a partner, and goes back once that has been unwound. A
   sheet draws in to its own corner while another cocoon hangs close by.
-- Silk that's still being spun opens nothing, even where a finished cocoon is behind it. A tap that
-  just misses a finished cocoon or its tag opens it.
+- A tap on silk that isn't finished does nothing, even where a twig or a finished cocoon is behind
+  it. A moth hides a twig too. A tap that just misses a finished cocoon or its tag opens it.
+- A tap may stray by ten pixels. A finger that lands on a leaf carries it, and anywhere else on the
+  tree it scrolls the page. Only the first finger on the reel turns it.
 - A silkworm's tag is above it if there's room, and otherwise below or beside it. A climber's tag is
   still its own, so a tap there only says that it has had enough.
 - A corner's caption, such as "room for two", isn't a tag. A tap goes through it.
