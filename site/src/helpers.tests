@@ -43,6 +43,15 @@ pub fn open_paused_room() -> BrowserTab {
   tab
 }
 
+// A new room, paused once Miso's sheet is ready to be unwound as well as Juno's cocoon.
+pub fn open_room_with_two_cocoons() -> BrowserTab {
+  tab = open_room()
+  tab.click("Brisk")
+  wait(15s)
+  tab.click("Pause")
+  tab
+}
+
 pub fn text_of(tab: BrowserTab, selector: Str) -> Text { tab.texts(css(selector)).join(" | ") }
 
 pub fn status_of(tab: BrowserTab, family: Str) -> Text { text_of(tab, ".worm.{family} p") }
