@@ -1,5 +1,5 @@
 // Where the keyboard's focus goes when a close-up closes.
-import test_tabs { BrowserTab, wait }
+import test_tabs { BrowserTab, css, wait }
 import ./helpers { open_room_with_two_cocoons }
 
 with test_tabs
@@ -19,4 +19,38 @@ test "after each skein goes on the shelf, the keyboard is at the next thing to d
   unwind_by_keys(tab, "Unwind Miso's flat sheet")
   tab.press("escape")
   expect tab.is_focused("Give everyone a leaf")
+}
+
+type Closing = button | escape | click_outside
+
+fn close(tab: BrowserTab, closing: Closing, button: Str) {
+  match closing {
+    :button => tab.press_in(button, "enter")
+    :escape => tab.press("escape")
+    :click_outside => {
+      tab.point_at(css("dialog"), -40.0, 200.0)
+      tab.pointer_down()
+      tab.pointer_up()
+    }
+  }
+}
+
+test "however a close-up closes, the focus is on its button, or else on the first that's left" {
+  set_time_limit(120s)
+  tab = open_room_with_two_cocoons()
+  closing = Closing.all[each(0..3)]
+  for (button, next) in [
+    ("Unwind Miso's flat sheet", "Unwind Juno's round cocoon"),
+    ("Unwind Juno's round cocoon", "Give everyone a leaf"),
+  ] {
+    tab.press_in(button, "enter")
+    close(tab, closing, "Leave it for later")
+    expect tab.is_focused(button)
+    unwind_by_keys(tab, button)
+    close(tab, closing, "Put it on the shelf")
+    expect tab.is_focused(next)
+    tab.press_in("Look at Miso's skein", "enter")
+    close(tab, closing, "Put it on the shelf")
+    expect tab.is_focused("Look at Miso's skein")
+  }
 }
