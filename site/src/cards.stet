@@ -1,5 +1,6 @@
 // A card for each silkworm, with its meals and the button that feeds it.
 import ./feeding
+import ./focus
 import ./keeper
 import ./rules/silkworm { Silkworm, leaves_to_outgrow, lifetime_leaves }
 import ./words
@@ -50,9 +51,9 @@ view Meals(worm: Silkworm) {
 
 pub view Chores() {
   <div class="chores">
-    <button on.click={feeding.feed_everyone()}>"Give everyone a leaf"</button>
+    <button id="feed-everyone" on.click={feeding.feed_everyone()}>"Give everyone a leaf"</button>
     for cocoon in keeper.farm.cocoons key cocoon.spinner.text() {
-      <button class="primary" on.click={keeper.look_at(cocoon.spinner)}>
+      <button class="primary unwind" on.click={focus.open_close_up(event, cocoon.spinner)}>
         "Unwind {cocoon.spinner.text()}'s {cocoon.shape.label}"
       </button>
     }

@@ -2,6 +2,7 @@
 import browser
 import widgets/toasts
 import ./art/hank { draw_hank, hank_pane }
+import ./focus
 import ./keeper
 import ./painting { Painting }
 import ./ribbon { Ribbon }
@@ -31,7 +32,7 @@ pub view Shelf() {
           <button
             class="plain"
             aria-label="Look at {skein.spinner.text()}'s skein"
-            on.click={keeper.look_at(skein.spinner)}
+            on.click={focus.open_close_up(event, skein.spinner)}
           >
             <Painting
               aria-hidden="true"
