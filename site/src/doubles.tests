@@ -1,10 +1,10 @@
 // Two cocoons in one corner, as the page shows them.
-import test_tabs { BrowserTab, css, wait }
+import test_tabs { BrowserTab, becomes_true, css, wait }
 import ./art/brush { Vector, xy }
 import ./art/room { stand_pane }
 import ./helpers {
-  color_in, feed_seen, open_cross_that_bao_joined, open_saved_room, open_star_that_pip_joined,
-  tag_paper, tap, text_of, unwind,
+  color_in, drag, feed_seen, open_cross_that_bao_joined, open_paused_room, open_saved_room,
+  open_star_that_pip_joined, status_of, tag_paper, tap, text_of, unwind,
 }
 
 with test_tabs
@@ -124,4 +124,48 @@ test "an Unwind tag opens its cocoon from either end" {
       expect opened_by(tab, end) == title
     }
   }
+}
+
+// A third twig goes through Juno's cross, and Bao sets out for it.
+fn open_cross_that_bao_chose() -> BrowserTab {
+  tab = open_paused_room()
+  drag(tab, xy(570, 130), xy(730, 130))
+  for _ in 0..2 { tab.click("Feed Bao") }
+  tab.click("Brisk")
+  expect becomes_true(20s, () => status_of(tab, "bao") == "Climbing to the nearest corner")
+  tab
+}
+
+test "a cocoon that's unwound before a climber gets there is round, and so is the climber's" {
+  set_time_limit(120s)
+  tab = open_cross_that_bao_chose()
+  expect text_of(tab, ".chores .primary") == "Unwind Juno's round cocoon"
+  unwind(tab, "Juno's round cocoon")
+  tab.click("Put it on the shelf")
+  wait(18s)
+  unwind(tab, "Bao's round cocoon")
+  expect text_of(tab, ".shelf li")
+    == "Bao 850 m from a round cocoon | Juno 861 m from a round cocoon"
+}
+
+test "a partly unwound cocoon tangles at a newcomer's first eight, and both stay doubles" {
+  set_time_limit(120s)
+  tab = open_cross_that_bao_chose()
+  tab.click("Unwind Juno's round cocoon")
+  tab.click("Wind it for me")
+  wait(1750ms)
+  tab.click("Leave it for later")
+  while status_of(tab, "bao") == "Climbing to the nearest corner" {
+    expect tab.is_visible("Unwind Juno's round cocoon")
+    wait(250ms)
+  }
+
+  wait(250ms)
+  expect status_of(tab, "bao").starts_with("Spinning a tangled double")
+  _ = skein_from(tab, "Juno")
+  expect status_of(tab, "bao").starts_with("Spinning a tangled double")
+  wait(15s)
+  _ = skein_from(tab, "Bao")
+  expect text_of(tab, ".shelf li")
+    == "Bao 850 m from a tangled double | Juno 861 m from a tangled double"
 }
