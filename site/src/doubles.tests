@@ -139,7 +139,7 @@ fn open_cross_that_bao_chose() -> BrowserTab {
 test "a cocoon that's unwound before a climber gets there is round, and so is the climber's" {
   set_time_limit(120s)
   tab = open_cross_that_bao_chose()
-  expect text_of(tab, ".chores .primary") == "Unwind Juno's round cocoon"
+  expect text_of(tab, ".chores .unwind") == "Unwind Juno's round cocoon | Unwind Miso's flat sheet"
   unwind(tab, "Juno's round cocoon")
   tab.click("Put it on the shelf")
   wait(18s)

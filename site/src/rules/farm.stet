@@ -1,13 +1,13 @@
 // The whole room: the tree, the tray, the frame and the shelf.
 import json { Json }
-import ./cocoon { Cocoon, Skein, is_same_silk, is_same_thread, is_unwound_further }
+import ./cocoon { Cocoon, Shape, Skein, is_same_silk, is_same_thread, is_unwound_further }
 import ./corner {
   Corner, anchors_at, find_corners, is_corner, new_twigs_move_no_anchor, taking_corners_moves_none,
 }
 import ./family { Family, Name }
 import ./frame { Frame, Kit, is_needed, keep_inside }
 import ./occupancy {
-  Offer, cocoons_at, corner_taken, corners_taken, is_shared_fairly, places_in_use,
+  Offer, cocoons_at, corner_taken, corners_taken, is_shared_fairly, places_in_use, silk_at,
 }
 import ./point { Point }
 import ./refusal { Refusal }
@@ -248,6 +248,9 @@ pub fn Farm.tick(edit self) {
   claim every i, worm in old @worms { is_left_if_gone(worm, @worms[i], @cocoons) }
   claim every i in old @cocoons.size..@cocoons.size { was_spun_by_one_of(old @worms, @cocoons[i]) }
 
+  // A cocoon becomes a double just when its silk comes to share a corner with another's.
+  claim @has_shapes_after(old self)
+
   @tree.grow()
   spec start = self
   spec var chosen: [Corner?] = []
@@ -308,6 +311,27 @@ fn Farm.tangle_at(edit self, corner: Point) {
   for edit cocoon in @cocoons {
     if cocoon.corner.at == corner { cocoon.tangle() }
   }
+}
+
+spec fn Farm.has_shapes_after(self, before: Farm) -> Bool {
+  (every i, cocoon in @cocoons {
+    was = before.cocoons.get(i) else before.worms[Int(cocoon.spinner.family)].cocoon
+    @has_right_shape(cocoon, before, was?.shape)
+  })
+    and every i, worm in @worms {
+      if worm.cocoon is some(cocoon) {
+        @has_right_shape(cocoon, before, before.worms[i].cocoon?.shape)
+      }
+    }
+}
+
+// Unless silk has met in its corner, a cocoon has the shape that it had, or if it's new, its
+// corner's.
+spec fn Farm.has_right_shape(self, cocoon: Cocoon, before: Farm, had: Shape?) -> Bool {
+  at = cocoon.corner.at
+  has_met = silk_at(at, before.cocoons, before.worms) < 2 <= silk_at(at, @cocoons, @worms)
+  alone = if cocoon.corner.is_flat() { Shape.sheet } else { Shape.round }
+  cocoon.shape == if has_met { Shape.double } else { had else alone }
 }
 
 // No cocoon has gone, and none has a different corner, strand or length on the reel.

@@ -16,6 +16,16 @@ pub spec fn cocoons_at(at: Point, cocoons: [Cocoon], worms: [Silkworm]) -> Int {
     + worms.count(worm => worm.cocoon?.corner.at == at)
 }
 
+// Those that have any silk, which a climber's hasn't. One that's partly unwound still has.
+pub spec fn silk_at(at: Point, cocoons: [Cocoon], worms: [Silkworm]) -> Int {
+  cocoons.count(cocoon => has_silk_at(cocoon, at))
+    + worms.count(worm => worm.cocoon is some(cocoon) and has_silk_at(cocoon, at))
+}
+
+spec fn has_silk_at(cocoon: Cocoon, at: Point) -> Bool {
+  cocoon.corner.at == at and cocoon.eights.size > 0
+}
+
 spec fn latecomers_at(at: Point, cocoons: [Cocoon], worms: [Silkworm]) -> Int {
   cocoons.count(cocoon => came_late(cocoon, at))
     + worms.count(worm => worm.cocoon is some(cocoon) and came_late(cocoon, at))

@@ -16,16 +16,18 @@ fn feed(edit farm: Farm, edit diary: Diary, family: Family, dye: Dye) {
   diary.meals.get_or_insert(farm.worm(family).name, []).push(dye)
 }
 
-// A cocoon is a double from the moment that it shares its corner, and never before.
+// A cocoon is a double from the moment that its silk shares a corner, and never before.
 fn tick(edit farm: Farm, edit diary: Diary) {
-  was_anyone_seeking = farm.worms.any(worm => worm.stage == :seeking)
+  could_change = farm.worms.any(worm => worm.stage == :seeking or worm.cocoon?.eights.size == 0)
   farm.tick()
-  if not was_anyone_seeking { return }
+  if not could_change { return }
   hanging = farm.hanging()
+  silk = hanging.filter(cocoon => not cocoon.eights.is_empty()).map(cocoon => cocoon.corner.at)
   for cocoon in hanging {
     alone = if cocoon.corner.is_flat() { Shape.sheet } else { Shape.round }
     edit shape = diary.shapes.get_or_insert(cocoon.spinner, alone)
-    if hanging.count(other => other.corner.at == cocoon.corner.at) > 1 { shape = :double }
+    if silk.count(at => at == cocoon.corner.at) > 1 { shape = :double }
+    expect cocoon.shape == shape
   }
 }
 
