@@ -29,9 +29,6 @@ The brief doesn't settle these. Each says what the page does today, and then wha
 5. **Is the browser's ordinary storage enough?** A browser that's killed can lose its last minute of
    saves. And if storage is cleared while a tab stays open, that tab's room can replace one that was
    just begun in another. The shelf could be kept apart, as records that outlast both.
-6. **Does a double begin when the second caterpillar chooses its corner?** It does today, so both
-   skeins are lumpy even if the first was unwound before the second spun any silk. It could begin
-   with the second's first eight.
 
 ## How to use it
 
@@ -67,8 +64,10 @@ the page calls. None covers the drawings, the controls or the clock.
   its skein, and a skein never changes.
 - No two cocoons or skeins have the same name, so a name finds the right one.
 
-A cocoon's shape is only tested: a tangled double just when it has shared its corner, and otherwise
-a sheet just when that corner is flat.
+**A cocoon becomes a double just when its silk shares a corner with another's.** It's proved that
+both become doubles in the tick of the later one's first eight, even if the other is partly unwound.
+Until then each is a sheet if its corner is flat, and otherwise round. No other tick changes a
+shape, and nor does unwinding, so a double stays one when its partner has gone.
 
 **A caterpillar spins only after its final molt.** It's proved that none looks for a corner or has a
 cocoon until it has molted four times and eaten all fifteen leaves. The molts come after its first,

@@ -1,5 +1,6 @@
 // A saved room may be old or damaged. It's only read if it keeps the rules.
 import json
+import ./helpers { farm_ready_to_spin }
 import ./rules/cocoon { Cocoon, Skein }
 import ./rules/corner { Corner }
 import ./rules/family { Family, Name }
@@ -81,4 +82,14 @@ test "a save isn't read if a corner has more cocoons than it has anchors for" {
 test "a save isn't read if a cocoon took anchors that weren't free" {
   expect old_save.contains(`"cocoons":0`)
   expect json.try_decode<Farm>(old_save.replace(`"cocoons":0`, `"cocoons":1`)) is none
+}
+
+// An earlier version made a double as soon as the second caterpillar had chosen the corner.
+test "a climber's cocoon that was saved as a double stays one" {
+  var farm = farm_ready_to_spin()
+  farm.add_kit(:cross)
+  farm.tick()
+  farm = json.decode<Farm>(json.encode(farm).replace(`"round"`, `"double"`))
+  while farm.cocoons.is_empty() { farm.tick() }
+  expect farm.cocoons[0].shape == :double
 }

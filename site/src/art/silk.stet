@@ -64,7 +64,9 @@ pub fn Surface.at(self, spot: Vector) -> Vector {
 fn along(index: Int) -> F64 { 2.0 * F64(index) / F64(lifetime_eights) - 1.0 }
 
 // The second spinner of a double keeps catching its thread on the first's cocoon.
-fn is_stray(cocoon: Cocoon, index: Int) -> Bool { cocoon.corner.cocoons > 0 and index % 9 == 0 }
+fn is_stray(cocoon: Cocoon, index: Int) -> Bool {
+  cocoon.shape == :double and cocoon.corner.cocoons > 0 and index % 9 == 0
+}
 
 // A point on one of the eights, where `phase` goes once round it from 0 to 1.
 pub fn point_on_eight(cocoon: Cocoon, surface: Surface, index: Int, phase: F64) -> Vector {

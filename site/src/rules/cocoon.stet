@@ -2,6 +2,7 @@
 import json { Json }
 import ./corner { Corner }
 import ./family { Name, inherited_meters }
+import ./point { Point }
 import ./thread { Dye, Stretch, meter_by_meter, stripes_of }
 
 pub table Shape | label: Str {
@@ -54,6 +55,11 @@ pub spec fn has_one_more_eight(before: Cocoon, after: Cocoon, dye: Dye, is_lean:
     and before.eights.is_prefix_of(after.eights)
     and after.eights[index].dye == dye
     and after.eights[index].meters == meters - Int(is_lean)
+}
+
+// A climber's cocoon holds its anchors, but has no silk until its first eight.
+pub fn Cocoon.is_silk_at(self, corner: Point) -> Bool {
+  @corner.at == corner and not @eights.is_empty()
 }
 
 pub fn Cocoon.tangle(edit self) { @shape = :double }

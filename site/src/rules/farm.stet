@@ -257,12 +257,14 @@ pub fn Farm.tick(edit self) {
   for turn, family in Family.all {
     invariant chosen.size == turn and @has_had_turns(start, turn)
     invariant @has_chosen_rightly(start, chosen) and @has_only_filled(start, chosen)
+    invariant @has_shapes_after(start) and @has_all_silk_of(start)
 
     spec before = self
     @tick_worm(family)
     spec choice = corner_taken(before.worms[turn], @worms[turn])
     proof offer_is_current(start, before, chosen, choice, before.worms[turn].at)
     proof fills_further(start, before, self, chosen, choice)
+    proof shapes_carry_over(start, before, self, turn)
     spec chosen = chosen + [choice]
   }
 
@@ -291,12 +293,22 @@ fn Farm.tick_worm(edit self, family: Family) {
     @cocoons.size == old @cocoons.size
   }
 
-  was_seeking = @worm(family).stage == :seeking
-  corners = if was_seeking { @corners() } else { [] }
+  claim @has_shapes_after(old self) and @has_all_silk_of(old self)
+
+  had_no_silk = @worm(family).cocoon?.eights.size == 0
+  corners = if @worm(family).stage == :seeking { @corners() } else { [] }
   if @worms[Int(family)].tick(corners) is some(left) { @cocoons.push(left) }
-  if was_seeking and @worm(family).cocoon?.corner is some(corner) and corner.cocoons > 0 {
-    @tangle_at(corner.at)
+  if had_no_silk and @worm(family).cocoon is some(cocoon) and @count_silk_at(cocoon.corner.at) > 1 {
+    proof has_no_double_yet(old self, Int(family), cocoon.corner.at)
+    @tangle_at(copy cocoon.corner.at)
   }
+}
+
+fn Farm.count_silk_at(self, corner: Point) -> Int {
+  claim result == silk_at(corner, @cocoons, @worms)
+
+  @cocoons.count(cocoon => cocoon.is_silk_at(corner))
+    + @worms.count(worm => worm.cocoon is some(cocoon) and cocoon.is_silk_at(corner))
 }
 
 fn Farm.tangle_at(edit self, corner: Point) {
@@ -305,12 +317,24 @@ fn Farm.tangle_at(edit self, corner: Point) {
   claim every i, worm in old @worms { is_same_but_for_tangle(worm, @worms[i]) }
   claim every at: Point {
     cocoons_at(at, @cocoons, @worms) == cocoons_at(at, old @cocoons, old @worms)
+      and silk_at(at, @cocoons, @worms) == silk_at(at, old @cocoons, old @worms)
+  }
+
+  claim every i, cocoon in old @cocoons { @cocoons[i].shape == shape_after_tangle(cocoon, corner) }
+  claim every i, worm in old @worms {
+    if worm.cocoon is some(cocoon) {
+      @worms[i].cocoon?.shape == shape_after_tangle(cocoon, corner)
+    }
   }
 
   for edit worm in @worms { worm.tangle_at(corner) }
   for edit cocoon in @cocoons {
     if cocoon.corner.at == corner { cocoon.tangle() }
   }
+}
+
+spec fn shape_after_tangle(cocoon: Cocoon, corner: Point) -> Shape {
+  if cocoon.corner.at == corner { Shape.double } else { cocoon.shape }
 }
 
 spec fn Farm.has_shapes_after(self, before: Farm) -> Bool {

@@ -56,7 +56,22 @@ test "three want a star in the same tick: two tangle, and the third waits for an
   expect farm.worm(:juno).stage == :seeking
   farm.unwind(Name { family: :miso }, 210)
   farm.tick()
+  expect farm.worm(:juno).cocoon?.shape == Shape.round
+  pass(edit farm, 15)
   expect farm.worm(:juno).cocoon?.shape == Shape.double
+}
+
+test "two tangle at the later one's first eight, even if that one chose the corner first" {
+  var farm = Farm()
+  raise(edit farm, [Family.pip, Family.juno])
+  farm.add_kit(:star)
+  while farm.worm(:pip).stage != :spinning { farm.tick() }
+  expect farm.worm(:juno).cocoon is some(cocoon)
+    and cocoon.corner.cocoons == 1
+    and cocoon.eights.size > 0
+  expect farm.hanging().map(cocoon => cocoon.shape) == [Shape.round, Shape.round]
+  farm.tick()
+  expect farm.hanging().map(cocoon => cocoon.shape) == [Shape.double, Shape.double]
 }
 
 test "two want the same cross in the same tick, and the second goes on to the next nearest" {

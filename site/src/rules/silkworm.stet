@@ -140,7 +140,7 @@ pub fn Silkworm.nibbled(self) -> F64 {
   F64(@timer) / F64(@ticks_per_leaf())
 }
 
-// Another caterpillar has come to this corner.
+// Two cocoons' silk has met in this corner.
 pub fn Silkworm.tangle_at(edit self, corner: Point) {
   claim is_same_but_for_tangle(old self, self)
 

@@ -63,6 +63,41 @@ proof fn fills_further(start: Farm, before: Farm, after: Farm, taken: [Corner?],
   taking_corners_moves_none(before.frame.twigs, before.in_use(), after.in_use())
 }
 
+spec fn Farm.has_all_silk_of(self, before: Farm) -> Bool {
+  every at: Point {
+    silk_at(at, before.cocoons, before.worms) <= silk_at(at, @cocoons, @worms)
+  }
+}
+
+// Silk is only added, so it has met since the start just if it met in this turn or an earlier one.
+proof fn shapes_carry_over(start: Farm, before: Farm, after: Farm, turn: Int) {
+  require 0 <= turn < start.worms.size and before.has_had_turns(start, turn)
+  require before.has_shapes_after(start) and before.has_all_silk_of(start)
+  require after.has_shapes_after(before) and after.has_all_silk_of(before)
+  require keeps_silk(before.cocoons, after.cocoons)
+  require every i in before.cocoons.size..after.cocoons.size {
+    was_spun_by_one_of(before.worms, after.cocoons[i])
+  }
+
+  require is_a_tick_later(before.worms[turn], after.worms[turn])
+  require every i, worm in before.worms {
+    i == turn or is_same_but_for_tangle(worm, after.worms[i])
+  }
+
+  claim after.has_shapes_after(start) and after.has_all_silk_of(start)
+}
+
+// A corner holds two at most, so while one of them has no silk, no silk has met there.
+proof fn has_no_double_yet(farm: Farm, index: Int, at: Point) {
+  require farm.worms.get(index)?.cocoon is some(cocoon)
+    and cocoon.corner.at == at
+    and cocoon.eights.size == 0
+  claim silk_at(at, farm.cocoons, farm.worms) < 2
+
+  prove is_shared_fairly(at, farm.cocoons, farm.worms)
+  prove silk_at(at, farm.cocoons, farm.worms) < cocoons_at(at, farm.cocoons, farm.worms)
+}
+
 // A latecomer found six anchors and any other cocoon three, and they're all still there.
 proof fn has_anchors_for_all(farm: Farm, at: Point) {
   require farm.is_anchored()
