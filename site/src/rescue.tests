@@ -1,0 +1,100 @@
+// What the page makes of a damaged save.
+import json
+import test_tabs { BrowserTab, css, open_blank_tab, wait }
+import ./helpers { junos_stripes, open_room_with_two_cocoons, text_of, unwind }
+import ./rules/family { Name }
+import ./rules/farm { Farm }
+import ./rules/opening { opening_farm }
+
+with test_tabs
+
+// A new room after 15 seconds at Brisk, with Juno's silk unwound and then Miso's.
+fn played_farm() -> Farm {
+  var farm = opening_farm()
+  for _ in 0..450 { farm.tick() }
+  farm.unwind(Name { family: :juno }, 210)
+  farm.unwind(Name { family: :miso }, 210)
+  farm
+}
+
+fn honest_save() -> Text { "\{\"revision\":7,\"farm\":{json.encode(played_farm())}}" }
+
+fn damaged_save(before: Str, after: Str) -> Text {
+  expect honest_save().contains(before)
+  honest_save().replace(before, after)
+}
+
+fn open_save(text: Str) -> BrowserTab {
+  tab = open_blank_tab()
+  tab.store(:local, "silk-room", text)
+  tab.visit("/")
+  tab.set_frame_rate(4)
+  tab
+}
+
+fn notice(rescued: Str) -> Text {
+  "The saved room was damaged, so this is a new one. {rescued} rescued."
+}
+
+fn eggs(tab: BrowserTab) -> List<Text> {
+  expect tab.count(css(".worm p", text: "An egg, ready when you are")) == 5
+  tab.texts(css(".worm h2")).map(title => "{title.cut_text(" spins").0}")
+}
+
+fn expect_both_rescued(tab: BrowserTab) {
+  expect text_of(tab, ".shelf small") == "2 skeins, 1,911 m of silk"
+  expect text_of(tab, ".shelf li")
+    == "Miso 1,050 m from a flat sheet | Juno 861 m from a round cocoon"
+  expect eggs(tab) == ["Miso II", "Pip", "Juno II", "Tansy", "Bao"]
+  expect text_of(tab, ".leaf-count") == "24 leaves"
+  expect tab.stored(:local, "silk-room")?.contains(`"twigs":[]`) == true
+}
+
+test "one wrong number costs no skein, and the room goes on from the shelf" {
+  set_time_limit(240s)
+  played = open_room_with_two_cocoons()
+  for cocoon in ["Juno's round cocoon", "Miso's flat sheet"] {
+    unwind(played, cocoon)
+    played.click("Put it on the shelf")
+  }
+
+  saved = played.stored(:local, "silk-room") else panic("it has been saved")
+  played.close()
+  damaged = saved.replace(`"picked":49`, `"picked":48`)
+  tab = open_save(damaged)
+  expect_both_rescued(tab)
+  wait(1m)
+  expect tab.is_visible(notice("2 skeins were"))
+  tab.click("Dismiss")
+  tab.reload()
+  expect_both_rescued(tab)
+  expect not tab.is_visible(notice("2 skeins were"))
+  tab.click("Look at Juno's skein")
+  expect tab.texts(css(".legend li")) == junos_stripes
+  tab.press("escape")
+
+  tab.click("Wide cross")
+  tab.click("Hatch Juno II")
+  for _ in 0..15 { tab.click("Feed Juno II") }
+  tab.click("Brisk")
+  wait(1m)
+  unwind(tab, "Juno II's round cocoon")
+  expect text_of(tab, ".shelf small") == "3 skeins, 2,772 m of silk"
+  expect tab.stored(:local, "silk-room.unread") == damaged
+}
+
+test "a skein that can't be read is left out, and its family starts again" {
+  tab = open_save(damaged_save(`"honey","meters":189`, `"mud","meters":189`))
+  expect text_of(tab, ".shelf li") == "Miso 1,050 m from a flat sheet"
+  expect eggs(tab) == ["Miso II", "Pip", "Juno", "Tansy", "Bao"]
+  expect tab.is_visible(notice("1 skein was"))
+}
+
+test "with nothing to rescue, the ordinary new room opens, and says so" {
+  damaged =
+    each("{honest_save().first_bytes(honest_save().size / 2)}", damaged_save("stripes", "strips"))
+  tab = open_save(damaged)
+  expect tab.is_visible(notice("No skeins were"))
+  expect tab.is_visible("Unwind Juno's round cocoon") and tab.count(css(".shelf li")) == 0
+  expect tab.stored(:local, "silk-room.unread") == damaged
+}
