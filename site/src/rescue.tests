@@ -98,3 +98,27 @@ test "with nothing to rescue, the ordinary new room opens, and says so" {
   expect tab.is_visible("Unwind Juno's round cocoon") and tab.count(css(".shelf li")) == 0
   expect tab.stored(:local, "silk-room.unread") == damaged
 }
+
+// Wrong values, wrong types, and names that are lost or repeated, at each level of a save.
+const damages: List<(Text, Text)> = [
+  (`"revision":7`, `"revision":"seven"`),
+  (`"revision":7`, `"revision":7,"farm":null`),
+  (`"farm"`, `"barn"`),
+  (`"tree"`, `"bush"`),
+  (`"waits":[`, `"waits":[1e999,`),
+  (`"molts":2`, `"molts":3`),
+  (`"twigs":[`, `"twigs":[null,`),
+  (`"cocoons":[]`, `"skeins":[]`),
+  (`"skeins"`, `"skiens"`),
+  (`"skeins":[`, `"skeins":[7,{},`),
+]
+
+test "whatever else is damaged, the skeins are saved again just as they were" {
+  set_time_limit(120s)
+  (before, after) = damages[each(0..damages.size)]
+  tab = open_save(damaged_save(before, after))
+  expect_both_rescued(tab)
+  saved = tab.stored(:local, "silk-room") else panic("it has been saved")
+  expect json.parse(saved).at("farm").decode<Farm>().skeins == played_farm().skeins
+  expect tab.stored(:local, "silk-room.unread") == damaged_save(before, after)
+}
