@@ -17,16 +17,13 @@ The brief doesn't settle these. Each says what the page does today, and then wha
 1. **Should two windows share one clock?** Each has its own pace, and takes up the other's saves. So
    a paused one moves on while another runs beside it, and a brisk one slips back a few seconds
    whenever a gentle one saves. They could share a pace, or only one could be allowed to play.
-2. **Should a damaged save cost the whole shelf?** A room that can't be read is replaced after a
-   brief notice. Its text is kept under "silk-room.unread", but the page can't bring it back. It
-   could rescue the skeins, or ask first.
-3. **Should a save that was edited by hand be checked further?** An eight of 40 m is believed, a
+2. **Should a save that was edited by hand be checked further?** An eight of 40 m is believed, a
    cocoon can hang out of sight, and a position in the billions breaks the page on every visit,
    until the browser's storage is cleared. Refusing those would cost the shelf too.
-4. **Is it enough that the keyboard has only ready-made corners?** They give all three shapes. But
+3. **Is it enough that the keyboard has only ready-made corners?** They give all three shapes. But
    it takes a pointer to choose where a corner goes, to add a twig to one, to take down just one
    twig, and to see the name of a meal's feed. A cursor on the cloth could do the first three.
-5. **Is the browser's ordinary storage enough?** A browser that's killed can lose its last minute of
+4. **Is the browser's ordinary storage enough?** A browser that's killed can lose its last minute of
    saves. And if storage is cleared while a tab stays open, that tab's room can replace one that was
    just begun in another. The shelf could be kept apart, as records that outlast both.
 
@@ -99,12 +96,19 @@ only that stalk and that silkworm, and putting up or taking down twigs only the 
 refused changes nothing.
 
 **A saved room is read only if it keeps the rules.** This is checked each time that one is read, and
-a room that fails is set aside for a new one. The check covers the count of leaves, the molts, the
+a room that fails counts as damaged. The check covers the count of leaves, the molts, the
 colors of silk that's still with its spinner, whole cocoons, different names, and how many share a
 corner. It doesn't cover the lengths of the eights, the colors of a cocoon that its moth has left, a
 skein's stripes, where things are, or whether a cocoon's anchors are on twigs. So in a save that was
 edited by hand, those are taken as they come. That saving and reading back loses nothing is only
 tested, with random rooms and one that an earlier version saved.
+
+**Damage elsewhere in a save never costs a skein that can be read.** If a damaged save is still JSON,
+its skeins are read one by one. It's proved that the new room has the first of each name, unchanged
+and in order, and keeps every rule above. It has a full tree, a bare frame and five eggs, each one
+generation after its family's highest skein. Finding the skeins in the text is only tested, and so
+is the rest: with none, the ordinary new room opens, and either way the text is kept under
+"silk-room.unread". A notice says how many were rescued, on every visit until it's dismissed.
 
 **The next visit begins where this one stopped.** The room is saved after every change, every two
 seconds while it runs, and as its tab is hidden or left. A tab whose save fails says so, and tries

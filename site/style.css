@@ -40,6 +40,9 @@ main > header p { margin: 0; font: italic 1.05rem var(--font-heading); color: va
 h1, h2, h3 { font-family: var(--font-heading); letter-spacing: 0 }
 h1 { font-size: 1.9rem; font-weight: 500 }
 
+.rescue { grid-column: 1 / -1; display: flex; align-items: center; justify-content: space-between; gap: 16px }
+.rescue p { margin: 0 }
+
 /* The room */
 
 .room { display: grid; grid-template-columns: 340fr 620fr; align-content: start }

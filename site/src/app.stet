@@ -8,6 +8,7 @@ import ./reel { ReelDialog }
 import ./scene { StandPane, TreePane }
 import ./shelf { Shelf }
 import ./tools { Feeds, TwigTools }
+import ./words
 
 view Page() {
   <main>
@@ -18,6 +19,12 @@ view Page() {
       </hgroup>
       <PaceButtons/>
     </header>
+    if keeper.rescued is some(count) {
+      <div class="alert warning rescue" role="alert">
+        <p>{words.rescue(count)}</p>
+        <button class="small" on.click={keeper.dismiss_rescue()}>"Dismiss"</button>
+      </div>
+    }
     <div class="room">
       <TreePane/>
       <StandPane/>

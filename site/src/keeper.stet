@@ -2,6 +2,7 @@
 import json { Json }
 import storage
 import widgets/toasts
+import ./rules/damage { readable_skeins }
 import ./rules/family { Name }
 import ./rules/farm { Farm }
 import ./rules/opening { opening_farm }
@@ -15,15 +16,26 @@ pub table Pace | label: Str | factor: F64 {
 }
 
 // Each save has a higher revision than the last, so that a tab can tell when it has fallen behind.
-data Save { revision: Int = 0, farm: Farm? = none }
+data Save { revision: Int = 0, farm: Farm? = none, rescued: Size? = none }
 Save is Json
 
-live saved = storage.slot("silk-room", Save {}, shows_notice: false, on.outside_change: catch_up())
+const save_key = "silk-room"
+
+// The page never saves without a room, so a save that has none is damaged.
+fn read_save(text: Str) -> Save? {
+  found = try json.try_decode<Save>(text)
+  if found.farm is none { none } else { found }
+}
+
+live saved = storage.slot(save_key, Save {}, from_text: read_save, shows_notice: false, on.outside_change: catch_up())
 pub live is_unsaved = @saved.has_failed
 
 var revision = @saved.value.revision
 pub var farm = @saved.value.farm else opening_farm()
 pub var pace = Pace.gentle
+
+// How many skeins were rescued from a damaged save, until the notice of that is dismissed.
+pub var rescued = @saved.value.rescued
 
 // The seconds that have passed in the room, which drawings use for their own small movements.
 pub var seconds = 0.0
@@ -48,7 +60,7 @@ pub fn attempt(change: fn(edit Farm) fails Refusal) {
 // them has saved, where `set` would erase its work.
 fn save() {
   @revision += 1
-  latest = Save { revision: @revision, farm: @farm }
+  latest = Save { revision: @revision, farm: @farm, rescued: @rescued }
   @saved.change(it => it = copy latest)
 }
 
@@ -58,13 +70,23 @@ fn catch_up() {
   if @saved.value.revision > @revision and @saved.value.farm is some(newer) {
     @farm = newer
     @revision = @saved.value.revision
+    @rescued = @saved.value.rescued
   }
 }
 
-task warn_of_unreadable_save {
-  if @saved.is_unreadable {
-    toasts.show("The saved room couldn't be read, so this is a new one.", kind: :warning)
-  }
+// The slot keeps the damaged text, under another key, as the new room is saved.
+task rescue_damaged_save {
+  if not @saved.is_unreadable { return }
+  skeins = readable_skeins(Storage.get(:local, save_key) else return)
+  if not skeins.is_empty() { @farm = Farm.rescued(skeins) }
+  @rescued = @farm.skeins.size
+  save()
+}
+
+pub fn dismiss_rescue() {
+  catch_up()
+  @rescued = none
+  save()
 }
 
 // The warning that stays is on the shelf, which is usually out of sight.

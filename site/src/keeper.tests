@@ -80,7 +80,7 @@ test "a tab that missed another's save doesn't erase it" {
   expect text_of(tab, ".shelf small") == "1 skein, 861 m of silk" and meals_of(tab, "pip").size == 2
 }
 
-test "a save that breaks the rules is set aside for a new room" {
+test "a save that breaks the rules is set aside for a new room, with its skein if it's JSON" {
   var played = opening_farm()
   played.unwind(Name { family: :juno }, 210)
   honest = json.encode(Save { revision: 1, farm: played })
@@ -90,8 +90,10 @@ test "a save that breaks the rules is set aside for a new room" {
   tab = open_blank_tab()
   tab.store(:local, "silk-room", honest.replace(before, after))
   tab.visit("/")
-  expect tab.is_visible("The saved room couldn't be read, so this is a new one.")
-  expect tab.is_visible("Unwind Juno's round cocoon") and tab.count(css(".shelf li")) == 0
+  is_json = after != "?"
+  expect tab.has_text(css(".rescue"), "The saved room was damaged, so this is a new one.")
+  expect tab.is_visible("Unwind Juno's round cocoon") != is_json
+  expect tab.count(css(".shelf li")) == Int(is_json)
 }
 
 test "when storage is full, the page says so and goes on, and saves it all once there's room" {

@@ -122,3 +122,9 @@ test "whatever else is damaged, the skeins are saved again just as they were" {
   expect json.parse(saved).at("farm").decode<Farm>().skeins == played_farm().skeins
   expect tab.stored(:local, "silk-room.unread") == damaged_save(before, after)
 }
+
+test "the notice outlasts a reload, until it's dismissed" {
+  tab = open_save(damaged_save(`"picked":49`, `"picked":48`))
+  tab.reload()
+  expect tab.is_visible(notice("2 skeins were"))
+}

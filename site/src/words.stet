@@ -56,3 +56,8 @@ pub fn shelf_total(skeins: [Skein]) -> Text {
   total = skeins.sum(skein => length(skein.stripes))
   "{skeins.size.with_noun("skein", "skeins")}, {meters(total)} of silk"
 }
+
+pub fn rescue(count: Int) -> Text {
+  skeins = if count == 0 { "No skeins were" } else { count.with_noun("skein was", "skeins were") }
+  "The saved room was damaged, so this is a new one. {skeins} rescued."
+}

@@ -98,6 +98,50 @@ pub fn Farm.new() -> Farm {
   Farm { tree: Tree(), worms, frame: Frame(), cocoons: [], skeins: [] }
 }
 
+// A fresh start for the skeins of a damaged save.
+pub fn Farm.rescued(found: [Skein]) -> Farm {
+  // The shelf has the first of each name, unchanged and in order.
+  claim result.skeins == first_of_each_name(found)
+  claim every skein in found {
+    any kept in result.skeins { kept.spinner == skein.spinner }
+  }
+
+  claim result.tree.leaf_count() == 24
+    and result.frame.twigs.is_empty()
+    and result.cocoons.is_empty()
+  claim result.is_anchored()
+
+  // Each egg is of the first generation or follows a skein's, and Farm claims that none is later.
+  claim every worm in result.worms {
+    worm.stage == :egg
+      and (worm.name.generation == 1 or any skein in result.skeins {
+        skein.spinner.family == worm.name.family
+          and skein.spinner.generation + 1 == worm.name.generation
+      })
+  }
+
+  var skeins = List<Skein>(), names = Family.all.map(family => Name { family })
+  for at, skein in found {
+    invariant skeins == first_of_each_name(found[..at])
+
+    if skeins.any(kept => kept.spinner == skein.spinner) { continue }
+    skeins.push(skein)
+    edit next = names[Int(skein.spinner.family)]
+    if next.generation <= skein.spinner.generation { next = skein.spinner.child() }
+  }
+
+  worms = names.map(name => Silkworm(name))
+  picked = worms.sum(worm => (worm.name.generation - 1) * lifetime_leaves)
+  Farm { tree: Tree(picked: picked), worms, frame: Frame(), cocoons: [], skeins }
+}
+
+spec fn first_of_each_name(skeins: [Skein]) -> [Skein] {
+  last = skeins.last() else return []
+  earlier = skeins[..skeins.size - 1]
+  is_repeat = any skein in earlier { skein.spinner == last.spinner }
+  if is_repeat { first_of_each_name(earlier) } else { first_of_each_name(earlier) + [last] }
+}
+
 pub fn Farm.worm(self, family: Family) -> read Silkworm { @worms[Int(family)] }
 
 pub fn Farm.hatch(edit self, family: Family) {

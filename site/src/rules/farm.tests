@@ -163,3 +163,16 @@ test "whatever is done to the frame, no cocoon is left short of anchors" (moves:
 
   expect farm.skeins.all(skein => length(skein.stripes) >= 210)
 }
+
+test "a rescue keeps the first of each name, and each egg follows its family's highest" {
+  found = [(Family.bao, 7, 10), (Family.pip, 1, 20), (Family.bao, 2, 30), (Family.bao, 7, 40)].map(
+    ((family, generation, meters)) => Skein {
+      spinner: Name { family, generation },
+      shape: :round,
+      stripes: [Stretch { dye: :rain, meters }],
+    }
+  )
+  farm = Farm.rescued(found)
+  expect farm.skeins == found[..3]
+  expect farm.worms.map(worm => worm.name.text()) == ["Miso", "Pip II", "Juno", "Tansy", "Bao VIII"]
+}

@@ -15,10 +15,10 @@ pub type Tree { pub readonly waits: List<Wait>, pub readonly picked: Int }
 
 pub Tree is Json
 
-pub fn Tree.new() -> Tree {
-  claim result.picked == 0
+pub fn Tree.new(picked: Int = 0) -> Tree {
+  claim result.picked == picked
 
-  Tree { waits: List.filled(stalk_count, 0), picked: 0 }
+  Tree { waits: List.filled(stalk_count, 0), picked }
 }
 
 pub fn Tree.has_leaf(self, stalk: Stalk) -> Bool { @waits[stalk] == 0 }
