@@ -128,3 +128,10 @@ test "the notice outlasts a reload, until it's dismissed" {
   tab.reload()
   expect tab.is_visible(notice("2 skeins were"))
 }
+
+test "a position in the billions is damage, and the page works" {
+  tab = open_save(damaged_save(`"x":650`, `"x":4000000000`))
+  wait(1s)
+  expect_both_rescued(tab)
+  expect tab.is_visible(notice("2 skeins were"))
+}
