@@ -135,3 +135,27 @@ test "a position in the billions is damage, and the page works" {
   expect_both_rescued(tab)
   expect tab.is_visible(notice("2 skeins were"))
 }
+
+// Every name that a save gives to a number, including any that's added later.
+fn names_of_numbers(save: Str) -> List<Text> {
+  pieces = save.split('"').list()
+  var names = List<Text>()
+  for i in 1..pieces.size {
+    is_number = pieces[i].bytes is [':', '0'..='9', ..]
+    if is_number and not names.has(pieces[i - 1]) { names.push(pieces[i - 1]) }
+  }
+
+  names
+}
+
+test "a save is damaged if any kind of number in it is huge" {
+  set_time_limit(120s)
+  honest = honest_save()
+  names = names_of_numbers(honest)
+  label = "\"{names[each(0..names.size)]}\":"
+  (before, some(rest)) = honest.cut_text(label) else panic("the name came from this save")
+  after = rest[rest.bytes.skip(0, ascii_set("0123456789"))..]
+  tab = open_save("{before}{label}72057594037927935{after}")
+  wait(1s)
+  expect_both_rescued(tab)
+}
