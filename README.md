@@ -17,13 +17,10 @@ The brief doesn't settle these. Each says what the page does today, and then wha
 1. **Should two windows share one clock?** Each has its own pace, and takes up the other's saves. So
    a paused one moves on while another runs beside it, and a brisk one slips back a few seconds
    whenever a gentle one saves. They could share a pace, or only one could be allowed to play.
-2. **Should a save that was edited by hand be checked further?** An eight of 40 m is believed, a
-   cocoon can hang out of sight, and a position in the billions breaks the page on every visit,
-   until the browser's storage is cleared. Refusing those would cost the shelf too.
-3. **Is it enough that the keyboard has only ready-made corners?** They give all three shapes. But
+2. **Is it enough that the keyboard has only ready-made corners?** They give all three shapes. But
    it takes a pointer to choose where a corner goes, to add a twig to one, to take down just one
    twig, and to see the name of a meal's feed. A cursor on the cloth could do the first three.
-4. **Is the browser's ordinary storage enough?** A browser that's killed can lose its last minute of
+3. **Is the browser's ordinary storage enough?** A browser that's killed can lose its last minute of
    saves. And if storage is cleared while a tab stays open, that tab's room can replace one that was
    just begun in another. The shelf could be kept apart, as records that outlast both.
 
@@ -98,10 +95,11 @@ refused changes nothing.
 **A saved room is read only if it keeps the rules.** This is checked each time that one is read, and
 a room that fails counts as damaged. The check covers the count of leaves, the molts, the
 colors of silk that's still with its spinner, whole cocoons, different names, and how many share a
-corner. It doesn't cover the lengths of the eights, the colors of a cocoon that its moth has left, a
-skein's stripes, where things are, or whether a cocoon's anchors are on twigs. So in a save that was
-edited by hand, those are taken as they come. That saving and reading back loses nothing is only
-tested, with random rooms and one that an earlier version saved.
+corner. A position outside the room is damage too, and so is a number that's too large to work with:
+a thread's length or a generation over a billion, or a timer or a count of saves over 10^15. A skein can't be
+read if it has such a number, or its family's next egg would. That play makes no damaged save, and
+that saving and reading back loses nothing, are only tested, with random rooms and one that an
+earlier version saved.
 
 **Damage elsewhere in a save never costs a skein that can be read.** If a damaged save is still JSON,
 its skeins are read one by one. It's proved that the new room has the first of each name, unchanged

@@ -2,7 +2,7 @@
 import json { Json }
 import storage
 import widgets/toasts
-import ./rules/damage { readable_skeins }
+import ./rules/damage { is_workable, largest_count, readable_skeins }
 import ./rules/family { Name }
 import ./rules/farm { Farm }
 import ./rules/opening { opening_farm }
@@ -24,7 +24,7 @@ const save_key = "silk-room"
 // The page never saves without a room, so a save that has none is damaged.
 fn read_save(text: Str) -> Save? {
   found = try json.try_decode<Save>(text)
-  if found.farm is none { none } else { found }
+  if found.revision <= largest_count and is_workable(try found.farm) { found } else { none }
 }
 
 live saved = storage.slot(save_key, Save {}, from_text: read_save, shows_notice: false, on.outside_change: catch_up())

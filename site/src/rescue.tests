@@ -17,7 +17,9 @@ fn played_farm() -> Farm {
   farm
 }
 
-fn honest_save() -> Text { "\{\"revision\":7,\"farm\":{json.encode(played_farm())}}" }
+fn save_of(farm: Farm) -> Text { "\{\"revision\":7,\"farm\":{json.encode(farm)}}" }
+
+fn honest_save() -> Text { save_of(played_farm()) }
 
 fn damaged_save(before: Str, after: Str) -> Text {
   expect honest_save().contains(before)
@@ -136,26 +138,53 @@ test "a position in the billions is damage, and the page works" {
   expect tab.is_visible(notice("2 skeins were"))
 }
 
-// Every name that a save gives to a number, including any that's added later.
-fn names_of_numbers(save: Str) -> List<Text> {
-  pieces = save.split('"').list()
-  var names = List<Text>()
-  for i in 1..pieces.size {
-    is_number = pieces[i].bytes is [':', '0'..='9', ..]
-    if is_number and not names.has(pieces[i - 1]) { names.push(pieces[i - 1]) }
+// Where the first number of each name starts, including any kind that's added later.
+fn places_of_numbers(save: Str) -> List<Int> {
+  var places = Map<Text, Int>()
+  for at in 2..save.size {
+    if save[at - 1] == ':' and save[at].is_digit() {
+      name = save[..at - 2].cut_last('"').1 else panic("a name is in quotes")
+      if not places.has(name) { places[name] = at }
+    }
   }
 
-  names
+  places.values()
 }
 
 test "a save is damaged if any kind of number in it is huge" {
   set_time_limit(120s)
-  honest = honest_save()
-  names = names_of_numbers(honest)
-  label = "\"{names[each(0..names.size)]}\":"
-  (before, some(rest)) = honest.cut_text(label) else panic("the name came from this save")
-  after = rest[rest.bytes.skip(0, ascii_set("0123456789"))..]
-  tab = open_save("{before}{label}72057594037927935{after}")
+  var farm = played_farm()
+  for _ in 0..2 {
+    farm.feed(:bao, farm.tree.first_leaf() else panic("there are 23"), :jade)
+  }
+
+  while farm.cocoons.is_empty() { farm.tick() }
+  honest = save_of(farm)
+  places = places_of_numbers(honest)
+  start = places[each(0..places.size)]
+  end = honest.bytes.skip(start, ascii_set("0123456789"))
+  tab = open_save("{honest[..start]}72057594037927935{honest[end..]}")
   wait(1s)
   expect_both_rescued(tab)
+}
+
+test "the page works with the largest numbers that aren't damage" {
+  set_time_limit(120s)
+  farm = json.encode(opening_farm())
+    .replace(`"meters":4`, `"meters":9500000`)
+    .replace(`"generation":1}`, `"generation":999999998}`)
+    .replace(`"generation":2}`, `"generation":999999999}`)
+    .replace(`"picked":49`, "\"picked\":{49 + 75 * 999_999_997}")
+    .replace(`"timer":0`, `"timer":999999999999000`)
+    .replace(`"x":650`, `"x":960`)
+  tab = open_save("\{\"revision\":999999999999000,\"farm\":{farm}}")
+  wait(3s)
+  tab.click(css(".unwind"))
+  tab.click("Wind it for me")
+  wait(11s)
+  tab.reload()
+
+  // Half of Juno's eights were of four meters.
+  expect text_of(tab, ".shelf small") == "1 skein, 997,500,441 m of silk"
+  expect tab.count(css(".rescue")) == 0
 }

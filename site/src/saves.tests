@@ -1,8 +1,10 @@
 // A saved room may be old or damaged. It's only read if it keeps the rules.
 import json
 import ./helpers { farm_ready_to_spin }
+import ./rooms { farm_in_generation }
 import ./rules/cocoon { Cocoon, Skein }
 import ./rules/corner { Corner }
+import ./rules/damage { is_workable }
 import ./rules/family { Family, Name }
 import ./rules/farm { Farm }
 
@@ -22,7 +24,7 @@ fn is_read_with(farm: Farm, cocoons: List<Cocoon>, skeins: List<Skein>) -> Bool 
 }
 
 test "a room that an earlier version saved is read, with nothing lost" {
-  expect json.encode(old_room()) == old_save.trim()
+  expect json.encode(old_room()) == old_save.trim() and is_workable(old_room())
 }
 
 test "a save isn't read if two of its cocoons and skeins could have the same name" {
@@ -92,4 +94,9 @@ test "a climber's cocoon that was saved as a double stays one" {
   farm = json.decode<Farm>(json.encode(farm).replace(`"round"`, `"double"`))
   while farm.cocoons.is_empty() { farm.tick() }
   expect farm.cocoons[0].shape == :double
+}
+
+test "a save is damaged if its silkworms are past the billionth generation" {
+  expect is_workable(farm_in_generation(1_000_000_000))
+  expect not is_workable(farm_in_generation(1_000_000_001))
 }

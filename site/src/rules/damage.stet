@@ -1,12 +1,56 @@
-// What can be rescued from a damaged save.
+// What counts as damage in a save that keeps its types' claims, and what can be rescued from any.
 import json
-import ./cocoon { Skein }
+import ./cocoon { Cocoon, Skein }
+import ./farm { Farm }
+import ./point { Point }
+import ./silkworm { Silkworm }
+import ./thread { Stretch }
+
+const room_width = 960
+const room_height = 640
+
+// Play comes nowhere near these, and no sum of all that a save can hold of them overflows.
+const longest_thread = 1_000_000_000
+const last_generation = 1_000_000_000
+
+// This is for what goes up as time passes: a silkworm's timer, and a save's revision.
+pub const largest_count = 1_000_000_000_000_000
+
+// Everything is in the room, and no number is too large for the page to work with.
+pub fn is_workable(farm: Farm) -> Bool {
+  farm.worms.all(is_workable_worm)
+    and farm.frame.twigs.all(twig => is_in_room(twig.from) and is_in_room(twig.to))
+    and farm.hanging().all(is_workable_cocoon)
+    and farm.skeins.all(is_workable_skein)
+}
+
+fn is_workable_worm(worm: Silkworm) -> Bool {
+  is_in_room(worm.at) and worm.timer <= largest_count and worm.name.generation <= last_generation
+}
+
+fn is_workable_cocoon(cocoon: Cocoon) -> Bool {
+  is_in_room(cocoon.corner.at)
+    and cocoon.corner.anchors.all(is_in_room)
+    and is_workable_thread(cocoon.eights)
+}
+
+// Its family's next egg has to be workable too.
+fn is_workable_skein(skein: Skein) -> Bool {
+  skein.spinner.generation < last_generation and is_workable_thread(skein.stripes)
+}
+
+// The limit is on the whole thread, since a cocoon's eights are joined into its skein's stripes.
+fn is_workable_thread(thread: [Stretch]) -> Bool {
+  thread.sum(stretch => i128(stretch.meters)) <= longest_thread
+}
+
+fn is_in_room(point: Point) -> Bool { 0 <= point.x <= room_width and 0 <= point.y <= room_height }
 
 // Each skein that can be read by itself, in order. There are none unless the text is JSON.
 pub fn readable_skeins(text: Str) -> List<Skein> {
   options = json.Options { allow_duplicates: true, keep_deeper_raw: true }
   save = json.parse_with(text, options) catch _ { return [] }
-  skeins_under(save.root())
+  skeins_under(save.root()).filter(is_workable_skein)
 }
 
 // This looks everywhere, since the damage may be to a name on the way to the shelf.

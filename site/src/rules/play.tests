@@ -3,6 +3,7 @@
 import json
 import random { Rng }
 import ./cocoon { Shape }
+import ./damage { is_workable }
 import ./family { Family, Name }
 import ./farm { Farm }
 import ./frame { Kit }
@@ -84,7 +85,7 @@ test "however a room is played and saved, all who hatch can end as their own ske
   var rng = random.new(seed), farm = Farm(), diary = Diary {}
   for _ in 0..rng.below(60) {
     play_a_while(edit farm, edit diary, edit rng)
-    expect json.try_decode<Farm>(json.encode(farm)) == farm
+    expect json.try_decode<Farm>(json.encode(farm)) == farm and is_workable(farm)
     for cocoon in farm.hanging() { expect diary.shapes.get(cocoon.spinner) == cocoon.shape }
   }
 
