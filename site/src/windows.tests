@@ -1,6 +1,10 @@
 // Two windows on one room.
+import json
 import test_tabs { BrowserTab, css, wait }
 import ./helpers { meals_of, open_room, status_of, text_of }
+import ./rules/farm { Farm }
+import ./rules/opening { opening_farm }
+import ./rules/thread { length }
 
 with test_tabs
 
@@ -40,4 +44,66 @@ test "silk never goes back in a brisk window beside a gentle one" {
     wait(50ms)
     expect spun <= misos_meters(first) and misos_meters(second) <= misos_meters(first)
   }
+}
+
+type Use = open | show | tap | key | click_by_screen_reader
+
+fn put_to_use(tab: BrowserTab, way: Use) {
+  match way {
+    :open => tab.reload()
+    :show => {
+      tab.hide()
+      tab.show()
+    }
+    :tap => tab.tap(css("h1"))
+    :key => tab.press("a")
+    :click_by_screen_reader => tab.fire_event("Gentle", "click")
+  }
+}
+
+// A window that keeps time moves on within any half second. One that follows has only what's saved.
+fn expect_time_only_in(used: BrowserTab, other: BrowserTab) {
+  for _ in 0..5 {
+    spun = misos_meters(used)
+    wait(500ms)
+    expect misos_meters(used) > spun and misos_meters(other) == misos_saved_meters(other)
+  }
+
+  expect other.is_visible(message) and not used.is_visible(message)
+}
+
+fn misos_saved_meters(tab: BrowserTab) -> Int {
+  farm = match tab.stored(:local, "silk-room") {
+    some(text) => json.parse(text).at("farm").decode<Farm>()
+    none => opening_farm()
+  }
+
+  length(farm.worm(:miso).cocoon?.eights else panic("Miso isn't spinning"))
+}
+
+test "time passes only in the window that was last used, in any way, and no leaf is taken back" {
+  set_time_limit(240s)
+  tabs = [open_room(), open_room()]
+  way = Use.all[each(0..5)]
+  for turn in 0..3 {
+    (used, other) = (tabs[turn % 2], tabs[1 - turn % 2])
+    other.click("Feed Pip")
+    wait(500ms)
+    put_to_use(used, way)
+    expect_time_only_in(used, other)
+    expect tabs.all(tab => tab.count(css(".pip .meals [title]")) == turn + 2)
+  }
+}
+
+test "the room waits once the window that keeps time is closed or hidden" {
+  set_time_limit(120s)
+  (first, second) = (open_room(), open_room())
+  wait(1s)
+  spun = misos_meters(second)
+  if each(true, false) { second.close() } else { second.hide() }
+  wait(5s)
+  expect misos_meters(first) == spun
+  first.press("a")
+  wait(1s)
+  expect misos_meters(first) > spun
 }
