@@ -10,20 +10,6 @@ been tried only in Chromium.
     stet test           # the page's tests need Chromium
     stet prove
 
-## Open questions
-
-The brief doesn't settle these. Each says what the page does today, and then what it could do.
-
-1. **Should two windows share one clock?** Each has its own pace, and takes up the other's saves. So
-   a paused one moves on while another runs beside it, and a brisk one slips back a few seconds
-   whenever a gentle one saves. They could share a pace, or only one could be allowed to play.
-2. **Is it enough that the keyboard has only ready-made corners?** They give all three shapes. But
-   it takes a pointer to choose where a corner goes, to add a twig to one, to take down just one
-   twig, and to see the name of a meal's feed. A cursor on the cloth could do the first three.
-3. **Is the browser's ordinary storage enough?** A browser that's killed can lose its last minute of
-   saves. And if storage is cleared while a tab stays open, that tab's room can replace one that was
-   just begun in another. The shelf could be kept apart, as records that outlast both.
-
 ## How to use it
 
 - **Feed.** Choose a color, and then tap a leaf, drag one to a silkworm, or tap the silkworm. Its
@@ -35,8 +21,18 @@ The brief doesn't settle these. Each says what the page does today, and then wha
   on your shelf, and you can save a picture of it. The moth's egg is on the tray, ready to hatch.
 
 Buttons do all of that too, apart from placing or taking down a single twig. The room is saved in
-the browser, and waits while its tab is hidden or you're looking at some silk close up, unless it's
-running in another window.
+the browser, and waits while its tab is hidden or you're looking at some silk close up.
+
+## Limits
+
+- Changing windows may take back the running since the last save. That's up to two seconds, which
+  at Brisk is six of the room's. It takes back nothing that you did.
+- A believable edit of a save by hand, such as an eight of 40 m, is taken as it comes. So are the
+  colors of finished silk, its shape, the number of twigs, and whether a cocoon's anchors are on any.
+- The keyboard has only ready-made corners, which give all three shapes. It takes a pointer to choose
+  where a corner goes, to add or take down one twig, and to see the name of a meal's feed.
+- The room is in the browser's ordinary storage. A browser that's killed can lose its last minute of
+  saves. Clearing storage loses the room, unless a window that stayed open saves it again first.
 
 ## The rules that it keeps
 
@@ -106,12 +102,18 @@ its skeins are read one by one. It's proved that the new room has the first of e
 and in order, and keeps every rule above. It has a full tree, a bare frame and five eggs, each one
 generation after its family's highest skein. Finding the skeins in the text is only tested, and so
 is the rest: with none, the ordinary new room opens, and either way the text is kept under
-"silk-room.unread". A notice says how many were rescued, on every visit until it's dismissed.
+"silk-room.unread". A notice says how many were rescued, on every visit until it's dismissed. If a
+save is damaged while the room is open, that room is saved over it, unless it lacks one of its skeins.
 
 **The next visit begins where this one stopped.** The room is saved after every change, every two
 seconds while it runs, and as its tab is hidden or left. A tab whose save fails says so, and tries
 again with the next. If another tab has saved meanwhile, it stays unsaved until it's reloaded, so as
 not to erase that one's work. This is only tested.
+
+**Time passes only in the window that you last used.** That's the one that was last opened, shown
+again, tapped or typed in. Its pace and its close-up govern the room, which waits if it's hidden or
+closed. Any other window follows its saves and says so, and a reel that was winding by itself there
+waits. A tap or a key carries on in that window, and does its usual job too. This is only tested.
 
 **Every cocoon can be seen, and every finished one can be opened by a tap.** Two in one corner lie
 side by side, however they came to share it. A tap on finished silk opens the cocoon that's showing
@@ -158,7 +160,9 @@ reel and the skeins from the canvas.
   claims use occupancy.stet and the lemmas in site/src/rules/proofs.
 - site/src/art has the drawings, which are functions of the farm. seat.stet places the cocoons and
   tags.stet the tags, and site/src/aim.stet judges a tap by those same places.
-- site/src has the state (keeper, feeding, hand and bodies) and the views, starting at app.stet.
+- site/src has the state (keeper, timekeeper, feeding, hand, bodies and focus) and the views,
+  starting at app.stet.
 
 The page uses Stet's look, dialog, toasts and tooltips. It leaves out extra/gestures, which is for
-panning and zooming, since a drag here carries a leaf, draws a twig or turns the reel.
+panning and zooming, since a drag here carries a leaf, draws a twig or turns the reel. The notice of
+a rescue is the look's alert and not a toast, since it's saved with the room.

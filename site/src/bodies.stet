@@ -4,6 +4,7 @@ import ./art/caterpillar { Body }
 import ./art/seat { seats }
 import ./art/tags { name_tags, unwind_tags }
 import ./keeper
+import ./timekeeper
 
 pub live hanging = seats(keeper.farm)
 pub live frame_tags = unwind_tags(@hanging)
@@ -17,6 +18,9 @@ var last_moved = keeper.seconds
 
 pub fn catch_up() {
   now = keeper.seconds
-  for i, worm in keeper.farm.worms { @all[i].follow(worm, @hanging, now, now - @last_moved) }
+
+  // No time passes in a window that follows another, so there a body is given a second to arrive.
+  elapsed = if timekeeper.is_here { now - @last_moved } else { 1.0 }
+  for i, worm in keeper.farm.worms { @all[i].follow(worm, @hanging, now, elapsed) }
   @last_moved = now
 }

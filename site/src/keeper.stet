@@ -1,13 +1,16 @@
 // The farm that's on the page, the clock that runs it, and the copy that the browser keeps.
+import browser
 import json { Json }
 import storage
 import widgets/toasts
+import ./rules/cocoon { Skein }
 import ./rules/damage { is_workable, largest_count, readable_skeins }
 import ./rules/family { Name }
 import ./rules/farm { Farm }
 import ./rules/opening { opening_farm }
 import ./rules/refusal { Refusal }
 import ./rules/ticks { ticks_per_second }
+import ./timekeeper
 
 pub table Pace | label: Str | factor: F64 {
   paused       | "Pause"    | 0.0
@@ -27,7 +30,15 @@ fn read_save(text: Str) -> Save? {
   if found.revision <= largest_count and is_workable(try found.farm) { found } else { none }
 }
 
-live saved = storage.slot(save_key, Save {}, from_text: read_save, shows_notice: false, on.outside_change: catch_up())
+live saved = storage.slot(
+  save_key,
+  Save {},
+  from_text: read_save,
+  shows_notice: false,
+  on.outside_change: hear_save(),
+)
+
+live marks = storage.watch(timekeeper.mark_key, on.outside_change: catch_up())
 pub live is_unsaved = @saved.has_failed
 
 var revision = @saved.value.revision
@@ -44,7 +55,12 @@ var seconds_saved = 0.0
 // Whose silk is being looked at close up. The room waits meanwhile, so that nobody goes hungry.
 pub var close_up: Name? = none
 
-pub fn look_at(spinner: Name) { @close_up = spinner }
+// Without the save, a change of windows could put the moth back in the cocoon.
+pub fn look_at(spinner: Name) {
+  @close_up = spinner
+  save_time()
+}
+
 pub fn look_away() { @close_up = none }
 
 pub fn set_pace(chosen: Pace) { @pace = chosen }
@@ -64,20 +80,69 @@ fn save() {
   @saved.change(it => it = copy latest)
 }
 
-// Takes up what another tab has done, which this one's next save would otherwise erase.
+// Takes up what another tab has done, which this one's next save would otherwise erase. A window
+// that isn't keeping time has just what's saved, so it drops any running of its own since then.
 fn catch_up() {
+  timekeeper.give_way_if_replaced()
   @saved.read_again()
-  if @saved.value.revision > @revision and @saved.value.farm is some(newer) {
-    @farm = newer
+  is_behind = not timekeeper.is_here or @saved.value.revision > @revision
+  if is_behind and @saved.value.farm is some(latest) {
+    @farm = latest
     @revision = @saved.value.revision
     @rescued = @saved.value.rescued
   }
+
+  // A room that's open is better than a rescued one, unless it lacks one of the skeins.
+  if timekeeper.is_here and skeins_to_rescue().any(skein => @farm.skein_of(skein.spinner) is none) {
+    rescue()
+  }
+
+  if @close_up is some(name) and @farm.cocoon_of(name) is none and @farm.skein_of(name) is none {
+    look_away()
+  }
+}
+
+// Storage has no lock, so the window that kept time before may save once more before it hears of
+// the change. If that lands on something that was done here, this puts it back.
+fn hear_save() {
+  catch_up()
+  is_overwritten = @saved.value.farm is some(other) and other != @farm
+  if is_overwritten and timekeeper.is_here and timekeeper.has_followed { save() }
+}
+
+// These come before the page's own handlers. A screen reader may send a click with no press.
+task take_over_when_used {
+  window.on_pointerdown(_ => take_over(), capture: true)
+  window.on_keydown(_ => take_over(), capture: true)
+  window.on_click(_ => take_over(), capture: true)
+  document.on_visibilitychange(_ => if Window.is_visible() { take_over() })
+}
+
+fn take_over() {
+  catch_up()
+  timekeeper.take_over()
+}
+
+// A toast with a button goes when its task stops, and it moves nothing from under the tap.
+task say_when_following {
+  run while not timekeeper.is_here
+
+  message = "The room is in use in another window. Tap anywhere to carry on here."
+  _ = await toasts.show_with_button(message, "Carry on", duration: 0s)
+}
+
+task rescue_on_opening {
+  if @saved.is_unreadable { rescue() }
+}
+
+fn skeins_to_rescue() -> List<Skein> {
+  if not @saved.is_unreadable { return [] }
+  readable_skeins(Storage.get(:local, save_key) else return [])
 }
 
 // The slot keeps the damaged text, under another key, as the new room is saved.
-task rescue_damaged_save {
-  if not @saved.is_unreadable { return }
-  skeins = readable_skeins(Storage.get(:local, save_key) else return)
+fn rescue() {
+  skeins = @farm.skeins + skeins_to_rescue()
   if not skeins.is_empty() { @farm = Farm.rescued(skeins) }
   @rescued = @farm.skeins.size
   save()
@@ -115,13 +180,13 @@ fn save_time() {
   if @seconds == @seconds_saved { return }
   @seconds_saved = @seconds
   catch_up()
-  save()
+  if timekeeper.is_here { save() }
 }
 
 pub fn explain(refusal: Refusal) { toasts.show(refusal.reason, duration: 3s) }
 
 task keep_time {
-  run while @pace != :paused and @close_up is none
+  run while timekeeper.is_here and @pace != :paused and @close_up is none
 
   var ticks_due = 0.0
   var last_frame = await Window.next_frame()

@@ -11,6 +11,7 @@ import ./rules/cocoon { Cocoon }
 import ./rules/family { Name }
 import ./rules/thread { length, stripes_of }
 import ./shelf { SkeinCloseUp }
+import ./timekeeper
 
 const turns_per_second = 0.7
 
@@ -77,7 +78,7 @@ view Reel(cocoon: Cocoon) {
   }
 
   task wind_by_itself {
-    run while @is_winding
+    run while @is_winding and timekeeper.is_here
 
     var last_frame = await Window.next_frame()
     loop {

@@ -1,7 +1,7 @@
 // What the page makes of a damaged save.
 import json
 import test_tabs { BrowserTab, css, open_blank_tab, wait }
-import ./helpers { junos_stripes, open_room_with_two_cocoons, text_of, unwind }
+import ./helpers { junos_stripes, open_room, open_room_with_two_cocoons, text_of, unwind }
 import ./rules/family { Name }
 import ./rules/farm { Farm }
 import ./rules/opening { opening_farm }
@@ -187,4 +187,26 @@ test "the page works with the largest numbers that aren't damage" {
   // Half of Juno's eights were of four meters.
   expect text_of(tab, ".shelf small") == "1 skein, 997,500,441 m of silk"
   expect tab.count(css(".rescue")) == 0
+}
+
+test "a window that's open follows a room that another has rescued, and leaves its reel" {
+  first = open_save(save_of(opening_farm()))
+  first.click("Unwind Juno's round cocoon")
+  damaged = damaged_save(`"honey","meters":189`, `"mud","meters":189`)
+  first.store(:local, "silk-room", damaged, is_heard: false)
+  open_room().click("Dismiss")
+  first.click("Gentle")
+  wait(3s)
+  expect eggs(first) == ["Miso II", "Pip", "Juno", "Tansy", "Bao"]
+  expect first.count(css(".rescue")) == 0
+}
+
+test "an open room replaces a damaged save, unless that has a skein that it lacks" {
+  has_skeins = each(true, false)
+  tab = open_save(if has_skeins { honest_save() } else { save_of(opening_farm()) })
+  tab.store(:local, "silk-room", damaged_save(`"picked":49`, `"picked":48`), is_heard: false)
+  wait(3s)
+  tab.reload()
+  expect text_of(tab, ".shelf small") == "2 skeins, 1,911 m of silk"
+  expect tab.is_visible("Feed Bao") == has_skeins
 }

@@ -107,3 +107,50 @@ test "the room waits once the window that keeps time is closed or hidden" {
   wait(1s)
   expect misos_meters(first) > spun
 }
+
+test "a reel that's winding by itself waits while another window is in use" {
+  set_time_limit(120s)
+  first = open_room()
+  first.click("Unwind Juno's round cocoon")
+  first.click("Wind it for me")
+  wait(2s)
+  second = open_room()
+  unwound = text_of(first, ".unwound p")
+  expect_time_only_in(second, first)
+  expect text_of(first, ".unwound p") == unwound and unwound != "Unwound 0 m"
+  first.press("a")
+  wait(1s)
+  expect text_of(first, ".unwound p") != unwound and second.is_visible(message)
+}
+
+test "a late save from the window that kept time before takes back no leaf" {
+  (first, second) = (open_room(), open_room())
+  first.click("Pause")
+  first.click("Feed Pip")
+  second.close()
+  first.store(:local, "silk-room", "\{\"revision\":1,\"farm\":{json.encode(opening_farm())}}")
+  first.reload()
+  expect meals_of(first, "pip") == ["Plain", "Rosehip"]
+}
+
+test "a window keeps a leaf that it couldn't save, while another takes a turn" {
+  first = open_room()
+  first.click("Feed Pip")
+  first.set_storage_full(true)
+  first.click("Feed Pip")
+  first.set_storage_full(false)
+  _ = open_room()
+  first.click("Feed Pip")
+  first.reload()
+  expect meals_of(first, "pip").size == 4
+}
+
+test "only one window keeps time while storage is full" {
+  tabs = [open_room(), open_room()]
+  for tab in tabs { tab.set_storage_full(true) }
+  for turn in 0..2 {
+    tabs[turn].press("a")
+    wait(1s)
+    expect tabs[1 - turn].is_visible(message) and not tabs[turn].is_visible(message)
+  }
+}
