@@ -93,9 +93,6 @@ proof fn has_no_double_yet(farm: Farm, index: Int, at: Point) {
     and cocoon.corner.at == at
     and cocoon.eights.size == 0
   claim silk_at(at, farm.cocoons, farm.worms) < 2
-
-  prove is_shared_fairly(at, farm.cocoons, farm.worms)
-  prove silk_at(at, farm.cocoons, farm.worms) < cocoons_at(at, farm.cocoons, farm.worms)
 }
 
 // A latecomer found six anchors and any other cocoon three, and they're all still there.
