@@ -25,12 +25,14 @@ the browser, and waits while its tab is hidden or you're looking at some silk cl
 
 ## Limits
 
-- Changing windows may take back the running since the last save. That's up to two seconds, which
-  at Brisk is six of the room's. It takes back nothing that you did.
+- Changing windows may take back the running since the last save. That's up to two seconds, which at
+  Brisk is six of the room's. It takes back nothing that you did, unless that window has said that
+  it isn't saving.
 - A believable edit of a save by hand, such as an eight of 40 m, is taken as it comes. So are the
-  colors of finished silk, its shape, the number of twigs, and whether a cocoon's anchors are on any.
-- The keyboard has only ready-made corners, which give all three shapes. It takes a pointer to choose
-  where a corner goes, to add or take down one twig, and to see the name of a meal's feed.
+  colors of finished silk, its shape, the number of twigs, and whether a cocoon's anchors are on
+  any.
+- The keyboard has only ready-made corners, which give all three shapes. It takes a pointer to
+  choose where a corner goes, to add or take down one twig, and to see the name of a meal's feed.
 - The room is in the browser's ordinary storage. A browser that's killed can lose its last minute of
   saves. Clearing storage loses the room, unless a window that stayed open saves it again first.
 
@@ -89,21 +91,22 @@ only that stalk and that silkworm, and putting up or taking down twigs only the 
 refused changes nothing.
 
 **A saved room is read only if it keeps the rules.** This is checked each time that one is read, and
-a room that fails counts as damaged. The check covers the count of leaves, the molts, the
-colors of silk that's still with its spinner, whole cocoons, different names, and how many share a
-corner. A position outside the room is damage too, and so is a number that's too large to work with:
-a thread's length or a generation over a billion, or a timer or a count of saves over 10^15. A skein can't be
-read if it has such a number, or its family's next egg would. That play makes no damaged save, and
-that saving and reading back loses nothing, are only tested, with random rooms and one that an
-earlier version saved.
+a room that fails counts as damaged. The check covers the count of leaves, the molts, the colors of
+silk that's still with its spinner, whole cocoons, different names, and how many share a corner. A
+position outside the room is damage too, and so is a number that's too large to work with: a
+thread's length or a generation over a billion, or a timer or a count of saves over 10^15. A skein
+can't be read if it has such a number, or its family's next egg would. That play makes no damaged
+save, and that saving and reading back loses nothing, are only tested, with random rooms and one
+that an earlier version saved.
 
-**Damage elsewhere in a save never costs a skein that can be read.** If a damaged save is still JSON,
-its skeins are read one by one. It's proved that the new room has the first of each name, unchanged
-and in order, and keeps every rule above. It has a full tree, a bare frame and five eggs, each one
-generation after its family's highest skein. Finding the skeins in the text is only tested, and so
-is the rest: with none, the ordinary new room opens, and either way the text is kept under
-"silk-room.unread". A notice says how many were rescued, on every visit until it's dismissed. If a
-save is damaged while the room is open, that room is saved over it, unless it lacks one of its skeins.
+**Damage elsewhere in a save never costs a skein that can be read.** If a damaged save is still
+JSON, its skeins are read one by one. It's proved that the new room has the first of each name,
+unchanged and in order, and keeps the rules on leaves, molts, names and corners. It has a full tree,
+a bare frame and five eggs, each one generation after its family's highest skein. Finding the skeins
+in the text and bounding their numbers is only tested, and so is the rest: with none, the ordinary
+new room opens, and either way the text is kept under "silk-room.unread". A notice says how many
+were rescued, on every visit until it's dismissed. If a save is damaged while the room is open, that
+room is saved over it, unless it lacks one of its skeins.
 
 **The next visit begins where this one stopped.** The room is saved after every change, every two
 seconds while it runs, and as its tab is hidden or left. A tab whose save fails says so, and tries
