@@ -35,6 +35,8 @@ the browser, and waits while its tab is hidden or you're looking at some silk cl
   choose where a corner goes, to add or take down one twig, and to see the name of a meal's feed.
 - The room is in the browser's ordinary storage. A browser that's killed can lose its last minute of
   saves. Clearing storage loses the room, unless a window that stayed open saves it again first.
+- With some 5,000 skeins, storage can't hold both a damaged save and its rescued room. The skeins
+  are then rescued afresh on each visit, and the page says that it isn't saving.
 
 ## The rules that it keeps
 
