@@ -1,7 +1,7 @@
 # One Long Silk Thread
 
 Raise silkworms on colored feeds, build them twig corners to spin in, and unwind each cocoon into a
-striped skein that records what it ate and how it moved.
+striped skein that records what it ate and how it moved. Then weave the skeins into cloth.
 
 It's a web page on a 2D canvas, written in Stet. Stet's pages are experimental, and this one has
 been tried only in Chromium.
@@ -19,9 +19,12 @@ been tried only in Chromium.
   take it down.
 - **Unwind.** Once the moth has left, tap its cocoon or its tag, and turn the reel. The skein goes
   on your shelf, and you can save a picture of it. The moth's egg is on the tray, ready to hatch.
+- **Weave.** Open the loom from the shelf. Choose a piece, a weave, and a list of skeins for each of
+  warp and weft, and set it up. Throw the shuttle by dragging across the loom, with its button, or
+  with the left and right arrow keys. The last row puts the cloth on the shelf.
 
 Buttons do all of that too, apart from placing or taking down a single twig. The room is saved in
-the browser, and waits while its tab is hidden or you're looking at some silk close up.
+the browser, and waits while its tab is hidden or you're at the loom or any other close-up.
 
 ## Limits
 
@@ -136,6 +139,33 @@ This is only tested.
 The page's tests use it with a mouse and with fingers, in two tabs at once, and with damaged or full
 storage. They read back its figures, and the colors of the tree, the caterpillars, the cocoons, the
 reel and the skeins from the canvas.
+
+## The loom's rules
+
+These must always hold:
+
+- No meter is woven twice. Short of a damaged save, every meter of a skein is in exactly one place:
+  the skein, the loom or one cloth.
+- A cloth's warp and weft have exactly the colors of the meters taken, in order.
+- Weaving changes no skein's record, and a finished cloth never changes.
+
+And this is how it works:
+
+- A ribbon is 20 warp threads by 75 weft rows, a handkerchief 60 by 60, and a scarf 50 by 180. A
+  crossing takes a fifth of a meter each way, so they need 300, 720 and 1,800 m of each.
+- The warp takes its silk first, and then the weft. Each goes down its list until it has enough,
+  from each skein's first unused meter, as things are when the loom is set up. If either is short,
+  setting up is refused.
+- Both start at the top left. The warp runs down and up, and the weft right and left. Counting from
+  0, the warp is on top in tabby where thread + row is even, in twill where that leaves 0 or 1 when
+  divided by 4, and in basket where half the thread plus half the row, each rounded down, is even.
+- The loom holds one piece, which can be left for later, or unpicked to get all its silk back. Its
+  last row makes it a cloth, numbered after the highest of its kind.
+- A skein stays on the shelf with all its stripes, and isn't offered at the loom once it's used up.
+- Each finished cloth that can be read by itself is rescued from a damaged save, unless it has the
+  name or a meter of one that was rescued before it. An unfinished piece is unpicked. A skein is
+  then used up to the last meter that any rescued cloth took, and new eggs follow the generations
+  that those cloths name too.
 
 ## Where the brief was silent
 
