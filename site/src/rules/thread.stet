@@ -45,6 +45,22 @@ pub fn stripes_of(thread: [Stretch]) -> List<Stretch> {
   stripes
 }
 
+// What lies between two points that are these many meters along a thread.
+pub fn part_of(thread: [Stretch], from: Int, to: Int) -> List<Stretch> {
+  require 0 <= from <= to <= length(thread)
+  claim meter_by_meter(result) == meter_by_meter(thread)[from..to]
+  claim length(result) == to - from
+
+  var part = List<Stretch>(), passed = 0
+  for stretch in thread {
+    meters = min(passed + stretch.meters, to) - max(passed, from)
+    if meters > 0 { part.push(Stretch { dye: stretch.dye, meters }) }
+    passed += stretch.meters
+  }
+
+  part
+}
+
 // The color that lies this many meters along a thread, or none beyond its ends.
 pub fn dye_at(thread: [Stretch], meters: F64) -> Dye? {
   if meters < 0.0 { return none }
