@@ -1,5 +1,6 @@
 // Silk that's taken from skeins. A skein itself never changes, so what's left of one is worked out
 // from the cuts that have been made.
+import json { Json }
 import ./cocoon { Shape, Skein }
 import ./family { Name }
 import ./thread { Stretch, length, meter_by_meter, part_of }
@@ -16,9 +17,30 @@ pub type Cut {
   claim 1 <= @first <= @last
   claim @colors.sum(stretch => stretch.meters) == @last - @first + 1
 
+pub Cut is Json
+
 pub fn Cut.meters(self) -> Int { @last - @first + 1 }
 
 pub fn meters_in(cuts: [Cut]) -> Int { cuts.sum(cut => cut.meters()) }
+
+pub spec fn Cut.has(self, skein: Name, meter: Int) -> Bool {
+  @skein == skein and @first <= meter <= @last
+}
+
+pub fn Cut.is_apart_from(self, other: Cut) -> Bool {
+  @skein != other.skein or @last < other.first or other.last < @first
+}
+
+pub spec fn are_all_apart(cuts: [Cut]) -> Bool {
+  every i, cut in cuts {
+    every j in 0..i { cut.is_apart_from(cuts[j]) }
+  }
+}
+
+// Each begins just where those before it had left its skein.
+pub spec fn leave_no_gap(cuts: [Cut]) -> Bool {
+  every i, cut in cuts { cut.first == meters_used(cuts[..i], cut.skein) + 1 }
+}
 
 // It has exactly the colors that this skein has at those meters.
 pub spec fn Cut.is_from(self, skein: Skein) -> Bool {

@@ -1,14 +1,17 @@
-// The whole room: the tree, the tray, the frame and the shelf.
+// The whole room: the tree, the tray, the frame, the shelf and the loom.
 import json { Json }
 import ./cocoon { Cocoon, Shape, Skein, is_same_silk, is_same_thread, is_unwound_further }
 import ./corner {
   Corner, anchors_at, find_corners, is_corner, new_twigs_move_no_anchor, taking_corners_moves_none,
 }
+import ./cut { is_taken_in_order, leave_no_gap }
 import ./family { Family, Name }
 import ./frame { Frame, Kit, is_needed, keep_inside }
+import ./loom { Loom, Plan, has_been_set_up, has_been_thrown }
 import ./occupancy {
   Offer, cocoons_at, corner_taken, corners_taken, is_shared_fairly, places_in_use, silk_at,
 }
+import ./piece { Piece }
 import ./point { Point }
 import ./refusal { Refusal }
 import ./silkworm {
@@ -29,6 +32,7 @@ pub type Farm {
   // These are the cocoons that the moths have left. Until then, a cocoon is with its silkworm.
   pub readonly cocoons: List<Cocoon>,
   pub readonly skeins: List<Skein>,
+  pub readonly loom: Loom = Loom(),
 }
   claim @worms.size == Family.all.size
   claim every i, worm in @worms { Int(worm.name.family) == i }
@@ -48,6 +52,11 @@ pub type Farm {
   claim every i, skein in @skeins {
     has_passed(skein.spinner, @worms) and every j in 0..i { @skeins[j].spinner != skein.spinner }
   }
+  // A cloth may outlive a damaged skein, so no silk that's still to come has a name that's in one.
+  // allow(slow-guard): the frame has room for only a few dozen cocoons.
+  claim every cut in @loom.cuts() {
+    has_passed(cut.skein, @worms) and every cocoon in @cocoons { cocoon.spinner != cut.skein }
+  }
   // No corner is overfull. A save is tested against the first two of these, and the third follows.
   // allow(slow-guard): the frame has room for only a few dozen cocoons.
   claim every cocoon in @cocoons { is_shared_fairly(cocoon.corner.at, @cocoons, @worms) }
@@ -63,6 +72,14 @@ pub type Farm {
   // No silk is ever lost. A skein stays as it is, and a cocoon stays or becomes one.
   claim every pub method {
     (old @skeins).is_prefix_of(@skeins) and every cocoon in old @cocoons { @has_thread_of(cocoon) }
+  }
+  // A finished cloth never changes, and only weaving changes the loom.
+  claim every pub method { (old @loom.cloths).is_prefix_of(@loom.cloths) }
+  claim every pub method except [set_up, throw_shuttle, unpick] { @loom == old @loom }
+  // No meter goes missing or changes color. A save isn't tested for this, since a rescue may have
+  // lost a cloth or a skein.
+  claim every pub method {
+    if (old self).accounts_for_silk() { @accounts_for_silk() }
   }
   // Nothing but time brings a leaf back, or brings it any nearer.
   claim every pub method except [tick] {
@@ -91,8 +108,14 @@ spec fn Farm.has_thread_of(self, cocoon: Cocoon) -> Bool {
   }) or any skein in @skeins { is_same_thread(skein, cocoon) }
 }
 
+spec fn Farm.accounts_for_silk(self) -> Bool {
+  leave_no_gap(@loom.cuts()) and every cut in @loom.cuts() {
+    any skein in @skeins { cut.is_from(skein) }
+  }
+}
+
 pub fn Farm.new() -> Farm {
-  claim result.is_anchored()
+  claim result.is_anchored() and result.accounts_for_silk()
 
   worms = Family.all.map(family => Silkworm(Name { family }))
   Farm { tree: Tree(), worms, frame: Frame(), cocoons: [], skeins: [] }
@@ -458,4 +481,51 @@ pub fn Farm.unwind(edit self, spinner: Name, count: Size) {
   index = @cocoons.find_where(cocoon => cocoon.spinner == spinner) else return
   @cocoons[index].unwind(count)
   if @cocoons[index].is_unwound() { @skeins.push(@cocoons.remove(index).skein()) }
+}
+
+// A plan may name a skein that a rescue has lost since.
+fn Farm.skeins_named(self, names: [Name]) -> List<Skein> {
+  claim every skein in result { @skeins.has(skein) }
+
+  names.flat_map(name => @skeins.filter(skein => skein.spinner == name))
+}
+
+// The piece that a plan would make of the silk that's left.
+pub fn Farm.preview(self, plan: Plan) -> Piece {
+  claim result.kind == plan.kind and result.weave == plan.weave
+  claim is_taken_in_order(result.warp, @skeins_named(plan.warp), plan.kind.meters(), @loom.cuts())
+  claim is_taken_in_order(
+    result.weft,
+    @skeins_named(plan.weft),
+    plan.kind.meters(),
+    @loom.cuts() + result.warp,
+  )
+
+  Piece(plan.kind, plan.weave, @skeins_named(plan.warp), @skeins_named(plan.weft), @loom.cuts())
+}
+
+pub fn Farm.set_up(edit self, plan: Plan) {
+  claim identical(self, Farm { ..old self, loom: @loom })
+  claim succeeds == (old @loom.work is none and (old self).preview(plan).has_its_silk())
+  claim if fails { identical(self, old self) }
+  claim if succeeds { has_been_set_up(old @loom, @loom, (old self).preview(plan)) }
+
+  if @loom.work is not none { fail Refusal.loom_in_use }
+  piece = @preview(plan)
+  if not piece.has_its_silk() { fail Refusal.short_of_silk }
+  @loom.set_up(piece)
+}
+
+pub fn Farm.throw_shuttle(edit self, count: Size) {
+  claim identical(self, Farm { ..old self, loom: @loom })
+  claim has_been_thrown(old @loom, @loom, count)
+
+  @loom.throw_shuttle(count)
+}
+
+pub fn Farm.unpick(edit self) {
+  claim identical(self, Farm { ..old self, loom: @loom })
+  claim @loom.work is none and @loom.cloths == old @loom.cloths
+
+  @loom.unpick()
 }

@@ -1,6 +1,7 @@
 // A piece of weaving: its size, its weave, its silk, and where each meter of that lies.
-import ./cocoon { Shape }
-import ./cut { Cut, meters_in }
+import json { Json }
+import ./cocoon { Shape, Skein }
+import ./cut { Cut, are_all_apart, is_taken_in_order, meters_in, take_silk }
 import ./thread { Dye }
 
 pub table Kind | label: Str     | threads: Size | rows: Size {
@@ -38,6 +39,18 @@ pub fn Weave.has_warp_on_top(self, thread: Size, row: Size) -> Bool {
 
 // While it's only planned, it may be short of silk.
 pub data Piece { kind: Kind, weave: Weave, warp: List<Cut>, weft: List<Cut> }
+pub Piece is Json
+
+// What these lists of skeins would give, after the earlier cuts. The warp takes its silk first.
+pub fn Piece.new(kind: Kind, weave: Weave, warp: [Skein], weft: [Skein], earlier: [Cut]) -> Piece {
+  claim result.kind == kind and result.weave == weave
+  claim is_taken_in_order(result.warp, warp, kind.meters(), earlier)
+  claim is_taken_in_order(result.weft, weft, kind.meters(), earlier + result.warp)
+
+  warp_cuts = take_silk(warp, kind.meters(), earlier)
+  weft_cuts = take_silk(weft, kind.meters(), earlier + warp_cuts)
+  Piece { kind, weave, warp: warp_cuts, weft: weft_cuts }
+}
 
 // In the order that they were taken.
 pub fn Piece.cuts(self) -> List<Cut> { @warp + @weft }
@@ -45,6 +58,13 @@ pub fn Piece.cuts(self) -> List<Cut> { @warp + @weft }
 pub fn Piece.warp_short_by(self) -> Int { @kind.meters() - meters_in(@warp) }
 pub fn Piece.weft_short_by(self) -> Int { @kind.meters() - meters_in(@weft) }
 pub fn Piece.has_its_silk(self) -> Bool { @warp_short_by() == 0 and @weft_short_by() == 0 }
+
+// It has just the silk that it needs, and no meter twice.
+pub spec fn Piece.is_sound(self) -> Bool {
+  @warp.sum(cut => cut.last - cut.first + 1) == @kind.meters()
+    and @weft.sum(cut => cut.last - cut.first + 1) == @kind.meters()
+    and are_all_apart(@warp + @weft)
+}
 
 // A meter of warp or weft.
 pub data Silk { dye: Dye, shape: Shape }

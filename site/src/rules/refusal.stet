@@ -9,4 +9,6 @@ pub table Refusal | reason: Str {
   out_of_twigs    | "You're out of twigs. Take some down first."
   no_clear_space  | "There's no clear space left. Take some twigs down first."
   holds_silk      | "That twig is holding silk. Unwind its cocoon first."
+  short_of_silk   | "There isn't enough silk for that piece."
+  loom_in_use     | "The loom holds one piece at a time. Finish it or unpick it first."
 }
