@@ -1,4 +1,5 @@
 import ./family { Name }
+import ./loom { Plan }
 import ./opening { opening_farm }
 
 // It has two skeins, a finished cocoon and one that's being spun.
@@ -23,7 +24,7 @@ test "whichever name or number before the shelf is spoiled, both skeins are read
   set_time_limit(120s)
   farm = busy_farm()
   text = json.encode(farm)
-  for at in 0..text.size - json.encode(farm.skeins).size - 1 {
+  for at in 0..(text.find_bytes(json.encode(farm.skeins)) else panic("they're in it")) {
     if text[at] is not '0'..='9' | 'a'..='z' or text[at - 1] is '0'..='9' | 'a'..='z' { continue }
     var bytes = concat([text])
     bytes[at] = if text[at].is_digit() { '9' } else if text[at - 1] == '"' { 'q' } else { continue }
@@ -90,4 +91,99 @@ test "a skein with too large a number is left out, and the room that's rescued c
 test "eights that would add up to a skein that can't be read are damage already" {
   text = json.encode(opening_farm()).replace(`"meters":4`, `"meters":10000000`)
   expect not is_workable(json.decode<Farm>(text))
+}
+
+// Two ribbons, of Juno and then of Juno and Miso, and a third of Miso that's still on the loom.
+fn woven_farm() -> Farm {
+  var farm = busy_farm()
+  (juno, miso) = (Name { family: :juno }, Name { family: :miso })
+  for _ in 0..3 {
+    farm.throw_shuttle(75)
+    farm.set_up(Plan { warp: [juno, miso], weft: [juno, miso] })
+  }
+
+  farm
+}
+
+fn rescued_from(text: Str) -> Farm {
+  Farm.rescued(readable_skeins(text), cloths: readable_cloths(text))
+}
+
+fn is_read(text: Str) -> Bool {
+  json.try_decode<Farm>(text) is some(farm) and is_workable(farm) and has_every_piece_in(farm, text)
+}
+
+test "a cut isn't taken for a skein, nor the piece on the loom for a cloth" {
+  farm = woven_farm()
+  text = json.encode(farm)
+  expect is_read(text) and farm.loom.cloths.size == 2 and farm.loom.work is not none
+  expect readable_skeins(text) == farm.skeins and readable_cloths(text) == farm.loom.cloths
+}
+
+test "a spoiled name or a huge number in the loom is damage, and costs only the cloth that it's in" {
+  set_time_limit(120s)
+  farm = woven_farm()
+  text = json.encode(farm)
+  for at in text.size - json.encode(farm.loom).size - `loom":}`.size..text.size {
+    is_name = text[at - 1] == '"' and text[at] is 'a'..='z'
+    is_number = text[at - 1] == ':' and text[at].is_digit()
+
+    // A name with no generation is of the first.
+    if not (is_name or is_number) or text[at..].starts_with("generation") { continue }
+    end = text.bytes.skip(at, ascii_set("0123456789"))
+    damaged = "{text[..at]}{if is_name { "q" } else { "{Int.max_value()}" }}{text[end..]}"
+    intact = farm.loom.cloths.filter(cloth => damaged.contains(json.encode(cloth)))
+    rescued = rescued_from(damaged)
+    expect not is_read(damaged) and is_read(json.encode(rescued))
+    expect rescued.loom.cloths == intact and rescued.skeins == farm.skeins
+  }
+}
+
+// A ribbon whose warp and weft begin at these meters of one of Bao's line.
+fn ribbon_text(number: Int, generation: Int, warp: Int, weft: Int) -> Text {
+  skein = "\"skein\":\{\"family\":\"bao\",\"generation\":{generation}},\"shape\":\"round\""
+  colors = `"colors":[{"dye":"rain","meters":300}]`
+  cuts = [warp, weft].map(at => "[\{{skein},\"first\":{at},\"last\":{at + 299},{colors}}]")
+  piece = "\{\"kind\":\"ribbon\",\"weave\":\"tabby\",\"warp\":{cuts[0]},\"weft\":{cuts[1]}}"
+  "\{\"number\":{number},\"piece\":{piece}}"
+}
+
+test "of two cloths with the same name or the same meter, the first is kept" {
+  cloths = [
+    ribbon_text(2, 1, 601, 901),
+    ribbon_text(2, 9, 1, 301),      // This has the first one's name,
+    ribbon_text(3, 1, 1200, 1501),  // and this its last meter.
+    ribbon_text(4, 2, 1, 300),      // This has a meter twice.
+    ribbon_text(3, 1, 1201, 1501),
+    ribbon_text(1, 3, 1, 301),
+  ]
+
+  farm = rescued_from("[{cloths.join(",")}]")
+  expect farm.loom.cloths.map(cloth => json.encode(cloth)) == [cloths[0], cloths[4], cloths[5]]
+  expect farm.skeins.is_empty() and farm.worm(:bao).name.text() == "Bao IV"
+}
+
+test "a save is damaged if a cloth's name or meter is in it twice, or it names silk to come" {
+  (other, expected) = each(
+    (ribbon_text(2, 1, 601, 901), true),
+    (ribbon_text(1, 1, 601, 901), false),
+    (ribbon_text(2, 1, 600, 901), false),
+    (ribbon_text(2, 2, 601, 901), false),
+  )
+  cloths = "\"cloths\":[{ribbon_text(1, 1, 1, 301)},{other}]"
+  text = json.encode(rescued_from(ribbon_text(1, 1, 1, 301)))
+  expect is_read(text.replace("\"cloths\":[{ribbon_text(1, 1, 1, 301)}]", cloths)) == expected
+
+  // Bao's cocoon is still on the frame here.
+  expect not is_read(json.encode(busy_farm()).replace(`"cloths":[]`, cloths))
+}
+
+test "after a rescue, a lost cloth's meters and number aren't used again if a later one was kept" {
+  woven = woven_farm()
+  var farm = Farm.rescued(woven.skeins, cloths: woven.loom.cloths[1..])
+  both = woven.skeins.map(skein => skein.spinner)
+  farm.set_up(Plan { warp: both, weft: both })
+  farm.throw_shuttle(75)
+  cloth = farm.loom.cloths[1]
+  expect cloth.name().text() == "Ribbon 3" and cloth.piece == woven.loom.work?.piece
 }

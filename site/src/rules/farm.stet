@@ -7,7 +7,7 @@ import ./corner {
 import ./cut { is_taken_in_order, leave_no_gap }
 import ./family { Family, Name }
 import ./frame { Frame, Kit, is_needed, keep_inside }
-import ./loom { Loom, Plan, has_been_set_up, has_been_thrown }
+import ./loom { Cloth, Loom, Plan, first_of_each_clash, has_been_set_up, has_been_thrown }
 import ./occupancy {
   Offer, cocoons_at, corner_taken, corners_taken, is_shared_fairly, places_in_use, silk_at,
 }
@@ -54,7 +54,7 @@ pub type Farm {
   }
   // A cloth may outlive a damaged skein, so no silk that's still to come has a name that's in one.
   // allow(slow-guard): the frame has room for only a few dozen cocoons.
-  claim every cut in @loom.cuts() {
+  claim every cut in @loom.taken() {
     has_passed(cut.skein, @worms) and every cocoon in @cocoons { cocoon.spinner != cut.skein }
   }
   // No corner is overfull. A save is tested against the first two of these, and the third follows.
@@ -109,7 +109,7 @@ spec fn Farm.has_thread_of(self, cocoon: Cocoon) -> Bool {
 }
 
 spec fn Farm.accounts_for_silk(self) -> Bool {
-  leave_no_gap(@loom.cuts()) and every cut in @loom.cuts() {
+  leave_no_gap(@loom.taken()) and every cut in @loom.taken() {
     any skein in @skeins { cut.is_from(skein) }
   }
 }
@@ -121,26 +121,27 @@ pub fn Farm.new() -> Farm {
   Farm { tree: Tree(), worms, frame: Frame(), cocoons: [], skeins: [] }
 }
 
-// A fresh start for the skeins of a damaged save.
-pub fn Farm.rescued(found: [Skein]) -> Farm {
+// A fresh start for the skeins and cloths of a damaged save.
+pub fn Farm.rescued(found: [Skein], cloths: [Cloth] = []) -> Farm {
   // The shelf has the first of each name, unchanged and in order.
   claim result.skeins == first_of_each_name(found)
   claim every skein in found {
     any kept in result.skeins { kept.spinner == skein.spinner }
   }
 
+  claim result.loom.cloths == first_of_each_clash(cloths) and result.loom.work is none
   claim result.tree.leaf_count() == 24
     and result.frame.twigs.is_empty()
     and result.cocoons.is_empty()
   claim result.is_anchored()
 
-  // Each egg is of the first generation or follows a skein's, and Farm claims that none is later.
+  // Each egg is of the first generation or follows one that a skein or a cloth names, and Farm
+  // claims that none of those is later.
   claim every worm in result.worms {
     worm.stage == :egg
-      and (worm.name.generation == 1 or any skein in result.skeins {
-        skein.spinner.family == worm.name.family
-          and skein.spinner.generation + 1 == worm.name.generation
-      })
+      and (worm.name.generation == 1
+        or (any skein in result.skeins { is_parent(skein.spinner, worm.name) })
+        or any cut in result.loom.taken() { is_parent(cut.skein, worm.name) })
   }
 
   var skeins = List<Skein>(), names = Family.all.map(family => Name { family })
@@ -149,13 +150,24 @@ pub fn Farm.rescued(found: [Skein]) -> Farm {
 
     if skeins.any(kept => kept.spinner == skein.spinner) { continue }
     skeins.push(skein)
-    edit next = names[Int(skein.spinner.family)]
-    if next.generation <= skein.spinner.generation { next = skein.spinner.child() }
+    follow(edit names, skein.spinner)
   }
+
+  loom = Loom.rescued(cloths)
+  for cut in loom.cuts() { follow(edit names, cut.skein) }
 
   worms = names.map(name => Silkworm(name))
   picked = worms.sum(worm => (worm.name.generation - 1) * lifetime_leaves)
-  Farm { tree: Tree(picked: picked), worms, frame: Frame(), cocoons: [], skeins }
+  Farm { tree: Tree(picked: picked), worms, frame: Frame(), cocoons: [], skeins, loom }
+}
+
+fn follow(edit eggs: List<Name>, spinner: Name) {
+  edit egg = eggs[Int(spinner.family)]
+  if egg.generation <= spinner.generation { egg = spinner.child() }
+}
+
+spec fn is_parent(parent: Name, child: Name) -> Bool {
+  parent.family == child.family and parent.generation + 1 == child.generation
 }
 
 spec fn first_of_each_name(skeins: [Skein]) -> [Skein] {
@@ -493,12 +505,12 @@ fn Farm.skeins_named(self, names: [Name]) -> List<Skein> {
 // The piece that a plan would make of the silk that's left.
 pub fn Farm.preview(self, plan: Plan) -> Piece {
   claim result.kind == plan.kind and result.weave == plan.weave
-  claim is_taken_in_order(result.warp, @skeins_named(plan.warp), plan.kind.meters(), @loom.cuts())
+  claim is_taken_in_order(result.warp, @skeins_named(plan.warp), plan.kind.meters(), @loom.taken())
   claim is_taken_in_order(
     result.weft,
     @skeins_named(plan.weft),
     plan.kind.meters(),
-    @loom.cuts() + result.warp,
+    @loom.taken() + result.warp,
   )
 
   Piece(plan.kind, plan.weave, @skeins_named(plan.warp), @skeins_named(plan.weft), @loom.cuts())

@@ -22,6 +22,21 @@ pub Cloth is Json
 
 pub fn Cloth.name(self) -> ClothName { ClothName { kind: @piece.kind, number: @number } }
 
+// They have the same name, or the same meter of some skein.
+pub fn Cloth.clashes_with(self, other: Cloth) -> Bool {
+  claim result == is_clash(self, other)
+
+  theirs = other.piece.cuts()
+  @name() == other.name() or not @piece.cuts().all(cut => theirs.all(it => cut.is_apart_from(it)))
+}
+
+spec fn is_clash(a: Cloth, b: Cloth) -> Bool {
+  (a.piece.kind == b.piece.kind and a.number == b.number)
+    or any cut in a.piece.warp + a.piece.weft {
+      any other in b.piece.warp + b.piece.weft { not cut.is_apart_from(other) }
+    }
+}
+
 // A piece on the loom, and how many of its rows are woven.
 pub type Work { pub readonly piece: Piece, pub readonly rows: Size }
   claim @rows < @piece.kind.rows and @piece.is_sound()
@@ -31,7 +46,7 @@ pub Work is Json
 // The cloths are in the order that they were finished.
 pub type Loom { pub readonly cloths: List<Cloth>, pub readonly work: Work? }
   // No meter is woven twice.
-  claim are_all_apart(@cuts())
+  claim are_all_apart(cuts_in(@cloths, @work))
   // allow(slow-guard): the browser's storage holds only a few thousand cloths.
   claim every i, cloth in @cloths {
     every j in 0..i { @cloths[j].name() != cloth.name() }
@@ -41,8 +56,42 @@ pub Loom is Json
 
 pub fn Loom.new() -> Loom { Loom { cloths: [], work: none } }
 
+// An empty loom, with the cloths of a damaged save.
+pub fn Loom.rescued(found: [Cloth]) -> Loom {
+  claim result.cloths == first_of_each_clash(found) and result.work is none
+
+  var cloths = List<Cloth>()
+  for at, cloth in found {
+    invariant cloths == first_of_each_clash(found[..at])
+
+    if not cloths.any(kept => cloth.clashes_with(kept)) { cloths.push(cloth) }
+  }
+
+  Loom { cloths, work: none }
+}
+
+pub spec fn first_of_each_clash(cloths: [Cloth]) -> [Cloth] {
+  last = cloths.last() else return []
+  earlier = first_of_each_clash(cloths[..cloths.size - 1])
+  is_repeat = any kept in earlier { is_clash(last, kept) }
+  if is_repeat { earlier } else { earlier + [last] }
+}
+
+spec fn cuts_in(cloths: [Cloth], work: Work?) -> [Cut] {
+  woven = cloths.flat_map(cloth => cloth.piece.warp + cloth.piece.weft)
+  if work is some(unfinished) {
+    woven + (unfinished.piece.warp + unfinished.piece.weft)
+  } else {
+    woven
+  }
+}
+
 // All the silk that has been taken from skeins.
+pub spec fn Loom.taken(self) -> [Cut] { cuts_in(@cloths, @work) }
+
 pub fn Loom.cuts(self) -> List<Cut> {
+  claim result == @taken()
+
   woven = @cloths.flat_map(cloth => cloth.piece.cuts())
   if @work is some(work) { woven + work.piece.cuts() } else { woven }
 }
@@ -72,9 +121,11 @@ spec fn is_next_number(number: Int, kind: Kind, cloths: [Cloth]) -> Bool {
 }
 
 pub fn Loom.set_up(edit self, piece: Piece) {
-  proved require @work is none and piece.is_sound() and are_all_apart(@cuts() + piece.cuts())
+  proved require @work is none
+    and piece.is_sound()
+    and are_all_apart(@taken() + (piece.warp + piece.weft))
   claim has_been_set_up(old self, self, piece)
-  claim @cuts() == old @cuts() + piece.cuts()
+  claim @taken() == old @taken() + (piece.warp + piece.weft)
 
   @work = Work { piece, rows: 0 }
 }
@@ -89,7 +140,7 @@ pub spec fn has_been_set_up(before: Loom, after: Loom, piece: Piece) -> Bool {
 // Adds some rows. With the last of them, the piece leaves the loom as a cloth.
 pub fn Loom.throw_shuttle(edit self, count: Size) {
   claim has_been_thrown(old self, self, count)
-  claim @cuts() == old @cuts()
+  claim @taken() == old @taken()
 
   work = copy @work else return
   if work.rows + count < work.piece.kind.rows {
@@ -118,7 +169,7 @@ pub spec fn has_been_thrown(before: Loom, after: Loom, count: Int) -> Bool {
 
 pub fn Loom.unpick(edit self) {
   claim @work is none and @cloths == old @cloths
-  claim @cuts().is_prefix_of(old @cuts())
+  claim @taken().is_prefix_of(old @taken())
 
   @work = none
 }
