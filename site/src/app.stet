@@ -21,7 +21,7 @@ view Page() {
     </header>
     if keeper.rescued is some(count) {
       <div class="alert warning rescue" role="alert">
-        <p>{words.rescue(count)}</p>
+        <p>{words.rescue(count, keeper.rescued_cloths)}</p>
         <button class="small" on.click={keeper.dismiss_rescue()}>"Dismiss"</button>
       </div>
     }

@@ -1,9 +1,12 @@
 // What the page tests share.
+import json
 import test_tabs { BrowserTab, TestColor, css, open_blank_tab, open_tab, wait }
 import ./art/brush { Pane, Vector, xy }
 import ./art/room { stand_pane, tree_pane }
-import ./rules/family { Family }
+import ./rules/family { Family, Name }
 import ./rules/farm { Farm }
+import ./rules/loom { Plan }
+import ./rules/opening { opening_farm }
 import ./rules/thread { Dye }
 
 // Few frames make a long wait quick, and four a second are enough for the room to keep time.
@@ -34,6 +37,43 @@ pub fn farm_ready_to_spin() -> Farm {
     farm.tick()
   }
 
+  farm
+}
+
+pub fn saved_farm(tab: BrowserTab) -> Farm {
+  text = tab.stored(:local, "silk-room") else panic("it has been saved")
+  json.parse(text).at("farm").decode<Farm>()
+}
+
+pub const juno = Name { family: :juno }
+pub const miso = Name { family: :miso }
+
+// A new room after 15 seconds at Brisk, with Juno's silk unwound and then Miso's.
+pub fn played_farm() -> Farm {
+  var farm = opening_farm()
+  for _ in 0..450 { farm.tick() }
+  farm.unwind(juno, 210)
+  farm.unwind(miso, 210)
+  farm
+}
+
+pub fn weave(edit farm: Farm, plan: Plan) {
+  farm.set_up(plan)
+  farm.throw_shuttle(plan.kind.rows)
+}
+
+pub fn farm_with_handkerchief() -> Farm {
+  var farm = played_farm()
+  weave(edit farm, Plan { kind: :handkerchief, warp: [juno], weft: [miso] })
+  farm
+}
+
+// The second ribbon has only this many of its 75 rows.
+pub fn farm_with_two_ribbons(rows: Size = 75) -> Farm {
+  var farm = played_farm()
+  weave(edit farm, Plan { weave: :twill, warp: [juno, miso], weft: [juno] })
+  farm.set_up(Plan { weave: :basket, warp: [juno, miso], weft: [miso] })
+  farm.throw_shuttle(rows)
   farm
 }
 

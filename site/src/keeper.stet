@@ -3,8 +3,7 @@ import browser
 import json { Json }
 import storage
 import widgets/toasts
-import ./rules/cocoon { Skein }
-import ./rules/damage { is_workable, largest_count, readable_skeins }
+import ./rules/damage { has_every_piece_in, is_workable, largest_count, readable_cloths, readable_skeins }
 import ./rules/family { Name }
 import ./rules/farm { Farm }
 import ./rules/opening { opening_farm }
@@ -19,7 +18,7 @@ pub table Pace | label: Str | factor: F64 {
 }
 
 // Each save has a higher revision than the last, so that a tab can tell when it has fallen behind.
-data Save { revision: Int = 0, farm: Farm? = none, rescued: Size? = none }
+data Save { revision: Int = 0, farm: Farm? = none, rescued: Size? = none, rescued_cloths: Size = 0 }
 Save is Json
 
 const save_key = "silk-room"
@@ -27,7 +26,9 @@ const save_key = "silk-room"
 // The page never saves without a room, so a save that has none is damaged.
 fn read_save(text: Str) -> Save? {
   found = try json.try_decode<Save>(text)
-  if found.revision <= largest_count and is_workable(try found.farm) { found } else { none }
+  room = try found.farm
+  is_whole = found.revision <= largest_count and is_workable(room) and has_every_piece_in(room, text)
+  if is_whole { found } else { none }
 }
 
 live saved = storage.slot(
@@ -45,8 +46,9 @@ var revision = @saved.value.revision
 pub var farm = @saved.value.farm else opening_farm()
 pub var pace = Pace.gentle
 
-// How many skeins were rescued from a damaged save, until the notice of that is dismissed.
+// How many skeins and cloths were rescued from a damaged save, until the notice is dismissed.
 pub var rescued = @saved.value.rescued
+pub var rescued_cloths = @saved.value.rescued_cloths
 
 // The seconds that have passed in the room, which drawings use for their own small movements.
 pub var seconds = 0.0
@@ -76,7 +78,7 @@ pub fn attempt(change: fn(edit Farm) fails Refusal) {
 // them has saved, where `set` would erase its work.
 fn save() {
   @revision += 1
-  latest = Save { revision: @revision, farm: @farm, rescued: @rescued }
+  latest = Save { revision: @revision, farm: @farm, rescued: @rescued, rescued_cloths: @rescued_cloths }
   @saved.change(it => it = copy latest)
 }
 
@@ -90,12 +92,10 @@ fn catch_up() {
     @farm = latest
     @revision = @saved.value.revision
     @rescued = @saved.value.rescued
+    @rescued_cloths = @saved.value.rescued_cloths
   }
 
-  // A room that's open is better than a rescued one, unless it lacks one of the skeins.
-  if timekeeper.is_here and skeins_to_rescue().any(skein => @farm.skein_of(skein.spinner) is none) {
-    rescue()
-  }
+  if timekeeper.is_here and has_more_to_rescue() { rescue() }
 
   if @close_up is some(name) and @farm.cocoon_of(name) is none and @farm.skein_of(name) is none {
     look_away()
@@ -135,16 +135,25 @@ task rescue_on_opening {
   if @saved.is_unreadable { rescue() }
 }
 
-fn skeins_to_rescue() -> List<Skein> {
-  if not @saved.is_unreadable { return [] }
-  readable_skeins(Storage.get(:local, save_key) else return [])
+fn damaged_text() -> Text? {
+  if @saved.is_unreadable { Storage.get(:local, save_key) } else { none }
+}
+
+// A room that's open is better than a rescued one, unless a rescue would add to its shelf.
+fn has_more_to_rescue() -> Bool {
+  text = damaged_text() else return false
+  readable_skeins(text).any(skein => @farm.skein_of(skein.spinner) is none)
+    or readable_cloths(text).any(cloth => not @farm.loom.cloths.any(it => cloth.clashes_with(it)))
 }
 
 // The slot keeps the damaged text, under another key, as the new room is saved.
 fn rescue() {
-  skeins = @farm.skeins + skeins_to_rescue()
-  if not skeins.is_empty() { @farm = Farm.rescued(skeins) }
+  text = damaged_text() else ""
+  skeins = @farm.skeins + readable_skeins(text)
+  cloths = @farm.loom.cloths + readable_cloths(text)
+  if not skeins.is_empty() or not cloths.is_empty() { @farm = Farm.rescued(skeins, cloths: cloths) }
   @rescued = @farm.skeins.size
+  @rescued_cloths = @farm.loom.cloths.size
   save()
 }
 

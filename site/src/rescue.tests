@@ -1,21 +1,14 @@
 // What the page makes of a damaged save.
 import json
 import test_tabs { BrowserTab, css, open_blank_tab, wait }
-import ./helpers { junos_stripes, open_room, open_room_with_two_cocoons, text_of, unwind }
-import ./rules/family { Name }
+import ./helpers {
+  farm_with_handkerchief, farm_with_two_ribbons, junos_stripes, open_room,
+  open_room_with_two_cocoons, played_farm, saved_farm, text_of, unwind,
+}
 import ./rules/farm { Farm }
 import ./rules/opening { opening_farm }
 
 with test_tabs
-
-// A new room after 15 seconds at Brisk, with Juno's silk unwound and then Miso's.
-fn played_farm() -> Farm {
-  var farm = opening_farm()
-  for _ in 0..450 { farm.tick() }
-  farm.unwind(Name { family: :juno }, 210)
-  farm.unwind(Name { family: :miso }, 210)
-  farm
-}
 
 fn save_of(farm: Farm) -> Text { "\{\"revision\":7,\"farm\":{json.encode(farm)}}" }
 
@@ -209,4 +202,49 @@ test "an open room replaces a damaged save, unless that has a skein that it lack
   tab.reload()
   expect text_of(tab, ".shelf small") == "2 skeins, 1,911 m of silk"
   expect tab.is_visible("Feed Bao") == has_skeins
+}
+
+const junos_honey = `"stripes":[{"dye":"honey"`
+
+test "a cloth outlives a skein that can't be read, and the eggs follow it" {
+  woven = farm_with_handkerchief()
+  tab = open_save(save_of(woven).replace(junos_honey, `"stripes":[{"dye":"mud"`))
+  for _ in 0..2 {
+    expect saved_farm(tab).loom == woven.loom and saved_farm(tab).skeins == woven.skeins[1..]
+    expect tab.is_visible(notice("1 skein and 1 cloth were"))
+    expect eggs(tab) == ["Miso II", "Pip", "Juno II", "Tansy", "Bao"]
+    tab.reload()
+  }
+}
+
+test "cloths are rescued even if no skein can be" {
+  tab = open_save(save_of(farm_with_two_ribbons()).replace("stripes", "strips"))
+  expect tab.is_visible(notice("No skeins but 2 cloths were"))
+  expect eggs(tab) == ["Miso II", "Pip", "Juno II", "Tansy", "Bao"]
+  expect saved_farm(tab).loom == farm_with_two_ribbons().loom
+}
+
+test "a save whose loom has lost its name doesn't pass for an old one" {
+  tab = open_save(save_of(farm_with_two_ribbons()).replace(`"loom"`, `"loon"`))
+  expect tab.is_visible(notice("2 skeins and 2 cloths were"))
+  expect saved_farm(tab).loom == farm_with_two_ribbons().loom
+}
+
+test "an open room replaces a damaged save, unless that has a cloth that it could keep" {
+  woven = farm_with_two_ribbons()
+
+  // The handkerchief has some of the same meters as each ribbon.
+  (open, is_rescued) =
+    each((played_farm(), true), (woven, false), (farm_with_handkerchief(), false))
+  tab = open_save(save_of(open))
+  tab.store(
+    :local,
+    "silk-room",
+    save_of(woven).replace(`"picked":49`, `"picked":48`),
+    is_heard: false,
+  )
+  wait(3s)
+  tab.reload()
+  expect saved_farm(tab).loom == if is_rescued { woven.loom } else { open.loom }
+  expect tab.is_visible(notice("2 skeins and 2 cloths were")) == is_rescued
 }

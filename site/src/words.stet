@@ -57,7 +57,13 @@ pub fn shelf_total(skeins: [Skein]) -> Text {
   "{skeins.size.with_noun("skein", "skeins")}, {meters(total)} of silk"
 }
 
-pub fn rescue(count: Int) -> Text {
-  skeins = if count == 0 { "No skeins were" } else { count.with_noun("skein was", "skeins were") }
-  "The saved room was damaged, so this is a new one. {skeins} rescued."
+pub fn rescue(skeins: Int, cloths: Int) -> Text {
+  what = match (skeins, cloths) {
+    (0, 0) => "No skeins were"
+    (_, 0) => skeins.with_noun("skein was", "skeins were")
+    (0, _) => "No skeins but {cloths.with_noun("cloth was", "cloths were")}"
+    else => "{skeins.with_noun("skein", "skeins")} and {cloths.with_noun("cloth", "cloths")} were"
+  }
+
+  "The saved room was damaged, so this is a new one. {what} rescued."
 }
