@@ -71,6 +71,21 @@ h1 { font-size: 1.9rem; font-weight: 500 }
   pointer-events: none;
 }
 
+/* The skeins, with any cloths beside them */
+
+.shelves {
+  grid-column: 1 / -1;
+  display: flex;
+  flex-wrap: wrap;
+  gap: 20px 36px;
+  margin-top: 16px;
+  padding-top: 14px;
+  border-top: 1px solid var(--edge);
+}
+
+.shelves > * { flex: 1 1 320px; min-width: 0 }
+.shelves > :first-child { flex-basis: 480px }
+
 /* The reel, and a skein seen close up */
 
 dialog.close-up { width: min(780px, 100vw - 20px); max-width: none; background: var(--slip) }
@@ -80,6 +95,24 @@ dialog.close-up[open] { display: grid; gap: 10px }
 .close-up canvas { width: 100%; aspect-ratio: 2; border-radius: 12px }
 .close-up footer { display: flex; flex-wrap: wrap; justify-content: end; gap: 8px; margin-top: 6px }
 #reel { cursor: grab; touch-action: none }
+
+/* A cloth stands upright, beside its words if there's room */
+
+dialog.upright { width: min(940px, 100vw - 20px) }
+.upright canvas { width: min(100%, 46dvh); aspect-ratio: 4 / 5; justify-self: center }
+.upright .details { display: grid; align-content: start; gap: 12px; min-width: 0 }
+.upright .details p { margin: 0 }
+
+/* The buttons stay in view, or focusing one would scroll the cloth out of it. */
+dialog.upright { padding-bottom: 0 }
+.upright footer { position: sticky; bottom: 0; margin: 0; padding-block: 8px 16px; background: var(--slip) }
+.upright .details :is(input, button) { scroll-margin-bottom: 70px }
+
+@media (min-width: 641px) {
+  dialog.upright[open] { grid-template: auto 1fr auto / min(480px, 42vw, 80dvh - 70px) minmax(0, 1fr); column-gap: 24px }
+  .upright > * { grid-column: 2 }
+  .upright > canvas { grid-area: 1 / 1 / -1; width: 100%; margin-bottom: 24px; position: sticky; top: 0 }
+}
 
 /* On a narrower screen the cards go under the room, and on a phone the panes come apart. */
 

@@ -2,8 +2,10 @@
 import widgets/toasts
 import widgets/tooltips
 import ./cards { Cards, Chores }
+import ./cloths { Cloths }
 import ./guide { Guide }
 import ./keeper { Pace }
+import ./loom { LoomDialog }
 import ./reel { ReelDialog }
 import ./scene { StandPane, TreePane }
 import ./shelf { Shelf }
@@ -32,9 +34,16 @@ view Page() {
       <TwigTools/>
     </div>
     <aside><Cards/><Chores/></aside>
-    <Shelf/>
+    <div class="shelves">
+      <Shelf/>
+      if not keeper.farm.loom.cloths.is_empty() { <Cloths/> }
+    </div>
     <Guide/>
-    if keeper.close_up is some(spinner) { <ReelDialog key={spinner.text()} spinner={spinner}/> }
+    match keeper.close_up {
+      some(:silk(spinner)) => <ReelDialog key={spinner.text()} spinner={spinner}/>
+      some(:cloth(name)) => <LoomDialog finished={name}/>
+      none => {}
+    }
     <toasts.ToastList/>
     <tooltips.Tooltips/>
   </main>

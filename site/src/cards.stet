@@ -53,7 +53,7 @@ pub view Chores() {
   <div class="chores">
     <button id="feed-everyone" on.click={feeding.feed_everyone()}>"Give everyone a leaf"</button>
     for cocoon in keeper.farm.cocoons key cocoon.spinner.text() {
-      <button class="primary unwind" on.click={focus.open_close_up(event, cocoon.spinner)}>
+      <button class="primary unwind" on.click={focus.open_close_up(event, :silk(cocoon.spinner))}>
         "Unwind {cocoon.spinner.text()}'s {cocoon.shape.label}"
       </button>
     }

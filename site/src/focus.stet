@@ -1,14 +1,13 @@
 // Keeps the keyboard's place. A close-up gives the focus back to the button that opened it, but an
 // Unwind button goes with its cocoon.
 import browser
-import ./keeper
-import ./rules/family { Name }
+import ./keeper { CloseUp }
 
 var opener: HTMLElement? = none
 
-pub fn open_close_up(click: PointerEvent, spinner: Name) {
+pub fn open_close_up(click: PointerEvent, subject: CloseUp) {
   @opener = browser.event_of(click.handle)?.target?.as<HTMLElement>()
-  keeper.look_at(spinner)
+  keeper.look_at(subject)
 }
 
 task move_on_from_missing_opener {

@@ -140,7 +140,7 @@ fn tap(tapped: Target) {
   match tapped {
     :leaf(stalk) => feeding.feed_hungriest(stalk)
     :silkworm(family) => feeding.tend(family)
-    :cocoon(spinner) => keeper.look_at(spinner)
+    :cocoon(spinner) => keeper.look_at(:silk(spinner))
     :twig(twig) => keeper.attempt(it => it.remove_twig(twig))
     :cloth | :nothing => {}
   }

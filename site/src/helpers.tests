@@ -1,12 +1,17 @@
 // What the page tests share.
 import json
-import test_tabs { BrowserTab, TestColor, css, open_blank_tab, open_tab, wait }
+import test_tabs {
+  BrowserTab, TestColor, TestFile, becomes_true, css, open_blank_tab, open_tab, wait,
+}
 import ./art/brush { Pane, Vector, xy }
+import ./art/cloth { cloth_pane, spread_of }
 import ./art/room { stand_pane, tree_pane }
+import ./rules/cocoon { Skein }
 import ./rules/family { Family, Name }
 import ./rules/farm { Farm }
 import ./rules/loom { Plan }
 import ./rules/opening { opening_farm }
+import ./rules/piece { Kind }
 import ./rules/thread { Dye }
 
 // Few frames make a long wait quick, and four a second are enough for the room to keep time.
@@ -75,6 +80,15 @@ pub fn farm_with_two_ribbons(rows: Size = 75) -> Farm {
   farm.set_up(Plan { weave: :basket, warp: [juno, miso], weft: [miso] })
   farm.throw_shuttle(rows)
   farm
+}
+
+// Four skeins, Miso to Miso IV, each striped like Miso's.
+pub fn farm_with_four_misos() -> Farm {
+  skein = played_farm().skeins[1]
+  Farm.rescued(List.filled_by(4, i => Skein {
+    ..skein,
+    spinner: Name { ..miso, generation: i + 1 },
+  }))
 }
 
 pub fn open_paused_room() -> BrowserTab {
@@ -172,6 +186,39 @@ pub fn feed_seen(color: TestColor) -> Str {
     236..=305 => "Dusk"
     else => "Rosehip"
   }
+}
+
+// The feeds that a canvas shows at these crossings of a piece, each of which is (thread, row).
+pub fn crossings_seen(tab: BrowserTab, canvas: Str, kind: Kind, places: [(Int, Int)]) -> Text {
+  wait(500ms)
+  spread = spread_of(kind, tab.bounding_box(css(canvas)).width.round())
+  seen = places.map(((thread, row)) => {
+    middle = spread.corner + xy(F64(thread) + 0.5, F64(row) + 0.5) * spread.pitch
+    feed_seen(color_in(tab, canvas, cloth_pane, middle))
+  })
+
+  seen.join(" ")
+}
+
+pub fn row_begins(tab: BrowserTab, canvas: Str, kind: Kind, row: Int) -> Text {
+  crossings_seen(tab, canvas, kind, List.filled_by(4, thread => (thread, row)))
+}
+
+// A tabby handkerchief with Juno as its warp and Miso as its weft.
+pub fn expect_first_handkerchief(tab: BrowserTab, canvas: Str) {
+  expect row_begins(tab, canvas, :handkerchief, 0) == "Honey Plain Honey Plain"
+  expect row_begins(tab, canvas, :handkerchief, 1) == "Plain Honey Plain Honey"
+  expect crossings_seen(tab, canvas, :handkerchief, [(15, 1), (15, 13), (15, 15), (15, 59)])
+    == "Ember Ember Honey Honey"
+  expect crossings_seen(tab, canvas, :handkerchief, [(0, 11), (8, 11), (10, 11), (58, 11)])
+    == "Rain Rain Plain Plain"
+}
+
+// A large picture takes real time to encode, in which the test's clock runs far ahead.
+pub fn saved_picture(tab: BrowserTab) -> TestFile {
+  tab.click("Save a picture")
+  expect becomes_true(60m, () => tab.downloads().size == 1)
+  tab.downloads()[0]
 }
 
 pub fn unwind(tab: BrowserTab, cocoon: Str) {

@@ -3,9 +3,12 @@ import browser
 import json { Json }
 import storage
 import widgets/toasts
-import ./rules/damage { has_every_piece_in, is_workable, largest_count, readable_cloths, readable_skeins }
+import ./rules/damage {
+  has_every_piece_in, is_workable, largest_count, readable_cloths, readable_skeins,
+}
 import ./rules/family { Name }
 import ./rules/farm { Farm }
+import ./rules/loom { ClothName }
 import ./rules/opening { opening_farm }
 import ./rules/refusal { Refusal }
 import ./rules/ticks { ticks_per_second }
@@ -27,7 +30,8 @@ const save_key = "silk-room"
 fn read_save(text: Str) -> Save? {
   found = try json.try_decode<Save>(text)
   room = try found.farm
-  is_whole = found.revision <= largest_count and is_workable(room) and has_every_piece_in(room, text)
+  is_whole =
+    found.revision <= largest_count and is_workable(room) and has_every_piece_in(room, text)
   if is_whole { found } else { none }
 }
 
@@ -54,12 +58,14 @@ pub var rescued_cloths = @saved.value.rescued_cloths
 pub var seconds = 0.0
 var seconds_saved = 0.0
 
-// Whose silk is being looked at close up. The room waits meanwhile, so that nobody goes hungry.
-pub var close_up: Name? = none
+pub type CloseUp = silk(Name) | cloth(ClothName)
+
+// What's being looked at close up. The room waits meanwhile, so that nobody goes hungry.
+pub var close_up: CloseUp? = none
 
 // Without the save, a change of windows could put the moth back in the cocoon.
-pub fn look_at(spinner: Name) {
-  @close_up = spinner
+pub fn look_at(subject: CloseUp) {
+  @close_up = subject
   save_time()
 }
 
@@ -78,7 +84,13 @@ pub fn attempt(change: fn(edit Farm) fails Refusal) {
 // them has saved, where `set` would erase its work.
 fn save() {
   @revision += 1
-  latest = Save { revision: @revision, farm: @farm, rescued: @rescued, rescued_cloths: @rescued_cloths }
+  latest = Save {
+    revision: @revision,
+    farm: @farm,
+    rescued: @rescued,
+    rescued_cloths: @rescued_cloths,
+  }
+
   @saved.change(it => it = copy latest)
 }
 
@@ -97,8 +109,13 @@ fn catch_up() {
 
   if timekeeper.is_here and has_more_to_rescue() { rescue() }
 
-  if @close_up is some(name) and @farm.cocoon_of(name) is none and @farm.skein_of(name) is none {
-    look_away()
+  if @close_up is some(subject) and is_gone(subject) { look_away() }
+}
+
+fn is_gone(subject: CloseUp) -> Bool {
+  match subject {
+    :silk(name) => @farm.cocoon_of(name) is none and @farm.skein_of(name) is none
+    :cloth(name) => @farm.loom.cloth_named(name) is none
   }
 }
 

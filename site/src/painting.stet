@@ -1,5 +1,6 @@
 // A canvas that isn't animated.
 import browser
+import widgets/toasts
 import ./art/brush { Pane, Pen, start_drawing }
 
 // It asks to be painted when it appears, and whenever its size or its `subject` changes.
@@ -20,4 +21,11 @@ pub view Painting<T: Equal + Owned + Copy>(pane: Pane, subject: T, on.paint: Pen
     }
     ...
   ></canvas>
+}
+
+pub fn save_picture(canvas: HTMLCanvasElement, title: Text) {
+  picture = await canvas.blob("image/png")
+    else return toasts.show("This browser wouldn't make the picture.", kind: :error)
+
+  Files.download(File([picture], "{title}.png", type: "image/png"))
 }

@@ -1,10 +1,9 @@
-.shelf { grid-column: 1 / -1; margin-top: 16px; padding-top: 14px; border-top: 1px solid var(--edge) }
 .shelf h2 { margin: 0 0 10px; font-size: 1.4rem; font-weight: 500 }
 .shelf h2 small { margin-left: 8px; font-size: 1rem; font-style: italic; color: var(--muted-foreground) }
 ul { margin: 0; padding: 0; list-style: none }
-.shelf ul { display: grid; grid-template-columns: repeat(auto-fill, minmax(230px, 1fr)); gap: 16px }
+.shelf ul { display: grid; grid-template-columns: repeat(auto-fill, minmax(210px, 1fr)); gap: 16px }
 .shelf li { margin: 0 }
-.shelf li button { display: grid; width: 100%; gap: 2px; text-align: start }
+.shelf li button { display: grid; grid-template-columns: 100%; width: 100%; gap: 2px; text-align: start }
 .shelf :global(canvas) { width: 100%; aspect-ratio: 2; margin-bottom: 4px; border-radius: 12px }
 .shelf strong { font: 600 1.1rem var(--font-heading) }
 .shelf span { font-size: 0.85rem; color: var(--muted-foreground) }

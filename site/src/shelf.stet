@@ -1,10 +1,9 @@
 // The finished skeins, in a row and close up.
 import browser
-import widgets/toasts
 import ./art/hank { draw_hank, hank_pane }
 import ./focus
 import ./keeper
-import ./painting { Painting }
+import ./painting { Painting, save_picture }
 import ./ribbon { Ribbon }
 import ./rules/cocoon { Skein }
 import ./rules/thread { length }
@@ -32,7 +31,7 @@ pub view Shelf() {
           <button
             class="plain"
             aria-label="Look at {skein.spinner.text()}'s skein"
-            on.click={focus.open_close_up(event, skein.spinner)}
+            on.click={focus.open_close_up(event, :silk(skein.spinner))}
           >
             <Painting
               aria-hidden="true"
@@ -77,14 +76,12 @@ pub view SkeinCloseUp(skein: Skein) {
     }
   </ul>
   <footer>
-    <button class="ghost" on.click={await save_picture(name)}>"Save a picture"</button>
+    <button
+      class="ghost"
+      on.click={await save_picture(document.element("canvas#hank"), "{name}'s skein")}
+    >
+      "Save a picture"
+    </button>
     <button class="primary" autofocus on.click={keeper.look_away()}>"Put it on the shelf"</button>
   </footer>
-}
-
-fn save_picture(name: Text) {
-  picture = await document.element("canvas#hank").blob("image/png")
-    else return toasts.show("This browser wouldn't make the picture.", kind: :error)
-
-  Files.download(File([picture], "{name}'s skein.png", type: "image/png"))
 }

@@ -1,6 +1,7 @@
 // What the page says about the farm.
 import ./rules/cocoon { Skein }
 import ./rules/corner { Corner, anchors_needed }
+import ./rules/piece { Kind, Piece }
 import ./rules/silkworm { Silkworm, final_molt, leaves_to_outgrow }
 import ./rules/thread { Stretch, length }
 
@@ -50,6 +51,12 @@ pub fn free_corners(corners: [Corner]) -> Text {
 }
 
 pub fn origin(skein: Skein) -> Text { "{meters(length(skein.stripes))} from a {skein.shape.label}" }
+
+pub fn span(first: Int, last: Int) -> Text { "{first.with_commas()} to {last.with_commas()}" }
+
+pub fn piece(woven: Piece) -> Text { "{woven.weave.name} {woven.kind.name}" }
+
+pub fn size(kind: Kind) -> Text { "{kind.threads} warp threads by {kind.rows} weft rows" }
 
 pub fn shelf_total(skeins: [Skein]) -> Text {
   if skeins.is_empty() { return "Unwind a cocoon, and its skein will lie here." }
