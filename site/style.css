@@ -105,7 +105,7 @@ dialog.upright { width: min(940px, 100vw - 20px) }
 
 /* The buttons stay in view, or focusing one would scroll the cloth out of it. */
 dialog.upright { padding-bottom: 0 }
-.upright footer { position: sticky; bottom: 0; margin: 0; padding-block: 8px 16px; background: var(--slip) }
+.upright footer { position: sticky; bottom: 0; margin: 0; padding-block: 8px 16px; border-top: 1px solid var(--edge); background: var(--slip) }
 .upright .details :is(input, button) { scroll-margin-bottom: 70px }
 
 @media (min-width: 641px) {

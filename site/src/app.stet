@@ -36,7 +36,7 @@ view Page() {
     <aside><Cards/><Chores/></aside>
     <div class="shelves">
       <Shelf/>
-      if not keeper.farm.loom.cloths.is_empty() { <Cloths/> }
+      if not keeper.loom.cloths.is_empty() { <Cloths/> }
     </div>
     <Guide/>
     match keeper.close_up {

@@ -5,9 +5,8 @@ import ./art/brush { xy }
 import ./focus
 import ./keeper
 import ./painting { Painting, save_picture }
-import ./rules/cut { Cut }
 import ./rules/loom { Cloth }
-import ./rules/piece { Piece }
+import ./rules/piece { Piece, Side }
 import ./words
 
 // A cloth takes a while to paint, as a hank does.
@@ -15,7 +14,7 @@ const cloths_at_a_time = 6
 
 pub view Cloths() {
   var shown = cloths_at_a_time
-  live cloths = keeper.farm.loom.cloths
+  live cloths = keeper.loom.cloths
   live newest = @cloths[max(@cloths.size - @shown, 0)..].reversed()
 
   <section class="cloths" aria-label="Your cloths">
@@ -68,22 +67,19 @@ pub view ClothCloseUp(cloth: Cloth) {
 
 // Which meters of which skeins a piece has.
 pub view Sources(piece: Piece) {
-  <Side class="warp" title="Warp" cuts={piece.warp}/>
-  <Side class="weft" title="Weft" cuts={piece.weft}/>
-}
-
-view Side(title: Str, cuts: [Cut], ...section) {
-  <section class="sources" ...>
-    <h3>{title}</h3>
-    <ol>
-      for i, cut in cuts key i {
-        <li>
-          <strong>"{cut.skein.text()}, meters {words.span(cut.first, cut.last)}"</strong>
-          <span>{cut.colors.map(words.stripe).join(", ")}</span>
-        </li>
-      }
-    </ol>
-  </section>
+  for side in Side.all {
+    <section class="sources {side.name}">
+      <h3>{side.label}</h3>
+      <ol>
+        for i, cut in piece.cuts_of(side) key i {
+          <li>
+            <strong>"{cut.skein.text()}, meters {words.span(cut.first, cut.last)}"</strong>
+            <span>{cut.colors.map(words.stripe).join(", ")}</span>
+          </li>
+        }
+      </ol>
+    </section>
+  }
 }
 
 fn caption(cloth: Cloth) -> Text { "{cloth.name().text()} · {cloth.piece.weave.label}" }

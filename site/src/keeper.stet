@@ -11,6 +11,7 @@ import ./rules/farm { Farm }
 import ./rules/loom { ClothName }
 import ./rules/opening { opening_farm }
 import ./rules/refusal { Refusal }
+import ./rules/stock { stock_of }
 import ./rules/ticks { ticks_per_second }
 import ./timekeeper
 
@@ -49,6 +50,12 @@ pub live is_unsaved = @saved.has_failed
 var revision = @saved.value.revision
 pub var farm = @saved.value.farm else opening_farm()
 pub var pace = Pace.gentle
+
+// The farm changes at every tick and these seldom do, so the stock isn't counted again each time.
+live shelved = @farm.skeins
+pub live loom = @farm.loom
+live cuts = @loom.cuts()
+pub live stock = stock_of(@shelved, @cuts)
 
 // How many skeins and cloths were rescued from a damaged save, until the notice is dismissed.
 pub var rescued = @saved.value.rescued

@@ -10,6 +10,6 @@ pub view LoomDialog(finished: ClothName) {
     aria-label={finished.text()}
     on.close={keeper.look_away()}
   >
-    if keeper.farm.loom.cloth_named(finished) is some(cloth) { <ClothCloseUp cloth={cloth}/> }
+    if keeper.loom.cloth_named(finished) is some(cloth) { <ClothCloseUp cloth={cloth}/> }
   </dialog.Dialog>
 }

@@ -28,8 +28,8 @@ pub view ReelDialog(spinner: Name) {
   >
     if keeper.farm.cocoon_of(spinner) is some(cocoon) {
       <Reel cocoon={cocoon}/>
-    } else if keeper.farm.skein_of(spinner) is some(skein) {
-      <SkeinCloseUp skein={skein}/>
+    } else if keeper.stock.first_where(it => it.skein.spinner == spinner) is some(stock) {
+      <SkeinCloseUp stock={stock}/>
     }
   </dialog.Dialog>
 }

@@ -2,8 +2,8 @@
 import json
 import test_tabs { BrowserTab, css, open_blank_tab, wait }
 import ./helpers {
-  farm_with_handkerchief, farm_with_two_ribbons, junos_stripes, open_room,
-  open_room_with_two_cocoons, played_farm, saved_farm, text_of, unwind,
+  expect_first_handkerchief, farm_with_handkerchief, farm_with_two_ribbons, junos_stripes,
+  open_room, open_room_with_two_cocoons, played_farm, saved_farm, text_of, unwind,
 }
 import ./rules/farm { Farm }
 import ./rules/opening { opening_farm }
@@ -213,8 +213,27 @@ test "a cloth outlives a skein that can't be read, and the eggs follow it" {
     expect saved_farm(tab).loom == woven.loom and saved_farm(tab).skeins == woven.skeins[1..]
     expect tab.is_visible(notice("1 skein and 1 cloth were"))
     expect eggs(tab) == ["Miso II", "Pip", "Juno II", "Tansy", "Bao"]
+    expect text_of(tab, ".shelf li") == "Miso 330 m left of 1,050 m"
     tab.reload()
   }
+
+  tab.click("Look at Handkerchief 1")
+  expect_first_handkerchief(tab, "#cloth")
+}
+
+test "a rescued skein is used up to the last meter that a rescued cloth took" {
+  set_time_limit(120s)
+  first_only = "Miso 1,050 m from a flat sheet | Juno 261 m left of 861 m"
+  (rows, before, after, cloths, skeins) = each(
+    (75, `"basket"`, `"bucket"`, "Ribbon 1", first_only),
+    (75, `"twill"`, `"twirl"`, "Ribbon 2", "Miso 711 m left of 1,050 m | Juno 0 m left of 861 m"),
+    (37, `"picked":49`, `"picked":48`, "Ribbon 1", first_only),
+  )
+  tab = open_save(save_of(farm_with_two_ribbons(rows: rows)).replace(before, after))
+  expect text_of(tab, ".cloths strong") == cloths and text_of(tab, ".shelf li") == skeins
+  expect tab.is_visible(notice("2 skeins and 1 cloth were")) and saved_farm(tab).loom.work is none
+  tab.click("Look at Juno's skein")
+  expect tab.is_visible("Meters 1 to 600: lost with a damaged save") == (cloths == "Ribbon 2")
 }
 
 test "cloths are rescued even if no skein can be" {

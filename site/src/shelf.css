@@ -1,5 +1,6 @@
 .shelf h2 { margin: 0 0 10px; font-size: 1.4rem; font-weight: 500 }
-.shelf h2 small { margin-left: 8px; font-size: 1rem; font-style: italic; color: var(--muted-foreground) }
+.shelf h2 small { display: inline-block; margin-left: 8px; font-size: 1rem; font-style: italic; color: var(--muted-foreground) }
+.hint { margin: -6px 0 10px; font: italic 1rem var(--font-heading); color: var(--muted-foreground) }
 ul { margin: 0; padding: 0; list-style: none }
 .shelf ul { display: grid; grid-template-columns: repeat(auto-fill, minmax(210px, 1fr)); gap: 16px }
 .shelf li { margin: 0 }
@@ -11,3 +12,14 @@ ul { margin: 0; padding: 0; list-style: none }
 .legend { display: flex; flex-wrap: wrap; gap: 2px 14px; font-size: 0.85rem }
 .legend li { display: flex; align-items: center; gap: 5px; margin: 0 }
 .legend i { width: 11px; height: 11px; border: 1px solid #0003; border-radius: 50% }
+
+.shares { display: grid; grid-template-columns: 10rem minmax(0, 1fr); align-items: center; gap: 4px 10px }
+.marks { display: flex; overflow: hidden; border-radius: 8px; box-shadow: 0 0 0 1px var(--edge) }
+.marks b { overflow: hidden; background: #232e55; color: #e9dfc8; box-shadow: inset -2px 0 var(--slip); font-size: 0.75rem; text-align: center }
+.marks b.unused { background: var(--muted); color: var(--foreground); box-shadow: none }
+.shares ol { grid-column: 1 / -1; margin: 0; padding-left: 1.5em; font-size: 0.85rem }
+.shares li { margin: 0 }
+
+@media (max-width: 640px) {
+  .shares { grid-template-columns: minmax(0, 1fr) }
+}

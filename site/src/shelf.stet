@@ -5,7 +5,7 @@ import ./focus
 import ./keeper
 import ./painting { Painting, save_picture }
 import ./ribbon { Ribbon }
-import ./rules/cocoon { Skein }
+import ./rules/stock { Stock, shares_of }
 import ./rules/thread { length }
 import ./words
 
@@ -14,19 +14,24 @@ const skeins_at_a_time = 10
 
 pub view Shelf() {
   var shown = skeins_at_a_time
-  live skeins = keeper.farm.skeins
-  live newest = @skeins[max(@skeins.size - @shown, 0)..].reversed()
+  live newest = keeper.stock[max(keeper.stock.size - @shown, 0)..].reversed()
 
   <section class="shelf" aria-label="Your skeins">
-    <h2>"Your skeins " <small>{words.shelf_total(@skeins)}</small></h2>
+    if keeper.stock.is_empty() {
+      <h2>"Your skeins"</h2>
+      <p class="hint">"Unwind a cocoon, and its skein will lie here."</p>
+    } else {
+      <h2>"Your skeins " <small>{words.shelf_total(keeper.stock)}</small></h2>
+    }
     if keeper.is_unsaved {
       <p class="alert warning" role="alert">
         "This tab isn't saving the room. Before you close or reload it, save a picture of any skein "
-        "that you want to keep."
+        "or cloth that you want to keep."
       </p>
     }
     <ul>
-      for skein in @newest key skein.spinner.text() {
+      for stock in @newest key stock.skein.spinner.text() {
+        skein = stock.skein
         <li>
           <button
             class="plain"
@@ -36,22 +41,25 @@ pub view Shelf() {
             <Painting
               aria-hidden="true"
               pane={hank_pane}
-              subject={skein}
-              on.paint={draw_hank(value, skein)}
+              subject={stock}
+              on.paint={draw_hank(value, stock)}
             />
             <strong>{skein.spinner.text()}</strong>
-            <span>{words.origin(skein)}</span>
+            <span>
+              {if stock.is_whole() { words.origin(skein) } else { words.left(stock) }}
+            </span>
           </button>
         </li>
       }
     </ul>
-    if @skeins.size > @shown {
+    if keeper.stock.size > @shown {
       <p><button on.click={@shown += skeins_at_a_time}>"Show older skeins"</button></p>
     }
   </section>
 }
 
-pub view SkeinCloseUp(skein: Skein) {
+pub view SkeinCloseUp(stock: Stock) {
+  skein = stock.skein
   name = skein.spinner.text()
 
   <h2>"{name}'s skein"</h2>
@@ -61,8 +69,8 @@ pub view SkeinCloseUp(skein: Skein) {
     role="img"
     aria-label="A striped skein"
     pane={hank_pane}
-    subject={skein}
-    on.paint={draw_hank(value, skein, caption: "{name} · {words.origin(skein)}")}
+    subject={stock}
+    on.paint={draw_hank(value, stock, caption: "{name} · {words.origin(skein)}")}
   />
   <Ribbon
     class="unwound"
@@ -75,6 +83,7 @@ pub view SkeinCloseUp(skein: Skein) {
       <li><i style.background-color={stripe.dye.color}></i>{words.stripe(stripe)}</li>
     }
   </ul>
+  if not stock.is_whole() { <Shares stock={stock}/> }
   <footer>
     <button
       class="ghost"
@@ -84,4 +93,27 @@ pub view SkeinCloseUp(skein: Skein) {
     </button>
     <button class="primary" autofocus on.click={keeper.look_away()}>"Put it on the shelf"</button>
   </footer>
+}
+
+// What went where, as a list, and as numbered marks that line up with the skein's stripes.
+view Shares(stock: Stock) {
+  shares = shares_of(stock.skein, keeper.loom)
+  whole = F64(length(stock.skein.stripes))
+
+  <div class="shares">
+    <strong>{words.left(stock)}</strong>
+    <div class="marks" aria-hidden="true">
+      for i, share in shares key i {
+        <b
+          class.unused={share.place == :in_skein}
+          style.width="{100.0 * F64(share.last - share.first + 1) / whole}%"
+        >
+          {i + 1}
+        </b>
+      }
+    </div>
+    <ol>
+      for i, share in shares key i { <li>{words.share(share)}</li> }
+    </ol>
+  </div>
 }

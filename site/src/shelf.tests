@@ -1,12 +1,14 @@
 import json
-import test_tabs { becomes_true, css }
+import test_tabs { becomes_true, css, wait }
 import ./art/brush { xy }
 import ./helpers {
-  color_in, feed_seen, junos_stripes, open_paused_room, open_room, open_saved_room, text_of, unwind,
+  color_in, farm_with_handkerchief, farm_with_two_ribbons, played_farm, feed_seen, junos_stripes,
+  open_paused_room, open_room, open_saved_room, text_of, unwind,
 }
 import ./rooms { farm_in_generation }
 import ./rules/family { Name }
 import ./rules/thread { Stretch }
+import ./rules/cocoon { Skein }
 
 with test_tabs
 
@@ -32,7 +34,7 @@ test "a skein is drawn with its stripes in order, each as wide as it's long" {
 test "the shelf adds up its skeins, newest first, and opens each" {
   set_time_limit(120s)
   tab = open_room()
-  expect text_of(tab, ".shelf small") == "Unwind a cocoon, and its skein will lie here."
+  expect text_of(tab, ".shelf .hint") == "Unwind a cocoon, and its skein will lie here."
   tab.click("Brisk")
   expect becomes_true(20s, () => tab.is_visible("Unwind Miso's flat sheet"))
   for cocoon in ["Juno's round cocoon", "Miso's flat sheet"] {
@@ -71,4 +73,49 @@ test "a long shelf shows its newest ten, counts them all, and offers the rest" {
   expect text_of(tab, ".shelf small") == "12 skeins, 8,400 m of silk"
   tab.click("Show older skeins")
   expect tab.count(css(".shelf li")) == 12 and tab.count(css(".shelf > p")) == 0
+}
+
+test "the empty shelf's hint is below its heading" {
+  tab = open_paused_room()
+  tab.resize(each(360, 1280), 800)
+  (heading, hint) = (tab.bounding_box(css(".shelf h2")), tab.bounding_box(css(".shelf .hint")))
+  expect text_of(tab, ".shelf h2") == "Your skeins" and hint.y >= heading.y + heading.height
+}
+
+test "a skein that's drawn on says what's left, keeps its stripes, and marks what went where" {
+  tab = open_saved_room(json.encode(farm_with_handkerchief()))
+  expect text_of(tab, ".shelf li") == "Miso 330 m left of 1,050 m | Juno 141 m left of 861 m"
+  expect text_of(tab, ".shelf small") == "2 skeins, 1,911 m of silk, 471 m left"
+  tab.click("Look at Juno's skein")
+  expect tab.texts(css(".legend li")) == junos_stripes
+  expect text_of(tab, ".shares strong") == "141 m left of 861 m"
+  expect tab.texts(css(".shares li"))
+    == ["Meters 1 to 720: the warp of Handkerchief 1", "Meters 721 to 861: still in the skein"]
+  (stripes, mark) = (tab.bounding_box(css(".unwound ol")), tab.bounding_boxes(css(".marks b"))[1])
+  expect mark.x.is_near(stripes.x + stripes.width * 720.0 / 861.0, 1.0)
+}
+
+test "a skein that's used up stays on the shelf, and says which of it is on the loom" {
+  tab = open_saved_room(json.encode(farm_with_two_ribbons(rows: 30)))
+  expect text_of(tab, ".shelf li") == "Miso 711 m left of 1,050 m | Juno 0 m left of 861 m"
+  tab.click("Look at Juno's skein")
+  expect tab.texts(css(".shares li")) == [
+    "Meters 1 to 300: the warp of Ribbon 1",
+    "Meters 301 to 600: the weft of Ribbon 1",
+    "Meters 601 to 861: the warp on the loom",
+  ]
+}
+
+test "the less of a skein is left, the thinner it looks" {
+  set_time_limit(120s)
+  depths = [played_farm(), farm_with_handkerchief(), farm_with_two_ribbons()].map(farm => {
+    tab = open_saved_room(json.encode(farm))
+    tab.click("Look at Juno's skein")
+    wait(500ms)
+    column = List.filled_by(50, i => color_in(tab, "#hank", hank_pane, xy(205, F64(65 + 4 * i))))
+    tab.close()
+    column.count(color => color.r > 90)
+  })
+
+  expect depths[0] > depths[1] > depths[2] > 0
 }

@@ -3,6 +3,7 @@ import ./rules/cocoon { Skein }
 import ./rules/corner { Corner, anchors_needed }
 import ./rules/piece { Kind, Piece }
 import ./rules/silkworm { Silkworm, final_molt, leaves_to_outgrow }
+import ./rules/stock { Share, Stock }
 import ./rules/thread { Stretch, length }
 
 pub fn meters(count: Int) -> Text { "{count.with_commas()} m" }
@@ -58,10 +59,26 @@ pub fn piece(woven: Piece) -> Text { "{woven.weave.name} {woven.kind.name}" }
 
 pub fn size(kind: Kind) -> Text { "{kind.threads} warp threads by {kind.rows} weft rows" }
 
-pub fn shelf_total(skeins: [Skein]) -> Text {
-  if skeins.is_empty() { return "Unwind a cocoon, and its skein will lie here." }
-  total = skeins.sum(skein => length(skein.stripes))
-  "{skeins.size.with_noun("skein", "skeins")}, {meters(total)} of silk"
+pub fn left(stock: Stock) -> Text {
+  "{meters(stock.left)} left of {meters(length(stock.skein.stripes))}"
+}
+
+pub fn share(part: Share) -> Text {
+  place = match part.place {
+    :in_cloth(cloth, side) => "the {side.name} of {cloth.text()}"
+    :on_loom(side) => "the {side.name} on the loom"
+    :lost => "lost with a damaged save"
+    :in_skein => "still in the skein"
+  }
+
+  "Meters {span(part.first, part.last)}: {place}"
+}
+
+pub fn shelf_total(shelf: [Stock]) -> Text {
+  total = shelf.sum(stock => length(stock.skein.stripes))
+  unused = shelf.sum(stock => stock.left)
+  whole = "{shelf.size.with_noun("skein", "skeins")}, {meters(total)} of silk"
+  if unused == total { whole } else { "{whole}, {meters(unused)} left" }
 }
 
 pub fn rescue(skeins: Int, cloths: Int) -> Text {

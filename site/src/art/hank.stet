@@ -1,7 +1,7 @@
 // A skein, twisted into a hank. Its stripes run from left to right, each as wide as it is long.
 import browser
 import math { pi }
-import ../rules/cocoon { Skein }
+import ../rules/stock { Stock }
 import ../rules/thread { Stretch, length }
 import ./brush { Pane, Pen, Vector, blend, drawn_at, oval, wobble, xy }
 import ./wheel { draw_backcloth }
@@ -13,25 +13,29 @@ const right = 670.0
 const middle = 165.0
 const fiber_count = 56
 
-// A longer thread makes a plumper hank, and a double's is lumpy, as real double silk is.
+// The more thread is left, the plumper the hank. A double's is lumpy, as real double silk is.
 data Twist { crossings: Int, plumpness: F64, lumpiness: F64 }
 
-fn twist_of(skein: Skein) -> Twist {
+fn twist_of(stock: Stock) -> Twist {
+  (skein, whole) = (stock.skein, F64(length(stock.skein.stripes)))
+
+  // One that's used up is still a wisp, which shows its stripes.
+  thinning = if stock.is_whole() { 1.0 } else { 0.2 + 0.7 * F64(stock.left) / whole }
   Twist {
     crossings: if skein.shape == :sheet { 4 } else { 6 },
-    plumpness: 18.0 + F64(length(skein.stripes)) / 45.0,
+    plumpness: (18.0 + whole / 45.0) * thinning,
     lumpiness: if skein.shape == :double { 1.0 } else { 0.0 },
   }
 }
 
-pub fn draw_hank(pen: Pen, skein: Skein, caption: Str = "") {
+pub fn draw_hank(pen: Pen, stock: Stock, caption: Str = "") {
   draw_backcloth(pen)
   for i in 0..6 {
     oval(pen, xy(360, 272), 300.0 - 24.0 * F64(i), 16.0 - 2.0 * F64(i), "#0a0e2214")
   }
 
-  twist = twist_of(skein)
-  dyes = stripe_paint(pen, skein.stripes)
+  twist = twist_of(stock)
+  dyes = stripe_paint(pen, stock.skein.stripes)
 
   // Two plies cross again and again. The one that passes behind is drawn first.
   for direction in [-1.0, 1.0] {

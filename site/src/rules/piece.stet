@@ -37,6 +37,11 @@ pub fn Weave.has_warp_on_top(self, thread: Size, row: Size) -> Bool {
   }
 }
 
+pub table Side | label: Str {
+  warp         | "Warp"
+  weft         | "Weft"
+}
+
 // While it's only planned, it may be short of silk.
 pub data Piece { kind: Kind, weave: Weave, warp: List<Cut>, weft: List<Cut> }
 pub Piece is Json
@@ -55,9 +60,12 @@ pub fn Piece.new(kind: Kind, weave: Weave, warp: [Skein], weft: [Skein], earlier
 // In the order that they were taken.
 pub fn Piece.cuts(self) -> List<Cut> { @warp + @weft }
 
-pub fn Piece.warp_short_by(self) -> Int { @kind.meters() - meters_in(@warp) }
-pub fn Piece.weft_short_by(self) -> Int { @kind.meters() - meters_in(@weft) }
-pub fn Piece.has_its_silk(self) -> Bool { @warp_short_by() == 0 and @weft_short_by() == 0 }
+pub fn Piece.cuts_of(self, side: Side) -> [Cut] {
+  if side == :warp { @warp } else { @weft }
+}
+
+pub fn Piece.short_by(self, side: Side) -> Int { @kind.meters() - meters_in(@cuts_of(side)) }
+pub fn Piece.has_its_silk(self) -> Bool { @short_by(:warp) == 0 and @short_by(:weft) == 0 }
 
 // It has just the silk that it needs, and no meter twice.
 pub spec fn Piece.is_sound(self) -> Bool {

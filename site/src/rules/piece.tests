@@ -77,7 +77,7 @@ test "every crossing of every piece has the silk that a weaver would have laid t
 test "a piece that's short has silk as far as that goes" {
   warp = take_silk(speckled_skeins(1), 31, [])
   piece = Piece { kind: :ribbon, weave: :tabby, warp, weft: [] }
-  expect piece.warp_short_by() == 269 and piece.weft_short_by() == 300 and not piece.has_its_silk()
+  expect piece.short_by(:warp) == 269 and piece.short_by(:weft) == 300 and not piece.has_its_silk()
   for crossing in piece.crossings() {
     is_reached = crossing.thread < 2 or (crossing.thread == 2 and crossing.row < 5)
     expect (crossing.warp is not none) == is_reached and crossing.weft is none

@@ -1,0 +1,62 @@
+// What's left of each skein, and where the rest of it went.
+import ./cocoon { Skein }
+import ./cut { Cut, meters_used }
+import ./family { Name }
+import ./loom { ClothName, Loom }
+import ./piece { Piece, Side }
+import ./thread { length }
+
+pub data Stock { skein: Skein, left: Int }
+
+pub fn Stock.is_whole(self) -> Bool { @left == length(@skein.stripes) }
+
+// A damaged skein may be shorter than a cloth says that it was, and then it's used up.
+pub fn stock_of(skeins: [Skein], cuts: [Cut]) -> List<Stock> {
+  claim result.size == skeins.size
+  claim every i, skein in skeins {
+    result[i].skein == skein
+      and result[i].left == max(length(skein.stripes) - meters_used(cuts, skein.spinner), 0)
+  }
+
+  // There may be thousands of each, so this goes through the cuts only once.
+  var used = Map<Name, Int>()
+  for cut in cuts { used[cut.skein] = max(used.get(cut.skein) else 0, cut.last) }
+
+  skeins.map(skein => {
+    Stock { skein, left: max(length(skein.stripes) - (used.get(skein.spinner) else 0), 0) }
+  })
+}
+
+// Meters are only lost with a cloth that a rescue couldn't keep.
+pub type Place = in_cloth(ClothName, Side) | on_loom(Side) | lost | in_skein
+pub data Share { first: Int, last: Int, place: Place }
+
+// Where each part of a skein is, from its first meter to its last.
+pub fn shares_of(skein: Skein, loom: Loom) -> List<Share> {
+  var taken = loom.cloths.flat_map(cloth => shares_in(cloth.piece, skein.spinner, cloth.name()))
+  if loom.work is some(work) { taken.append(shares_in(work.piece, skein.spinner, none)) }
+
+  whole = length(skein.stripes)
+  var shares = List<Share>(), next = 1
+  for share in taken.sorted_by(it => it.first) {
+    if share.first > whole { break }
+    if share.first > next {
+      shares.push(Share { first: next, last: share.first - 1, place: :lost })
+    }
+
+    shares.push(Share { ..share, last: min(share.last, whole) })
+    next = share.last + 1
+  }
+
+  place = if taken.any(share => share.first > whole) { Place.lost } else { Place.in_skein }
+  if next <= whole { shares.push(Share { first: next, last: whole, place }) }
+  shares
+}
+
+fn shares_in(piece: Piece, skein: Name, cloth: ClothName?) -> List<Share> {
+  Side.all.flat_map(side => {
+    place = if cloth is some(name) { Place.in_cloth(name, side) } else { Place.on_loom(side) }
+    cuts = piece.cuts_of(side).filter(cut => cut.skein == skein)
+    cuts.map(cut => Share { first: cut.first, last: cut.last, place })
+  })
+}
