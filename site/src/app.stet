@@ -41,7 +41,10 @@ view Page() {
     <Guide/>
     match keeper.close_up {
       some(:silk(spinner)) => <ReelDialog key={spinner.text()} spinner={spinner}/>
-      some(:cloth(name)) => <LoomDialog finished={name}/>
+      // These share a dialog, which stays open as a piece becomes a cloth.
+      some(subject) => <LoomDialog
+        finished={if subject is :cloth(name) { some(name) } else { none }}
+      />
       none => {}
     }
     <toasts.ToastList/>

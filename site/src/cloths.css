@@ -1,4 +1,4 @@
-.cloths h2 { margin: 0 0 10px; font-size: 1.4rem; font-weight: 500 }
+.cloths h2 { min-height: 32px; margin: 0 0 10px; font-size: 1.4rem; font-weight: 500 }
 ul, ol { margin: 0; padding: 0; list-style: none }
 li { margin: 0 }
 .cloths ul { display: grid; grid-template-columns: repeat(auto-fill, minmax(150px, 1fr)); gap: 16px }

@@ -221,6 +221,20 @@ pub fn saved_picture(tab: BrowserTab) -> TestFile {
   tab.downloads()[0]
 }
 
+// Fills in the planner, which has to be open with no skeins chosen.
+pub fn plan_piece(tab: BrowserTab, kind: Str, weave_name: Str, warp: [Str], weft: [Str]) {
+  tab.click(kind)
+  tab.click(weave_name)
+  for (side, names) in [("warp", warp), ("weft", weft)] {
+    for name in names {
+      tab.click("Add a skein to the {side}")
+      offered = tab.texts(css("[role=option] strong"))
+      index = offered.find_where(it => it == name) else panic("{name} isn't offered")
+      tab.click(css("[role=option]:nth-child({index + 1})"))
+    }
+  }
+}
+
 pub fn unwind(tab: BrowserTab, cocoon: Str) {
   tab.click("Unwind {cocoon}")
   tab.click("Wind it for me")

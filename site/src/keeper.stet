@@ -65,7 +65,7 @@ pub var rescued_cloths = @saved.value.rescued_cloths
 pub var seconds = 0.0
 var seconds_saved = 0.0
 
-pub type CloseUp = silk(Name) | cloth(ClothName)
+pub type CloseUp = silk(Name) | loom | cloth(ClothName)
 
 // What's being looked at close up. The room waits meanwhile, so that nobody goes hungry.
 pub var close_up: CloseUp? = none
@@ -122,6 +122,7 @@ fn catch_up() {
 fn is_gone(subject: CloseUp) -> Bool {
   match subject {
     :silk(name) => @farm.cocoon_of(name) is none and @farm.skein_of(name) is none
+    :loom => false
     :cloth(name) => @farm.loom.cloth_named(name) is none
   }
 }

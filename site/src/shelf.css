@@ -1,6 +1,7 @@
-.shelf h2 { margin: 0 0 10px; font-size: 1.4rem; font-weight: 500 }
+.shelf header { display: flex; flex-wrap: wrap; align-items: start; justify-content: space-between; gap: 6px 16px; margin-bottom: 10px }
+.shelf h2 { margin: 0; font-size: 1.4rem; font-weight: 500 }
 .shelf h2 small { display: inline-block; margin-left: 8px; font-size: 1rem; font-style: italic; color: var(--muted-foreground) }
-.hint { margin: -6px 0 10px; font: italic 1rem var(--font-heading); color: var(--muted-foreground) }
+.hint { margin: 2px 0 0; font: italic 1rem var(--font-heading); color: var(--muted-foreground) }
 ul { margin: 0; padding: 0; list-style: none }
 .shelf ul { display: grid; grid-template-columns: repeat(auto-fill, minmax(210px, 1fr)); gap: 16px }
 .shelf li { margin: 0 }

@@ -17,12 +17,22 @@ pub view Shelf() {
   live newest = keeper.stock[max(keeper.stock.size - @shown, 0)..].reversed()
 
   <section class="shelf" aria-label="Your skeins">
-    if keeper.stock.is_empty() {
-      <h2>"Your skeins"</h2>
-      <p class="hint">"Unwind a cocoon, and its skein will lie here."</p>
-    } else {
-      <h2>"Your skeins " <small>{words.shelf_total(keeper.stock)}</small></h2>
-    }
+    <header>
+      <div>
+        if keeper.stock.is_empty() {
+          <h2>"Your skeins"</h2>
+          <p class="hint">"Unwind a cocoon, and its skein will lie here."</p>
+        } else {
+          <h2>"Your skeins " <small>{words.shelf_total(keeper.stock)}</small></h2>
+        }
+      </div>
+      <div class="row">
+        if keeper.loom.work is some(work) {
+          <span class="on-loom">"A {words.piece(work.piece)}, {words.progress(work)}"</span>
+        }
+        <button on.click={focus.open_close_up(event, :loom)}>"Open the loom"</button>
+      </div>
+    </header>
     if keeper.is_unsaved {
       <p class="alert warning" role="alert">
         "This tab isn't saving the room. Before you close or reload it, save a picture of any skein "

@@ -1,7 +1,8 @@
 // What the page says about the farm.
 import ./rules/cocoon { Skein }
 import ./rules/corner { Corner, anchors_needed }
-import ./rules/piece { Kind, Piece }
+import ./rules/loom { Work }
+import ./rules/piece { Kind, Piece, Side }
 import ./rules/silkworm { Silkworm, final_molt, leaves_to_outgrow }
 import ./rules/stock { Share, Stock }
 import ./rules/thread { Stretch, length }
@@ -58,6 +59,22 @@ pub fn span(first: Int, last: Int) -> Text { "{first.with_commas()} to {last.wit
 pub fn piece(woven: Piece) -> Text { "{woven.weave.name} {woven.kind.name}" }
 
 pub fn size(kind: Kind) -> Text { "{kind.threads} warp threads by {kind.rows} weft rows" }
+
+pub fn supply(planned: Piece, side: Side) -> Text {
+  short = planned.short_by(side)
+  if short > 0 { return "The {side.name} is {meters(short)} short." }
+  "The {side.name} has its {meters(planned.kind.meters())}."
+}
+
+pub fn preview(planned: Piece) -> Text {
+  if planned.has_its_silk() {
+    "A preview, which spends no silk"
+  } else {
+    "Add skeins to fill it in"
+  }
+}
+
+pub fn progress(work: Work) -> Text { "{work.rows} of {work.piece.kind.rows} rows woven" }
 
 pub fn left(stock: Stock) -> Text {
   "{meters(stock.left)} left of {meters(length(stock.skein.stripes))}"

@@ -31,6 +31,11 @@ pub fn spread_of(kind: Kind, canvas_width: F64) -> Spread {
 
 pub fn draw_cloth(pen: Pen, piece: Piece, caption: Str = "") {
   draw_backing(pen)
+  if not piece.has_its_silk() {
+    spread = spread_of(piece.kind, max(F64(pen.canvas.width), 1.0))
+    block(pen, spread.corner, spread.size, "#e9dfc81c")
+  }
+
   draw_piece(pen, piece, piece.kind.rows)
   pen.font = "italic 17px 'Iowan Old Style', Palatino, Georgia, serif"
   pen.text_align = :center

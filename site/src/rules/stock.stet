@@ -4,11 +4,16 @@ import ./cut { Cut, meters_used }
 import ./family { Name }
 import ./loom { ClothName, Loom }
 import ./piece { Piece, Side }
-import ./thread { length }
+import ./thread { Stretch, length, part_of }
 
 pub data Stock { skein: Skein, left: Int }
 
 pub fn Stock.is_whole(self) -> Bool { @left == length(@skein.stripes) }
+
+pub fn Stock.stripes_left(self) -> List<Stretch> {
+  whole = length(@skein.stripes)
+  part_of(@skein.stripes, whole - @left, whole)
+}
 
 // A damaged skein may be shorter than a cloth says that it was, and then it's used up.
 pub fn stock_of(skeins: [Skein], cuts: [Cut]) -> List<Stock> {

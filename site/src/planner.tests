@@ -1,0 +1,98 @@
+import json
+import test_tabs { BrowserTab, css, wait }
+import ./helpers {
+  expect_first_handkerchief, farm_with_handkerchief, farm_with_two_ribbons, open_paused_room,
+  open_saved_room, plan_piece, played_farm, row_begins, saved_farm, text_of,
+}
+import ./rules/cocoon { Skein }
+import ./rules/farm { Farm }
+import ./rules/opening { opening_farm }
+
+with test_tabs
+
+fn open_loom(farm: Farm) -> BrowserTab {
+  tab = open_saved_room(json.encode(farm))
+  tab.click("Open the loom")
+  tab
+}
+
+fn offered(tab: BrowserTab) -> List<Text> {
+  tab.click("Add a skein to the warp")
+  tab.texts(css("[role=option] strong"))
+}
+
+test "a preview shows the cloth and spends nothing, and setting up takes the silk" {
+  tab = open_loom(played_farm())
+  plan_piece(tab, "Handkerchief", "Tabby", ["Juno"], ["Miso"])
+  expect text_of(tab, ".needs")
+    == "A handkerchief is 60 warp threads by 60 weft rows, and needs 720 m each way."
+  expect text_of(tab, ".side header p") == "The warp has its 720 m. | The weft has its 720 m."
+  expect text_of(tab, ".chosen small") == "gives 720 of 861 m | gives 720 of 1,050 m"
+  expect_first_handkerchief(tab, "#preview")
+  expect text_of(tab, ".shelf small") == "2 skeins, 1,911 m of silk"
+  tab.click("Set up the loom")
+  expect text_of(tab, ".shelf small") == "2 skeins, 1,911 m of silk, 471 m left"
+  expect text_of(tab, ".on-loom") == "A tabby handkerchief, 0 of 60 rows woven"
+
+  // Unpicking gives back the plan as well as the silk.
+  tab.click("Unpick it")
+  expect text_of(tab, ".shelf small") == "2 skeins, 1,911 m of silk"
+  expect_first_handkerchief(tab, "#preview")
+}
+
+test "a plan that's short says by how much, and can't be set up" {
+  tab = open_loom(farm_with_handkerchief())
+  plan_piece(tab, "Ribbon", "Tabby", ["Juno", "Miso"], ["Miso"])
+  expect text_of(tab, ".side header p") == "The warp has its 300 m. | The weft is 129 m short."
+  expect tab.is_disabled("Set up the loom")
+  tab.click("Take Juno out of the warp")
+  tab.click("Take Miso out of the weft")
+  plan_piece(tab, "Handkerchief", "Tabby", [], ["Juno"])
+  expect text_of(tab, ".side header p") == "The warp is 390 m short. | The weft is 579 m short."
+  expect tab.is_disabled("Set up the loom")
+  expect saved_farm(tab).loom == farm_with_handkerchief().loom
+}
+
+test "a list can be put in another order by keys, and the preview follows" {
+  tab = open_loom(played_farm())
+  plan_piece(tab, "Ribbon", "Twill", ["Miso", "Juno"], ["Juno"])
+  expect row_begins(tab, "#preview", :ribbon, 0) == "Plain Plain Honey Honey"
+  tab.press_in(css(".warp li:first-child > button"), "space")
+  for key in ["down", "space"] { tab.press(key) }
+  expect tab.texts(css(".warp .chosen strong")) == ["Juno", "Miso"]
+  expect row_begins(tab, "#preview", :ribbon, 0) == "Honey Honey Rosehip Rosehip"
+}
+
+test "a skein that's used up isn't offered" {
+  expect offered(open_loom(farm_with_handkerchief())) == ["Miso", "Juno"]
+  expect offered(open_loom(farm_with_two_ribbons())) == ["Miso"]
+}
+
+test "the loom says so when there's no silk at all" {
+  tab = open_paused_room()
+  tab.click("Open the loom")
+  expect tab.is_visible("There's no silk to weave. Unwind a cocoon, and come back with its skein.")
+  expect tab.is_disabled("Set up the loom") and offered(tab).is_empty()
+}
+
+test "a long shelf offers its newest hundred, and typing finds any other" {
+  skein = played_farm().skeins[0]
+  skeins =
+    List.filled_by(120, i => Skein { ..skein, spinner: Name { family: :bao, generation: i + 1 } })
+  tab = open_loom(Farm.rescued([skein] + skeins))
+  names = offered(tab)
+  expect names.size == 100 and names[0] == "Bao 120"
+  tab.type("Add a skein to the warp", "jU")
+  tab.press("enter")
+  expect tab.texts(css(".warp .chosen strong")) == ["Juno"]
+}
+
+test "at Gentle, the room waits for the loom, and goes on once that's closed" {
+  set_time_limit(120s)
+  tab = open_loom(opening_farm())
+  wait(45s)
+  expect text_of(tab, ".leaf-count") == "18 leaves"
+  tab.click("Close")
+  wait(45s)
+  expect text_of(tab, ".leaf-count") == "23 leaves"
+}
