@@ -98,18 +98,19 @@ dialog.close-up[open] { display: grid; gap: 10px }
 
 /* A cloth stands upright, beside its words if there's room */
 
-dialog.upright { width: min(940px, 100vw - 20px) }
+dialog.at-loom { width: min(940px, 100vw - 20px); padding-bottom: 0 }
+.upright { display: grid; grid-template-columns: minmax(0, 1fr); gap: 10px; outline: none }
+.upright > h2, .upright .details p { margin: 0 }
 .upright canvas { width: min(100%, 46dvh); aspect-ratio: 4 / 5; justify-self: center }
-.upright .details { display: grid; align-content: start; gap: 12px; min-width: 0 }
-.upright .details p { margin: 0 }
+.upright .details { display: grid; align-content: start; gap: 12px }
+#loom { cursor: grab; touch-action: pan-y }
 
 /* The buttons stay in view, or focusing one would scroll the cloth out of it. */
-dialog.upright { padding-bottom: 0 }
 .upright footer { position: sticky; bottom: 0; margin: 0; padding-block: 8px 16px; border-top: 1px solid var(--edge); background: var(--slip) }
 .upright .details :is(input, button) { scroll-margin-bottom: 70px }
 
 @media (min-width: 641px) {
-  dialog.upright[open] { grid-template: auto 1fr auto / min(480px, 42vw, 80dvh - 70px) minmax(0, 1fr); column-gap: 24px }
+  .upright { grid-template: auto 1fr auto / min(480px, 42vw, 80dvh - 70px) minmax(0, 1fr); column-gap: 24px }
   .upright > * { grid-column: 2 }
   .upright > canvas { grid-area: 1 / 1 / -1; width: 100%; margin-bottom: 24px; position: sticky; top: 0 }
 }

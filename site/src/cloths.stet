@@ -7,6 +7,7 @@ import ./keeper
 import ./painting { Painting, save_picture }
 import ./rules/loom { Cloth }
 import ./rules/piece { Piece, Side }
+import ./upright { Upright }
 import ./words
 
 // A cloth takes a while to paint, as a hank does.
@@ -46,23 +47,25 @@ pub view Cloths() {
 }
 
 pub view ClothCloseUp(cloth: Cloth) {
-  <h2>{cloth.name().text()}</h2>
-  <Painting
-    id="cloth"
-    role="img"
-    aria-label="A {words.piece(cloth.piece)}"
-    pane={cloth_pane}
-    subject={cloth}
-    on.paint={draw_cloth(value, cloth.piece, caption: caption(cloth))}
-  />
-  <div class="details">
-    <p>"A {words.piece(cloth.piece)}, {words.size(cloth.piece.kind)}."</p>
-    <Sources piece={cloth.piece}/>
-  </div>
-  <footer>
-    <button class="ghost" on.click={await save_large_picture(cloth)}>"Save a picture"</button>
-    <button class="primary" autofocus on.click={keeper.look_away()}>"Put it on the shelf"</button>
-  </footer>
+  <Upright>
+    <h2>{cloth.name().text()}</h2>
+    <Painting
+      id="cloth"
+      role="img"
+      aria-label="A {words.piece(cloth.piece)}"
+      pane={cloth_pane}
+      subject={cloth}
+      on.paint={draw_cloth(value, cloth.piece, caption: caption(cloth))}
+    />
+    <div class="details">
+      <p>"A {words.piece(cloth.piece)}, {words.size(cloth.piece.kind)}."</p>
+      <Sources piece={cloth.piece}/>
+    </div>
+    <footer>
+      <button class="ghost" on.click={await save_large_picture(cloth)}>"Save a picture"</button>
+      <button class="primary" autofocus on.click={keeper.look_away()}>"Put it on the shelf"</button>
+    </footer>
+  </Upright>
 }
 
 // Which meters of which skeins a piece has.

@@ -1,7 +1,7 @@
 .guide {
   grid-column: 1 / -1;
   display: grid;
-  grid-template-columns: repeat(auto-fit, minmax(240px, 1fr));
+  grid-template-columns: repeat(auto-fit, minmax(210px, 1fr));
   gap: 16px 32px;
   margin-top: 16px;
   padding-top: 16px;

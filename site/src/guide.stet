@@ -1,4 +1,4 @@
-// How to raise a silkworm, in four short parts.
+// How to raise a silkworm and weave its silk, in five short parts.
 
 pub view Guide() {
   <section class="guide" aria-label="How it works">
@@ -31,6 +31,14 @@ pub view Guide() {
       <p>
         "Turn the reel, and every meter comes off in the order that it was spun. The room waits "
         "while you're at the reel or away, and this browser keeps it for your next visit."
+      </p>
+    </div>
+    <div>
+      <h2>"Weave"</h2>
+      <p>
+        "Open the loom from the shelf, and choose skeins for the warp, which runs down and up, and "
+        "the weft, which runs across. Each throw of the shuttle adds a row. Until the last, you can "
+        "unpick it and get all the silk back."
       </p>
     </div>
   </section>

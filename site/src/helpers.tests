@@ -235,6 +235,12 @@ pub fn plan_piece(tab: BrowserTab, kind: Str, weave_name: Str, warp: [Str], weft
   }
 }
 
+pub fn weave_piece(tab: BrowserTab) {
+  tab.click("Set up the loom")
+  tab.click("Weave it for me")
+  wait(15s)
+}
+
 pub fn unwind(tab: BrowserTab, cocoon: Str) {
   tab.click("Unwind {cocoon}")
   tab.click("Wind it for me")

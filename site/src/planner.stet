@@ -11,6 +11,7 @@ import ./rules/family { Name }
 import ./rules/loom { Plan }
 import ./rules/piece { Kind, Piece, Side, Weave }
 import ./rules/stock { Stock }
+import ./upright { Upright }
 import ./words
 
 // The rest are found by typing.
@@ -33,61 +34,63 @@ pub fn unpick(piece: Piece) {
     weft: piece.weft.map(cut => cut.skein),
   }
 
-  keeper.attempt(it => it.unpick())
+  keeper.attempt(it => if it.loom.work?.piece == piece { it.unpick() })
 }
 
 pub view Planner() {
   live piece = keeper.farm.preview(@plan)
   live usable = keeper.stock.filter(stock => stock.left > 0).reversed()
 
-  <h2>"The loom"</h2>
-  <Painting
-    id="preview"
-    role="img"
-    aria-label="A preview of the {words.piece(@piece)}"
-    pane={cloth_pane}
-    subject={@piece}
-    on.paint={draw_cloth(value, @piece, caption: words.preview(@piece))}
-  />
-  <div class="details">
-    <div class="choices">
-      <div class="segmented" role="group" aria-label="Piece">
-        for kind in Kind.all {
-          <button
-            aria-pressed={@plan.kind == kind}
-            autofocus={@plan.kind == kind}
-            on.click={@plan.kind = kind}
-          >
-            {kind.label}
-          </button>
-        }
+  <Upright>
+    <h2>"The loom"</h2>
+    <Painting
+      id="preview"
+      role="img"
+      aria-label="A preview of the {words.piece(@piece)}"
+      pane={cloth_pane}
+      subject={@piece}
+      on.paint={draw_cloth(value, @piece, caption: words.preview(@piece))}
+    />
+    <div class="details">
+      <div class="choices">
+        <div class="segmented" role="group" aria-label="Piece">
+          for kind in Kind.all {
+            <button
+              aria-pressed={@plan.kind == kind}
+              autofocus={@plan.kind == kind}
+              on.click={@plan.kind = kind}
+            >
+              {kind.label}
+            </button>
+          }
+        </div>
+        <div class="segmented" role="group" aria-label="Weave">
+          for weave in Weave.all {
+            <button aria-pressed={@plan.weave == weave} on.click={@plan.weave = weave}>
+              {weave.label}
+            </button>
+          }
+        </div>
       </div>
-      <div class="segmented" role="group" aria-label="Weave">
-        for weave in Weave.all {
-          <button aria-pressed={@plan.weave == weave} on.click={@plan.weave = weave}>
-            {weave.label}
-          </button>
-        }
-      </div>
-    </div>
-    <p class="needs">
-      "A {@plan.kind.name} is {words.size(@plan.kind)}, and needs "
-      "{words.meters(@plan.kind.meters())} each way."
-    </p>
-    if @usable.is_empty() {
-      <p class="alert">
-        "There's no silk to weave. Unwind a cocoon, and come back with its skein."
+      <p class="needs">
+        "A {@plan.kind.name} is {words.size(@plan.kind)}, and needs "
+        "{words.meters(@plan.kind.meters())} each way."
       </p>
-    }
-    <SkeinList side={:warp} names={edit @plan.warp} usable={@usable} piece={@piece}/>
-    <SkeinList side={:weft} names={edit @plan.weft} usable={@usable} piece={@piece}/>
-  </div>
-  <footer>
-    <button class="ghost" on.click={keeper.look_away()}>"Close"</button>
-    <button class="primary" disabled={not @piece.has_its_silk()} on.click={set_up()}>
-      "Set up the loom"
-    </button>
-  </footer>
+      if @usable.is_empty() {
+        <p class="alert">
+          "There's no silk to weave. Unwind a cocoon, and come back with its skein."
+        </p>
+      }
+      <SkeinList side={:warp} names={edit @plan.warp} usable={@usable} piece={@piece}/>
+      <SkeinList side={:weft} names={edit @plan.weft} usable={@usable} piece={@piece}/>
+    </div>
+    <footer>
+      <button class="ghost" on.click={keeper.look_away()}>"Close"</button>
+      <button class="primary" disabled={not @piece.has_its_silk()} on.click={set_up()}>
+        "Set up the loom"
+      </button>
+    </footer>
+  </Upright>
 }
 
 view SkeinList(side: Side, edit names: List<Name>, usable: List<Stock>, piece: Piece) {
