@@ -221,6 +221,12 @@ pub fn saved_picture(tab: BrowserTab) -> TestFile {
   tab.downloads()[0]
 }
 
+pub fn open_loom(farm: Farm) -> BrowserTab {
+  tab = open_saved_room(json.encode(farm))
+  tab.click("Open the loom")
+  tab
+}
+
 // Fills in the planner, which has to be open with no skeins chosen.
 pub fn plan_piece(tab: BrowserTab, kind: Str, weave_name: Str, warp: [Str], weft: [Str]) {
   tab.click(kind)

@@ -1,20 +1,13 @@
-import json
 import test_tabs { BrowserTab, css, wait }
 import ./helpers {
   expect_first_handkerchief, farm_with_handkerchief, farm_with_two_ribbons, open_paused_room,
-  open_saved_room, plan_piece, played_farm, row_begins, saved_farm, text_of,
+  open_loom, plan_piece, played_farm, row_begins, saved_farm, text_of,
 }
 import ./rules/cocoon { Skein }
 import ./rules/farm { Farm }
 import ./rules/opening { opening_farm }
 
 with test_tabs
-
-fn open_loom(farm: Farm) -> BrowserTab {
-  tab = open_saved_room(json.encode(farm))
-  tab.click("Open the loom")
-  tab
-}
 
 fn offered(tab: BrowserTab) -> List<Text> {
   tab.click("Add a skein to the warp")

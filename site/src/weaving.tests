@@ -4,8 +4,8 @@ import test_tabs { BrowserTab, css, open_blank_tab, wait }
 import ./art/cloth { spread_of }
 import ./helpers {
   crossings_seen, expect_first_handkerchief, farm_with_four_misos, farm_with_handkerchief,
-  farm_with_two_ribbons, open_room_with_two_cocoons, open_saved_room, plan_piece, played_farm,
-  row_begins, saved_farm, saved_picture, text_of, unwind, weave_piece,
+  farm_with_two_ribbons, open_room_with_two_cocoons, open_loom, open_saved_room, plan_piece,
+  played_farm, row_begins, saved_farm, saved_picture, text_of, unwind, weave_piece,
 }
 
 with test_tabs
@@ -101,14 +101,8 @@ test "by keyboard alone, a piece is begun, left, unpicked, and then woven to its
   expect tab.is_focused("Open the loom")
 }
 
-fn open_ribbon_on_loom() -> BrowserTab {
-  tab = open_saved_room(json.encode(farm_with_two_ribbons(rows: 0)))
-  tab.click("Open the loom")
-  tab
-}
-
 test "each stroke of a drag is one throw, and a hover, a tap or a nudge is none" {
-  tab = open_ribbon_on_loom()
+  tab = open_loom(farm_with_two_ribbons(rows: 0))
   for x in [100.0, 400.0, 100.0] { tab.point_at(css("#loom"), x, 300.0) }
   tab.click(css("#loom"))
   tab.point_at(css("#loom"), 40.0, 300.0)
@@ -126,7 +120,7 @@ test "each stroke of a drag is one throw, and a hover, a tap or a nudge is none"
 
 test "weaving by itself can be stopped, and stops when the loom is left" {
   set_time_limit(120s)
-  tab = open_ribbon_on_loom()
+  tab = open_loom(farm_with_two_ribbons(rows: 0))
   tab.click("Weave it for me")
   wait(3s)
   tab.click(each("Stop weaving", "Leave it for later"))

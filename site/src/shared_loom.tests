@@ -1,0 +1,104 @@
+// Two windows at one loom, and a loom that can't be saved.
+import json
+import test_tabs { BrowserTab, css, wait }
+import ./helpers {
+  farm_with_two_ribbons, juno, miso, open_room, open_loom, plan_piece, played_farm, saved_farm,
+  text_of, weave, weave_piece,
+}
+import ./rules/farm { Farm }
+import ./rules/loom { Plan }
+
+with test_tabs
+
+fn save_unheard(tab: BrowserTab, farm: Farm) {
+  tab.store(:local, "silk-room", "\{\"revision\":50,\"farm\":{json.encode(farm)}}", is_heard: false)
+}
+
+test "a plan in one window is short once the other has woven its silk" {
+  set_time_limit(120s)
+  first = open_loom(played_farm())
+  plan_piece(first, "Handkerchief", "Tabby", ["Juno"], ["Miso"])
+  second = open_room()
+  second.click("Open the loom")
+  plan_piece(second, "Ribbon", "Twill", ["Juno", "Miso"], ["Juno"])
+  weave_piece(second)
+  expect text_of(first, ".side header p") == "The warp is 459 m short. | The weft has its 720 m."
+  expect first.is_disabled("Set up the loom")
+  for tab in [first, second] {
+    expect text_of(tab, ".cloths strong") == "Ribbon 1"
+    expect text_of(tab, ".shelf li") == "Miso 1,050 m from a flat sheet | Juno 261 m left of 861 m"
+  }
+}
+
+test "setting up goes by the silk that's left, even if the window hadn't heard of a change" {
+  tab = open_loom(played_farm())
+  (kind, warp_taken) = each(("Handkerchief", ""), ("Ribbon", "Juno, meters 301 to 600"))
+  plan_piece(tab, kind, "Tabby", ["Juno"], ["Miso"])
+  var elsewhere = played_farm()
+  weave(edit elsewhere, Plan { warp: [juno], weft: [miso] })
+  save_unheard(tab, elsewhere)
+  tab.fire_event("Set up the loom", "click")
+  expect text_of(tab, ".warp.sources strong") == warp_taken
+  expect saved_farm(tab).loom.cloths == elsewhere.loom.cloths
+}
+
+test "weaving by itself doesn't go on to a piece that has taken the first one's place" {
+  tab = open_loom(farm_with_two_ribbons(rows: 74))
+  var elsewhere = farm_with_two_ribbons()
+  elsewhere.set_up(Plan { warp: [miso], weft: [miso] })
+  elsewhere.throw_shuttle(74)
+  tab.click("Weave it for me")
+  save_unheard(tab, elsewhere)
+  wait(15s)
+  expect saved_farm(tab).loom == elsewhere.loom and tab.count(css(".cloths li")) == 2
+}
+
+test "two windows that weave by turns, and by themselves, make one cloth" {
+  set_time_limit(120s)
+  first = open_loom(farm_with_two_ribbons(rows: 0))
+  second = open_room()
+  second.click("Open the loom")
+  for tab in [first, second, second, first] { tab.click("Throw the shuttle") }
+  for tab in [first, second] { expect text_of(tab, ".progress") == "4 of 75 rows woven" }
+
+  // The first window's shuttle waits while the second is in use.
+  first.click("Weave it for me")
+  wait(1s)
+  second.press("a")
+  so_far = text_of(second, ".progress")
+  wait(3s)
+  expect text_of(first, ".progress") == so_far and so_far != "4 of 75 rows woven"
+  second.click("Weave it for me")
+  wait(2s)
+  first.press("a")
+  wait(15s)
+  expect text_of(first, "dialog h2") == "Ribbon 2" and text_of(second, "dialog h2") == "The loom"
+  expect saved_farm(first).loom == farm_with_two_ribbons().loom
+}
+
+test "a late save from the window that kept time before takes back no cloth" {
+  before = farm_with_two_ribbons(rows: 74)
+  (first, second) = (open_loom(before), open_room())
+  first.click("Throw the shuttle")
+  second.close()
+  first.store(:local, "silk-room", "\{\"revision\":2,\"farm\":{json.encode(before)}}")
+  first.reload()
+  expect text_of(first, ".cloths strong") == "Ribbon 2 | Ribbon 1"
+}
+
+test "a cloth that's finished while storage is full is kept, and saved once there's room" {
+  tab = open_loom(farm_with_two_ribbons(rows: 74))
+  tab.set_storage_full(true)
+  tab.click("Throw the shuttle")
+  tab.click("Put it on the shelf")
+  expect tab.count(css(".shelf .alert")) == 1 and tab.count(css(".cloths li")) == 2
+  tab.set_storage_full(false)
+  wait(3s)
+  expect saved_farm(tab).loom == farm_with_two_ribbons().loom
+}
+
+test "the loom stands up to random use" {
+  set_time_limit(120s)
+  tab = open_loom(if each(true, false) { played_farm() } else { farm_with_two_ribbons(rows: 73) })
+  tab.run_random_steps(40)
+}
