@@ -168,7 +168,7 @@ fn damaged_text() -> Text? {
 fn has_more_to_rescue() -> Bool {
   text = damaged_text() else return false
   readable_skeins(text).any(skein => @farm.skein_of(skein.spinner) is none)
-    or readable_cloths(text).any(cloth => not @farm.loom.cloths.any(it => cloth.clashes_with(it)))
+    or readable_cloths(text).any(cloth => @farm.loom.could_keep(cloth))
 }
 
 // The slot keeps the damaged text, under another key, as the new room is saved.

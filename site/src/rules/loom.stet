@@ -26,8 +26,9 @@ pub fn Cloth.name(self) -> ClothName { ClothName { kind: @piece.kind, number: @n
 pub fn Cloth.clashes_with(self, other: Cloth) -> Bool {
   claim result == is_clash(self, other)
 
-  theirs = other.piece.cuts()
-  @name() == other.name() or not @piece.cuts().all(cut => theirs.all(it => cut.is_apart_from(it)))
+  (@piece.kind == other.piece.kind and @number == other.number)
+    or @piece.warp.any(cut => other.piece.overlaps(cut))
+    or @piece.weft.any(cut => other.piece.overlaps(cut))
 }
 
 spec fn is_clash(a: Cloth, b: Cloth) -> Bool {
@@ -100,6 +101,11 @@ pub fn Loom.cloth_named(self, name: ClothName) -> read Cloth? {
   claim every cloth in @cloths { (cloth.name() == name) == (result == cloth) }
 
   @cloths.first_where(cloth => cloth.name() == name)
+}
+
+// Looking for its name first is much quicker, when the shelf already has it.
+pub fn Loom.could_keep(self, cloth: Cloth) -> Bool {
+  @cloth_named(cloth.name()) is none and not @cloths.any(kept => cloth.clashes_with(kept))
 }
 
 // A rescue may have left a gap in the numbers, so this goes by the highest.

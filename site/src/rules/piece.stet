@@ -64,6 +64,10 @@ pub fn Piece.cuts_of(self, side: Side) -> [Cut] {
   if side == :warp { @warp } else { @weft }
 }
 
+pub fn Piece.overlaps(self, cut: Cut) -> Bool {
+  @warp.any(own => not cut.is_apart_from(own)) or @weft.any(own => not cut.is_apart_from(own))
+}
+
 pub fn Piece.short_by(self, side: Side) -> Int { @kind.meters() - meters_in(@cuts_of(side)) }
 pub fn Piece.has_its_silk(self) -> Bool { @short_by(:warp) == 0 and @short_by(:weft) == 0 }
 
