@@ -3,7 +3,9 @@
 import json { Json }
 import ./cocoon { Shape, Skein }
 import ./family { Name }
-import ./thread { Stretch, length, meter_by_meter, part_of }
+import ./thread { Stretch, has_a_color_for_each_meter, length, meter_by_meter, part_of }
+
+part proofs/cut
 
 // Some meters of one skein, which count from 1. It has its own colors, so that a cloth can outlive
 // a skein that's damaged. They aren't called `stripes`, or a rescue could take a cut for a skein.
@@ -39,7 +41,7 @@ pub spec fn are_all_apart(cuts: [Cut]) -> Bool {
 
 // Each begins just where those before it had left its skein.
 pub spec fn leave_no_gap(cuts: [Cut]) -> Bool {
-  every i, cut in cuts { cut.first == meters_used(cuts[..i], cut.skein) + 1 }
+  every i, cut in cuts { cut.first == last_meter_taken(cuts[..i], cut.skein) + 1 }
 }
 
 // It has exactly the colors that this skein has at those meters.
@@ -52,12 +54,22 @@ pub spec fn Cut.is_from(self, skein: Skein) -> Bool {
 }
 
 // A skein is used up to the last meter that any cut has of it.
-pub fn meters_used(cuts: [Cut], skein: Name) -> Int {
-  claim every cut in cuts { cut.skein != skein or cut.last <= result }
+pub spec fn last_meter_taken(cuts: [Cut], skein: Name) -> Int {
+  claim result >= 0 and every cut in cuts { cut.skein != skein or cut.last <= result }
   claim result == 0 or any cut in cuts { cut.skein == skein and cut.last == result }
 
+  cut = cuts.last() else return 0
+  before = last_meter_taken(cuts[..cuts.size - 1], skein)
+  if cut.skein == skein { max(before, cut.last) } else { before }
+}
+
+pub fn meters_used(cuts: [Cut], skein: Name) -> Int {
+  claim result == last_meter_taken(cuts, skein)
+
   var used = 0
-  for cut in cuts {
+  for at, cut in cuts {
+    invariant used == last_meter_taken(cuts[..at], skein)
+
     if cut.skein == skein { used = max(used, cut.last) }
   }
 
@@ -69,12 +81,22 @@ pub fn take_silk(skeins: [Skein], needed: Size, earlier: [Cut]) -> List<Cut> {
   claim is_taken_in_order(result, skeins, needed, earlier)
 
   var cuts = List<Cut>()
-  for skein in skeins {
+  for at, skein in skeins {
+    invariant is_taken_in_order(cuts, skeins[..at], needed, earlier)
+
+    proof has_a_color_for_each_meter(skein.stripes)
+    proof is_last_of_either(earlier, cuts, skein.spinner)
     used = max(meters_used(earlier, skein.spinner), meters_used(cuts, skein.spinner))
     last = min(length(skein.stripes), used + needed - meters_in(cuts))
-    if last <= used { continue }
+    if last <= used {
+      proof passing_over_keeps_order(cuts, skeins[..at], skein, needed, earlier)
+      continue
+    }
+
     colors = part_of(skein.stripes, used, last)
-    cuts.push(Cut { skein: skein.spinner, shape: skein.shape, first: used + 1, last, colors })
+    cut = Cut { skein: skein.spinner, shape: skein.shape, first: used + 1, last, colors }
+    proof cutting_keeps_order(cuts, skeins[..at], skein, needed, earlier, cut)
+    cuts.push(cut)
   }
 
   cuts
@@ -88,12 +110,12 @@ pub spec fn is_taken_in_order(cuts: [Cut], skeins: [Skein], needed: Int, earlier
 
 // It's from the first skein in the list that has any left, from its first unused meter onward.
 spec fn is_next_cut(cut: Cut, skeins: [Skein], earlier: [Cut]) -> Bool {
-  cut.first == meters_used(earlier, cut.skein) + 1
+  cut.first == last_meter_taken(earlier, cut.skein) + 1
     and any i, skein in skeins { cut.is_from(skein) and are_used_up(skeins[..i], earlier) }
 }
 
 spec fn are_used_up(skeins: [Skein], cuts: [Cut]) -> Bool {
   every skein in skeins {
-    meters_used(cuts, skein.spinner) >= meter_by_meter(skein.stripes).size
+    last_meter_taken(cuts, skein.spinner) >= meter_by_meter(skein.stripes).size
   }
 }

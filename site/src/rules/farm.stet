@@ -4,7 +4,10 @@ import ./cocoon { Cocoon, Shape, Skein, is_same_silk, is_same_thread, is_unwound
 import ./corner {
   Corner, anchors_at, find_corners, is_corner, new_twigs_move_no_anchor, taking_corners_moves_none,
 }
-import ./cut { is_taken_in_order, leave_no_gap }
+import ./cut {
+  apart_cuts_share_no_meter, are_all_apart, goes_on_from_earlier, is_taken_in_order,
+  last_meter_taken, leave_no_gap, used_meters_are_in_one_cut,
+}
 import ./family { Family, Name }
 import ./frame { Frame, Kit, is_needed, keep_inside }
 import ./loom { Cloth, Loom, Plan, first_of_each_clash, has_been_set_up, has_been_thrown }
@@ -112,6 +115,23 @@ spec fn Farm.accounts_for_silk(self) -> Bool {
   leave_no_gap(@loom.taken()) and every cut in @loom.taken() {
     any skein in @skeins { cut.is_from(skein) }
   }
+}
+
+pub proof fn no_meter_is_woven_twice(farm: Farm, skein: Name, meter: Int) {
+  claim farm.loom.taken().count(cut => cut.has(skein, meter)) <= 1
+
+  apart_cuts_share_no_meter(farm.loom.taken(), skein, meter)
+}
+
+// A meter is either still in its skein, or in just one cut, which is on the loom or in a cloth.
+pub proof fn every_meter_is_in_one_place(farm: Farm, skein: Name, meter: Int) {
+  spec cuts = farm.loom.taken()
+
+  require farm.accounts_for_silk() and meter >= 1
+
+  claim Int(meter > last_meter_taken(cuts, skein)) + cuts.count(cut => cut.has(skein, meter)) == 1
+
+  used_meters_are_in_one_cut(cuts, skein, meter)
 }
 
 pub fn Farm.new() -> Farm {
@@ -497,9 +517,19 @@ pub fn Farm.unwind(edit self, spinner: Name, count: Size) {
 
 // A plan may name a skein that a rescue has lost since.
 fn Farm.skeins_named(self, names: [Name]) -> List<Skein> {
+  spec shelved = @skeins.map(skein => skein.spinner)
+  claim result.map(skein => skein.spinner) == names.filter(name => shelved.has(name))
   claim every skein in result { @skeins.has(skein) }
 
-  names.flat_map(name => @skeins.filter(skein => skein.spinner == name))
+  var found = List<Skein>()
+  for at, name in names {
+    invariant found.map(skein => skein.spinner) == names[..at].filter(it => shelved.has(it))
+    invariant every skein in found { @skeins.has(skein) }
+
+    if @skein_of(name) is some(skein) { found.push(skein) }
+  }
+
+  found
 }
 
 // The piece that a plan would make of the silk that's left.
@@ -525,6 +555,7 @@ pub fn Farm.set_up(edit self, plan: Plan) {
   if @loom.work is not none { fail Refusal.loom_in_use }
   piece = @preview(plan)
   if not piece.has_its_silk() { fail Refusal.short_of_silk }
+  proof takes_only_whats_left(self, piece, @skeins_named(plan.warp), @skeins_named(plan.weft))
   @loom.set_up(piece)
 }
 

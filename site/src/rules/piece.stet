@@ -68,8 +68,20 @@ pub fn Piece.overlaps(self, cut: Cut) -> Bool {
   @warp.any(own => not cut.is_apart_from(own)) or @weft.any(own => not cut.is_apart_from(own))
 }
 
-pub fn Piece.short_by(self, side: Side) -> Int { @kind.meters() - meters_in(@cuts_of(side)) }
-pub fn Piece.has_its_silk(self) -> Bool { @short_by(:warp) == 0 and @short_by(:weft) == 0 }
+pub fn Piece.short_by(self, side: Side) -> Int {
+  spec cuts = if side == :warp { @warp } else { @weft }
+  claim result == @kind.meters() - cuts.sum(cut => cut.last - cut.first + 1)
+
+  @kind.meters() - meters_in(@cuts_of(side))
+}
+
+pub fn Piece.has_its_silk(self) -> Bool {
+  claim result
+    == (@warp.sum(cut => cut.last - cut.first + 1) == @kind.meters()
+      and @weft.sum(cut => cut.last - cut.first + 1) == @kind.meters())
+
+  @short_by(:warp) == 0 and @short_by(:weft) == 0
+}
 
 // It has just the silk that it needs, and no meter twice.
 pub spec fn Piece.is_sound(self) -> Bool {

@@ -1,6 +1,6 @@
 // What's left of each skein, and where the rest of it went.
 import ./cocoon { Skein }
-import ./cut { Cut, meters_used }
+import ./cut { Cut, last_meter_taken }
 import ./family { Name }
 import ./loom { ClothName, Loom }
 import ./piece { Piece, Side }
@@ -20,12 +20,18 @@ pub fn stock_of(skeins: [Skein], cuts: [Cut]) -> List<Stock> {
   claim result.size == skeins.size
   claim every i, skein in skeins {
     result[i].skein == skein
-      and result[i].left == max(length(skein.stripes) - meters_used(cuts, skein.spinner), 0)
+      and result[i].left == max(length(skein.stripes) - last_meter_taken(cuts, skein.spinner), 0)
   }
 
   // There may be thousands of each, so this goes through the cuts only once.
   var used = Map<Name, Int>()
-  for cut in cuts { used[cut.skein] = max(used.get(cut.skein) else 0, cut.last) }
+  for at, cut in cuts {
+    invariant every name: Name {
+      (used.get(name) else 0) == last_meter_taken(cuts[..at], name)
+    }
+
+    used[cut.skein] = max(used.get(cut.skein) else 0, cut.last)
+  }
 
   skeins.map(skein => {
     Stock { skein, left: max(length(skein.stripes) - (used.get(skein.spinner) else 0), 0) }

@@ -23,6 +23,10 @@ pub spec fn meter_by_meter(thread: [Stretch]) -> [Dye] {
   thread.flat_map(stretch => range_list(0, stretch.meters).map(_ => stretch.dye))
 }
 
+pub proof fn has_a_color_for_each_meter(thread: [Stretch]) {
+  claim meter_by_meter(thread).size == thread.sum(stretch => stretch.meters)
+}
+
 // Joins the neighbors that share a color, which gives a skein's stripes.
 pub fn stripes_of(thread: [Stretch]) -> List<Stretch> {
   claim meter_by_meter(result) == meter_by_meter(thread)
@@ -49,15 +53,21 @@ pub fn stripes_of(thread: [Stretch]) -> List<Stretch> {
 pub fn part_of(thread: [Stretch], from: Int, to: Int) -> List<Stretch> {
   require 0 <= from <= to <= length(thread)
   claim meter_by_meter(result) == meter_by_meter(thread)[from..to]
-  claim length(result) == to - from
+  claim result.sum(stretch => stretch.meters) == to - from
 
+  proof has_a_color_for_each_meter(thread)
   var part = List<Stretch>(), passed = 0
-  for stretch in thread {
+  for at, stretch in thread {
+    invariant passed == meter_by_meter(thread[..at]).size
+    invariant meter_by_meter(part)
+      == meter_by_meter(thread[..at])[min(from, passed)..min(to, passed)]
+
     meters = min(passed + stretch.meters, to) - max(passed, from)
     if meters > 0 { part.push(Stretch { dye: stretch.dye, meters }) }
     passed += stretch.meters
   }
 
+  proof has_a_color_for_each_meter(part)
   part
 }
 

@@ -109,3 +109,25 @@ proof fn has_anchors_for_all(farm: Farm, at: Point) {
     anchors_at(farm.frame.twigs, at).size >= 6
   }
 }
+
+// The warp goes on from what was taken before, and the weft from the warp.
+proof fn takes_only_whats_left(farm: Farm, piece: Piece, warp: [Skein], weft: [Skein]) {
+  spec earlier = farm.loom.taken()
+  spec cuts = piece.warp + piece.weft
+
+  require every skein in warp { farm.skeins.has(skein) }
+  require every skein in weft { farm.skeins.has(skein) }
+  require is_taken_in_order(piece.warp, warp, piece.kind.meters(), earlier)
+  require is_taken_in_order(piece.weft, weft, piece.kind.meters(), earlier + piece.warp)
+
+  claim are_all_apart(earlier + cuts) and are_all_apart(cuts)
+  claim if leave_no_gap(earlier) { leave_no_gap(earlier + cuts) }
+  claim every cut in cuts {
+    any skein in farm.skeins { cut.is_from(skein) }
+  }
+
+  goes_on_from_earlier(piece.warp, warp, piece.kind.meters(), earlier)
+  goes_on_from_earlier(piece.weft, weft, piece.kind.meters(), earlier + piece.warp)
+  prove earlier + cuts == (earlier + piece.warp) + piece.weft
+  prove every i, cut in cuts { (earlier + cuts)[earlier.size + i] == cut }
+}
