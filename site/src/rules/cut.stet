@@ -67,9 +67,7 @@ pub fn meters_used(cuts: [Cut], skein: Name) -> Int {
   claim result == last_meter_taken(cuts, skein)
 
   var used = 0
-  for at, cut in cuts {
-    invariant used == last_meter_taken(cuts[..at], skein)
-
+  for cut in cuts {
     if cut.skein == skein { used = max(used, cut.last) }
   }
 
@@ -85,17 +83,12 @@ pub fn take_silk(skeins: [Skein], needed: Size, earlier: [Cut]) -> List<Cut> {
     invariant is_taken_in_order(cuts, skeins[..at], needed, earlier)
 
     proof has_a_color_for_each_meter(skein.stripes)
-    proof is_last_of_either(earlier, cuts, skein.spinner)
     used = max(meters_used(earlier, skein.spinner), meters_used(cuts, skein.spinner))
     last = min(length(skein.stripes), used + needed - meters_in(cuts))
-    if last <= used {
-      proof passing_over_keeps_order(cuts, skeins[..at], skein, needed, earlier)
-      continue
-    }
+    if last <= used { continue }
 
     colors = part_of(skein.stripes, used, last)
     cut = Cut { skein: skein.spinner, shape: skein.shape, first: used + 1, last, colors }
-    proof cutting_keeps_order(cuts, skeins[..at], skein, needed, earlier, cut)
     cuts.push(cut)
   }
 

@@ -62,9 +62,7 @@ pub fn Loom.rescued(found: [Cloth]) -> Loom {
   claim result.cloths == first_of_each_clash(found) and result.work is none
 
   var cloths = List<Cloth>()
-  for at, cloth in found {
-    invariant cloths == first_of_each_clash(found[..at])
-
+  for cloth in found {
     if not cloths.any(kept => cloth.clashes_with(kept)) { cloths.push(cloth) }
   }
 

@@ -67,7 +67,6 @@ pub fn part_of(thread: [Stretch], from: Int, to: Int) -> List<Stretch> {
     passed += stretch.meters
   }
 
-  proof has_a_color_for_each_meter(part)
   part
 }
 

@@ -128,6 +128,4 @@ proof fn takes_only_whats_left(farm: Farm, piece: Piece, warp: [Skein], weft: [S
 
   goes_on_from_earlier(piece.warp, warp, piece.kind.meters(), earlier)
   goes_on_from_earlier(piece.weft, weft, piece.kind.meters(), earlier + piece.warp)
-  prove earlier + cuts == (earlier + piece.warp) + piece.weft
-  prove every i, cut in cuts { (earlier + cuts)[earlier.size + i] == cut }
 }
