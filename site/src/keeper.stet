@@ -48,7 +48,7 @@ live marks = storage.watch(timekeeper.mark_key, on.outside_change: catch_up())
 pub live is_unsaved = @saved.has_failed
 
 var revision = @saved.value.revision
-pub var farm = @saved.value.farm else opening_farm()
+pub var farm = saved_room() else opening_farm()
 pub var pace = Pace.gentle
 
 // The farm changes at every tick and these seldom do, so the stock isn't counted again each time.
@@ -87,6 +87,16 @@ pub fn attempt(change: fn(edit Farm) fails Refusal) {
   save()
 }
 
+// A window that has been open since before there was a loom drops it from each save. The slot there
+// keeps the last text that had one.
+fn saved_room() -> Farm? {
+  room = try @saved.value.farm
+  replaced = Storage.get(:local, "{save_key}.replaced") else return room
+  if Storage.get(:local, save_key)?.contains(`"loom"`) == true { return room }
+  earlier = read_save(replaced)?.farm else return room
+  room.with_loom(earlier.loom) else room
+}
+
 // After a failed save the slot no longer hears other tabs. `change` then goes on failing if one of
 // them has saved, where `set` would erase its work.
 fn save() {
@@ -107,7 +117,7 @@ fn catch_up() {
   timekeeper.give_way_if_replaced()
   @saved.read_again()
   is_behind = not timekeeper.is_here or @saved.value.revision > @revision
-  if is_behind and @saved.value.farm is some(latest) {
+  if is_behind and saved_room() is some(latest) {
     @farm = latest
     @revision = @saved.value.revision
     @rescued = @saved.value.rescued

@@ -2,8 +2,8 @@
 import json
 import test_tabs { BrowserTab, css, wait }
 import ./helpers {
-  farm_with_two_ribbons, juno, miso, open_room, open_loom, plan_piece, played_farm, saved_farm,
-  text_of, weave, weave_piece,
+  farm_with_two_ribbons, juno, miso, open_room, open_loom, open_saved_room, plan_piece, played_farm,
+  saved_farm, text_of, weave, weave_piece,
 }
 import ./rules/farm { Farm }
 import ./rules/loom { Plan }
@@ -84,6 +84,26 @@ test "a late save from the window that kept time before takes back no cloth" {
   first.store(:local, "silk-room", "\{\"revision\":2,\"farm\":{json.encode(before)}}")
   first.reload()
   expect text_of(first, ".cloths strong") == "Ribbon 2 | Ribbon 1"
+}
+
+test "a save from a window that's older than the loom takes back no cloth and no row" {
+  woven = farm_with_two_ribbons(rows: 30)
+  tab = open_saved_room(json.encode(woven))
+  tab.click("Pause")
+  var fed = copy woven
+  fed.hatch(:miso)
+  tab.store(:local, "silk-room.replaced", "\{\"farm\":{json.encode(woven)}}")
+  without_loom = json.encode(fed).replace(",\"loom\":{json.encode(woven.loom)}", "")
+  tab.store(:local, "silk-room", "\{\"revision\":50,\"farm\":{without_loom}}")
+  if each(true, false) { tab.reload() }
+  tab.click("Feed Miso II")
+  expect saved_farm(tab).loom == woven.loom
+
+  // The text that was kept isn't used again once the save has a loom of its own.
+  tab.click("Open the loom")
+  tab.click("Unpick it")
+  tab.reload()
+  expect tab.count(css(".on-loom")) == 0 and text_of(tab, ".cloths strong") == "Ribbon 1"
 }
 
 test "a cloth that's finished while storage is full is kept, and saved once there's room" {

@@ -187,3 +187,9 @@ test "after a rescue, a lost cloth's meters and number aren't used again if a la
   cloth = farm.loom.cloths[1]
   expect cloth.name().text() == "Ribbon 3" and cloth.piece == woven.loom.work?.piece
 }
+
+test "a room takes back a loom only if it has unwound all the silk that's named in that" {
+  woven = woven_farm()
+  expect busy_farm().with_loom(woven.loom) == woven
+  expect opening_farm().with_loom(woven.loom) is none and Farm().with_loom(woven.loom) is none
+}

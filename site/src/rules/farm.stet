@@ -197,6 +197,17 @@ spec fn first_of_each_name(skeins: [Skein]) -> [Skein] {
   if is_repeat { first_of_each_name(earlier) } else { first_of_each_name(earlier) + [last] }
 }
 
+// This room with a loom that it had earlier, unless that names silk that it has yet to unwind.
+pub fn Farm.with_loom(self, loom: Loom) -> Farm? {
+  claim if result is some(farm) { identical(farm, Farm { ..self, loom }) }
+
+  is_unwound = loom.cuts().all(cut => {
+    cut.skein.generation < @worm(cut.skein.family).name.generation and @cocoon_of(cut.skein) is none
+  })
+
+  if is_unwound { Farm { ..self, loom } } else { none }
+}
+
 pub fn Farm.worm(self, family: Family) -> read Silkworm { @worms[Int(family)] }
 
 pub fn Farm.hatch(edit self, family: Family) {
