@@ -32,14 +32,16 @@ the browser, and waits while its tab is hidden or you're at the loom or any othe
   Brisk is six of the room's. It takes back nothing that you did, unless that window has said that
   it isn't saving.
 - A believable edit of a save by hand, such as an eight of 40 m, is taken as it comes. So are the
-  colors of finished silk, its shape, the number of twigs, and whether a cocoon's anchors are on
-  any.
+  colors of finished silk, its shape, the number of twigs, whether a cocoon's anchors are on any,
+  and whether a cloth agrees with its skeins.
 - The keyboard has only ready-made corners, which give all three shapes. It takes a pointer to
   choose where a corner goes, to add or take down one twig, and to see the name of a meal's feed.
 - The room is in the browser's ordinary storage. A browser that's killed can lose its last minute of
   saves. Clearing storage loses the room, unless a window that stayed open saves it again first.
-- With some 5,000 skeins, storage can't hold both a damaged save and its rescued room. The skeins
-  are then rescued afresh on each visit, and the page says that it isn't saving.
+- With some 5,000 skeins, or half as many that have all been woven, storage can't hold both a
+  damaged save and its rescued room. They're then rescued afresh on each visit, and the page says
+  that it isn't saving. On a shelf that large, a window that has been open since before there was a
+  loom can lose the cloths too.
 
 ## The rules that it keeps
 
@@ -91,37 +93,60 @@ that one off the tree, that a bare stalk can't be picked, and that it stays bare
 whatever else is done. The leaves picked always equal the leaves served. That a tick is a tenth of a
 second at the gentle pace is only tested.
 
+**No meter is woven twice, and none goes missing.** It's proved that:
+
+- No meter of a skein is in two cloths, in a cloth and on the loom, or twice in one piece.
+- Each meter is either still in its skein, or in just one piece. That holds from a new room or a
+  save with no weaving in it, whatever is done next. A rescue can lose a cloth's meters.
+- The warp and then the weft take their silk down their lists, each skein from its first unused
+  meter, with just the colors that it has at those meters.
+- Setting up puts the previewed piece on the loom. It's refused just when the loom is in use, or the
+  warp or the weft hasn't its 300, 720 or 1,800 m.
+- Throwing the shuttle adds just the rows that were asked for, and the last makes that same piece a
+  cloth with the next number of its kind. Unpicking empties the loom, which frees its silk.
+- Weaving changes nothing in the room but the loom, and a finished cloth never changes.
+- What's left of a skein is what lies beyond the last meter that any piece has taken.
+
+Where each meter lies in the cloth, and which thread is on top, is only tested, at every crossing of
+every piece and weave. So is a skein's list of what went where.
+
 **Doing one thing changes nothing else.** It's proved that hatching changes only that egg, feeding
 only that stalk and that silkworm, and putting up or taking down twigs only the frame. Whatever is
 refused changes nothing.
 
 **A saved room is read only if it keeps the rules.** This is checked each time that one is read, and
 a room that fails counts as damaged. The check covers the count of leaves, the molts, the colors of
-silk that's still with its spinner, whole cocoons, different names, and how many share a corner. A
-position outside the room is damage too, and so is a number that's too large to work with: a
-thread's length or a generation over a billion, or a timer or a count of saves over 10^15. A skein
-can't be read if it has such a number, or its family's next egg would. That play makes no damaged
+silk that's still with its spinner, whole cocoons, different names, and how many share a corner. It
+covers each piece's lengths too, that no meter is in two places, and that none is of silk that's
+still to be unwound. A position outside the room is damage, and so is a piece in the text that isn't
+in the room, or a number that's too large to work with: a thread's length, a generation or a cloth's
+number over a billion, or a timer or a count of saves over 10^15. A skein or a cloth can't be read
+if it has such a number, or the next egg of a family that it names would. That play makes no damaged
 save, and that saving and reading back loses nothing, are only tested, with random rooms and one
 that an earlier version saved.
 
-**Damage elsewhere in a save never costs a skein that can be read.** If a damaged save is still
-JSON, its skeins are read one by one. It's proved that the new room has the first of each name,
-unchanged and in order, and keeps the rules on leaves, molts, names and corners. It has a full tree,
-a bare frame and five eggs, each one generation after its family's highest skein. Finding the skeins
-in the text and bounding their numbers is only tested, and so is the rest: with none, the ordinary
-new room opens, and either way the text is kept under "silk-room.unread". A notice says how many
-were rescued, on every visit until it's dismissed. If a save is damaged while the room is open, that
-room is saved over it, unless it lacks one of its skeins.
+**Damage elsewhere in a save never costs a skein or a cloth that can be read.** If a damaged save is
+still JSON, its skeins and finished cloths are read one by one. It's proved that the new room has
+the first skein of each name, and each cloth that shares no name or meter with one that was kept
+before it, all unchanged and in order. It keeps the rules on leaves, molts, names and corners. It
+has a full tree, a bare frame, an empty loom and five eggs, each one generation after the highest of
+its family that those skeins and cloths name. Finding them in the text and bounding their numbers is
+only tested, and so is the rest: with none, the ordinary new room opens, and either way the text is
+kept under "silk-room.unread". A notice says how many were rescued, on every visit until it's
+dismissed. If a save is damaged while the room is open, that room is saved over it, unless a rescue
+would add a skein or a cloth to it.
 
 **The next visit begins where this one stopped.** The room is saved after every change, every two
 seconds while it runs, and as its tab is hidden or left. A tab whose save fails says so, and tries
 again with the next. If another tab has saved meanwhile, it stays unsaved until it's reloaded, so as
-not to erase that one's work. This is only tested.
+not to erase that one's work. If a window from before there was a loom saves without it, the loom is
+taken back from "silk-room.replaced". This is only tested.
 
 **Time passes only in the window that you last used.** That's the one that was last opened, shown
 again, tapped or typed in. Its pace and its close-up govern the room, which waits if it's hidden or
-closed. Any other window follows its saves and says so, and a reel that was winding by itself there
-waits. A tap or a key carries on in that window, and does its usual job too. This is only tested.
+closed. Any other window follows its saves and says so, and a reel or a loom that was going by itself
+there waits. A tap or a key carries on in that window, and does its usual job too. This is only
+tested.
 
 **Every cocoon can be seen, and every finished one can be opened by a tap.** Two in one corner lie
 side by side, however they came to share it. A tap on finished silk opens the cocoon that's showing
@@ -138,7 +163,7 @@ This is only tested.
 
 The page's tests use it with a mouse and with fingers, in two tabs at once, and with damaged or full
 storage. They read back its figures, and the colors of the tree, the caterpillars, the cocoons, the
-reel and the skeins from the canvas.
+reel, the skeins and the cloths from the canvas.
 
 ## The loom's rules
 
@@ -188,16 +213,27 @@ And this is how it works:
 - Nobody dies. After 25 seconds with nothing to eat, a silkworm's next leaf makes a shorter stripe.
 - A leaf is gone from the tree once it's served, and only the silkworm that it was for will eat it.
 - Each moth lays one egg, which has exactly its family's pattern. So there are always five families.
+- A plan belongs to its window, and lasts until it's set up or the page is reloaded. Unpicking makes
+  the piece the plan again. A skein is in each list at most once.
+- A plan that's short is previewed as far as its silk goes. The loom offers the newest hundred
+  skeins, and typing a name finds any other.
+- A drag of a quarter of the picture's width, either way, is one throw, and coming back is the next.
+  "Weave it for me" takes eight seconds for a whole piece, and can be stopped.
+- After a rescue, a skein's close-up marks meters that are used up but in no cloth as lost.
 
 ## The code
 
 - site/src/rules has the rules and their claims, with no vars or views. Start at farm.stet. Only the
-  claims use occupancy.stet and the lemmas in site/src/rules/proofs.
+  claims use occupancy.stet and the lemmas in site/src/rules/proofs. Weaving goes from cut.stet to
+  piece.stet to loom.stet, and stock.stet works out what's left.
 - site/src/art has the drawings, which are functions of the farm. seat.stet places the cocoons and
   tags.stet the tags, and site/src/aim.stet judges a tap by those same places.
-- site/src has the state (keeper, timekeeper, feeding, hand, bodies and focus) and the views,
-  starting at app.stet.
+- site/src has the state (keeper, timekeeper, feeding, hand, bodies, focus and planner) and the
+  views, starting at app.stet.
 
-The page uses Stet's look, dialog, toasts and tooltips. It leaves out extra/gestures, which is for
-panning and zooming, since a drag here carries a leaf, draws a twig or turns the reel. The notice of
-a rescue is the look's alert and not a toast, since it's saved with the room.
+The page uses Stet's look, dialog, toasts, tooltips, combobox and icons, and extra/sortable. It
+leaves out extra/gestures, which is for panning and zooming, since a drag here carries a leaf, draws
+a twig, turns the reel or throws the shuttle. It leaves out extra/zoomable, since a cloth is drawn
+to fit the screen's own pixels, and its saved picture is the large view. A list of skeins isn't a
+MultiSelect, whose chips can't be put in another order. The notice of a rescue is the look's alert
+and not a toast, since it's saved with the room.
