@@ -96,8 +96,8 @@ second at the gentle pace is only tested.
 **No meter is woven twice, and none goes missing.** It's proved that:
 
 - No meter of a skein is in two cloths, in a cloth and on the loom, or twice in one piece.
-- Each meter is either still in its skein, or in just one piece. That holds from a new room or a
-  save with no weaving in it, whatever is done next. A rescue can lose a cloth's meters.
+- Each meter is either still in its skein, or in just one piece. That holds in a new room or an old
+  save, and nothing that's done in the room breaks it. A rescue can lose a cloth's meters.
 - The warp and then the weft take their silk down their lists, each skein from its first unused
   meter, with just the colors that it has at those meters.
 - Setting up puts the previewed piece on the loom. It's refused just when the loom is in use, or the
@@ -144,9 +144,9 @@ taken back from "silk-room.replaced". This is only tested.
 
 **Time passes only in the window that you last used.** That's the one that was last opened, shown
 again, tapped or typed in. Its pace and its close-up govern the room, which waits if it's hidden or
-closed. Any other window follows its saves and says so, and a reel or a loom that was going by itself
-there waits. A tap or a key carries on in that window, and does its usual job too. This is only
-tested.
+closed. Any other window follows its saves and says so, and a reel or a loom that was going by
+itself there waits. A tap or a key carries on in that window, and does its usual job too. This is
+only tested.
 
 **Every cocoon can be seen, and every finished one can be opened by a tap.** Two in one corner lie
 side by side, however they came to share it. A tap on finished silk opens the cocoon that's showing
