@@ -186,11 +186,35 @@ And this is how it works:
   divided by 4, and in basket where half the thread plus half the row, each rounded down, is even.
 - The loom holds one piece, which can be left for later, or unpicked to get all its silk back. Its
   last row makes it a cloth, numbered after the highest of its kind.
-- A skein stays on the shelf with all its stripes, and isn't offered at the loom once it's used up.
+- A skein stays on the shelf with all its stripes until it's cleared away, and isn't offered at the
+  loom once it's used up.
+- The weft's list, and its offers of skeins to add, give only the meters and stripes that the warp
+  leaves. The "Add a skein" field that has the focus stays in view as its list grows.
 - Each finished cloth that can be read by itself is rescued from a damaged save, unless it has the
   name or a meter of one that was rescued before it. An unfinished piece is unpicked. A skein is
   then used up to the last meter that any rescued cloth took, and new eggs follow the generations
   that those cloths name too.
+
+## Clearing away
+
+These must always hold:
+
+- Clearing changes no cloth, and nothing on the tree, the tray, the frame or the loom.
+- Nothing is cleared unless you ask, and a skein that's cleared doesn't come back.
+
+And this is how it works:
+
+- A skein is used up when it has 0 m left, and none of its silk is on the loom. Unpicking would give
+  that silk back, so the skein stays, and isn't counted, until the piece is finished.
+- While any skein is used up, showing or not, the shelf has a button that counts them. It asks
+  first, and the room goes on meanwhile. "Clear away" takes just the skeins that it asked about, and
+  not one that another window has used up since.
+- The others close up in the same order, and the total counts only them. The focus goes to "Open the
+  loom", as it does after "Keep them" if another window has cleared them all.
+- The room remembers the names that were cleared. So when a damaged save meets a room that's open, a
+  skein that either has cleared stays away. A save that has both a skein and its name among the
+  cleared is damaged, and the skein is rescued.
+- A cleared skein isn't rescued, so a rescue's eggs follow it only through the cloths that name it.
 
 ## Where the brief was silent
 
