@@ -24,7 +24,8 @@ fn is_read_with(farm: Farm, cocoons: List<Cocoon>, skeins: List<Skein>) -> Bool 
 }
 
 test "a room that an earlier version saved is read, with nothing lost" {
-  expect json.encode(old_room()).replace(`,"loom":{"cloths":[]}`, "") == old_save.trim()
+  expect json.encode(old_room()).replace(`,"cleared":[],"loom":{"cloths":[]}`, "")
+    == old_save.trim()
   expect is_workable(old_room())
 }
 

@@ -131,7 +131,7 @@ test "weaving by itself can be stopped, and stops when the loom is left" {
 
 test "on a phone, an old save's four skeins make a scarf that can all be seen" {
   set_time_limit(240s)
-  old_save = json.encode(farm_with_four_misos()).replace(`,"loom":{"cloths":[]}`, "")
+  old_save = json.encode(farm_with_four_misos()).replace(`,"cleared":[],"loom":{"cloths":[]}`, "")
   expect not old_save.contains("loom")
   (width, height) = each((390, 800), (320, 600))
   tab = open_blank_tab()

@@ -21,6 +21,7 @@ import ./silkworm {
   Silkworm, has_hatched, is_a_tick_later, is_same_but_for_tangle, lifetime_eights, lifetime_leaves,
   was_served,
 }
+import ./stock { stock_of, used_up }
 import ./thread { Dye }
 import ./tree { Stalk, Tree, stalk_count }
 import ./twig { Twig }
@@ -35,6 +36,8 @@ pub type Farm {
   // These are the cocoons that the moths have left. Until then, a cocoon is with its silkworm.
   pub readonly cocoons: List<Cocoon>,
   pub readonly skeins: List<Skein>,
+  // The skeins that were cleared away, so that a rescue can't bring one back from an older shelf.
+  pub readonly cleared: List<Name> = [],
   pub readonly loom: Loom = Loom(),
 }
   claim @worms.size == Family.all.size
@@ -60,6 +63,13 @@ pub type Farm {
   claim every cut in @loom.taken() {
     has_passed(cut.skein, @worms) and every cocoon in @cocoons { cocoon.spinner != cut.skein }
   }
+  // A skein that was cleared away isn't on the shelf, and no silk that's to come has its name.
+  // allow(slow-guard): the browser's storage holds only a few thousand skeins.
+  claim every name in @cleared {
+    has_passed(name, @worms)
+      and (every cocoon in @cocoons { cocoon.spinner != name })
+      and (every skein in @skeins { skein.spinner != name })
+  }
   // No corner is overfull. A save is tested against the first two of these, and the third follows.
   // allow(slow-guard): the frame has room for only a few dozen cocoons.
   claim every cocoon in @cocoons { is_shared_fairly(cocoon.corner.at, @cocoons, @worms) }
@@ -72,9 +82,12 @@ pub type Farm {
   claim every pub method {
     if (old self).is_anchored() { @is_anchored() }
   }
-  // No silk is ever lost. A skein stays as it is, and a cocoon stays or becomes one.
+  // No silk is ever lost. A cocoon stays or becomes a skein, which stays until it's cleared away.
   claim every pub method {
-    (old @skeins).is_prefix_of(@skeins) and every cocoon in old @cocoons { @has_thread_of(cocoon) }
+    every cocoon in old @cocoons { @has_thread_of(cocoon) }
+  }
+  claim every pub method except [clear_away] {
+    (old @skeins).is_prefix_of(@skeins) and @cleared == old @cleared
   }
   // A finished cloth never changes, and only weaving changes the loom.
   claim every pub method { (old @loom.cloths).is_prefix_of(@loom.cloths) }
@@ -113,7 +126,8 @@ spec fn Farm.has_thread_of(self, cocoon: Cocoon) -> Bool {
 
 spec fn Farm.accounts_for_silk(self) -> Bool {
   leave_no_gap(@loom.taken()) and every cut in @loom.taken() {
-    any skein in @skeins { cut.is_from(skein) }
+    (any skein in @skeins { cut.is_from(skein) })
+      or (@cleared.has(cut.skein) and not @loom.has_silk_of(cut.skein))
   }
 }
 
@@ -582,4 +596,13 @@ pub fn Farm.unpick(edit self) {
   claim @loom.work is none and @loom.cloths == old @loom.cloths
 
   @loom.unpick()
+}
+
+// Takes off the shelf those of these skeins that are used up.
+pub fn Farm.clear_away(edit self, names: [Name]) {
+  asked = Set.of(names)
+  going = used_up(stock_of(@skeins, @loom.cuts()), @loom).filter(name => asked.has(name))
+  gone = Set.of(going)
+  @skeins.retain(skein => not gone.has(skein.spinner))
+  @cleared.extend(going)
 }

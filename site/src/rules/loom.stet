@@ -95,6 +95,12 @@ pub fn Loom.cuts(self) -> List<Cut> {
   if @work is some(work) { woven + work.piece.cuts() } else { woven }
 }
 
+// Whether the unfinished piece has any of this skein.
+pub fn Loom.has_silk_of(self, skein: Name) -> Bool {
+  work = @work else return false
+  work.piece.warp.any(cut => cut.skein == skein) or work.piece.weft.any(cut => cut.skein == skein)
+}
+
 pub fn Loom.cloth_named(self, name: ClothName) -> read Cloth? {
   claim every cloth in @cloths { (cloth.name() == name) == (result == cloth) }
 

@@ -66,6 +66,13 @@ fn Model.unpick(edit self) {
   }
 }
 
+// A skein goes only if it would still be empty after unpicking.
+fn Model.clear_away(edit self, names: [Name]) {
+  var unpicked = copy self
+  unpicked.unpick()
+  @skeins.retain((name, _) => not (names.has(name) and unpicked.skeins.get(name)?.size == 0))
+}
+
 fn meters_of(skein: Name, shape: Shape, first: Int, thread: [Stretch]) -> List<Meter> {
   dyes = dyes_of(thread)
   List.filled_by(dyes.size, i => Meter { skein, number: first + i, dye: dyes[i], shape })
@@ -129,8 +136,8 @@ test "however the loom is used, every meter is where a weaver would have put it"
 
   var farm = Farm.rescued(skeins)
   var model = Model { skeins: silk_left(farm) }
-  for _ in 0..30 {
-    match rng.below(7) {
+  for _ in 0..35 {
+    match rng.below(8) {
       0 => {
         farm.unpick()
         model.unpick()
@@ -140,10 +147,16 @@ test "however the loom is used, every meter is where a weaver would have put it"
         farm.throw_shuttle(count)
         for _ in 0..count { model.throw_once() }
       }
+      4 => {
+        names = random_list(edit rng) + random_list(edit rng)
+        farm.clear_away(names)
+        model.clear_away(names)
+      }
       else => set_up_both(edit farm, edit model, edit rng)
     }
 
-    expect farm.skeins == skeins and silk_left(farm) == model.skeins
+    expect farm.skeins == skeins.filter(skein => model.skeins.has(skein.spinner))
+    expect silk_left(farm) == model.skeins
     expect farm.loom.work.map(work => as_model(work.piece)) == model.on_loom
     expect farm.loom.work is none or farm.loom.work?.rows == model.rows_woven
     expect farm.loom.cloths.map(cloth => (cloth.name().text(), as_model(cloth.piece)))

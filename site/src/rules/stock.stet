@@ -38,6 +38,13 @@ pub fn stock_of(skeins: [Skein], cuts: [Cut]) -> List<Stock> {
   })
 }
 
+// Unpicking would give silk back, so a skein isn't used up while any of it is on the loom.
+pub fn used_up(shelf: [Stock], loom: Loom) -> List<Name> {
+  shelf
+    .filter(stock => stock.left == 0 and not loom.has_silk_of(stock.skein.spinner))
+    .map(stock => stock.skein.spinner)
+}
+
 // Meters are only lost with a cloth that a rescue couldn't keep.
 pub type Place = in_cloth(ClothName, Side) | on_loom(Side) | lost | in_skein
 pub data Share { first: Int, last: Int, place: Place }

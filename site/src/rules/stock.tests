@@ -26,3 +26,15 @@ test "a skein that damage has shortened is used up, and its shares stop at its e
   expect shares.map(share => "{share.last}").join(" ") == lasts
   expect shares[0].place == :lost and shares.last()?.place == final_place
 }
+
+test "a skein with nothing left isn't used up until its last piece is off the loom" {
+  var farm = Farm.rescued([pips_skein(600)])
+  farm.set_up(Plan { warp: [pip], weft: [pip] })
+  farm.throw_shuttle(74)
+  before = copy farm
+  farm.clear_away([pip])
+  expect farm == before
+  farm.throw_shuttle(1)
+  farm.clear_away([pip, pip])
+  expect farm.skeins.is_empty() and farm.cleared == [pip]
+}
