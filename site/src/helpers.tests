@@ -82,6 +82,12 @@ pub fn farm_with_two_ribbons(rows: Size = 75) -> Farm {
   farm
 }
 
+pub fn farm_with_juno_cleared() -> Farm {
+  var farm = farm_with_two_ribbons()
+  farm.clear_away([juno])
+  farm
+}
+
 // Four skeins, Miso to Miso IV, each striped like Miso's.
 pub fn farm_with_four_misos() -> Farm {
   skein = played_farm().skeins[1]

@@ -4,7 +4,8 @@ import json { Json }
 import storage
 import widgets/toasts
 import ./rules/damage {
-  has_every_piece_in, is_workable, largest_count, readable_cloths, readable_skeins,
+  has_every_piece_in, is_workable, largest_count, readable_cleared, readable_cloths,
+  readable_skeins,
 }
 import ./rules/family { Name }
 import ./rules/farm { Farm }
@@ -124,7 +125,7 @@ fn catch_up() {
     @rescued_cloths = @saved.value.rescued_cloths
   }
 
-  if timekeeper.is_here and has_more_to_rescue() { rescue() }
+  if timekeeper.is_here and damaged_text() is some(text) { take_up_damaged(text) }
 
   if @close_up is some(subject) and is_gone(subject) { look_away() }
 }
@@ -174,19 +175,27 @@ fn damaged_text() -> Text? {
   if @saved.is_unreadable { Storage.get(:local, save_key) } else { none }
 }
 
-// A room that's open is better than a rescued one, unless a rescue would add to its shelf.
-fn has_more_to_rescue() -> Bool {
-  text = damaged_text() else return false
-  readable_skeins(text).any(skein => @farm.skein_of(skein.spinner) is none)
-    or readable_cloths(text).any(cloth => @farm.loom.could_keep(cloth))
+// A room that's open is better than a rescued one, unless a rescue would add to its shelf. It may
+// still have missed a clearing, which its next save would undo.
+fn take_up_damaged(text: Str) {
+  skeins = readable_skeins(text)
+  has_more_to_rescue = skeins.any(
+    skein => @farm.skein_of(skein.spinner) is none and not @farm.cleared.has(skein.spinner)
+  ) or readable_cloths(text).any(cloth => @farm.loom.could_keep(cloth))
+  if has_more_to_rescue { rescue() } else { @farm.clear_away(readable_cleared(text, skeins)) }
 }
 
 // The slot keeps the damaged text, under another key, as the new room is saved.
 fn rescue() {
   text = damaged_text() else ""
-  skeins = @farm.skeins + readable_skeins(text)
+  found = readable_skeins(text)
+  cleared = Set.of(@farm.cleared + readable_cleared(text, found)).keys()
+  skeins = @farm.skeins + found
   cloths = @farm.loom.cloths + readable_cloths(text)
-  if not skeins.is_empty() or not cloths.is_empty() { @farm = Farm.rescued(skeins, cloths: cloths) }
+  if not skeins.is_empty() or not cloths.is_empty() {
+    @farm = Farm.rescued(skeins, cloths: cloths, cleared: cleared)
+  }
+
   @rescued = @farm.skeins.size
   @rescued_cloths = @farm.loom.cloths.size
   save()

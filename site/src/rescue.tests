@@ -2,10 +2,12 @@
 import json
 import test_tabs { BrowserTab, css, open_blank_tab, wait }
 import ./helpers {
-  expect_first_handkerchief, farm_with_handkerchief, farm_with_two_ribbons, junos_stripes,
-  open_room, open_room_with_two_cocoons, played_farm, saved_farm, text_of, unwind,
+  expect_first_handkerchief, farm_with_handkerchief, farm_with_juno_cleared, farm_with_two_ribbons,
+  junos_stripes, juno, miso, weave, open_room, open_room_with_two_cocoons, played_farm, saved_farm,
+  text_of, unwind,
 }
 import ./rules/farm { Farm }
+import ./rules/loom { Plan }
 import ./rules/opening { opening_farm }
 
 with test_tabs
@@ -266,4 +268,41 @@ test "an open room replaces a damaged save, unless that has a cloth that it coul
   tab.reload()
   expect saved_farm(tab).loom == if is_rescued { woven.loom } else { open.loom }
   expect tab.is_visible(notice("2 skeins and 2 cloths were")) == is_rescued
+}
+
+fn miscounted(farm: Farm) -> Text { save_of(farm).replace(`"picked":49`, `"picked":48`) }
+
+test "a cleared skein isn't rescued, and its family's egg follows the cloths" {
+  tab = open_save(miscounted(farm_with_juno_cleared()))
+  expect tab.is_visible(notice("1 skein and 2 cloths were"))
+  expect text_of(tab, ".shelf li") == "Miso 711 m left of 1,050 m"
+  expect eggs(tab) == ["Miso II", "Pip", "Juno II", "Tansy", "Bao"]
+}
+
+test "where an open room meets a damaged save, a skein that either has cleared stays away" {
+  set_time_limit(120s)
+  (uncleared, cleared) = (farm_with_two_ribbons(), farm_with_juno_cleared())
+  var with_more = copy uncleared
+  weave(edit with_more, Plan { warp: [miso], weft: [miso] })
+  (open, damaged, left, rescued) = each(
+    (cleared, uncleared, 711, ""),
+    (uncleared, cleared, 711, ""),
+    (cleared, with_more, 111, notice("1 skein and 3 cloths were")),
+    (played_farm(), cleared, 711, notice("1 skein and 2 cloths were")),
+  )
+  tab = open_save(save_of(open))
+  tab.store(:local, "silk-room", miscounted(damaged), is_heard: false)
+  wait(3s)
+  tab.reload()
+  expect text_of(tab, ".shelf li") == "Miso {left} m left of 1,050 m"
+  expect text_of(tab, ".rescue p") == rescued and saved_farm(tab).cleared == [juno]
+}
+
+test "an open room keeps a used-up skein that a damaged save has lost, since nobody cleared it" {
+  woven = farm_with_two_ribbons()
+  tab = open_save(save_of(woven))
+  damaged = save_of(woven).replace(junos_honey, `"stripes":[{"dye":"mud"`)
+  tab.store(:local, "silk-room", damaged, is_heard: false)
+  wait(3s)
+  expect saved_farm(tab).skeins == woven.skeins
 }

@@ -1,7 +1,9 @@
 // What counts as damage in a save that keeps its types' claims, and what can be rescued from any.
+import format
 import json { Json }
 import ./cocoon { Cocoon, Skein }
 import ./cut { Cut }
+import ./family { Name }
 import ./farm { Farm }
 import ./loom { Cloth }
 import ./point { Point }
@@ -71,6 +73,22 @@ pub fn readable_skeins(text: Str) -> List<Skein> { readable<Skein>(text).filter(
 
 // Likewise each finished cloth. The piece on the loom has no number, so it isn't read as one.
 pub fn readable_cloths(text: Str) -> List<Cloth> { readable<Cloth>(text).filter(is_workable_cloth) }
+
+// The part of a room that names its cleared skeins, left unread so that one can't spoil the rest.
+data Cleared { cleared: List<json.RawJson> }
+Cleared is Json
+data ClearedName { name: format.Flat<Name> }
+ClearedName is Json
+
+// Each name of a cleared skein that can be read. If the text has that skein too, it's the name
+// that's damaged.
+pub fn readable_cleared(text: Str, skeins: [Skein]) -> List<Name> {
+  shelved = Set.of(skeins.map(skein => skein.spinner))
+  readable<Cleared>(text)
+    .flat_map(room => room.cleared.filter_map(raw => json.try_decode<ClearedName>(raw.text())))
+    .map(it => it.name.value)
+    .filter(name => not shelved.has(name))
+}
 
 // There are none unless the text is JSON.
 fn readable<T: Json + Owned>(text: Str) -> List<T> {

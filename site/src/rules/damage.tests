@@ -106,7 +106,8 @@ fn woven_farm() -> Farm {
 }
 
 fn rescued_from(text: Str) -> Farm {
-  Farm.rescued(readable_skeins(text), cloths: readable_cloths(text))
+  skeins = readable_skeins(text)
+  Farm.rescued(skeins, cloths: readable_cloths(text), cleared: readable_cleared(text, skeins))
 }
 
 fn is_read(text: Str) -> Bool {
@@ -192,4 +193,26 @@ test "a room takes back a loom only if it has unwound all the silk that's named 
   woven = woven_farm()
   expect busy_farm().with_loom(woven.loom) == woven
   expect opening_farm().with_loom(woven.loom) is none and Farm().with_loom(woven.loom) is none
+}
+
+// The woven farm's save once Juno is cleared away, with these in place of her name.
+fn with_cleared(names: Str) -> Text {
+  var farm = woven_farm()
+  farm.clear_away([Name { family: :juno }])
+  json.encode(farm).replace(`"cleared":[{"family":"juno","generation":1}]`, "\"cleared\":[{names}]")
+}
+
+test "a cleared name that's spoiled, on the shelf or still to come is damage, and costs nothing" {
+  juno = `{"family":"juno"}`
+  other = each(`7`, `{"family":"mud"}`, `{"family":"miso"}`, `{"family":"bao"}`, `{"family":"pip"}`)
+  (honest, damaged) = (with_cleared(juno), with_cleared("{other},{juno}"))
+  expect is_read(honest) and not is_read(damaged)
+  rescued = rescued_from(damaged)
+  expect rescued == rescued_from(honest) and rescued.cleared == [Name { family: :juno }]
+  expect rescued.skeins == woven_farm().skeins[1..] and is_read(json.encode(rescued))
+}
+
+test "a cleared skein's name is free again once a rescue has lost every cloth that had it" {
+  rescued = rescued_from(with_cleared(`{"family":"juno"}`).replace("tabby", "tubby"))
+  expect rescued.worm(:juno).name.text() == "Juno" and rescued.cleared.is_empty()
 }

@@ -156,11 +156,16 @@ pub fn Farm.new() -> Farm {
 }
 
 // A fresh start for the skeins and cloths of a damaged save.
-pub fn Farm.rescued(found: [Skein], cloths: [Cloth] = []) -> Farm {
-  // The shelf has the first of each name, unchanged and in order.
-  claim result.skeins == first_of_each_name(found)
+pub fn Farm.rescued(found: [Skein], cloths: [Cloth] = [], cleared: [Name] = []) -> Farm {
+  // The shelf has the first of each name that wasn't cleared away, unchanged and in order.
+  claim result.skeins == first_of_each_name(found, cleared)
   claim every skein in found {
-    any kept in result.skeins { kept.spinner == skein.spinner }
+    cleared.has(skein.spinner) != any kept in result.skeins { kept.spinner == skein.spinner }
+  }
+
+  // A name is forgotten only if its family starts again from before it, and will use it afresh.
+  claim every name: Name {
+    result.cleared.has(name) == (cleared.has(name) and has_passed(name, result.worms))
   }
 
   claim result.loom.cloths == first_of_each_clash(cloths) and result.loom.work is none
@@ -180,9 +185,9 @@ pub fn Farm.rescued(found: [Skein], cloths: [Cloth] = []) -> Farm {
 
   var skeins = List<Skein>(), names = Family.all.map(family => Name { family })
   for at, skein in found {
-    invariant skeins == first_of_each_name(found[..at])
+    invariant skeins == first_of_each_name(found[..at], cleared)
 
-    if skeins.any(kept => kept.spinner == skein.spinner) { continue }
+    if cleared.has(skein.spinner) or skeins.any(kept => kept.spinner == skein.spinner) { continue }
     skeins.push(skein)
     follow(edit names, skein.spinner)
   }
@@ -192,7 +197,16 @@ pub fn Farm.rescued(found: [Skein], cloths: [Cloth] = []) -> Farm {
 
   worms = names.map(name => Silkworm(name))
   picked = worms.sum(worm => (worm.name.generation - 1) * lifetime_leaves)
-  Farm { tree: Tree(picked: picked), worms, frame: Frame(), cocoons: [], skeins, loom }
+  past = cleared.filter(name => name.generation < names[Int(name.family)].generation)
+  Farm {
+    tree: Tree(picked: picked),
+    worms,
+    frame: Frame(),
+    cocoons: [],
+    skeins,
+    cleared: past,
+    loom,
+  }
 }
 
 fn follow(edit eggs: List<Name>, spinner: Name) {
@@ -204,11 +218,12 @@ spec fn is_parent(parent: Name, child: Name) -> Bool {
   parent.family == child.family and parent.generation + 1 == child.generation
 }
 
-spec fn first_of_each_name(skeins: [Skein]) -> [Skein] {
+spec fn first_of_each_name(skeins: [Skein], cleared: [Name]) -> [Skein] {
   last = skeins.last() else return []
   earlier = skeins[..skeins.size - 1]
   is_repeat = any skein in earlier { skein.spinner == last.spinner }
-  if is_repeat { first_of_each_name(earlier) } else { first_of_each_name(earlier) + [last] }
+  kept = first_of_each_name(earlier, cleared)
+  if is_repeat or cleared.has(last.spinner) { kept } else { kept + [last] }
 }
 
 // This room with a loom that it had earlier, unless that names silk that it has yet to unwind.
