@@ -22,6 +22,8 @@ been tried only in Chromium.
 - **Weave.** Open the loom from the shelf. Choose a piece, a weave, and a list of skeins for each of
   warp and weft, and set it up. Throw the shuttle by dragging across the loom, with its button, or
   with the left and right arrow keys. The last row puts the cloth on the shelf.
+- **Clear.** Used-up skeins can be cleared away, with the button beside "Open the loom". Your cloths
+  stay just as they are.
 
 Buttons do all of that too, apart from placing or taking down a single twig. The room is saved in
 the browser, and waits while its tab is hidden or you're at the loom or any other close-up.

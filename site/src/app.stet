@@ -1,4 +1,5 @@
 // The page's layout.
+import widgets/dialog
 import widgets/toasts
 import widgets/tooltips
 import ./cards { Cards, Chores }
@@ -47,6 +48,7 @@ view Page() {
       />
       none => {}
     }
+    <dialog.ConfirmDialog/>
     <toasts.ToastList/>
     <tooltips.Tooltips/>
   </main>

@@ -1,16 +1,35 @@
 // The finished skeins, in a row and close up.
 import browser
+import widgets/dialog
 import ./art/hank { draw_hank, hank_pane }
 import ./focus
 import ./keeper
 import ./painting { Painting, save_picture }
 import ./ribbon { Ribbon }
-import ./rules/stock { Stock, shares_of }
+import ./rules/stock { Stock, shares_of, used_up }
 import ./rules/thread { length }
 import ./words
 
 // A hank takes a while to paint, so a long shelf is shown a row or two at a time.
 const skeins_at_a_time = 10
+
+live clearable = used_up(keeper.stock, keeper.loom)
+
+// Another window may use up more skeins while this waits, or clear these and take the button.
+action ask_to_clear() {
+  skip if running
+
+  names = copy @clearable
+  is_agreed = await dialog.confirm(
+    "{words.clear_away(names.size)}?",
+    detail: "Cleared skeins can't be brought back. Your cloths stay just as they are.",
+    accept: "Clear away",
+    decline: "Keep them",
+    is_destructive: true,
+  )
+  if is_agreed { keeper.attempt(it => it.clear_away(names)) }
+  if is_agreed or @clearable.is_empty() { Window.focus("open-loom") }
+}
 
 pub view Shelf() {
   var shown = skeins_at_a_time
@@ -30,7 +49,10 @@ pub view Shelf() {
         if keeper.loom.work is some(work) {
           <span class="on-loom">"A {words.piece(work.piece)}, {words.progress(work)}"</span>
         }
-        <button on.click={focus.open_close_up(event, :loom)}>"Open the loom"</button>
+        <button id="open-loom" on.click={focus.open_close_up(event, :loom)}>"Open the loom"</button>
+        if not @clearable.is_empty() {
+          <button on.click={ask_to_clear()}>{words.clear_away(@clearable.size)}</button>
+        }
       </div>
     </header>
     if keeper.is_unsaved {

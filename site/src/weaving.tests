@@ -161,6 +161,11 @@ test "on a phone, an old save's four skeins make a scarf that can all be seen" {
   expect tab.texts(css(".shelf li span"))
     == ["600", "0", "0", "0"].map(left => "{left} m left of 1,050 m")
   expect not tab.overflows_horizontally(css("html"))
+  tab.tap("Clear away 3 used-up skeins")
+  expect not tab.overflows_horizontally(css("dialog"))
+  tab.tap("Clear away")
+  expect text_of(tab, ".shelf small") == "1 skein, 1,050 m of silk, 600 m left"
+  expect tab.is_focused("Open the loom")
 }
 
 // The scarf is inside its picture, and that's between the dialog's top and its buttons.

@@ -98,6 +98,10 @@ pub fn shelf_total(shelf: [Stock]) -> Text {
   if unused == total { whole } else { "{whole}, {meters(unused)} left" }
 }
 
+pub fn clear_away(count: Int) -> Text {
+  "Clear away {count.with_noun("used-up skein", "used-up skeins")}"
+}
+
 pub fn rescue(skeins: Int, cloths: Int) -> Text {
   what = match (skeins, cloths) {
     (0, 0) => "No skeins were"
