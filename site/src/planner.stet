@@ -103,6 +103,9 @@ view SkeinList(side: Side, edit names: List<Name>, usable: List<Stock>, piece: P
     not @names.has(name) and name.text().lower_ascii().contains(@typed.trim().lower_ascii())
   })
 
+  // The warp takes its silk first, so the weft has only what that leaves.
+  live taken_first = if side == :weft { piece.warp } else { [] }
+
   fn add(name: Name) {
     @names.push(name)
     @typed = ""
@@ -129,9 +132,10 @@ view SkeinList(side: Side, edit names: List<Name>, usable: List<Stock>, piece: P
       view row(stock) {
         name = stock.skein.spinner
         given = meters_in(piece.cuts_of(side).filter(cut => cut.skein == name))
+        spare = stock.after(@taken_first)
 
         <div class="chosen">
-          <Offer stock={stock} note="gives {given.with_commas()} of {words.meters(stock.left)}"/>
+          <Offer stock={spare} note="gives {given.with_commas()} of {words.meters(spare.left)}"/>
           <button
             class="ghost icon small"
             aria-label="Take {name.text()} out of the {side.name}"
@@ -153,7 +157,8 @@ view SkeinList(side: Side, edit names: List<Name>, usable: List<Stock>, piece: P
       on.pick={add(value.skein.spinner)}
     >
       view row(stock) {
-        <Offer stock={stock} note="{words.meters(stock.left)} left"/>
+        spare = stock.after(@taken_first)
+        <Offer stock={spare} note="{words.meters(spare.left)} left"/>
       }
     </Combobox>
   </section>

@@ -46,6 +46,25 @@ test "a plan that's short says by how much, and can't be set up" {
   expect saved_farm(tab).loom == farm_with_handkerchief().loom
 }
 
+test "the weft's list gives only the meters and stripes that the warp leaves" {
+  set_time_limit(120s)
+  tab = open_loom(farm_with_handkerchief())
+  plan_piece(tab, "Ribbon", "Tabby", ["Juno", "Miso"], ["Miso"])
+  expect text_of(tab, ".warp .chosen small") == "gives 141 of 141 m | gives 159 of 330 m"
+  expect text_of(tab, ".warp .chosen li") == "Rain 8 m | Jade 133 m | Rain 192 m | Honey 138 m"
+  expect text_of(tab, ".weft .chosen small") == "gives 171 of 171 m"
+  expect text_of(tab, ".weft .chosen li") == "Rain 33 m | Honey 138 m"
+  expect text_of(tab, ".weft header p") == "The weft is 129 m short."
+
+  // A skein that the warp takes all of can still be in the list, for when the warp changes.
+  tab.click("Add a skein to the weft")
+  expect text_of(tab, "[role=option] small") == "0 m left"
+  tab.press("enter")
+  expect text_of(tab, ".weft .chosen small") == "gives 171 of 171 m | gives 0 of 0 m"
+  tab.click("Take Juno out of the warp")
+  expect text_of(tab, ".weft .chosen small") == "gives 30 of 30 m | gives 141 of 141 m"
+}
+
 test "a list can be put in another order by keys, and the preview follows" {
   tab = open_loom(played_farm())
   plan_piece(tab, "Ribbon", "Twill", ["Miso", "Juno"], ["Juno"])

@@ -1,6 +1,6 @@
 // What's left of each skein, and where the rest of it went.
 import ./cocoon { Skein }
-import ./cut { Cut, last_meter_taken }
+import ./cut { Cut, last_meter_taken, meters_used }
 import ./family { Name }
 import ./loom { ClothName, Loom }
 import ./piece { Piece, Side }
@@ -13,6 +13,12 @@ pub fn Stock.is_whole(self) -> Bool { @left == length(@skein.stripes) }
 pub fn Stock.stripes_left(self) -> List<Stretch> {
   whole = length(@skein.stripes)
   part_of(@skein.stripes, whole - @left, whole)
+}
+
+// What's left once these cuts have been made too.
+pub fn Stock.after(self, cuts: [Cut]) -> Stock {
+  beyond = max(length(@skein.stripes) - meters_used(cuts, @skein.spinner), 0)
+  Stock { skein: @skein, left: min(@left, beyond) }
 }
 
 // A damaged skein may be shorter than a cloth says that it was, and then it's used up.
