@@ -106,9 +106,14 @@ view SkeinList(side: Side, edit names: List<Name>, usable: List<Stock>, piece: P
   // The warp takes its silk first, so the weft has only what that leaves.
   live taken_first = if side == :weft { piece.warp } else { [] }
 
+  // A browser takes the field to be in view even when it's behind the loom's buttons. This isn't
+  // done on focus, which would move the field from under a press before that became a click.
+  fn show_field() { Window.scroll_into_view("add-to-{side.name}") }
+
   fn add(name: Name) {
     @names.push(name)
     @typed = ""
+    show_field()
   }
 
   fn remove(name: Name) {
@@ -147,12 +152,15 @@ view SkeinList(side: Side, edit names: List<Name>, usable: List<Stock>, piece: P
       }
     </Sortable>
     <Combobox
+      id="add-to-{side.name}"
       aria-label="Add a skein to the {side.name}"
       placeholder="Add a skein"
       text={@typed}
       options={@matches[..min(@matches.size, most_offered)]}
       mode={:auto_highlight}
       no_options="No skein with silk left has that name"
+      on.click={show_field()}
+      on.keyup={show_field()}
       on.input={@typed = value}
       on.pick={add(value.skein.spinner)}
     >

@@ -1,7 +1,7 @@
 import test_tabs { BrowserTab, css, wait }
 import ./helpers {
-  expect_first_handkerchief, farm_with_handkerchief, farm_with_two_ribbons, open_paused_room,
-  open_loom, plan_piece, played_farm, row_begins, saved_farm, text_of,
+  expect_first_handkerchief, farm_with_four_misos, farm_with_handkerchief, farm_with_two_ribbons,
+  open_paused_room, open_loom, plan_piece, played_farm, row_begins, saved_farm, text_of,
 }
 import ./rules/cocoon { Skein }
 import ./rules/farm { Farm }
@@ -73,6 +73,63 @@ test "a list can be put in another order by keys, and the preview follows" {
   for key in ["down", "space"] { tab.press(key) }
   expect tab.texts(css(".warp .chosen strong")) == ["Juno", "Miso"]
   expect row_begins(tab, "#preview", :ribbon, 0) == "Honey Honey Rosehip Rosehip"
+}
+
+fn expect_focused_in_view(tab: BrowserTab, label: Str) {
+  field = tab.bounding_box(label)
+  expect tab.is_focused(label) and field.y >= tab.bounding_box(css("dialog")).y
+  expect field.y + field.height <= tab.bounding_box(css("dialog footer")).y
+}
+
+test "on a phone, the field that has the focus stays in view as its list grows" {
+  set_time_limit(240s)
+  tab = open_loom(farm_with_four_misos())
+  (width, height) = each((390, 800), (320, 600), (844, 390))
+  is_by_keys = each(true, false)
+  tab.resize(width, height)
+  tab.click("Scarf")
+  for (side, names) in [
+    ("warp", ["Miso", "Miso II"][..]),
+    ("weft", ["Miso II", "Miso III", "Miso IV"][..]),
+  ] {
+    field = "Add a skein to the {side}"
+    if is_by_keys {
+      while not tab.is_focused(field) { tab.press("tab") }
+      expect_focused_in_view(tab, field)
+    }
+
+    for name in names {
+      if is_by_keys { tab.press("down") } else { tab.click(field) }
+      index = tab.texts(css("[role=option] strong")).find_where(it => it == name)
+        else panic("it's offered")
+      if is_by_keys {
+        for _ in 0..index { tab.press("down") }
+        tab.press("enter")
+      } else {
+        tab.click(css("[role=option]:nth-child({index + 1})"))
+      }
+
+      expect_focused_in_view(tab, field)
+    }
+  }
+
+  expect text_of(tab, ".chosen strong") == "Miso | Miso II | Miso II | Miso III | Miso IV"
+}
+
+test "a press on a field that's half behind the buttons brings it into view, and opens it" {
+  tab = open_loom(played_farm())
+  tab.resize(390, 600)
+  field = "Add a skein to the weft"
+  hidden = tab.bounding_box(field).y + 15.0 - tab.bounding_box(css("dialog footer")).y
+  tab.scroll_by(css("dialog"), 0.0, hidden)
+  top = tab.bounding_box(field).y - tab.bounding_box(css("dialog")).y
+  tab.point_at(css("dialog"), 100.0, top + 5.0)
+  expect (tab.bounding_box(css("dialog footer")).y - tab.bounding_box(field).y).is_near(15.0, 1.0)
+  tab.pointer_down()
+  wait(100ms)
+  tab.pointer_up()
+  expect_focused_in_view(tab, field)
+  expect tab.texts(css("[role=option] strong")) == ["Miso", "Juno"]
 }
 
 test "a skein that's used up isn't offered" {
