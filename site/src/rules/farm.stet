@@ -5,7 +5,7 @@ import ./corner {
   Corner, anchors_at, find_corners, is_corner, new_twigs_move_no_anchor, taking_corners_moves_none,
 }
 import ./cut {
-  apart_cuts_share_no_meter, are_all_apart, goes_on_from_earlier, is_taken_in_order,
+  Cut, apart_cuts_share_no_meter, are_all_apart, goes_on_from_earlier, is_taken_in_order,
   last_meter_taken, leave_no_gap, used_meters_are_in_one_cut,
 }
 import ./family { Family, Name }
@@ -21,8 +21,8 @@ import ./silkworm {
   Silkworm, has_hatched, is_a_tick_later, is_same_but_for_tangle, lifetime_eights, lifetime_leaves,
   was_served,
 }
-import ./stock { stock_of, used_up }
-import ./thread { Dye }
+import ./stock { is_used_up, stock_of, used_up }
+import ./thread { Dye, has_a_color_for_each_meter, meter_by_meter }
 import ./tree { Stalk, Tree, stalk_count }
 import ./twig { Twig }
 
@@ -148,6 +148,22 @@ pub proof fn every_meter_is_in_one_place(farm: Farm, skein: Name, meter: Int) {
   used_meters_are_in_one_cut(cuts, skein, meter)
 }
 
+// Clearing costs no silk. Every meter of a skein that it may take is in a finished cloth.
+pub proof fn only_woven_silk_is_cleared(farm: Farm, skein: Skein, meter: Int) {
+  require farm.accounts_for_silk() and is_used_up(skein, farm.loom)
+  require 1 <= meter <= meter_by_meter(skein.stripes).size
+
+  claim any cloth in farm.loom.cloths {
+    any cut in cloth.piece.warp + cloth.piece.weft { cut.has(skein.spinner, meter) }
+  }
+
+  has_a_color_for_each_meter(skein.stripes)
+  used_meters_are_in_one_cut(farm.loom.taken(), skein.spinner, meter)
+  prove any cut in farm.loom.taken() { cut.has(skein.spinner, meter) }
+  spec woven = farm.loom.cloths.flat_map(cloth => cloth.piece.warp + cloth.piece.weft)
+  prove any cut in woven { cut.has(skein.spinner, meter) }
+}
+
 pub fn Farm.new() -> Farm {
   claim result.is_anchored() and result.accounts_for_silk()
 
@@ -186,6 +202,7 @@ pub fn Farm.rescued(found: [Skein], cloths: [Cloth] = [], cleared: [Name] = []) 
   var skeins = List<Skein>(), names = Family.all.map(family => Name { family })
   for at, skein in found {
     invariant skeins == first_of_each_name(found[..at], cleared)
+    invariant are_next_eggs(names, skeins, [])
 
     if cleared.has(skein.spinner) or skeins.any(kept => kept.spinner == skein.spinner) { continue }
     skeins.push(skein)
@@ -193,7 +210,12 @@ pub fn Farm.rescued(found: [Skein], cloths: [Cloth] = [], cleared: [Name] = []) 
   }
 
   loom = Loom.rescued(cloths)
-  for cut in loom.cuts() { follow(edit names, cut.skein) }
+  cuts = loom.cuts()
+  for at, cut in cuts {
+    invariant are_next_eggs(names, skeins, cuts[..at])
+
+    follow(edit names, cut.skein)
+  }
 
   worms = names.map(name => Silkworm(name))
   picked = worms.sum(worm => (worm.name.generation - 1) * lifetime_leaves)
@@ -613,11 +635,33 @@ pub fn Farm.unpick(edit self) {
   @loom.unpick()
 }
 
+fn Farm.used_up(self) -> List<Name> {
+  claim every skein in @skeins { result.has(skein.spinner) == is_used_up(skein, @loom) }
+  claim every name in result {
+    any skein in @skeins { skein.spinner == name }
+  }
+
+  used_up(stock_of(@skeins, @loom.cuts()), @loom)
+}
+
 // Takes off the shelf those of these skeins that are used up.
 pub fn Farm.clear_away(edit self, names: [Name]) {
+  spec before = old self
+  claim identical(self, Farm { ..old self, skeins: @skeins, cleared: @cleared })
+  claim @skeins == before.skeins.filter(
+    skein => not (names.has(skein.spinner) and is_used_up(skein, before.loom))
+  )
+  claim before.cleared.is_prefix_of(@cleared)
+  claim every skein in before.skeins { @skeins.has(skein) or @cleared.has(skein.spinner) }
+
   asked = Set.of(names)
-  going = used_up(stock_of(@skeins, @loom.cuts()), @loom).filter(name => asked.has(name))
+  going = @used_up().filter(name => asked.has(name))
   gone = Set.of(going)
+  proof filter_same(
+    @skeins,
+    skein => not gone.has(skein.spinner),
+    skein => not (names.has(skein.spinner) and is_used_up(skein, before.loom)),
+  )
   @skeins.retain(skein => not gone.has(skein.spinner))
   @cleared.extend(going)
 }

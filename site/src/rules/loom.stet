@@ -97,6 +97,9 @@ pub fn Loom.cuts(self) -> List<Cut> {
 
 // Whether the unfinished piece has any of this skein.
 pub fn Loom.has_silk_of(self, skein: Name) -> Bool {
+  claim result
+    == (@work is some(work) and any cut in work.piece.warp + work.piece.weft { cut.skein == skein })
+
   work = @work else return false
   work.piece.warp.any(cut => cut.skein == skein) or work.piece.weft.any(cut => cut.skein == skein)
 }

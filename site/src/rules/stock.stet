@@ -17,6 +17,10 @@ pub fn Stock.stripes_left(self) -> List<Stretch> {
 
 // What's left once these cuts have been made too.
 pub fn Stock.after(self, cuts: [Cut]) -> Stock {
+  spec whole = @skein.stripes.sum(stripe => stripe.meters)
+  claim result.skein == @skein
+  claim result.left == min(@left, max(whole - last_meter_taken(cuts, @skein.spinner), 0))
+
   beyond = max(length(@skein.stripes) - meters_used(cuts, @skein.spinner), 0)
   Stock { skein: @skein, left: min(@left, beyond) }
 }
@@ -25,8 +29,9 @@ pub fn Stock.after(self, cuts: [Cut]) -> Stock {
 pub fn stock_of(skeins: [Skein], cuts: [Cut]) -> List<Stock> {
   claim result.size == skeins.size
   claim every i, skein in skeins {
+    whole = skein.stripes.sum(stripe => stripe.meters)
     result[i].skein == skein
-      and result[i].left == max(length(skein.stripes) - last_meter_taken(cuts, skein.spinner), 0)
+      and result[i].left == max(whole - last_meter_taken(cuts, skein.spinner), 0)
   }
 
   // There may be thousands of each, so this goes through the cuts only once.
@@ -45,6 +50,11 @@ pub fn stock_of(skeins: [Skein], cuts: [Cut]) -> List<Stock> {
 }
 
 // Unpicking would give silk back, so a skein isn't used up while any of it is on the loom.
+pub spec fn is_used_up(skein: Skein, loom: Loom) -> Bool {
+  last_meter_taken(loom.taken(), skein.spinner) >= skein.stripes.sum(stripe => stripe.meters)
+    and not loom.has_silk_of(skein.spinner)
+}
+
 pub fn used_up(shelf: [Stock], loom: Loom) -> List<Name> {
   shelf
     .filter(stock => stock.left == 0 and not loom.has_silk_of(stock.skein.spinner))

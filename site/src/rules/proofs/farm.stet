@@ -129,3 +129,20 @@ proof fn takes_only_whats_left(farm: Farm, piece: Piece, warp: [Skein], weft: [S
   goes_on_from_earlier(piece.warp, warp, piece.kind.meters(), earlier)
   goes_on_from_earlier(piece.weft, weft, piece.kind.meters(), earlier + piece.warp)
 }
+
+// Each family's egg comes just after the latest of its line that these skeins and cuts name.
+spec fn are_next_eggs(eggs: [Name], skeins: [Skein], cuts: [Cut]) -> Bool {
+  eggs.size == Family.all.size
+    and (every skein in skeins {
+      skein.spinner.generation < eggs[Int(skein.spinner.family)].generation
+    })
+    and (every cut in cuts {
+      cut.skein.generation < eggs[Int(cut.skein.family)].generation
+    })
+    and every i, egg in eggs {
+      Int(egg.family) == i
+        and (egg.generation == 1
+          or (any skein in skeins { is_parent(skein.spinner, egg) })
+          or any cut in cuts { is_parent(cut.skein, egg) })
+    }
+}
