@@ -85,9 +85,6 @@ pub proof fn spare_twigs_move_no_anchor(corner: Corner, twigs: [Twig], stays: fn
   prove found.is_prefix_of(all)
   if stays(last) {
     new_twigs_move_no_anchor(earlier.filter(stays), twigs.filter(stays))
-    prove if anchors_at(earlier.filter(stays), corner.at) == found {
-      anchors_at(twigs.filter(stays), corner.at) == all
-    }
   } else {
     prove if found.size < all.size {
       ring_points(last, corner.at).has(all[found.size]) and not corner.anchors.has(all[found.size])
