@@ -29,6 +29,16 @@ pub fn open_saved_room(farm_json: Str) -> BrowserTab {
   tab
 }
 
+pub fn open_on_phone(farm_json: Str, width: Int, height: Int) -> BrowserTab {
+  tab = open_blank_tab()
+  tab.add_touch_screen()
+  tab.resize(width, height)
+  tab.store(:local, "silk-room", "\{\"revision\":1,\"farm\":{farm_json}}")
+  tab.visit("/")
+  tab.set_frame_rate(4)
+  tab
+}
+
 // All five have eaten their fill, in stripes of their own, and the frame is bare.
 pub fn farm_ready_to_spin() -> Farm {
   var farm = Farm()

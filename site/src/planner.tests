@@ -1,7 +1,9 @@
+import json
 import test_tabs { BrowserTab, css, wait }
 import ./helpers {
   expect_first_handkerchief, farm_with_four_misos, farm_with_handkerchief, farm_with_two_ribbons,
-  open_paused_room, open_loom, plan_piece, played_farm, row_begins, saved_farm, text_of,
+  open_paused_room, open_loom, open_on_phone, plan_piece, played_farm, row_begins, saved_farm,
+  text_of,
 }
 import ./rules/cocoon { Skein }
 import ./rules/farm { Farm }
@@ -83,10 +85,10 @@ fn expect_focused_in_view(tab: BrowserTab, label: Str) {
 
 test "on a phone, the field that has the focus stays in view as its list grows" {
   set_time_limit(240s)
-  tab = open_loom(farm_with_four_misos())
   (width, height) = each((390, 800), (320, 600), (844, 390))
   is_by_keys = each(true, false)
-  tab.resize(width, height)
+  tab = open_on_phone(json.encode(farm_with_four_misos()), width, height)
+  tab.tap("Open the loom")
   tab.click("Scarf")
   for (side, names) in [
     ("warp", ["Miso", "Miso II"][..]),
@@ -99,14 +101,14 @@ test "on a phone, the field that has the focus stays in view as its list grows" 
     }
 
     for name in names {
-      if is_by_keys { tab.press("down") } else { tab.click(field) }
+      if is_by_keys { tab.press("down") } else { tab.tap(field) }
       index = tab.texts(css("[role=option] strong")).find_where(it => it == name)
         else panic("it's offered")
       if is_by_keys {
         for _ in 0..index { tab.press("down") }
         tab.press("enter")
       } else {
-        tab.click(css("[role=option]:nth-child({index + 1})"))
+        tab.tap(css("[role=option]:nth-child({index + 1})"))
       }
 
       expect_focused_in_view(tab, field)

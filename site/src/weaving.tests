@@ -4,8 +4,8 @@ import test_tabs { BrowserTab, css, open_blank_tab, wait }
 import ./art/cloth { spread_of }
 import ./helpers {
   crossings_seen, expect_first_handkerchief, farm_with_four_misos, farm_with_handkerchief,
-  farm_with_two_ribbons, open_room_with_two_cocoons, open_loom, open_saved_room, plan_piece,
-  played_farm, row_begins, saved_farm, saved_picture, text_of, unwind, weave_piece,
+  farm_with_two_ribbons, open_room_with_two_cocoons, open_loom, open_on_phone, open_saved_room,
+  plan_piece, played_farm, row_begins, saved_farm, saved_picture, text_of, unwind, weave_piece,
 }
 
 with test_tabs
@@ -134,12 +134,7 @@ test "on a phone, an old save's four skeins make a scarf that can all be seen" {
   old_save = json.encode(farm_with_four_misos()).replace(`,"cleared":[],"loom":{"cloths":[]}`, "")
   expect not old_save.contains("loom")
   (width, height) = each((390, 800), (320, 600))
-  tab = open_blank_tab()
-  tab.add_touch_screen()
-  tab.resize(width, height)
-  tab.store(:local, "silk-room", "\{\"revision\":1,\"farm\":{old_save}}")
-  tab.visit("/")
-  tab.set_frame_rate(4)
+  tab = open_on_phone(old_save, width, height)
   expect text_of(tab, ".shelf small") == "4 skeins, 4,200 m of silk"
   tab.tap("Open the loom")
   plan_piece(tab, "Scarf", "Twill", ["Miso", "Miso II"], ["Miso II", "Miso III", "Miso IV"])
