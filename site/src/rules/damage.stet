@@ -83,6 +83,9 @@ ClearedName is Json
 // Each name of a cleared skein that can be read. If the text has that skein too, it's the name
 // that's damaged.
 pub fn readable_cleared(text: Str, skeins: [Skein]) -> List<Name> {
+  // An old save has no such part, and searching all of a large one for it is slow.
+  if not text.contains(`"cleared"`) { return [] }
+
   shelved = Set.of(skeins.map(skein => skein.spinner))
   readable<Cleared>(text)
     .flat_map(room => room.cleared.filter_map(raw => json.try_decode<ClearedName>(raw.text())))
