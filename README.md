@@ -112,6 +112,17 @@ second at the gentle pace is only tested.
 Where each meter lies in the cloth, and which thread is on top, is only tested, at every crossing of
 every piece and weave. So is a skein's list of what went where.
 
+**Clearing costs no silk, and changes no cloth.** It's proved that:
+
+- Of the skeins that it's given, clearing takes just those with 0 m left and no silk on the loom.
+  The others keep their order, and the tree, the tray, the frame, the loom and the cloths stay as
+  they were.
+- Every meter of a skein that it takes is in a finished cloth, unless a rescue has lost that cloth.
+- Nothing else that's done in the room takes a skein off the shelf, or puts a cleared one back.
+
+That it asks first, and which skeins the button counts, are only tested. So is what's cleared across
+reloads and windows, and what the weft's list shows.
+
 **Doing one thing changes nothing else.** It's proved that hatching changes only that egg, feeding
 only that stalk and that silkworm, and putting up or taking down twigs only the frame. Whatever is
 refused changes nothing.
@@ -120,23 +131,23 @@ refused changes nothing.
 a room that fails counts as damaged. The check covers the count of leaves, the molts, the colors of
 silk that's still with its spinner, whole cocoons, different names, and how many share a corner. It
 covers each piece's lengths too, that no meter is in two places, and that none is of silk that's
-still to be unwound. A position outside the room is damage, and so is a piece in the text that isn't
-in the room, or a number that's too large to work with: a thread's length, a generation or a cloth's
-number over a billion, or a timer or a count of saves over 10^15. A skein or a cloth can't be read
-if it has such a number, or the next egg of a family that it names would. That play makes no damaged
-save, and that saving and reading back loses nothing, are only tested, with random rooms and one
-that an earlier version saved.
+still to be unwound. No cleared name may be on the shelf, or still to come. A position outside the
+room is damage, and so is a piece in the text that isn't in the room, or a number that's too large
+to work with: a thread's length, a generation or a cloth's number over a billion, or a timer or a
+count of saves over 10^15. A skein or a cloth can't be read if it has such a number, or the next egg
+of a family that it names would. That play makes no damaged save, and that saving and reading back
+loses nothing, are only tested, with random rooms and one that an earlier version saved.
 
 **Damage elsewhere in a save never costs a skein or a cloth that can be read.** If a damaged save is
 still JSON, its skeins and finished cloths are read one by one. It's proved that the new room has
-the first skein of each name, and each cloth that shares no name or meter with one that was kept
-before it, all unchanged and in order. It keeps the rules on leaves, molts, names and corners. It
-has a full tree, a bare frame, an empty loom and five eggs, each one generation after the highest of
-its family that those skeins and cloths name. Finding them in the text and bounding their numbers is
-only tested, and so is the rest: with none, the ordinary new room opens, and either way the text is
-kept under "silk-room.unread". A notice says how many were rescued, on every visit until it's
-dismissed. If a save is damaged while the room is open, that room is saved over it, unless a rescue
-would add a skein or a cloth to it.
+the first skein of each name that wasn't cleared away, and each cloth that shares no name or meter
+with one that was kept before it, all unchanged and in order. It keeps the rules on leaves, molts,
+names and corners. It has a full tree, a bare frame, an empty loom and five eggs, each one
+generation after the highest of its family that those skeins and cloths name. Finding them and the
+cleared names in the text, and bounding their numbers, is only tested, and so is the rest: with
+none, the ordinary new room opens, and either way the text is kept under "silk-room.unread". A
+notice says how many were rescued, on every visit until it's dismissed. If a save is damaged while
+the room is open, that room is saved over it, unless a rescue would add a skein or a cloth to it.
 
 **The next visit begins where this one stopped.** The room is saved after every change, every two
 seconds while it runs, and as its tab is hidden or left. A tab whose save fails says so, and tries
@@ -214,9 +225,11 @@ And this is how it works:
 - The others close up in the same order, and the total counts only them. The focus goes to "Open the
   loom", as it does after "Keep them" if another window has cleared them all.
 - The room remembers the names that were cleared. So when a damaged save meets a room that's open, a
-  skein that either has cleared stays away. A save that has both a skein and its name among the
-  cleared is damaged, and the skein is rescued.
+  skein that either has cleared stays away. The one exception is an open room that missed the
+  weaving too, and can rescue nothing of it. That keeps the skein, since the silk is nowhere else.
+- A save that has both a skein and its name among the cleared is damaged, and the skein is rescued.
 - A cleared skein isn't rescued, so a rescue's eggs follow it only through the cloths that name it.
+  If a family has to start again from before it, its name is free again.
 
 ## Where the brief was silent
 
