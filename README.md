@@ -117,7 +117,8 @@ every piece and weave. So is a skein's list of what went where.
 - Of the skeins that it's given, clearing takes just those with 0 m left and no silk on the loom.
   The others keep their order, and the tree, the tray, the frame, the loom and the cloths stay as
   they were.
-- Every meter of a skein that it takes is in a finished cloth, unless a rescue has lost that cloth.
+- In a room that has never been rescued, every meter of a skein that it takes is in a finished
+  cloth.
 - Nothing else that's done in the room takes a skein off the shelf, or puts a cleared one back.
 
 That it asks first, and which skeins the button counts, are only tested. So is what's cleared across
@@ -225,8 +226,9 @@ And this is how it works:
 - The others close up in the same order, and the total counts only them. The focus goes to "Open the
   loom", as it does after "Keep them" if another window has cleared them all.
 - The room remembers the names that were cleared. So when a damaged save meets a room that's open, a
-  skein that either has cleared stays away. The one exception is an open room that missed the
-  weaving too, and can rescue nothing of it. That keeps the skein, since the silk is nowhere else.
+  skein that either has cleared stays away. An open room that missed the clearing keeps the skein
+  only if its name can't be read among the cleared, or if it missed the weaving too and can rescue
+  nothing of that, so that the silk is nowhere else.
 - A save that has both a skein and its name among the cleared is damaged, and the skein is rescued.
 - A cleared skein isn't rescued, so a rescue's eggs follow it only through the cloths that name it.
   If a family has to start again from before it, its name is free again.

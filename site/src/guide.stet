@@ -38,8 +38,8 @@ pub view Guide() {
       <p>
         "Open the loom from the shelf, and choose skeins for the warp, which runs down and up, and "
         "the weft, which runs across. Each throw of the shuttle adds a row. Until the last, you can "
-        "unpick it and get all the silk back. After that, used-up skeins can be cleared away from the "
-        "shelf, which changes no cloth."
+        "unpick it and get all the silk back. After that, used-up skeins can be cleared away from "
+        "the shelf, which changes no cloth."
       </p>
     </div>
   </section>
