@@ -47,16 +47,20 @@ the browser, and waits while its tab is hidden or you're at the loom or any othe
 
 ## The rules that it keeps
 
-The proofs cover the code in site/src/rules, for calls that return, up to the methods of `Farm` that
-the page calls. None covers the drawings, the controls or the clock.
+The proofs are about what each action, and each tick of time, does to the room. A tick is a tenth of
+a second at Gentle. No proof covers the drawings, the controls, the clock, saving and loading, or
+sharing the room between windows, and none rules out a crash.
+
+The proofs that cocoons have their anchors, and that weaving and clearing lose no meter of silk,
+start from a new room. A save isn't checked for those, so an edit by hand can break them. A rescue
+from a damaged save can lose a cloth's meters too.
 
 **The unwound thread is the thread that was spun.** It's proved that:
 
 - The strand has the colors of the silkworm's meals in the order that they were served, with
   fourteen figure eights to a meal.
 - Each eight is as long as its family's pattern says, with a meter more in a flat corner and a meter
-  less from a lean meal. A meal is lean just when the silkworm had waited 250 ticks or more for
-  it. Telling whether a corner is flat is only tested.
+  less from a lean meal. A meal is lean just when the silkworm had waited 250 ticks or more for it.
 - Time passing, a tangle and the moth's leaving change no thread that has been spun, and the cocoon
   that a moth leaves is whole.
 - Unwinding draws off just the eights that were asked for, and leaves every other cocoon as it was.
@@ -68,7 +72,8 @@ the page calls. None covers the drawings, the controls or the clock.
 **A cocoon becomes a double just when its silk shares a corner with another's.** It's proved that
 both become doubles in the tick of the later one's first eight, even if the other is partly unwound.
 Until then each is a sheet if its corner is flat, and otherwise round. No other tick changes a
-shape, and nor does unwinding, so a double stays one when its partner has gone.
+shape, and nor does unwinding, so a double stays one when its partner has gone. Telling whether a
+corner is flat, for a shape or for an eight's length, is only tested.
 
 **A caterpillar spins only after its final molt.** It's proved that none looks for a corner or has a
 cocoon until it has molted four times and eaten all fifteen leaves. The molts come after its first,
@@ -83,23 +88,21 @@ does get to the end, in rooms that are played at random.
 - Every corner that's in use is among those that are found, with its cocoons counted rightly.
 - A corner holds at most two cocoons, and has three separate anchors for each.
 - No cocoon ever loses an anchor. Taking a twig down is refused just when one of a cocoon's anchors
-  is on it, and clearing the frame leaves just those twigs.
+  is on it, and "Clear spare twigs" leaves just those twigs.
 
-These proofs start from a list of the crossings, and the points where each twig meets a ring.
-Finding those is only tested, against slower and plainer geometry. So is the rule that a crossing
-with too few anchors doesn't hide a better one, and so is when a new twig or a ready-made corner is
-accepted.
+Crossings that are close together count as one corner, which may not be at the nearest of them.
+Finding where twigs cross, and where they meet a corner's ring, is only tested, against slower and
+plainer geometry. So is the rule that a crossing with too few anchors doesn't hide a better one, and
+so is when a new twig or a ready-made corner is accepted.
 
 **Eaten leaves are gone from the tree until it regrows.** It's proved that serving a leaf takes just
 that one off the tree, that a bare stalk can't be picked, and that it stays bare for 700 ticks,
-whatever else is done. The leaves picked always equal the leaves served. That a tick is a tenth of a
-second at the gentle pace is only tested.
+whatever else is done in the room. The leaves picked always equal the leaves served.
 
 **No meter is woven twice, and none goes missing.** It's proved that:
 
 - No meter of a skein is in two cloths, in a cloth and on the loom, or twice in one piece.
-- Each meter is either still in its skein, or in just one piece. That holds in a new room or an old
-  save, and nothing that's done in the room breaks it. A rescue can lose a cloth's meters.
+- Each meter is either still in its skein, on the loom or in a cloth, whatever is done in the room.
 - The warp and then the weft take their silk down their lists, each skein from its first unused
   meter, with just the colors that it has at those meters.
 - Setting up puts the previewed piece on the loom. It's refused just when the loom is in use, or the
@@ -110,45 +113,64 @@ second at the gentle pace is only tested.
 - What's left of a skein is what lies beyond the last meter that any piece has taken.
 
 Where each meter lies in the cloth, and which thread is on top, is only tested, at every crossing of
-every piece and weave. So is a skein's list of what went where.
+every piece and weave. So are a skein's list of what went where, and the lists in a plan.
 
 **Clearing costs no silk, and changes no cloth.** It's proved that:
 
-- Of the skeins that it's given, clearing takes just those with 0 m left and no silk on the loom.
+- Of the skeins that you agree to clear, it takes just those with 0 m left and no silk on the loom.
   The others keep their order, and the tree, the tray, the frame, the loom and the cloths stay as
   they were.
-- In a room that has never been rescued, every meter of a skein that it takes is in a finished
-  cloth.
+- Every meter of a skein that it takes is in a finished cloth.
 - Nothing else that's done in the room takes a skein off the shelf, or puts a cleared one back.
 
-That it asks first, and which skeins the button counts, are only tested. So is what's cleared across
-reloads and windows, and what the weft's list shows.
+That it asks first, and which skeins the button counts, are only tested. So is that a skein stays
+cleared after a reload, in another window, or when a damaged save is found. If a rescue loses a
+cloth, the silk that it had from cleared skeins is lost for good.
 
 **Doing one thing changes nothing else.** It's proved that hatching changes only that egg, feeding
 only that stalk and that silkworm, and putting up or taking down twigs only the frame. Whatever is
 refused changes nothing.
 
-**A saved room is read only if it keeps the rules.** This is checked each time that one is read, and
-a room that fails counts as damaged. The check covers the count of leaves, the molts, the colors of
-silk that's still with its spinner, whole cocoons, different names, and how many share a corner. It
-covers each piece's lengths too, that no meter is in two places, and that none is of silk that's
-still to be unwound. No cleared name may be on the shelf, or still to come. A position outside the
-room is damage, and so is a piece in the text that isn't in the room, or a number that's too large
-to work with: a thread's length, a generation or a cloth's number over a billion, or a timer or a
-count of saves over 10^15. A skein or a cloth can't be read if it has such a number, or the next egg
-of a family that it names would. That play makes no damaged save, and that saving and reading back
-loses nothing, are only tested, with random rooms and one that an earlier version saved.
+**A saved room is read only if it keeps the rules.** This is checked each time that one is read. A
+save counts as damaged if:
 
-**Damage elsewhere in a save never costs a skein or a cloth that can be read.** If a damaged save is
-still JSON, its skeins and finished cloths are read one by one. It's proved that the new room has
-the first skein of each name that wasn't cleared away, and each cloth that shares no name or meter
-with one that was kept before it, all unchanged and in order. It keeps the rules on leaves, molts,
-names and corners. It has a full tree, a bare frame, an empty loom and five eggs, each one
-generation after the highest of its family that those skeins and cloths name. Finding them and the
-cleared names in the text, and bounding their numbers, is only tested, and so is the rest: with
-none, the ordinary new room opens, and either way the text is kept under "silk-room.unread". A
-notice says how many were rescued, on every visit until it's dismissed. If a save is damaged while
-the room is open, that room is saved over it, unless a rescue would add a skein or a cloth to it.
+- Its leaves or its molts don't add up, silk that's still with its spinner doesn't match the meals,
+  a finished cocoon isn't whole, or a corner holds too many.
+- Two things have the same name, or a cleared skein's name is on the shelf or still to come.
+- A piece has the wrong length of silk, or silk that's still to be unwound, or a meter is woven
+  twice.
+- Its text has a piece that can't be read as part of the room.
+- A position is outside the room, or a number is too large. The limit is a billion for a thread's
+  length, a generation or a cloth's number, and 10^15 for a timer or a count of saves.
+
+That play makes no damaged save, and that saving and reading back loses nothing, are only tested,
+with random rooms and one that an earlier version saved.
+
+**Damage elsewhere in a save never costs a skein or a cloth that can be read.** They're read one by
+one, and rescued into a new room. Everything else starts afresh, so even finished cocoons are lost.
+The rule has two exceptions:
+
+- If the save is no longer JSON, as when it's cut short, nothing can be read.
+- If damage gives two skeins the same name, or two cloths the same name or meter, only the first is
+  kept, even if it's the damaged one.
+
+Given the skeins, the cloths and the cleared names that were read, it's proved that:
+
+- The new room has those skeins and cloths, unchanged and in order, apart from cleared skeins and
+  those repeats.
+- It has a full tree, a bare frame, an empty loom and five eggs. Each egg is one generation after
+  the highest of its family that those skeins and cloths name.
+- It keeps the rules on leaves, molts, names and corners.
+
+Reading them from the damaged text is only tested, and so is the rest:
+
+- A skein or a cloth can't be read if it has a number that's too large, or its family's next egg
+  would. With nothing to rescue, the ordinary new room opens.
+- The damaged text is kept under "silk-room.unread", and later ones under "silk-room.unread.2" and
+  so on. A notice says how many were rescued, on every visit until it's dismissed.
+- If a save is damaged while the room is open, that room is saved over it, unless a rescue would add
+  a skein or a cloth to it. Today this fails if the room is paused or at a close-up, and you leave
+  without changing it (see REVIEWS.md).
 
 **The next visit begins where this one stopped.** The room is saved after every change, every two
 seconds while it runs, and as its tab is hidden or left. A tab whose save fails says so, and tries
