@@ -75,3 +75,83 @@ Earlier tickets settled three more gaps, which can still cost work:
   the sound Ribbon 2 is lost. Name Juno's skein Miso, and the sound Miso is lost.
 - A believable edit passes with no notice, such as a stripe of 138 m made 938 m, or a cloth taken
   out.
+
+## 2027-01-09, a second review, at cb9978f
+
+Four bugs. None loses finished silk. The code hasn't changed since the review above, so its bugs and
+questions stand, and I didn't try them again.
+
+### What I tried
+
+I looked at what a real browser and device do to the page. It was the built page in Chromium, on the
+real clock. Touch and screens were emulated, with no on-screen keyboard.
+
+- **Touch.** Taps on cocoons and their tags, on phones and tablets held both ways.
+- **Two windows.** Some 500 changes of window, by key and by mouse, while the other was running,
+  winding or weaving, at full speed and with the processor slowed four times.
+- **The browser.** A restart of its graphics process, and high contrast. Also Back after another
+  window had played, a frozen tab, and storage that's blocked. Those three were all right.
+- **The keyboard and the planner.** Buttons that go or are disabled while they have the focus. Tab
+  and Escape in "Add a skein", and dragging a list's rows, out of the dialog too.
+- **Long play.** 24 twigs in a grid with 22 cocoons ran at 55 frames a second. With 5,000 skeins the
+  room ran at 60, and winding took its usual ten seconds. Then 3,800 random taps, drags, keys and
+  resizes on that packed frame gave no crash, and left a sound save.
+
+### Bugs
+
+**1. On a phone held sideways, a tap on a cocoon also presses a button in the reel that it opens.**
+
+- Input: a new room on a touch screen of 844 by 390. Pause, and cross two twigs in the middle of the
+  blue cloth's lower part, at (650, 290) in the room. Feed Bao twice, run 37 seconds at Brisk, and
+  pause. With the page scrolled to its top, tap Bao's cocoon or its "Unwind" tag.
+- Right answer: the reel opens and waits. README.md says "every finished one can be opened by a
+  tap", and "A tap on a tag acts on what the tag belongs to, and on nothing else."
+- What it did: the same tap pressed "Leave it for later", so the reel closed at once. All five taps
+  did that, and the cocoon seems not to open.
+- Press "Wide cross" in place of crossing the twigs, and Bao spins at the lower right. One tap on
+  her cocoon then pressed "Wind it for me". With no other touch, all 850 m were unwound, which can't
+  be undone. Winding also began unasked at 667 by 375, 800 by 360 and 915 by 412.
+- It depends on how far the page is scrolled. I didn't see it with a mouse, or on an upright phone.
+
+**2. After the browser restarts its graphics, the cocoons, the frame and the skeins are blank.**
+
+- Input: open a room that has finished cocoons or skeins, in a Chromium that draws canvases on the
+  GPU. Restart its graphics process, as a driver's reset does. I used the DevTools command
+  `Browser.crashGpuProcess`, with `--enable-gpu --use-angle=swiftshader --enable-unsafe-swiftshader
+  --ignore-gpu-blocklist --enable-gpu-rasterization`. The browser gives every canvas back, empty.
+- Right answer: the room as it was. README.md says "Every cocoon can be seen".
+- What it did: the room ran on, with the tree and the silkworms on a blank page. The wall, the tray,
+  the frame, its twigs, all three cocoons and their tags were gone. In a room with two skeins, their
+  pictures were blank too, and still were half a minute later. Putting up a Star brought back the
+  room but not the skeins. A reload brought back both.
+- With Juno's skein open at the time, "Save a picture" saved an empty picture, and gave no warning.
+
+**3. A leaf can be taken back if another window was winding by itself.** This one is a race.
+
+- Input: run a new room for 15 seconds at Brisk, and open it in windows A and B. Pause B, and put
+  its focus on "Feed Pip". In A, open Juno's reel and press "Wind it for me". While it winds, press
+  Enter in B. To try again, press a key in A first.
+- Right answer: Pip has one more leaf. README.md says that changing windows "takes back nothing that
+  you did, unless that window has said that it isn't saving".
+- What it did: now and then, B showed the leaf on Pip's card and saved it, and then it was gone from
+  the card and the save. Neither window warned of anything.
+- With the processor slowed four times, 7 of 84 presses of Enter were lost, and 1 of 84 clicks. At
+  full speed it was 1 of 144 presses, and none of 24 clicks. None was lost while A was only running
+  (96 tries) or weaving (120).
+
+**4. The last "Show older skeins" sends the keyboard back to the top of the page.**
+
+- Input: with 11 skeins on the shelf, Tab to "Show older skeins", press Enter, and then press Tab.
+- Right answer: the focus is still at the shelf. README.md says "The keyboard keeps its place". It
+  spells that out only for close-ups, but an earlier ticket called this same jump a fault.
+- What it did: the focus went to "Pause", and the page scrolled to its top, away from the skein that
+  had just been shown.
+
+### For the owner to decide
+
+I saw each of these, and don't count it as a bug.
+
+1. **Should the whole reel show on a phone held sideways?** At 844 by 390 it opens scrolled to its
+   buttons. Its title, the words on how to turn it, and the wheel's upper half are out of sight.
+2. **Should the feeds keep their colors in high contrast?** With forced colors, as Windows has, the
+   six jars that aren't chosen are identical white circles, and the cards' meals have no color.
