@@ -2,7 +2,11 @@
 import json
 import test_tabs { BrowserTab, css, wait }
 import ./art/brush { Vector, xy }
-import ./helpers { drag, open_on_phone, text_of }
+import ./art/room { stand_pane }
+import ./art/seat { seats }
+import ./art/tags { unwind_tags }
+import ./helpers { drag, farm_ready_to_spin, open_on_phone, pixel, text_of }
+import ./rules/frame { Kit }
 import ./rules/opening { opening_farm }
 
 with test_tabs
@@ -44,4 +48,31 @@ test "on a phone held sideways, a tap on a low cocoon opens its reel, which wait
   tab.tap("Wind it for me")
   wait(15s)
   expect text_of(tab, ".shelf li") == "Bao 850 m from a round cocoon"
+}
+
+test "on any screen, however it's scrolled, a tap on a cocoon or its tag only opens the reel" {
+  set_time_limit(240s)
+  var farm = farm_ready_to_spin()
+  for kit in [Kit.cross, Kit.star, Kit.fork, Kit.cross] { farm.add_kit(kit) }
+  while farm.cocoons.size < 5 { farm.tick() }
+  (width, height) = each((667, 375), (915, 412), (360, 640), (1024, 768))
+  tab = open_on_phone(json.encode(farm), width, height)
+  tab.click("Pause")
+  hanging = seats(farm)
+  tags = unwind_tags(hanging)
+  for i, seat in hanging {
+    silk = seat.middle() + (seat.surface.outward else Vector {}) * 10.0
+    for j, spot in [silk, tags[i].center] {
+      // The spots go from the top of the screen to its bottom, as far as the page will scroll.
+      at = pixel(tab, "#stand", stand_pane, spot)
+      goal = F64(height * (2 * i + j + 1) / 11)
+      tab.scroll_by(css("#stand"), 0.0, tab.bounding_box(css("#stand")).y + at.y - goal)
+      stand = tab.bounding_box(css("#stand"))
+      touch(tab, xy(stand.x, stand.y) + at)
+      wait(500ms)
+      expect text_of(tab, "dialog h2").starts_with("{seat.cocoon.spinner.text()}'s")
+      expect_untouched_reel(tab)
+      tab.tap("Leave it for later")
+    }
+  }
 }
