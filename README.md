@@ -7,7 +7,7 @@ It's a web page on a 2D canvas, written in Stet. Stet's pages are experimental, 
 been tried only in Chromium.
 
     stet run --watch    # serves it at http://127.0.0.1:8080, with Node 22.15 or later
-    stet test           # the page's tests need Chromium
+    stet test --scripts # the page's tests need Chromium, and the scripts in test/ Python too
     stet prove
 
 ## How to use it
@@ -186,7 +186,8 @@ only tested.
 
 **Every cocoon can be seen, and every finished one can be opened by a tap.** Two in one corner lie
 side by side, however they came to share it. A tap on finished silk opens the cocoon that's showing
-there. This is only tested, in rooms that are played at random and on a frame that's packed.
+there. This is only tested, in rooms that are played at random and on a frame that's packed. So is
+the rule that the tap opens the reel and does nothing more, on any screen, however it's scrolled.
 
 **A tap on a tag acts on what the tag belongs to, and on nothing else.** So does a leaf that's
 dropped on it, and pointing at it. Tags keep off each other and off the faces on the tray. This is

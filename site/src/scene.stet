@@ -1,5 +1,6 @@
 // The room, on canvases. Each pane has a still one behind, and a moving one in front. Neither is
 // painted unless something in it has changed, so a paused room costs nothing.
+import browser
 import ./art/brush { Pane, Pen }
 import ./art/leaf { draw_flying_leaf, draw_loose_leaf }
 import ./art/mulberry
@@ -70,6 +71,7 @@ view Touchable(pane: Pane, children: view(), ...div) {
     on.pointermove={hand.move(event)}
     on.pointerup={hand.up(event)}
     on.touchstart={if hand.is_holding_leaf { event.prevent_default() }}
+    on.touchend={prevent_click(event.handle)}
     on.pointerleave={hand.leave()}
     on.pointercancel={hand.cancel()}
     ...
@@ -83,6 +85,12 @@ view Touchable(pane: Pane, children: view(), ...div) {
     />
     children()
   </div>
+}
+
+// A tap is done as the finger lifts, and the browser would then click whatever it had put there. A
+// touch that has scrolled the page has no click, and can't be canceled.
+fn prevent_click(touch: EventHandle) {
+  if browser.event_of(touch) is some(lift) and lift.cancelable { lift.prevent_default() }
 }
 
 fn paint_room(pen: Pen, pane: Pane) {
