@@ -3,8 +3,8 @@ import json
 import test_tabs { BrowserTab, css, open_blank_tab, wait }
 import ./helpers {
   expect_first_handkerchief, farm_with_handkerchief, farm_with_juno_cleared, farm_with_two_ribbons,
-  junos_stripes, juno, miso, weave, open_room, open_room_with_two_cocoons, played_farm, saved_farm,
-  text_of, unwind,
+  junos_stripes, juno, meals_of, miso, weave, open_room, open_room_with_two_cocoons, played_farm,
+  saved_farm, text_of, unwind,
 }
 import ./rules/farm { Farm }
 import ./rules/loom { Plan }
@@ -305,4 +305,30 @@ test "an open room keeps a used-up skein that a damaged save has lost, since nob
   tab.store(:local, "silk-room", damaged, is_heard: false)
   wait(3s)
   expect saved_farm(tab).skeins == woven.skeins
+}
+
+fn current_save(tab: BrowserTab) -> Text {
+  tab.stored(:local, "silk-room") else panic("it has been saved")
+}
+
+test "a room that's paused or at the loom is saved over a damaged save" {
+  set_time_limit(240s)
+  tab = open_room_with_two_cocoons()
+  unwind(tab, "Juno's round cocoon")
+  tab.click("Put it on the shelf")
+  (is_at_loom, is_heard, delay) =
+    each((false, false, 10s), (false, false, 0s), (true, false, 10s), (false, true, 10s))
+  if is_at_loom {
+    tab.click("Gentle")
+    tab.click("Open the loom")
+  }
+
+  damaged = current_save(tab).replace(`"picked":49`, `"picked":48`)
+  tab.store(:local, "silk-room", damaged, is_heard: is_heard)
+  wait(delay)
+  tab.reload()
+  expect tab.count(css(".rescue")) == 0 and tab.is_visible("Unwind Miso's flat sheet")
+  expect text_of(tab, ".shelf li") == "Juno 861 m from a round cocoon"
+  expect ["pip", "tansy", "bao"].map(family => meals_of(tab, family).size) == [1, 5, 13]
+  expect tab.stored(:local, "silk-room.unread") == damaged
 }
