@@ -1,0 +1,67 @@
+// A room that's open outlasts a damaged save from which a rescue would add nothing.
+import json
+import test_tabs { BrowserTab, css, wait }
+import ./helpers { farm_with_handkerchief, meals_of, open_room, open_saved_room, saved_farm }
+
+with test_tabs
+
+fn open_and_feed_pip() -> BrowserTab {
+  tab = open_saved_room(json.encode(farm_with_handkerchief()))
+  tab.click("Feed Pip")
+  tab
+}
+
+fn current_save(tab: BrowserTab) -> Text {
+  tab.stored(:local, "silk-room") else panic("it has been saved")
+}
+
+// A rescue would find the whole shelf in a miscounted save, and nothing in one that's cut short.
+fn damaged_save(tab: BrowserTab, is_cut_short: Bool) -> Text {
+  save = current_save(tab)
+  if is_cut_short { save.first_bytes(100) } else { save.replace(`"picked":50`, `"picked":48`) }
+}
+
+fn expect_same_room(tab: BrowserTab, pips_leaves: Int = 2) {
+  (before, after) = (farm_with_handkerchief(), saved_farm(tab))
+  expect tab.count(css(".rescue")) == 0 and meals_of(tab, "pip").size == pips_leaves
+  expect (after.frame, after.skeins, after.loom) == (before.frame, before.skeins, before.loom)
+}
+
+type Doing = running | paused | at_a_close_up | following_a_closed_window
+type Next = reload | close | open_another_window
+
+test "whatever an open room is doing, and however soon it's next opened, it's the same room" {
+  set_time_limit(240s)
+  tab = open_and_feed_pip()
+  match Doing.all[each(0..4)] {
+    :running => wait(1s)
+    :paused => tab.click("Pause")
+    :at_a_close_up => tab.click("Look at Handkerchief 1")
+    :following_a_closed_window => open_room().close()
+  }
+
+  damaged = damaged_save(tab, each(true, false))
+  tab.store(:local, "silk-room", damaged, is_heard: false)
+  next = Next.all[each(0..3)]
+  match next {
+    :reload => tab.reload()
+    :close => tab.close()
+    :open_another_window => {}
+  }
+
+  opened = if next == :reload { tab } else { open_room() }
+  expect_same_room(opened)
+  expect opened.stored(:local, "silk-room.unread") == damaged
+}
+
+test "two windows that meet a damaged save both keep the room, and go on sharing it" {
+  set_time_limit(120s)
+  (follower, used) = (open_and_feed_pip(), open_room())
+  used.click("Pause")
+  used.store(:local, "silk-room", damaged_save(used, true), is_heard: each(true, false))
+  wait(3s)
+  for tab in [follower, used] { expect_same_room(tab) }
+  for tab in [follower, used] { tab.click("Feed Pip") }
+  follower.reload()
+  for tab in [follower, used] { expect_same_room(tab, pips_leaves: 4) }
+}
