@@ -169,8 +169,9 @@ Reading them from the damaged text is only tested, and so is the rest:
 - The damaged text is kept under "silk-room.unread", and later ones under "silk-room.unread.2" and
   so on. A notice says how many were rescued, on every visit until it's dismissed.
 - If a save is damaged while the room is open, that room is saved over it, unless a rescue would add
-  a skein or a cloth to it. Today this fails if the room is paused or at a close-up, and you leave
-  without changing it (see REVIEWS.md).
+  a skein or a cloth to it. That's within two seconds, or as its tab is hidden or left, even if it's
+  paused, at a close-up or following another window. If a new window rescues the save first, the
+  open room takes the rescued one's place, unless that has been played in.
 
 **The next visit begins where this one stopped.** The room is saved after every change, every two
 seconds while it runs, and as its tab is hidden or left. A tab whose save fails says so, and tries

@@ -3,13 +3,14 @@ import browser
 import json { Json }
 import storage
 import widgets/toasts
+import ./rules/cocoon { Skein }
 import ./rules/damage {
   has_every_piece_in, is_workable, largest_count, readable_cleared, readable_cloths,
   readable_skeins,
 }
 import ./rules/family { Name }
 import ./rules/farm { Farm }
-import ./rules/loom { ClothName }
+import ./rules/loom { Cloth, ClothName }
 import ./rules/opening { opening_farm }
 import ./rules/refusal { Refusal }
 import ./rules/stock { stock_of }
@@ -22,7 +23,7 @@ pub table Pace | label: Str | factor: F64 {
   brisk        | "Brisk"    | 3.0
 }
 
-// Each save has a higher revision than the last, so that a tab can tell when it has fallen behind.
+// Each change raises the revision, so that a tab can tell when it has fallen behind.
 data Save { revision: Int = 0, farm: Farm? = none, rescued: Size? = none, rescued_cloths: Size = 0 }
 Save is Json
 
@@ -100,8 +101,8 @@ fn saved_room() -> Farm? {
 
 // After a failed save the slot no longer hears other tabs. `change` then goes on failing if one of
 // them has saved, where `set` would erase its work.
-fn save() {
-  @revision += 1
+fn save(step: Int = 1) {
+  @revision += step
   latest = Save {
     revision: @revision,
     farm: @farm,
@@ -117,15 +118,16 @@ fn save() {
 fn catch_up() {
   timekeeper.give_way_if_replaced()
   @saved.read_again()
+  undo_needless_rescue()
   is_behind = not timekeeper.is_here or @saved.value.revision > @revision
-  if is_behind and saved_room() is some(latest) {
+  if damaged_text() is some(text) {
+    take_up_damaged(text)
+  } else if is_behind and saved_room() is some(latest) {
     @farm = latest
     @revision = @saved.value.revision
     @rescued = @saved.value.rescued
     @rescued_cloths = @saved.value.rescued_cloths
   }
-
-  if timekeeper.is_here and damaged_text() is some(text) { take_up_damaged(text) }
 
   if @close_up is some(subject) and is_gone(subject) { look_away() }
 }
@@ -139,12 +141,15 @@ fn is_gone(subject: CloseUp) -> Bool {
 }
 
 // Storage has no lock, so the window that kept time before may save once more before it hears of
-// the change. If that lands on something that was done here, this puts it back.
+// the change, and one that's behind may save over damage. If that lands on something that was done
+// here, this puts it back.
 fn hear_save() {
   catch_up()
-  is_overwritten = @saved.value.farm is some(other) and other != @farm
-  if is_overwritten and timekeeper.is_here and timekeeper.has_followed { save() }
+  is_overwritten = timekeeper.is_here and @saved.value.farm is some(other) and other != @farm
+  if is_overwritten and (timekeeper.has_followed or has_been_damaged()) { save() }
 }
+
+fn has_been_damaged() -> Bool { Storage.get(:local, "{save_key}.unread") is not none }
 
 // These come before the page's own handlers. A screen reader may send a click with no press.
 task take_over_when_used {
@@ -176,13 +181,37 @@ fn damaged_text() -> Text? {
 }
 
 // A room that's open is better than a rescued one, unless a rescue would add to its shelf. It may
-// still have missed a clearing, which its next save would undo.
+// still have missed a clearing, which it mustn't undo.
 fn take_up_damaged(text: Str) {
   skeins = readable_skeins(text)
-  has_more_to_rescue = skeins.any(
+  if would_add(skeins, readable_cloths(text)) {
+    if timekeeper.is_here { rescue() }
+    return
+  }
+
+  @farm.clear_away(readable_cleared(text, skeins))
+
+  // The slot won't save the same revision again. A window that follows goes back one, since a later
+  // one would take back the running of the window that keeps time.
+  save(step: if timekeeper.is_here { 1 } else { -1 })
+}
+
+fn would_add(skeins: [Skein], cloths: [Cloth]) -> Bool {
+  skeins.any(
     skein => @farm.skein_of(skein.spinner) is none and not @farm.cleared.has(skein.spinner)
-  ) or readable_cloths(text).any(cloth => @farm.loom.could_keep(cloth))
-  if has_more_to_rescue { rescue() } else { @farm.clear_away(readable_cleared(text, skeins)) }
+  ) or cloths.any(cloth => @farm.loom.could_keep(cloth))
+}
+
+// A window that opens on a damaged save rescues it as revision 1, maybe before this one has noticed
+// the damage. Until that room has been played in, this one is still the better.
+fn undo_needless_rescue() {
+  (room, count) = (@saved.value.farm else return, @saved.value.rescued else return)
+  is_anothers = @revision != 1 or @rescued != count
+  if @saved.value.revision == 1 and is_anothers and not would_add(room.skeins, room.loom.cloths) {
+    @farm.clear_away(room.cleared)
+    @revision = max(@revision, 1)
+    save()
+  }
 }
 
 // The slot keeps the damaged text, under another key, as the new room is saved.
@@ -229,10 +258,11 @@ task save_on_leaving {
   }
 }
 
+// Even a room that's waiting has to catch up, since it may not have heard of damage to the save.
 fn save_time() {
+  catch_up()
   if @seconds == @seconds_saved { return }
   @seconds_saved = @seconds
-  catch_up()
   if timekeeper.is_here { save() }
 }
 

@@ -1,7 +1,9 @@
 // A room that's open outlasts a damaged save from which a rescue would add nothing.
 import json
 import test_tabs { BrowserTab, css, wait }
-import ./helpers { farm_with_handkerchief, meals_of, open_room, open_saved_room, saved_farm }
+import ./helpers {
+  farm_with_handkerchief, meals_of, open_room, open_saved_room, saved_farm, status_of,
+}
 
 with test_tabs
 
@@ -64,4 +66,26 @@ test "two windows that meet a damaged save both keep the room, and go on sharing
   for tab in [follower, used] { tab.click("Feed Pip") }
   follower.reload()
   for tab in [follower, used] { expect_same_room(tab, pips_leaves: 4) }
+}
+
+test "a window that missed the last save, and saves over the damage, takes back no leaf" {
+  tab = open_and_feed_pip()
+  tab.click("Pause")
+  missed_a_leaf = current_save(tab)
+  tab.click("Feed Pip")
+  tab.store(:local, "silk-room.unread", damaged_save(tab, true))
+  tab.store(:local, "silk-room", missed_a_leaf)
+  tab.reload()
+  expect_same_room(tab, pips_leaves: 3)
+}
+
+test "a window that follows saves over damage too, and takes back none of the other's running" {
+  (follower, used) = (open_room(), open_room())
+  used.click("Feed Pip")
+  wait(1500ms)
+  spun = status_of(used, "miso")
+  expect spun != status_of(follower, "miso")
+  used.store(:local, "silk-room", damaged_save(used, true), is_heard: false)
+  follower.close()
+  expect saved_farm(used).worm(:pip).meals.size == 2 and status_of(used, "miso") == spun
 }
