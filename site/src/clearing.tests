@@ -2,7 +2,7 @@
 import json
 import test_tabs { BrowserTab, css, wait }
 import ./helpers {
-  farm_with_four_misos, farm_with_handkerchief, farm_with_two_ribbons, juno, miso, open_loom,
+  farm_with_misos, farm_with_handkerchief, farm_with_two_ribbons, juno, miso, open_loom,
   open_room, open_saved_room, plan_piece, played_farm, row_begins, saved_farm, text_of, weave,
   weave_piece,
 }
@@ -103,7 +103,7 @@ test "skeins that aren't showing are counted, and the others close up in order" 
 
 test "clearing the last skein leaves the hint, the cloths and the egg" {
   set_time_limit(120s)
-  var farm = farm_with_four_misos()
+  var farm = farm_with_misos(4)
   names = farm.skeins.map(skein => skein.spinner)
   weave(edit farm, Plan { kind: :scarf, warp: names[..2], weft: names[1..] })
   farm.clear_away(names)
@@ -152,7 +152,7 @@ test "two windows can ask at once, and either answer in the second is harmless" 
 }
 
 test "a skein that's used up elsewhere while the question is open isn't cleared" {
-  var farm = Farm.rescued(farm_with_four_misos().skeins + played_farm().skeins)
+  var farm = Farm.rescued(farm_with_misos(4).skeins + played_farm().skeins)
   weave(edit farm, Plan { kind: :handkerchief, warp: [juno], weft: [juno, miso] })
   tab = open_paused(farm)
   tab.click(clear_one)

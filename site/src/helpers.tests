@@ -98,10 +98,10 @@ pub fn farm_with_juno_cleared() -> Farm {
   farm
 }
 
-// Four skeins, Miso to Miso IV, each striped like Miso's.
-pub fn farm_with_four_misos() -> Farm {
+// This many skeins, from Miso on, each striped like Miso's.
+pub fn farm_with_misos(count: Size) -> Farm {
   skein = played_farm().skeins[1]
-  Farm.rescued(List.filled_by(4, i => Skein {
+  Farm.rescued(List.filled_by(count, i => Skein {
     ..skein,
     spinner: Name { ..miso, generation: i + 1 },
   }))

@@ -1,7 +1,7 @@
 import json
 import test_tabs { BrowserTab, css, wait }
 import ./helpers {
-  expect_first_handkerchief, farm_with_four_misos, farm_with_handkerchief, farm_with_two_ribbons,
+  expect_first_handkerchief, farm_with_misos, farm_with_handkerchief, farm_with_two_ribbons,
   open_paused_room, open_loom, open_on_phone, plan_piece, played_farm, row_begins, saved_farm,
   text_of,
 }
@@ -87,7 +87,7 @@ test "on a phone, the field that has the focus stays in view as its list grows" 
   set_time_limit(240s)
   (width, height) = each((390, 800), (320, 600), (844, 390))
   is_by_keys = each(true, false)
-  tab = open_on_phone(json.encode(farm_with_four_misos()), width, height)
+  tab = open_on_phone(json.encode(farm_with_misos(4)), width, height)
   tab.tap("Open the loom")
   tab.click("Scarf")
   for (side, names) in [
@@ -156,6 +156,28 @@ test "a long shelf offers its newest hundred, and typing finds any other" {
   tab.type("Add a skein to the warp", "jU")
   tab.press("enter")
   expect tab.texts(css(".warp .chosen strong")) == ["Juno"]
+}
+
+fn offered_for(tab: BrowserTab, side: Str, typed: Str) -> List<Text> {
+  tab.type("Add a skein to the {side}", typed)
+  tab.texts(css("[role=option] strong"))
+}
+
+test "a family's first skein is offered by its name, though a hundred newer ones have that in theirs" {
+  tab = open_loom(farm_with_misos(101))
+  expect offered_for(tab, "warp", "Miso")[..3] == ["Miso", "Miso 101", "Miso 100"]
+  tab.press("enter")
+  expect text_of(tab, ".warp .chosen strong") == "Miso"
+}
+
+test "a whole name is offered first, so that Enter takes it, and the others follow, newest first" {
+  tab = open_loom(farm_with_misos(4))
+  side = each("warp", "weft")
+  expect offered_for(tab, side, "mi") == ["Miso IV", "Miso III", "Miso II", "Miso"]
+  expect offered_for(tab, side, " miso ii ") == ["Miso II", "Miso III"]
+  tab.press("enter")
+  expect text_of(tab, ".{side} .chosen strong") == "Miso II"
+  expect offered_for(tab, side, " miso ii ") == ["Miso III"]
 }
 
 test "at Gentle, the room waits for the loom, and goes on once that's closed" {

@@ -3,7 +3,7 @@ import json
 import test_tabs { BrowserTab, css, open_blank_tab, wait }
 import ./art/cloth { spread_of }
 import ./helpers {
-  crossings_seen, expect_first_handkerchief, farm_with_four_misos, farm_with_handkerchief,
+  crossings_seen, expect_first_handkerchief, farm_with_misos, farm_with_handkerchief,
   farm_with_two_ribbons, open_room_with_two_cocoons, open_loom, open_on_phone, open_saved_room,
   plan_piece, played_farm, row_begins, saved_farm, saved_picture, text_of, unwind, weave_piece,
 }
@@ -131,7 +131,7 @@ test "weaving by itself can be stopped, and stops when the loom is left" {
 
 test "on a phone, an old save's four skeins make a scarf that can all be seen" {
   set_time_limit(240s)
-  old_save = json.encode(farm_with_four_misos()).replace(`,"cleared":[],"loom":{"cloths":[]}`, "")
+  old_save = json.encode(farm_with_misos(4)).replace(`,"cleared":[],"loom":{"cloths":[]}`, "")
   expect not old_save.contains("loom")
   (width, height) = each((390, 800), (320, 600))
   tab = open_on_phone(old_save, width, height)
