@@ -10,12 +10,9 @@ import ./rules/cut { meters_in }
 import ./rules/family { Name }
 import ./rules/loom { Plan }
 import ./rules/piece { Kind, Piece, Side, Weave }
-import ./rules/stock { Stock }
+import ./rules/stock { Stock, offers }
 import ./upright { Upright }
 import ./words
-
-// The rest are found by typing.
-const most_offered = 100
 
 var plan = Plan {}
 
@@ -98,10 +95,7 @@ view SkeinList(side: Side, edit names: List<Name>, usable: List<Stock>, piece: P
 
   // Another window may have used up a skein since it was chosen.
   live chosen = @names.flat_map(name => usable.filter(stock => stock.skein.spinner == name))
-  live matches = usable.filter(stock => {
-    name = stock.skein.spinner
-    not @names.has(name) and name.text().lower_ascii().contains(@typed.trim().lower_ascii())
-  })
+  live offered = offers(usable.filter(stock => not @names.has(stock.skein.spinner)), @typed)
 
   // The warp takes its silk first, so the weft has only what that leaves.
   live taken_first = if side == :weft { piece.warp } else { [] }
@@ -156,7 +150,7 @@ view SkeinList(side: Side, edit names: List<Name>, usable: List<Stock>, piece: P
       aria-label="Add a skein to the {side.name}"
       placeholder="Add a skein"
       text={@typed}
-      options={@matches[..min(@matches.size, most_offered)]}
+      options={@offered}
       mode={:auto_highlight}
       no_options="No skein with silk left has that name"
       on.click={show_field()}

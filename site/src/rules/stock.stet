@@ -61,6 +61,18 @@ pub fn used_up(shelf: [Stock], loom: Loom) -> List<Name> {
     .map(stock => stock.skein.spinner)
 }
 
+// The rest are found by typing.
+const most_offered = 100
+
+// What the loom offers for some typing, out of the skeins that can be added, which are newest
+// first.
+pub fn offers(addable: [Stock], typed: Str) -> List<Stock> {
+  wanted = typed.trim().lower_ascii()
+  var found = addable.filter(stock => stock.skein.spinner.text().lower_ascii().contains(wanted))
+  found.truncate(most_offered)
+  found
+}
+
 // Meters are only lost with a cloth that a rescue couldn't keep.
 pub type Place = in_cloth(ClothName, Side) | on_loom(Side) | lost | in_skein
 pub data Share { first: Int, last: Int, place: Place }

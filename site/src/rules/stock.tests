@@ -1,3 +1,5 @@
+import random
+import ./family { Family }
 import ./farm { Farm }
 import ./loom { Plan }
 import ./thread { Stretch }
@@ -37,4 +39,22 @@ test "a skein with nothing left isn't used up until its last piece is off the lo
   farm.throw_shuttle(1)
   farm.clear_away([pip, pip])
   expect farm.skeins.is_empty() and farm.cleared == [pip]
+}
+
+test "on any shelf, a skein's name offers it first, and then others in their order" (seed: u32) {
+  var rng = random.new(seed), shelf = List<Stock>()
+  for family in Family.all {
+    for generation in 1..=[0, 4, 45, 130][rng.below(4)] {
+      skein = Skein { ..pips_skein(600), spinner: Name { family, generation } }
+      shelf.push(Stock { skein, left: 600 })
+    }
+  }
+
+  if rng.chance(0.5) { shelf.reverse() } else { rng.shuffle(edit shelf) }
+  for stock in shelf.filter(it => it.skein.spinner.generation <= 2 or rng.chance(0.05)) {
+    name = stock.skein.spinner.text()
+    typed = [name, "{name.upper_ascii()} ", "  {name.lower_ascii()}"][rng.below(3)]
+    others = shelf.filter(other => other != stock and other.skein.spinner.text().starts_with(name))
+    expect offers(shelf, typed) == [stock] + others[..min(others.size, 99)]
+  }
 }
