@@ -211,6 +211,7 @@ These must always hold:
   the skein, the loom or one cloth.
 - A cloth's warp and weft have exactly the colors of the meters taken, in order.
 - Weaving changes no skein's record, and a finished cloth never changes.
+- Every skein with silk left can be chosen by typing its name. This is only tested.
 
 And this is how it works:
 
@@ -281,7 +282,9 @@ And this is how it works:
 - A plan belongs to its window, and lasts until it's set up or the page is reloaded. Unpicking makes
   the piece the plan again. A skein is in each list at most once.
 - A plan that's short is previewed as far as its silk goes. The loom offers the newest hundred
-  skeins, and typing a name finds any other.
+  skeins, and typing a name finds any other. If what's typed is the whole name of one that can be
+  added, ignoring capitals and outer spaces, that comes first, so Enter takes it. The others follow,
+  newest first.
 - A drag of a quarter of the picture's width, either way, is one throw, and coming back is the next.
   "Weave it for me" takes eight seconds for a whole piece, and can be stopped.
 - After a rescue, a skein's close-up marks meters that are used up but in no cloth as lost.

@@ -64,14 +64,20 @@ pub fn used_up(shelf: [Stock], loom: Loom) -> List<Name> {
 // The rest are found by typing.
 const most_offered = 100
 
-// What the loom offers for some typing, out of the skeins that can be added, which are newest
-// first.
+// What the loom offers for some typing. A name can be part of many others, so the skein that has
+// just that name comes first. The rest keep their order.
 pub fn offers(addable: [Stock], typed: Str) -> List<Stock> {
   wanted = typed.trim().lower_ascii()
-  var found = addable.filter(stock => stock.skein.spinner.text().lower_ascii().contains(wanted))
+  var found = addable.filter(stock => stock.lower_name().contains(wanted))
+  if found.find_where(stock => stock.lower_name() == wanted) is some(at) {
+    found.insert(0, found.remove(at))
+  }
+
   found.truncate(most_offered)
   found
 }
+
+fn Stock.lower_name(self) -> Text { @skein.spinner.text().lower_ascii() }
 
 // Meters are only lost with a cloth that a rescue couldn't keep.
 pub type Place = in_cloth(ClothName, Side) | on_loom(Side) | lost | in_skein
