@@ -10,6 +10,7 @@ import sys
 import tempfile
 import threading
 import time
+from pathlib import Path
 
 
 class QuietFiles(http.server.SimpleHTTPRequestHandler):
@@ -63,16 +64,20 @@ class Browser:
 
 
 class Window:
-    """A window on a new room, with storage of its own."""
+    """A window with storage of its own, which is empty unless it's given a save."""
 
-    def __init__(self, browser, width, height, has_touch=False):
+    def __init__(self, browser, width, height, has_touch=False, save=None):
         self.browser = browser
-        context = browser.send("Target.createBrowserContext")
-        target = browser.send("Target.createTarget", url="about:blank", **context)
+        self.context = browser.send("Target.createBrowserContext")
+        target = browser.send("Target.createTarget", url="about:blank", **self.context)
         self.session = browser.send("Target.attachToTarget", flatten=True, **target)["sessionId"]
         size = {"width": width, "height": height, "deviceScaleFactor": 1, "mobile": has_touch}
         self.send("Emulation.setDeviceMetricsOverride", **size)
         self.send("Emulation.setTouchEmulationEnabled", enabled=has_touch)
+        if save:
+            self.send("Page.enable")
+            store = f"localStorage.setItem('silk-room', {json.dumps(save)})"
+            self.send("Page.addScriptToEvaluateOnNewDocument", source=store)
         self.send("Page.navigate", url=browser.address)
         self.wait_for("Pause")
 
@@ -94,6 +99,14 @@ class Window:
         for label in labels:
             self.wait_for(label)
             self.run(f"{button(label)}.click()")
+
+    def saved_picture(self):
+        with tempfile.TemporaryDirectory() as folder:
+            allow = {"behavior": "allow", "downloadPath": folder, **self.context}
+            self.browser.send("Browser.setDownloadBehavior", **allow)
+            self.press("Save a picture")
+            assert becomes_true(60, lambda: any(Path(folder).glob("*.png"))), "nothing was saved"
+            return next(Path(folder).glob("*.png")).read_bytes()
 
     def box(self, element):
         return self.run(f"{element}.getBoundingClientRect().toJSON()")

@@ -2,9 +2,8 @@
 import json
 import test_tabs { BrowserTab, css, wait }
 import ./helpers {
-  farm_with_misos, farm_with_handkerchief, farm_with_two_ribbons, juno, miso, open_loom,
-  open_room, open_saved_room, plan_piece, played_farm, row_begins, saved_farm, text_of, weave,
-  weave_piece,
+  farm_with_misos, farm_with_handkerchief, farm_with_two_ribbons, juno, miso, open_loom, open_room,
+  open_saved_room, plan_piece, played_farm, row_begins, saved_farm, text_of, weave, weave_piece,
 }
 import ./rules/cocoon { Skein }
 import ./rules/family { Name }
