@@ -85,7 +85,7 @@ class Window:
         return self.browser.send(method, self.session, **params)
 
     def run(self, script):
-        reply = self.send("Runtime.evaluate", expression=script, returnByValue=True)
+        reply = self.send("Runtime.evaluate", expression=script, returnByValue=True, awaitPromise=True)
         assert "exceptionDetails" not in reply, reply
         return reply["result"].get("value")
 
@@ -125,7 +125,8 @@ def all_of(selector):
 
 
 def button(label):
-    return f"{all_of('button')}.find(it => (it.ariaLabel ?? it.textContent) == {json.dumps(label)})"
+    controls = all_of("button, [role=option] strong")
+    return f"{controls}.find(it => (it.ariaLabel ?? it.textContent) == {json.dumps(label)})"
 
 
 def becomes_true(seconds, condition):
