@@ -195,13 +195,17 @@ dropped on it, and pointing at it. Tags keep off each other and off the faces on
 only tested too, in the same rooms. So is the rule that a tap on an egg or a caterpillar goes to
 that one, wherever it is, unless there's a tag or silk at that spot.
 
+**Every picture comes back after the browser restarts its graphics.** That takes no touch, paused or
+running, and in a close-up too. "Save a picture" then saves the whole of it. This is only tested.
+
 **The keyboard keeps its place.** When a close-up closes, the focus goes back to the button that
 opened it. If that's gone, it goes to the first Unwind button, or else to "Give everyone a leaf".
 This is only tested.
 
 The page's tests use it with a mouse and with fingers, in two tabs at once, and with damaged or full
 storage. They read back its figures, and the colors of the tree, the caterpillars, the cocoons, the
-reel, the skeins and the cloths from the canvas.
+reel, the skeins and the cloths from the canvas. The scripts in test/ use the built page on the real
+clock, for a tap on a sideways phone and for a restart of Chromium's graphics.
 
 ## The loom's rules
 

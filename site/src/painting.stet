@@ -3,13 +3,15 @@ import browser
 import widgets/toasts
 import ./art/brush { Pane, Pen, start_drawing }
 
-// It asks to be painted when it appears, and whenever its size or its `subject` changes.
+// It asks to be painted when it appears, and whenever its size or its `subject` changes. It asks
+// again when the browser has restarted its graphics, and gives the canvas back empty.
 pub view Painting<T: Equal + Owned + Copy>(pane: Pane, subject: T, on.paint: Pen, ...canvas) {
   var mounted: HTMLCanvasElement? = none
   var width = 0
+  var times_wiped = 0
 
   task repaint {
-    restart on @width, subject
+    restart on @width, @times_wiped, subject
 
     on.paint(start_drawing(@mounted else return, pane) else return)
   }
@@ -18,6 +20,7 @@ pub view Painting<T: Equal + Owned + Copy>(pane: Pane, subject: T, on.paint: Pen
     on.mount={
       @mounted = element
       ResizeObserver(_ => @width = element.client_width).observe(element)
+      element.on_contextrestored(_ => @times_wiped += 1)
     }
     ...
   ></canvas>

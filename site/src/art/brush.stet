@@ -131,8 +131,9 @@ pub fn start_drawing(canvas: HTMLCanvasElement, pane: Pane) -> Pen? {
   }
 
   pen = try canvas.get_context("2d")
+  pen.reset_transform()
+  pen.clear_rect(0, 0, canvas.width, canvas.height)
   pen.set_transform(scale, 0, 0, scale, -pane.left * scale, 0)
-  pen.clear_rect(pane.left, 0, pane.width + 1.0, pane.height + 1.0)
   pen.line_cap = :round
   pen.line_join = :round
   pen
