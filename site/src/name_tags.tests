@@ -136,3 +136,33 @@ test "with Pip waiting among four eggs, the tags are clear, and either end hatch
     expect is_egg == played.worms.map(one => one.stage == :egg)
   }
 }
+
+const left_tip = xy(502, 505)
+const right_tip = xy(619, 505)
+
+fn eggs(tab: BrowserTab) -> List<Text> {
+  ["Miso II", "Juno II"].filter(name => tab.is_visible("Hatch {name}")).map(name => "{name}")
+}
+
+test "three quick taps on the tip of a tag all feed that silkworm, though the tag shrinks" {
+  set_time_limit(120s)
+  tab = open_hungry_room()
+  tip = each(left_tip, right_tip)
+  for _ in 0..3 {
+    tap(tab, tip)
+    wait(300ms)
+  }
+
+  expect meals_of(tab, "pip").size == 4 and eggs(tab) == ["Miso II", "Juno II"]
+}
+
+test "a tap two seconds after one on a tag goes to whoever is nearest by then" {
+  set_time_limit(120s)
+  tab = open_hungry_room()
+  for _ in 0..2 {
+    tap(tab, left_tip)
+    wait(2s)
+  }
+
+  expect meals_of(tab, "pip").size == 2 and eggs(tab) == ["Juno II"]
+}
