@@ -8,11 +8,12 @@ import ./art/mulberry { leaf_center }
 import ./art/room { stand_pane }
 import ./art/tags { Tag, name_tags }
 import ./helpers {
-  color_in, drag, farm_ready_to_spin, meals_of, open_room, open_saved_room, point, tag_paper, tap,
-  text_of,
+  color_in, drag, farm_ready_to_spin, meals_of, open_room, open_saved_room, pixel, point,
+  saved_farm, tag_paper, tap, text_of,
 }
 import ./rooms { farm_in_generation }
 import ./rules/farm { Farm }
+import ./rules/opening { opening_farm }
 
 with test_tabs
 
@@ -165,4 +166,67 @@ test "a tap two seconds after one on a tag goes to whoever is nearest by then" {
   }
 
   expect meals_of(tab, "pip").size == 2 and eggs(tab) == ["Juno II"]
+}
+
+// A new room after 30 seconds at Brisk.
+fn hungry_farm() -> Farm {
+  var farm = opening_farm()
+  for _ in 0..900 { farm.tick() }
+  farm
+}
+
+fn open_paused(farm: Farm) -> BrowserTab {
+  tab = open_saved_room(json.encode(farm))
+  tab.click("Pause")
+  tab
+}
+
+fn tray_tags(farm: Farm) -> List<Tag> {
+  name_tags(farm.worms, farm.worms.map(worm => Body.resting(worm)), [])
+}
+
+fn touch(tab: BrowserTab, at: Vector) {
+  tab.finger_down(css("#stand"), at.x, at.y)
+  tab.finger_up()
+}
+
+test "quick taps at either end of any tag all go to its silkworm, unless another's tag moves in" {
+  set_time_limit(120s)
+  var farm = hungry_farm()
+  tab = open_paused(farm)
+  tag = tray_tags(farm)[each(0..5)]
+  end = tag.center + xy(each(-1.0, 1.0) * (tag.half().x - 2.0), 0)
+  var owner = tag.owner
+  for _ in 0..3 {
+    owner = tray_tags(farm).first_where(it => it.patch().contains(end))?.owner else owner
+    :silkworm(family) = owner else panic("it's on the tray")
+    if farm.worm(family).stage == :egg {
+      farm.hatch(family)
+    } else if farm.worm(family).wants_leaf() {
+      farm.feed(family, farm.tree.first_leaf() else panic("the tree is full"), :rosehip)
+    }
+
+    touch(tab, pixel(tab, "#stand", stand_pane, end))
+    wait(900ms)
+    expect saved_farm(tab).worms == farm.worms
+  }
+}
+
+test "a run of taps goes on within a second and ten pixels of the last, on any size of screen" {
+  set_time_limit(120s)
+  farm = hungry_farm()
+  tab = open_paused(farm)
+  tab.resize(each(360, 1900), 1100)
+  tag = tray_tags(farm).first_where(it => it.owner == :silkworm(:pip)) else panic("she has one")
+  tip = pixel(tab, "#stand", stand_pane, tag.center - xy(tag.half().x - 2.0, 0))
+
+  // These go up beside Miso's egg, and are nearer to it than to Pip.
+  (gap, step, pips_leaves) = each((900ms, 9.0, 4), (1100ms, 9.0, 2), (900ms, 11.0, 2))
+  for i in 0..3 {
+    touch(tab, tip - xy(0, F64(i) * step))
+    wait(gap)
+  }
+
+  expect meals_of(tab, "pip").size == pips_leaves
+  expect eggs(tab).has("Miso II") == (pips_leaves == 4)
 }
