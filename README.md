@@ -195,6 +195,11 @@ dropped on it, and pointing at it. Tags keep off each other and off the faces on
 only tested too, in the same rooms. So is the rule that a tap on an egg or a caterpillar goes to
 that one, wherever it is, unless there's a tag or silk at that spot.
 
+**Quick taps on one spot go to one silkworm.** After a tap on a silkworm's tag, each further tap
+within a second and ten pixels of the one before goes to that same silkworm, unless another's tag,
+egg, caterpillar or silk is drawn at that spot. Such a tap is judged as any other is, and if it's on
+another silkworm's tag, the taps after it go to that one. This is only tested.
+
 **Every picture comes back after the browser restarts its graphics.** That takes no touch, paused or
 running, and in a close-up too. "Save a picture" then saves the whole of it. This is only tested.
 

@@ -6,7 +6,7 @@ import ./art/mulberry { stalk_at }
 import ./art/room { is_on_tray }
 import ./art/seat { Seat }
 import ./art/silk { distance_to_silk, has_silk_at }
-import ./art/tags { Tag }
+import ./art/tags { Tag, owner_at }
 import ./art/tray { is_on_egg }
 import ./rules/family { Family, Name }
 import ./rules/farm { Farm }
@@ -20,10 +20,11 @@ pub type Target = leaf(Stalk) | silkworm(Family) | cocoon(Name) | twig(Twig) | c
 // The room as it's drawn. The seats and the tags go from the back to the front.
 pub data Sight { farm: read Farm, bodies: [Body], seats: [Seat], tags: [Tag] }
 
-// What's drawn at the point comes first, and then what's only near it.
-pub fn Sight.target_at(self, at: Vector) -> Target {
-  if @tags.last_where(tag => tag.patch().contains(at)) is some(tag) {
-    return match tag.owner {
+// What's drawn at the point comes first, and then what's only near it. A `favored` silkworm takes
+// the tap wherever no other's tag, egg, caterpillar or silk is drawn.
+pub fn Sight.target_at(self, at: Vector, favored: Name? = none) -> Target {
+  if owner_at(@tags, at) is some(owner) {
+    return match owner {
       :silkworm(family) => :silkworm(family)
       :cocoon(spinner) => :cocoon(spinner)
     }
@@ -34,10 +35,13 @@ pub fn Sight.target_at(self, at: Vector) -> Target {
   silk: read Seat? =
     in_reach.last_where(seat => has_silk_at(seat.cocoon, seat.surface, at - seat.corner()))
   if silk is some(seat) {
+    if seat.cocoon.spinner == favored { return :silkworm(seat.cocoon.spinner.family) }
     return if seat.is_finished() { :cocoon(seat.cocoon.spinner) } else { background(at) }
   }
 
-  if @creature_at(at) is some(target) { return target }
+  creature = @creature_at(at)
+  if favored is some(name) and creature is not some(:silkworm(_)) { return :silkworm(name.family) }
+  if creature is some(target) { return target }
   if stalk_at(@farm.tree, at) is some(stalk) { return :leaf(stalk) }
   if is_on_tray(at) and @silkworm_near(at) is some(family) { return :silkworm(family) }
   if @cocoon_near(in_reach, at) is some(spinner) { return :cocoon(spinner) }

@@ -154,3 +154,51 @@ test "where two tags overlap, the one on top counts" {
   expect sight.target_at(xy(600, 400)) == :silkworm(:bao)
   expect sight.target_at(xy(580, 400)) == :silkworm(:pip)
 }
+
+// Another's tag, egg or caterpillar keeps its tap, and the bare room gives it up.
+fn expect_favored_to_take_only_free_spots(sight: Sight, favored: Name) {
+  for spot in sight.tags.flat_map(spots_on) {
+    expect sight.target_at(spot, favored: favored) == sight.target_at(spot)
+  }
+
+  var drawn = List<Vector>()
+  for i, worm in sight.farm.worms {
+    drawn.append(spots_of(worm, sight.bodies[i]))
+    for spot in spots_of(worm, sight.bodies[i]) {
+      if worm.stage != :moth and sight.target_at(spot) == :silkworm(worm.name.family) {
+        expect sight.target_at(spot, favored: favored) == :silkworm(worm.name.family)
+      }
+    }
+  }
+
+  for cell in 0..60 {
+    spot = xy(F64(360 + cell % 10 * 60), F64(100 + cell / 10 * 100))
+    is_taken = is_under(sight.tags, spot)
+      or drawn.any(other => (other - spot).length() < 25.0)
+      or sight.seats.any(seat => (seat.middle() - spot).length() < 120.0)
+    if not is_taken {
+      expect sight.target_at(spot, favored: favored) == :silkworm(favored.family)
+    }
+  }
+}
+
+test "a favored silkworm takes every tap but those on another" (seed: u32) {
+  set_time_limit(120s)
+  for i, (farm, bodies) in moments_on_the_tray(seed) {
+    hanging = seats(farm)
+    sight = Sight { farm, bodies, seats: hanging, tags: all_tags(farm, bodies, hanging) }
+    expect_favored_to_take_only_free_spots(sight, farm.worms[i % 5].name)
+  }
+}
+
+test "a favored silkworm takes a tap on its own silk or beside a cocoon, and none on another's" {
+  farm = opening_farm()
+  (bodies, hanging) = (farm.worms.map(worm => Body.resting(worm)), seats(farm))
+  sight = Sight { farm, bodies, seats: hanging, tags: [] }
+  (miso, juno_ii) = (farm.worm(:miso).name, farm.worm(:juno).name)
+  (on_junos, beside_junos, on_misos) = (xy(650, 130), xy(650, 170), xy(445, 288))
+  expect sight.target_at(on_junos, favored: juno_ii) == :cocoon(Name { family: :juno })
+  expect sight.target_at(beside_junos, favored: juno_ii) == :silkworm(:juno)
+  expect sight.target_at(on_misos, favored: juno_ii) == :cloth
+  expect sight.target_at(on_misos, favored: miso) == :silkworm(:miso)
+}

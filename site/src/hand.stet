@@ -4,10 +4,11 @@ import page
 import ./aim { Sight, Target }
 import ./art/brush { Pane, Vector, xy }
 import ./art/room { stand_pane, tree_pane }
+import ./art/tags { owner_at }
 import ./bodies
 import ./feeding
 import ./keeper
-import ./rules/family { Family }
+import ./rules/family { Family, Name }
 import ./rules/frame
 import ./rules/tree { Stalk }
 import ./rules/twig { Twig }
@@ -15,22 +16,31 @@ import ./rules/twig { Twig }
 // A press that strays by no more of the screen's pixels than this is a tap.
 const tap_radius = 10.0
 
+// A tap on a silkworm's tag may shrink it or move it. So it begins a run of taps, which lasts while
+// each is within this time and `tap_radius` of the one before, and which favors that silkworm.
+const longest_gap = 1s
+
+data Run { silkworm: Name, last_on_screen: Vector }
+
 data Press {
   pointer_id: Int,
   start_on_screen: Vector,
   start: Vector,
   end: Vector,
   target: Target,
+  favored: Name?,
   is_drag: Bool = false,
 }
 
 var press: Press? = none
+var run: Run? = none
+var pointer_on_screen = Vector {}
 
 // Where the pointer is in the room, if it's there at all.
 pub var pointer: Vector? = none
 
 pub live target = if @press is none and @pointer is some(at) {
-  target_at(at)
+  target_at(at, favored: favored_at(at, @pointer_on_screen))
 } else {
   Target.nothing
 }
@@ -45,9 +55,12 @@ pub live carried_leaf: Stalk? = match @press {
 pub live is_holding_leaf = @press?.target is some(:leaf(stalk)) and keeper.farm.tree.has_leaf(stalk)
 
 // Whoever a tap would feed, or the leaf that's being carried.
-pub live recipient: Family? = match @pointer.map(at => target_at(at)) {
-  some(:silkworm(family)) if @press is none or @carried_leaf is not none => family
-  else => none
+pub live recipient: Family? = if @aimed_at is :silkworm(family) { family } else { none }
+
+live aimed_at = if @carried_leaf is not none and @pointer is some(at) {
+  target_at(at)
+} else {
+  @target
 }
 
 // The twig that a drag across the frame would put up.
@@ -59,9 +72,29 @@ fn twig_being_drawn() -> Twig? {
   Twig { from: held.start.point(), to: frame.keep_inside(held.end.point()) }
 }
 
-fn target_at(at: Vector) -> Target {
+fn target_at(at: Vector, favored: Name? = none) -> Target {
   tags = bodies.tray_tags + bodies.frame_tags
-  Sight { farm: keeper.farm, bodies: bodies.all, seats: bodies.hanging, tags }.target_at(at)
+  sight = Sight { farm: keeper.farm, bodies: bodies.all, seats: bodies.hanging, tags }
+  sight.target_at(at, favored: favored)
+}
+
+// The silkworm whose run a tap here would begin or go on with. Her egg doesn't inherit it.
+fn favored_at(at: Vector, pixel: Vector) -> Name? {
+  if owner_at(bodies.tray_tags + bodies.frame_tags, at) is some(:silkworm(family)) {
+    return keeper.farm.worm(family).name
+  }
+
+  Run { silkworm, last_on_screen } = try @run
+  is_near = (pixel - last_on_screen).length() <= tap_radius
+  if is_near and keeper.farm.worm(silkworm.family).name == silkworm { silkworm } else { none }
+}
+
+action note_tap(tapped: Press) {
+  restart if running
+
+  @run = tapped.favored.map(silkworm => Run { silkworm, last_on_screen: tapped.start_on_screen })
+  await sleep(longest_gap)
+  @run = none
 }
 
 fn on_screen(event: PointerEvent) -> Vector { xy(event.client_x, event.client_y) }
@@ -86,19 +119,21 @@ fn in_pane(pane: Pane, event: PointerEvent) -> Vector {
 pub fn down(event: PointerEvent) {
   if event.button != 0 or is_second_finger(event) { return }
   start = locate(event) else return
-  @pointer = start
+  (@pointer, @pointer_on_screen) = (start, on_screen(event))
+  favored = favored_at(start, on_screen(event))
   @press = Press {
     pointer_id: event.id,
     start_on_screen: on_screen(event),
     start,
     end: start,
-    target: target_at(start),
+    target: target_at(start, favored: favored),
+    favored,
   }
 }
 
 pub fn move(event: PointerEvent) {
   if is_second_finger(event) { return }
-  @pointer = locate(event)
+  (@pointer, @pointer_on_screen) = (locate(event), on_screen(event))
   if edit @press is some(held) {
     held.end = if held.start.x < stand_pane.left {
       in_pane(tree_pane, event)
@@ -121,6 +156,7 @@ pub fn up(event: PointerEvent) {
     drop(held.target)
   } else {
     tap(held.target)
+    note_tap(held)
   }
 
   if event.touch { @pointer = none }

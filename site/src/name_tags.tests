@@ -230,3 +230,22 @@ test "a run of taps goes on within a second and ten pixels of the last, on any s
   expect meals_of(tab, "pip").size == pips_leaves
   expect eggs(tab).has("Miso II") == (pips_leaves == 4)
 }
+
+test "in a run of taps an egg is lit only if a tap would hatch it, and one on the egg itself does" {
+  set_time_limit(120s)
+  tab = open_hungry_room()
+  tab.set_frame_rate(20)
+  tap(tab, left_tip)
+  beside_egg = xy(490, 508)
+  for is_lit in [false, true] {
+    wait(600ms)
+    expect (color_in(tab, "#stand", stand_pane, beside_egg).a > 100) == is_lit
+  }
+
+  for x in [550, 541, 532, 523, 514, 505, 496, 487, 478] {
+    expect eggs(tab) == ["Miso II", "Juno II"]
+    tap(tab, xy(F64(x), 505))
+  }
+
+  expect meals_of(tab, "pip").size == 10 and eggs(tab) == ["Juno II"]
+}

@@ -17,6 +17,11 @@ pub fn Tag.half(self) -> Vector { label_size(@text) / 2.0 }
 
 pub fn Tag.patch(self) -> Patch { Patch { center: @center, half: @half() } }
 
+// The last tag is on top.
+pub fn owner_at(tags: [Tag], at: Vector) -> Owner? {
+  tags.last_where(tag => tag.patch().contains(at))?.owner
+}
+
 pub fn draw_tag(pen: Pen, tag: Tag) {
   if tag.is_prompt { prompt(pen, tag.text, tag.center) } else { label(pen, tag.text, tag.center) }
 }
