@@ -1,6 +1,9 @@
-// Where the keyboard's focus goes when a close-up closes.
+// Where the keyboard's focus goes when a close-up closes, or a button goes.
+import json
 import test_tabs { BrowserTab, css, wait }
-import ./helpers { open_room_with_two_cocoons }
+import ./helpers { farm_with_misos, miso, open_room_with_two_cocoons, open_saved_room, weave }
+import ./rules/family { Name }
+import ./rules/loom { Plan }
 
 with test_tabs
 
@@ -53,4 +56,31 @@ test "however a close-up closes, the focus is on its button, or else on the firs
     close(tab, closing, "Put it on the shelf")
     expect tab.is_focused("Look at Miso's skein")
   }
+}
+
+fn open_shelf(skeins: Size, ribbons: Size = 0) -> BrowserTab {
+  var farm = farm_with_misos(skeins)
+  for i in 0..ribbons {
+    name = Name { ..miso, generation: i + 1 }
+    weave(edit farm, Plan { warp: [name], weft: [name] })
+  }
+
+  tab = open_saved_room(json.encode(farm))
+  tab.click("Pause")
+  tab
+}
+
+fn expect_focused_in_view(tab: BrowserTab, label: Str, screen_height: F64) {
+  box = tab.bounding_box(label)
+  expect tab.is_focused(label) and box.y > -1.0 and box.y + box.height < screen_height + 1.0
+}
+
+test "the last press for older skeins or cloths takes the focus to the one that it has shown" {
+  set_time_limit(120s)
+  tab = open_shelf(11, ribbons: 7)
+  tab.resize(1280, 800)
+  tab.press_in("Show older skeins", "enter")
+  expect_focused_in_view(tab, "Look at Miso's skein", 800.0)
+  tab.press_in("Show older cloths", "enter")
+  expect_focused_in_view(tab, "Look at Ribbon 1", 800.0)
 }
