@@ -84,3 +84,28 @@ test "the last press for older skeins or cloths takes the focus to the one that 
   tab.press_in("Show older cloths", "enter")
   expect_focused_in_view(tab, "Look at Ribbon 1", 800.0)
 }
+
+test "on any shelf, the focus stays on the button for older ones, and then goes to the first of them" {
+  set_time_limit(240s)
+  (is_cloth, count) = each((false, 20), (false, 21), (false, 33), (true, 12), (true, 16))
+  (button, at_a_time) = if is_cloth { ("Show older cloths", 6) } else { ("Show older skeins", 10) }
+  tab = open_shelf(count, ribbons: if is_cloth { count } else { 0 })
+  (width, height) = each((1280, 800), (390, 600))
+  tab.resize(width, height)
+  tab.focus(button)
+  var hidden = count - at_a_time
+  while hidden > at_a_time {
+    tab.press("enter")
+    expect tab.is_focused(button)
+    hidden -= at_a_time
+  }
+
+  tab.press("enter")
+  first = if is_cloth {
+    "Ribbon {hidden}"
+  } else {
+    "{Name { ..miso, generation: hidden }.text()}'s skein"
+  }
+
+  expect_focused_in_view(tab, "Look at {first}", F64(height))
+}
