@@ -205,7 +205,8 @@ running, and in a close-up too. "Save a picture" then saves the whole of it. Thi
 
 **The keyboard keeps its place.** When a close-up closes, the focus goes back to the button that
 opened it. If that's gone, it goes to the first Unwind button, or else to "Give everyone a leaf".
-This is only tested.
+When "Show older skeins" or "Show older cloths" goes with its last press, the focus moves to the
+first skein or cloth that it has just shown. This is only tested.
 
 The page's tests use it with a mouse and with fingers, in two tabs at once, and with damaged or full
 storage. They read back its figures, and the colors of the tree, the caterpillars, the cocoons, the

@@ -18,6 +18,13 @@ pub view Cloths() {
   live cloths = keeper.loom.cloths
   live newest = @cloths[max(@cloths.size - @shown, 0)..].reversed()
 
+  // The button goes with its last press, and hands the focus to the first cloth that it has shown.
+  fn show_older() {
+    first = @shown
+    @shown += cloths_at_a_time
+    if @cloths.size <= @shown { Window.focus_match(".cloths li button", first) }
+  }
+
   <section class="cloths" aria-label="Your cloths">
     <h2>"Your cloths"</h2>
     <ul>
@@ -41,7 +48,7 @@ pub view Cloths() {
       }
     </ul>
     if @cloths.size > @shown {
-      <p><button on.click={@shown += cloths_at_a_time}>"Show older cloths"</button></p>
+      <p><button on.click={show_older()}>"Show older cloths"</button></p>
     }
   </section>
 }

@@ -35,6 +35,13 @@ pub view Shelf() {
   var shown = skeins_at_a_time
   live newest = keeper.stock[max(keeper.stock.size - @shown, 0)..].reversed()
 
+  // The button goes with its last press, and hands the focus to the first skein that it has shown.
+  fn show_older() {
+    first = @shown
+    @shown += skeins_at_a_time
+    if keeper.stock.size <= @shown { Window.focus_match(".shelf li button", first) }
+  }
+
   <section class="shelf" aria-label="Your skeins">
     <header>
       <div>
@@ -85,7 +92,7 @@ pub view Shelf() {
       }
     </ul>
     if keeper.stock.size > @shown {
-      <p><button on.click={@shown += skeins_at_a_time}>"Show older skeins"</button></p>
+      <p><button on.click={show_older()}>"Show older skeins"</button></p>
     }
   </section>
 }
