@@ -31,8 +31,13 @@ the browser, and waits while its tab is hidden or you're at the loom or any othe
 ## Limits
 
 - Changing windows may take back the running since the last save. That's up to two seconds, which at
-  Brisk is six of the room's. It takes back nothing that you did, unless that window has said that
-  it isn't saving.
+  Brisk is six of the room's.
+- Rarely, something that you do in one window is taken back while another is winding by itself.
+  Otherwise, changing windows takes back nothing that you did, unless that window has said that it
+  isn't saving.
+- On a short screen, you have to scroll to see the whole reel, or a field that had the focus as the
+  screen shrank.
+- The feeds and the meals lose their colors in high contrast.
 - A believable edit of a save by hand, such as an eight of 40 m, is taken as it comes. So are the
   colors of finished silk, its shape, the number of twigs, whether a cocoon's anchors are on any,
   and whether a cloth agrees with its skeins.
@@ -187,8 +192,10 @@ only tested.
 
 **Every cocoon can be seen, and every finished one can be opened by a tap.** Two in one corner lie
 side by side, however they came to share it. A tap on finished silk opens the cocoon that's showing
-there. This is only tested, in rooms that are played at random and on a frame that's packed. So is
-the rule that the tap opens the reel and does nothing more, on any screen, however it's scrolled.
+there. This is only tested, in rooms that are played at random and on a frame that's packed.
+
+**One tap does one thing, and no silk is unwound unless you ask.** A tap on a cocoon or its tag opens
+the reel and does nothing more, on any screen, however the page is scrolled. This is only tested.
 
 **A tap on a tag acts on what the tag belongs to, and on nothing else.** So does a leaf that's
 dropped on it, and pointing at it. Tags keep off each other and off the faces on the tray. This is
