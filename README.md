@@ -6,8 +6,8 @@ striped skein that records what it ate and how it moved. Then weave the skeins i
 It's a web page on a 2D canvas, written in Stet. Stet's pages are experimental, and this one has
 been tried only in Chromium.
 
-    stet run --watch    # serves it at http://127.0.0.1:8080, with Node 22.15 or later
-    stet test --scripts # the page's tests need Chromium, and the scripts in test/ Python too
+    stet run --watch       # serves it at http://127.0.0.1:8080, with Node 22.15 or later
+    stet test --scripts    # the page's tests need Chromium, and the scripts need Python too
     stet prove
 
 ## How to use it
@@ -47,8 +47,9 @@ the browser, and waits while its tab is hidden or you're at the loom or any othe
   saves. Clearing storage loses the room, unless a window that stayed open saves it again first.
 - With some 5,000 skeins, or half as many that have all been woven, storage can't hold both a
   damaged save and its rescued room. They're then rescued afresh on each visit, and the page says
-  that it isn't saving. On a shelf that large, a window that has been open since before there was a
-  loom can lose the cloths too.
+  that it isn't saving. A room that's open can't be saved over the damage either, and says the same.
+  On a shelf that large, a window that has been open since before there was a loom can lose the
+  cloths too.
 
 ## The rules that it keeps
 
