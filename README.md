@@ -195,18 +195,18 @@ only tested.
 side by side, however they came to share it. A tap on finished silk opens the cocoon that's showing
 there. This is only tested, in rooms that are played at random and on a frame that's packed.
 
-**One tap does one thing, and no silk is unwound unless you ask.** A tap on a cocoon or its tag opens
-the reel and does nothing more, on any screen, however the page is scrolled. This is only tested.
+**One tap does one thing, and no silk is unwound unless you ask.** A tap on a cocoon or its tag
+opens the reel and does nothing more, on any screen, however it's scrolled. This is only tested.
 
 **A tap on a tag acts on what the tag belongs to, and on nothing else.** So does a leaf that's
 dropped on it, and pointing at it. Tags keep off each other and off the faces on the tray. This is
 only tested too, in the same rooms. So is the rule that a tap on an egg or a caterpillar goes to
 that one, wherever it is, unless there's a tag or silk at that spot.
 
-**Quick taps on one spot go to one silkworm.** After a tap on a silkworm's tag, each further tap
-within a second and ten pixels of the one before goes to that same silkworm, unless another's tag,
-egg, caterpillar or silk is drawn at that spot. Such a tap is judged as any other is, and if it's on
-another silkworm's tag, the taps after it go to that one. This is only tested.
+**Quick taps stay with the silkworm whose tag you tapped.** After a tap on a silkworm's tag, each
+further tap within a second and ten pixels of the one before goes to that same silkworm, unless
+another's tag, egg, caterpillar or silk is drawn at that spot. Such a tap is judged as any other is,
+and if it's on another silkworm's tag, the taps after it go to that one. This is only tested.
 
 **Every picture comes back after the browser restarts its graphics.** That takes no touch, paused or
 running, and in a close-up too. "Save a picture" then saves the whole of it. This is only tested.

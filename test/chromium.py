@@ -85,7 +85,8 @@ class Window:
         return self.browser.send(method, self.session, **params)
 
     def run(self, script):
-        reply = self.send("Runtime.evaluate", expression=script, returnByValue=True, awaitPromise=True)
+        options = {"returnByValue": True, "awaitPromise": True}
+        reply = self.send("Runtime.evaluate", expression=script, **options)
         assert "exceptionDetails" not in reply, reply
         return reply["result"].get("value")
 

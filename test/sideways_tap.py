@@ -13,9 +13,13 @@ def cross_twigs(window):
         window.touch(*[(stand["x"] + (x - 340) * scale, stand["y"] + y * scale) for x, y in twig])
 
 
+def put_up_wide_cross(window):
+    window.press("Wide cross")
+
+
 with open_browser() as browser:
     cases = []
-    for build, pixel in [(lambda it: it.press("Wide cross"), (708, 346)), (cross_twigs, (562, 348))]:
+    for build, pixel in [(put_up_wide_cross, (708, 346)), (cross_twigs, (562, 348))]:
         window = Window(browser, 844, 390, has_touch=True)
         window.press("Pause")
         build(window)

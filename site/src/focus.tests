@@ -85,7 +85,7 @@ test "the last press for older skeins or cloths takes the focus to the one that 
   expect_focused_in_view(tab, "Look at Ribbon 1", 800.0)
 }
 
-test "on any shelf, the focus stays on the button for older ones, and then goes to the first of them" {
+test "on any shelf, the focus stays on the button for older ones, then goes to the first of them" {
   set_time_limit(240s)
   (is_cloth, count) = each((false, 20), (false, 21), (false, 33), (true, 12), (true, 16))
   (button, at_a_time) = if is_cloth { ("Show older cloths", 6) } else { ("Show older skeins", 10) }

@@ -163,7 +163,7 @@ fn offered_for(tab: BrowserTab, side: Str, typed: Str) -> List<Text> {
   tab.texts(css("[role=option] strong"))
 }
 
-test "a family's first skein is offered by its name, though a hundred newer ones have that in theirs" {
+test "a family's first skein is offered by its name, though a hundred newer ones contain it" {
   tab = open_loom(farm_with_misos(101))
   expect offered_for(tab, "warp", "Miso")[..3] == ["Miso", "Miso 101", "Miso 100"]
   tab.press("enter")
