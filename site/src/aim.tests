@@ -1,7 +1,7 @@
 import ./art/brush { xy }
 import ./art/seat { seats }
 import ./art/tags { name_tags, unwind_tags }
-import ./rooms { Cell, moments_on_the_frame, moments_on_the_tray, picture_of }
+import ./helpers/random_rooms { Cell, moments_on_the_frame, moments_on_the_tray, picture_of }
 import ./rules/opening { opening_farm }
 
 fn all_tags(farm: Farm, bodies: [Body], hanging: [Seat]) -> List<Tag> {

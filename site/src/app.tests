@@ -2,7 +2,8 @@ import json
 import test_tabs { css, open_tab, wait }
 import ./art/brush { xy }
 import ./art/mulberry { leaf_center }
-import ./helpers { drag, farm_ready_to_spin, meals_of, open_paused_room, open_saved_room }
+import ./helpers/driving { drag, meals_of, open_paused_room, open_saved_room }
+import ./helpers/farms { farm_ready_to_spin }
 import ./rules/frame { Kit }
 
 with test_tabs

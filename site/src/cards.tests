@@ -1,5 +1,5 @@
 import test_tabs { becomes_true, css, wait }
-import ./helpers { meals_of, open_paused_room, open_room, status_of, text_of }
+import ./helpers/driving { meals_of, open_paused_room, open_room, status_of, text_of }
 
 with test_tabs
 

@@ -1,10 +1,13 @@
 // Clearing used-up skeins from the shelf.
 import json
 import test_tabs { BrowserTab, css, wait }
-import ./helpers {
-  farm_with_misos, farm_with_handkerchief, farm_with_two_ribbons, juno, miso, open_loom, open_room,
-  open_saved_room, plan_piece, played_farm, row_begins, saved_farm, text_of, weave, weave_piece,
+import ./helpers/driving {
+  open_loom, open_room, open_saved_room, plan_piece, saved_farm, text_of, weave_piece,
 }
+import ./helpers/farms {
+  farm_with_handkerchief, farm_with_misos, farm_with_two_ribbons, juno, miso, played_farm, weave,
+}
+import ./helpers/pixels { row_begins }
 import ./rules/cocoon { Skein }
 import ./rules/family { Name }
 import ./rules/farm { Farm }

@@ -1,10 +1,9 @@
 import json
 import test_tabs { css }
 import ./art/cloth { spread_of }
-import ./helpers {
-  color_in, expect_first_handkerchief, farm_with_handkerchief, farm_with_two_ribbons,
-  open_saved_room, row_begins, saved_picture, text_of, weave,
-}
+import ./helpers/driving { open_saved_room, text_of }
+import ./helpers/farms { farm_with_handkerchief, farm_with_two_ribbons, weave }
+import ./helpers/pixels { color_in, expect_first_handkerchief, row_begins, saved_picture }
 import ./rules/cocoon { Shape, Skein }
 import ./rules/family { Name }
 import ./rules/farm { Farm }

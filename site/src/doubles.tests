@@ -2,10 +2,10 @@
 import test_tabs { BrowserTab, becomes_true, css, wait }
 import ./art/brush { Vector, xy }
 import ./art/room { stand_pane }
-import ./helpers {
-  color_in, drag, feed_seen, open_cross_that_bao_joined, open_paused_room, open_saved_room,
-  open_star_that_pip_joined, status_of, tag_paper, tap, text_of, unwind,
+import ./helpers/driving {
+  drag, open_paused_room, open_saved_room, status_of, tap, text_of, unwind,
 }
+import ./helpers/pixels { color_in, feed_seen, tag_paper }
 
 with test_tabs
 
@@ -31,6 +31,34 @@ fn stripes_along(tab: BrowserTab, double: Double, side: F64, places: [F64]) -> L
 
     seen.max_by(feed => seen.count(other => other == feed)) else panic("there are nine")
   })
+}
+
+// In a new room, Bao and Tansy fill a Star. One of them is unwound, and Pip spins in her place.
+fn open_star_that_pip_joined(unwound: Str) -> BrowserTab {
+  tab = open_paused_room()
+  tab.click("Star")
+  for _ in 0..2 { tab.click("Feed Bao") }
+  for _ in 0..10 { tab.click("Feed Tansy") }
+  tab.click("Brisk")
+  wait(25s)
+  for _ in 0..14 { tab.click("Feed Pip") }
+  wait(50s)
+  unwind(tab, "{unwound}'s tangled double")
+  tab.click("Put it on the shelf")
+  wait(25s)
+  tab.click("Pause")
+  tab
+}
+
+// In a new room, a third twig goes through Juno's cross, and Bao joins her.
+fn open_cross_that_bao_joined() -> BrowserTab {
+  tab = open_paused_room()
+  drag(tab, xy(570, 130), xy(730, 130))
+  for _ in 0..2 { tab.click("Feed Bao") }
+  tab.click("Brisk")
+  wait(35s)
+  tab.click("Pause")
+  tab
 }
 
 fn open_stacked_double() -> BrowserTab {

@@ -1,7 +1,8 @@
 // Where the keyboard's focus goes when a close-up closes, or a button goes.
 import json
 import test_tabs { BrowserTab, css, wait }
-import ./helpers { farm_with_misos, miso, open_room_with_two_cocoons, open_saved_room, weave }
+import ./helpers/driving { open_room_with_two_cocoons, open_saved_room }
+import ./helpers/farms { farm_with_misos, miso, weave }
 import ./rules/family { Name }
 import ./rules/loom { Plan }
 

@@ -2,10 +2,10 @@ import json
 import test_tabs { BrowserTab, css, wait }
 import ./art/caterpillar { Body }
 import ./art/mulberry { leaf_center }
-import ./helpers {
-  color_in, drag, feed_seen, meals_of, open_paused_room, open_saved_room, pixel, point, status_of,
-  swipe, text_of,
+import ./helpers/driving {
+  drag, meals_of, open_paused_room, open_saved_room, point, status_of, swipe, text_of,
 }
+import ./helpers/pixels { color_in, feed_seen, pixel }
 import ./rules/farm { Farm }
 import ./rules/opening { opening_farm }
 
@@ -19,7 +19,7 @@ fn leaves_left(tab: BrowserTab) -> Text { text_of(tab, ".leaf-count") }
 test "a tapped leaf goes to the hungriest, lands in the tray, and can't be picked twice" {
   tab = open_paused_room()
   tab.click("Jade")
-  for _ in 0..2 { helpers.tap(tab, leaf_center(5)) }
+  for _ in 0..2 { driving.tap(tab, leaf_center(5)) }
   expect meals_of(tab, "pip") == ["Plain", "Jade"] and leaves_left(tab) == "17 leaves"
   expect tab.is_visible("That leaf is still growing back.")
   wait(2s)
@@ -43,9 +43,9 @@ test "a leaf that's dropped on the wall or on an egg stays on the tree" {
 
 test "one tap hatches an egg, and the next feeds it" {
   tab = open_paused_room()
-  helpers.tap(tab, junos_egg)
+  driving.tap(tab, junos_egg)
   expect status_of(tab, "juno") == "Waiting, 1 leaf from molt 1"
-  helpers.tap(tab, junos_egg)
+  driving.tap(tab, junos_egg)
   expect meals_of(tab, "juno") == ["Rosehip"]
 }
 
@@ -72,7 +72,7 @@ test "a silkworm lights up under the pointer, and a tap on its tail feeds it" {
   point(tab, junos_egg)
   wait(1s)
   expect color_in(tab, "#stand", stand_pane, beside_egg).a > 100
-  helpers.tap(tab, tail)
+  driving.tap(tab, tail)
   expect meals_of(tab, "bao").size == 14
 }
 
@@ -143,7 +143,7 @@ test "a tap on a caterpillar that's climbing past an egg doesn't hatch it" {
   expect farm.worm(:tansy).stage == :climbing
   tab = open_saved_room(json.encode(farm))
   tab.click("Pause")
-  helpers.tap(tab, Body.resting(farm.worm(:tansy)).head)
+  driving.tap(tab, Body.resting(farm.worm(:tansy)).head)
   expect tab.is_visible("Hatch Juno")
   expect tab.is_visible("That silkworm has all the leaves it will ever need.")
 }
@@ -152,6 +152,6 @@ test "a tap on silk that's being spun doesn't take down a twig behind it" {
   tab = open_paused_room()
   drag(tab, xy(445, 200), xy(445, 360))
   expect text_of(tab, ".twigs strong") == "1 corner is free"
-  helpers.tap(tab, xy(445, 288))
+  driving.tap(tab, xy(445, 288))
   expect text_of(tab, ".twigs strong") == "1 corner is free"
 }

@@ -1,5 +1,5 @@
 import test_tabs { BrowserTab, css, open_blank_tab, wait }
-import ./helpers { meals_of, open_paused_room, open_room, status_of, text_of, unwind }
+import ./helpers/driving { meals_of, open_paused_room, open_room, status_of, text_of, unwind }
 
 with test_tabs
 

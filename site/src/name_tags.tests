@@ -7,11 +7,11 @@ import ./art/caterpillar { Body }
 import ./art/mulberry { leaf_center }
 import ./art/room { stand_pane }
 import ./art/tags { Tag, name_tags }
-import ./helpers {
-  color_in, drag, farm_ready_to_spin, meals_of, open_room, open_saved_room, pixel, point,
-  saved_farm, tag_paper, tap, text_of,
+import ./helpers/driving {
+  drag, meals_of, open_room, open_saved_room, point, saved_farm, tap, text_of,
 }
-import ./rooms { farm_in_generation }
+import ./helpers/farms { farm_in_generation, farm_ready_to_spin }
+import ./helpers/pixels { color_in, pixel, tag_paper }
 import ./rules/farm { Farm }
 import ./rules/opening { opening_farm }
 

@@ -1,9 +1,8 @@
 // A room that's open outlasts a damaged save from which a rescue would add nothing.
 import json
 import test_tabs { BrowserTab, css, wait }
-import ./helpers {
-  farm_with_handkerchief, meals_of, open_room, open_saved_room, saved_farm, status_of,
-}
+import ./helpers/driving { meals_of, open_room, open_saved_room, saved_farm, status_of }
+import ./helpers/farms { farm_with_handkerchief }
 
 with test_tabs
 

@@ -1,10 +1,12 @@
 import json
 import test_tabs { BrowserTab, css, wait }
-import ./helpers {
-  expect_first_handkerchief, farm_with_misos, farm_with_handkerchief, farm_with_two_ribbons,
-  open_paused_room, open_loom, open_on_phone, plan_piece, played_farm, row_begins, saved_farm,
-  text_of,
+import ./helpers/driving {
+  open_loom, open_on_phone, open_paused_room, plan_piece, saved_farm, text_of,
 }
+import ./helpers/farms {
+  farm_with_handkerchief, farm_with_misos, farm_with_two_ribbons, played_farm,
+}
+import ./helpers/pixels { expect_first_handkerchief, row_begins }
 import ./rules/cocoon { Skein }
 import ./rules/farm { Farm }
 import ./rules/opening { opening_farm }

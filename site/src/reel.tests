@@ -1,9 +1,9 @@
 import test_tabs { BrowserTab, css, wait }
 import ./art/brush { Vector, toward }
 import ./art/room { stand_pane }
-import ./helpers {
-  color_in, feed_seen, junos_stripes, open_paused_room, open_room, pixel, status_of, tap, text_of,
-}
+import ./helpers/driving { open_paused_room, open_room, status_of, tap, text_of }
+import ./helpers/farms { junos_stripes }
+import ./helpers/pixels { color_in, feed_seen, pixel }
 
 with test_tabs
 

@@ -1,11 +1,14 @@
 // What the page makes of a damaged save.
 import json
 import test_tabs { BrowserTab, css, open_blank_tab, wait }
-import ./helpers {
-  expect_first_handkerchief, farm_with_handkerchief, farm_with_juno_cleared, farm_with_two_ribbons,
-  junos_stripes, juno, meals_of, miso, weave, open_room, open_room_with_two_cocoons, played_farm,
-  saved_farm, text_of, unwind,
+import ./helpers/driving {
+  meals_of, open_room, open_room_with_two_cocoons, saved_farm, text_of, unwind,
 }
+import ./helpers/farms {
+  farm_with_handkerchief, farm_with_juno_cleared, farm_with_two_ribbons, juno, junos_stripes, miso,
+  played_farm, weave,
+}
+import ./helpers/pixels { expect_first_handkerchief }
 import ./rules/farm { Farm }
 import ./rules/loom { Plan }
 import ./rules/opening { opening_farm }

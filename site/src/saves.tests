@@ -1,7 +1,6 @@
 // A saved room may be old or damaged. It's only read if it keeps the rules.
 import json
-import ./helpers { farm_ready_to_spin }
-import ./rooms { farm_in_generation }
+import ./helpers/farms { farm_in_generation, farm_ready_to_spin }
 import ./rules/cocoon { Cocoon, Skein }
 import ./rules/corner { Corner }
 import ./rules/damage { is_workable }

@@ -3,9 +3,9 @@ import test_tabs { BrowserTab, becomes_true, wait }
 import ./art/brush { Vector, place, toward, xy }
 import ./art/caterpillar { Body }
 import ./art/silk { surface_of }
-import ./helpers {
-  color_in, farm_ready_to_spin, feed_seen, open_paused_room, open_room, open_saved_room, status_of,
-}
+import ./helpers/driving { open_paused_room, open_room, open_saved_room, status_of }
+import ./helpers/farms { farm_ready_to_spin }
+import ./helpers/pixels { color_in, feed_seen }
 import ./rules/opening { opening_farm }
 
 with test_tabs

@@ -1,10 +1,10 @@
 // Two windows at one loom, and a loom that can't be saved.
 import json
 import test_tabs { BrowserTab, css, wait }
-import ./helpers {
-  farm_with_two_ribbons, juno, miso, open_room, open_loom, open_saved_room, plan_piece, played_farm,
-  saved_farm, text_of, weave, weave_piece,
+import ./helpers/driving {
+  open_loom, open_room, open_saved_room, plan_piece, saved_farm, text_of, weave_piece,
 }
+import ./helpers/farms { farm_with_two_ribbons, juno, miso, played_farm, weave }
 import ./rules/farm { Farm }
 import ./rules/loom { Plan }
 

@@ -1,11 +1,11 @@
 import json
 import test_tabs { becomes_true, css, wait }
 import ./art/brush { xy }
-import ./helpers {
-  color_in, farm_with_handkerchief, farm_with_two_ribbons, played_farm, feed_seen, junos_stripes,
-  open_paused_room, open_room, open_saved_room, text_of, unwind,
+import ./helpers/driving { open_paused_room, open_room, open_saved_room, text_of, unwind }
+import ./helpers/farms {
+  farm_in_generation, farm_with_handkerchief, farm_with_two_ribbons, junos_stripes, played_farm,
 }
-import ./rooms { farm_in_generation }
+import ./helpers/pixels { color_in, feed_seen }
 import ./rules/family { Name }
 import ./rules/thread { Stretch }
 import ./rules/cocoon { Skein }

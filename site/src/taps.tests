@@ -5,7 +5,9 @@ import ./art/brush { Vector, xy }
 import ./art/room { stand_pane }
 import ./art/seat { seats }
 import ./art/tags { unwind_tags }
-import ./helpers { drag, farm_ready_to_spin, open_on_phone, pixel, text_of }
+import ./helpers/driving { drag, open_on_phone, text_of }
+import ./helpers/farms { farm_ready_to_spin }
+import ./helpers/pixels { pixel }
 import ./rules/frame { Kit }
 import ./rules/opening { opening_farm }
 

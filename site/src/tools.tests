@@ -1,9 +1,8 @@
 import test_tabs { BrowserTab, becomes_true, css, wait }
 import ./art/brush { xy }
 import ./art/room { stand_pane }
-import ./helpers {
-  color_in, drag, feed_seen, open_paused_room, pixel, point, status_of, tap, text_of,
-}
+import ./helpers/driving { drag, open_paused_room, point, status_of, tap, text_of }
+import ./helpers/pixels { color_in, feed_seen, pixel }
 
 with test_tabs
 

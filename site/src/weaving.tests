@@ -2,11 +2,14 @@
 import json
 import test_tabs { BrowserTab, css, open_blank_tab, wait }
 import ./art/cloth { spread_of }
-import ./helpers {
-  crossings_seen, expect_first_handkerchief, farm_with_misos, farm_with_handkerchief,
-  farm_with_two_ribbons, open_room_with_two_cocoons, open_loom, open_on_phone, open_saved_room,
-  plan_piece, played_farm, row_begins, saved_farm, saved_picture, text_of, unwind, weave_piece,
+import ./helpers/driving {
+  open_loom, open_on_phone, open_room_with_two_cocoons, open_saved_room, plan_piece, saved_farm,
+  text_of, unwind, weave_piece,
 }
+import ./helpers/farms {
+  farm_with_handkerchief, farm_with_misos, farm_with_two_ribbons, played_farm,
+}
+import ./helpers/pixels { crossings_seen, expect_first_handkerchief, row_begins, saved_picture }
 
 with test_tabs
 

@@ -1,7 +1,7 @@
 // Two windows on one room.
 import json
 import test_tabs { BrowserTab, css, wait }
-import ./helpers { meals_of, open_room, status_of, text_of }
+import ./helpers/driving { meals_of, open_room, status_of, text_of }
 import ./rules/farm { Farm }
 import ./rules/opening { opening_farm }
 import ./rules/thread { length }

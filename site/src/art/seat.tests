@@ -1,5 +1,5 @@
-import ../helpers { farm_ready_to_spin }
-import ../rooms { cells_under, moments_on_the_frame, picture_of }
+import ../helpers/farms { farm_ready_to_spin }
+import ../helpers/random_rooms { cells_under, moments_on_the_frame, picture_of }
 import ../rules/point { Point }
 import ../rules/silkworm { lifetime_eights }
 

@@ -1,4 +1,4 @@
-import ../helpers { farm_ready_to_spin }
+import ../helpers/farms { farm_ready_to_spin }
 
 test "a latecomer's thread strays only if there's other silk for it to catch on" {
   var farm = farm_ready_to_spin()

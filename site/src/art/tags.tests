@@ -1,4 +1,6 @@
-import ../rooms { fullest_room, moments_on_the_frame, moments_on_the_tray, picture_of }
+import ../helpers/random_rooms {
+  fullest_room, moments_on_the_frame, moments_on_the_tray, picture_of,
+}
 import ../rules/farm { Farm }
 import ../rules/silkworm { lifetime_eights }
 import ./room { stand_pane }

@@ -1,16 +1,15 @@
 // Rooms that are played at random by the ordinary rules, and a slow picture of the silk in them.
-import json
 import math { tau }
 import random { Rng }
-import ./art/brush { Vector, place, toward, xy }
-import ./art/caterpillar { Body }
-import ./art/seat { Seat, seats }
-import ./helpers { farm_ready_to_spin }
-import ./rules/family { Family }
-import ./rules/farm { Farm }
-import ./rules/frame
-import ./rules/point { Point }
-import ./rules/silkworm { lifetime_eights, lifetime_leaves }
+import ../art/brush { Vector, place, toward, xy }
+import ../art/caterpillar { Body }
+import ../art/seat { Seat, seats }
+import ../rules/family { Family }
+import ../rules/farm { Farm }
+import ../rules/frame
+import ../rules/point { Point }
+import ../rules/silkworm { lifetime_eights }
+import ./farms { farm_in_generation, farm_ready_to_spin }
 
 const ripe_farm = farm_ready_to_spin()
 
@@ -75,14 +74,6 @@ pub fn moments_on_the_tray(seed: u32) -> List<(Farm, List<Body>)> {
   }
 
   moments
-}
-
-pub fn farm_in_generation(generation: Int) -> Farm {
-  picked = (generation - 1) * Family.all.size * lifetime_leaves
-  saved = json.encode(Farm())
-    .replace(`"generation":1`, "\"generation\":{generation}")
-    .replace(`"picked":0`, "\"picked\":{picked}")
-  json.decode<Farm>(saved) catch _ { panic("the room keeps the rules") }
 }
 
 // All 24 twigs make a lattice with its corners as close as they can be, and every one is filled.
