@@ -1,8 +1,7 @@
-import json
 import test_tabs { css, open_tab, wait }
 import ./art/brush { xy }
 import ./art/mulberry { leaf_center }
-import ./helpers/driving { drag, meals_of, open_paused_room, open_saved_room }
+import ./helpers/driving { drag, meals_of, open_farm, open_paused_room }
 import ./helpers/farms { farm_ready_to_spin }
 import ./rules/frame { Kit }
 
@@ -46,7 +45,7 @@ test "five spin at once, and each strand of a double gives its own skein" {
   set_time_limit(120s)
   var farm = farm_ready_to_spin()
   for kit in [Kit.cross, Kit.star, Kit.fork, Kit.cross] { farm.add_kit(kit) }
-  tab = open_saved_room(json.encode(farm))
+  tab = open_farm(farm)
   tab.click("Brisk")
   wait(17s)
   tab.click("Pause")

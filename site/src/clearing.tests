@@ -1,13 +1,13 @@
 // Clearing used-up skeins from the shelf.
-import json
 import test_tabs { BrowserTab, css, wait }
 import ./helpers/driving {
-  open_loom, open_room, open_saved_room, plan_piece, saved_farm, text_of, weave_piece,
+  open_loom, open_paused_farm, open_room, plan_piece, text_of, weave_piece,
 }
 import ./helpers/farms {
   farm_with_handkerchief, farm_with_misos, farm_with_two_ribbons, juno, miso, played_farm, weave,
 }
 import ./helpers/pixels { row_begins }
+import ./helpers/saving { miscounted, save_of, saved_farm, store_save }
 import ./rules/cocoon { Skein }
 import ./rules/family { Name }
 import ./rules/farm { Farm }
@@ -17,12 +17,6 @@ import ./rules/thread { Stretch }
 with test_tabs
 
 const clear_one = "Clear away 1 used-up skein"
-
-fn open_paused(farm: Farm) -> BrowserTab {
-  tab = open_saved_room(json.encode(farm))
-  tab.click("Pause")
-  tab
-}
 
 fn shelf_buttons(tab: BrowserTab) -> List<Text> { tab.texts(css(".shelf header button")) }
 
@@ -39,13 +33,13 @@ fn expect_juno_cleared(tab: BrowserTab) {
 }
 
 test "there's no button while every skein has silk left" {
-  tab = open_paused(if each(true, false) { played_farm() } else { farm_with_handkerchief() })
+  tab = open_paused_farm(if each(true, false) { played_farm() } else { farm_with_handkerchief() })
   expect shelf_buttons(tab) == ["Open the loom"]
 }
 
 test "a skein that two ribbons use up is cleared by keyboard, and they stay as they were" {
   set_time_limit(240s)
-  tab = open_paused(played_farm())
+  tab = open_paused_farm(played_farm())
   weave_ribbon(tab, "Twill", ["Juno"], ["Juno"])
   weave_ribbon(tab, "Basket", ["Juno", "Miso"], ["Miso"])
   before = saved_farm(tab)
@@ -74,7 +68,7 @@ test "a skein that two ribbons use up is cleared by keyboard, and they stay as t
 }
 
 test "Escape keeps them too" {
-  tab = open_paused(farm_with_two_ribbons())
+  tab = open_paused_farm(farm_with_two_ribbons())
   tab.click(clear_one)
   tab.press("escape")
   expect saved_farm(tab).skeins == played_farm().skeins and tab.is_focused(clear_one)
@@ -94,7 +88,7 @@ test "skeins that aren't showing are counted, and the others close up in order" 
   var farm = Farm.rescued(names.map(spinner => Skein { spinner, shape: :round, stripes }))
   weave(edit farm, Plan { warp: [names[0]], weft: [names[2]] })
   weave(edit farm, Plan { warp: [names[12]], weft: [names[8]] })
-  tab = open_paused(farm)
+  tab = open_paused_farm(farm)
   tab.click("Clear away 4 used-up skeins")
   tab.click("Clear away")
   expect tab.texts(css(".shelf li strong"))
@@ -109,7 +103,7 @@ test "clearing the last skein leaves the hint, the cloths and the egg" {
   names = farm.skeins.map(skein => skein.spinner)
   weave(edit farm, Plan { kind: :scarf, warp: names[..2], weft: names[1..] })
   farm.clear_away(names)
-  tab = open_paused(farm)
+  tab = open_paused_farm(farm)
   weave_ribbon(tab, "Tabby", ["Miso IV"], ["Miso IV"])
   tab.click(clear_one)
   tab.click("Clear away")
@@ -126,7 +120,7 @@ test "clearing the last skein leaves the hint, the cloths and the egg" {
 
 test "another window loses the skein too, even from its close-up, and doesn't save it back" {
   set_time_limit(120s)
-  (first, second) = (open_paused(farm_with_two_ribbons()), open_room())
+  (first, second) = (open_paused_farm(farm_with_two_ribbons()), open_room())
   if each(true, false) { second.click("Look at Juno's skein") }
   first.click(clear_one)
   first.click("Clear away")
@@ -141,7 +135,7 @@ test "another window loses the skein too, even from its close-up, and doesn't sa
 }
 
 test "two windows can ask at once, and either answer in the second is harmless" {
-  (first, second) = (open_paused(farm_with_two_ribbons()), open_room())
+  (first, second) = (open_paused_farm(farm_with_two_ribbons()), open_room())
   for tab in [first, second] { tab.click(clear_one) }
   first.click("Clear away")
   second.click(each("Clear away", "Keep them"))
@@ -156,11 +150,10 @@ test "two windows can ask at once, and either answer in the second is harmless" 
 test "a skein that's used up elsewhere while the question is open isn't cleared" {
   var farm = Farm.rescued(farm_with_misos(4).skeins + played_farm().skeins)
   weave(edit farm, Plan { kind: :handkerchief, warp: [juno], weft: [juno, miso] })
-  tab = open_paused(farm)
+  tab = open_paused_farm(farm)
   tab.click(clear_one)
   weave(edit farm, Plan { warp: [miso], weft: [miso, miso.child()] })
-  saved = "\{\"revision\":50,\"farm\":{json.encode(farm)}}"
-  tab.store(:local, "silk-room", saved, is_heard: each(true, false))
+  store_save(tab, save_of(farm, revision: 50), is_heard: each(true, false))
   tab.click("Clear away")
   expect text_of(tab, ".shelf li strong") == "Miso IV | Miso III | Miso II | Miso"
   expect shelf_buttons(tab) == ["Open the loom", clear_one] and tab.is_focused("Open the loom")
@@ -168,19 +161,18 @@ test "a skein that's used up elsewhere while the question is open isn't cleared"
 
 test "a late save from the window that kept time before brings no skein back" {
   before = farm_with_two_ribbons()
-  (first, second) = (open_paused(before), open_room())
+  (first, second) = (open_paused_farm(before), open_room())
   first.click(clear_one)
   first.click("Clear away")
   second.close()
-  first.store(:local, "silk-room", "\{\"revision\":2,\"farm\":{json.encode(before)}}")
+  store_save(first, save_of(before, revision: 2))
   first.reload()
   expect_juno_cleared(first)
 }
 
 test "a skein stays cleared while full storage still holds the damaged save that it came from" {
-  tab = open_paused(played_farm())
-  damaged = json.encode(farm_with_two_ribbons()).replace(`"picked":49`, `"picked":48`)
-  tab.store(:local, "silk-room", "\{\"farm\":{damaged}}", is_heard: false)
+  tab = open_paused_farm(played_farm())
+  store_save(tab, miscounted(save_of(farm_with_two_ribbons(), revision: none)), is_heard: false)
   tab.set_storage_full(true)
   tab.click("Gentle")
   tab.click(clear_one)

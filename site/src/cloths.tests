@@ -1,7 +1,6 @@
-import json
 import test_tabs { css }
 import ./art/cloth { spread_of }
-import ./helpers/driving { open_saved_room, text_of }
+import ./helpers/driving { open_farm, text_of }
 import ./helpers/farms { farm_with_handkerchief, farm_with_two_ribbons, weave }
 import ./helpers/pixels { color_in, expect_first_handkerchief, row_begins, saved_picture }
 import ./rules/cocoon { Shape, Skein }
@@ -14,7 +13,7 @@ with test_tabs
 
 test "a cloth's close-up shows its crossings, says what it's made of, and saves a picture" {
   set_time_limit(120s)
-  tab = open_saved_room(json.encode(farm_with_handkerchief()))
+  tab = open_farm(farm_with_handkerchief())
   tab.press_in("Look at Handkerchief 1", "enter")
   expect_first_handkerchief(tab, "#cloth")
   expect text_of(tab, ".sources strong") == "Juno, meters 1 to 720 | Miso, meters 1 to 720"
@@ -26,7 +25,7 @@ test "a cloth's close-up shows its crossings, says what it's made of, and saves 
 }
 
 test "a twill ribbon and a basket one are shown newest first, each in its weave" {
-  tab = open_saved_room(json.encode(farm_with_two_ribbons()))
+  tab = open_farm(farm_with_two_ribbons())
   expect text_of(tab, ".cloths li") == "Ribbon 2 Basket | Ribbon 1 Twill"
   tab.click("Look at Ribbon 1")
   expect text_of(tab, ".sources strong") == "Juno, meters 1 to 300 | Juno, meters 301 to 600"
@@ -55,7 +54,7 @@ test "threads have shadow between them, which slubs fill only where a double's s
   var farm = Farm.rescued(skeins)
   names = skeins.map(skein => skein.spinner)
   weave(edit farm, Plan { warp: names, weft: names })
-  tab = open_saved_room(json.encode(farm))
+  tab = open_farm(farm)
   tab.click("Look at Ribbon 1")
   expect row_begins(tab, "#cloth", :ribbon, 0) == "Rain Rain Rain Rain"
 
@@ -74,12 +73,12 @@ test "threads have shadow between them, which slubs fill only where a double's s
 test "a long row of cloths shows its newest six, and offers the rest" {
   skein = rain_skein(1, :round, 4800)
   var farm = Farm.rescued([skein])
-  expect open_saved_room(json.encode(farm)).count(css(".cloths")) == 0
+  expect open_farm(farm).count(css(".cloths")) == 0
   for _ in 0..8 {
     weave(edit farm, Plan { warp: [skein.spinner], weft: [skein.spinner] })
   }
 
-  tab = open_saved_room(json.encode(farm))
+  tab = open_farm(farm)
   expect tab.texts(css(".cloths strong")) == List.filled_by(6, i => "Ribbon {8 - i}")
   tab.click("Show older cloths")
   expect tab.count(css(".cloths li")) == 8 and not tab.is_visible("Show older cloths")

@@ -2,10 +2,9 @@
 import test_tabs { BrowserTab, becomes_true, css, wait }
 import ./art/brush { Vector, xy }
 import ./art/room { stand_pane }
-import ./helpers/driving {
-  drag, open_paused_room, open_saved_room, status_of, tap, text_of, unwind,
-}
+import ./helpers/driving { drag, open_paused_room, open_save, status_of, tap, text_of, unwind }
 import ./helpers/pixels { color_in, feed_seen, tag_paper }
+import ./helpers/saving { save_around }
 
 with test_tabs
 
@@ -62,7 +61,7 @@ fn open_cross_that_bao_joined() -> BrowserTab {
 }
 
 fn open_stacked_double() -> BrowserTab {
-  tab = open_saved_room(stacked_double.utf8_lossy())
+  tab = open_save(save_around(stacked_double.utf8_lossy(), revision: 1))
   tab.click("Pause")
   tab
 }

@@ -1,7 +1,6 @@
 // Where the keyboard's focus goes when a close-up closes, or a button goes.
-import json
 import test_tabs { BrowserTab, css, wait }
-import ./helpers/driving { open_room_with_two_cocoons, open_saved_room }
+import ./helpers/driving { open_paused_farm, open_room_with_two_cocoons }
 import ./helpers/farms { farm_with_misos, miso, weave }
 import ./rules/family { Name }
 import ./rules/loom { Plan }
@@ -66,9 +65,7 @@ fn open_shelf(skeins: Size, ribbons: Size = 0) -> BrowserTab {
     weave(edit farm, Plan { warp: [name], weft: [name] })
   }
 
-  tab = open_saved_room(json.encode(farm))
-  tab.click("Pause")
-  tab
+  open_paused_farm(farm)
 }
 
 fn expect_focused_in_view(tab: BrowserTab, label: Str, screen_height: F64) {

@@ -1,9 +1,8 @@
-import json
 import test_tabs { BrowserTab, css, wait }
 import ./art/caterpillar { Body }
 import ./art/mulberry { leaf_center }
 import ./helpers/driving {
-  drag, meals_of, open_paused_room, open_saved_room, point, status_of, swipe, text_of,
+  drag, meals_of, open_paused_farm, open_paused_room, point, status_of, swipe, text_of,
 }
 import ./helpers/pixels { color_in, feed_seen, pixel }
 import ./rules/farm { Farm }
@@ -141,8 +140,7 @@ test "a tap on a caterpillar that's climbing past an egg doesn't hatch it" {
   for stalk in 0..15 { farm.feed(:tansy, stalk, :plain) }
   while farm.worm(:tansy).at.distance(junos_egg.point()) > 45.0 { farm.tick() }
   expect farm.worm(:tansy).stage == :climbing
-  tab = open_saved_room(json.encode(farm))
-  tab.click("Pause")
+  tab = open_paused_farm(farm)
   driving.tap(tab, Body.resting(farm.worm(:tansy)).head)
   expect tab.is_visible("Hatch Juno")
   expect tab.is_visible("That silkworm has all the leaves it will ever need.")

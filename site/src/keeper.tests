@@ -1,5 +1,8 @@
-import test_tabs { BrowserTab, css, open_blank_tab, wait }
-import ./helpers/driving { meals_of, open_paused_room, open_room, status_of, text_of, unwind }
+import test_tabs { BrowserTab, css, wait }
+import ./helpers/driving {
+  meals_of, open_paused_room, open_room, open_save, status_of, text_of, unwind,
+}
+import ./helpers/saving { current_save, edited, has_save, miscounted, save_of, store_save }
 
 with test_tabs
 
@@ -69,12 +72,7 @@ test "a tab that missed another's save doesn't erase it" {
   tab = open_paused_room()
   var elsewhere = opening_farm()
   elsewhere.unwind(Name { family: :juno }, 210)
-  tab.store(
-    :local,
-    "silk-room",
-    json.encode(Save { revision: 50, farm: elsewhere }),
-    is_heard: false,
-  )
+  store_save(tab, save_of(elsewhere, revision: 50), is_heard: false)
   tab.click("Feed Pip")
   tab.reload()
   expect text_of(tab, ".shelf small") == "1 skein, 861 m of silk" and meals_of(tab, "pip").size == 2
@@ -83,14 +81,13 @@ test "a tab that missed another's save doesn't erase it" {
 test "a save that breaks the rules is set aside for a new room, with its skein if it's JSON" {
   var played = opening_farm()
   played.unwind(Name { family: :juno }, 210)
-  honest = json.encode(Save { revision: 1, farm: played })
-  (before, after) =
-    each((`"molts":4`, `"molts":3`), (`"picked":49`, `"picked":48`), (`"tree"`, "?"))
-  expect honest.contains(before)
-  tab = open_blank_tab()
-  tab.store(:local, "silk-room", honest.replace(before, after))
-  tab.visit("/")
-  is_json = after != "?"
+  honest = save_of(played, revision: 1)
+  (damaged, is_json) = each(
+    (edited(honest, `"molts":4`, `"molts":3`), true),
+    (miscounted(honest), true),
+    (edited(honest, `"tree"`, "?"), false),
+  )
+  tab = open_save(damaged)
   expect tab.has_text(css(".rescue"), "The saved room was damaged, so this is a new one.")
   expect tab.is_visible("Unwind Juno's round cocoon") != is_json
   expect tab.count(css(".shelf li")) == Int(is_json)
@@ -147,8 +144,8 @@ fn take_step(tab: BrowserTab, step: Step) {
 }
 
 fn pips_saved_feeds(tab: BrowserTab) -> List<Text> {
-  text = tab.stored(:local, "silk-room") else return ["Plain"]
-  room = json.try_decode<Save>(text)?.farm else panic("the page saved a room that can't be read")
+  if not has_save(tab) { return ["Plain"] }
+  room = json.try_decode<Save>(current_save(tab))?.farm else panic("the save can't be read")
   room.worm(:pip).meals.map(meal => "{meal.dye.label}")
 }
 

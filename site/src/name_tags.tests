@@ -1,5 +1,4 @@
 // The tags on the tray, as the page shows them.
-import json
 import math { tau }
 import test_tabs { BrowserTab, css, wait }
 import ./art/brush { Vector, place, toward, xy }
@@ -8,10 +7,11 @@ import ./art/mulberry { leaf_center }
 import ./art/room { stand_pane }
 import ./art/tags { Tag, name_tags }
 import ./helpers/driving {
-  drag, meals_of, open_room, open_saved_room, point, saved_farm, tap, text_of,
+  drag, meals_of, open_farm, open_paused_farm, open_room, point, tap, text_of,
 }
 import ./helpers/farms { farm_in_generation, farm_ready_to_spin }
 import ./helpers/pixels { color_in, pixel, tag_paper }
+import ./helpers/saving { saved_farm }
 import ./rules/farm { Farm }
 import ./rules/opening { opening_farm }
 
@@ -107,7 +107,7 @@ fn expect_clear_tray(tab: BrowserTab, farm: Farm) -> List<Tag> {
 test "with all five waiting for a corner, no tag touches another or covers a face" {
   set_time_limit(120s)
   farm = farm_ready_to_spin()
-  _ = expect_clear_tray(open_saved_room(json.encode(farm)), farm)
+  _ = expect_clear_tray(open_farm(farm), farm)
 }
 
 fn pip_among_eggs() -> Farm {
@@ -121,7 +121,7 @@ fn pip_among_eggs() -> Farm {
 test "with Pip waiting among four eggs, the tags are clear, and either end hatches one egg" {
   set_time_limit(120s)
   farm = pip_among_eggs()
-  tab = open_saved_room(json.encode(farm))
+  tab = open_farm(farm)
   _ = expect_clear_tray(tab, farm)
   side = each(-1.0, 1.0)
   var played = copy farm
@@ -175,12 +175,6 @@ fn hungry_farm() -> Farm {
   farm
 }
 
-fn open_paused(farm: Farm) -> BrowserTab {
-  tab = open_saved_room(json.encode(farm))
-  tab.click("Pause")
-  tab
-}
-
 fn tray_tags(farm: Farm) -> List<Tag> {
   name_tags(farm.worms, farm.worms.map(worm => Body.resting(worm)), [])
 }
@@ -193,7 +187,7 @@ fn touch(tab: BrowserTab, at: Vector) {
 test "quick taps at either end of any tag all go to its silkworm, unless another's tag moves in" {
   set_time_limit(120s)
   var farm = hungry_farm()
-  tab = open_paused(farm)
+  tab = open_paused_farm(farm)
   tag = tray_tags(farm)[each(0..5)]
   end = tag.center + xy(each(-1.0, 1.0) * (tag.half().x - 2.0), 0)
   var owner = tag.owner
@@ -215,7 +209,7 @@ test "quick taps at either end of any tag all go to its silkworm, unless another
 test "a run of taps goes on within a second and ten pixels of the last, on any size of screen" {
   set_time_limit(120s)
   farm = hungry_farm()
-  tab = open_paused(farm)
+  tab = open_paused_farm(farm)
   tab.resize(each(360, 1900), 1100)
   tag = tray_tags(farm).first_where(it => it.owner == :silkworm(:pip)) else panic("she has one")
   tip = pixel(tab, "#stand", stand_pane, tag.center - xy(tag.half().x - 2.0, 0))

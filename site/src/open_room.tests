@@ -1,25 +1,15 @@
 // A room that's open outlasts a damaged save from which a rescue would add nothing.
-import json
 import test_tabs { BrowserTab, css, wait }
-import ./helpers/driving { meals_of, open_room, open_saved_room, saved_farm, status_of }
+import ./helpers/driving { meals_of, open_farm, open_room, status_of }
 import ./helpers/farms { farm_with_handkerchief }
+import ./helpers/saving { current_save, cut_short, miscounted, saved_farm, store_save, unread_key }
 
 with test_tabs
 
 fn open_and_feed_pip() -> BrowserTab {
-  tab = open_saved_room(json.encode(farm_with_handkerchief()))
+  tab = open_farm(farm_with_handkerchief())
   tab.click("Feed Pip")
   tab
-}
-
-fn current_save(tab: BrowserTab) -> Text {
-  tab.stored(:local, "silk-room") else panic("it has been saved")
-}
-
-// A rescue would find the whole shelf in a miscounted save, and nothing in one that's cut short.
-fn damaged_save(tab: BrowserTab, is_cut_short: Bool) -> Text {
-  save = current_save(tab)
-  if is_cut_short { save.first_bytes(100) } else { save.replace(`"picked":50`, `"picked":48`) }
 }
 
 fn expect_same_room(tab: BrowserTab, pips_leaves: Int = 2) {
@@ -41,8 +31,8 @@ test "whatever an open room is doing, and however soon it's next opened, it's th
     :following_a_closed_window => open_room().close()
   }
 
-  damaged = damaged_save(tab, each(true, false))
-  tab.store(:local, "silk-room", damaged, is_heard: false)
+  damaged = each(cut_short(current_save(tab)), miscounted(current_save(tab)))
+  store_save(tab, damaged, is_heard: false)
   next = Next.all[each(0..3)]
   match next {
     :reload => tab.reload()
@@ -52,14 +42,14 @@ test "whatever an open room is doing, and however soon it's next opened, it's th
 
   opened = if next == :reload { tab } else { open_room() }
   expect_same_room(opened)
-  expect opened.stored(:local, "silk-room.unread") == damaged
+  expect opened.stored(:local, unread_key) == damaged
 }
 
 test "two windows that meet a damaged save both keep the room, and go on sharing it" {
   set_time_limit(120s)
   (follower, used) = (open_and_feed_pip(), open_room())
   used.click("Pause")
-  used.store(:local, "silk-room", damaged_save(used, true), is_heard: each(true, false))
+  store_save(used, cut_short(current_save(used)), is_heard: each(true, false))
   wait(3s)
   for tab in [follower, used] { expect_same_room(tab) }
   for tab in [follower, used] { tab.click("Feed Pip") }
@@ -72,8 +62,8 @@ test "a window that missed the last save, and saves over the damage, takes back 
   tab.click("Pause")
   missed_a_leaf = current_save(tab)
   tab.click("Feed Pip")
-  tab.store(:local, "silk-room.unread", damaged_save(tab, true))
-  tab.store(:local, "silk-room", missed_a_leaf)
+  tab.store(:local, unread_key, cut_short(current_save(tab)))
+  store_save(tab, missed_a_leaf)
   tab.reload()
   expect_same_room(tab, pips_leaves: 3)
 }
@@ -84,7 +74,7 @@ test "a window that follows saves over damage too, and takes back none of the ot
   wait(1500ms)
   spun = status_of(used, "miso")
   expect spun != status_of(follower, "miso")
-  used.store(:local, "silk-room", damaged_save(used, true), is_heard: false)
+  store_save(used, cut_short(current_save(used)), is_heard: false)
   follower.close()
   expect saved_farm(used).worm(:pip).meals.size == 2 and status_of(used, "miso") == spun
 }

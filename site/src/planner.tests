@@ -1,12 +1,10 @@
-import json
 import test_tabs { BrowserTab, css, wait }
-import ./helpers/driving {
-  open_loom, open_on_phone, open_paused_room, plan_piece, saved_farm, text_of,
-}
+import ./helpers/driving { open_farm, open_loom, open_paused_room, plan_piece, text_of }
 import ./helpers/farms {
   farm_with_handkerchief, farm_with_misos, farm_with_two_ribbons, played_farm,
 }
 import ./helpers/pixels { expect_first_handkerchief, row_begins }
+import ./helpers/saving { saved_farm }
 import ./rules/cocoon { Skein }
 import ./rules/farm { Farm }
 import ./rules/opening { opening_farm }
@@ -89,7 +87,7 @@ test "on a phone, the field that has the focus stays in view as its list grows" 
   set_time_limit(240s)
   (width, height) = each((390, 800), (320, 600), (844, 390))
   is_by_keys = each(true, false)
-  tab = open_on_phone(json.encode(farm_with_misos(4)), width, height)
+  tab = open_farm(farm_with_misos(4), phone: (width, height))
   tab.tap("Open the loom")
   tab.click("Scarf")
   for (side, names) in [

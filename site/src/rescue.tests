@@ -1,36 +1,24 @@
 // What the page makes of a damaged save.
 import json
-import test_tabs { BrowserTab, css, open_blank_tab, wait }
+import test_tabs { BrowserTab, css, wait }
 import ./helpers/driving {
-  meals_of, open_room, open_room_with_two_cocoons, saved_farm, text_of, unwind,
+  meals_of, open_room, open_room_with_two_cocoons, open_save, text_of, unwind,
 }
 import ./helpers/farms {
   farm_with_handkerchief, farm_with_juno_cleared, farm_with_two_ribbons, juno, junos_stripes, miso,
   played_farm, weave,
 }
 import ./helpers/pixels { expect_first_handkerchief }
-import ./rules/farm { Farm }
+import ./helpers/saving {
+  current_save, edited, miscounted, save_around, save_of, saved_farm, store_save, unread_key,
+  with_junos_skein_spoiled,
+}
 import ./rules/loom { Plan }
 import ./rules/opening { opening_farm }
 
 with test_tabs
 
-fn save_of(farm: Farm) -> Text { "\{\"revision\":7,\"farm\":{json.encode(farm)}}" }
-
 fn honest_save() -> Text { save_of(played_farm()) }
-
-fn damaged_save(before: Str, after: Str) -> Text {
-  expect honest_save().contains(before)
-  honest_save().replace(before, after)
-}
-
-fn open_save(text: Str) -> BrowserTab {
-  tab = open_blank_tab()
-  tab.store(:local, "silk-room", text)
-  tab.visit("/")
-  tab.set_frame_rate(4)
-  tab
-}
 
 fn notice(rescued: Str) -> Text {
   "The saved room was damaged, so this is a new one. {rescued} rescued."
@@ -47,7 +35,7 @@ fn expect_both_rescued(tab: BrowserTab) {
     == "Miso 1,050 m from a flat sheet | Juno 861 m from a round cocoon"
   expect eggs(tab) == ["Miso II", "Pip", "Juno II", "Tansy", "Bao"]
   expect text_of(tab, ".leaf-count") == "24 leaves"
-  expect tab.stored(:local, "silk-room")?.contains(`"twigs":[]`) == true
+  expect current_save(tab).contains(`"twigs":[]`)
 }
 
 test "one wrong number costs no skein, and the room goes on from the shelf" {
@@ -58,9 +46,8 @@ test "one wrong number costs no skein, and the room goes on from the shelf" {
     played.click("Put it on the shelf")
   }
 
-  saved = played.stored(:local, "silk-room") else panic("it has been saved")
+  damaged = miscounted(current_save(played))
   played.close()
-  damaged = saved.replace(`"picked":49`, `"picked":48`)
   tab = open_save(damaged)
   expect_both_rescued(tab)
   wait(1m)
@@ -80,23 +67,25 @@ test "one wrong number costs no skein, and the room goes on from the shelf" {
   wait(1m)
   unwind(tab, "Juno II's round cocoon")
   expect text_of(tab, ".shelf small") == "3 skeins, 2,772 m of silk"
-  expect tab.stored(:local, "silk-room.unread") == damaged
+  expect tab.stored(:local, unread_key) == damaged
 }
 
 test "a skein that can't be read is left out, and its family starts again" {
-  tab = open_save(damaged_save(`"honey","meters":189`, `"mud","meters":189`))
+  tab = open_save(with_junos_skein_spoiled(honest_save()))
   expect text_of(tab, ".shelf li") == "Miso 1,050 m from a flat sheet"
   expect eggs(tab) == ["Miso II", "Pip", "Juno", "Tansy", "Bao"]
   expect tab.is_visible(notice("1 skein was"))
 }
 
 test "with nothing to rescue, the ordinary new room opens, and says so" {
-  damaged =
-    each("{honest_save().first_bytes(honest_save().size / 2)}", damaged_save("stripes", "strips"))
+  damaged = each(
+    "{honest_save().first_bytes(honest_save().size / 2)}",
+    edited(honest_save(), "stripes", "strips"),
+  )
   tab = open_save(damaged)
   expect tab.is_visible(notice("No skeins were"))
   expect tab.is_visible("Unwind Juno's round cocoon") and tab.count(css(".shelf li")) == 0
-  expect tab.stored(:local, "silk-room.unread") == damaged
+  expect tab.stored(:local, unread_key) == damaged
 }
 
 // Wrong values, wrong types, and names that are lost or repeated, at each level of a save.
@@ -116,21 +105,20 @@ const damages: List<(Text, Text)> = [
 test "whatever else is damaged, the skeins are saved again just as they were" {
   set_time_limit(120s)
   (before, after) = damages[each(0..damages.size)]
-  tab = open_save(damaged_save(before, after))
+  tab = open_save(edited(honest_save(), before, after))
   expect_both_rescued(tab)
-  saved = tab.stored(:local, "silk-room") else panic("it has been saved")
-  expect json.parse(saved).at("farm").decode<Farm>().skeins == played_farm().skeins
-  expect tab.stored(:local, "silk-room.unread") == damaged_save(before, after)
+  expect saved_farm(tab).skeins == played_farm().skeins
+  expect tab.stored(:local, unread_key) == edited(honest_save(), before, after)
 }
 
 test "the notice outlasts a reload, until it's dismissed" {
-  tab = open_save(damaged_save(`"picked":49`, `"picked":48`))
+  tab = open_save(miscounted(honest_save()))
   tab.reload()
   expect tab.is_visible(notice("2 skeins were"))
 }
 
 test "a position in the billions is damage, and the page works" {
-  tab = open_save(damaged_save(`"x":650`, `"x":4000000000`))
+  tab = open_save(edited(honest_save(), `"x":650`, `"x":4000000000`))
   wait(1s)
   expect_both_rescued(tab)
   expect tab.is_visible(notice("2 skeins were"))
@@ -175,7 +163,7 @@ test "the page works with the largest numbers that aren't damage" {
     .replace(`"picked":49`, "\"picked\":{49 + 75 * 999_999_997}")
     .replace(`"timer":0`, `"timer":999999999999000`)
     .replace(`"x":650`, `"x":960`)
-  tab = open_save("\{\"revision\":999999999999000,\"farm\":{farm}}")
+  tab = open_save(save_around(farm, revision: 999_999_999_999_000))
   wait(3s)
   tab.click(css(".unwind"))
   tab.click("Wind it for me")
@@ -190,8 +178,8 @@ test "the page works with the largest numbers that aren't damage" {
 test "a window that's open follows a room that another has rescued, and leaves its reel" {
   first = open_save(save_of(opening_farm()))
   first.click("Unwind Juno's round cocoon")
-  damaged = damaged_save(`"honey","meters":189`, `"mud","meters":189`)
-  first.store(:local, "silk-room", damaged, is_heard: false)
+  damaged = with_junos_skein_spoiled(honest_save())
+  store_save(first, damaged, is_heard: false)
   open_room().click("Dismiss")
   first.click("Gentle")
   wait(3s)
@@ -202,18 +190,16 @@ test "a window that's open follows a room that another has rescued, and leaves i
 test "an open room replaces a damaged save, unless that has a skein that it lacks" {
   has_skeins = each(true, false)
   tab = open_save(if has_skeins { honest_save() } else { save_of(opening_farm()) })
-  tab.store(:local, "silk-room", damaged_save(`"picked":49`, `"picked":48`), is_heard: false)
+  store_save(tab, miscounted(honest_save()), is_heard: false)
   wait(3s)
   tab.reload()
   expect text_of(tab, ".shelf small") == "2 skeins, 1,911 m of silk"
   expect tab.is_visible("Feed Bao") == has_skeins
 }
 
-const junos_honey = `"stripes":[{"dye":"honey"`
-
 test "a cloth outlives a skein that can't be read, and the eggs follow it" {
   woven = farm_with_handkerchief()
-  tab = open_save(save_of(woven).replace(junos_honey, `"stripes":[{"dye":"mud"`))
+  tab = open_save(with_junos_skein_spoiled(save_of(woven)))
   for _ in 0..2 {
     expect saved_farm(tab).loom == woven.loom and saved_farm(tab).skeins == woven.skeins[1..]
     expect tab.is_visible(notice("1 skein and 1 cloth were"))
@@ -229,12 +215,14 @@ test "a cloth outlives a skein that can't be read, and the eggs follow it" {
 test "a rescued skein is used up to the last meter that a rescued cloth took" {
   set_time_limit(120s)
   first_only = "Miso 1,050 m from a flat sheet | Juno 261 m left of 861 m"
-  (rows, before, after, cloths, skeins) = each(
-    (75, `"basket"`, `"bucket"`, "Ribbon 1", first_only),
-    (75, `"twill"`, `"twirl"`, "Ribbon 2", "Miso 711 m left of 1,050 m | Juno 0 m left of 861 m"),
-    (37, `"picked":49`, `"picked":48`, "Ribbon 1", first_only),
+  second_only = "Miso 711 m left of 1,050 m | Juno 0 m left of 861 m"
+  finished = save_of(farm_with_two_ribbons())
+  (damaged, cloths, skeins) = each(
+    (edited(finished, `"basket"`, `"bucket"`), "Ribbon 1", first_only),
+    (edited(finished, `"twill"`, `"twirl"`), "Ribbon 2", second_only),
+    (miscounted(save_of(farm_with_two_ribbons(rows: 37))), "Ribbon 1", first_only),
   )
-  tab = open_save(save_of(farm_with_two_ribbons(rows: rows)).replace(before, after))
+  tab = open_save(damaged)
   expect text_of(tab, ".cloths strong") == cloths and text_of(tab, ".shelf li") == skeins
   expect tab.is_visible(notice("2 skeins and 1 cloth were")) and saved_farm(tab).loom.work is none
   tab.click("Look at Juno's skein")
@@ -242,14 +230,14 @@ test "a rescued skein is used up to the last meter that a rescued cloth took" {
 }
 
 test "cloths are rescued even if no skein can be" {
-  tab = open_save(save_of(farm_with_two_ribbons()).replace("stripes", "strips"))
+  tab = open_save(edited(save_of(farm_with_two_ribbons()), "stripes", "strips"))
   expect tab.is_visible(notice("No skeins but 2 cloths were"))
   expect eggs(tab) == ["Miso II", "Pip", "Juno II", "Tansy", "Bao"]
   expect saved_farm(tab).loom == farm_with_two_ribbons().loom
 }
 
 test "a save whose loom has lost its name doesn't pass for an old one" {
-  tab = open_save(save_of(farm_with_two_ribbons()).replace(`"loom"`, `"loon"`))
+  tab = open_save(edited(save_of(farm_with_two_ribbons()), `"loom"`, `"loon"`))
   expect tab.is_visible(notice("2 skeins and 2 cloths were"))
   expect saved_farm(tab).loom == farm_with_two_ribbons().loom
 }
@@ -261,22 +249,15 @@ test "an open room replaces a damaged save, unless that has a cloth that it coul
   (open, is_rescued) =
     each((played_farm(), true), (woven, false), (farm_with_handkerchief(), false))
   tab = open_save(save_of(open))
-  tab.store(
-    :local,
-    "silk-room",
-    save_of(woven).replace(`"picked":49`, `"picked":48`),
-    is_heard: false,
-  )
+  store_save(tab, miscounted(save_of(woven)), is_heard: false)
   wait(3s)
   tab.reload()
   expect saved_farm(tab).loom == if is_rescued { woven.loom } else { open.loom }
   expect tab.is_visible(notice("2 skeins and 2 cloths were")) == is_rescued
 }
 
-fn miscounted(farm: Farm) -> Text { save_of(farm).replace(`"picked":49`, `"picked":48`) }
-
 test "a cleared skein isn't rescued, and its family's egg follows the cloths" {
-  tab = open_save(miscounted(farm_with_juno_cleared()))
+  tab = open_save(miscounted(save_of(farm_with_juno_cleared())))
   expect tab.is_visible(notice("1 skein and 2 cloths were"))
   expect text_of(tab, ".shelf li") == "Miso 711 m left of 1,050 m"
   expect eggs(tab) == ["Miso II", "Pip", "Juno II", "Tansy", "Bao"]
@@ -294,7 +275,7 @@ test "where an open room meets a damaged save, a skein that either has cleared s
     (played_farm(), cleared, 711, notice("1 skein and 2 cloths were")),
   )
   tab = open_save(save_of(open))
-  tab.store(:local, "silk-room", miscounted(damaged), is_heard: false)
+  store_save(tab, miscounted(save_of(damaged)), is_heard: false)
   wait(3s)
   tab.reload()
   expect text_of(tab, ".shelf li") == "Miso {left} m left of 1,050 m"
@@ -304,14 +285,10 @@ test "where an open room meets a damaged save, a skein that either has cleared s
 test "an open room keeps a used-up skein that a damaged save has lost, since nobody cleared it" {
   woven = farm_with_two_ribbons()
   tab = open_save(save_of(woven))
-  damaged = save_of(woven).replace(junos_honey, `"stripes":[{"dye":"mud"`)
-  tab.store(:local, "silk-room", damaged, is_heard: false)
+  damaged = with_junos_skein_spoiled(save_of(woven))
+  store_save(tab, damaged, is_heard: false)
   wait(3s)
   expect saved_farm(tab).skeins == woven.skeins
-}
-
-fn current_save(tab: BrowserTab) -> Text {
-  tab.stored(:local, "silk-room") else panic("it has been saved")
 }
 
 test "a room that's paused or at the loom is saved over a damaged save" {
@@ -326,12 +303,12 @@ test "a room that's paused or at the loom is saved over a damaged save" {
     tab.click("Open the loom")
   }
 
-  damaged = current_save(tab).replace(`"picked":49`, `"picked":48`)
-  tab.store(:local, "silk-room", damaged, is_heard: is_heard)
+  damaged = miscounted(current_save(tab))
+  store_save(tab, damaged, is_heard: is_heard)
   wait(delay)
   tab.reload()
   expect tab.count(css(".rescue")) == 0 and tab.is_visible("Unwind Miso's flat sheet")
   expect text_of(tab, ".shelf li") == "Juno 861 m from a round cocoon"
   expect ["pip", "tansy", "bao"].map(family => meals_of(tab, family).size) == [1, 5, 13]
-  expect tab.stored(:local, "silk-room.unread") == damaged
+  expect tab.stored(:local, unread_key) == damaged
 }

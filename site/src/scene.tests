@@ -1,9 +1,8 @@
-import json
 import test_tabs { BrowserTab, becomes_true, wait }
 import ./art/brush { Vector, place, toward, xy }
 import ./art/caterpillar { Body }
 import ./art/silk { surface_of }
-import ./helpers/driving { open_paused_room, open_room, open_saved_room, status_of }
+import ./helpers/driving { open_farm, open_paused_room, open_room, status_of }
 import ./helpers/farms { farm_ready_to_spin }
 import ./helpers/pixels { color_in, feed_seen }
 import ./rules/opening { opening_farm }
@@ -62,7 +61,7 @@ test "a sheet that's being spun shows only the colors that it has reached" {
 
 test "a caterpillar shows its first meal at its tail, and its last behind its head" {
   farm = farm_ready_to_spin()
-  tab = open_saved_room(json.encode(farm))
+  tab = open_farm(farm)
   wait(1s)
   body = Body.resting(farm.worm(:tansy))
   seen = [2, 12].map(segment => {

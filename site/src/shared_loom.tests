@@ -2,17 +2,13 @@
 import json
 import test_tabs { BrowserTab, css, wait }
 import ./helpers/driving {
-  open_loom, open_room, open_saved_room, plan_piece, saved_farm, text_of, weave_piece,
+  open_loom, open_paused_farm, open_room, plan_piece, text_of, weave_piece,
 }
 import ./helpers/farms { farm_with_two_ribbons, juno, miso, played_farm, weave }
-import ./rules/farm { Farm }
+import ./helpers/saving { replaced_key, save_around, save_of, saved_farm, store_save }
 import ./rules/loom { Plan }
 
 with test_tabs
-
-fn save_unheard(tab: BrowserTab, farm: Farm) {
-  tab.store(:local, "silk-room", "\{\"revision\":50,\"farm\":{json.encode(farm)}}", is_heard: false)
-}
 
 test "a plan in one window is short once the other has woven its silk" {
   set_time_limit(120s)
@@ -36,7 +32,7 @@ test "setting up goes by the silk that's left, even if the window hadn't heard o
   plan_piece(tab, kind, "Tabby", ["Juno"], ["Miso"])
   var elsewhere = played_farm()
   weave(edit elsewhere, Plan { warp: [juno], weft: [miso] })
-  save_unheard(tab, elsewhere)
+  store_save(tab, save_of(elsewhere, revision: 50), is_heard: false)
   tab.fire_event("Set up the loom", "click")
   expect text_of(tab, ".warp.sources strong") == warp_taken
   expect saved_farm(tab).loom.cloths == elsewhere.loom.cloths
@@ -48,7 +44,7 @@ test "weaving by itself doesn't go on to a piece that has taken the first one's 
   elsewhere.set_up(Plan { warp: [miso], weft: [miso] })
   elsewhere.throw_shuttle(74)
   tab.click("Weave it for me")
-  save_unheard(tab, elsewhere)
+  store_save(tab, save_of(elsewhere, revision: 50), is_heard: false)
   wait(15s)
   expect saved_farm(tab).loom == elsewhere.loom and tab.count(css(".cloths li")) == 2
 }
@@ -81,20 +77,19 @@ test "a late save from the window that kept time before takes back no cloth" {
   (first, second) = (open_loom(before), open_room())
   first.click("Throw the shuttle")
   second.close()
-  first.store(:local, "silk-room", "\{\"revision\":2,\"farm\":{json.encode(before)}}")
+  store_save(first, save_of(before, revision: 2))
   first.reload()
   expect text_of(first, ".cloths strong") == "Ribbon 2 | Ribbon 1"
 }
 
 test "a save from a window that's older than the loom takes back no cloth and no row" {
   woven = farm_with_two_ribbons(rows: 30)
-  tab = open_saved_room(json.encode(woven))
-  tab.click("Pause")
+  tab = open_paused_farm(woven)
   var fed = copy woven
   fed.hatch(:miso)
-  tab.store(:local, "silk-room.replaced", "\{\"farm\":{json.encode(woven)}}")
+  tab.store(:local, replaced_key, save_of(woven, revision: none))
   without_loom = json.encode(fed).replace(",\"loom\":{json.encode(woven.loom)}", "")
-  tab.store(:local, "silk-room", "\{\"revision\":50,\"farm\":{without_loom}}")
+  store_save(tab, save_around(without_loom, revision: 50))
   if each(true, false) { tab.reload() }
   tab.click("Feed Miso II")
   expect saved_farm(tab).loom == woven.loom

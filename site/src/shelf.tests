@@ -1,11 +1,12 @@
 import json
 import test_tabs { becomes_true, css, wait }
 import ./art/brush { xy }
-import ./helpers/driving { open_paused_room, open_room, open_saved_room, text_of, unwind }
+import ./helpers/driving { open_farm, open_paused_room, open_room, open_save, text_of, unwind }
 import ./helpers/farms {
   farm_in_generation, farm_with_handkerchief, farm_with_two_ribbons, junos_stripes, played_farm,
 }
 import ./helpers/pixels { color_in, feed_seen }
+import ./helpers/saving { edited, save_of }
 import ./rules/family { Name }
 import ./rules/thread { Stretch }
 import ./rules/cocoon { Skein }
@@ -65,9 +66,8 @@ test "a long shelf shows its newest ten, counts them all, and offers the rest" {
     stripes: [Stretch { dye: :rain, meters: 700 }],
   })
 
-  tab = open_saved_room(
-    json.encode(farm_in_generation(13)).replace(`"skeins":[]`, "\"skeins\":{json.encode(skeins)}")
-  )
+  save = save_of(farm_in_generation(13), revision: 1)
+  tab = open_save(edited(save, `"skeins":[]`, "\"skeins\":{json.encode(skeins)}"))
   names = tab.texts(css(".shelf li strong"))
   expect names.size == 10 and names[0] == "Bao XII" and names[9] == "Bao III"
   expect text_of(tab, ".shelf small") == "12 skeins, 8,400 m of silk"
@@ -83,7 +83,7 @@ test "the empty shelf's hint is below its heading" {
 }
 
 test "a skein that's drawn on says what's left, keeps its stripes, and marks what went where" {
-  tab = open_saved_room(json.encode(farm_with_handkerchief()))
+  tab = open_farm(farm_with_handkerchief())
   expect text_of(tab, ".shelf li") == "Miso 330 m left of 1,050 m | Juno 141 m left of 861 m"
   expect text_of(tab, ".shelf small") == "2 skeins, 1,911 m of silk, 471 m left"
   tab.click("Look at Juno's skein")
@@ -96,7 +96,7 @@ test "a skein that's drawn on says what's left, keeps its stripes, and marks wha
 }
 
 test "a skein that's used up stays on the shelf, and says which of it is on the loom" {
-  tab = open_saved_room(json.encode(farm_with_two_ribbons(rows: 30)))
+  tab = open_farm(farm_with_two_ribbons(rows: 30))
   expect text_of(tab, ".shelf li") == "Miso 711 m left of 1,050 m | Juno 0 m left of 861 m"
   tab.click("Look at Juno's skein")
   expect tab.texts(css(".shares li")) == [
@@ -109,7 +109,7 @@ test "a skein that's used up stays on the shelf, and says which of it is on the 
 test "the less of a skein is left, the thinner it looks" {
   set_time_limit(120s)
   depths = [played_farm(), farm_with_handkerchief(), farm_with_two_ribbons()].map(farm => {
-    tab = open_saved_room(json.encode(farm))
+    tab = open_farm(farm)
     tab.click("Look at Juno's skein")
     wait(500ms)
     column = List.filled_by(50, i => color_in(tab, "#hank", hank_pane, xy(205, F64(65 + 4 * i))))

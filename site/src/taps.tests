@@ -1,11 +1,10 @@
 // One tap does one thing, even though it changes what's under the finger.
-import json
 import test_tabs { BrowserTab, css, wait }
 import ./art/brush { Vector, xy }
 import ./art/room { stand_pane }
 import ./art/seat { seats }
 import ./art/tags { unwind_tags }
-import ./helpers/driving { drag, open_on_phone, text_of }
+import ./helpers/driving { drag, open_farm, text_of }
 import ./helpers/farms { farm_ready_to_spin }
 import ./helpers/pixels { pixel }
 import ./rules/frame { Kit }
@@ -28,7 +27,7 @@ fn expect_untouched_reel(tab: BrowserTab) {
 
 test "on a phone held sideways, a tap on a low cocoon opens its reel, which waits" {
   set_time_limit(240s)
-  tab = open_on_phone(json.encode(opening_farm()), 844, 390)
+  tab = open_farm(opening_farm(), phone: (844, 390))
   tab.click("Pause")
   has_wide_cross = each(true, false)
   if has_wide_cross {
@@ -58,7 +57,7 @@ test "on any screen, however it's scrolled, a tap on a cocoon or its tag only op
   for kit in [Kit.cross, Kit.star, Kit.fork, Kit.cross] { farm.add_kit(kit) }
   while farm.cocoons.size < 5 { farm.tick() }
   (width, height) = each((667, 375), (915, 412), (360, 640), (1024, 768))
-  tab = open_on_phone(json.encode(farm), width, height)
+  tab = open_farm(farm, phone: (width, height))
   tab.click("Pause")
   hanging = seats(farm)
   tags = unwind_tags(hanging)

@@ -3,13 +3,14 @@ import json
 import test_tabs { BrowserTab, css, open_blank_tab, wait }
 import ./art/cloth { spread_of }
 import ./helpers/driving {
-  open_loom, open_on_phone, open_room_with_two_cocoons, open_saved_room, plan_piece, saved_farm,
-  text_of, unwind, weave_piece,
+  open_farm, open_loom, open_room_with_two_cocoons, open_save, plan_piece, text_of, unwind,
+  weave_piece,
 }
 import ./helpers/farms {
   farm_with_handkerchief, farm_with_misos, farm_with_two_ribbons, played_farm,
 }
 import ./helpers/pixels { crossings_seen, expect_first_handkerchief, row_begins, saved_picture }
+import ./helpers/saving { save_around, saved_farm }
 
 with test_tabs
 
@@ -37,7 +38,7 @@ test "a new room's first two skeins make a handkerchief that's just as it was pr
 
 test "two ribbons are numbered in turn, and the second goes on where the first stopped" {
   set_time_limit(120s)
-  tab = open_saved_room(json.encode(played_farm()))
+  tab = open_farm(played_farm())
   for (pattern, weft, shelf) in [
     ("Twill", "Juno", "Miso 1,050 m from a flat sheet | Juno 261 m left of 861 m"),
     ("Basket", "Miso", "Miso 711 m left of 1,050 m | Juno 0 m left of 861 m"),
@@ -69,7 +70,7 @@ fn press(tab: BrowserTab, control: Str, key: Str = "tab") {
 
 test "by keyboard alone, a piece is begun, left, unpicked, and then woven to its last row" {
   set_time_limit(240s)
-  tab = open_saved_room(json.encode(played_farm()))
+  tab = open_farm(played_farm())
   press(tab, "Open the loom")
   press(tab, "Handkerchief")
   for (side, keys) in [("warp", ["down", "down", "enter"]), ("weft", ["down", "enter", "tab"])] {
@@ -137,7 +138,7 @@ test "on a phone, an old save's four skeins make a scarf that can all be seen" {
   old_save = json.encode(farm_with_misos(4)).replace(`,"cleared":[],"loom":{"cloths":[]}`, "")
   expect not old_save.contains("loom")
   (width, height) = each((390, 800), (320, 600))
-  tab = open_on_phone(old_save, width, height)
+  tab = open_save(save_around(old_save, revision: 1), phone: (width, height))
   expect text_of(tab, ".shelf small") == "4 skeins, 4,200 m of silk"
   tab.tap("Open the loom")
   plan_piece(tab, "Scarf", "Twill", ["Miso", "Miso II"], ["Miso II", "Miso III", "Miso IV"])

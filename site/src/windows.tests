@@ -1,8 +1,7 @@
 // Two windows on one room.
-import json
 import test_tabs { BrowserTab, css, wait }
 import ./helpers/driving { meals_of, open_room, status_of, text_of }
-import ./rules/farm { Farm }
+import ./helpers/saving { has_save, save_of, saved_farm, store_save }
 import ./rules/opening { opening_farm }
 import ./rules/thread { length }
 
@@ -73,11 +72,7 @@ fn expect_time_only_in(used: BrowserTab, other: BrowserTab) {
 }
 
 fn misos_saved_meters(tab: BrowserTab) -> Int {
-  farm = match tab.stored(:local, "silk-room") {
-    some(text) => json.parse(text).at("farm").decode<Farm>()
-    none => opening_farm()
-  }
-
+  farm = if has_save(tab) { saved_farm(tab) } else { opening_farm() }
   length(farm.worm(:miso).cocoon?.eights else panic("Miso isn't spinning"))
 }
 
@@ -128,7 +123,7 @@ test "a late save from the window that kept time before takes back no leaf" {
   first.click("Pause")
   first.click("Feed Pip")
   second.close()
-  first.store(:local, "silk-room", "\{\"revision\":1,\"farm\":{json.encode(opening_farm())}}")
+  store_save(first, save_of(opening_farm(), revision: 1))
   first.reload()
   expect meals_of(first, "pip") == ["Plain", "Rosehip"]
 }

@@ -1,34 +1,38 @@
 // Opening the page, using it as a person would, and reading its words.
-import json
 import test_tabs { BrowserTab, css, open_blank_tab, open_tab, wait }
 import ../art/brush { Vector, xy }
 import ../art/room { stand_pane, tree_pane }
 import ../rules/farm { Farm }
 import ./pixels { pixel }
+import ./saving { save_of, store_save }
 
-// Few frames make a long wait quick, and four a second are enough for the room to keep time.
+// Few frames make a long wait quick, and this many a second are enough for the room to keep time.
+const frame_rate = 4
+
+// A new room, or another window on the one that's saved.
 pub fn open_room() -> BrowserTab {
   tab = open_tab("/")
-  tab.set_frame_rate(4)
+  tab.set_frame_rate(frame_rate)
   tab
 }
 
-pub fn open_saved_room(farm_json: Str) -> BrowserTab {
+// `phone` is the width and height of a touch screen.
+pub fn open_save(save: Str, phone: (Int, Int)? = none) -> BrowserTab {
   tab = open_blank_tab()
-  tab.store(:local, "silk-room", "\{\"revision\":1,\"farm\":{farm_json}}")
+  if phone is some((width, height)) {
+    tab.add_touch_screen()
+    tab.resize(width, height)
+  }
+
+  store_save(tab, save)
   tab.visit("/")
-  tab.set_frame_rate(4)
+  tab.set_frame_rate(frame_rate)
   tab
 }
 
-pub fn open_on_phone(farm_json: Str, width: Int, height: Int) -> BrowserTab {
-  tab = open_blank_tab()
-  tab.add_touch_screen()
-  tab.resize(width, height)
-  tab.store(:local, "silk-room", "\{\"revision\":1,\"farm\":{farm_json}}")
-  tab.visit("/")
-  tab.set_frame_rate(4)
-  tab
+// The first change that's made to it is saved as revision 2.
+pub fn open_farm(farm: Farm, phone: (Int, Int)? = none) -> BrowserTab {
+  open_save(save_of(farm, revision: 1), phone: phone)
 }
 
 pub fn open_paused_room() -> BrowserTab {
@@ -37,8 +41,14 @@ pub fn open_paused_room() -> BrowserTab {
   tab
 }
 
+pub fn open_paused_farm(farm: Farm) -> BrowserTab {
+  tab = open_farm(farm)
+  tab.click("Pause")
+  tab
+}
+
 pub fn open_loom(farm: Farm) -> BrowserTab {
-  tab = open_saved_room(json.encode(farm))
+  tab = open_farm(farm)
   tab.click("Open the loom")
   tab
 }
@@ -50,11 +60,6 @@ pub fn open_room_with_two_cocoons() -> BrowserTab {
   wait(15s)
   tab.click("Pause")
   tab
-}
-
-pub fn saved_farm(tab: BrowserTab) -> Farm {
-  text = tab.stored(:local, "silk-room") else panic("it has been saved")
-  json.parse(text).at("farm").decode<Farm>()
 }
 
 pub fn text_of(tab: BrowserTab, selector: Str) -> Text { tab.texts(css(selector)).join(" | ") }
