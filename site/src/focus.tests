@@ -68,7 +68,7 @@ fn open_shelf(skeins: Size, ribbons: Size = 0) -> BrowserTab {
   open_paused_farm(farm)
 }
 
-fn expect_focused_in_view(tab: BrowserTab, label: Str, screen_height: F64) {
+fn expect_focused_on_screen(tab: BrowserTab, label: Str, screen_height: F64) {
   box = tab.bounding_box(label)
   expect tab.is_focused(label) and box.y > -1.0 and box.y + box.height < screen_height + 1.0
 }
@@ -78,9 +78,9 @@ test "the last press for older skeins or cloths takes the focus to the one that 
   tab = open_shelf(11, ribbons: 7)
   tab.resize(1280, 800)
   tab.press_in("Show older skeins", "enter")
-  expect_focused_in_view(tab, "Look at Miso's skein", 800.0)
+  expect_focused_on_screen(tab, "Look at Miso's skein", 800.0)
   tab.press_in("Show older cloths", "enter")
-  expect_focused_in_view(tab, "Look at Ribbon 1", 800.0)
+  expect_focused_on_screen(tab, "Look at Ribbon 1", 800.0)
 }
 
 test "on any shelf, the focus stays on the button for older ones, then goes to the first of them" {
@@ -105,5 +105,5 @@ test "on any shelf, the focus stays on the button for older ones, then goes to t
     "{Name { ..miso, generation: hidden }.text()}'s skein"
   }
 
-  expect_focused_in_view(tab, "Look at {first}", F64(height))
+  expect_focused_on_screen(tab, "Look at {first}", F64(height))
 }

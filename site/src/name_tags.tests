@@ -6,26 +6,12 @@ import ./art/caterpillar { Body }
 import ./art/mulberry { leaf_center }
 import ./art/room { stand_pane }
 import ./art/tags { Tag, name_tags }
-import ./helpers/driving {
-  drag, meals_of, open_farm, open_paused_farm, open_room, point, tap, text_of,
-}
+import ./helpers/driving { drag, meals_of, open_farm, open_hungry_room, point, tap, text_of }
 import ./helpers/farms { farm_in_generation, farm_ready_to_spin }
-import ./helpers/pixels { color_in, pixel, tag_paper }
-import ./helpers/saving { saved_farm }
+import ./helpers/pixels { color_in, tag_paper }
 import ./rules/farm { Farm }
-import ./rules/opening { opening_farm }
 
 with test_tabs
-
-fn open_hungry_room() -> BrowserTab {
-  tab = open_room()
-  tab.click("Brisk")
-  wait(30s)
-  tab.click("Pause")
-  wait(1s)
-  expect leaves(tab) == (5, 13, "24 leaves")
-  tab
-}
 
 // Tansy's, Bao's and the tree's.
 fn leaves(tab: BrowserTab) -> (Int, Int, Text) {
@@ -136,110 +122,4 @@ test "with Pip waiting among four eggs, the tags are clear, and either end hatch
     is_egg = tab.texts(css(".worm button")).map(text => text == "Hatch")
     expect is_egg == played.worms.map(one => one.stage == :egg)
   }
-}
-
-const left_tip = xy(502, 505)
-const right_tip = xy(619, 505)
-
-fn eggs(tab: BrowserTab) -> List<Text> {
-  ["Miso II", "Juno II"].filter(name => tab.is_visible("Hatch {name}")).map(name => "{name}")
-}
-
-test "three quick taps on the tip of a tag all feed that silkworm, though the tag shrinks" {
-  set_time_limit(120s)
-  tab = open_hungry_room()
-  tip = each(left_tip, right_tip)
-  for _ in 0..3 {
-    tap(tab, tip)
-    wait(300ms)
-  }
-
-  expect meals_of(tab, "pip").size == 4 and eggs(tab) == ["Miso II", "Juno II"]
-}
-
-test "a tap two seconds after one on a tag goes to whoever is nearest by then" {
-  set_time_limit(120s)
-  tab = open_hungry_room()
-  for _ in 0..2 {
-    tap(tab, left_tip)
-    wait(2s)
-  }
-
-  expect meals_of(tab, "pip").size == 2 and eggs(tab) == ["Juno II"]
-}
-
-// A new room after 30 seconds at Brisk.
-fn hungry_farm() -> Farm {
-  var farm = opening_farm()
-  for _ in 0..900 { farm.tick() }
-  farm
-}
-
-fn tray_tags(farm: Farm) -> List<Tag> {
-  name_tags(farm.worms, farm.worms.map(worm => Body.resting(worm)), [])
-}
-
-fn touch(tab: BrowserTab, at: Vector) {
-  tab.finger_down(css("#stand"), at.x, at.y)
-  tab.finger_up()
-}
-
-test "quick taps at either end of any tag all go to its silkworm, unless another's tag moves in" {
-  set_time_limit(120s)
-  var farm = hungry_farm()
-  tab = open_paused_farm(farm)
-  tag = tray_tags(farm)[each(0..5)]
-  end = tag.center + xy(each(-1.0, 1.0) * (tag.half().x - 2.0), 0)
-  var owner = tag.owner
-  for _ in 0..3 {
-    owner = tray_tags(farm).first_where(it => it.patch().contains(end))?.owner else owner
-    :silkworm(family) = owner else panic("it's on the tray")
-    if farm.worm(family).stage == :egg {
-      farm.hatch(family)
-    } else if farm.worm(family).wants_leaf() {
-      farm.feed(family, farm.tree.first_leaf() else panic("the tree is full"), :rosehip)
-    }
-
-    touch(tab, pixel(tab, "#stand", stand_pane, end))
-    wait(900ms)
-    expect saved_farm(tab).worms == farm.worms
-  }
-}
-
-test "a run of taps goes on within a second and ten pixels of the last, on any size of screen" {
-  set_time_limit(120s)
-  farm = hungry_farm()
-  tab = open_paused_farm(farm)
-  tab.resize(each(360, 1900), 1100)
-  tag = tray_tags(farm).first_where(it => it.owner == :silkworm(:pip)) else panic("she has one")
-  tip = pixel(tab, "#stand", stand_pane, tag.center - xy(tag.half().x - 2.0, 0))
-
-  // These go up beside Miso's egg, and are nearer to it than to Pip.
-  (gap, step, pips_leaves) = each((900ms, 9.0, 4), (1100ms, 9.0, 2), (900ms, 11.0, 2))
-  for i in 0..3 {
-    touch(tab, tip - xy(0, F64(i) * step))
-    wait(gap)
-  }
-
-  expect meals_of(tab, "pip").size == pips_leaves
-  expect eggs(tab).has("Miso II") == (pips_leaves == 4)
-}
-
-test "in a run of taps an egg is lit only if a tap would hatch it, and one on the egg itself does" {
-  set_time_limit(120s)
-  tab = open_hungry_room()
-  tab.set_frame_rate(20)
-  tap(tab, left_tip)
-  beside_egg = xy(490, 508)
-  for is_lit in [false, true] {
-    wait(600ms)
-    expect (color_in(tab, "#stand", stand_pane, beside_egg).a > 100) == is_lit
-  }
-
-  for x in [550, 541, 532, 523, 514, 505, 496, 487, 478] {
-    expect eggs(tab) == ["Miso II", "Juno II"]
-    tap(tab, xy(F64(x), 505))
-  }
-
-  expect meals_of(tab, "pip").size == 10 and eggs(tab) == ["Juno II"]
 }

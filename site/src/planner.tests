@@ -77,7 +77,7 @@ test "a list can be put in another order by keys, and the preview follows" {
   expect row_begins(tab, "#preview", :ribbon, 0) == "Honey Honey Rosehip Rosehip"
 }
 
-fn expect_focused_in_view(tab: BrowserTab, label: Str) {
+fn expect_focused_above_buttons(tab: BrowserTab, label: Str) {
   field = tab.bounding_box(label)
   expect tab.is_focused(label) and field.y >= tab.bounding_box(css("dialog")).y
   expect field.y + field.height <= tab.bounding_box(css("dialog footer")).y
@@ -97,7 +97,7 @@ test "on a phone, the field that has the focus stays in view as its list grows" 
     field = "Add a skein to the {side}"
     if is_by_keys {
       while not tab.is_focused(field) { tab.press("tab") }
-      expect_focused_in_view(tab, field)
+      expect_focused_above_buttons(tab, field)
     }
 
     for name in names {
@@ -111,7 +111,7 @@ test "on a phone, the field that has the focus stays in view as its list grows" 
         tab.tap(css("[role=option]:nth-child({index + 1})"))
       }
 
-      expect_focused_in_view(tab, field)
+      expect_focused_above_buttons(tab, field)
     }
   }
 
@@ -130,7 +130,7 @@ test "a press on a field that's half behind the buttons brings it into view, and
   tab.pointer_down()
   wait(100ms)
   tab.pointer_up()
-  expect_focused_in_view(tab, field)
+  expect_focused_above_buttons(tab, field)
   expect tab.texts(css("[role=option] strong")) == ["Miso", "Juno"]
 }
 

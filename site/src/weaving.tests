@@ -1,4 +1,4 @@
-// The ticket's cases that go from a plan to a cloth.
+// Going from a plan to a cloth, by mouse, by finger and by keys.
 import json
 import test_tabs { BrowserTab, css, open_blank_tab, wait }
 import ./art/cloth { spread_of }

@@ -62,6 +62,18 @@ pub fn open_room_with_two_cocoons() -> BrowserTab {
   tab
 }
 
+// A new room, paused once the tree is full again and those on the tray are hungry.
+pub fn open_hungry_room() -> BrowserTab {
+  tab = open_room()
+  tab.click("Brisk")
+  wait(30s)
+  tab.click("Pause")
+  wait(1s)
+  expect meals_of(tab, "tansy").size == 5 and meals_of(tab, "bao").size == 13
+  expect text_of(tab, ".leaf-count") == "24 leaves"
+  tab
+}
+
 pub fn text_of(tab: BrowserTab, selector: Str) -> Text { tab.texts(css(selector)).join(" | ") }
 
 pub fn status_of(tab: BrowserTab, family: Str) -> Text { text_of(tab, ".worm.{family} p") }
@@ -70,6 +82,16 @@ pub fn status_of(tab: BrowserTab, family: Str) -> Text { text_of(tab, ".worm.{fa
 pub fn meals_of(tab: BrowserTab, family: Str) -> List<Text> {
   places = List.filled_by(15, i => css(".{family} .meals li:nth-child({i + 1})"))
   places.filter_map(place => tab.attribute(place, "title"))
+}
+
+// Their names. It expects every silkworm to be an egg, as after a rescue.
+pub fn five_eggs(tab: BrowserTab) -> List<Text> {
+  expect tab.count(css(".worm p", text: "An egg, ready when you are")) == 5
+  tab.texts(css(".worm h2")).map(title => "{title.cut_text(" spins").0}")
+}
+
+pub fn rescue_notice(rescued: Str) -> Text {
+  "The saved room was damaged, so this is a new one. {rescued} rescued."
 }
 
 // The canvas that shows a place in the room, and the pixel that it's at.

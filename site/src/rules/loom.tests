@@ -13,7 +13,7 @@ fn dyes_of(thread: [Stretch]) -> List<Dye> {
 data Meter { skein: Name, number: Int, dye: Dye, shape: Shape }
 data ModelPiece { kind: Kind, weave: Weave, warp: List<Meter>, weft: List<Meter> }
 
-// The ticket's words, with each meter of silk carried from place to place by itself.
+// The README's rules for the loom, with each meter carried from place to place by itself.
 data Model {
   skeins: Map<Name, List<Meter>>,
   on_loom: ModelPiece? = none,
