@@ -1,7 +1,7 @@
 import test_tabs { css, open_tab, wait }
 import ./art/brush { xy }
 import ./art/mulberry { leaf_center }
-import ./helpers/driving { drag, meals_of, open_farm, open_paused_room }
+import ./helpers/driving { drag, meals_of, open_farm, open_paused_room, open_room }
 import ./helpers/farms { farm_ready_to_spin }
 import ./rules/frame { Kit }
 
@@ -23,6 +23,16 @@ test "the tree regrows, except while the room is paused or hidden" {
 
   // Five were picked 30 seconds before the page opened, so they're back after 40 more.
   wait(2s)
+  expect tab.texts(css(".leaf-count")) == ["23 leaves"]
+}
+
+test "at one frame a second, the room runs at a quarter of its pace" {
+  set_time_limit(120s)
+  tab = open_room()
+  tab.set_frame_rate(1)
+  wait(150s)
+  expect tab.texts(css(".leaf-count")) == ["18 leaves"]
+  wait(20s)
   expect tab.texts(css(".leaf-count")) == ["23 leaves"]
 }
 

@@ -175,3 +175,22 @@ test "a window that's open follows a room that another has rescued, and leaves i
   expect five_eggs(first) == ["Miso II", "Pip", "Juno", "Tansy", "Bao"]
   expect first.count(css(".rescue")) == 0
 }
+
+test "each damaged text is kept under a key of its own, and the room outlasts them all" {
+  set_time_limit(240s)
+  tab = open_room_with_two_cocoons()
+  unwind(tab, "Juno's round cocoon")
+  tab.click("Put it on the shelf")
+  damaged = [48, 47].map(picked => {
+    text = miscounted(current_save(tab), picked: picked)
+    store_save(tab, text, is_heard: false)
+    wait(3s)
+    tab.reload()
+    tab.click("Pause")
+    text
+  })
+
+  expect tab.stored(:local, unread_key) == damaged[0]
+  expect tab.stored(:local, "{unread_key}.2") == damaged[1]
+  expect tab.count(css(".rescue")) == 0 and tab.is_visible("Unwind Miso's flat sheet")
+}

@@ -1,5 +1,7 @@
 import test_tabs { BrowserTab, css, wait }
-import ./helpers/driving { open_farm, open_loom, open_paused_room, plan_piece, text_of }
+import ./helpers/driving {
+  open_farm, open_loom, open_paused_room, plan_piece, text_of, weave_piece,
+}
 import ./helpers/farms {
   farm_with_handkerchief, farm_with_misos, farm_with_two_ribbons, played_farm,
 }
@@ -33,6 +35,26 @@ test "a preview shows the cloth and spends nothing, and setting up takes the sil
   tab.click("Unpick it")
   expect text_of(tab, ".shelf small") == "2 skeins, 1,911 m of silk"
   expect_first_handkerchief(tab, "#preview")
+}
+
+fn choices(tab: BrowserTab) -> Text { text_of(tab, ".choices [aria-pressed=true]") }
+
+test "a plan outlasts a closed loom, and its piece and weave last until a reload" {
+  set_time_limit(120s)
+  tab = open_loom(farm_with_misos(4))
+  plan_piece(tab, "Handkerchief", "Basket", ["Miso"], ["Miso II"])
+  tab.click("Close")
+  tab.click("Open the loom")
+  expect choices(tab) == "Handkerchief | Basket"
+  expect text_of(tab, ".warp .chosen strong") == "Miso"
+  expect text_of(tab, ".weft .chosen strong") == "Miso II"
+  weave_piece(tab)
+  tab.click("Put it on the shelf")
+  tab.click("Open the loom")
+  expect choices(tab) == "Handkerchief | Basket" and tab.count(css(".chosen")) == 0
+  tab.reload()
+  tab.click("Open the loom")
+  expect choices(tab) == "Ribbon | Tabby"
 }
 
 test "a plan that's short says by how much, and can't be set up" {

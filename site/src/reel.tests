@@ -157,3 +157,15 @@ test "the reel is let go when the window loses the focus" {
   point_round_hub(tab, 0.4)
   expect text_of(tab, ".unwound p") == "Unwound 0 m"
 }
+
+test "at one frame a second, winding by itself takes forty seconds and not ten" {
+  set_time_limit(120s)
+  tab = open_paused_room()
+  tab.set_frame_rate(1)
+  tab.click(unwind_juno)
+  tab.click("Wind it for me")
+  wait(35s)
+  expect tab.is_visible("Stop winding")
+  wait(10s)
+  expect tab.texts(css(".legend li")) == junos_stripes
+}

@@ -2,7 +2,7 @@
 import json
 import test_tabs { BrowserTab, css, wait }
 import ./helpers/driving {
-  five_eggs, open_room_with_two_cocoons, open_save, rescue_notice, text_of, unwind,
+  five_eggs, open_room, open_room_with_two_cocoons, open_save, rescue_notice, text_of, unwind,
 }
 import ./helpers/farms {
   farm_with_handkerchief, farm_with_juno_cleared, farm_with_two_ribbons, junos_stripes, played_farm,
@@ -104,6 +104,35 @@ test "the notice outlasts a reload, until it's dismissed" {
   tab = open_save(miscounted(honest_save()))
   tab.reload()
   expect tab.is_visible(rescue_notice("2 skeins were"))
+}
+
+fn save_with_notice(fields: Str) -> Text { edited(honest_save(), `"farm"`, "{fields},\"farm\"") }
+
+fn saved_notice(tab: BrowserTab) -> Text {
+  "{current_save(tab).cut_text(json.encode(saved_farm(tab))).1 else panic("it has a farm")}"
+}
+
+test "a saved notice shows in every window, and is saved again until one dismisses it" {
+  set_time_limit(120s)
+  counts = `"rescued":2,"rescued_cloths":1`
+  (first, second) = (open_save(save_with_notice(counts)), open_room())
+  for tab in [first, second] {
+    expect text_of(tab, ".rescue p") == rescue_notice("2 skeins and 1 cloth were")
+  }
+
+  second.click("Feed Pip")
+  expect saved_notice(second) == ",{counts}}"
+  second.click("Dismiss")
+  for tab in [first, second] { expect tab.count(css(".rescue")) == 0 }
+  expect saved_notice(second) == `,"rescued_cloths":1}`
+}
+
+test "a count of skeins alone is a notice, and a count of cloths alone is one that was dismissed" {
+  (counts, notice) =
+    each((`"rescued":2`, rescue_notice("2 skeins were")), (`"rescued_cloths":1`, ""))
+  tab = open_save(save_with_notice(counts))
+  expect text_of(tab, ".rescue p") == notice
+  expect tab.is_visible("Feed Pip") and tab.stored(:local, unread_key) is none
 }
 
 test "a position in the billions is damage, and the page works" {

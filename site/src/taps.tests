@@ -191,3 +191,16 @@ test "in a run of taps an egg is lit only if a tap would hatch it, and one on th
 
   expect meals_of(tab, "pip").size == 10 and unhatched(tab) == ["Juno II"]
 }
+
+test "a run of taps goes on after one of them has hatched another's egg" {
+  set_time_limit(120s)
+  tab = open_hungry_room()
+  tab.resize(1366, 800)
+  for i, x in [502.0, 493.0, 484.0, 493.0] {
+    tap(tab, xy(x, 505))
+    expect unhatched(tab).has("Miso II") == (i < 2)
+    wait(300ms)
+  }
+
+  expect meals_of(tab, "pip").size == 4 and meals_of(tab, "miso").is_empty()
+}

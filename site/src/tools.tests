@@ -3,6 +3,7 @@ import ./art/brush { xy }
 import ./art/room { stand_pane }
 import ./helpers/driving { drag, open_paused_room, point, status_of, tap, text_of }
 import ./helpers/pixels { color_in, feed_seen, pixel }
+import ./helpers/saving { saved_farm }
 
 with test_tabs
 
@@ -40,6 +41,20 @@ test "a short drag and an interrupted one put up nothing" {
   tab.finger_move(css("#stand"), from.x, from.y + 140.0)
   tab.cancel_touch()
   expect free_corners(tab) == "No corner is free"
+}
+
+test "a twig that's being dragged is dropped when the window loses the focus" {
+  tab = open_paused_room()
+  point(tab, xy(720, 280))
+  tab.pointer_down()
+  point(tab, xy(880, 280))
+  tab.hide()
+  tab.show()
+  tab.pointer_up()
+
+  // Any change saves the room, so that its twigs can be counted.
+  tab.click("Feed Pip")
+  expect saved_farm(tab).frame.twigs.size == 4
 }
 
 test "kits add corners, and clearing leaves the twigs that hold silk" {

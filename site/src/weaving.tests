@@ -122,6 +122,37 @@ test "each stroke of a drag is one throw, and a hover, a tap or a nudge is none"
   expect text_of(tab, ".progress") == "3 of 75 rows woven"
 }
 
+test "only the finger that took hold of the shuttle throws it, or lets go of it" {
+  tab = open_loom(farm_with_two_ribbons(rows: 0))
+  loom = css("#loom")
+  expect tab.bounding_box(loom).width == 480.0
+  tab.finger_down(loom, 40.0, 300.0)
+  tab.finger_down(loom, 100.0, 200.0, finger: 2)
+  tab.finger_move(loom, 400.0, 200.0, finger: 2)
+  tab.finger_up(finger: 2)
+  expect text_of(tab, ".progress") == "0 of 75 rows woven"
+  tab.finger_move(loom, 340.0, 300.0)
+  expect text_of(tab, ".progress") == "1 of 75 rows woven"
+}
+
+test "the shuttle is let go when the window loses the focus" {
+  tab = open_loom(farm_with_two_ribbons(rows: 0))
+  tab.point_at(css("#loom"), 40.0, 300.0)
+  tab.pointer_down()
+  tab.hide()
+  tab.show()
+  tab.point_at(css("#loom"), 340.0, 300.0)
+  expect text_of(tab, ".progress") == "0 of 75 rows woven"
+}
+
+test "at one frame a second, weaving by itself still takes under ten seconds" {
+  tab = open_loom(farm_with_two_ribbons(rows: 0))
+  tab.set_frame_rate(1)
+  tab.click("Weave it for me")
+  wait(10s)
+  expect text_of(tab, "dialog h2") == "Ribbon 2"
+}
+
 test "weaving by itself can be stopped, and stops when the loom is left" {
   set_time_limit(120s)
   tab = open_loom(farm_with_two_ribbons(rows: 0))
