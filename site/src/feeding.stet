@@ -2,6 +2,7 @@
 import ./art/brush { Vector, place }
 import ./art/leaf { FlyingLeaf }
 import ./art/mulberry { leaf_center }
+import ./frames { each_frame }
 import ./keeper
 import ./rules/family { Family }
 import ./rules/thread { Dye }
@@ -51,11 +52,8 @@ pub fn feed(family: Family, stalk: Stalk, from: Vector) {
 task fly {
   run while not @flying.is_empty()
 
-  var last_frame = await Window.next_frame()
-  loop {
-    now = await Window.next_frame()
-    for edit one in @flying { one.progress += (now - last_frame) / flight_milliseconds }
+  await each_frame(milliseconds => {
+    for edit one in @flying { one.progress += milliseconds / flight_milliseconds }
     @flying.retain(one => one.progress < 1.0)
-    last_frame = now
-  }
+  })
 }

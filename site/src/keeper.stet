@@ -3,6 +3,7 @@ import browser
 import json { Json }
 import storage
 import widgets/toasts
+import ./frames { each_frame }
 import ./rules/cocoon { Skein }
 import ./rules/damage {
   has_every_piece_in, is_workable, largest_count, readable_cleared, readable_cloths,
@@ -272,18 +273,13 @@ task keep_time {
   run while timekeeper.is_here and @pace != :paused and @close_up is none
 
   var ticks_due = 0.0
-  var last_frame = await Window.next_frame()
-  loop {
-    now = await Window.next_frame()
-
-    // A hidden tab gets no frames, and the room waits for its keeper to come back.
-    elapsed = min(now - last_frame, 250.0) / 1000.0 * @pace.factor
-    last_frame = now
+  await each_frame(longest: 250.0, milliseconds => {
+    elapsed = milliseconds / 1000.0 * @pace.factor
     @seconds += elapsed
     ticks_due += elapsed * F64(ticks_per_second)
     while ticks_due >= 1.0 {
       @farm.tick()
       ticks_due -= 1.0
     }
-  }
+  })
 }

@@ -4,6 +4,7 @@ import math { tau }
 import widgets/dialog
 import ./art/brush { shortest_turn, xy }
 import ./art/wheel { draw_reeling, hub, reel_pane }
+import ./frames { each_frame }
 import ./keeper
 import ./painting { Painting }
 import ./ribbon { Ribbon }
@@ -80,12 +81,9 @@ view Reel(cocoon: Cocoon) {
   task wind_by_itself {
     run while @is_winding and timekeeper.is_here
 
-    var last_frame = await Window.next_frame()
-    loop {
-      now = await Window.next_frame()
-      wind(min(now - last_frame, 250.0) / 1000.0 * turns_per_second * tau)
-      last_frame = now
-    }
+    await each_frame(longest: 250.0, milliseconds => {
+      wind(milliseconds / 1000.0 * turns_per_second * tau)
+    })
   }
 
   spun = length(cocoon.eights)

@@ -3,6 +3,7 @@ import browser
 import ./art/cloth { cloth_pane }
 import ./art/shuttle { draw_loom }
 import ./cloths { Sources }
+import ./frames { each_frame }
 import ./keeper
 import ./painting { Painting }
 import ./planner
@@ -72,15 +73,12 @@ pub view Weaving(work: Work) {
 
     rows = work.piece.kind.rows
     var rows_due = 0.0
-    var last_frame = await Window.next_frame()
-    loop {
-      now = await Window.next_frame()
-      rows_due += min(now - last_frame, 2000.0) / 1000.0 / seconds_to_weave * F64(rows)
-      last_frame = now
+    await each_frame(longest: 2000.0, milliseconds => {
+      rows_due += milliseconds / 1000.0 / seconds_to_weave * F64(rows)
       count = rows_due.floor().to_int_clamped(0, rows)
       rows_due -= F64(count)
       if count > 0 { throw(count) }
-    }
+    })
   }
 
   <Upright tabindex="-1" on.keydown.left.prevent={throw(1)} on.keydown.right.prevent={throw(1)}>
