@@ -3,9 +3,11 @@ import widgets/dialog
 import widgets/toasts
 import widgets/tooltips
 import ./cards { Cards, Chores }
+import ./clock { Pace }
+import ./close_up
 import ./cloths { Cloths }
 import ./guide { Guide }
-import ./keeper { Pace }
+import ./keeper
 import ./loom { LoomDialog }
 import ./reel { ReelDialog }
 import ./scene { StandPane, TreePane }
@@ -40,7 +42,7 @@ view Page() {
       if not keeper.loom.cloths.is_empty() { <Cloths/> }
     </div>
     <Guide/>
-    match keeper.close_up {
+    match close_up.subject {
       some(:silk(spinner)) => <ReelDialog key={spinner.text()} spinner={spinner}/>
       // These share a dialog, which stays open as a piece becomes a cloth.
       some(subject) => <LoomDialog
@@ -57,7 +59,7 @@ view Page() {
 view PaceButtons() {
   <div class="segmented" role="group" aria-label="Pace">
     for pace in Pace.all {
-      <button aria-pressed={keeper.pace == pace} on.click={keeper.set_pace(pace)}>
+      <button aria-pressed={clock.pace == pace} on.click={clock.set_pace(pace)}>
         {pace.label}
       </button>
     }

@@ -3,6 +3,7 @@
 import ./art/caterpillar { Body }
 import ./art/seat { seats }
 import ./art/tags { name_tags, unwind_tags }
+import ./clock
 import ./keeper
 import ./timekeeper
 
@@ -14,10 +15,10 @@ pub var all = keeper.farm.worms.map(worm => Body.resting(worm))
 
 pub live tray_tags = name_tags(keeper.farm.worms, @all, @frame_tags)
 
-var last_moved = keeper.seconds
+var last_moved = clock.seconds
 
 pub fn catch_up() {
-  now = keeper.seconds
+  now = clock.seconds
 
   // No time passes in a window that follows another, so there a body is given a second to arrive.
   elapsed = if timekeeper.is_here { now - @last_moved } else { 1.0 }

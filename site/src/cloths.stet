@@ -2,6 +2,7 @@
 import browser
 import ./art/cloth { cloth_pane, draw_cloth, new_sheet }
 import ./art/brush { xy }
+import ./close_up
 import ./focus
 import ./keeper
 import ./painting { Painting, save_picture }
@@ -70,7 +71,9 @@ pub view ClothCloseUp(cloth: Cloth) {
     </div>
     <footer>
       <button class="ghost" on.click={await save_large_picture(cloth)}>"Save a picture"</button>
-      <button class="primary" autofocus on.click={keeper.look_away()}>"Put it on the shelf"</button>
+      <button class="primary" autofocus on.click={close_up.look_away()}>
+        "Put it on the shelf"
+      </button>
     </footer>
   </Upright>
 }

@@ -6,6 +6,7 @@ import ./art/brush { Pane, Vector, xy }
 import ./art/room { stand_pane, tree_pane }
 import ./art/tags { owner_at }
 import ./bodies
+import ./close_up
 import ./feeding
 import ./keeper
 import ./rules/family { Family, Name }
@@ -176,7 +177,7 @@ fn tap(tapped: Target) {
   match tapped {
     :leaf(stalk) => feeding.feed_hungriest(stalk)
     :silkworm(family) => feeding.tend(family)
-    :cocoon(spinner) => keeper.look_at(:silk(spinner))
+    :cocoon(spinner) => close_up.look_at(:silk(spinner))
     :twig(twig) => keeper.attempt(it => it.remove_twig(twig))
     :cloth | :nothing => {}
   }

@@ -1,28 +1,19 @@
-// The farm that's on the page, the clock that runs it, and the copy that the browser keeps.
+// The farm that's on the page, and the copy that the browser keeps.
 import browser
 import json { Json }
 import storage
 import widgets/toasts
-import ./frames { each_frame }
 import ./rules/cocoon { Skein }
 import ./rules/damage {
   has_every_piece_in, is_workable, largest_count, readable_cleared, readable_cloths,
   readable_skeins,
 }
-import ./rules/family { Name }
 import ./rules/farm { Farm }
-import ./rules/loom { Cloth, ClothName }
+import ./rules/loom { Cloth }
 import ./rules/opening { opening_farm }
 import ./rules/refusal { Refusal }
 import ./rules/stock { stock_of }
-import ./rules/ticks { ticks_per_second }
 import ./timekeeper
-
-pub table Pace | label: Str | factor: F64 {
-  paused       | "Pause"    | 0.0
-  gentle       | "Gentle"   | 1.0
-  brisk        | "Brisk"    | 3.0
-}
 
 // Each change raises the revision, so that a tab can tell when it has fallen behind.
 data Save { revision: Int = 0, farm: Farm? = none, rescued: Size? = none, rescued_cloths: Size = 0 }
@@ -52,7 +43,6 @@ pub live is_unsaved = @saved.has_failed
 
 var revision = @saved.value.revision
 pub var farm = saved_room() else opening_farm()
-pub var pace = Pace.gentle
 
 // The farm changes at every tick and these seldom do, so the stock isn't counted again each time.
 live shelved = @farm.skeins
@@ -64,30 +54,19 @@ pub live stock = stock_of(@shelved, @cuts)
 pub var rescued = @saved.value.rescued
 pub var rescued_cloths = @saved.value.rescued_cloths
 
-// The seconds that have passed in the room, which drawings use for their own small movements.
-pub var seconds = 0.0
-var seconds_saved = 0.0
-
-pub type CloseUp = silk(Name) | loom | cloth(ClothName)
-
-// What's being looked at close up. The room waits meanwhile, so that nobody goes hungry.
-pub var close_up: CloseUp? = none
-
-// Without the save, a change of windows could put the moth back in the cocoon.
-pub fn look_at(subject: CloseUp) {
-  @close_up = subject
-  save_time()
-}
-
-pub fn look_away() { @close_up = none }
-
-pub fn set_pace(chosen: Pace) { @pace = chosen }
+var has_run_unsaved = false
 
 // Every change that a person makes goes through here.
 pub fn attempt(change: fn(edit Farm) fails Refusal) {
   catch_up()
   change(edit @farm) catch refusal { return explain(refusal) }
   save()
+}
+
+// Lets a frame's time pass, which may be less than a tick.
+pub fn run(ticks: Int) {
+  for _ in 0..ticks { @farm.tick() }
+  @has_run_unsaved = true
 }
 
 // A window that has been open since before there was a loom drops it from each save. The slot there
@@ -129,16 +108,6 @@ fn catch_up() {
     @rescued = @saved.value.rescued
     @rescued_cloths = @saved.value.rescued_cloths
   }
-
-  if @close_up is some(subject) and is_gone(subject) { look_away() }
-}
-
-fn is_gone(subject: CloseUp) -> Bool {
-  match subject {
-    :silk(name) => @farm.cocoon_of(name) is none and @farm.skein_of(name) is none
-    :loom => false
-    :cloth(name) => @farm.loom.cloth_named(name) is none
-  }
 }
 
 // Storage has no lock, so the window that kept time before may save once more before it hears of
@@ -163,14 +132,6 @@ task take_over_when_used {
 fn take_over() {
   catch_up()
   timekeeper.take_over()
-}
-
-// A toast with a button goes when its task stops, and it moves nothing from under the tap.
-task say_when_following {
-  run while not timekeeper.is_here
-
-  message = "The room is in use in another window. Tap anywhere to carry on here."
-  _ = await toasts.show_with_button(message, "Carry on", duration: 0s)
 }
 
 task rescue_on_opening {
@@ -248,38 +209,22 @@ task warn_of_failed_save {
 task save_as_time_passes {
   loop {
     await sleep(2s)
-    save_time()
+    catch_up_and_save()
   }
 }
 
 task save_on_leaving {
   loop {
     await Window.wait_for(["visibilitychange", "pagehide"])
-    save_time()
+    catch_up_and_save()
   }
 }
 
 // Even a room that's waiting has to catch up, since it may not have heard of damage to the save.
-fn save_time() {
+pub fn catch_up_and_save() {
   catch_up()
-  if @seconds == @seconds_saved { return }
-  @seconds_saved = @seconds
-  if timekeeper.is_here { save() }
+  if @has_run_unsaved and timekeeper.is_here { save() }
+  @has_run_unsaved = false
 }
 
 pub fn explain(refusal: Refusal) { toasts.show(refusal.reason, duration: 3s) }
-
-task keep_time {
-  run while timekeeper.is_here and @pace != :paused and @close_up is none
-
-  var ticks_due = 0.0
-  await each_frame(longest: 250.0, milliseconds => {
-    elapsed = milliseconds / 1000.0 * @pace.factor
-    @seconds += elapsed
-    ticks_due += elapsed * F64(ticks_per_second)
-    while ticks_due >= 1.0 {
-      @farm.tick()
-      ticks_due -= 1.0
-    }
-  })
-}

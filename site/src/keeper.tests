@@ -2,6 +2,7 @@ import test_tabs { BrowserTab, css, wait }
 import ./helpers/driving {
   meals_of, open_paused_room, open_room, open_save, status_of, text_of, unwind,
 }
+import ./helpers/farms { juno }
 import ./helpers/saving { current_save, edited, has_save, miscounted, save_of, store_save }
 
 with test_tabs
@@ -71,7 +72,7 @@ test "two tabs share one room, and a cocoon that both unwind gives one skein" {
 test "a tab that missed another's save doesn't erase it" {
   tab = open_paused_room()
   var elsewhere = opening_farm()
-  elsewhere.unwind(Name { family: :juno }, 210)
+  elsewhere.unwind(juno, 210)
   store_save(tab, save_of(elsewhere, revision: 50), is_heard: false)
   tab.click("Feed Pip")
   tab.reload()
@@ -80,7 +81,7 @@ test "a tab that missed another's save doesn't erase it" {
 
 test "a save that breaks the rules is set aside for a new room, with its skein if it's JSON" {
   var played = opening_farm()
-  played.unwind(Name { family: :juno }, 210)
+  played.unwind(juno, 210)
   honest = save_of(played, revision: 1)
   (damaged, is_json) = each(
     (edited(honest, `"molts":4`, `"molts":3`), true),

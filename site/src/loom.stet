@@ -1,6 +1,7 @@
 // The dialog in which a piece is planned and woven, and then seen as a cloth.
 import json
 import widgets/dialog
+import ./close_up
 import ./cloths { ClothCloseUp }
 import ./keeper
 import ./planner { Planner }
@@ -11,7 +12,7 @@ pub view LoomDialog(finished: ClothName?) {
   <dialog.Dialog
     class="close-up at-loom"
     aria-label={finished?.text() else "The loom"}
-    on.close={keeper.look_away()}
+    on.close={close_up.look_away()}
   >
     if finished is some(name) {
       if keeper.loom.cloth_named(name) is some(cloth) { <ClothCloseUp cloth={cloth}/> }

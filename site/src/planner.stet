@@ -3,6 +3,7 @@ import icons { Icon }
 import extra/sortable { Sortable }
 import widgets/combobox { Combobox }
 import ./art/cloth { cloth_pane, draw_cloth }
+import ./close_up
 import ./keeper
 import ./painting { Painting }
 import ./ribbon { Stripes }
@@ -82,7 +83,7 @@ pub view Planner() {
       <SkeinList side={:weft} names={edit @plan.weft} usable={@usable} piece={@piece}/>
     </div>
     <footer>
-      <button class="ghost" on.click={keeper.look_away()}>"Close"</button>
+      <button class="ghost" on.click={close_up.look_away()}>"Close"</button>
       <button class="primary" disabled={not @piece.has_its_silk()} on.click={set_up()}>
         "Set up the loom"
       </button>

@@ -4,6 +4,7 @@ import math { tau }
 import widgets/dialog
 import ./art/brush { shortest_turn, xy }
 import ./art/wheel { draw_reeling, hub, reel_pane }
+import ./close_up
 import ./frames { each_frame }
 import ./keeper
 import ./painting { Painting }
@@ -25,7 +26,7 @@ pub view ReelDialog(spinner: Name) {
   <dialog.Dialog
     class="close-up"
     aria-label="{spinner.text()}'s silk"
-    on.close={keeper.look_away()}
+    on.close={close_up.look_away()}
   >
     if keeper.farm.cocoon_of(spinner) is some(cocoon) {
       <Reel cocoon={cocoon}/>
@@ -105,7 +106,7 @@ view Reel(cocoon: Cocoon) {
   <Ribbon class="spun" title="Spun" stripes={stripes_of(cocoon.eights)} full_length={spun}/>
   <Ribbon class="unwound" title="Unwound" stripes={cocoon.skein().stripes} full_length={spun}/>
   <footer>
-    <button class="ghost" on.click={keeper.look_away()}>"Leave it for later"</button>
+    <button class="ghost" on.click={close_up.look_away()}>"Leave it for later"</button>
     <button class="primary" autofocus on.click={@is_winding = not @is_winding}>
       if @is_winding { "Stop winding" } else { "Wind it for me" }
     </button>

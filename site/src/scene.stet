@@ -11,6 +11,7 @@ import ./art/tags { draw_tag }
 import ./art/tray { draw_highlight }
 import ./art/twigs { draw_take_down_mark }
 import ./bodies
+import ./clock
 import ./feeding
 import ./hand
 import ./keeper
@@ -18,7 +19,7 @@ import ./painting { Painting }
 
 live vacated = bodies.hanging.filter(seat => not seat.is_inhabited())
 live on_frame = (keeper.farm.frame.twigs, @vacated)
-live in_motion = (keeper.seconds, feeding.flying, hand.target, hand.new_twig, @carried_at)
+live in_motion = (clock.seconds, feeding.flying, hand.target, hand.new_twig, @carried_at)
 live carried_at = if hand.carried_leaf is none { none } else { hand.pointer }
 
 pub view TreePane() {
@@ -103,7 +104,7 @@ fn paint_room(pen: Pen, pane: Pane) {
 
 fn paint_tree(pen: Pen) {
   lit = if hand.target is :leaf(stalk) { some(stalk) } else { none }
-  mulberry.draw_tree(pen, keeper.farm.tree, keeper.seconds, lit: lit, carried: hand.carried_leaf)
+  mulberry.draw_tree(pen, keeper.farm.tree, clock.seconds, lit: lit, carried: hand.carried_leaf)
   paint_loose_leaves(pen)
 }
 
@@ -116,7 +117,7 @@ fn paint_stand(pen: Pen) {
   stand.draw_corners(pen, keeper.farm, hand.new_twig)
   if hand.target is :twig(twig) { draw_take_down_mark(pen, twig) }
   stand.draw_living_things(
-    pen, keeper.farm, bodies.hanging, bodies.all, feeding.flying, keeper.seconds,
+    pen, keeper.farm, bodies.hanging, bodies.all, feeding.flying, clock.seconds,
   )
   for tag in bodies.tray_tags { draw_tag(pen, tag) }
   paint_loose_leaves(pen)

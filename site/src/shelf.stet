@@ -2,6 +2,7 @@
 import browser
 import widgets/dialog
 import ./art/hank { draw_hank, hank_pane }
+import ./close_up
 import ./focus
 import ./keeper
 import ./painting { Painting, save_picture }
@@ -130,7 +131,7 @@ pub view SkeinCloseUp(stock: Stock) {
     >
       "Save a picture"
     </button>
-    <button class="primary" autofocus on.click={keeper.look_away()}>"Put it on the shelf"</button>
+    <button class="primary" autofocus on.click={close_up.look_away()}>"Put it on the shelf"</button>
   </footer>
 }
 

@@ -1,6 +1,7 @@
 // Which window keeps time. Each leaves a new mark in storage as it's used, and the latest one wins.
 import browser
 import page
+import widgets/toasts
 
 pub const mark_key = "silk-room-timekeeper"
 
@@ -32,3 +33,11 @@ pub fn give_way_if_replaced() {
 }
 
 fn give_way() { (@is_here, @has_followed) = (false, true) }
+
+// A toast with a button goes when its task stops, and it moves nothing from under the tap.
+task say_when_following {
+  run while not @is_here
+
+  message = "The room is in use in another window. Tap anywhere to carry on here."
+  _ = await toasts.show_with_button(message, "Carry on", duration: 0s)
+}

@@ -2,6 +2,7 @@
 import browser
 import ./art/cloth { cloth_pane }
 import ./art/shuttle { draw_loom }
+import ./close_up
 import ./cloths { Sources }
 import ./frames { each_frame }
 import ./keeper
@@ -29,7 +30,7 @@ pub view Weaving(work: Work) {
   fn throw(count: Size) {
     keeper.attempt(it => if it.loom.work?.piece == work.piece { it.throw_shuttle(count) })
     if keeper.farm.loom.cloths.last() is some(cloth) and cloth.piece == work.piece {
-      keeper.look_at(:cloth(cloth.name()))
+      close_up.look_at(:cloth(cloth.name()))
     }
   }
 
@@ -104,7 +105,7 @@ pub view Weaving(work: Work) {
     </div>
     <footer>
       <button class="ghost" on.click={planner.unpick(work.piece)}>"Unpick it"</button>
-      <button class="ghost" on.click={keeper.look_away()}>"Leave it for later"</button>
+      <button class="ghost" on.click={close_up.look_away()}>"Leave it for later"</button>
       <div class="row">
         <button on.click={@is_weaving = not @is_weaving}>
           if @is_weaving { "Stop weaving" } else { "Weave it for me" }
