@@ -29,6 +29,6 @@ task keep_time {
     ticks_due += elapsed * F64(ticks_per_second)
     ticks = ticks_due.floor().to_int_clamped()
     ticks_due -= F64(ticks)
-    keeper.run(ticks)
+    if elapsed > 0.0 { keeper.run(ticks) }
   })
 }
