@@ -24,10 +24,10 @@ view Page() {
       </hgroup>
       <PaceButtons/>
     </header>
-    if keeper.rescued is some(count) {
+    if keeper.notice.is_showing {
       <div class="alert warning rescue" role="alert">
-        <p>{words.rescue(count, keeper.rescued_cloths)}</p>
-        <button class="small" on.click={keeper.dismiss_rescue()}>"Dismiss"</button>
+        <p>{words.rescue(keeper.notice.skeins, keeper.notice.cloths)}</p>
+        <button class="small" on.click={keeper.dismiss_notice()}>"Dismiss"</button>
       </div>
     }
     <div class="room">

@@ -1,58 +1,31 @@
 // The farm that's on the page, and the copy that the browser keeps.
 import browser
-import json { Json }
 import storage
 import widgets/toasts
 import ./rules/cocoon { Skein }
-import ./rules/damage {
-  has_every_piece_in, is_workable, largest_count, readable_cleared, readable_cloths,
-  readable_skeins,
-}
+import ./rules/damage { readable_cleared, readable_cloths, readable_skeins }
 import ./rules/farm { Farm }
 import ./rules/loom { Cloth }
 import ./rules/opening { opening_farm }
 import ./rules/refusal { Refusal }
 import ./rules/stock { stock_of }
+import ./save { Notice, Save }
+import ./save_slot { save_slot }
 import ./timekeeper
 
-// Each change raises the revision, so that a tab can tell when it has fallen behind.
-data Save { revision: Int = 0, farm: Farm? = none, rescued: Size? = none, rescued_cloths: Size = 0 }
-Save is Json
-
-const save_key = "silk-room"
-
-// The page never saves without a room, so a save that has none is damaged.
-fn read_save(text: Str) -> Save? {
-  found = try json.try_decode<Save>(text)
-  room = try found.farm
-  is_whole =
-    found.revision <= largest_count and is_workable(room) and has_every_piece_in(room, text)
-  if is_whole { found } else { none }
-}
-
-live saved = storage.slot(
-  save_key,
-  Save {},
-  from_text: read_save,
-  shows_notice: false,
-  on.outside_change: hear_save(),
-)
-
+live saved = save_slot(on.outside_change: hear_save())
 live marks = storage.watch(timekeeper.mark_key, on.outside_change: catch_up())
 pub live is_unsaved = @saved.has_failed
 
-var revision = @saved.value.revision
-pub var farm = saved_room() else opening_farm()
+var revision = @saved.latest.revision
+pub var farm = @saved.farm() else opening_farm()
+pub var notice = @saved.latest.notice()
 
 // The farm changes at every tick and these seldom do, so the stock isn't counted again each time.
 live shelved = @farm.skeins
 pub live loom = @farm.loom
 live cuts = @loom.cuts()
 pub live stock = stock_of(@shelved, @cuts)
-
-// How many skeins and cloths were rescued from a damaged save, until the notice is dismissed.
-pub var rescued = @saved.value.rescued
-pub var rescued_cloths = @saved.value.rescued_cloths
 
 var has_run_unsaved = false
 
@@ -69,28 +42,9 @@ pub fn run(ticks: Int) {
   @has_run_unsaved = true
 }
 
-// A window that has been open since before there was a loom drops it from each save. The slot there
-// keeps the last text that had one.
-fn saved_room() -> Farm? {
-  room = try @saved.value.farm
-  replaced = Storage.get(:local, "{save_key}.replaced") else return room
-  if Storage.get(:local, save_key)?.contains(`"loom"`) == true { return room }
-  earlier = read_save(replaced)?.farm else return room
-  room.with_loom(earlier.loom) else room
-}
-
-// After a failed save the slot no longer hears other tabs. `change` then goes on failing if one of
-// them has saved, where `set` would erase its work.
 fn save(step: Int = 1) {
   @revision += step
-  latest = Save {
-    revision: @revision,
-    farm: @farm,
-    rescued: @rescued,
-    rescued_cloths: @rescued_cloths,
-  }
-
-  @saved.change(it => it = copy latest)
+  @saved.write(Save(@revision, @farm, @notice))
 }
 
 // Takes up what another tab has done, which this one's next save would otherwise erase. A window
@@ -99,14 +53,13 @@ fn catch_up() {
   timekeeper.give_way_if_replaced()
   @saved.read_again()
   undo_needless_rescue()
-  is_behind = not timekeeper.is_here or @saved.value.revision > @revision
-  if damaged_text() is some(text) {
+  is_behind = not timekeeper.is_here or @saved.latest.revision > @revision
+  if @saved.damaged_text() is some(text) {
     take_up_damaged(text)
-  } else if is_behind and saved_room() is some(latest) {
+  } else if is_behind and @saved.farm() is some(latest) {
     @farm = latest
-    @revision = @saved.value.revision
-    @rescued = @saved.value.rescued
-    @rescued_cloths = @saved.value.rescued_cloths
+    @revision = @saved.latest.revision
+    @notice = @saved.latest.notice()
   }
 }
 
@@ -115,11 +68,9 @@ fn catch_up() {
 // here, this puts it back.
 fn hear_save() {
   catch_up()
-  is_overwritten = timekeeper.is_here and @saved.value.farm is some(other) and other != @farm
-  if is_overwritten and (timekeeper.has_followed or has_been_damaged()) { save() }
+  is_overwritten = timekeeper.is_here and @saved.latest.farm is some(other) and other != @farm
+  if is_overwritten and (timekeeper.has_followed or @saved.has_been_damaged()) { save() }
 }
-
-fn has_been_damaged() -> Bool { Storage.get(:local, "{save_key}.unread") is not none }
 
 // These come before the page's own handlers. A screen reader may send a click with no press.
 task take_over_when_used {
@@ -135,11 +86,7 @@ fn take_over() {
 }
 
 task rescue_on_opening {
-  if @saved.is_unreadable { rescue() }
-}
-
-fn damaged_text() -> Text? {
-  if @saved.is_unreadable { Storage.get(:local, save_key) } else { none }
+  if @saved.damaged_text() is some(text) { rescue(text) }
 }
 
 // A room that's open is better than a rescued one, unless a rescue would add to its shelf. It may
@@ -147,7 +94,7 @@ fn damaged_text() -> Text? {
 fn take_up_damaged(text: Str) {
   skeins = readable_skeins(text)
   if would_add(skeins, readable_cloths(text)) {
-    if timekeeper.is_here { rescue() }
+    if timekeeper.is_here { rescue(text) }
     return
   }
 
@@ -167,9 +114,9 @@ fn would_add(skeins: [Skein], cloths: [Cloth]) -> Bool {
 // A window that opens on a damaged save rescues it as revision 1, maybe before this one has noticed
 // the damage. Until that room has been played in, this one is still the better.
 fn undo_needless_rescue() {
-  (room, count) = (@saved.value.farm else return, @saved.value.rescued else return)
-  is_anothers = @revision != 1 or @rescued != count
-  if @saved.value.revision == 1 and is_anothers and not would_add(room.skeins, room.loom.cloths) {
+  (room, count) = (@saved.latest.farm else return, @saved.latest.rescued else return)
+  is_anothers = @revision != 1 or not @notice.is_showing or @notice.skeins != count
+  if @saved.latest.revision == 1 and is_anothers and not would_add(room.skeins, room.loom.cloths) {
     @farm.clear_away(room.cleared)
     @revision = max(@revision, 1)
     save()
@@ -177,8 +124,7 @@ fn undo_needless_rescue() {
 }
 
 // The slot keeps the damaged text, under another key, as the new room is saved.
-fn rescue() {
-  text = damaged_text() else ""
+fn rescue(text: Str) {
   found = readable_skeins(text)
   cleared = Set.of(@farm.cleared + readable_cleared(text, found)).keys()
   skeins = @farm.skeins + found
@@ -187,22 +133,14 @@ fn rescue() {
     @farm = Farm.rescued(skeins, cloths: cloths, cleared: cleared)
   }
 
-  @rescued = @farm.skeins.size
-  @rescued_cloths = @farm.loom.cloths.size
+  @notice = Notice { is_showing: true, skeins: @farm.skeins.size, cloths: @farm.loom.cloths.size }
   save()
 }
 
-pub fn dismiss_rescue() {
+pub fn dismiss_notice() {
   catch_up()
-  @rescued = none
+  @notice.is_showing = false
   save()
-}
-
-// The warning that stays is on the shelf, which is usually out of sight.
-task warn_of_failed_save {
-  run while @is_unsaved
-
-  toasts.show("This tab has stopped saving the room.", kind: :warning)
 }
 
 // Time passes for every frame, and is only saved now and then, and as the tab is hidden or left.

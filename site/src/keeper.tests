@@ -1,3 +1,4 @@
+import json
 import test_tabs { BrowserTab, css, wait }
 import ./helpers/driving {
   meals_of, open_paused_room, open_room, open_save, status_of, text_of, unwind,
