@@ -3,8 +3,9 @@ import json { Json }
 import ./rules/damage { has_every_piece_in, is_workable, largest_count }
 import ./rules/farm { Farm }
 
-// The revision puts a room's saves in order, so that a window can tell when it has fallen behind.
-// The last two fields are the notice.
+// The revision says how far a room has got, so that a window can tell when it has fallen behind. It
+// starts from 0, and each change that's saved raises it. precedence.stet has the one save that
+// isn't a change, and lowers it. The last two fields are the notice.
 pub data Save {
   revision: Int = 0,
   farm: Farm? = none,
@@ -25,6 +26,10 @@ pub fn Save.new(revision: Int, farm: Farm, notice: Notice) -> Save {
 pub fn Save.notice(self) -> Notice {
   Notice { is_showing: @rescued is not none, skeins: @rescued else 0, cloths: @rescued_cloths }
 }
+
+// A page that opens on damage starts a room afresh, so its rescue is that room's first save. Any
+// play would have made another.
+pub fn Save.is_unplayed_rescue(self) -> Bool { @revision == 1 and @rescued is not none }
 
 // This is none if the text is damaged. The page never saves without a farm, so that's damage too.
 pub fn read_save(text: Str) -> Save? {

@@ -68,6 +68,15 @@ fn is_workable_thread(thread: [Stretch]) -> Bool {
 
 fn is_in_room(point: Point) -> Bool { 0 <= point.x <= room_width and 0 <= point.y <= room_height }
 
+// A new room with the skeins and cloths of an open room and of a damaged save, if either has any.
+pub fn rescued_farm(open: Farm, text: Str) -> Farm? {
+  found = readable_skeins(text)
+  (skeins, cloths) = (open.skeins + found, open.loom.cloths + readable_cloths(text))
+  if skeins.is_empty() and cloths.is_empty() { return none }
+  cleared = Set.of(open.cleared + readable_cleared(text, found)).keys()
+  Farm.rescued(skeins, cloths: cloths, cleared: cleared)
+}
+
 // Each skein that can be read by itself, in order.
 pub fn readable_skeins(text: Str) -> List<Skein> { readable<Skein>(text).filter(is_workable_skein) }
 
