@@ -8,6 +8,7 @@ import ./art/tags { owner_at }
 import ./bodies
 import ./close_up
 import ./feeding
+import ./grip { grip }
 import ./keeper
 import ./rules/family { Family, Name }
 import ./rules/frame
@@ -24,7 +25,6 @@ const longest_gap = 1s
 data Run { silkworm: Name, last_on_screen: Vector }
 
 data Press {
-  pointer_id: Int,
   start_on_screen: Vector,
   start: Vector,
   end: Vector,
@@ -33,27 +33,28 @@ data Press {
   is_drag: Bool = false,
 }
 
-var press: Press? = none
+live press = grip<Press>(on.leave: @pointer = none)
 var run: Run? = none
 var pointer_on_screen = Vector {}
 
 // Where the pointer is in the room, if it's there at all.
 pub var pointer: Vector? = none
 
-pub live target = if @press is none and @pointer is some(at) {
+pub live target = if @press.held is none and @pointer is some(at) {
   target_at(at, favored: favored_at(at, @pointer_on_screen))
 } else {
   Target.nothing
 }
 
-pub live carried_leaf: Stalk? = match @press {
+pub live carried_leaf: Stalk? = match @press.held {
   some(Press { target: :leaf(stalk), is_drag: true, .. }) if keeper.farm.tree.has_leaf(stalk) =>
     stalk
   else => none
 }
 
 // A finger on a leaf is there to carry it. Anywhere else on the tree, it scrolls the page.
-pub live is_holding_leaf = @press?.target is some(:leaf(stalk)) and keeper.farm.tree.has_leaf(stalk)
+pub live is_holding_leaf =
+  @press.held?.target is some(:leaf(stalk)) and keeper.farm.tree.has_leaf(stalk)
 
 // Whoever a tap would feed, or the leaf that's being carried.
 pub live recipient: Family? = if @aimed_at is :silkworm(family) { family } else { none }
@@ -68,7 +69,7 @@ live aimed_at = if @carried_leaf is not none and @pointer is some(at) {
 pub live new_twig: Twig? = twig_being_drawn()
 
 fn twig_being_drawn() -> Twig? {
-  held = try @press
+  held = try @press.held
   if not held.is_drag or not frame.contains(held.start.point()) { return none }
   Twig { from: held.start.point(), to: frame.keep_inside(held.end.point()) }
 }
@@ -118,39 +119,28 @@ fn in_pane(pane: Pane, event: PointerEvent) -> Vector {
 }
 
 pub fn down(event: PointerEvent) {
-  if event.button != 0 or is_second_finger(event) { return }
   start = locate(event) else return
-  (@pointer, @pointer_on_screen) = (start, on_screen(event))
   favored = favored_at(start, on_screen(event))
-  @press = Press {
-    pointer_id: event.id,
-    start_on_screen: on_screen(event),
-    start,
-    end: start,
-    target: target_at(start, favored: favored),
-    favored,
-  }
+  under = target_at(start, favored: favored)
+  pressed = Press { start_on_screen: on_screen(event), start, end: start, target: under, favored }
+  if @press.take_hold(event, pressed) { (@pointer, @pointer_on_screen) = (start, on_screen(event)) }
 }
 
 pub fn move(event: PointerEvent) {
-  if is_second_finger(event) { return }
+  if @press.is_second_finger(event) { return }
   (@pointer, @pointer_on_screen) = (locate(event), on_screen(event))
-  if edit @press is some(held) {
-    held.end = if held.start.x < stand_pane.left {
-      in_pane(tree_pane, event)
-    } else {
-      in_pane(stand_pane, event)
-    }
-
-    if (on_screen(event) - held.start_on_screen).length() > tap_radius { held.is_drag = true }
-  }
+  held = @press.held else return
+  pane = if held.start.x < stand_pane.left { tree_pane } else { stand_pane }
+  has_strayed = (on_screen(event) - held.start_on_screen).length() > tap_radius
+  @press.update(Press { ..held, end: in_pane(pane, event), is_drag: held.is_drag or has_strayed })
 }
 
 pub fn up(event: PointerEvent) {
-  if is_second_finger(event) { return }
+  if @press.is_second_finger(event) { return }
   move(event)
   drawn = twig_being_drawn()
-  held = @press.take() else return
+  held = @press.held else return
+  @press.let_go(event)
   if drawn is some(twig) {
     keeper.attempt(it => it.add_twig(twig.from, twig.to))
   } else if held.is_drag {
@@ -164,13 +154,12 @@ pub fn up(event: PointerEvent) {
 }
 
 pub fn leave() {
-  if @press is none { @pointer = none }
+  if @press.held is none { @pointer = none }
 }
 
-pub fn cancel() { (@press, @pointer) = (none, none) }
-
-fn is_second_finger(event: PointerEvent) -> Bool {
-  @press is some(held) and held.pointer_id != event.id
+pub fn cancel() {
+  @press.cancel()
+  @pointer = none
 }
 
 fn tap(tapped: Target) {
@@ -187,13 +176,5 @@ fn drop(dragged: Target) {
   end = @pointer else return
   if dragged is :leaf(stalk) and target_at(end) is :silkworm(family) {
     feeding.feed(family, stalk, end)
-  }
-}
-
-// A button that's let go in another window is never reported.
-task cancel_on_leaving {
-  loop {
-    await Window.wait_for(["blur"])
-    cancel()
   }
 }

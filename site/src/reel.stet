@@ -6,6 +6,7 @@ import ./art/brush { shortest_turn, xy }
 import ./art/wheel { draw_reeling, hub, reel_pane }
 import ./close_up
 import ./frames { each_frame }
+import ./grip { grip }
 import ./keeper
 import ./painting { Painting }
 import ./ribbon { Ribbon }
@@ -36,14 +37,13 @@ pub view ReelDialog(spinner: Name) {
   </dialog.Dialog>
 }
 
-// The pointer that's turning the reel, and the direction to it from the hub.
-data Grip { pointer_id: Int, direction: F64 }
-
 view Reel(cocoon: Cocoon) {
   var turn = 0.0
   var eights_due = 0.0
   var is_winding = false
-  var grip: Grip? = none
+
+  // It remembers the direction from the hub to the pointer.
+  live handle = grip<F64>()
 
   fn wind(angle: F64) {
     @turn += angle
@@ -53,30 +53,12 @@ view Reel(cocoon: Cocoon) {
     if count > 0 { keeper.attempt(it => it.unwind(cocoon.spinner, count)) }
   }
 
-  fn take_hold(event: PointerEvent) {
-    is_second_finger = @grip is some(held) and held.pointer_id != event.id
-    if event.button == 0 and not is_second_finger { @grip = grip_of(event) }
-  }
-
   // Circling either way winds thread on, since it can't go back on the cocoon.
   fn crank(event: PointerEvent) {
-    before = @grip else return
-    if before.pointer_id != event.id { return }
-    now = grip_of(event)
-    @grip = now
-    wind(shortest_turn(now.direction - before.direction).abs())
-  }
-
-  fn let_go(event: PointerEvent) {
-    if @grip?.pointer_id == event.id { @grip = none }
-  }
-
-  // A button that's let go in another window is never reported.
-  task let_go_on_leaving {
-    loop {
-      await Window.wait_for(["blur"])
-      @grip = none
-    }
+    before = @handle.held_by(event) else return
+    now = direction_from_hub(event)
+    @handle.update(now)
+    wind(shortest_turn(now - before).abs())
   }
 
   task wind_by_itself {
@@ -98,10 +80,10 @@ view Reel(cocoon: Cocoon) {
     pane={reel_pane}
     subject={(@turn, cocoon.unwound)}
     on.paint={draw_reeling(value, cocoon, @turn)}
-    on.pointerdown={take_hold(event)}
+    on.pointerdown={@handle.take_hold(event, direction_from_hub(event))}
     on.pointermove={crank(event)}
-    on.pointerup={let_go(event)}
-    on.pointercancel={let_go(event)}
+    on.pointerup={@handle.let_go(event)}
+    on.pointercancel={@handle.let_go(event)}
   />
   <Ribbon class="spun" title="Spun" stripes={stripes_of(cocoon.eights)} full_length={spun}/>
   <Ribbon class="unwound" title="Unwound" stripes={cocoon.skein().stripes} full_length={spun}/>
@@ -113,7 +95,7 @@ view Reel(cocoon: Cocoon) {
   </footer>
 }
 
-fn grip_of(event: PointerEvent) -> Grip {
+fn direction_from_hub(event: PointerEvent) -> F64 {
   at = xy(event.x, event.y) * (reel_pane.width / event.width)
-  Grip { pointer_id: event.id, direction: (at - hub).angle() }
+  (at - hub).angle()
 }

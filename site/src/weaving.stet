@@ -5,6 +5,7 @@ import ./art/shuttle { draw_loom }
 import ./close_up
 import ./cloths { Sources }
 import ./frames { each_frame }
+import ./grip { grip }
 import ./keeper
 import ./painting { Painting }
 import ./planner
@@ -18,13 +19,14 @@ const seconds_to_weave = 8.0
 // How far a drag has to go to be a throw, as a share of the picture's width.
 const stroke_length = 0.25
 
-// The pointer that has the shuttle, where its stroke began, and which way it last threw, if it has.
-data Grip { pointer_id: Int, from: F64, last_direction: F64 = 0.0 }
+// Where a stroke began, which way the last one threw, if there was one, and how far the shuttle has
+// gone across, from 0 to 1.
+data Stroke { from: F64, last_direction: F64 = 0.0, travel: F64 = 0.0 }
 
 pub view Weaving(work: Work) {
   var is_weaving = false
-  var grip: Grip? = none
-  var travel = 0.0
+  live shuttle = grip<Stroke>()
+  live travel = @shuttle.held?.travel else 0.0
 
   // Another window may have put a different piece on the loom, which this one hasn't yet shown.
   fn throw(count: Size) {
@@ -34,37 +36,17 @@ pub view Weaving(work: Work) {
     }
   }
 
-  fn take_hold(event: PointerEvent) {
-    is_second_finger = @grip is some(held) and held.pointer_id != event.id
-    if event.button == 0 and not is_second_finger {
-      @grip = Grip { pointer_id: event.id, from: event.x }
-    }
-  }
-
   // A stroke either way is one throw, however long it is, and the next has to come back.
   fn slide(event: PointerEvent) {
-    held = @grip else return
-    if held.pointer_id != event.id { return }
-    stroke = (event.x - held.from) / (event.width * stroke_length)
-    if stroke * held.last_direction > 0.0 {
-      (@grip, @travel) = (Grip { ..held, from: event.x }, 0.0)
-    } else if stroke.abs() < 1.0 {
-      @travel = stroke.abs()
+    stroke = @shuttle.held_by(event) else return
+    reach = (event.x - stroke.from) / (event.width * stroke_length)
+    if reach * stroke.last_direction > 0.0 {
+      @shuttle.update(Stroke { from: event.x, last_direction: stroke.last_direction })
+    } else if reach.abs() < 1.0 {
+      @shuttle.update(Stroke { ..stroke, travel: reach.abs() })
     } else {
-      (@grip, @travel) = (Grip { ..held, from: event.x, last_direction: stroke }, 0.0)
+      @shuttle.update(Stroke { from: event.x, last_direction: reach })
       throw(1)
-    }
-  }
-
-  fn let_go(event: PointerEvent) {
-    if @grip?.pointer_id == event.id { (@grip, @travel) = (none, 0.0) }
-  }
-
-  // A button that's let go in another window is never reported.
-  task let_go_on_leaving {
-    loop {
-      await Window.wait_for(["blur"])
-      (@grip, @travel) = (none, 0.0)
     }
   }
 
@@ -91,10 +73,10 @@ pub view Weaving(work: Work) {
       pane={cloth_pane}
       subject={(work.rows, @travel)}
       on.paint={draw_loom(value, work, @travel)}
-      on.pointerdown={take_hold(event)}
+      on.pointerdown={@shuttle.take_hold(event, Stroke { from: event.x, travel: @travel })}
       on.pointermove={slide(event)}
-      on.pointerup={let_go(event)}
-      on.pointercancel={let_go(event)}
+      on.pointerup={@shuttle.let_go(event)}
+      on.pointercancel={@shuttle.let_go(event)}
     />
     <div class="details">
       <p class="progress" role="status" aria-busy={@is_weaving}>
