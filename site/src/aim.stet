@@ -17,6 +17,10 @@ import ./rules/twig { Twig }
 
 pub type Target = leaf(Stalk) | silkworm(Family) | cocoon(Name) | twig(Twig) | cloth | nothing
 
+pub fn Target.silkworm_family(self) -> Family? {
+  if self is :silkworm(family) { family } else { none }
+}
+
 // The room as it's drawn. The seats and the tags go from the back to the front.
 pub data Sight { farm: read Farm, bodies: [Body], seats: [Seat], tags: [Tag] }
 

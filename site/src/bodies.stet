@@ -15,6 +15,9 @@ pub var all = keeper.farm.worms.map(worm => Body.resting(worm))
 
 pub live tray_tags = name_tags(keeper.farm.worms, @all, @frame_tags)
 
+// These go from the back to the front.
+pub live tags = @tray_tags + @frame_tags
+
 var last_moved = clock.seconds
 
 pub fn catch_up() {

@@ -4,7 +4,6 @@ import page
 import ./aim { Sight, Target }
 import ./art/brush { Pane, Vector, xy }
 import ./art/room { stand_pane, tree_pane }
-import ./art/tags { owner_at }
 import ./bodies
 import ./close_up
 import ./feeding
@@ -14,34 +13,19 @@ import ./rules/family { Family, Name }
 import ./rules/frame
 import ./rules/tree { Stalk }
 import ./rules/twig { Twig }
+import ./taps { Spot }
 
-// A press that strays by no more of the screen's pixels than this is a tap.
-const tap_radius = 10.0
-
-// A tap on a silkworm's tag may shrink it or move it. So it begins a run of taps, which lasts while
-// each is within this time and `tap_radius` of the one before, and which favors that silkworm.
-const longest_gap = 1s
-
-data Run { silkworm: Name, last_on_screen: Vector }
-
-data Press {
-  start_on_screen: Vector,
-  start: Vector,
-  end: Vector,
-  target: Target,
-  favored: Name?,
-  is_drag: Bool = false,
-}
+// The target and the favored silkworm are as they were when it began.
+data Press { start: Spot, end: Vector, target: Target, favored: Name?, is_drag: Bool = false }
 
 live press = grip<Press>(on.leave: @pointer = none)
-var run: Run? = none
-var pointer_on_screen = Vector {}
 
-// Where the pointer is in the room, if it's there at all.
-pub var pointer: Vector? = none
+// Where the pointer is, if it's over the room at all.
+pub var pointer: Spot? = none
 
-pub live target = if @press.held is none and @pointer is some(at) {
-  target_at(at, favored: favored_at(at, @pointer_on_screen))
+// What a tap would land on. It's nothing while the pointer is pressed.
+pub live hovered = if @press.held is none and @pointer is some(spot) {
+  target_at(spot, favored: taps.favored_at(spot))
 } else {
   Target.nothing
 }
@@ -56,13 +40,11 @@ pub live carried_leaf: Stalk? = match @press.held {
 pub live is_holding_leaf =
   @press.held?.target is some(:leaf(stalk)) and keeper.farm.tree.has_leaf(stalk)
 
-// Whoever a tap would feed, or the leaf that's being carried.
-pub live recipient: Family? = if @aimed_at is :silkworm(family) { family } else { none }
-
-live aimed_at = if @carried_leaf is not none and @pointer is some(at) {
-  target_at(at)
+// Whoever the carried leaf would be dropped on, or else a tap would go to.
+pub live lit_silkworm = if @carried_leaf is not none and @pointer is some(spot) {
+  target_at(spot).silkworm_family()
 } else {
-  @target
+  @hovered.silkworm_family()
 }
 
 // The twig that a drag across the frame would put up.
@@ -70,42 +52,24 @@ pub live new_twig: Twig? = twig_being_drawn()
 
 fn twig_being_drawn() -> Twig? {
   held = try @press.held
-  if not held.is_drag or not frame.contains(held.start.point()) { return none }
-  Twig { from: held.start.point(), to: frame.keep_inside(held.end.point()) }
+  if not held.is_drag or not frame.contains(held.start.in_room.point()) { return none }
+  Twig { from: held.start.in_room.point(), to: frame.keep_inside(held.end.point()) }
 }
 
-fn target_at(at: Vector, favored: Name? = none) -> Target {
-  tags = bodies.tray_tags + bodies.frame_tags
-  sight = Sight { farm: keeper.farm, bodies: bodies.all, seats: bodies.hanging, tags }
-  sight.target_at(at, favored: favored)
-}
-
-// The silkworm whose run a tap here would begin or go on with. Her egg doesn't inherit it.
-fn favored_at(at: Vector, pixel: Vector) -> Name? {
-  if owner_at(bodies.tray_tags + bodies.frame_tags, at) is some(:silkworm(family)) {
-    return keeper.farm.worm(family).name
-  }
-
-  Run { silkworm, last_on_screen } = try @run
-  is_near = (pixel - last_on_screen).length() <= tap_radius
-  if is_near and keeper.farm.worm(silkworm.family).name == silkworm { silkworm } else { none }
-}
-
-action note_tap(tapped: Press) {
-  restart if running
-
-  @run = tapped.favored.map(silkworm => Run { silkworm, last_on_screen: tapped.start_on_screen })
-  await sleep(longest_gap)
-  @run = none
+fn target_at(spot: Spot, favored: Name? = none) -> Target {
+  sight = Sight { farm: keeper.farm, bodies: bodies.all, seats: bodies.hanging, tags: bodies.tags }
+  sight.target_at(spot.in_room, favored: favored)
 }
 
 fn on_screen(event: PointerEvent) -> Vector { xy(event.client_x, event.client_y) }
 
 // A leaf may be dragged from one pane to the other, however they're laid out.
-fn locate(event: PointerEvent) -> Vector? {
+fn locate(event: PointerEvent) -> Spot? {
   for pane in [stand_pane, tree_pane] {
     at = in_pane(pane, event)
-    if 0.0 <= at.x - pane.left <= pane.width and 0.0 <= at.y <= pane.height { return at }
+    if 0.0 <= at.x - pane.left <= pane.width and 0.0 <= at.y <= pane.height {
+      return Spot { in_room: at, on_screen: on_screen(event) }
+    }
   }
 
   none
@@ -120,19 +84,18 @@ fn in_pane(pane: Pane, event: PointerEvent) -> Vector {
 
 pub fn down(event: PointerEvent) {
   start = locate(event) else return
-  favored = favored_at(start, on_screen(event))
-  under = target_at(start, favored: favored)
-  pressed = Press { start_on_screen: on_screen(event), start, end: start, target: under, favored }
-  if @press.take_hold(event, pressed) { (@pointer, @pointer_on_screen) = (start, on_screen(event)) }
+  favored = taps.favored_at(start)
+  pressed = Press { start, end: start.in_room, target: target_at(start, favored: favored), favored }
+  if @press.take_hold(event, pressed) { @pointer = start }
 }
 
 pub fn move(event: PointerEvent) {
   if @press.is_second_finger(event) { return }
-  (@pointer, @pointer_on_screen) = (locate(event), on_screen(event))
+  @pointer = locate(event)
   held = @press.held else return
-  pane = if held.start.x < stand_pane.left { tree_pane } else { stand_pane }
-  has_strayed = (on_screen(event) - held.start_on_screen).length() > tap_radius
-  @press.update(Press { ..held, end: in_pane(pane, event), is_drag: held.is_drag or has_strayed })
+  pane = if held.start.in_room.x < stand_pane.left { tree_pane } else { stand_pane }
+  is_drag = held.is_drag or not held.start.is_near(on_screen(event))
+  @press.update(Press { ..held, end: in_pane(pane, event), is_drag })
 }
 
 pub fn up(event: PointerEvent) {
@@ -147,7 +110,7 @@ pub fn up(event: PointerEvent) {
     drop(held.target)
   } else {
     tap(held.target)
-    note_tap(held)
+    taps.note_tap(held.start, held.favored)
   }
 
   if event.touch { @pointer = none }
@@ -175,6 +138,6 @@ fn tap(tapped: Target) {
 fn drop(dragged: Target) {
   end = @pointer else return
   if dragged is :leaf(stalk) and target_at(end) is :silkworm(family) {
-    feeding.feed(family, stalk, end)
+    feeding.feed(family, stalk, end.in_room)
   }
 }

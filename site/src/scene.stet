@@ -19,8 +19,8 @@ import ./painting { Painting }
 
 live vacated = bodies.hanging.filter(seat => not seat.is_inhabited())
 live on_frame = (keeper.farm.frame.twigs, @vacated)
-live in_motion = (clock.seconds, feeding.flying, hand.target, hand.new_twig, @carried_at)
-live carried_at = if hand.carried_leaf is none { none } else { hand.pointer }
+live in_motion = (clock.seconds, feeding.flying, hand.hovered, hand.new_twig, @carried_at)
+live carried_at = if hand.carried_leaf is none { none } else { hand.pointer?.in_room }
 
 pub view TreePane() {
   live leaves = keeper.farm.tree.leaf_count().with_noun("leaf", "leaves")
@@ -65,8 +65,8 @@ pub view StandPane() {
 view Touchable(pane: Pane, children: view(), ...div) {
   <div
     class="pane"
-    class.pointing={hand.target is not :cloth | :nothing}
-    class.drawing={hand.target == :cloth or hand.new_twig is not none}
+    class.pointing={hand.hovered is not :cloth | :nothing}
+    class.drawing={hand.hovered == :cloth or hand.new_twig is not none}
     class.carrying={hand.carried_leaf is not none}
     on.pointerdown={hand.down(event)}
     on.pointermove={hand.move(event)}
@@ -103,19 +103,19 @@ fn paint_room(pen: Pen, pane: Pane) {
 }
 
 fn paint_tree(pen: Pen) {
-  lit = if hand.target is :leaf(stalk) { some(stalk) } else { none }
+  lit = if hand.hovered is :leaf(stalk) { some(stalk) } else { none }
   mulberry.draw_tree(pen, keeper.farm.tree, clock.seconds, lit: lit, carried: hand.carried_leaf)
   paint_loose_leaves(pen)
 }
 
 fn paint_stand(pen: Pen) {
   bodies.catch_up()
-  if hand.recipient is some(family) {
+  if hand.lit_silkworm is some(family) {
     draw_highlight(pen, keeper.farm.worm(family), bodies.all[Int(family)])
   }
 
   stand.draw_corners(pen, keeper.farm, hand.new_twig)
-  if hand.target is :twig(twig) { draw_take_down_mark(pen, twig) }
+  if hand.hovered is :twig(twig) { draw_take_down_mark(pen, twig) }
   stand.draw_living_things(
     pen, keeper.farm, bodies.hanging, bodies.all, feeding.flying, clock.seconds,
   )
