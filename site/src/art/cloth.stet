@@ -2,6 +2,7 @@
 import browser
 import math { pi }
 import ../rules/piece { Crossing, Kind, Piece, Silk, Weave }
+import ./backdrop { draw_backdrop, draw_caption }
 import ./brush {
   Pane, Pen, Vector, blend, block, drawn_at, oval, shade, stroke, trace_oval, wobble, xy,
 }
@@ -30,22 +31,14 @@ pub fn spread_of(kind: Kind, canvas_width: F64) -> Spread {
 }
 
 pub fn draw_cloth(pen: Pen, piece: Piece, caption: Str = "") {
-  draw_backing(pen)
+  draw_backdrop(pen, cloth_pane)
   if not piece.has_its_silk() {
     spread = spread_of(piece.kind, max(F64(pen.canvas.width), 1.0))
     block(pen, spread.corner, spread.size, "#e9dfc81c")
   }
 
   draw_piece(pen, piece, piece.kind.rows)
-  pen.font = "italic 17px 'Iowan Old Style', Palatino, Georgia, serif"
-  pen.text_align = :center
-  pen.fill_style = "#e9dfc8"
-  pen.fill_text(caption, center.x, 587)
-}
-
-pub fn draw_backing(pen: Pen) {
-  pen.fill_style = blend(pen, xy(0, 0), xy(0, cloth_pane.height), ["#182040", "#2e3d68"])
-  pen.fill_rect(0, 0, cloth_pane.width + 1.0, cloth_pane.height + 1.0)
+  draw_caption(pen, cloth_pane, caption, font_size: 17, baseline: 587)
 }
 
 // Below this many rows, the warp is bare.

@@ -3,8 +3,8 @@ import browser
 import math { pi }
 import ../rules/stock { Stock }
 import ../rules/thread { Stretch, length }
+import ./backdrop { draw_backdrop, draw_caption }
 import ./brush { Pane, Pen, Vector, blend, drawn_at, oval, wobble, xy }
-import ./wheel { draw_backcloth }
 
 pub const hank_pane = Pane { width: 720.0, height: 360.0 }
 
@@ -29,7 +29,7 @@ fn twist_of(stock: Stock) -> Twist {
 }
 
 pub fn draw_hank(pen: Pen, stock: Stock, caption: Str = "") {
-  draw_backcloth(pen)
+  draw_backdrop(pen, hank_pane)
   for i in 0..6 {
     oval(pen, xy(360, 272), 300.0 - 24.0 * F64(i), 16.0 - 2.0 * F64(i), "#0a0e2214")
   }
@@ -42,10 +42,7 @@ pub fn draw_hank(pen: Pen, stock: Stock, caption: Str = "") {
     for crossing in 0..=twist.crossings { draw_ply(pen, twist, crossing, direction, dyes) }
   }
 
-  pen.font = "italic 22px 'Iowan Old Style', Palatino, Georgia, serif"
-  pen.text_align = :center
-  pen.fill_style = "#e9dfc8"
-  pen.fill_text(caption, 360, 328)
+  draw_caption(pen, hank_pane, caption, font_size: 22, baseline: 328)
 }
 
 fn stripe_paint(pen: Pen, stripes: [Stretch]) -> CanvasGradient {

@@ -2,14 +2,15 @@
 import browser
 import ../rules/loom { Work }
 import ../rules/thread { Dye }
+import ./backdrop { draw_backdrop }
 import ./brush { Pen, Vector, blend, block, drawn_at, fill, line, oval, shade, xy }
-import ./cloth { Spread, draw_backing, draw_piece, spread_of }
+import ./cloth { Spread, cloth_pane, draw_piece, spread_of }
 
 const wood = "#b9854f"
 
 // `travel` goes from 0 to 1 as the shuttle crosses.
 pub fn draw_loom(pen: Pen, work: Work, travel: F64) {
-  draw_backing(pen)
+  draw_backdrop(pen, cloth_pane)
   spread = spread_of(work.piece.kind, max(F64(pen.canvas.width), 1.0))
   draw_frame(pen, spread)
   draw_piece(pen, work.piece, work.rows)

@@ -3,6 +3,7 @@ import browser
 import math { tau }
 import ../rules/cocoon { Cocoon }
 import ../rules/thread { dye_at, length }
+import ./backdrop { draw_backdrop }
 import ./brush {
   Pane, Pen, blend, dot, drawn_at, line, oval, shade, stroke, toward, trace_oval, wobble, xy,
 }
@@ -19,7 +20,7 @@ const full_radius = 128.0
 
 // `turn` is how far the reel has been turned, in radians.
 pub fn draw_reeling(pen: Pen, cocoon: Cocoon, turn: F64) {
-  draw_backcloth(pen)
+  draw_backdrop(pen, reel_pane)
   draw_dish(pen)
   surface = surface_of(cocoon)
   bobbing = cocoon_center + xy(0, 3.0 * (turn * 3.0).sin()) - surface.center * cocoon_scale
@@ -31,11 +32,6 @@ pub fn draw_reeling(pen: Pen, cocoon: Cocoon, turn: F64) {
   loose_end = bobbing + point_on_eight(cocoon, surface, cocoon.unwound, turn) * cocoon_scale
   line(pen, loose_end, thread_guide, 1.6, next.dye.color)
   line(pen, thread_guide, hub + xy(0.2, -0.86) * radius, 1.6, next.dye.color)
-}
-
-pub fn draw_backcloth(pen: Pen) {
-  pen.fill_style = blend(pen, xy(0, 0), xy(0, reel_pane.height), ["#182040", "#2e3d68"])
-  pen.fill_rect(0, 0, reel_pane.width + 1.0, reel_pane.height + 1.0)
 }
 
 fn draw_dish(pen: Pen) {
