@@ -29,3 +29,11 @@ fn is_gone(shown: CloseUp) -> Bool {
     :cloth(name) => keeper.farm.loom.cloth_named(name) is none
   }
 }
+
+// The buttons under a skein or a cloth.
+pub view ShelvedFooter(on.save_picture) {
+  <footer>
+    <button class="ghost" on.click={await on.save_picture()}>"Save a picture"</button>
+    <button class="primary" autofocus on.click={look_away()}>"Put it on the shelf"</button>
+  </footer>
+}

@@ -2,55 +2,37 @@
 import browser
 import ./art/cloth { cloth_pane, draw_cloth, new_sheet }
 import ./art/brush { xy }
-import ./close_up
-import ./focus
+import ./close_up { ShelvedFooter }
 import ./keeper
 import ./painting { Painting, save_picture }
 import ./rules/loom { Cloth }
 import ./rules/piece { Piece, Side }
+import ./tiles { Tile, Tiles }
 import ./upright { Upright }
 import ./words
 
-// A cloth takes a while to paint, as a hank does.
-const cloths_at_a_time = 6
-
 pub view Cloths() {
-  var shown = cloths_at_a_time
   live cloths = keeper.loom.cloths
-  live newest = @cloths[max(@cloths.size - @shown, 0)..].reversed()
-
-  // The button goes with its last press, and hands the focus to the first cloth that it has shown.
-  fn show_older() {
-    first = @shown
-    @shown += cloths_at_a_time
-    if @cloths.size <= @shown { Window.focus_match(".cloths li button", first) }
-  }
 
   <section class="cloths" aria-label="Your cloths">
     <h2>"Your cloths"</h2>
-    <ul>
-      for cloth in @newest key cloth.name().text() {
-        <li>
-          <button
-            class="plain"
-            aria-label="Look at {cloth.name().text()}"
-            on.click={focus.open_close_up(event, :cloth(cloth.name()))}
-          >
-            <Painting
-              aria-hidden="true"
-              pane={cloth_pane}
-              subject={cloth}
-              on.paint={draw_cloth(value, cloth.piece)}
-            />
-            <strong>{cloth.name().text()}</strong>
-            <span>{cloth.piece.weave.label}</span>
-          </button>
-        </li>
+    <Tiles plural="cloths" items={@cloths} at_a_time={6} name={it => it.name().text()}>
+      view tile(cloth) {
+        <Tile
+          aria-label="Look at {cloth.name().text()}"
+          subject={:cloth(cloth.name())}
+          title={cloth.name().text()}
+          note={cloth.piece.weave.label}
+        >
+          <Painting
+            aria-hidden="true"
+            pane={cloth_pane}
+            subject={cloth}
+            on.paint={draw_cloth(value, cloth.piece)}
+          />
+        </Tile>
       }
-    </ul>
-    if @cloths.size > @shown {
-      <p><button on.click={show_older()}>"Show older cloths"</button></p>
-    }
+    </Tiles>
   </section>
 }
 
@@ -69,12 +51,7 @@ pub view ClothCloseUp(cloth: Cloth) {
       <p>"A {words.piece(cloth.piece)}, {words.size(cloth.piece.kind)}."</p>
       <Sources piece={cloth.piece}/>
     </div>
-    <footer>
-      <button class="ghost" on.click={await save_large_picture(cloth)}>"Save a picture"</button>
-      <button class="primary" autofocus on.click={close_up.look_away()}>
-        "Put it on the shelf"
-      </button>
-    </footer>
+    <ShelvedFooter on.save_picture={await save_large_picture(cloth)}/>
   </Upright>
 }
 

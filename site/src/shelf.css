@@ -1,16 +1,11 @@
+.shelf { --tile-width: 210px; --tile-shape: 2 }
 .shelf header { display: flex; flex-wrap: wrap; align-items: start; justify-content: space-between; gap: 6px 16px; margin-bottom: 10px }
 .shelf h2 { margin: 0; font-size: 1.4rem; font-weight: 500 }
 .shelf h2 small { display: inline-block; margin-left: 8px; font-size: 1rem; font-style: italic; color: var(--muted-foreground) }
 .hint { margin: 2px 0 0; font: italic 1rem var(--font-heading); color: var(--muted-foreground) }
-ul { margin: 0; padding: 0; list-style: none }
-.shelf ul { display: grid; grid-template-columns: repeat(auto-fill, minmax(210px, 1fr)); gap: 16px }
-.shelf li { margin: 0 }
-.shelf li button { display: grid; grid-template-columns: 100%; width: 100%; gap: 2px; text-align: start }
-.shelf :global(canvas) { width: 100%; aspect-ratio: 2; margin-bottom: 4px; border-radius: 12px }
-.shelf strong { font: 600 1.1rem var(--font-heading) }
-.shelf span { font-size: 0.85rem; color: var(--muted-foreground) }
+.on-loom { font-size: 0.85rem; color: var(--muted-foreground) }
 
-.legend { display: flex; flex-wrap: wrap; gap: 2px 14px; font-size: 0.85rem }
+.legend { display: flex; flex-wrap: wrap; gap: 2px 14px; margin: 0; padding: 0; list-style: none; font-size: 0.85rem }
 .legend li { display: flex; align-items: center; gap: 5px; margin: 0 }
 .legend i { width: 11px; height: 11px; border: 1px solid #0003; border-radius: 50% }
 

@@ -2,17 +2,15 @@
 import browser
 import widgets/dialog
 import ./art/hank { draw_hank, hank_pane }
-import ./close_up
+import ./close_up { ShelvedFooter }
 import ./focus
 import ./keeper
 import ./painting { Painting, save_picture }
 import ./ribbon { Ribbon }
 import ./rules/stock { Stock, shares_of, used_up }
 import ./rules/thread { length }
+import ./tiles { Tile, Tiles }
 import ./words
-
-// A hank takes a while to paint, so a long shelf is shown a row or two at a time.
-const skeins_at_a_time = 10
 
 live clearable = used_up(keeper.stock, keeper.loom)
 
@@ -33,16 +31,6 @@ action ask_to_clear() {
 }
 
 pub view Shelf() {
-  var shown = skeins_at_a_time
-  live newest = keeper.stock[max(keeper.stock.size - @shown, 0)..].reversed()
-
-  // The button goes with its last press, and hands the focus to the first skein that it has shown.
-  fn show_older() {
-    first = @shown
-    @shown += skeins_at_a_time
-    if keeper.stock.size <= @shown { Window.focus_match(".shelf li button", first) }
-  }
-
   <section class="shelf" aria-label="Your skeins">
     <header>
       <div>
@@ -69,32 +57,25 @@ pub view Shelf() {
         "or cloth that you want to keep."
       </p>
     }
-    <ul>
-      for stock in @newest key stock.skein.spinner.text() {
-        skein = stock.skein
-        <li>
-          <button
-            class="plain"
-            aria-label="Look at {skein.spinner.text()}'s skein"
-            on.click={focus.open_close_up(event, :silk(skein.spinner))}
-          >
-            <Painting
-              aria-hidden="true"
-              pane={hank_pane}
-              subject={stock}
-              on.paint={draw_hank(value, stock)}
-            />
-            <strong>{skein.spinner.text()}</strong>
-            <span>
-              {if stock.is_whole() { words.origin(skein) } else { words.left(stock) }}
-            </span>
-          </button>
-        </li>
+    <Tiles plural="skeins" items={keeper.stock} at_a_time={10} name={it => it.skein.spinner.text()}>
+      view tile(stock) {
+        name = stock.skein.spinner.text()
+
+        <Tile
+          aria-label="Look at {name}'s skein"
+          subject={:silk(stock.skein.spinner)}
+          title={name}
+          note={if stock.is_whole() { words.origin(stock.skein) } else { words.left(stock) }}
+        >
+          <Painting
+            aria-hidden="true"
+            pane={hank_pane}
+            subject={stock}
+            on.paint={draw_hank(value, stock)}
+          />
+        </Tile>
       }
-    </ul>
-    if keeper.stock.size > @shown {
-      <p><button on.click={show_older()}>"Show older skeins"</button></p>
-    }
+    </Tiles>
   </section>
 }
 
@@ -124,15 +105,9 @@ pub view SkeinCloseUp(stock: Stock) {
     }
   </ul>
   if not stock.is_whole() { <Shares stock={stock}/> }
-  <footer>
-    <button
-      class="ghost"
-      on.click={await save_picture(document.element("canvas#hank"), "{name}'s skein")}
-    >
-      "Save a picture"
-    </button>
-    <button class="primary" autofocus on.click={close_up.look_away()}>"Put it on the shelf"</button>
-  </footer>
+  <ShelvedFooter
+    on.save_picture={await save_picture(document.element("canvas#hank"), "{name}'s skein")}
+  />
 }
 
 // What went where, as a list, and as numbered marks that line up with the skein's stripes.
