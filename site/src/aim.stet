@@ -15,7 +15,8 @@ import ./rules/silkworm { Silkworm }
 import ./rules/tree { Stalk }
 import ./rules/twig { Twig }
 
-pub type Target = leaf(Stalk) | silkworm(Family) | cocoon(Name) | twig(Twig) | cloth | nothing
+// The backing is the bare frame, on which a drag puts up a twig.
+pub type Target = leaf(Stalk) | silkworm(Family) | cocoon(Name) | twig(Twig) | backing | nothing
 
 pub fn Target.silkworm_family(self) -> Family? {
   if self is :silkworm(family) { family } else { none }
@@ -55,7 +56,7 @@ pub fn Sight.target_at(self, at: Vector, favored: Name? = none) -> Target {
 
 // A tap does nothing on either of these.
 fn background(at: Vector) -> Target {
-  if frame.contains(at.point()) { :cloth } else { :nothing }
+  if frame.contains(at.point()) { :backing } else { :nothing }
 }
 
 // The egg or caterpillar that's drawn at the point. A moth only hides what's behind it.

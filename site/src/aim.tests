@@ -47,7 +47,7 @@ fn expect_silk_to_open_its_own_cocoon(sight: Sight) {
     if seat.is_finished() {
       expect sight.target_at(cell.center()) == :cocoon(seat.cocoon.spinner)
     } else {
-      expect sight.target_at(cell.center()) is :cloth | :nothing
+      expect sight.target_at(cell.center()) is :backing | :nothing
     }
   }
 }
@@ -85,9 +85,9 @@ fn expect_silkworms_to_take_their_own_taps(sight: Sight) {
 
       target = sight.target_at(spot)
       if is_near_silk(picture, spot) {
-        expect target is :cocoon(_) | :cloth | :nothing or target == :silkworm(worm.name.family)
+        expect target is :cocoon(_) | :backing | :nothing or target == :silkworm(worm.name.family)
       } else if worm.stage == :moth {
-        expect target is :cloth | :nothing
+        expect target is :backing | :nothing
       } else {
         expect target == :silkworm(worm.name.family)
       }
@@ -140,7 +140,7 @@ test "a tap that just misses a lone cocoon or its tag still opens it" {
     expect sight.target_at(spot) == :cocoon(Name { family: :juno })
   }
 
-  expect sight.target_at(xy(650, 180)) == :cloth
+  expect sight.target_at(xy(650, 180)) == :backing
 }
 
 test "where two tags overlap, the one on top counts" {
@@ -199,6 +199,6 @@ test "a favored silkworm takes a tap on its own silk or beside a cocoon, and non
   (on_junos, beside_junos, on_misos) = (xy(650, 130), xy(650, 170), xy(445, 288))
   expect sight.target_at(on_junos, favored: juno_ii) == :cocoon(Name { family: :juno })
   expect sight.target_at(beside_junos, favored: juno_ii) == :silkworm(:juno)
-  expect sight.target_at(on_misos, favored: juno_ii) == :cloth
+  expect sight.target_at(on_misos, favored: juno_ii) == :backing
   expect sight.target_at(on_misos, favored: miso) == :silkworm(:miso)
 }

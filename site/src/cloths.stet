@@ -1,7 +1,7 @@
 // The finished cloths, on the shelf and close up.
 import browser
-import ./art/cloth { cloth_pane, draw_cloth, new_sheet }
-import ./art/brush { xy }
+import ./art/brush { offscreen_pen, xy }
+import ./art/cloth { cloth_pane, draw_cloth }
 import ./close_up { ShelvedFooter }
 import ./keeper
 import ./painting { Painting, save_picture }
@@ -77,7 +77,7 @@ fn caption(cloth: Cloth) -> Text { "{cloth.name().text()} · {cloth.piece.weave.
 // It's drawn afresh, so that every thread shows however small the screen is.
 fn save_large_picture(cloth: Cloth) {
   scale = 3.0
-  pen = new_sheet(xy(cloth_pane.width, cloth_pane.height) * scale, scale) else return
+  pen = offscreen_pen(xy(cloth_pane.width, cloth_pane.height) * scale, scale) else return
   draw_cloth(pen, cloth.piece, caption: caption(cloth))
   await save_picture(pen.canvas, cloth.name().text())
 }

@@ -131,7 +131,7 @@ fn tap(tapped: Target) {
     :silkworm(family) => feeding.tend(family)
     :cocoon(spinner) => close_up.look_at(:silk(spinner))
     :twig(twig) => keeper.attempt(it => it.remove_twig(twig))
-    :cloth | :nothing => {}
+    :backing | :nothing => {}
   }
 }
 

@@ -1,4 +1,4 @@
-// A canvas that isn't animated.
+// A canvas that's painted only when it has to be. For one that moves, that's at every frame.
 import browser
 import widgets/toasts
 import ./art/brush { Pane, Pen, start_drawing }

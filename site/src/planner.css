@@ -7,7 +7,7 @@
 .side :global(input) { width: 100% }
 .side .none-chosen { display: none }
 .chosen { display: flex; flex: 1; align-items: center; gap: 8px; min-width: 0 }
-.offer { display: grid; flex: 1; grid-template-columns: 1fr auto; align-items: baseline; gap: 0 10px; min-width: 0 }
-.offer strong { font-weight: 500 }
-.offer small { color: var(--muted-foreground) }
-.offer :global(ol) { grid-column: 1 / -1; height: 6px }
+.summary { display: grid; flex: 1; grid-template-columns: 1fr auto; align-items: baseline; gap: 0 10px; min-width: 0 }
+.summary strong { font-weight: 500 }
+.summary small { color: var(--muted-foreground) }
+.summary :global(ol) { grid-column: 1 / -1; height: 6px }

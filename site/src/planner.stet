@@ -6,12 +6,12 @@ import ./art/cloth { cloth_pane, draw_cloth }
 import ./close_up
 import ./keeper
 import ./painting { Painting }
-import ./ribbon { Stripes }
 import ./rules/cut { meters_in }
 import ./rules/family { Name }
 import ./rules/loom { Plan }
 import ./rules/piece { Kind, Piece, Side, Weave }
 import ./rules/stock { Stock, offers }
+import ./stripe_bar { Stripes }
 import ./upright { Upright }
 import ./words
 
@@ -135,7 +135,10 @@ view SkeinList(side: Side, edit names: List<Name>, usable: List<Stock>, piece: P
         spare = stock.after(@taken_first)
 
         <div class="chosen">
-          <Offer stock={spare} note="gives {given.with_commas()} of {words.meters(spare.left)}"/>
+          <SkeinSummary
+            stock={spare}
+            note="gives {given.with_commas()} of {words.meters(spare.left)}"
+          />
           <button
             class="ghost icon small"
             aria-label="Take {name.text()} out of the {side.name}"
@@ -161,14 +164,14 @@ view SkeinList(side: Side, edit names: List<Name>, usable: List<Stock>, piece: P
     >
       view row(stock) {
         spare = stock.after(@taken_first)
-        <Offer stock={spare} note="{words.meters(spare.left)} left"/>
+        <SkeinSummary stock={spare} note="{words.meters(spare.left)} left"/>
       }
     </Combobox>
   </section>
 }
 
-view Offer(stock: Stock, note: Str) {
-  <div class="offer">
+view SkeinSummary(stock: Stock, note: Str) {
+  <div class="summary">
     <strong>{stock.skein.spinner.text()}</strong>
     <small>{note}</small>
     <Stripes aria-hidden="true" stripes={stock.stripes_left()} full_length={stock.left}/>

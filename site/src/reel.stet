@@ -9,11 +9,11 @@ import ./frames { each_frame }
 import ./grip { grip }
 import ./keeper
 import ./painting { Painting }
-import ./ribbon { Ribbon }
 import ./rules/cocoon { Cocoon }
 import ./rules/family { Name }
 import ./rules/thread { length, stripes_of }
 import ./shelf { SkeinCloseUp }
+import ./stripe_bar { StripeBar }
 import ./timekeeper
 
 const turns_per_second = 0.7
@@ -85,8 +85,8 @@ view Reel(cocoon: Cocoon) {
     on.pointerup={@handle.let_go(event)}
     on.pointercancel={@handle.let_go(event)}
   />
-  <Ribbon class="spun" title="Spun" stripes={stripes_of(cocoon.eights)} full_length={spun}/>
-  <Ribbon class="unwound" title="Unwound" stripes={cocoon.skein().stripes} full_length={spun}/>
+  <StripeBar class="spun" title="Spun" stripes={stripes_of(cocoon.eights)} full_length={spun}/>
+  <StripeBar class="unwound" title="Unwound" stripes={cocoon.skein().stripes} full_length={spun}/>
   <footer>
     <button class="ghost" on.click={close_up.look_away()}>"Leave it for later"</button>
     <button class="primary" autofocus on.click={@is_winding = not @is_winding}>

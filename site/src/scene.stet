@@ -65,8 +65,8 @@ pub view StandPane() {
 view Touchable(pane: Pane, children: view(), ...div) {
   <div
     class="pane"
-    class.pointing={hand.hovered is not :cloth | :nothing}
-    class.drawing={hand.hovered == :cloth or hand.new_twig is not none}
+    class.pointing={hand.hovered is not :backing | :nothing}
+    class.drawing={hand.hovered == :backing or hand.new_twig is not none}
     class.carrying={hand.carried_leaf is not none}
     on.pointerdown={hand.down(event)}
     on.pointermove={hand.move(event)}

@@ -6,9 +6,9 @@ import ./close_up { ShelvedFooter }
 import ./focus
 import ./keeper
 import ./painting { Painting, save_picture }
-import ./ribbon { Ribbon }
 import ./rules/stock { Stock, shares_of, used_up }
 import ./rules/thread { length }
+import ./stripe_bar { StripeBar }
 import ./tiles { Tile, Tiles }
 import ./words
 
@@ -93,7 +93,7 @@ pub view SkeinCloseUp(stock: Stock) {
     subject={stock}
     on.paint={draw_hank(value, stock, caption: "{name} · {words.origin(skein)}")}
   />
-  <Ribbon
+  <StripeBar
     class="unwound"
     title="Unwound"
     stripes={skein.stripes}

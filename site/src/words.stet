@@ -38,8 +38,8 @@ fn eating_status(worm: Silkworm) -> Text {
   "{activity}, {leaves} from {goal}"
 }
 
-// What a caterpillar would make of a corner.
-pub fn offer(corner: Corner) -> Text {
+// It says what a caterpillar would make of the corner.
+pub fn corner_caption(corner: Corner) -> Text {
   if not corner.has_enough_anchors() { return "{corner.anchors.size} of {anchors_needed} anchors" }
   if corner.cocoons > 0 { return "room for one more" }
   if corner.fits_two() { return "room for two" }

@@ -139,6 +139,16 @@ pub fn start_drawing(canvas: HTMLCanvasElement, pane: Pane) -> Pen? {
   pen
 }
 
+// A pen whose unit is this many pixels, on a new canvas that isn't on the page.
+pub fn offscreen_pen(size: Vector, unit: F64) -> Pen? {
+  canvas = document.create_element("canvas")
+  canvas.width = size.x
+  canvas.height = size.y
+  pen = try canvas.get_context("2d")
+  pen.scale(unit, unit)
+  pen
+}
+
 // This leaves room for a wide font. It isn't measured, so that a tap can be judged without a pen.
 pub fn label_size(text: Str) -> Vector { xy(7.5 * F64(text.char_count()) + 28.0, 20) }
 

@@ -4,7 +4,8 @@ import math { pi }
 import ../rules/piece { Crossing, Kind, Piece, Silk, Weave }
 import ./backdrop { draw_backdrop, draw_caption }
 import ./brush {
-  Pane, Pen, Vector, blend, block, drawn_at, oval, shade, stroke, trace_oval, wobble, xy,
+  Pane, Pen, Vector, blend, block, drawn_at, offscreen_pen, oval, shade, stroke, trace_oval, wobble,
+  xy,
 }
 
 pub const cloth_pane = Pane { width: 480.0, height: 600.0 }
@@ -51,23 +52,13 @@ pub fn draw_piece(pen: Pen, piece: Piece, rows: Int) {
   on_screen = spread.pitch * width / cloth_pane.width
   pixels = if on_screen < 1.999 { 4.0 } else { on_screen.round() }
   size = xy(F64(piece.kind.threads), F64(piece.kind.rows)) + xy(2, 2) * selvedge
-  sheet = new_sheet(size * pixels, pixels) else return
-  sheet.translate(selvedge, selvedge)
-  draw_threads(sheet, piece, rows, pixels)
+  offscreen = offscreen_pen(size * pixels, pixels) else return
+  offscreen.translate(selvedge, selvedge)
+  draw_threads(offscreen, piece, rows, pixels)
 
   corner = spread.corner - xy(selvedge, selvedge) * spread.pitch
   pen.image_smoothing_quality = :high
-  pen.draw_image(sheet.canvas, corner.x, corner.y, size.x * spread.pitch, size.y * spread.pitch)
-}
-
-// A canvas that isn't on the page, with a pen whose unit is this many pixels.
-pub fn new_sheet(size: Vector, unit: F64) -> Pen? {
-  canvas = document.create_element("canvas")
-  canvas.width = size.x
-  canvas.height = size.y
-  pen = try canvas.get_context("2d")
-  pen.scale(unit, unit)
-  pen
+  pen.draw_image(offscreen.canvas, corner.x, corner.y, size.x * spread.pitch, size.y * spread.pitch)
 }
 
 fn draw_threads(pen: Pen, piece: Piece, rows: Int, pixels: F64) {
@@ -147,7 +138,7 @@ fn draw_light(pen: Pen, piece: Piece, size: Vector, pixels: F64) {
 
 // It's shadow, apart from each float, which is where a thread passes over one or two others.
 fn light_tile(weave: Weave, pixels: F64) -> Pen? {
-  pen = try new_sheet(xy(F64(repeat), F64(repeat)) * pixels, pixels)
+  pen = try offscreen_pen(xy(F64(repeat), F64(repeat)) * pixels, pixels)
   block(pen, xy(0, 0), xy(F64(repeat), F64(repeat)), "#28101e70")
 
   // The floats that run in from the tile's neighbors are drawn too.

@@ -1,4 +1,4 @@
-// Twigs on the frame, and the marks that show what their corners offer.
+// Twigs on the frame, and the marks that show what would be spun in their corners.
 import browser
 import ../rules/corner { Corner, reach }
 import ../rules/twig { Twig }
@@ -43,7 +43,8 @@ pub fn draw_corner_marks(pen: Pen, corner: Corner) {
     dot(pen, place(anchor), 3.6, color)
   }
 
-  label(pen, words.offer(corner), center + xy(0, reach + 16.0), paper: "#1b2444d0", ink: color)
+  caption = words.corner_caption(corner)
+  label(pen, caption, center + xy(0, reach + 16.0), paper: "#1b2444d0", ink: color)
 }
 
 pub fn draw_take_down_mark(pen: Pen, twig: Twig) {

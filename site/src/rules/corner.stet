@@ -21,7 +21,7 @@ const widest_wrap = 128.0.to_radians()
 
 pub data Corner { at: Point, anchors: List<Point>, cocoons: Size = 0 }
 
-// Each cocoon ties up three anchors, so only the rest are on offer.
+// Each cocoon ties up three anchors, so only the rest are free.
 pub fn Corner.has_enough_anchors(self) -> Bool {
   claim result == (@anchors.size - 3 * @cocoons >= 3)
 

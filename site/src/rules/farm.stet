@@ -12,7 +12,7 @@ import ./family { Family, Name }
 import ./frame { Frame, Kit, is_needed, keep_inside }
 import ./loom { Cloth, Loom, Plan, first_of_each_clash, has_been_set_up, has_been_thrown }
 import ./occupancy {
-  Offer, cocoons_at, corner_taken, corners_taken, is_shared_fairly, places_in_use, silk_at,
+  Choices, cocoons_at, corner_taken, corners_taken, is_shared_fairly, places_in_use, silk_at,
 }
 import ./piece { Piece }
 import ./point { Point }
@@ -304,8 +304,8 @@ pub fn Farm.hanging(self) -> List<Cocoon> { @cocoons + @worms.filter_map(worm =>
 
 spec fn Farm.in_use(self) -> [Point] { places_in_use(@cocoons, @worms) }
 
-spec fn Farm.offer(self, taken: [Corner?]) -> Offer {
-  Offer { twigs: @frame.twigs, in_use: @in_use(), taken }
+spec fn Farm.choices(self, taken: [Corner?]) -> Choices {
+  Choices { twigs: @frame.twigs, in_use: @in_use(), taken }
 }
 
 pub fn Farm.occupied_places(self) -> List<Point> {
@@ -330,7 +330,7 @@ pub fn Farm.corners(self) -> List<Corner> {
   // The corners that the page shows as free are just those that a caterpillar would choose from.
   claim every corner in result { corner.anchors == anchors_at(@frame.twigs, corner.at) }
   claim every at: Point {
-    @offer([]).has_room(at)
+    @choices([]).has_room(at)
       == any corner in result { corner.at == at and corner.has_enough_anchors() }
   }
 
@@ -400,7 +400,7 @@ pub fn Farm.tick(edit self) {
   claim every i, worm in old @worms {
     taken = corners_taken(old @worms, @worms)
     if worm.stage == :seeking {
-      (old self).offer(taken[..i]).is_right_choice(taken[i], worm.at)
+      (old self).choices(taken[..i]).is_right_choice(taken[i], worm.at)
     }
   }
 
@@ -423,7 +423,7 @@ pub fn Farm.tick(edit self) {
     spec before = self
     @tick_worm(family)
     spec choice = corner_taken(before.worms[turn], @worms[turn])
-    proof offer_is_current(start, before, chosen, choice, before.worms[turn].at)
+    proof choices_are_current(start, before, chosen, choice, before.worms[turn].at)
     proof fills_further(start, before, self, chosen, choice)
     proof shapes_carry_over(start, before, self, turn)
     spec chosen = chosen + [choice]
@@ -439,7 +439,7 @@ fn Farm.tick_worm(edit self, family: Family) {
   claim every i, worm in old @worms { i == Int(family) or is_same_but_for_tangle(worm, @worms[i]) }
   claim keeps_silk(old @cocoons, @cocoons)
   claim if old @worm(family).stage == :seeking {
-    (old self).offer([]).is_right_choice(@worm(family).cocoon?.corner, old @worm(family).at)
+    (old self).choices([]).is_right_choice(@worm(family).cocoon?.corner, old @worm(family).at)
   }
 
   claim every at: Point {

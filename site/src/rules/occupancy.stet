@@ -56,15 +56,15 @@ pub spec fn corner_taken(before: Silkworm, after: Silkworm) -> Corner? {
 
 // What a caterpillar has to choose from: the corners as they were when the tick began, less the
 // anchors of those that have been `taken` since.
-pub spec data Offer { twigs: [Twig], in_use: [Point], taken: [Corner?] }
+pub spec data Choices { twigs: [Twig], in_use: [Point], taken: [Corner?] }
 
-pub spec fn Offer.has_room(self, at: Point) -> Bool {
+pub spec fn Choices.has_room(self, at: Point) -> Bool {
   cocoons = @in_use.count(place => place == at) + @taken.count(corner => corner?.at == at)
   is_corner(at, @twigs, @in_use) and anchors_at(@twigs, at).size - 3 * cocoons >= 3
 }
 
 // It takes the nearest corner that has three anchors to spare, and waits only if there's none.
-pub spec fn Offer.is_right_choice(self, choice: Corner?, from: Point) -> Bool {
+pub spec fn Choices.is_right_choice(self, choice: Corner?, from: Point) -> Bool {
   chosen = choice else return every at: Point { not @has_room(at) }
   @has_room(chosen.at) and chosen.anchors == anchors_at(@twigs, chosen.at) and every at: Point {
     not @has_room(at) or squared_gap(chosen.at, from) <= squared_gap(at, from)

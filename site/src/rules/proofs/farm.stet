@@ -19,7 +19,7 @@ spec fn Farm.has_chosen_rightly(self, start: Farm, taken: [Corner?]) -> Bool {
   taken.size <= @worms.size and every i, corner in taken {
     worm = start.worms[i]
     corner == corner_taken(worm, @worms[i])
-      and (worm.stage != :seeking or start.offer(taken[..i]).is_right_choice(corner, worm.at))
+      and (worm.stage != :seeking or start.choices(taken[..i]).is_right_choice(corner, worm.at))
   }
 }
 
@@ -33,13 +33,19 @@ spec fn Farm.has_only_filled(self, start: Farm, taken: [Corner?]) -> Bool {
 }
 
 // So a silkworm that looks at the corners afresh sees just what was left for it.
-proof fn offer_is_current(start: Farm, now: Farm, taken: [Corner?], choice: Corner?, from: Point) {
+proof fn choices_are_current(
+  start: Farm,
+  now: Farm,
+  taken: [Corner?],
+  choice: Corner?,
+  from: Point,
+) {
   require now.has_only_filled(start, taken)
-  claim now.offer([]).is_right_choice(choice, from)
-    == start.offer(taken).is_right_choice(choice, from)
+  claim now.choices([]).is_right_choice(choice, from)
+    == start.choices(taken).is_right_choice(choice, from)
 
   prove every at: Point {
-    now.offer([]).has_room(at) == start.offer(taken).has_room(at)
+    now.choices([]).has_room(at) == start.choices(taken).has_room(at)
   }
 }
 

@@ -1,4 +1,4 @@
-.ribbon { display: grid; grid-template-columns: 10rem 1fr; align-items: center; gap: 10px }
+.stripe-bar { display: grid; grid-template-columns: 10rem 1fr; align-items: center; gap: 10px }
 p { display: flex; justify-content: space-between; margin: 0; font-variant-numeric: tabular-nums }
 
 ol {
@@ -16,5 +16,5 @@ ol {
 li { position: relative; margin: 0 }
 
 @media (max-width: 640px) {
-  .ribbon { grid-template-columns: 1fr; gap: 2px }
+  .stripe-bar { grid-template-columns: 1fr; gap: 2px }
 }

@@ -3,8 +3,8 @@ import ./rules/thread { Stretch, length }
 import ./words
 
 // The bar's whole width stands for `full_length` meters.
-pub view Ribbon(title: Str, stripes: [Stretch], full_length: Int, ...div) {
-  <div class="ribbon" ...>
+pub view StripeBar(title: Str, stripes: [Stretch], full_length: Int, ...div) {
+  <div class="stripe-bar" ...>
     <p>"{title} " <strong>{words.meters(length(stripes))}</strong></p>
     <Stripes stripes={stripes} full_length={full_length}/>
   </div>
