@@ -1,11 +1,25 @@
 import test_tabs { css, open_tab, wait }
 import ./art/brush { xy }
 import ./art/mulberry { leaf_center }
-import ./helpers/driving { drag, meals_of, open_farm, open_paused_room, open_room }
+import ./helpers/driving { drag, meals_of, open_farm, open_paused_room, open_room, text_of, unwind }
 import ./helpers/farms { farm_ready_to_spin }
 import ./rules/frame { Kit }
 
 with test_tabs
+
+test "the README's first two skeins come out as it says" {
+  set_time_limit(120s)
+  tab = open_paused_room()
+  unwind(tab, "Juno's round cocoon")
+  tab.click("Put it on the shelf")
+  expect text_of(tab, ".shelf small") == "1 skein, 861 m of silk"
+
+  for button in ["Jade", "Feed Bao", "Feed Bao", "Wide cross", "Brisk"] { tab.click(button) }
+  expect tab.is_disabled("Feed Bao")
+  wait(1m)
+  unwind(tab, "Bao's round cocoon")
+  expect tab.texts(css(".legend li")).last()?.starts_with("Jade") == true
+}
 
 test "the tree regrows, except while the room is paused or hidden" {
   set_time_limit(120s)
